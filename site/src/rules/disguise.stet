@@ -1,0 +1,78 @@
+// Swaps stretches of a document for stand-ins, and makes the key that swaps them back.
+//
+// Finding names and dates in prose is guesswork. It only proposes swaps, and whatever it proposes,
+// the claims here hold.
+import ./key { Key, Owner, restored }
+import ./key_proofs
+
+// Asks for the bytes from `start` to `end` to be replaced by `label`, in brackets.
+pub data Swap { start: Size, end: Size, owner: Owner, label: Text } where start < end
+
+// `stand_ins` has what was written for each swap.
+pub data Disguise { text: Text, key: Key, stand_ins: List<Text> }
+
+pub fn disguise(document: Str, swaps: [Swap]) -> Disguise {
+  require every swap in swaps { swap.end <= document.size }
+  require every i in 1..swaps.size { swaps[i - 1].end <= swaps[i].start }
+  claim result.key.restore(result.text) == document
+  claim result.key.document == document and result.stand_ins.size == swaps.size
+
+  // Two swaps share a stand-in only if they have one owner and one spelling.
+  claim every i in 0..swaps.size {
+    every j in 0..swaps.size {
+      if result.stand_ins[i] == result.stand_ins[j] {
+        swaps[i].owner == swaps[j].owner
+          and spelling(document, swaps[i]) == spelling(document, swaps[j])
+      }
+    }
+  }
+
+  var key = Key(document), places = List<Int>()
+  for i, swap in swaps {
+    invariant key.document == document and places.size == i
+    invariant every done in 0..i { is_entry_for(key, places[done], swaps[done]) }
+
+    places.push(key.enter(spelling(document, swap), swap.owner, swap.label))
+  }
+
+  text = write(key, swaps, places)
+  Disguise { text, stand_ins: places.map(at => key.entries[at].stand_in), key }
+}
+
+fn spelling(document: Str, swap: Swap) -> Str { document[swap.start..swap.end] }
+
+spec fn is_entry_for(key: Key, at: Int, swap: Swap) -> Bool {
+  0 <= at < key.entries.size
+    and swap.end <= key.document.size
+    and key.entries[at].owner == swap.owner
+    and key.entries[at].original == key.document.bytes[swap.start..swap.end]
+}
+
+// `places` has the position of each swap's entry in the key.
+fn write(key: Key, swaps: [Swap], places: [Int]) -> Text {
+  proved require places.size == swaps.size
+  proved require every i in 0..swaps.size { is_entry_for(key, places[i], swaps[i]) }
+  proved require every i in 1..swaps.size { swaps[i - 1].end <= swaps[i].start }
+  claim restored(key, result) == key.document
+
+  var text = "", done = 0
+  for i, swap in swaps {
+    invariant done == if i == 0 { 0 } else { swaps[i - 1].end }
+    invariant text.is_empty() or text[text.size - 1] == ']'
+    invariant restored(key, text) == key.document.bytes[..done]
+
+    words = key.document[done..swap.start]
+    stand_in = key.entries[places[i]].stand_in
+    proof key_proofs.own_words_stay(key, done, swap.start)
+    proof key_proofs.restores_apart(key, text, words)
+    text.add(words)
+    proof key_proofs.stand_in_restores(key, places[i])
+    proof key_proofs.restores_apart(key, text, stand_in)
+    text.add(stand_in)
+    done = swap.end
+  }
+
+  proof key_proofs.own_words_stay(key, done, key.document.size)
+  proof key_proofs.restores_apart(key, text, key.document[done..])
+  text + key.document[done..]
+}

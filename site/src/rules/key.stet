@@ -1,0 +1,128 @@
+// The key, which says what each stand-in replaced, and what it means to restore a text with it.
+//
+// A stand-in has one spelling behind it, so "Okafor" and "OKAFOR" get different ones. That's why
+// restoring needs no positions, and doesn't mind where a paragraph has gone.
+import json { Json }
+
+// Whose a piece of text is. It's several parties' where it means all of them, as a family name may.
+pub type Owner = parties(List<Int>) | date | detail
+pub Owner is Json
+
+pub data Entry { stand_in: Text, original: Text, owner: Owner }
+pub Entry is Json
+
+pub type Key { pub readonly document: Text, pub readonly entries: List<Entry> }
+  claim every entry in @entries { is_bracketed(entry.stand_in) }
+  // Nothing that the document already says can be mistaken for a stand-in.
+  claim every entry in @entries { not @document.contains(entry.stand_in) }
+  // No stand-in has two meanings.
+  // allow(slow-guard): a key is the firm's own file, and has hundreds of entries.
+  claim every later in 0..@entries.size {
+    every earlier in 0..later { @entries[earlier].stand_in != @entries[later].stand_in }
+  }
+
+pub Key is Json
+
+pub fn is_edge(byte: u8) -> Bool { byte is '[' | ']' | '\n' }
+
+// Whether this is a label in square brackets, on one line and with no other brackets in it.
+pub fn is_bracketed(text: [u8]) -> Bool {
+  text.size >= 2
+    and text[0] == '['
+    and text[text.size - 1] == ']'
+    and not text[1..text.size - 1].any(is_edge)
+}
+
+pub fn Key.new(document: Str) -> Key { Key { document, entries: [] } }
+
+// Returns the position of the entry for this owner's spelling, and adds one if there's none. Its
+// stand-in is `label` in brackets, with a number if that's taken.
+pub fn Key.enter(edit self, original: Str, owner: Owner, label: Str) -> Int {
+  claim 0 <= result < @entries.size
+  claim @entries[result].original == original and @entries[result].owner == owner
+  claim (old @entries).is_prefix_of(@entries) and @document == old @document
+
+  if @entries.find_where(entry => entry.original == original and entry.owner == owner) is some(at) {
+    return at
+  }
+
+  stand_in = @unused_stand_in(label)
+  @entries.push(Entry { stand_in, original, owner })
+  @entries.size - 1
+}
+
+fn Key.unused_stand_in(self, label: Str) -> Text {
+  claim is_bracketed(result) and not @document.contains(result)
+  claim every entry in @entries { entry.stand_in != result }
+
+  words = label.replace("[", "(").replace("]", ")").replace("\n", " ")
+  var stand_in = "[{words}]", number = 1
+  while not @is_free(stand_in) {
+    number += 1
+    stand_in = "[{words} #{number}]"
+  }
+
+  stand_in
+}
+
+fn Key.is_free(self, stand_in: Str) -> Bool {
+  is_bracketed(stand_in)
+    and @entries.all(entry => entry.stand_in != stand_in)
+    and not @document.contains(stand_in)
+}
+
+// The position of the entry whose stand-in this text begins with.
+pub spec fn leading_entry(key: Key, text: [u8]) -> Int? {
+  key.entries.find_where(entry => text.starts_with(entry.stand_in))
+}
+
+// What restoring means: every stand-in becomes its original, and every other byte stays.
+pub spec fn restored(key: Key, text: [u8]) -> [u8] {
+  decreases text.size
+
+  if text.is_empty() { return [] }
+  at = leading_entry(key, text) else return [text[0]] + restored(key, text[1..])
+  entry = key.entries[at]
+  entry.original.bytes + restored(key, text[entry.stand_in.size..])
+}
+
+// A stretch of a returned draft. It has an entry if it was a stand-in.
+pub data Piece { text: Text, entry: Entry? = none }
+
+// Splits a draft at its stand-ins, and gives each its original text.
+pub fn Key.restore_pieces(self, draft: Str) -> List<Piece> {
+  claim result.flat_map(piece => piece.text.bytes) == restored(self, draft)
+
+  var pieces = List<Piece>(), plain_start = 0, at = 0
+  while at < draft.size {
+    invariant 0 <= plain_start <= at <= draft.size
+    invariant restored(self, draft)
+      == pieces.flat_map(piece => piece.text.bytes)
+        + draft.bytes[plain_start..at]
+        + restored(self, draft.bytes[at..])
+
+    if draft[at] == '[' and @entry_at(draft, at) is some(entry) {
+      pieces.push(Piece { text: draft[plain_start..at] })
+      pieces.push(Piece { text: entry.original, entry })
+      at += entry.stand_in.size
+      plain_start = at
+    } else {
+      at += 1
+    }
+  }
+
+  pieces.push(Piece { text: draft[plain_start..] })
+  pieces
+}
+
+fn Key.entry_at(self, draft: Str, at: Int) -> read Entry? {
+  @entries.first_where(entry => draft.bytes[at..].starts_with(entry.stand_in))
+}
+
+pub fn Key.restore(self, draft: Str) -> Text {
+  claim result == restored(self, draft)
+
+  var text = ""
+  for piece in @restore_pieces(draft) { text.add(piece.text) }
+  text
+}

@@ -1,0 +1,34 @@
+import json
+
+fn okafor_key() -> Key {
+  var key = Key("Okafor met Reyes.")
+  _ = key.enter("Okafor", :parties([1]), "Claimant")
+  _ = key.enter("Reyes", :parties([2]), "Defendant")
+  key
+}
+
+test "stand-ins are restored wherever they are, and other brackets stay" {
+  expect okafor_key().restore("[Defendant] [sic] sued [[Claimant]], [Claimant")
+    == "Reyes [sic] sued [Okafor], [Claimant"
+}
+
+test "a spelling keeps its stand-in, and a label that's taken gets a number" {
+  var key = Key("The [Witness #2] box was blank.")
+  first = key.enter("Ito", :parties([1]), "Witness")
+  expect key.enter("Ito", :parties([1]), "Witness") == first
+  _ = key.enter("Ito", :parties([2]), "Witness")
+  expect key.entries.map(entry => entry.stand_in) == ["[Witness]", "[Witness #3]"]
+}
+
+test "any label can be made into a stand-in" (label: Text) {
+  var key = Key("")
+  at = key.enter("Ito", :detail, label)
+  expect key.restore(key.entries[at].stand_in) == "Ito"
+}
+
+test "a key that gives a stand-in two meanings can't be read" {
+  saved = json.encode(okafor_key())
+  expect json.try_decode<Key>(saved) == okafor_key()
+  expect json.try_decode<Key>(saved.replace("[Defendant]", "[Claimant]")) is none
+  expect json.try_decode<Key>(saved.replace("[Defendant]", "")) is none
+}
