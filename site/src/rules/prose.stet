@@ -1,0 +1,100 @@
+// A text, and the words in it. Everything that looks for names or dates works on these.
+import unicode
+
+// A stretch of a text, in bytes.
+pub data Span { start: Size, end: Size } where start < end
+
+pub fn Span.size(self) -> Int { @end - @start }
+
+pub fn Span.overlaps(self, other: Span) -> Bool { @start < other.end and other.start < @end }
+
+// A run of letters or a run of digits, so "14th" is two words with nothing between them. `gap` is
+// whatever comes between it and the word before.
+pub data Word { span: Span, text: Text, folded: Text, gap: Text }
+
+pub type Prose { pub readonly text: Text, pub readonly words: List<Word> }
+
+pub fn Prose.new(text: Str) -> Prose {
+  var words = List<Word>(), previous_end = 0
+  for span in word_spans(text) {
+    word = text[span.start..span.end]
+    words.push(Word { span, text: word, folded: fold(word), gap: text[previous_end..span.start] })
+    previous_end = span.end
+  }
+
+  Prose { text, words }
+}
+
+// Chinese and Japanese have no spaces, so each of their characters is a word by itself.
+type Run = letters | digits | ideograph | between_words
+
+fn word_spans(text: Str) -> List<Span> {
+  var spans = List<Span>(), start = 0, run = Run.between_words
+  for (at, char) in unicode.char_indices(text) {
+    if run != :between_words and is_invisible(char) { continue }
+    next = run_of(char)
+    if next == run and run != :ideograph { continue }
+    if run != :between_words { spans.push(Span { start, end: at }) }
+    (start, run) = (at, next)
+  }
+
+  if run != :between_words { spans.push(Span { start, end: text.size }) }
+  spans
+}
+
+fn run_of(char: Char) -> Run {
+  if char.is_digit() { return :digits }
+  if not unicode.is_letter(char) { return :between_words }
+  if unicode.char_width(char) == 2 { :ideograph } else { :letters }
+}
+
+// An accent that's a character of its own, or a soft hyphen, doesn't end a word.
+fn is_invisible(char: Char) -> Bool {
+  char > '~' and (unicode.mark_category(char) is not none or unicode.is_default_ignorable(char))
+}
+
+// Drops case and accents, so that "JOSE" is taken for "José".
+pub fn fold(text: Str) -> Text {
+  if text.bytes.all(byte => byte < 128) { return text.lower_ascii() }
+  plain = unicode.nfkd(text).char_list().filter(char => not is_invisible(char))
+  unicode.fold_full(Text.from_chars(plain))
+}
+
+// Turns each run of white space into one space, and trims the ends.
+pub fn squeeze(text: Str) -> Text { unicode.words(text).map(word => "{word}").join(" ") }
+
+pub fn has_capital(text: Str) -> Bool { text.char_list().any(unicode.is_upper) }
+
+pub fn is_all_capitals(text: Str) -> Bool {
+  has_capital(text) and not text.char_list().any(unicode.is_lower)
+}
+
+pub fn Word.is_number(self) -> Bool { @text[0].is_digit() }
+
+pub fn Word.is_capitalized(self) -> Bool { @text.first_chars(1).char_list().any(unicode.is_upper) }
+
+pub fn Word.is_letter(self) -> Bool { @folded.char_count() == 1 and not @is_number() }
+
+// The punctuation before this word, without the space around it.
+pub fn Word.mark(self) -> Str { unicode.trim(@gap) }
+
+pub fn Word.starts_line(self) -> Bool { @gap.has('\n') }
+
+pub fn Word.starts_paragraph(self) -> Bool { @gap.count("\n") > 1 }
+
+// Whether only spaces come between this word and the one before.
+pub fn Word.follows_space(self) -> Bool {
+  not @gap.is_empty() and @mark().is_empty() and not @starts_line()
+}
+
+// The span from the word at `first` up to the one at `end`, which isn't included.
+pub fn Prose.span(self, first: Int, end: Int) -> Span {
+  Span { start: @words[first].span.start, end: @words[end - 1].span.end }
+}
+
+pub fn Prose.at(self, span: Span) -> Str { @text[span.start..span.end] }
+
+// Whether there's a word at this position, and it's one of these folded words.
+pub fn Prose.is_one_of(self, at: Int, choices: [Str]) -> Bool {
+  @words.get(at) is some(word) and choices.has(word.folded)
+}
