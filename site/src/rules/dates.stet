@@ -1,0 +1,77 @@
+// Finds the dates in prose.
+import json { Json }
+import time { Date }
+import ./date_style { Part }
+import ./named_dates
+import ./numeric_dates
+import ./prose { Prose, Span }
+import ./shift
+
+// Which comes first in a date such as 03/04/2021.
+pub type Order = day_first | month_first
+pub Order is Json
+
+pub type Precision = full | no_year | no_day
+
+// A date in the text. It has several `days` if it's like "3 to 5 May 2021", and then `links` has
+// the words between them. A missing day or year is filled in with a guess.
+pub data WrittenDate {
+  span: Span,
+  days: List<Date>,
+  links: List<Text> = [],
+  style: List<Part>,
+  precision: Precision = :full,
+}
+
+// Writes this date as it would be if each day were `move(day)`. Each gets its own month and year,
+// since a range may be moved across the end of either.
+pub fn WrittenDate.rewrite(self, move: fn(Date) -> Date) -> Text {
+  var text = ""
+  for i, day in @days {
+    text.add(date_style.write(move(day), @style))
+    if @links.get(i) is some(link) { text.add(link) }
+  }
+
+  text
+}
+
+// Returns the dates in the order that they're written. None overlaps another.
+pub fn find(prose: Prose, order: Order) -> List<WrittenDate> {
+  // The full dates are found first, so that part of one is never taken for a shorter date.
+  full =
+    scan(prose, at => numeric_dates.read(prose, at, order) else named_dates.read_full(prose, at))
+  partial = scan(prose, at => named_dates.read_partial(prose, at))
+    .filter(date => not full.any(other => other.span.overlaps(date.span)))
+    .map(date => with_nearest_year(date, full))
+  (full + partial).sorted_by(date => date.span.start)
+}
+
+fn scan(prose: Prose, read_at: fn(Int) -> WrittenDate?) -> List<WrittenDate> {
+  var found = List<WrittenDate>(), done = 0
+  for at, word in prose.words {
+    if word.span.start < done { continue }
+    date = read_at(at) else continue
+    done = date.span.end
+    found.push(date)
+  }
+
+  found
+}
+
+// "9 March" should move with the "9 March 2021" beside it, which depends on the leap days between.
+fn with_nearest_year(date: WrittenDate, full: [WrittenDate]) -> WrittenDate {
+  if date.precision != :no_year { return date }
+  nearest = full.min_by(other => (other.span.start - date.span.start).abs()) else return date
+  year = nearest.days[0].year
+  WrittenDate { ..date, days: date.days.map(day => Date.of(year, day.month, day.day) else day) }
+}
+
+// Reads a year of four digits, or of two. The century that's guessed for two is never shown.
+pub fn read_year(digits: Str) -> Int? {
+  number = try digits.parse_digits(10)
+  match digits.size {
+    2 => if number < 69 { 2000 + number } else { 1900 + number }
+    4 if shift.first_year <= number <= shift.last_year => number
+    else => none
+  }
+}

@@ -1,0 +1,169 @@
+// Reads dates that name their month, such as "the 9th of March, 2021" and "Mar. 9–11".
+import time { Date }
+import ./date_style { Part }
+import ./dates { Precision, WrittenDate }
+import ./prose { Prose, Word, is_all_capitals, squeeze }
+
+type Field = days | month | year
+
+const months: List<Text> = time.month_names.map(name => name.lower_ascii())
+
+// A date with no year is tried in a leap year, so that 29 February is one.
+const leap_year = 2000
+const middle_of_month = 15
+
+pub fn read_full(prose: Prose, at: Int) -> WrittenDate? {
+  read(prose, at, [:days, :month, :year], :full) else read(prose, at, [:month, :days, :year], :full)
+}
+
+pub fn read_partial(prose: Prose, at: Int) -> WrittenDate? {
+  found = read(prose, at, [:days, :month], :no_year) else read(prose, at, [:month, :days], :no_year)
+  if found is not none { return found }
+
+  // Shifting the end of "31 February 2021" would pass it off as a real date.
+  follows_day =
+    at > 0 and day_number(prose.words[at - 1]) is not none and prose.words[at].follows_space()
+  if follows_day { none } else { read(prose, at, [:month, :year], :no_day) }
+}
+
+// What has been read so far. `next` is the position of the next word.
+type Reading {
+  next: Int,
+  precision: Precision,
+  year: Int = leap_year,
+  month: Int = 0,
+  days: List<Int> = [],
+  links: List<Text> = [],
+  style: List<Part> = [],
+}
+
+fn read(prose: Prose, at: Int, fields: [Field], precision: Precision) -> WrittenDate? {
+  var reading = Reading { next: at, precision }
+  for i, field in fields {
+    if i > 0 and not reading.read_joiner(prose, field) { return none }
+    word = try prose.words.get(reading.next)
+    is_read = match field {
+      :days => reading.read_days(prose)
+      :month => reading.read_month(word)
+      :year => reading.read_year(word)
+    }
+
+    if not is_read { return none }
+  }
+
+  var days = List<Date>()
+  for day in if precision == :no_day { [middle_of_month] } else { reading.days } {
+    days.push(try Date.of(reading.year, reading.month, day))
+  }
+
+  span = prose.span(at, reading.next)
+  WrittenDate { span, days, links: reading.links, style: reading.style, precision }
+}
+
+// Reads what comes before a field, such as ", " or " day of ".
+fn Reading.read_joiner(edit self, prose: Prose, field: Field) -> Bool {
+  fillers = if field == :days { ["the"].list() } else { ["day", "of"].list() }
+  for filler in fillers {
+    if prose.is_one_of(@next, [filler]) and prose.words[@next].mark().is_empty() {
+      @style.push(:text(" {prose.words[@next].text}"))
+      @next += 1
+    }
+  }
+
+  word = prose.words.get(@next) else return false
+
+  // Only a full date is sure enough to be followed onto the next line.
+  if word.starts_paragraph() or (word.starts_line() and @precision != :full) { return false }
+  is_after_short_month = @style.last() is some(:month_name(true, _))
+  mark = if is_after_short_month { word.mark().trim_prefix(".") } else { word.mark() }
+  @style.push(:text(if word.starts_line() { "{word.mark()} " } else { word.gap }))
+  mark is "" | "-" | "/" or (field == :year and mark is "," | "'" | "’")
+}
+
+fn Reading.read_month(edit self, word: Word) -> Bool {
+  name = word.folded
+  if name.size < 3 { return false }
+  is_short = name.size == 3 or name == "sept"
+  found = months.find_where(month => if is_short { month.starts_with(name) } else { month == name })
+  index = found else return false
+  @month = index + 1
+
+  // "May" is its own abbreviation. Beside a hyphen, as in 9-May-21, it's taken for one.
+  is_abbreviated = name != months[index] or (name == "may" and word.gap == "-")
+  @style.push(:month_name(is_abbreviated, is_all_capitals(word.text)))
+  @next += 1
+  word.is_capitalized() or @precision == :full
+}
+
+fn Reading.read_year(edit self, word: Word) -> Bool {
+  @year = dates.read_year(word.text) else return false
+  is_short = word.text.size == 2
+  @style.push(:year(is_short))
+  @next += 1
+
+  // Two digits are a year in 9-Mar-21 and in Mar '21, but not in "March 9-11".
+  not is_short
+    or word.mark() is "'" | "’"
+    or (@precision == :full and word.gap is "-" | "/" and word.gap == @first_joiner())
+}
+
+fn Reading.first_joiner(self) -> Str {
+  for part in @style {
+    if part is :text(text) { return text }
+  }
+
+  ""
+}
+
+// Reads one day, or several that go up, as in "9th", "9–11" and "9, 10 and 14".
+fn Reading.read_days(edit self, prose: Prose) -> Bool {
+  first = prose.words[@next]
+  @days.push(day_number(first) else return false)
+  @style.push(:day(first.text.starts_with("0")))
+  end = day_end(prose, @next)
+  if end > @next + 1 { @style.push(:ordinal_suffix) }
+  @next = end
+
+  // In Mar-9-21, what follows the day is its year.
+  if @month != 0 and first.gap is "-" | "/" { return true }
+
+  var ahead = copy self
+  while ahead.read_another_day(prose) {
+    // A list doesn't end with a comma, so "paragraph 3, 9 March" is just the one day.
+    if ahead.links.last() != ", " { self = copy ahead }
+  }
+
+  true
+}
+
+fn Reading.read_another_day(edit self, prose: Prose) -> Bool {
+  has_word = prose.is_one_of(@next, ["and", "to", "or", "until", "through"])
+  at = if has_word { @next + 1 } else { @next }
+  word = prose.words.get(at) else return false
+  day = day_number(word) else return false
+  is_linked = if has_word {
+    word.mark().is_empty()
+  } else {
+    word.mark() is "-" | "–" | "—" | "&" | "," | "/"
+  }
+
+  if not is_linked or day <= @days[@days.size - 1] or word.starts_paragraph() { return false }
+
+  link = squeeze(prose.text[prose.words[@next - 1].span.end..word.span.start])
+  @links.push(if link.starts_with(",") { "{link} " } else { " {link} " })
+  @days.push(day)
+  @next = day_end(prose, at)
+  true
+}
+
+fn day_number(word: Word) -> Int? {
+  number = try word.text.to_int()
+  if word.text.size <= 2 and 1 <= number <= 31 { number } else { none }
+}
+
+// The position after a day's number, and after its "th" if it has one.
+fn day_end(prose: Prose, at: Int) -> Int {
+  has_suffix =
+    prose.is_one_of(at + 1, ["st", "nd", "rd", "th"]) and prose.words[at + 1].gap.is_empty()
+  if has_suffix { at + 2 } else { at + 1 }
+}
