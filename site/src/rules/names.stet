@@ -1,0 +1,38 @@
+// Takes a person's name apart.
+import unicode
+import ./prose { fold }
+import ./vocabulary
+
+pub data Name { title: Text, given: List<Text>, surname: Text, suffix: Text }
+
+// Reads "Dr Anna M. van der Berg Jr." or "van der Berg, Anna".
+pub fn read(written: Str) -> Name {
+  (before, after) = written.cut(',')
+  rest = parts_of(after else "")
+  is_reversed = rest.first() is some(part) and not vocabulary.is_name_suffix(bare(part))
+  var parts = if is_reversed { rest + parts_of(before) } else { parts_of(before) + rest }
+
+  var title = "", suffixes = List<Text>()
+  while parts.size > 1 and vocabulary.is_title(bare(parts[0])) { title = bare(parts.remove(0)) }
+  while parts.size > 1 and vocabulary.is_name_suffix(bare(parts[parts.size - 1])) {
+    suffixes.insert(0, parts.remove(parts.size - 1))
+  }
+
+  var start = max(0, parts.size - if is_reversed { parts_of(before).size } else { 1 })
+  while start > 0 and belongs_to_surname(parts, start - 1) { start -= 1 }
+  Name {
+    title,
+    given: parts[..start],
+    surname: parts[start..].join(" "),
+    suffix: suffixes.join(" "),
+  }
+}
+
+// "Van" and "Al" are given names when they come first.
+fn belongs_to_surname(parts: [Text], at: Int) -> Bool {
+  vocabulary.is_particle(bare(parts[at])) and (at > 0 or parts[at] == fold(parts[at]))
+}
+
+fn parts_of(text: Str) -> List<Text> { unicode.words(text.replace(",", " ")).map(part => "{part}") }
+
+fn bare(part: Str) -> Text { fold(part).replace(".", "") }

@@ -1,0 +1,50 @@
+// The people and things that are to be hidden, and the labels that they go by.
+import json { Json }
+import ./prose { fold, squeeze }
+
+// A term is anything that's hidden just as it's spelled, such as a town or a claim number.
+pub table Kind | title: Str {
+  person       | "Person"
+  organization | "Organization"
+  term         | "Place or thing"
+}
+
+pub Kind is Json
+
+pub data Party {
+  key id: Int,
+  name: Text,
+  role: Text,
+  kind: Kind = :person,
+  address: Text = "",
+  aliases: List<Text> = [],
+}
+
+pub Party is Json
+
+// Returns each party's label. That's its role, with a number if another party has the same one.
+pub fn labels(parties: [Party]) -> List<Text> {
+  claim result.size == parties.size
+
+  // No two parties have labels that are the same, or that only differ by case or accents.
+  claim every later in 0..result.size {
+    every earlier in 0..later { fold(result[earlier]) != fold(result[later]) }
+  }
+
+  roles = parties.map(party => fold(squeeze(party.role)))
+  var chosen = List<Text>(), taken = Set<Text>()
+  for i, party in parties {
+    role = squeeze(party.role)
+    var number = 1
+    var label = if roles.count(other => other == roles[i]) > 1 { "{role} 1" } else { role }
+    while taken.has(fold(label)) {
+      number += 1
+      label = "{role} {number}"
+    }
+
+    taken.add(fold(label))
+    chosen.push(label)
+  }
+
+  chosen
+}

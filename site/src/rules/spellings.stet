@@ -1,0 +1,150 @@
+// The ways in which a party may be written.
+import unicode
+import ./names
+import ./parties { Party }
+import ./prose { Prose, fold }
+import ./vocabulary
+
+// `suffix` goes after the party's label in a stand-in.
+pub table Form | suffix: Str {
+  full         | ""
+  surname      | " surname"
+  given        | " first name"
+  middle       | " middle name"
+  abbreviated  | " initial and surname"
+  initials     | " initials"
+  family       | " family"
+  short        | " short name"
+  alias        | " alias"
+  address      | " address"
+}
+
+// `words` are what a text's words are compared with, and `text` is how the party's entry has them.
+pub data Spelling { party: Int, form: Form, text: Text, words: List<Text> }
+
+pub fn words_of(text: Str) -> List<Text> {
+  Prose(text).words.map(word => "{vocabulary.unabbreviated(word.folded)}")
+}
+
+pub spec fn has_surname(party: Party, words: [Text]) -> Bool {
+  party.kind == :person and words == words_of(names.read(party.name).surname)
+}
+
+// Lists every party's spellings. A person's surname is always among them.
+pub fn of_all(parties: [Party]) -> List<Spelling> {
+  claim every party in parties {
+    if party.kind == :person {
+      any spelling in result {
+        spelling.party == party.id and has_surname(party, spelling.words)
+      }
+    }
+  }
+
+  var found = List<Spelling>()
+  for party in parties {
+    for (form, text) in texts_of(party) { found.push(spell(party, form, text)) }
+    if party.kind == :person {
+      found.push(spell(party, :surname, names.read(party.name).surname))
+    }
+  }
+
+  found
+}
+
+fn spell(party: Party, form: Form, text: Str) -> Spelling {
+  Spelling { party: party.id, form, text, words: words_of(text) }
+}
+
+type Texts = List<(Form, Text)>
+
+fn tagged(form: Form, texts: List<Text>) -> Texts { texts.map(text => (form, text)) }
+
+fn texts_of(party: Party) -> Texts {
+  own = match party.kind {
+    :person => person_texts(names.read(party.name))
+    :organization => organization_texts(party.name)
+    :term => tagged(:full, [party.name])
+  }
+
+  own + tagged(:alias, party.aliases) + tagged(:address, address_texts(party.address))
+}
+
+fn person_texts(name: names.Name) -> Texts {
+  surname = name.surname
+  first = name.given.first() else return tagged(:full, ["{surname} {name.suffix}".trim()])
+  middles = name.given[1..]
+  given = name.given.join(" ")
+  plural = if surname.ends_with("s") { "{surname}es" } else { "{surname}s" }
+  fronts: List<Text> = [given, first, "{first} {dotted(middles)}"] + middles
+
+  tagged(:full, fronts.flat_map(front => [
+    "{front} {surname} {name.suffix}".trim(),
+    "{front} {surname}",
+  ]))
+    + tagged(
+      :abbreviated,
+      (initials_of([first]) + initials_of(name.given)).map(front => "{front} {surname}"),
+    )
+    + tagged(:initials, initials_of([first, surname]) + initials_of(name.given + halves(surname)))
+    + tagged(:surname, halves(surname))
+    + tagged(:given, [first, given].filter(is_spelled_out))
+    + tagged(:middle, middles.filter(is_spelled_out))
+    + tagged(:family, [plural])
+}
+
+// "Lloyd-Jones" may be cut to either half, and "van der Berg" to "Berg".
+fn halves(surname: Str) -> List<Text> {
+  unicode
+    .split_where(surname, char => char is ' ' | '-')
+    .filter(half => is_spelled_out(half) and not vocabulary.is_particle(fold(half)))
+    .map(half => "{half}")
+}
+
+fn is_spelled_out(name: Str) -> Bool { Prose(name).words.any(word => not word.is_letter()) }
+
+fn dotted(parts: [Text]) -> Text {
+  parts.map(part => "{unicode.upper(part.first_chars(1))}.").join("")
+}
+
+// As in "M.O." and "MO".
+fn initials_of(parts: [Text]) -> List<Text> { [dotted(parts), dotted(parts).replace(".", "")] }
+
+fn organization_texts(name: Str) -> Texts {
+  prose = Prose(name)
+  start = if prose.words.size > 1 and prose.is_one_of(0, ["the"]) { 1 } else { 0 }
+  var texts = tagged(:full, [name, name.replace("&", "and"), name.replace(" and ", " & ")])
+  for end in reverse start + 1..=prose.words.size {
+    last = prose.words[end - 1]
+    if not vocabulary.is_ordinary(last.folded) and not last.is_letter() {
+      texts.push((:short, prose.at(prose.span(start, end))))
+    }
+  }
+
+  main_words = prose.words[start..]
+    .filter(word => word.is_capitalized() and not vocabulary.is_company_suffix(word.folded))
+    .map(word => word.text)
+  if main_words.size > 1 { texts + tagged(:initials, initials_of(main_words)) } else { texts }
+}
+
+// An address may lose its flat, its number or its town, but it keeps its street.
+fn address_texts(address: Str) -> List<Text> {
+  prose = Prose(address)
+  words = prose.words
+  street_type = words.find_where(word => vocabulary.is_street_type(word.folded))
+  first_comma = words.find_where(word => word.gap.has(',')) else words.size
+  street_end = if street_type is some(at) and at > 0 { at + 1 } else { first_comma }
+  line_start = words[..street_end].find_last_where(word => word.gap.has(',')) else 0
+  name_start =
+    words[..street_end].find_last_where(word => word.is_number()).map(at => at + 1) else 0
+
+  var texts = List<Text>()
+  for start in [0, line_start, name_start] {
+    for end in reverse street_end..=words.size {
+      if end - start > 1 or (start == 0 and end > 0) {
+        texts.push_unique(prose.at(prose.span(start, end)))
+      }
+    }
+  }
+
+  texts
+}

@@ -1,0 +1,85 @@
+// The English that the page knows. Every function here takes a folded word.
+
+fn set_of(words: Str) -> Set<Text> { Set.of(words.words().list().map(word => "{word}")) }
+
+const titles = set_of("""
+  mr mrs ms miss mx dr prof professor doctor sir dame madam rev reverend judge justice nurse
+  officer sergeant sgt constable inspector detective captain attorney
+  """)
+
+const name_suffixes = set_of("jr sr junior senior ii iii iv esq kc qc md phd")
+
+const particles = set_of("van von der den de del della di da dos du la le el al bin ibn ten ter st")
+
+const company_suffixes = set_of("ltd limited llc llp plc inc incorporated corp corporation co gmbh")
+
+const street_types = set_of("""
+  street road avenue lane drive row way close court crescent terrace place square gardens grove
+  boulevard highway parade walk hill mews wharf quay park circle parkway
+  """)
+
+// These have a capital in legal writing, wherever they are, and say nothing of who is involved.
+const terms_of_art = set_of("""
+  i monday tuesday wednesday thursday friday saturday sunday claimant claimants defendant
+  defendants plaintiff plaintiffs respondent applicant appellant petitioner witness court tribunal
+  exhibit appendix schedule section act order part rule regulations counsel case summary claim
+  background facts issues evidence liability damages conclusion opinion instructions v vs re
+  """)
+
+// These have a capital when they begin a sentence. Words that are also common names are left out.
+const openers = set_of("""
+  a about according accordingly additionally after afterwards again against all also although am
+  among an and another any anyone apart are around as at based be because before being below
+  between both but by can consequently could dear despite did do does during each earlier either
+  even eventually every everyone except few finally first following for from further furthermore
+  given had has have having he her here his how however if in indeed initially instead into is it
+  its just last later many meanwhile medical more moreover most much must my neither never
+  nevertheless next no nobody none nor not note nothing notwithstanding now of on once one only or
+  other others otherwise our over overall perhaps please pm previously prior pursuant rather
+  regarding second see several shall she shortly should similarly since so some someone still
+  subsequently such that the their them then there thereafter therefore these they third this those
+  though three four five six seven eight nine ten through throughout thus to today together two uk
+  under unfortunately unless until upon us was we were what when where whereas whether which while
+  who whose why with within without would yes yesterday yet you your yours
+  """)
+
+// Names that are so often plain words that, in small letters, they're taken to be.
+const everyday_names = set_of("will may mark bill grant long young white black brown green hall")
+
+pub fn is_title(word: Str) -> Bool { titles.has(word) }
+
+pub fn is_name_suffix(word: Str) -> Bool { name_suffixes.has(word) }
+
+pub fn is_particle(word: Str) -> Bool { particles.has(word) }
+
+pub fn is_company_suffix(word: Str) -> Bool { company_suffixes.has(word) }
+
+pub fn is_street_type(word: Str) -> Bool { street_types.has(unabbreviated(word)) }
+
+pub fn is_harmless(word: Str) -> Bool { is_title(word) or terms_of_art.has(word) }
+
+pub fn is_ordinary(word: Str) -> Bool { is_harmless(word) or openers.has(word) }
+
+pub fn is_everyday_name(word: Str) -> Bool { everyday_names.has(word) }
+
+// Whether a full stop after this word may be part of it.
+pub fn is_abbreviation(word: Str) -> Bool {
+  word.char_count() == 1
+    or word is "mr" | "mrs" | "ms" | "mx" | "prof" | "rev" | "sgt" | "jr" | "sr"
+    or unabbreviated(word) != word
+}
+
+pub table unabbreviated(word: Str) -> Str {
+  "st"   => "street"
+  "rd"   => "road"
+  "ave"  => "avenue"
+  "ln"   => "lane"
+  "dr"   => "drive"
+  "blvd" => "boulevard"
+  "sq"   => "square"
+  "ltd"  => "limited"
+  "inc"  => "incorporated"
+  "corp" => "corporation"
+  "co"   => "company"
+  else   => word
+}
