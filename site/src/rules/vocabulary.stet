@@ -62,6 +62,11 @@ pub fn is_ordinary(word: Str) -> Bool { is_harmless(word) or openers.has(word) }
 
 pub fn is_everyday_name(word: Str) -> Bool { everyday_names.has(word) }
 
+// These may have a capital, and still not be the April or the Will who is a party.
+pub fn is_month_or_verb(word: Str) -> Bool {
+  word is "march" | "april" | "may" | "june" | "august" | "will"
+}
+
 // Whether a full stop after this word may be part of it.
 pub fn is_abbreviation(word: Str) -> Bool {
   word.char_count() == 1

@@ -1,0 +1,104 @@
+// Notices when a mention that fits just one party may still not be that party. Assigning it would
+// give two people one stand-in, and the other might not be on the list at all.
+import unicode
+import ./mentions { Match }
+import ./names
+import ./parties { Party }
+import ./prose { Prose, Word, fold }
+import ./vocabulary
+
+pub type Doubt =
+  | longer_name(Text)  // It's part of this name, which nobody listed has.
+  | mixed_titles       // The document gives this name to both a Mr and a Ms.
+  | plain_word         // It may not be a name at all.
+
+// `mixed` has the parties whose names come with both kinds of title.
+pub fn about(prose: Prose, found: Match, parties: [Party], mixed: [Int]) -> Doubt? {
+  if longer_name(prose, found, parties) is some(name) { return :longer_name(name) }
+  is_titled = not titles_before(prose, found.first).is_empty()
+  if is_titled and found.spelling.form == :surname and mixed.has(found.spelling.party) {
+    return :mixed_titles
+  }
+
+  if not is_titled and could_be_plain_word(prose, found) { :plain_word } else { none }
+}
+
+fn longer_name(prose: Prose, found: Match, parties: [Party]) -> Text? {
+  var first = found.first, end = found.end
+  if found.spelling.form is :surname | :given | :middle | :short {
+    while first > 0 and is_attached(prose, first) and is_name(prose.words[first - 1], parties) {
+      first -= 1
+    }
+
+    while is_attached(prose, end) and is_name(prose.words[end], parties) { end += 1 }
+  }
+
+  if prose.is_one_of(end, ["jr", "sr", "junior", "senior"])
+      and prose.words[end].is_capitalized()
+      and prose.words[end].mark() is "" | "," {
+    end += 1
+  }
+
+  if (first, end) == (found.first, found.end) { none } else { "{prose.at(prose.span(first, end))}" }
+}
+
+// Whether this word and the one before it could be parts of one name.
+fn is_attached(prose: Prose, at: Int) -> Bool {
+  word = prose.words.get(at) else return false
+  follows_initial = prose.words[at - 1].is_letter() and word.gap is "." | ". "
+  word.follows_space() or word.gap == "-" or follows_apostrophe(word) or follows_initial
+}
+
+// As "Brien" does in "O'Brien".
+pub fn follows_apostrophe(word: Word) -> Bool {
+  word.gap is "'" | "’" and word.is_capitalized() and not word.is_letter()
+}
+
+// A role isn't a name, so "Surgeon Reyes" is just Reyes.
+fn is_name(word: Word, parties: [Party]) -> Bool {
+  word.is_capitalized()
+    and not vocabulary.is_ordinary(word.folded)
+    and not parties.any(party => fold(party.role) == word.folded)
+}
+
+fn could_be_plain_word(prose: Prose, found: Match) -> Bool {
+  if found.spelling.form == :initials {
+    return vocabulary.is_ordinary(found.spelling.words.join(""))
+  }
+
+  word = prose.words[found.first]
+  is_lowered = word.text == unicode.lower(word.text)
+    and found.spelling.text != unicode.lower(found.spelling.text)
+  found.end == found.first + 1
+    and (is_lowered
+      or vocabulary.is_ordinary(word.folded)
+      or vocabulary.is_month_or_verb(word.folded))
+}
+
+// The titles before a name, of which "Mr and Mrs" has two.
+fn titles_before(prose: Prose, at: Int) -> List<Text> {
+  var titles = List<Text>()
+  for i in reverse 0..at {
+    word = prose.words[i]
+    if prose.words[i + 1].mark() is not "" | "." | "&" | ". &" { break }
+    if word.folded == "and" and not titles.is_empty() { continue }
+    if not vocabulary.is_title(word.folded) { break }
+    titles.push(word.folded)
+  }
+
+  titles
+}
+
+pub fn parties_with_mixed_titles(prose: Prose, matches: [Match], parties: [Party]) -> List<Int> {
+  var mixed = List<Int>()
+  for party in parties {
+    own = matches.filter(found => found.spelling.party == party.id)
+    titles =
+      [names.read(party.name).title] + own.flat_map(found => titles_before(prose, found.first))
+    if titles.has("mr") and titles.any(title => title is "mrs" | "ms" | "miss") {
+      mixed.push(party.id)
+    }
+  }
+
+  mixed
+}

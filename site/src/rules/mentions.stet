@@ -1,0 +1,146 @@
+// Finds where the parties are mentioned, and who each mention could mean.
+import ./doubts { Doubt }
+import ./endings
+import ./parties { Party }
+import ./prose { Prose, Span, Word, has_capital, is_all_capitals }
+import ./spellings { Form, Spelling, has_surname }
+import ./vocabulary
+
+pub data Candidate { party: Int, form: Form }
+
+// `words` are the name's own words, folded. `span` also takes in a possessive's ending.
+pub data Mention {
+  span: Span,
+  words: List<Text>,
+  candidates: List<Candidate>,
+  is_possessive: Bool,
+  doubt: Doubt?,
+}
+
+pub fn Mention.could_be(self, party: Int) -> Bool {
+  @candidates.any(candidate => candidate.party == party)
+}
+
+// Whether everyone who has this mention's words for a surname is one of its candidates.
+pub spec fn lists_every_bearer(mention: Mention, parties: [Party]) -> Bool {
+  every party in parties {
+    if has_surname(party, mention.words) { mention.could_be(party.id) }
+  }
+}
+
+// The words from `first` up to `end` are someone's name.
+pub data Match { first: Int, end: Int, spelling: Spelling }
+
+pub fn find(prose: Prose, parties: [Party]) -> List<Mention> {
+  claim every mention in result { lists_every_bearer(mention, parties) }
+
+  known = spellings.of_all(parties)
+  matches = find_matches(prose, known)
+  mixed = doubts.parties_with_mixed_titles(prose, matches, parties)
+  var mentions = List<Mention>()
+  for found in matches {
+    (span, is_possessive) = endings.extend(prose, found.first, found.end)
+    mentions.push(Mention {
+      span,
+      words: found.spelling.words,
+      candidates: candidates_for(found.spelling.words, known),
+      is_possessive,
+      doubt: doubts.about(prose, found, parties, mixed),
+    })
+  }
+
+  mentions
+}
+
+// The candidates depend on the words alone, so that nothing in the context can rule one out.
+fn candidates_for(words: [Text], known: [Spelling]) -> List<Candidate> {
+  claim every spelling in known {
+    if spelling.words == words {
+      any candidate in result { candidate.party == spelling.party }
+    }
+  }
+
+  var candidates = List<Candidate>()
+  for spelling in known {
+    if spelling.words == words and not candidates.any(other => other.party == spelling.party) {
+      candidates.push(Candidate { party: spelling.party, form: spelling.form })
+    }
+  }
+
+  candidates
+}
+
+// Goes from left to right, and takes the longest spelling that fits at each word.
+fn find_matches(prose: Prose, known: [Spelling]) -> List<Match> {
+  by_first_word = known
+    .filter(spelling => not spelling.words.is_empty())
+    .sorted_by(spelling => -spelling.words.size)
+    .group_by(spelling => spelling.words[0])
+
+  var matches = List<Match>(), done = 0
+  for first, word in prose.words {
+    if first < done { continue }
+    choices = by_first_word.get(vocabulary.unabbreviated(word.folded)) else continue
+    spelling = choices.first_where(choice => fits(prose, first, choice)) else continue
+    done = first + spelling.words.size
+    matches.push(Match { first, end: done, spelling })
+  }
+
+  matches
+}
+
+fn fits(prose: Prose, first: Int, spelling: Spelling) -> Bool {
+  end = first + spelling.words.size
+  words = prose.words.slice(first, end) else return false
+  for i, word in words {
+    if vocabulary.unabbreviated(word.folded) != spelling.words[i] { return false }
+    if i > 0 and not can_join(words[i - 1], word, spelling) { return false }
+  }
+
+  // The "O" of "O'Brien" doesn't end anyone's name.
+  if prose.words.get(end) is some(next) and doubts.follows_apostrophe(next) { return false }
+  match spelling.form {
+    :initials =>
+      is_all_capitals(prose.at(prose.span(first, end))) and stands_alone(prose, first, end)
+    :abbreviated => is_initial(words[0], words[1])
+    else => words.size > 1 or has_capital(words[0].text) or not is_plain_word(words[0])
+  }
+}
+
+// A name may run onto the next line, and may have the punctuation that it was listed with.
+fn can_join(before: Word, word: Word, spelling: Spelling) -> Bool {
+  if word.starts_paragraph() { return false }
+  mark = if vocabulary.is_abbreviation(before.folded) {
+    word.mark().trim_prefix(".")
+  } else {
+    word.mark()
+  }
+
+  if mark.is_empty() or word.gap is "-" | "‑" | "'" | "’" { return true }
+  if mark == "," and (spelling.form == :address or vocabulary.is_company_suffix(word.folded)) {
+    return true
+  }
+
+  if mark == "," and vocabulary.is_name_suffix(word.folded) { return true }
+  spelling.form is :full | :short | :alias | :address
+      and mark != "."
+      and spelling.text.contains(mark)
+    or spelling.form is :full | :alias and word.gap == "." and spelling.text.has('.')
+}
+
+// "A" and "I" are only initials if they have a full stop.
+fn is_initial(word: Word, next: Word) -> Bool {
+  is_all_capitals(word.text) and (word.text is not "A" | "I" or next.mark() == ".")
+}
+
+// Initials aren't the middle of "U.S.A.", or the end of "LS6 2QT".
+fn stands_alone(prose: Prose, first: Int, end: Int) -> Bool {
+  is_joined_before = first > 0 and prose.words[first].gap is "" | "."
+  not is_joined_before and not (prose.words.get(end) is some(next) and next.gap is "" | ".")
+}
+
+fn is_plain_word(word: Word) -> Bool {
+  word.is_letter()
+    or vocabulary.is_ordinary(word.folded)
+    or vocabulary.is_everyday_name(word.folded)
+}
