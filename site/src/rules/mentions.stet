@@ -21,6 +21,8 @@ pub fn Mention.could_be(self, party: Int) -> Bool {
   @candidates.any(candidate => candidate.party == party)
 }
 
+pub fn Mention.is_address(self) -> Bool { @candidates.any(candidate => candidate.form == :address) }
+
 // Whether everyone who has this mention's words for a surname is one of its candidates.
 pub spec fn lists_every_bearer(mention: Mention, parties: [Party]) -> Bool {
   every party in parties {

@@ -1,0 +1,103 @@
+// Finds contact details by their shape, whether or not anyone listed them.
+import ./prose { Prose, Span, is_all_capitals }
+import ./vocabulary
+
+pub table Kind | label: Str {
+  street       | "Address"
+  postcode     | "Postcode"
+  email        | "Email"
+  phone        | "Phone"
+}
+
+pub data Detail { span: Span, kind: Kind }
+
+pub fn find(prose: Prose) -> List<Detail> {
+  var found = List<Detail>(), done = 0
+  for first in 0..prose.words.size {
+    if first < done { continue }
+    for kind in Kind.all {
+      done = end_of(kind, prose, first) else continue
+      found.push(Detail { span: with_prefix(prose, prose.span(first, done), kind), kind })
+      break
+    }
+  }
+
+  found
+}
+
+// The position after the last word of a detail that begins at `first`.
+fn end_of(kind: Kind, prose: Prose, first: Int) -> Int? {
+  match kind {
+    :street => street_end(prose, first)
+    :postcode => postcode_end(prose, first)
+    :email => email_end(prose, first)
+    :phone => phone_end(prose, first)
+  }
+}
+
+// A phone number's "+" or "(" comes before its first word.
+fn with_prefix(prose: Prose, span: Span, kind: Kind) -> Span {
+  has_prefix = kind == :phone and prose.text[..span.start].last_bytes(1) is "+" | "("
+  is_whole = prose.text[..span.start].ends_with("+") or prose.at(span).has(')')
+  if has_prefix and is_whole { Span { ..span, start: span.start - 1 } } else { span }
+}
+
+// A house number, up to three names, and a word such as "Road".
+fn street_end(prose: Prose, first: Int) -> Int? {
+  if not prose.words[first].is_number() { return none }
+  has_letter = prose.words.get(first + 1) is some(next) and next.gap.is_empty() and next.is_letter()
+  name_start = if has_letter { first + 2 } else { first + 1 }
+  var end: Int? = none
+  for at in name_start..min(name_start + 4, prose.words.size) {
+    word = prose.words[at]
+    if not word.follows_space() or not word.is_capitalized() { break }
+    if at > name_start and vocabulary.is_street_type(word.folded) {
+      end = at + 1
+    } else if vocabulary.is_ordinary(word.folded) or word.folded is "county" | "crown" | "supreme" {
+      break
+    }
+  }
+
+  end
+}
+
+// A British postcode, such as LS6 2QT or EC1A 1BB.
+fn postcode_end(prose: Prose, first: Int) -> Int? {
+  if not is_all_capitals(prose.words[first].text) { return none }
+  for size in [4, 5] {
+    words = try prose.words.slice(first, first + size)
+    shape = words.map(word => (if word.is_number() { "9" } else { "A" }).repeat(word.text.size))
+    is_joined = words[1..].all(word => word.gap is "" | " ")
+      and words.all(word => word.text == word.text.upper_ascii())
+    if is_joined
+        and shape.join("") is "A99AA" | "AA99AA" | "A999AA" | "AA999AA" | "A9A9AA" | "AA9A9AA" {
+      return first + size
+    }
+  }
+
+  none
+}
+
+fn email_end(prose: Prose, first: Int) -> Int? {
+  // Only the first word of an address is tried, so a long run isn't read again for each word.
+  if first > 0 and is_in_email(prose.words[first].gap) { return none }
+  var end = first + 1
+  while prose.words.get(end) is some(word) and is_in_email(word.gap) { end += 1 }
+  if prose.words[first + 1..end].any(word => word.gap == "@") { end } else { none }
+}
+
+fn is_in_email(gap: Str) -> Bool { gap is "" | "." | "_" | "-" | "+" | "'" | "@" }
+
+// Ten to thirteen digits that begin with 0 or +, or that are grouped as American numbers are.
+fn phone_end(prose: Prose, first: Int) -> Int? {
+  var groups = List<Int>()
+  for i, word in prose.words[first..] {
+    is_joined = i == 0 or word.gap is " " | "-" | "." | ") " | " (" | ")"
+    if not word.is_number() or not is_joined or groups.sum() + word.text.size > 13 { break }
+    groups.push(word.text.size)
+  }
+
+  start = prose.words[first]
+  is_dialed = start.text.starts_with("0") or start.gap.ends_with("+") or groups == [3, 3, 4]
+  if is_dialed and groups.sum() >= 10 { first + groups.size } else { none }
+}

@@ -1,0 +1,78 @@
+// Puts the names, dates and details that were found into one list, in which nothing overlaps.
+import ./dates { Order, WrittenDate }
+import ./details { Detail }
+import ./mentions { Mention, lists_every_bearer }
+import ./parties { Party }
+import ./prose { Prose, Span, squeeze }
+
+pub type Subject = name(Mention) | date(WrittenDate) | detail(details.Kind)
+
+pub data Finding { span: Span, subject: Subject }
+
+pub fn find(prose: Prose, parties: [Party], order: Order) -> List<Finding> {
+  claim every finding in result {
+    if finding.subject is :name(mention) { lists_every_bearer(mention, parties) }
+  }
+
+  names = mentions.find(prose, parties)
+  written_dates = dates.find(prose, order)
+  proposed = names.map(mention => Finding { span: mention.span, subject: :name(mention) })
+    + written_dates.map(date => Finding { span: date.span, subject: :date(date) })
+    + details.find(prose)
+      .filter(detail => not is_false_street(detail, names, written_dates))
+      .map(detail => Finding { span: detail.span, subject: :detail(detail.kind) })
+
+  without_overlaps(proposed, prose.text.size)
+}
+
+// Neither "in 2019 Anna Hill" nor "on 3 May Reyes Close" is an address.
+fn is_false_street(detail: Detail, names: [Mention], written_dates: [WrittenDate]) -> Bool {
+  if detail.kind != :street { return false }
+  written_dates.any(date => date.span.overlaps(detail.span))
+    or names.any(
+      name => name.span.start < detail.span.end <= name.span.end and not name.is_address()
+    )
+}
+
+// A full date always wins, since every one has to be shifted. After that the longer finding does.
+fn without_overlaps(proposed: [Finding], text_size: Size) -> List<Finding> {
+  claim every finding in result { proposed.has(finding) }
+
+  var is_taken = List.filled(text_size, false), kept = List<Finding>()
+  for finding in proposed.sorted_by(finding => (not finding.is_full_date(), -finding.span.size())) {
+    if is_taken[finding.span.start..finding.span.end].has(true) { continue }
+    is_taken[finding.span.start..finding.span.end].fill(true)
+    kept.push(finding)
+  }
+
+  kept.sorted_by(finding => finding.span.start)
+}
+
+fn Finding.is_full_date(self) -> Bool { @subject is :date(date) and date.precision == :full }
+
+const address_phrases: List<Text> = [
+  "of", "lives at", "who lives at", "lived at", "who lived at", "resides at", "who resides at",
+  "residing at", "is based at", "based at", "whose registered office is at",
+]
+
+// Gives a party that was listed with no address the one that the document introduces it with, as in
+// "Anna Ito, of 3 Mill Lane".
+pub fn with_addresses(prose: Prose, parties: [Party]) -> List<Party> {
+  streets = details.find(prose).filter(detail => detail.kind == :street)
+  names = if streets.is_empty() { [] } else { mentions.find(prose, parties) }
+  var gathered = parties.list()
+  for street in streets {
+    name = names.last_where(mention => mention.span.end <= street.span.start) else continue
+    [only] = name.candidates else continue
+    between = prose.text[name.span.end..street.span.start]
+    if name.doubt is not none or between.size > 40 { continue }
+    if not address_phrases.has(squeeze(between.replace(",", ""))) { continue }
+    for edit party in gathered {
+      if party.id == only.party and party.address.is_blank() {
+        party.address = prose.at(street.span)
+      }
+    }
+  }
+
+  gathered
+}
