@@ -1,0 +1,90 @@
+// Finds what's left that might still identify someone: capitalized words, years and references.
+import ./prose { Prose, Span, Word, fold, has_capital, is_all_capitals, squeeze }
+import ./vocabulary
+
+// A phrase, and every place where it's left. `folded` is what those places have in common.
+pub data Leftover { key folded: Text, text: Text, spans: List<Span> }
+
+// `covered` has the spans that are already dealt with. Phrases are listed as they first appear.
+pub fn find(prose: Prose, covered: [Span]) -> List<Leftover> {
+  var is_free = List.filled(prose.text.size, true)
+  for span in covered { is_free[span.start..span.end].fill(false) }
+
+  var found = Map<Text, Leftover>(), first = 0
+  while first < prose.words.size {
+    end = phrase_end(prose, first, is_free) else {
+      first += 1
+      continue
+    }
+
+    span = prose.span(first, end)
+    text = squeeze(prose.at(span))
+    found.get_or_insert(fold(text), Leftover { folded: fold(text), text, spans: [] }).spans
+      .push(span)
+    first = end
+  }
+
+  found.values()
+}
+
+// The position after the last word of a phrase that begins at `first`, if it's worth a look.
+fn phrase_end(prose: Prose, first: Int, is_free: [Bool]) -> Int? {
+  word = prose.words[first]
+  if not is_free[word.span.start] { return none }
+
+  end = run_end(prose, first, is_free, next => next.gap is "" | "/" | "-")
+  if is_reference(prose.words[first..end]) { return end }
+  if not has_capital(word.text) or is_plain_opening(prose, first) { return none }
+
+  name_end = run_end(prose, first, is_free, continues_name)
+  words = prose.words[first..name_end]
+  is_telling = words.count(other => other.is_letter()) > 1
+    or words.any(other => not other.is_letter() and not vocabulary.is_harmless(other.folded))
+  if is_telling or follows_title(prose, first) { name_end } else { none }
+}
+
+fn run_end(prose: Prose, first: Int, is_free: [Bool], continues: fn(Word) -> Bool) -> Int {
+  var end = first + 1
+  while prose.words.get(end) is some(next) and is_free[next.span.start] and continues(next) {
+    end += 1
+  }
+
+  end
+}
+
+fn continues_name(word: Word) -> Bool {
+  is_attached = word.follows_space() or word.gap is "-" | "." | "'" | "’" | " & "
+  is_attached and has_capital(word.text) and not is_title_or_shouted(word) and word.text != "I"
+}
+
+// A year, a long number, a day such as "16th", or a code such as "PI/0042".
+fn is_reference(words: [Word]) -> Bool {
+  digits = words.filter(word => word.is_number()).sum(word => word.text.size)
+  is_ordinal = words.size == 2 and words[1].folded is "st" | "nd" | "rd" | "th"
+  digits >= 4 or (digits > 0 and (is_ordinal or words.any(word => is_all_capitals(word.text))))
+}
+
+// Whether a word's capital is explained by its being a title, in a heading or first in a sentence.
+fn is_plain_opening(prose: Prose, at: Int) -> Bool {
+  word = prose.words[at]
+  if follows_title(prose, at) { return word.folded == "justice" or word.folded == "and" }
+  is_title_or_shouted(word) or (starts_sentence(prose, at) and vocabulary.is_ordinary(word.folded))
+}
+
+fn is_title_or_shouted(word: Word) -> Bool {
+  is_shouted =
+    is_all_capitals(word.text) and not word.is_letter() and vocabulary.is_ordinary(word.folded)
+  vocabulary.is_title(word.folded) or is_shouted
+}
+
+// Whatever follows "Mr" is a name, however ordinary a word it is.
+fn follows_title(prose: Prose, at: Int) -> Bool {
+  prose.is_one_of(at - 1, ["mr", "mrs", "ms", "miss", "dr"]) and prose.words[at].gap is " " | ". "
+}
+
+fn starts_sentence(prose: Prose, at: Int) -> Bool {
+  at == 0
+    or prose.words[at].starts_line()
+    or prose.words[at].gap.char_list()
+      .any(char => char is '.' | '!' | '?' | ':' | '"' | '“' | '‘' | '(' | ')')
+}
