@@ -8,10 +8,13 @@ import ./key_proofs
 // Asks for the bytes from `start` to `end` to be replaced by `label`, in brackets.
 pub data Swap { start: Size, end: Size, owner: Owner, label: Text } where start < end
 
+// Something that the document may never say, but that an editor may want to write.
+pub data Spare { original: Text, owner: Owner, label: Text }
+
 // `stand_ins` has what was written for each swap.
 pub data Disguise { text: Text, key: Key, stand_ins: List<Text> }
 
-pub fn disguise(document: Str, swaps: [Swap]) -> Disguise {
+pub fn disguise(document: Str, swaps: [Swap], spares: [Spare] = []) -> Disguise {
   require every swap in swaps { swap.end <= document.size }
   require every i in 1..swaps.size { swaps[i - 1].end <= swaps[i].start }
   claim result.key.restore(result.text) == document
@@ -33,6 +36,13 @@ pub fn disguise(document: Str, swaps: [Swap]) -> Disguise {
     invariant every done in 0..i { is_entry_for(key, places[done], swaps[done]) }
 
     places.push(key.enter(spelling(document, swap), swap.owner, swap.label))
+  }
+
+  for spare in spares {
+    invariant key.document == document
+    invariant every done in 0..swaps.size { is_entry_for(key, places[done], swaps[done]) }
+
+    _ = key.enter(spare.original, spare.owner, spare.label)
   }
 
   text = write(key, swaps, places)

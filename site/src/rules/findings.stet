@@ -58,6 +58,9 @@ const address_phrases: List<Text> = [
 // Gives a party that was listed with no address the one that the document introduces it with, as in
 // "Anna Ito, of 3 Mill Lane".
 pub fn with_addresses(prose: Prose, parties: [Party]) -> List<Party> {
+  claim result.size == parties.size
+  claim every i, party in parties { result[i] == Party { ..party, address: result[i].address } }
+
   streets = details.find(prose).filter(detail => detail.kind == :street)
   names = if streets.is_empty() { [] } else { mentions.find(prose, parties) }
   var gathered = parties.list()

@@ -59,7 +59,7 @@ fn Key.unused_stand_in(self, label: Str) -> Text {
   var stand_in = "[{words}]", number = 1
   while not @is_free(stand_in) {
     number += 1
-    stand_in = "[{words} #{number}]"
+    stand_in = "[{words}, spelling {number}]"
   }
 
   stand_in

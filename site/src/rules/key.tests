@@ -13,11 +13,11 @@ test "stand-ins are restored wherever they are, and other brackets stay" {
 }
 
 test "a spelling keeps its stand-in, and a label that's taken gets a number" {
-  var key = Key("The [Witness #2] box was blank.")
+  var key = Key("The [Witness, spelling 2] box was blank.")
   first = key.enter("Ito", :parties([1]), "Witness")
   expect key.enter("Ito", :parties([1]), "Witness") == first
   _ = key.enter("Ito", :parties([2]), "Witness")
-  expect key.entries.map(entry => entry.stand_in) == ["[Witness]", "[Witness #3]"]
+  expect key.entries.map(entry => entry.stand_in) == ["[Witness]", "[Witness, spelling 3]"]
 }
 
 test "any label can be made into a stand-in" (label: Text) {

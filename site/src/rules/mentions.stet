@@ -100,11 +100,12 @@ fn fits(prose: Prose, first: Int, spelling: Spelling) -> Bool {
   }
 
   // The "O" of "O'Brien" doesn't end anyone's name.
-  if prose.words.get(end) is some(next) and doubts.follows_apostrophe(next) { return false }
+  runs_on = prose.words.get(end) is some(next) and doubts.follows_apostrophe(next)
+  if runs_on and prose.words[end - 1].is_letter() { return false }
   match spelling.form {
     :initials =>
       is_all_capitals(prose.at(prose.span(first, end))) and stands_alone(prose, first, end)
-    :abbreviated => is_initial(words[0], words[1])
+    :abbreviated => words.size > 1 and is_initial(words[0], words[1])
     else => words.size > 1 or has_capital(words[0].text) or not is_plain_word(words[0])
   }
 }

@@ -37,6 +37,10 @@ test "a possessive is taken with the name, and a closing quote or a sentence's s
   expect found_in("It was signed M.O. The rest wasn't.") == ["M.O=1"]
 }
 
+test "a name is found even if a quotation mark joins it to the next" {
+  expect found_in("Margaret’Margaret") == ["Margaret=1", "Margaret=1"]
+}
+
 test "parts of other words aren't mentions" {
   expect found_in("Mr M. O'Brien will do so at LS6 2MO, in Reyesville, for H.M.O. patients.")
     .is_empty()
@@ -51,4 +55,8 @@ test "a name that may be someone else's is doubted" {
   expect doubts_in("Mr and Mrs Reyes") == [:mixed_titles]
   expect doubts_in("Mr Reyes, or Surgeon Reyes, or Dr. Reyes") == [none, none, none]
   expect doubts_in("Will it do? DO NOT ask reyes.") == [:plain_word, :plain_word, :plain_word]
+}
+
+test "a name whose first part has no letters does no harm" {
+  expect find(Prose("- a"), [Party { id: 1, name: "- a", role: "Tenant" }]).is_empty()
 }

@@ -2,7 +2,7 @@
 import unicode
 import ./names
 import ./parties { Party }
-import ./prose { Prose, fold }
+import ./prose { Prose, fold, squeeze }
 import ./vocabulary
 
 // `suffix` goes after the party's label in a stand-in.
@@ -52,7 +52,7 @@ pub fn of_all(parties: [Party]) -> List<Spelling> {
 }
 
 fn spell(party: Party, form: Form, text: Str) -> Spelling {
-  Spelling { party: party.id, form, text, words: words_of(text) }
+  Spelling { party: party.id, form, text: squeeze(text), words: words_of(text) }
 }
 
 type Texts = List<(Form, Text)>

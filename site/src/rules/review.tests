@@ -1,0 +1,112 @@
+const cast: List<Party> = [
+  Party { id: 0, name: "Margaret Okafor", role: "Claimant" },
+  Party { id: 0, name: "Daniel Okafor", role: "Witness" },
+  Party { id: 0, name: "Tomás Reyes", role: "Witness" },
+]
+
+fn matter_of(document: Str) -> Matter {
+  var matter = Matter(Shift { weeks: 60 })
+  matter.set_document(document)
+  for party in cast { matter.put_party(party) }
+  matter
+}
+
+fn sent(matter: Matter) -> Text? { of(matter).outgoing()?.text }
+
+test "names become labels, dates move together and details are numbered" {
+  document = """
+    MARGARET OKAFOR
+    Margaret Okafor, of 14 Alder Row, saw Dr Reyes on 9 March 2021. Reyes' note of 2021-03-12 to
+    M.O. at Alder Row came from t@x.example, and Daniel's from d@x.example and T@X.example.
+    """
+  expected = """
+    [CLAIMANT]
+    [Claimant], of [Claimant address], saw Dr [Witness 2 surname] on [14 January 2020]. [Witness 2 surname's] note of [2020-01-17] to
+    [Claimant initials] at [Claimant address, spelling 2] came from [Email 1], and [Witness 1 first name's] from [Email 2] and [Email 1, spelling 2].
+    """
+  expect sent(matter_of(document)) == expected
+}
+
+test "nothing can be sent until each shared surname has an answer of its own" {
+  var matter = matter_of("Okafor told Okafor about the Okafors and Okafor.")
+  spans = of(matter).items.map(item => item.span)
+  choices: List<Answer> = [:means([1]), :means([2]), :means([1, 2]), :leave]
+  for i, answer in choices {
+    expect of(matter).open_questions() == 4 - i and sent(matter) is none
+    matter.answer(spans[i], answer)
+  }
+
+  expect sent(matter)
+    == "[Claimant surname] told [Witness 1 surname] about the [Claimant and Witness 1 family] and Okafor."
+}
+
+test "a date that could be two days is asked about, unless another date settles it" {
+  var matter = matter_of("03/09/2021")
+  expect sent(matter) is none
+  matter.order = :month_first
+  expect sent(matter) == "[01/14/2020]"
+  expect sent(matter_of("09/03/2021, 25/03/2021")) == "[14/01/2020], [30/01/2020]"
+}
+
+test "an editor can use a party's name where the document had only the surname" {
+  review = of(matter_of("Reyes"))
+  expect review.outgoing()?.key.restore("[Witness 2's] view") == "Tomás Reyes’s view"
+}
+
+test "a role that gives a name away is noticed" {
+  var matter = matter_of("")
+  matter.put_party(Party { id: 0, name: "Ana Ito", role: "Okafor's doctor" })
+  expect of(matter).cast.revealing().map(party => party.name) == ["Ana Ito"]
+}
+
+const scraps: List<Text> = [
+  "Margaret", "Okafor", "OKAFOR", "Daniel", "D.", "M.O.", "Reyes", "Tomas", "Mrs", "Mr", "'s", "’",
+  "[", "]", "[Claimant]", "9", "March", "2021", "03/04/2021", "of", "14 Alder Row", "a@b.example",
+  "and", ",", ".", "-", "\n", "\r\n\r\n", "Leeds", "王", "0113 496 0123",
+]
+
+fn document_of(picks: [(u8, Bool)]) -> Text {
+  picks
+    .map(((pick, is_spaced)) => scraps[Int(pick) % scraps.size] + if is_spaced { " " } else { "" })
+    .join("")
+}
+
+// Answers every question, taking the candidates in turn.
+fn answered(document: Str) -> Matter {
+  var matter = matter_of(document)
+  matter.order = :day_first
+  for i, item in of(matter).items {
+    mention = item.mention() else continue
+    matter.answer(item.span, :means([mention.candidates[i % mention.candidates.size].party]))
+  }
+
+  matter
+}
+
+test "any jumble is restored exactly, with no listed name left in the copy" (
+  picks: List<(u8, Bool)>,
+) {
+  document = document_of(picks)
+  review = of(answered(document))
+  outgoing = review.outgoing() else panic("a question is open")
+  expect outgoing.key.restore(outgoing.text) == document
+  for word in Prose(outgoing.text).words {
+    expect word.folded is not "margaret" | "daniel" | "okafor" | "reyes" | "tomas"
+  }
+}
+
+test "in any jumble, mentions of different parties get different stand-ins" (
+  picks: List<(u8, Bool)>,
+) {
+  items = of(answered(document_of(picks))).items
+  for a in items {
+    for b in items { expect a.answer == b.answer or a.stand_in != b.stand_in }
+  }
+}
+
+test "any text and any parties can be reviewed" (document: Text, party: Party) {
+  var matter = matter_of("{document} {party.name} {party.address}")
+  matter.put_party(party)
+  review = of(matter)
+  expect review.disguise.key.restore(review.disguise.text) == matter.document
+}

@@ -1,0 +1,72 @@
+// Chooses the words that go in each stand-in.
+import unicode
+import ./details
+import ./disguise { Spare }
+import ./key
+import ./mentions { Mention }
+import ./parties { Party }
+import ./prose { Prose, is_all_capitals }
+import ./spellings { Form }
+
+// The parties, each with its label.
+pub type Cast { pub readonly parties: List<Party>, labels: List<Text> }
+
+pub fn Cast.new(members: List<Party>) -> Cast {
+  Cast { parties: members, labels: parties.labels(members) }
+}
+
+pub fn Cast.position(self, id: Int) -> Int? { @parties.find_where(party => party.id == id) }
+
+pub fn Cast.label(self, id: Int) -> Str {
+  @labels[@position(id) else panic("there's no party {id}")]
+}
+
+// The label for a mention that's written as `text`, and that means these parties.
+pub fn Cast.label_for(self, mention: Mention, text: Str, ids: [Int]) -> Text {
+  form = mention.candidates.first_where(candidate => ids.has(candidate.party))?.form else Form.full
+  who = ids.map(id => "{@label(id)}").join(" and ")
+  label = "{who}{form.suffix}{if mention.is_possessive { "'s" } else { "" }}"
+
+  // A name in a heading is in capitals, and so is its stand-in.
+  is_heading = is_all_capitals(text)
+    and form is :full | :surname | :given | :short
+    and text.bytes.all(byte => not byte.is_digit())
+  if is_heading { unicode.upper(label) } else { label }
+}
+
+// Each party's name and surname go in the key, with their possessives, even if they aren't used.
+pub fn Cast.spares(self) -> List<Spare> {
+  var spares = List<Spare>()
+  for party in @parties {
+    known = spellings.of_all([party])
+    whole_name = known.find_where(spelling => spelling.form == :full)
+    surname = known.find_last_where(spelling => spelling.form == :surname)
+    for found in [whole_name, surname] {
+      spelling = known[found else continue]
+      owner = key.Owner.parties([party.id])
+      label = "{@label(party.id)}{spelling.form.suffix}"
+      spares.push(Spare { original: spelling.text, owner, label })
+      spares.push(Spare { original: "{spelling.text}’s", owner, label: "{label}'s" })
+    }
+  }
+
+  spares
+}
+
+// The parties whose role has a party's name in it, as "Okafor's doctor" does.
+pub fn Cast.revealing(self) -> List<Party> {
+  @parties.filter(party => not mentions.find(Prose(party.role), @parties).is_empty())
+}
+
+// Numbers the details of each kind, as in "Email 2".
+pub type Numbering { seen: Map<Text, List<List<Text>>> = Map() }
+
+pub fn Numbering.new() -> Numbering { Numbering {} }
+
+pub fn Numbering.label(edit self, kind: details.Kind, text: Str) -> Text {
+  words = spellings.words_of(text)
+  edit seen = @seen.get_or_insert(kind.label, [])
+  at = seen.find(words) else seen.size
+  seen.push_unique(words)
+  "{kind.label} {at + 1}"
+}
