@@ -1,0 +1,66 @@
+// The matter that's open, and every way in which the page changes it.
+import storage
+import extra/undo
+import ./rules/matter { Matter }
+import ./rules/parties { Party }
+import ./rules/review
+import ./rules/sample
+import ./rules/shift { Shift }
+
+var first_shift = random_shift()
+
+// The matter outlasts a reload, but it's confidential, so it goes when the tab is closed.
+live saved = storage.slot("matter", Matter(@first_shift), area: :session)
+
+pub live current = @saved.value
+pub live reviewed = review.of(@current)
+
+var history = undo.History<Matter>.new(max_steps: 100)
+var is_typing = false
+
+pub live can_undo = @history.can_undo()
+
+fn random_shift(previous: Shift? = none) -> Shift {
+  shift.pick(Random.below(1_000_000), previous: previous)
+}
+
+// Makes a change as one step that can be undone.
+fn change(make_change: fn(edit Matter)) {
+  var changed = copy @current
+  @history.change(edit changed, make_change)
+  @saved.set(changed)
+  @is_typing = false
+}
+
+pub fn undo_last() {
+  var earlier = copy @current
+  if @history.undo(edit earlier) { @saved.set(earlier) }
+  @is_typing = false
+}
+
+// A whole burst of typing is one step.
+pub fn type_document(text: Str) {
+  if not @is_typing { @history.record(@current) }
+  @is_typing = true
+  var changed = copy @current
+  changed.set_document(text)
+  @saved.set(changed)
+}
+
+pub fn replace_document(text: Str) { change(it => it.set_document(text)) }
+
+pub fn load_sample() {
+  loaded = sample.matter(random_shift())
+  change(it => it = copy loaded)
+}
+
+// This forgets the history too, since the point is to leave nothing behind.
+pub fn clear() {
+  @saved.set(Matter(random_shift()))
+  @history.clear()
+  @is_typing = false
+}
+
+pub fn put_party(party: Party) { change(it => it.put_party(party)) }
+
+pub fn remove_party(id: Int) { change(it => it.remove_party(id)) }
