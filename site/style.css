@@ -41,6 +41,35 @@ main {
 
 .wordmark svg { color: var(--primary-text) }
 
+.steps {
+  grid-area: steps;
+  align-self: stretch;
+  gap: clamp(0.25rem, 2vw, 1.75rem);
+  justify-content: space-around;
+  border: 0;
+  box-shadow: none;
+}
+
+.steps [role="tab"] {
+  height: auto;
+  min-height: 2.75rem;
+}
+
+.step-number {
+  display: grid;
+  place-content: center;
+  width: 1.35rem;
+  height: 1.35rem;
+  border-radius: 50%;
+  background: var(--accent);
+  font-size: 0.75rem;
+}
+
+[aria-selected="true"] > .step-number {
+  background: var(--primary);
+  color: var(--primary-foreground);
+}
+
 .masthead-tools {
   display: flex;
   grid-area: tools;
@@ -61,6 +90,18 @@ main {
   display: grid;
   grid-template-columns: minmax(0, 1fr);
   gap: 1rem;
+}
+
+.settled {
+  display: flex;
+  gap: 0.5rem;
+  color: var(--muted-foreground);
+}
+
+.settled svg {
+  flex: none;
+  margin-top: 0.2em;
+  color: var(--success);
 }
 
 .paper,
@@ -150,7 +191,34 @@ main {
   font: 500 0.84em var(--font-sans);
 }
 
+.real.open,
+.stand-in.open {
+  --ink: light-dark(#5c3b00, #ffe9b0);
+  --tint: light-dark(#ffd970, #6b4c00);
+  background: var(--tint);
+  text-decoration: none;
+}
+
+.real.left {
+  --ink: var(--foreground);
+  text-decoration-style: dotted;
+}
+
+@media (width >= 60rem) {
+  /* The padding leaves room for the panels' shadows. */
+  .follows {
+    position: sticky;
+    top: 0;
+    max-height: 100vh;
+    margin: -1rem -0.5rem;
+    padding: 1rem 0.5rem;
+    overflow-y: auto;
+  }
+}
+
 @media (width < 60rem) {
+  .aside-first > aside > :first-child { order: -1 }
+  .aside-first > aside { display: contents }
   .masthead { grid-template: "wordmark tools" 3rem "steps steps" auto / 1fr auto }
   .workbench { grid-template-columns: minmax(0, 1fr) }
 }

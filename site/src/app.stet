@@ -1,11 +1,14 @@
 // A page that disguises the people and dates in a document, and later restores them.
 import icons { Icon }
 import widgets/dialog
+import widgets/tabs
 import widgets/toasts
 import widgets/tooltips
 import ./desk
+import ./steps { Step }
 import ./views/party_dialog { PartyDialog }
 import ./views/prepare { Prepare }
+import ./views/review_step { ReviewStep }
 
 action start_over() {
   skip if running
@@ -16,12 +19,26 @@ action start_over() {
     accept: "Clear everything",
     is_destructive: true,
   )
-  if is_sure { desk.clear() }
+  if not is_sure { return }
+  desk.clear()
+  steps.go_to(:prepare)
 }
 
 view Page() {
-  <header class="masthead">
+  <header id="top" class="masthead">
     <span class="wordmark"><Icon name={icons.venetian_mask}/>"Disguiser"</span>
+    <tabs.Tabs
+      id="steps"
+      class="steps"
+      aria-label="Steps"
+      items={Step.all}
+      selected={steps.current}
+      on.select={steps.go_to(value)}
+    >
+      view label(step) {
+        <span class="step-number" aria-hidden="true">{Int(step) + 1}</span> {step.title}
+      }
+    </tabs.Tabs>
     <div class="masthead-tools">
       <button class="ghost small" disabled={not desk.can_undo} on.click={desk.undo_last()}>
         <Icon name={icons.undo_2}/>"Undo"
@@ -32,7 +49,12 @@ view Page() {
     </div>
   </header>
   <main>
-    <Prepare/>
+    <tabs.Panel id="steps">
+      match steps.current {
+        :prepare => <Prepare/>
+        :review => <ReviewStep/>
+      }
+    </tabs.Panel>
   </main>
   <PartyDialog/>
   <dialog.ConfirmDialog/>

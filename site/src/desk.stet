@@ -1,8 +1,10 @@
 // The matter that's open, and every way in which the page changes it.
 import storage
 import extra/undo
+import ./rules/answers { Answer }
 import ./rules/matter { Matter }
 import ./rules/parties { Party }
+import ./rules/prose { Span }
 import ./rules/review
 import ./rules/sample
 import ./rules/shift { Shift }
@@ -64,3 +66,7 @@ pub fn clear() {
 pub fn put_party(party: Party) { change(it => it.put_party(party)) }
 
 pub fn remove_party(id: Int) { change(it => it.remove_party(id)) }
+
+pub fn answer(spans: [Span], given: Answer) {
+  change(it => for span in spans { it.answer(span, given) })
+}

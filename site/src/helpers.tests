@@ -1,5 +1,5 @@
 // Things that a person does in many of the page tests.
-import test_tabs { BrowserTab, open_tab }
+import test_tabs { BrowserTab, css, open_tab }
 
 pub fn add_party(tab: BrowserTab, name: Str, role: Str) {
   tab.click("Add a party")
@@ -13,3 +13,14 @@ pub fn open_sample() -> BrowserTab {
   tab.click("Try a sample case")
   tab
 }
+
+// Opens the review of a document, with these names and roles as its parties.
+pub fn open_review(document: Str, parties: [(Str, Str)]) -> BrowserTab {
+  tab = open_tab("/")
+  tab.type(css("textarea"), document)
+  for (name, role) in parties { add_party(tab, name, role) }
+  tab.click("Review the disguise")
+  tab
+}
+
+pub fn choose(tab: BrowserTab, name: Str) { tab.click(css(".choice", showing: name)) }

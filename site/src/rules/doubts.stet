@@ -76,7 +76,7 @@ fn could_be_plain_word(prose: Prose, found: Match) -> Bool {
 }
 
 // The titles before a name, of which "Mr and Mrs" has two.
-fn titles_before(prose: Prose, at: Int) -> List<Text> {
+pub fn titles_before(prose: Prose, at: Int) -> List<Text> {
   var titles = List<Text>()
   for i in reverse 0..at {
     word = prose.words[i]

@@ -12,6 +12,7 @@ pub data Candidate { party: Int, form: Form }
 pub data Mention {
   span: Span,
   words: List<Text>,
+  titles: List<Text> = [],
   candidates: List<Candidate>,
   is_possessive: Bool,
   doubt: Doubt?,
@@ -45,6 +46,7 @@ pub fn find(prose: Prose, parties: [Party]) -> List<Mention> {
     mentions.push(Mention {
       span,
       words: found.spelling.words,
+      titles: doubts.titles_before(prose, found.first),
       candidates: candidates_for(found.spelling.words, known),
       is_possessive,
       doubt: doubts.about(prose, found, parties, mixed),

@@ -32,7 +32,7 @@ pub view PartyList() {
 view PartyCard(party: Party, is_revealing: Bool) {
   live usages = tallies.usages(desk.reviewed, party.id)
 
-  <li class="party ink-{inks.of_party(party.id)}">
+  <li class="party {inks.of_party(party.id)}">
     <div class="who">
       <strong>{party.name}</strong>
       <span class="stand-in">"[{desk.reviewed.cast.label(party.id)}]"</span>

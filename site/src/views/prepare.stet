@@ -1,6 +1,7 @@
 // The first step: the document, and who is in it.
 import icons { Icon }
 import ../desk
+import ./notices { GoTo }
 import ./party_list { PartyList }
 import ./text_file { Paper }
 
@@ -22,6 +23,7 @@ pub view Prepare() {
     </Paper>
     <aside>
       <PartyList/>
+      if not desk.current.document.is_blank() { <GoTo step={:review}>"Review the disguise"</GoTo> }
     </aside>
   </div>
 }

@@ -1,0 +1,18 @@
+// The second step: see the disguise, and settle whatever is in doubt.
+import ../desk
+import ./comparison { Comparison }
+import ./notices { NoDocument }
+import ./question { Questions }
+
+pub view ReviewStep() {
+  if desk.current.document.is_blank() {
+    <NoDocument/>
+  } else {
+    <div class="workbench aside-first">
+      <Comparison/>
+      <aside class="follows">
+        <Questions/>
+      </aside>
+    </div>
+  }
+}

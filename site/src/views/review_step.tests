@@ -1,0 +1,71 @@
+import test_tabs { css, open_tab, role }
+import ../helpers { choose, open_review }
+
+with test_tabs
+
+const itos: [(Str, Str); 2] = [("Anna Ito", "Buyer"), ("Ken Ito", "Seller")]
+
+test "a shared surname is asked about, one mention at a time" {
+  tab = open_review("Anna Ito paid.\n\nMs Ito sued Mr Ito.", itos)
+  expect tab.texts(css(".disguised")) == ["[Buyer] paid.", "Ms [Who?] sued Mr [Who?]."]
+  expect tab.texts(css(".original")) == ["Anna Ito paid.", "Ms Ito sued Mr Ito."]
+  expect tab.is_visible("2 to answer")
+  choose(tab, "Anna Ito")
+  expect tab.is_visible("1 to answer") and tab.is_focused(css("#question"))
+  choose(tab, "Ken Ito")
+  expect tab.texts(css(".disguised"))[1] == "Ms [Buyer surname] sued Mr [Seller surname]."
+  expect tab.has_text(css("#question"), "No name is in doubt.")
+}
+
+test "a double click answers one question" {
+  tab = open_review("Ito sued Ito.", itos)
+  tab.double_click(css(".choice", showing: "Anna Ito"))
+  expect tab.texts(css(".disguised")) == ["[Buyer surname] sued [Who?]."]
+}
+
+test "one answer can cover every mention with the same title, and no other" {
+  tab = open_review("Ms Ito, Mr Ito, Ms Ito's son, Ito.", itos)
+  tab.click("Answer for 1 more like this too")
+  choose(tab, "Anna Ito")
+  expect tab.texts(css(".disguised"))
+    == ["Ms [Buyer surname], Mr [Who?], Ms [Buyer surname's] son, [Who?]."]
+}
+
+test "an answer can be changed by clicking the name, and undone" {
+  tab = open_review("Ito left.", itos)
+  choose(tab, "Anna Ito")
+  tab.click(css(".original [role=button]"))
+  expect tab.texts(css(".choice[aria-pressed=true] .stand-in")) == ["[Buyer]"]
+  choose(tab, "Both of them")
+  expect tab.texts(css(".disguised")) == ["[Buyer and Seller surname] left."]
+  tab.press_in(css(".original [role=button]"), "enter")
+  tab.click("Leave it as written")
+  expect tab.texts(css(".disguised")) == ["Ito left."]
+  tab.click("Undo")
+  expect tab.texts(css(".disguised")) == ["[Buyer and Seller surname] left."]
+}
+
+test "an unlisted namesake can be added from the question" {
+  tab = open_review("Anna Ito met Yuki Ito.", [("Anna Ito", "Buyer")])
+  expect tab.is_visible("Nobody on your list is called “Yuki Ito”.")
+  tab.click("Someone else…")
+  tab.click("Witness")
+  tab.click("Save party")
+  expect tab.texts(css(".disguised")) == ["[Buyer] met [Witness]."]
+}
+
+test "listing a second party with the surname reopens what was taken to be the first" {
+  tab = open_review("Ito left.", [("Anna Ito", "Buyer")])
+  expect tab.texts(css(".disguised")) == ["[Buyer surname] left."]
+  tab.click(role(:tab, "Parties"))
+  helpers.add_party(tab, "Ken Ito", "Seller")
+  tab.click(role(:tab, "Review"))
+  expect tab.texts(css(".disguised")) == ["[Who?] left."]
+}
+
+test "with no document, the review says where to begin" {
+  tab = open_tab("/")
+  tab.click(role(:tab, "Review"))
+  tab.click("Add a document")
+  expect tab.is_visible("Try a sample case")
+}
