@@ -199,6 +199,14 @@ main {
   text-decoration: none;
 }
 
+.leftover {
+  padding: 0;
+  background: light-dark(#ffe4e1, #4d2426);
+  color: inherit;
+  text-decoration: underline wavy 1px var(--destructive);
+  text-underline-offset: 0.22em;
+}
+
 .real.left {
   --ink: var(--foreground);
   text-decoration-style: dotted;

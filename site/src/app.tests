@@ -83,3 +83,14 @@ test "a text file can be dropped on the page, and a Word file is turned away" {
   expect tab.value(css("textarea")) == "Ito sued."
   expect tab.has_text(css(".toast"), "case.docx isn't a plain text file.")
 }
+
+test "names in the document are offered as parties" {
+  tab = open_tab("/")
+  tab.type(css("textarea"), "Anna Ito of Leeds sued Arden Bank. The writ reached Arden Bank.")
+  expect tab.texts(css(".suggestions button")) == ["Arden Bank", "Anna Ito"]
+  tab.click("Add Arden Bank")
+  expect tab.attribute("Organization", "aria-pressed") == "true"
+  tab.click("Defendant")
+  tab.click("Save party")
+  expect tab.texts(css(".suggestions button")) == ["Anna Ito"]
+}

@@ -16,6 +16,7 @@ live saved = storage.slot("matter", Matter(@first_shift), area: :session)
 
 pub live current = @saved.value
 pub live reviewed = review.of(@current)
+pub live unchecked = @reviewed.leftovers.filter(leftover => not @current.kept.has(leftover.folded))
 
 var history = undo.History<Matter>.new(max_steps: 100)
 var is_typing = false
@@ -69,4 +70,12 @@ pub fn remove_party(id: Int) { change(it => it.remove_party(id)) }
 
 pub fn answer(spans: [Span], given: Answer) {
   change(it => for span in spans { it.answer(span, given) })
+}
+
+pub fn set_kept(folded: Str, is_kept: Bool) {
+  change(it => if is_kept {
+    it.kept.push_unique(folded)
+  } else {
+    it.kept.retain(word => word != folded)
+  })
 }

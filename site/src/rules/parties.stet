@@ -1,6 +1,7 @@
 // The people and things that are to be hidden, and the labels that they go by.
 import json { Json }
-import ./prose { fold, squeeze }
+import ./prose { Prose, fold, squeeze }
+import ./vocabulary
 
 // A term is anything that's hidden just as it's spelled, such as a town or a claim number.
 pub table Kind | title: Str {
@@ -21,6 +22,12 @@ pub data Party {
 }
 
 pub Party is Json
+
+pub fn guess_kind(name: Str) -> Kind {
+  is_body =
+    name.has('&') or Prose(name).words.any(word => vocabulary.is_organization_word(word.folded))
+  if is_body { :organization } else { :person }
+}
 
 // Returns each party's label. That's its role, with a number if another party has the same one.
 pub fn labels(parties: [Party]) -> List<Text> {

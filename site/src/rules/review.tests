@@ -110,3 +110,12 @@ test "any text and any parties can be reviewed" (document: Text, party: Party) {
   review = of(matter)
   expect review.disguise.key.restore(review.disguise.text) == matter.document
 }
+
+test "hiding a leftover leaves none of it showing" (picks: List<(u8, Bool)>, which: Size) {
+  var matter = matter_of(document_of(picks))
+  before = of(matter).leftovers
+  if before.is_empty() { return }
+  hidden = before[which % before.size]
+  matter.put_party(Party { id: 0, name: hidden.text, role: "Detail", kind: :term })
+  expect of(matter).leftovers.all(leftover => leftover.folded != hidden.folded)
+}

@@ -1,4 +1,5 @@
 // Counts and lists for the page to show, which are worked out from a review.
+import ./leftovers { Leftover }
 import ./prose { squeeze }
 import ./review { Review }
 
@@ -19,4 +20,15 @@ pub fn usages(reviewed: Review, party: Int) -> List<Usage> {
   }
 
   found.values()
+}
+
+const most_suggestions = 8
+
+// The leftovers that look like whole names, with the commonest first.
+pub fn likely_parties(leftovers: [Leftover]) -> List<Text> {
+  leftovers
+    .filter(leftover => leftover.text.has(' '))
+    .sorted_by(leftover => -leftover.spans.size)
+    .first_items(most_suggestions)
+    .map(leftover => leftover.text)
 }

@@ -13,6 +13,11 @@ const particles = set_of("van von der den de del della di da dos du la le el al 
 
 const company_suffixes = set_of("ltd limited llc llp plc inc incorporated corp corporation co gmbh")
 
+const kinds_of_body = set_of("""
+  association bank clinic college company council group holdings hospital infirmary insurance
+  partners school services society trust university
+  """)
+
 const street_types = set_of("""
   street road avenue lane drive row way close court crescent terrace place square gardens grove
   boulevard highway parade walk hill mews wharf quay park circle parkway
@@ -53,6 +58,10 @@ pub fn is_name_suffix(word: Str) -> Bool { name_suffixes.has(word) }
 pub fn is_particle(word: Str) -> Bool { particles.has(word) }
 
 pub fn is_company_suffix(word: Str) -> Bool { company_suffixes.has(word) }
+
+pub fn is_organization_word(word: Str) -> Bool {
+  is_company_suffix(word) or kinds_of_body.has(word)
+}
 
 pub fn is_street_type(word: Str) -> Bool { street_types.has(unabbreviated(word)) }
 

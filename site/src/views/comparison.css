@@ -11,6 +11,7 @@
   gap: clamp(1rem, 4vw, 3rem);
 }
 
+mark,
 [role="button"] {
   border-radius: 0.25em;
   cursor: pointer;

@@ -1,8 +1,12 @@
 // The document and its disguise, side by side.
+import widgets/menus
 import ../desk
+import ../rules/leftovers { Leftover }
 import ../rules/markup { Run }
+import ../rules/prose { Span }
 import ../rules/review { Item }
 import ./inks
+import ./leftover_list
 import ./selection
 
 table Layout | title: Str {
@@ -11,9 +15,13 @@ table Layout | title: Str {
   disguised  | "Disguised"
 }
 
+// A leftover has the id of its menu in the list.
+type Mark = found(Item) | leftover(text: Text, menu_id: HtmlName)
+
 pub view Comparison() {
   var layout = if Window.size().0 < 700 { Layout.disguised } else { Layout.both }
-  live marks = desk.reviewed.items.map(item => (item.span, item))
+  live marks = desk.reviewed.items.map(item => (item.span, Mark.found(item)))
+    + desk.unchecked.flat_map(marks_for)
   live lines = markup.lines(desk.current.document, @marks)
 
   <section class="paper" aria-label="Document">
@@ -42,13 +50,30 @@ pub view Comparison() {
   </section>
 }
 
-view Runs(runs: List<Run<Item>>, is_disguised: Bool) {
+fn marks_for(leftover: Leftover) -> List<(Span, Mark)> {
+  leftover.spans.map(span => {
+    (
+      span,
+      Mark.leftover(desk.current.document[span.start..span.end], leftover_list.menu_id(leftover)),
+    )
+  })
+}
+
+view Runs(runs: List<Run<Mark>>, is_disguised: Bool) {
   for i, run in runs key i {
     match run {
       :plain(text) => "{text}"
-      :marked(item) => <Found item={item} is_disguised={is_disguised}/>
+      :marked(:found(item)) => <Found item={item} is_disguised={is_disguised}/>
+      :marked(:leftover(text, menu_id)) => <mark class="leftover" on.click={open_menu(menu_id)}>
+        {text}
+      </mark>
     }
   }
+}
+
+fn open_menu(id: Str) {
+  Window.scroll_into_view(id)
+  menus.open_menu(id)
 }
 
 view Found(item: Item, is_disguised: Bool) {

@@ -49,3 +49,10 @@
 .usage.unsure { border: 1px dashed var(--warning-mark) }
 
 .usage b { color: var(--warning) }
+
+.suggestions {
+  display: flex;
+  flex-wrap: wrap;
+  align-items: center;
+  gap: 0.35rem;
+}

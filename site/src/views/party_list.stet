@@ -8,6 +8,7 @@ import ./party_dialog
 
 pub view PartyList() {
   live revealing = desk.reviewed.cast.revealing()
+  live suggested = tallies.likely_parties(desk.unchecked)
 
   <section class="panel" aria-label="Parties">
     <header>
@@ -26,6 +27,20 @@ pub view PartyList() {
         <PartyCard party={party} is_revealing={@revealing.any(other => other.id == party.id)}/>
       }
     </ul>
+    if not @suggested.is_empty() {
+      <p class="suggestions">
+        <span class="muted">"Also named:"</span>
+        for name in @suggested {
+          <button
+            class="small"
+            aria-label="Add {name}"
+            on.click={party_dialog.open_new(name: name, kind: parties.guess_kind(name))}
+          >
+            <Icon name={icons.plus}/>{name}
+          </button>
+        }
+      </p>
+    }
   </section>
 }
 

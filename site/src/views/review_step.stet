@@ -1,6 +1,7 @@
 // The second step: see the disguise, and settle whatever is in doubt.
 import ../desk
 import ./comparison { Comparison }
+import ./leftover_list { LeftoverList }
 import ./notices { NoDocument }
 import ./question { Questions }
 
@@ -12,6 +13,7 @@ pub view ReviewStep() {
       <Comparison/>
       <aside class="follows">
         <Questions/>
+        <LeftoverList/>
       </aside>
     </div>
   }

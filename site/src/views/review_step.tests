@@ -69,3 +69,21 @@ test "with no document, the review says where to begin" {
   tab.click("Add a document")
   expect tab.is_visible("Try a sample case")
 }
+
+test "leftover words are highlighted, and can be hidden or kept" {
+  tab = open_review("Priya Nair left Leeds for York in 2019. Ms Nair liked Leeds.", [])
+  expect tab.texts(css(".phrase")) == ["Priya Nair", "Leeds ×2", "York", "2019", "Nair"]
+  expect tab.count(css(".disguised mark")) == 6 and tab.is_visible("5 to check")
+  tab.click("Hide Priya Nair")
+  tab.click("A person")
+  tab.click("Hide Leeds")
+  tab.click("A place")
+  tab.click(css(".disguised mark", text: "York"))
+  tab.click("A place")
+  tab.click("Keep 2019")
+  expect tab.texts(css(".disguised"))
+    == ["[Person] left [Place 1] for [Place 2] in 2019. Ms [Person surname] liked [Place 1]."]
+  expect tab.count(css(".disguised mark")) == 0
+  tab.click("Check 2019 again")
+  expect tab.texts(css(".disguised mark")) == ["2019"]
+}
