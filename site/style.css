@@ -112,6 +112,8 @@ main {
 
 .paper { border-radius: 3px }
 
+:is(.paper, .panel) p { margin: 0 }
+
 .panel {
   display: grid;
   grid-template-columns: minmax(0, 1fr);
@@ -163,9 +165,9 @@ main {
 .ink-0 { --hue: 255 }
 .ink-1 { --hue: 155 }
 .ink-2 { --hue: 310 }
-.ink-3 { --hue: 25 }
-.ink-4 { --hue: 200 }
-.ink-5 { --hue: 120 }
+.ink-3 { --hue: 55 }
+.ink-4 { --hue: 205 }
+.ink-5 { --hue: 115 }
 
 .real,
 .stand-in {

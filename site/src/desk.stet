@@ -2,6 +2,7 @@
 import storage
 import extra/undo
 import ./rules/answers { Answer }
+import ./rules/dates { Order }
 import ./rules/matter { Matter }
 import ./rules/parties { Party }
 import ./rules/prose { Span }
@@ -78,4 +79,11 @@ pub fn set_kept(folded: Str, is_kept: Bool) {
   } else {
     it.kept.retain(word => word != folded)
   })
+}
+
+pub fn set_order(order: Order) { change(it => it.order = order) }
+
+pub fn shift_again() {
+  next = random_shift(previous: @current.shift)
+  change(it => it.shift = next)
 }

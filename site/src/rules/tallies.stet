@@ -1,7 +1,9 @@
 // Counts and lists for the page to show, which are worked out from a review.
+import time { Date }
 import ./leftovers { Leftover }
 import ./prose { squeeze }
 import ./review { Review }
+import ./shift { Shift }
 
 // One way in which the document writes a party. It `is_unsure` if some use of it is still open.
 pub data Usage { key text: Text, count: Int, is_unsure: Bool }
@@ -31,4 +33,23 @@ pub fn likely_parties(leftovers: [Leftover]) -> List<Text> {
     .sorted_by(leftover => -leftover.spans.size)
     .first_items(most_suggestions)
     .map(leftover => leftover.text)
+}
+
+// A day that the document names in full. `gap` is the number of days since the one before.
+pub data Rung { key real: Date, shifted: Date, gap: Int? }
+
+// Each full date once, from the earliest to the latest.
+pub fn timeline(reviewed: Review, shift: Shift) -> List<Rung> {
+  var days = List<Date>()
+  for item in reviewed.items {
+    if item.subject is :date(date) and date.precision == :full { days.extend(date.days) }
+  }
+
+  days.sort()
+  days.dedup()
+  List.filled_by(days.size, i => Rung {
+    real: days[i],
+    shifted: shift.apply(days[i]),
+    gap: if i == 0 { none } else { time.days_between(days[i - 1], days[i]) },
+  })
 }

@@ -1,3 +1,5 @@
+p { text-wrap: wrap }
+
 .spaced { margin-top: 1.1em }
 
 .both {

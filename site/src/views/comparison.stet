@@ -77,7 +77,7 @@ fn open_menu(id: Str) {
 }
 
 view Found(item: Item, is_disguised: Bool) {
-  live written = item.stand_in else item.text
+  live written = if item.is_open() { "[Who?]" } else { item.stand_in else item.text }
   live look: Literal = if is_disguised and item.stand_in is not none { "stand-in" } else { "real" }
   live shown = if is_disguised { @written } else { item.text }
   live tip = if item.stand_in is none {

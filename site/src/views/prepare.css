@@ -43,6 +43,7 @@ h1 em { color: var(--primary-text) }
 .specimen p {
   font-family: var(--font-paper);
   font-size: 1.15rem;
+  margin: 0;
 }
 
 @media (width < 60rem) {

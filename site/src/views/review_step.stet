@@ -4,6 +4,7 @@ import ./comparison { Comparison }
 import ./leftover_list { LeftoverList }
 import ./notices { NoDocument }
 import ./question { Questions }
+import ./timeline { Timeline }
 
 pub view ReviewStep() {
   if desk.current.document.is_blank() {
@@ -14,6 +15,7 @@ pub view ReviewStep() {
       <aside class="follows">
         <Questions/>
         <LeftoverList/>
+        <Timeline/>
       </aside>
     </div>
   }

@@ -1,4 +1,5 @@
-import test_tabs { css, open_tab, role }
+import test_tabs { BrowserTab, css, open_tab, role }
+import time
 import ../helpers { choose, open_review }
 
 with test_tabs
@@ -86,4 +87,33 @@ test "leftover words are highlighted, and can be hidden or kept" {
   expect tab.count(css(".disguised mark")) == 0
   tab.click("Check 2019 again")
   expect tab.texts(css(".disguised mark")) == ["2019"]
+}
+
+fn days_shifted(tab: BrowserTab) -> Int {
+  tab.texts(css(".shift strong"))[0].replace(",", "").trim_suffix(" days").to_int()
+    else panic("no shift")
+}
+
+test "the timeline has each full date once, in order, with the days between" {
+  tab = open_review("2020-03-01, 28 February 2020, 1 March 2020, 2 March 2020 and May 2020.", [])
+  expect tab.texts(css(".before")) == ["28 Feb 2020", "1 Mar 2020", "2 Mar 2020"]
+  expect tab.texts(css(".gap")) == ["2 days", "1 day"]
+
+  first_shift = days_shifted(tab)
+  tab.click("Pick another shift")
+  expect days_shifted(tab) != first_shift
+  moved =
+    time.Date { year: 2020, month: 3, day: 1 }.plus_days(-days_shifted(tab)) else panic("no date")
+  expect tab.texts(css(".disguised .date"))[0] == "[{moved}]"
+  expect tab.texts(css(".after"))[1]
+    == "{moved.day} {time.month_names[moved.month - 1][..3]} {moved.year}"
+}
+
+test "the order of a date's figures is asked for" {
+  tab = open_review("Signed on 03/04/2021.", [])
+  expect tab.count(css(".unanswered")) == 1 and tab.is_visible("How is 03/04/2021 read?")
+  tab.click("Month first")
+  expect tab.count(css(".unanswered")) == 0 and tab.texts(css(".before")) == ["4 Mar 2021"]
+  tab.click("Day first")
+  expect tab.texts(css(".before")) == ["3 Apr 2021"]
 }

@@ -1,0 +1,58 @@
+// The dates: how far they move, and how the ones in figures are read.
+import icons { Icon }
+import ../desk
+import ../rules/date_style
+import ../rules/dates { Order }
+import ../rules/tallies
+
+pub view Timeline() {
+  live rungs = tallies.timeline(desk.reviewed, desk.current.shift)
+  live has_partial =
+    desk.reviewed.items.any(item => item.subject is :date(date) and date.precision != :full)
+
+  <section class="panel" aria-label="Dates">
+    <header>
+      <h2>"Dates"</h2>
+      <button class="small ghost" on.click={desk.shift_again()}>
+        <Icon name={icons.dices}/>"Pick another shift"
+      </button>
+    </header>
+    <p class="muted shift">
+      "Every date moves back " <strong>"{desk.current.shift.days().with_commas()} days"</strong>
+      ", so the gaps and the weekdays stay true."
+      if @has_partial { " One with no day or no year moves by about as much." }
+    </p>
+    if desk.reviewed.unclear_date is some(example) { <OrderChoice example={example}/> }
+    <ol>
+      for rung in @rungs {
+        <li>
+          if rung.gap is some(days) { <small class="gap">{days.with_noun("day", "days")}</small> }
+          <span class="before">{date_style.plain(rung.real)}</span>
+          <span class="after stand-in date">{date_style.plain(rung.shifted)}</span>
+        </li>
+      }
+    </ol>
+  </section>
+}
+
+view OrderChoice(example: Str) {
+  <div
+    class="order"
+    class.unanswered={desk.reviewed.needs_order()}
+    role="group"
+    aria-label="Order of dates"
+  >
+    <span>"How is {example} read?"</span>
+    <div class="segmented">
+      for order in Order.all {
+        <button
+          class="small"
+          aria-pressed={desk.reviewed.order == order}
+          on.click={desk.set_order(order)}
+        >
+          if order == :day_first { "Day first" } else { "Month first" }
+        </button>
+      }
+    </div>
+  </div>
+}
