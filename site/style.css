@@ -229,6 +229,7 @@ main {
 @media (width < 60rem) {
   .aside-first > aside > :first-child { order: -1 }
   .aside-first > aside { display: contents }
+  .first-on-phone { order: -1 }
   .masthead { grid-template: "wordmark tools" 3rem "steps steps" auto / 1fr auto }
   .workbench { grid-template-columns: minmax(0, 1fr) }
 }

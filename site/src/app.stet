@@ -5,10 +5,12 @@ import widgets/tabs
 import widgets/toasts
 import widgets/tooltips
 import ./desk
+import ./keyring
 import ./steps { Step }
 import ./views/party_dialog { PartyDialog }
 import ./views/prepare { Prepare }
 import ./views/review_step { ReviewStep }
+import ./views/send { Send }
 
 action start_over() {
   skip if running
@@ -21,6 +23,7 @@ action start_over() {
   )
   if not is_sure { return }
   desk.clear()
+  keyring.forget()
   steps.go_to(:prepare)
 }
 
@@ -53,6 +56,7 @@ view Page() {
       match steps.current {
         :prepare => <Prepare/>
         :review => <ReviewStep/>
+        :send => <Send/>
       }
     </tabs.Panel>
   </main>

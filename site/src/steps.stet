@@ -3,6 +3,7 @@
 pub table Step | title: Str {
   prepare      | "Parties"
   review       | "Review"
+  send         | "Send"
 }
 
 pub var current = Step.prepare

@@ -64,7 +64,11 @@ view Runs(runs: List<Run<Mark>>, is_disguised: Bool) {
     match run {
       :plain(text) => "{text}"
       :marked(:found(item)) => <Found item={item} is_disguised={is_disguised}/>
-      :marked(:leftover(text, menu_id)) => <mark class="leftover" on.click={open_menu(menu_id)}>
+      :marked(:leftover(text, menu_id)) => <mark
+        class="leftover"
+        role="presentation"
+        on.click={open_menu(menu_id)}
+      >
         {text}
       </mark>
     }

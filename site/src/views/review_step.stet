@@ -2,7 +2,7 @@
 import ../desk
 import ./comparison { Comparison }
 import ./leftover_list { LeftoverList }
-import ./notices { NoDocument }
+import ./notices { GoTo, NoDocument }
 import ./question { Questions }
 import ./timeline { Timeline }
 
@@ -15,6 +15,7 @@ pub view ReviewStep() {
       <aside class="follows">
         <Questions/>
         <LeftoverList/>
+        if desk.reviewed.open_questions() == 0 { <GoTo step={:send}>"Get it ready to send"</GoTo> }
         <Timeline/>
       </aside>
     </div>

@@ -1,0 +1,16 @@
+.outgoing {
+  max-height: 32rem;
+  overflow-y: auto;
+}
+
+.panel > button { min-height: 2.4rem }
+
+.alert { margin: 0 }
+
+.note {
+  margin: 0.4rem 0 0;
+  padding: 0 0 0 0.8rem;
+  border-left: 3px solid var(--border);
+  color: inherit;
+  font: italic 1rem / 1.45 var(--font-paper);
+}

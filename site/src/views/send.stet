@@ -1,0 +1,113 @@
+// The third step: save the key, and then take the copy.
+import browser
+import icons { Icon }
+import ../desk
+import ../keyring
+import ../rules/disguise { Disguise }
+import ../rules/key_file { KeyFile }
+import ../steps
+import ./copying
+import ./key_table { KeyTable }
+import ./notices { Blocked, GoTo, NoDocument }
+
+pub view Send() {
+  if desk.current.document.is_blank() {
+    <NoDocument/>
+  } else if desk.reviewed.outgoing() is some(outgoing) {
+    <Handover outgoing={outgoing}/>
+  } else {
+    <Blocked title="{desk.reviewed.open_questions().with_noun("question", "questions")} to answer first">
+      <p class="muted">"The page won't guess who a name means, or which day a date is."</p>
+      <GoTo step={:review}>"Go to the questions"</GoTo>
+    </Blocked>
+  }
+}
+
+view Handover(outgoing: Disguise) {
+  live file = KeyFile {
+    code: key_file.code_for(outgoing.text),
+    shift: desk.current.shift,
+    order: desk.reviewed.order else :day_first,
+    key: outgoing.key,
+  }
+
+  // A copy can only be taken once its own key has been saved, so any change locks it again.
+  live is_saved = keyring.held == @file
+
+  <div class="workbench">
+    <div class="pile">
+      <section class="paper" aria-label="The copy to send">
+        <header><h2>"The copy to send"</h2> <span class="badge">"No. {@file.code}"</span></header>
+        <div class="prose outgoing" tabindex="0">{outgoing.text}</div>
+      </section>
+      <KeyTable items={desk.reviewed.items}/>
+    </div>
+    <aside class="first-on-phone">
+      <Warnings/>
+      <SaveKey file={@file} is_saved={@is_saved}/>
+      <TakeCopy text={outgoing.text} code={@file.code} is_locked={not @is_saved}/>
+    </aside>
+  </div>
+}
+
+view Warnings() {
+  if not desk.unchecked.is_empty() {
+    <p class="alert warning">
+      <span>
+        "The copy still shows {desk.unchecked.size.with_noun("phrase", "phrases")} that you haven't checked, such as “{desk.unchecked[0].text}”. "
+        <button class="link" on.click={steps.go_to(:review)}>"Check now"</button>
+      </span>
+    </p>
+  }
+  for party in desk.reviewed.cast.revealing() {
+    <p class="alert warning">"The role “{party.role}” has a party's name in it."</p>
+  }
+}
+
+view SaveKey(file: KeyFile, is_saved: Bool) {
+  <section class="panel" aria-label="Keep the key">
+    <header>
+      <h2>"First, keep the key"</h2>
+      if is_saved { <span class="badge success">"Saved"</span> }
+    </header>
+    <p class="muted">
+      "It holds the real names, the date shift and your original text. File it with the case, and never send it."
+    </p>
+    <button class.primary={not is_saved} on.click={keyring.save(file)}>
+      <Icon name={icons.key_round}/>"Save the key"
+    </button>
+  </section>
+}
+
+view TakeCopy(text: Str, code: Str, is_locked: Bool) {
+  <section class="panel" aria-label="Send the copy">
+    <header><h2>"Then, send the copy"</h2></header>
+    if is_locked {
+      <p class="muted">"Save the key for this version first. It can't be restored without it."</p>
+    }
+    <button
+      class.primary={not is_locked}
+      disabled={is_locked}
+      on.click={copying.copy_text(text, "the disguised text")}
+    >
+      <Icon name={icons.clipboard_copy}/>"Copy the disguised text"
+    </button>
+    <button disabled={is_locked} on.click={Files.download(File([text], "disguised-{code}.txt"))}>
+      <Icon name={icons.download}/>"Download it"
+    </button>
+    <blockquote class="note">{cover_note()}</blockquote>
+    <button class="ghost" on.click={copying.copy_text(cover_note(), "the note")}>
+      "Copy this note for the expert"
+    </button>
+  </section>
+}
+
+fn cover_note() -> Text {
+  order = match (desk.reviewed.unclear_date, desk.reviewed.order) {
+    (some(_), some(:day_first)) => " Dates in figures have the day first."
+    (some(_), some(:month_first)) => " Dates in figures have the month first."
+    else => ""
+  }
+
+  "The names and dates in square brackets are stand-ins. Edit and reorder freely, and reuse them as you like, but keep each one as it's written. The days between full dates are true.{order}"
+}
