@@ -1,0 +1,90 @@
+// Finds what a key couldn't put back in a draft, because the editor changed it or made it up.
+import ./dates
+import ./key { Entry }
+import ./key_file { KeyFile }
+import ./prose { Prose, Span, is_all_capitals }
+import ./spellings
+
+// Each case but the last has what the text probably stands for.
+pub type Guess = altered_stand_in(Text) | new_date(Text) | unknown
+
+pub data LooseEnd { span: Span, text: Text, guess: Guess }
+
+pub fn LooseEnd.suggestion(self) -> Str? {
+  match @guess {
+    :altered_stand_in(real) | :new_date(real) => real
+    :unknown => none
+  }
+}
+
+// `text` has been restored, and `settled` has the spans that the key put back.
+pub fn find(text: Str, settled: [Span], file: KeyFile) -> List<LooseEnd> {
+  // What the original also said, such as "[sic]", isn't the editor's doing.
+  novel = (bracketed(text) + unbracketed_labels(text, file.key.entries))
+    .filter(span => not file.key.document.contains(text[span.start..span.end]))
+  proposed = novel + dates.find(Prose(text), file.order).map(date => date.span)
+
+  var taken = settled.list(), found = List<LooseEnd>()
+  for span in proposed {
+    if taken.any(other => other.overlaps(span)) { continue }
+    taken.push(span)
+    written = text[span.start..span.end]
+    found.push(LooseEnd { span, text: written, guess: guess(written, file) })
+  }
+
+  found.sorted_by(end => end.span.start)
+}
+
+// Each pair of square brackets that has no others inside it.
+fn bracketed(text: Str) -> List<Span> {
+  var spans = List<Span>(), opened: Int? = none
+  for at, byte in text.bytes {
+    if byte == '[' { opened = at }
+    if byte == ']' and opened.take() is some(start) { spans.push(Span { start, end: at + 1 }) }
+  }
+
+  spans
+}
+
+// Labels that have lost a bracket, or both, with the longest first. One word with neither, such as
+// "Claimant", is likelier to be the editor's own.
+fn unbracketed_labels(text: Str, entries: [Entry]) -> List<Span> {
+  var spans = List<Span>()
+  for entry in entries.filter(entry => entry.owner != :date) {
+    label = entry.stand_in[1..entry.stand_in.size - 1]
+    for span in whole_word_spans(text, label) {
+      start = if text[..span.start].ends_with("[") { span.start - 1 } else { span.start }
+      end = if text[span.end..].starts_with("]") { span.end + 1 } else { span.end }
+      if label.has(' ') or end - start > label.size { spans.push(Span { start, end }) }
+    }
+  }
+
+  spans.sorted_by(span => -span.size())
+}
+
+fn whole_word_spans(text: Str, words: Str) -> List<Span> {
+  var spans = List<Span>(), end = 0
+  while not words.is_empty() and text.bytes[end..].find_bytes(words) is some(offset) {
+    start = end + offset
+    end = start + words.size
+    neighbors = text[..start].last_bytes(1) + text[end..].first_bytes(1)
+    if Prose(neighbors).words.is_empty() { spans.push(Span { start, end }) }
+  }
+
+  spans
+}
+
+fn guess(written: Str, file: KeyFile) -> Guess {
+  words = spellings.words_of(written)
+  alike = file.key.entries.filter(entry => spellings.words_of(entry.stand_in) == words)
+  if alike.first() is some(first) and alike.all(entry => entry.owner == first.owner) {
+    same_case = alike.find_where(entry => is_all_capitals(entry.stand_in) == is_all_capitals(written))
+    return :altered_stand_in(alike[same_case else 0].original)
+  }
+
+  inside = written.trim_prefix("[").trim_suffix("]").trim()
+  match dates.find(Prose(inside), file.order) {
+    [date] if date.span.size() == inside.size => :new_date(date.rewrite(day => file.shift.undo(day)))
+    else => :unknown
+  }
+}
