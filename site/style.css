@@ -112,6 +112,8 @@ main {
 
 .paper { border-radius: 3px }
 
+.panel > button { min-height: 2.4rem }
+
 :is(.paper, .panel) p { margin: 0 }
 
 .panel {

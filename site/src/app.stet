@@ -6,9 +6,11 @@ import widgets/toasts
 import widgets/tooltips
 import ./desk
 import ./keyring
+import ./returned
 import ./steps { Step }
 import ./views/party_dialog { PartyDialog }
 import ./views/prepare { Prepare }
+import ./views/restore { Restore }
 import ./views/review_step { ReviewStep }
 import ./views/send { Send }
 
@@ -17,13 +19,14 @@ action start_over() {
 
   is_sure = await dialog.confirm(
     "Clear everything?",
-    detail: "The document, its parties and your answers will be erased from this tab. Keys that you've saved as files will still work.",
+    detail: "The document, your answers and any returned draft will be erased from this tab. Keys that you've saved as files will still work.",
     accept: "Clear everything",
     is_destructive: true,
   )
   if not is_sure { return }
   desk.clear()
   keyring.forget()
+  returned.set_draft("")
   steps.go_to(:prepare)
 }
 
@@ -43,7 +46,11 @@ view Page() {
       }
     </tabs.Tabs>
     <div class="masthead-tools">
-      <button class="ghost small" disabled={not desk.can_undo} on.click={desk.undo_last()}>
+      <button
+        class="ghost small"
+        disabled={not desk.can_undo or steps.current == :restore}
+        on.click={desk.undo_last()}
+      >
         <Icon name={icons.undo_2}/>"Undo"
       </button>
       <button class="ghost small" on.click={start_over()}>
@@ -57,6 +64,7 @@ view Page() {
         :prepare => <Prepare/>
         :review => <ReviewStep/>
         :send => <Send/>
+        :restore => <Restore/>
       }
     </tabs.Panel>
   </main>

@@ -11,4 +11,10 @@ pub fn save(file: KeyFile) {
   @held = file
 }
 
+// Returns false, and keeps the key that it has, if this text isn't one.
+pub fn open(text: Str) -> Bool {
+  @held = key_file.read(text) else return false
+  true
+}
+
 pub fn forget() { @held = none }

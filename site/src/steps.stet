@@ -4,6 +4,7 @@ pub table Step | title: Str {
   prepare      | "Parties"
   review       | "Review"
   send         | "Send"
+  restore      | "Restore"
 }
 
 pub var current = Step.prepare

@@ -20,8 +20,9 @@ pub fn LooseEnd.suggestion(self) -> Str? {
 // `text` has been restored, and `settled` has the spans that the key put back.
 pub fn find(text: Str, settled: [Span], file: KeyFile) -> List<LooseEnd> {
   // What the original also said, such as "[sic]", isn't the editor's doing.
-  novel = (bracketed(text) + unbracketed_labels(text, file.key.entries))
-    .filter(span => not file.key.document.contains(text[span.start..span.end]))
+  novel = (bracketed(text) + unbracketed_labels(text, file.key.entries)).filter(
+    span => not file.key.document.contains(text[span.start..span.end])
+  )
   proposed = novel + dates.find(Prose(text), file.order).map(date => date.span)
 
   var taken = settled.list(), found = List<LooseEnd>()
@@ -78,13 +79,15 @@ fn guess(written: Str, file: KeyFile) -> Guess {
   words = spellings.words_of(written)
   alike = file.key.entries.filter(entry => spellings.words_of(entry.stand_in) == words)
   if alike.first() is some(first) and alike.all(entry => entry.owner == first.owner) {
-    same_case = alike.find_where(entry => is_all_capitals(entry.stand_in) == is_all_capitals(written))
+    same_case =
+      alike.find_where(entry => is_all_capitals(entry.stand_in) == is_all_capitals(written))
     return :altered_stand_in(alike[same_case else 0].original)
   }
 
   inside = written.trim_prefix("[").trim_suffix("]").trim()
   match dates.find(Prose(inside), file.order) {
-    [date] if date.span.size() == inside.size => :new_date(date.rewrite(day => file.shift.undo(day)))
+    [date] if date.span.size() == inside.size =>
+      :new_date(date.rewrite(day => file.shift.undo(day)))
     else => :unknown
   }
 }

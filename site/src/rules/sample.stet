@@ -1,4 +1,6 @@
 // An invented case, for trying the page.
+import time
+import ./date_style
 import ./matter { Matter }
 import ./parties { Party }
 import ./shift { Shift }
@@ -29,4 +31,16 @@ pub fn matter(shift: Shift) -> Matter {
   sample.set_document(document)
   for party in cast { sample.put_party(party) }
   sample
+}
+
+// What an expert might send back: two paragraphs have changed places, some words are different, and
+// a new paragraph has a mistyped stand-in and a new date.
+pub fn edited(disguised: Str, shift: Shift) -> Text {
+  reworded =
+    disguised.replace("a reversing forklift struck her", "she was struck by a reversing forklift")
+  var paragraphs = reworded.split_text("\n\n")
+  paragraphs.swap(2, 3)
+  recovery = date_style.plain(shift.apply(time.Date { year: 2021, month: 5, day: 4 }))
+  opinion = "With prompt surgery, [claimant] would probably have been walking by {recovery}, and [Surgeon] would not have had to operate again."
+  (paragraphs.map(paragraph => "{paragraph}") + [opinion]).join("\n\n")
 }

@@ -3,8 +3,6 @@
   overflow-y: auto;
 }
 
-.panel > button { min-height: 2.4rem }
-
 .alert { margin: 0 }
 
 .note {

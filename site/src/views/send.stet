@@ -46,6 +46,11 @@ view Handover(outgoing: Disguise) {
       <Warnings/>
       <SaveKey file={@file} is_saved={@is_saved}/>
       <TakeCopy text={outgoing.text} code={@file.code} is_locked={not @is_saved}/>
+      if @is_saved {
+        <button class="ghost" on.click={steps.go_to(:restore)}>
+          "When it comes back, restore it" <Icon name={icons.arrow_right}/>
+        </button>
+      }
     </aside>
   </div>
 }

@@ -1,0 +1,119 @@
+// The last step: put the real names and dates back into the expert's draft.
+import browser
+import icons { Icon }
+import uploads
+import widgets/toasts
+import ../desk
+import ../keyring
+import ../returned
+import ../rules/key_file { KeyFile }
+import ../rules/restoration { Restoration }
+import ../rules/sample
+import ./copying
+import ./loose_end_list { LooseEndList }
+import ./restored_sheet { RestoredSheet }
+import ./text_file { Paper }
+
+pub view Restore() {
+  live finished = returned.restored?.finish(returned.accepted) else ""
+
+  <div class="workbench aside-first">
+    <div class="pile" class.has-result={returned.restored is not none}>
+      <Paper
+        label="The returned draft"
+        text={returned.draft}
+        placeholder="Paste what the expert sent back."
+        on.type={returned.set_draft(value)}
+        on.open={if not keyring.open(value) { returned.set_draft(value) }}
+      >
+        <SampleEdit/>
+      </Paper>
+      if returned.restored is some(restored) and keyring.held is some(file) {
+        <RestoredSheet restored={restored} original={file.key.document} finished={@finished}/>
+      }
+    </div>
+    <aside class="follows">
+      <KeyPanel/>
+      if returned.restored is some(restored) and keyring.held is some(file) {
+        if not restored.loose_ends.is_empty() { <LooseEndList loose_ends={restored.loose_ends}/> }
+        <Outcome restored={restored} file={file} finished={@finished}/>
+      }
+    </aside>
+  </div>
+}
+
+view SampleEdit() {
+  if returned.draft.is_empty()
+      and desk.current.document == sample.document
+      and desk.reviewed.outgoing() is some(sent)
+      and keyring.held?.key == sent.key {
+    <button
+      class="small primary"
+      on.click={returned.set_draft(sample.edited(sent.text, desk.current.shift))}
+    >
+      <Icon name={icons.sparkles}/>"Try an expert's edit"
+    </button>
+  }
+}
+
+view KeyPanel() {
+  action open(files: List<File>) {
+    restart if running
+
+    file = files.first() else return
+    if not keyring.open(await Files.read_text(file) else "") {
+      toasts.show("{Files.name(file)} isn't a key from this page, or it's damaged.", kind: :error)
+    }
+  }
+
+  <section class="panel" aria-label="Key">
+    <header>
+      <h2>"Key"</h2>
+      if keyring.held is some(file) { <span class="badge success">"No. {file.code}"</span> }
+    </header>
+    <p class="muted">
+      if keyring.held is some(file) {
+        "For the document that begins “{opening(file.key.document)}”"
+      } else {
+        "Open the key that you saved when you sent the copy. Its name begins with PRIVATE-key."
+      }
+    </p>
+    <uploads.FileButton
+      class.primary={keyring.held is none}
+      accept=".json"
+      multiple={false}
+      on.files={open(value)}
+    >
+      <Icon name={icons.key_round}/>
+      if keyring.held is none { "Open a key" } else { "Open another key" }
+    </uploads.FileButton>
+  </section>
+}
+
+fn opening(document: Str) -> Text { "{document.trim().cut('\n').0.first_chars(50).trim()}…" }
+
+view Outcome(restored: Restoration, file: KeyFile, finished: Str) {
+  <section class="panel" aria-label="Result">
+    <header><h2>"Result"</h2></header>
+    if restored.suspects_wrong_key(file) {
+      <p class="alert danger" role="alert">
+        "This draft doesn't look like the copy that this key was made for. The wrong key would put in the wrong names and dates."
+      </p>
+    } else {
+      <p class="settled" role="status">
+        <Icon name={icons.circle_check}/>
+        if finished == file.key.document {
+          "This is your original, character for character."
+        } else {
+          "Put back {restored.put_back.size.with_noun("stand-in", "stand-ins")}."
+        }
+      </p>
+    }
+    <button class="primary" on.click={copying.copy_text(finished, "the restored text")}>
+      <Icon name={icons.clipboard_copy}/>"Copy the restored text"
+    </button>
+    <button on.click={Files.download(File([finished], "restored-{file.code}.txt"))}>
+      <Icon name={icons.download}/>"Download it"
+    </button>
+  </section>
+}

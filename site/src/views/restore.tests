@@ -1,0 +1,84 @@
+import test_tabs { BrowserTab, css, open_tab, role }
+import ../helpers { choose, open_review, open_sample }
+
+with test_tabs
+
+const original =
+  "Anna Ito signed the lease on 9 March 2021.\nKen Bell has kept Ito's deposit ever since."
+
+// Returns the disguised copy, and the text of its key file.
+fn send(document: Str) -> (Text, Text) {
+  tab = open_review(document, [("Anna Ito", "Tenant"), ("Ken Bell", "Landlord")])
+  tab.click("Get it ready to send")
+  tab.click("Save the key")
+  tab.click("Copy the disguised text")
+  (tab.copied() else "", tab.downloads().last()?.text() else "")
+}
+
+fn open_key(tab: BrowserTab, text: Str) {
+  tab.add_file("key.json", "application/json", text.bytes)
+  tab.type(css("[aria-label=Key] input[type=file]"), "key.json")
+}
+
+test "in another browser, the key alone restores a copy, edited or not" {
+  set_time_limit(120s)
+  (disguised, key) = send(original)
+  tab = open_tab("/", browser: "later")
+  tab.click(role(:tab, "Restore"))
+  tab.type(css("textarea"), disguised)
+  expect tab.count(css(".restored")) == 0
+  open_key(tab, key)
+  expect tab.is_visible("This is your original, character for character.")
+  tab.click("Download it")
+  expect tab.downloads().last()?.text() == original
+
+  tab.type(
+    css("textarea"),
+    "{disguised.lines()[1]}\n{disguised.lines()[0].replace("signed", "renewed")}",
+  )
+  expect tab.texts(css(".restored")) == [
+    "Ken Bell has kept Ito's deposit ever since.",
+    "Anna Ito renewed the lease on 9 March 2021.",
+  ]
+  expect tab.is_visible("Put back 4 stand-ins.")
+  tab.click("What changed")
+  expect tab.has_text(css(".changes"), "renewed")
+}
+
+test "a damaged key is refused, and another case's key gets a warning" {
+  set_time_limit(120s)
+  (disguised, key) = send(original)
+  tab = open_tab("/", browser: "later")
+  tab.click(role(:tab, "Restore"))
+  tab.type(css("textarea"), disguised)
+  open_key(tab, key[..key.size - 9])
+  expect tab.has_text(css(".toast"), "isn't a key from this page") and tab.is_visible("Open a key")
+  open_key(tab, send("Anna Ito slipped outside a shop that Ken Bell runs.").1)
+  expect tab.has_text(css(".alert"), "doesn't look like the copy")
+}
+
+test "the sample goes there and back, and its loose ends wait to be accepted" {
+  set_time_limit(120s)
+  tab = open_sample()
+  tab.click("Review the disguise")
+  for name in ["Margaret", "Daniel", "Margaret", "Margaret", "Both"] { choose(tab, name) }
+  tab.click("Get it ready to send")
+  expect not tab.has_text(css(".outgoing"), "Okafor")
+    and tab.has_text(css(".outgoing"), "Mr [Witness surname]")
+  tab.click("Save the key")
+  tab.click("When it comes back, restore it")
+  tab.click("Try an expert's edit")
+  expect tab.is_visible("2 as written") and tab.count(css(".restored mark")) == 2
+  tab.click("Change it to “Margaret Okafor”")
+  tab.click("Change it to “4 May 2021”")
+  tab.click("Copy the restored text")
+  opinion = "With prompt surgery, Margaret Okafor would probably have been walking by 4 May 2021, and Tomás Reyes would not have had to operate again."
+  expect (tab.copied() else "").ends_with(opinion) and tab.texts(css(".restored")).last() == opinion
+
+  tab.type(css("textarea"), "[claimant]")
+  expect tab.texts(css(".restored")) == ["[claimant]"]
+  tab.click("Start over")
+  tab.click("Clear everything")
+  tab.click(role(:tab, "Restore"))
+  expect tab.is_visible("Open a key") and tab.value(css("textarea")) == ""
+}
