@@ -15,6 +15,10 @@ test "a shifted date is written as the real one was" {
     ("March 9, 2021", "January 14, 2020"),
     ("Mar. 9th 2021", "Jan. 14th 2020"),
     ("March the 9th, 2021", "January the 14th, 2020"),
+    ("the ninth of March 2021", "14th of January 2020"),
+    ("March Twenty-Third, 2021", "January 28th, 2020"),
+    ("09 / 03 / 2021", "14 / 01 / 2020"),
+    ("10:05 to 9 March 2021", "14 January 2020"),
     ("9 march 2021", "14 January 2020"),
     ("9 March\r\n2021", "14 January 2020"),
     ("9-Mar-21", "14-Jan-20"),
@@ -52,6 +56,7 @@ test "other numbers aren't taken for dates" {
     "31 February 2021",
     "31/02/2021",
     "all 5 may go",
+    "in March second thoughts set in",
     "in March. 2021 was",
     "in March\n14. Next",
     "9 Marchmont Road",

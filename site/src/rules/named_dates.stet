@@ -2,6 +2,7 @@
 import time { Date }
 import ./date_style { Part }
 import ./dates { Precision, WrittenDate }
+import ./day_of_month
 import ./prose { Prose, Word, is_all_capitals, squeeze }
 
 type Field = days | month | year
@@ -22,7 +23,7 @@ pub fn read_partial(prose: Prose, at: Int) -> WrittenDate? {
 
   // Shifting the end of "31 February 2021" would pass it off as a real date.
   follows_day =
-    at > 0 and day_number(prose.words[at - 1]) is not none and prose.words[at].follows_space()
+    day_of_month.read(prose, at - 1) is not none and prose.words[at].follows_space()
   if follows_day { none } else { read(prose, at, [:month, :year], :no_day) }
 }
 
@@ -118,14 +119,16 @@ fn Reading.first_joiner(self) -> Str {
 // Reads one day, or several that go up, as in "9th", "9–11" and "9, 10 and 14".
 fn Reading.read_days(edit self, prose: Prose) -> Bool {
   first = prose.words[@next]
-  @days.push(day_number(first) else return false)
+  day = day_of_month.read(prose, @next) else return false
+  // "In March second thoughts set in" has no date, so here a day in words needs a year.
+  if not first.is_number() and @precision != :full and @month != 0 { return false }
+  @days.push(day.number)
   @style.push(:day(first.text.starts_with("0")))
-  end = day_end(prose, @next)
-  if end > @next + 1 { @style.push(:ordinal_suffix) }
-  @next = end
+  if day.is_ordinal { @style.push(:ordinal_suffix) }
+  @next = day.end
 
-  // In Mar-9-21, what follows the day is its year.
-  if @month != 0 and first.gap is "-" | "/" { return true }
+  // In Mar-9-21 the next number is the year, and in "10:15 to 16 March" this one isn't a day.
+  if (@month != 0 and first.gap is "-" | "/") or first.gap is ":" | "." { return true }
 
   var ahead = copy self
   while ahead.read_another_day(prose) {
@@ -140,30 +143,18 @@ fn Reading.read_another_day(edit self, prose: Prose) -> Bool {
   has_word = prose.is_one_of(@next, ["and", "to", "or", "until", "through"])
   at = if has_word { @next + 1 } else { @next }
   word = prose.words.get(at) else return false
-  day = day_number(word) else return false
+  day = day_of_month.read(prose, at) else return false
   is_linked = if has_word {
     word.mark().is_empty()
   } else {
     word.mark() is "-" | "–" | "—" | "&" | "," | "/"
   }
 
-  if not is_linked or day <= @days[@days.size - 1] or word.starts_paragraph() { return false }
+  if not is_linked or day.number <= @days[@days.size - 1] or word.starts_paragraph() { return false }
 
   link = squeeze(prose.text[prose.words[@next - 1].span.end..word.span.start])
   @links.push(if link.starts_with(",") { "{link} " } else { " {link} " })
-  @days.push(day)
-  @next = day_end(prose, at)
+  @days.push(day.number)
+  @next = day.end
   true
-}
-
-fn day_number(word: Word) -> Int? {
-  number = try word.text.to_int()
-  if word.text.size <= 2 and 1 <= number <= 31 { number } else { none }
-}
-
-// The position after a day's number, and after its "th" if it has one.
-fn day_end(prose: Prose, at: Int) -> Int {
-  has_suffix =
-    prose.is_one_of(at + 1, ["st", "nd", "rd", "th"]) and prose.words[at + 1].gap.is_empty()
-  if has_suffix { at + 2 } else { at + 1 }
 }

@@ -1,0 +1,40 @@
+// Reads the day in a date that names its month: "9", "9th" or "twenty-ninth".
+import ./prose { Prose }
+
+// `end` is the position after its last word.
+pub data Day { number: Int, end: Int, is_ordinal: Bool }
+
+const ordinals: List<Text> = [
+  "first", "second", "third", "fourth", "fifth", "sixth", "seventh", "eighth", "ninth", "tenth",
+  "eleventh", "twelfth", "thirteenth", "fourteenth", "fifteenth", "sixteenth", "seventeenth",
+  "eighteenth", "nineteenth", "twentieth",
+]
+
+pub fn read(prose: Prose, at: Int) -> Day? {
+  word = try prose.words.get(at)
+  if word.is_number() { in_figures(prose, at) } else { in_words(prose, at) }
+}
+
+fn in_figures(prose: Prose, at: Int) -> Day? {
+  digits = prose.words[at].text
+  number = try digits.to_int()
+  if digits.size > 2 or not 1 <= number <= 31 { return none }
+  is_ordinal = prose.is_one_of(at + 1, ["st", "nd", "rd", "th"]) and prose.words[at + 1].gap.is_empty()
+  Day { number, end: if is_ordinal { at + 2 } else { at + 1 }, is_ordinal }
+}
+
+fn in_words(prose: Prose, at: Int) -> Day? {
+  (number, end) = match prose.words[at].folded {
+    "twenty" => (20 + try ordinal(prose, at + 1), at + 2)
+    "thirty" => (30 + try ordinal(prose, at + 1), at + 2)
+    "thirtieth" => (30, at + 1)
+    else => (try ordinal(prose, at), at + 1)
+  }
+
+  Day { number, end, is_ordinal: true }
+}
+
+fn ordinal(prose: Prose, at: Int) -> Int? {
+  word = try prose.words.get(at)
+  ordinals.find(word.folded).map(index => index + 1)
+}
