@@ -19,7 +19,8 @@ fn in_figures(prose: Prose, at: Int) -> Day? {
   digits = prose.words[at].text
   number = try digits.to_int()
   if digits.size > 2 or not 1 <= number <= 31 { return none }
-  is_ordinal = prose.is_one_of(at + 1, ["st", "nd", "rd", "th"]) and prose.words[at + 1].gap.is_empty()
+  is_ordinal =
+    prose.is_one_of(at + 1, ["st", "nd", "rd", "th"]) and prose.words[at + 1].gap.is_empty()
   Day { number, end: if is_ordinal { at + 2 } else { at + 1 }, is_ordinal }
 }
 

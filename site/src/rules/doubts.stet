@@ -46,7 +46,7 @@ fn longer_name(prose: Prose, found: Match, parties: [Party]) -> Text? {
 fn is_attached(prose: Prose, at: Int) -> Bool {
   word = prose.words.get(at) else return false
   follows_initial = prose.words[at - 1].is_letter() and word.gap is "." | ". "
-  word.follows_space() or word.gap == "-" or follows_apostrophe(word) or follows_initial
+  word.follows_space() or word.gap is "-" | " & " or follows_apostrophe(word) or follows_initial
 }
 
 // As "Brien" does in "O'Brien".

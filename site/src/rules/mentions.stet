@@ -22,7 +22,9 @@ pub fn Mention.could_be(self, party: Int) -> Bool {
   @candidates.any(candidate => candidate.party == party)
 }
 
-pub fn Mention.is_address(self) -> Bool { @candidates.any(candidate => candidate.form == :address) }
+pub fn Mention.is_address(self) -> Bool {
+  @candidates.any(candidate => candidate.form is :address | :street)
+}
 
 // Whether everyone who has this mention's words for a surname is one of its candidates.
 pub spec fn lists_every_bearer(mention: Mention, parties: [Party]) -> Bool {
@@ -107,7 +109,7 @@ fn fits(prose: Prose, first: Int, spelling: Spelling) -> Bool {
   match spelling.form {
     :initials =>
       is_all_capitals(prose.at(prose.span(first, end))) and stands_alone(prose, first, end)
-    :abbreviated => words.size > 1 and is_initial(words[0], words[1])
+    :abbreviated => words.size > 1 and is_initial(prose, first)
     else => words.size > 1 or has_capital(words[0].text) or not is_plain_word(words[0])
   }
 }
@@ -122,7 +124,8 @@ fn can_join(before: Word, word: Word, spelling: Spelling) -> Bool {
   }
 
   if mark.is_empty() or word.gap is "-" | "‑" | "'" | "’" { return true }
-  if mark == "," and (spelling.form == :address or vocabulary.is_company_suffix(word.folded)) {
+  if mark == ","
+      and (spelling.form is :address | :street or vocabulary.is_company_suffix(word.folded)) {
     return true
   }
 
@@ -133,9 +136,14 @@ fn can_join(before: Word, word: Word, spelling: Spelling) -> Bool {
     or spelling.form is :full | :alias and word.gap == "." and spelling.text.has('.')
 }
 
-// "A" and "I" are only initials if they have a full stop.
-fn is_initial(word: Word, next: Word) -> Bool {
-  is_all_capitals(word.text) and (word.text is not "A" | "I" or next.mark() == ".")
+// "A" and "I" are only initials if they have a full stop. The "D" of "Exhibit D. Okafor denies it"
+// isn't one at all, and mustn't settle which Okafor that is.
+fn is_initial(prose: Prose, at: Int) -> Bool {
+  word = prose.words[at]
+  is_heading =
+    at > 0 and vocabulary.takes_letter(prose.words[at - 1].folded) and word.follows_space()
+  has_stop = prose.words[at + 1].mark() == "."
+  is_all_capitals(word.text) and not is_heading and (has_stop or word.text is not "A" | "I")
 }
 
 // Initials aren't the middle of "U.S.A.", or the end of "LS6 2QT".

@@ -27,6 +27,7 @@ test "names are found in each of their forms" {
 test "a shared surname has both candidates, whatever is around it" {
   expect found_in("Mrs Okafor, Okafor's son, the Okafors, okafor. Ask Margaret. Okafor knows.")
     == ["Okafor=1|2", "Okafor's=1|2", "Okafors=1|2", "okafor=1|2", "Margaret=1", "Okafor=1|2"]
+  expect found_in("See Exhibit D. Okafor denies it.") == ["Okafor=1|2"]
   expect found_in("Margaret\n\nOkafor") == ["Margaret=1", "Okafor=1|2"]
   expect found_in("Margaret's Okafor cousins") == ["Margaret's=1", "Okafor=1|2"]
 }
@@ -52,6 +53,7 @@ test "a name that may be someone else's is doubted" {
     :longer_name("Will Reyes Jr"),
   ]
   expect doubts_in("Mr Reyes told Mrs Reyes.") == [:mixed_titles, :mixed_titles]
+  expect doubts_in("Reyes & Wesson") == [:longer_name("Reyes & Wesson")]
   expect doubts_in("Mr and Mrs Reyes") == [:mixed_titles]
   expect doubts_in("Mr Reyes, or Surgeon Reyes, or Dr. Reyes") == [none, none, none]
   expect doubts_in("Will it do? DO NOT ask reyes.") == [:plain_word, :plain_word, :plain_word]

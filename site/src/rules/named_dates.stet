@@ -22,8 +22,7 @@ pub fn read_partial(prose: Prose, at: Int) -> WrittenDate? {
   if found is not none { return found }
 
   // Shifting the end of "31 February 2021" would pass it off as a real date.
-  follows_day =
-    day_of_month.read(prose, at - 1) is not none and prose.words[at].follows_space()
+  follows_day = day_of_month.read(prose, at - 1) is not none and prose.words[at].follows_space()
   if follows_day { none } else { read(prose, at, [:month, :year], :no_day) }
 }
 
@@ -120,6 +119,7 @@ fn Reading.first_joiner(self) -> Str {
 fn Reading.read_days(edit self, prose: Prose) -> Bool {
   first = prose.words[@next]
   day = day_of_month.read(prose, @next) else return false
+
   // "In March second thoughts set in" has no date, so here a day in words needs a year.
   if not first.is_number() and @precision != :full and @month != 0 { return false }
   @days.push(day.number)
@@ -150,7 +150,9 @@ fn Reading.read_another_day(edit self, prose: Prose) -> Bool {
     word.mark() is "-" | "–" | "—" | "&" | "," | "/"
   }
 
-  if not is_linked or day.number <= @days[@days.size - 1] or word.starts_paragraph() { return false }
+  if not is_linked or day.number <= @days[@days.size - 1] or word.starts_paragraph() {
+    return false
+  }
 
   link = squeeze(prose.text[prose.words[@next - 1].span.end..word.span.start])
   @links.push(if link.starts_with(",") { "{link} " } else { " {link} " })

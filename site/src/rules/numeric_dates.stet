@@ -49,7 +49,10 @@ pub fn evidence(prose: Prose) -> Evidence {
 fn figures_at(prose: Prose, at: Int) -> [Word]? {
   figures = try prose.words.slice(at, at + 3)
   mark = figures[1].gap
-  if mark.trim_chars(ascii_set(" ")) is not "/" | "-" | "." | "–" or figures[2].gap != mark { return none }
+  if mark.trim_chars(ascii_set(" ")) is not "/" | "-" | "." | "–" or figures[2].gap != mark {
+    return none
+  }
+
   if not figures.all(figure => figure.is_number()) { return none }
   if figures.any(figure => figure.text.size == 4) { return figures }
 

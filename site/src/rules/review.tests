@@ -22,7 +22,7 @@ test "names become labels, dates move together and details are numbered" {
   expected = """
     [CLAIMANT]
     [Claimant], of [Claimant address], saw Dr [Witness 2 surname] on [14 January 2020]. [Witness 2 surname's] note of [2020-01-17] to
-    [Claimant initials] at [Claimant address, spelling 2] came from [Email 1], and [Witness 1 first name's] from [Email 2] and [Email 1, spelling 2].
+    [Claimant initials] at [Claimant street] came from [Email 1], and [Witness 1 first name's] from [Email 2] and [Email 1, spelling 2].
     """
   expect sent(matter_of(document)) == expected
 }

@@ -17,6 +17,7 @@ pub table Form | suffix: Str {
   short        | " short name"
   alias        | " alias"
   address      | " address"
+  street       | " street"
 }
 
 // `words` are what a text's words are compared with, and `text` is how the party's entry has them.
@@ -66,7 +67,7 @@ fn texts_of(party: Party) -> Texts {
     :term => tagged(:full, [party.name])
   }
 
-  own + tagged(:alias, party.aliases) + tagged(:address, address_texts(party.address))
+  own + tagged(:alias, party.aliases) + address_texts(party.address)
 }
 
 fn person_texts(name: names.Name) -> Texts {
@@ -127,7 +128,7 @@ fn organization_texts(name: Str) -> Texts {
 }
 
 // An address may lose its flat, its number or its town, but it keeps its street.
-fn address_texts(address: Str) -> List<Text> {
+fn address_texts(address: Str) -> Texts {
   prose = Prose(address)
   words = prose.words
   street_type = words.find_where(word => vocabulary.is_street_type(word.folded))
@@ -137,11 +138,12 @@ fn address_texts(address: Str) -> List<Text> {
   name_start =
     words[..street_end].find_last_where(word => word.is_number()).map(at => at + 1) else 0
 
-  var texts = List<Text>()
+  var texts: Texts = []
   for start in [0, line_start, name_start] {
+    form = if start == name_start and start > 0 { Form.street } else { Form.address }
     for end in reverse street_end..=words.size {
       if end - start > 1 or (start == 0 and end > 0) {
-        texts.push_unique(prose.at(prose.span(start, end)))
+        texts.push_unique((form, prose.at(prose.span(start, end))))
       }
     }
   }

@@ -26,9 +26,12 @@ test "an organization may be cut short" {
 test "every spelling of an address has its street" {
   party = Party { id: 1, name: "Ito", role: "Tenant", address: "Flat 2, 14 Alder Row, Leeds" }
   expect texts(party, :address) == [
-    "Flat 2, 14 Alder Row, Leeds", "Flat 2, 14 Alder Row", "14 Alder Row, Leeds", "14 Alder Row",
-    "Alder Row, Leeds", "Alder Row",
+    "Flat 2, 14 Alder Row, Leeds",
+    "Flat 2, 14 Alder Row",
+    "14 Alder Row, Leeds",
+    "14 Alder Row",
   ]
+  expect texts(party, :street) == ["Alder Row, Leeds", "Alder Row"]
 }
 
 test "any party can be spelled" (party: Party) { _ = of_all([party]) }

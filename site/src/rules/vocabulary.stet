@@ -46,6 +46,7 @@ const openers = set_of("""
   though three four five six seven eight nine ten through throughout thus to today together two uk
   under unfortunately unless until upon us was we were what when where whereas whether which while
   who whose why with within without would yes yesterday yet you your yours
+  aged asked attached born dated enclosed page paragraph sadly signed sincerely
   """)
 
 // Names that are so often plain words that, in small letters, they're taken to be.
@@ -74,6 +75,11 @@ pub fn is_everyday_name(word: Str) -> Bool { everyday_names.has(word) }
 // These may have a capital, and still not be the April or the Will who is a party.
 pub fn is_month_or_verb(word: Str) -> Bool {
   word is "march" | "april" | "may" | "june" | "august" | "will"
+}
+
+pub fn takes_letter(word: Str) -> Bool {
+  word is "exhibit" | "appendix" | "annex" | "schedule" | "section" | "part" | "plan" | "ward"
+    | "bay"
 }
 
 // Whether a full stop after this word may be part of it.
