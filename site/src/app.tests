@@ -1,5 +1,6 @@
-import test_tabs { css, open_tab, role }
-import ./helpers { add_party, open_sample }
+import test_tabs { css, open_blank_tab, open_tab }
+import ./helpers { add_party, answer_sample, choose, open_sample }
+import ./rules/sample
 
 with test_tabs
 
@@ -93,4 +94,53 @@ test "names in the document are offered as parties" {
   tab.click("Defendant")
   tab.click("Save party")
   expect tab.texts(css(".suggestions button")) == ["Anna Ito"]
+}
+
+test "a long document stays workable" {
+  set_time_limit(120s)
+  tab = open_sample()
+  tab.paste(css("textarea"), "\n\n{sample.document}".repeat(99))
+  tab.press("space")
+  tab.click("Review the disguise")
+  expect tab.is_visible("500 to answer")
+  tab.click("Answer for 199 more like this too")
+  choose(tab, "Margaret")
+  expect tab.is_visible("300 to answer")
+}
+
+test "a full store doesn't stop the work" {
+  tab = open_tab("/")
+  tab.set_storage_full(true)
+  tab.type(css("textarea"), "Anna Ito paid.")
+  add_party(tab, "Anna Ito", "Buyer")
+  tab.click("Review the disguise")
+  expect tab.texts(css(".disguised")) == ["[Buyer] paid."]
+}
+
+test "every step fits a phone" {
+  set_time_limit(120s)
+  tab = open_blank_tab()
+  tab.resize(360, 740)
+  tab.visit("/")
+  tab.click("Try a sample case")
+  expect not tab.overflows_horizontally(css("html"))
+  tab.click("Review the disguise")
+  expect not tab.overflows_horizontally(css("html"))
+  answer_sample(tab)
+  for button in [
+    "Get it ready to send",
+    "Save the key",
+    "When it comes back, restore it",
+    "Try an expert's edit",
+  ] {
+    tab.click(button)
+    expect not tab.overflows_horizontally(css("html"))
+  }
+}
+
+test "random use of the sample breaks nothing" {
+  set_time_limit(120s)
+  tab = open_sample()
+  tab.click("Review the disguise")
+  tab.run_random_steps(80)
 }

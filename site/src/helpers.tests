@@ -24,3 +24,7 @@ pub fn open_review(document: Str, parties: [(Str, Str)]) -> BrowserTab {
 }
 
 pub fn choose(tab: BrowserTab, name: Str) { tab.click(css(".choice", showing: name)) }
+
+pub fn answer_sample(tab: BrowserTab) {
+  for name in ["Margaret", "Daniel", "Margaret", "Margaret", "Both"] { choose(tab, name) }
+}

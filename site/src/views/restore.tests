@@ -1,5 +1,5 @@
 import test_tabs { BrowserTab, css, open_tab, role }
-import ../helpers { choose, open_review, open_sample }
+import ../helpers { answer_sample, open_review, open_sample }
 
 with test_tabs
 
@@ -61,7 +61,7 @@ test "the sample goes there and back, and its loose ends wait to be accepted" {
   set_time_limit(120s)
   tab = open_sample()
   tab.click("Review the disguise")
-  for name in ["Margaret", "Daniel", "Margaret", "Margaret", "Both"] { choose(tab, name) }
+  answer_sample(tab)
   tab.click("Get it ready to send")
   expect not tab.has_text(css(".outgoing"), "Okafor")
     and tab.has_text(css(".outgoing"), "Mr [Witness surname]")

@@ -1,5 +1,5 @@
 .outgoing {
-  max-height: 32rem;
+  max-height: 80vh;
   overflow-y: auto;
 }
 

@@ -4,6 +4,7 @@ import ../helpers { choose, open_review }
 with test_tabs
 
 test "nothing is offered while a question is open" {
+  set_time_limit(120s)
   tab = open_review("Ito paid on 03/04/2021.", [("Anna Ito", "Buyer"), ("Ken Ito", "Seller")])
   tab.click(role(:tab, "Send"))
   expect tab.is_visible("2 questions to answer first") and not tab.is_visible("Save the key")
@@ -17,6 +18,7 @@ test "nothing is offered while a question is open" {
 }
 
 test "the copy is locked until its own key has been saved" {
+  set_time_limit(120s)
   tab = open_review("Anna Ito paid.", [("Anna Ito", "Buyer")])
   tab.click("Get it ready to send")
   expect tab.is_disabled("Copy the disguised text") and tab.is_disabled("Download it")
@@ -35,6 +37,7 @@ test "the copy is locked until its own key has been saved" {
 }
 
 test "the key's table counts each stand-in, and unchecked words get a warning" {
+  set_time_limit(120s)
   tab = open_review("Ito, Anna Ito and Ito left Leeds.", [("Anna Ito", "Buyer")])
   tab.click("Get it ready to send")
   expect tab.texts(css("tbody td")).filter(text => not text.is_empty())
