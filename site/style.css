@@ -11,6 +11,7 @@
   --paper-shadow: 0 0 0 1px light-dark(#3b2a1014, #ffffff14), 0 8px 24px -12px #3b2a1040;
 }
 
+html,
 body { background: var(--desk) }
 
 main {
@@ -44,7 +45,7 @@ main {
 .steps {
   grid-area: steps;
   align-self: stretch;
-  gap: clamp(0.25rem, 2vw, 1.75rem);
+  gap: clamp(0rem, 3vw - 0.7rem, 1.75rem);
   justify-content: space-around;
   border: 0;
   box-shadow: none;

@@ -46,6 +46,27 @@ h1 em { color: var(--primary-text) }
   margin: 0;
 }
 
+.promises {
+  display: grid;
+  gap: 1rem;
+  margin: 0;
+  padding: 0.75rem 1.1rem;
+  color: var(--muted-foreground);
+}
+
+.promises li {
+  display: grid;
+  grid-template-columns: auto 1fr;
+  gap: 0.75rem;
+  margin: 0;
+}
+
+.promises :global(svg) {
+  margin-top: 0.15em;
+  color: var(--primary-text);
+  font-size: 1.15rem;
+}
+
 @media (width < 60rem) {
   .introduction { grid-template-columns: 1fr }
 }

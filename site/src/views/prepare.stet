@@ -23,7 +23,11 @@ pub view Prepare() {
     </Paper>
     <aside>
       <PartyList/>
-      if not desk.current.document.is_blank() { <GoTo step={:review}>"Review the disguise"</GoTo> }
+      if desk.current.document.is_blank() {
+        <Promises/>
+      } else {
+        <GoTo step={:review}>"Review the disguise"</GoTo>
+      }
     </aside>
   </div>
 }
@@ -54,4 +58,19 @@ view Introduction() {
       </p>
     </figure>
   </section>
+}
+
+view Promises() {
+  <ul class="promises">
+    <li>
+      <Icon name={icons.users}/>"If two parties share a surname, you're asked which one is meant."
+    </li>
+    <li>
+      <Icon name={icons.calendar_range}/>"Dates move together, so the days between them stay true."
+    </li>
+    <li>
+      <Icon name={icons.key_round}/>
+      "A key that you keep restores the draft, even if its paragraphs have moved."
+    </li>
+  </ul>
 }

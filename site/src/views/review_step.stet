@@ -4,7 +4,7 @@ import ./comparison { Comparison }
 import ./leftover_list { LeftoverList }
 import ./notices { GoTo, NoDocument }
 import ./question { Questions }
-import ./timeline { Timeline }
+import ./timeline { OrderQuestion, Timeline }
 
 pub view ReviewStep() {
   if desk.current.document.is_blank() {
@@ -14,6 +14,7 @@ pub view ReviewStep() {
       <Comparison/>
       <aside class="follows">
         <Questions/>
+        <OrderQuestion/>
         <LeftoverList/>
         if desk.reviewed.open_questions() == 0 { <GoTo step={:send}>"Get it ready to send"</GoTo> }
         <Timeline/>

@@ -51,9 +51,4 @@ li::after {
   gap: 0.4rem;
 }
 
-.unanswered {
-  padding: 0.7rem;
-  border-radius: 0.4rem;
-  background: var(--warning-soft);
-  outline: 1px solid var(--warning-mark);
-}
+.unanswered { outline: 1px solid var(--warning-mark) }

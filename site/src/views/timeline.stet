@@ -22,7 +22,7 @@ pub view Timeline() {
       ", so the gaps and the weekdays stay true."
       if @has_partial { " One with no day or no year moves by about as much." }
     </p>
-    if desk.reviewed.unclear_date is some(example) { <OrderChoice example={example}/> }
+    if not desk.reviewed.needs_order() { <OrderChoice/> }
     <ol>
       for rung in @rungs {
         <li>
@@ -35,13 +35,20 @@ pub view Timeline() {
   </section>
 }
 
-view OrderChoice(example: Str) {
-  <div
-    class="order"
-    class.unanswered={desk.reviewed.needs_order()}
-    role="group"
-    aria-label="Order of dates"
-  >
+// While the order holds up the copy, it's asked near the top, with the other questions.
+pub view OrderQuestion() {
+  if desk.reviewed.needs_order() {
+    <section class="panel unanswered" aria-label="Which day is meant">
+      <header><h2>"Which day is meant?"</h2></header>
+      <OrderChoice/>
+    </section>
+  }
+}
+
+view OrderChoice() {
+  example = desk.reviewed.unclear_date else return
+
+  <div class="order" role="group" aria-label="Order of dates">
     <span>"How is {example} read?"</span>
     <div class="segmented">
       for order in Order.all {
