@@ -24,6 +24,13 @@ pub fn Item.mention(self) -> read Mention? {
 
 pub fn Item.is_open(self) -> Bool { @subject is :name(_) and @answer is none }
 
+pub fn Item.is_left(self) -> Bool { @answer is some(:leave) }
+
+pub fn Item.owner(self) -> Owner {
+  if @answer is some(:means(ids)) { return :parties(ids) }
+  if @subject is :date(_) { :date } else { :detail }
+}
+
 // `unclear_date` is one that could be either of two days, if there is one. The disguise is private,
 // so that the only way to get at it is `outgoing`.
 pub type Review {
@@ -56,6 +63,17 @@ spec fn is_shared_surname(mention: Mention, parties: [Party]) -> Bool {
   }
 }
 
+// Two mentions that mean different parties never have the same stand-in.
+spec fn keeps_parties_apart(items: [Item]) -> Bool {
+  every a in items {
+    every b in items {
+      if a.answer is some(:means(these)) and b.answer is some(:means(those)) and these != those {
+        a.stand_in is not none and a.stand_in != b.stand_in
+      }
+    }
+  }
+}
+
 pub fn of(matter: Matter) -> Review {
   // Restoring an unedited copy reproduces the original exactly.
   claim if result.outgoing() is some(sent) { sent.key.restore(sent.text) == matter.document }
@@ -67,18 +85,18 @@ pub fn of(matter: Matter) -> Review {
     }
   }
 
+  claim keeps_parties_apart(result.items)
+
   prose = Prose(matter.document)
   cast = Cast(findings.with_addresses(prose, matter.parties))
   evidence = numeric_dates.evidence(prose)
   order = matter.order else evidence.shown
   found = findings.find(prose, cast.parties, order else :day_first)
-  items = found.map(finding => decide(prose, finding, matter))
-  disguised =
-    disguise.disguise(matter.document, swaps_for(items, cast, matter.shift), cast.spares())
+  (items, disguised) = hide(matter, cast, found.map(finding => decide(prose, finding, matter)))
 
   Review {
     cast,
-    items: with_stand_ins(items, disguised.stand_ins),
+    items,
     leftovers: leftovers.find(prose, found.map(finding => finding.span)),
     order,
     unclear_date: evidence.example,
@@ -95,38 +113,47 @@ fn decide(prose: Prose, finding: Finding, matter: Matter) -> Item {
   Item { span: finding.span, text: prose.at(finding.span), subject: finding.subject, answer }
 }
 
-fn Item.is_hidden(self) -> Bool { @answer is not some(:leave) }
+// Returns the items with their stand-ins, and the disguise that those are in.
+fn hide(matter: Matter, cast: Cast, items: [Item]) -> (List<Item>, Disguise) {
+  claim result.1.key.restore(result.1.text) == matter.document
+  claim keeps_parties_apart(result.0)
+  claim every item in result.0 {
+    any given in items {
+      item.subject == given.subject and item.answer == given.answer
+    }
+  }
+
+  wanted = items.filter(item => not item.is_left())
+  disguised =
+    disguise.disguise(matter.document, swaps_for(wanted, cast, matter.shift), cast.spares())
+  hidden = List.filled_by(wanted.size, i => Item { ..wanted[i], stand_in: disguised.stand_ins[i] })
+  prove keeps_parties_apart(hidden)
+  all = hidden + items.filter(item => item.is_left())
+  prove keeps_parties_apart(all)
+  prove every item in all {
+    any given in items {
+      item.subject == given.subject and item.answer == given.answer
+    }
+  }
+
+  (all.sorted_by(item => item.span.start), disguised)
+}
 
 fn swaps_for(items: [Item], cast: Cast, shift: Shift) -> List<Swap> {
+  claim result.size == items.size
+  claim every i, item in items { result[i].owner == item.owner() }
+
   var swaps = List<Swap>(), numbering = Numbering()
   for item in items {
-    if not item.is_hidden() { continue }
-    (owner, label) = match (item.subject, item.answer) {
-      (:name(mention), some(:means(ids))) =>
-        (Owner.parties(ids), cast.label_for(mention, item.text, ids))
-      (:name(_), _) => (Owner.detail, "Who?")
-      (:date(date), _) => (Owner.date, date.rewrite(day => shift.apply(day)))
-      (:detail(kind), _) => (Owner.detail, numbering.label(kind, item.text))
+    label = match (item.subject, item.answer) {
+      (:name(mention), some(:means(ids))) => cast.label_for(mention, item.text, ids)
+      (:name(_), _) => "Who?"
+      (:date(date), _) => date.rewrite(day => shift.apply(day))
+      (:detail(kind), _) => numbering.label(kind, item.text)
     }
 
-    swaps.push(Swap { start: item.span.start, end: item.span.end, owner, label })
+    swaps.push(Swap { start: item.span.start, end: item.span.end, owner: item.owner(), label })
   }
 
   swaps
-}
-
-// `written` has a stand-in for each item that's hidden.
-fn with_stand_ins(items: [Item], written: [Text]) -> List<Item> {
-  claim result.size == items.size
-  claim every i, item in items {
-    result[i].subject == item.subject and result[i].answer == item.answer
-  }
-
-  var filled = List<Item>(), next = 0
-  for item in items {
-    filled.push(Item { ..item, stand_in: if item.is_hidden() { written[next] } else { none } })
-    if item.is_hidden() { next += 1 }
-  }
-
-  filled
 }

@@ -15,10 +15,5 @@ pub fn of_owner(owner: Owner) -> Literal {
 }
 
 pub fn of_item(item: Item) -> Literal {
-  match item.answer {
-    some(:means(ids)) => of_owner(:parties(ids))
-    some(:leave) => "left"
-    none if item.is_open() => "open"
-    none => if item.subject is :date(_) { "date" } else { "detail" }
-  }
+  if item.is_open() { "open" } else if item.is_left() { "left" } else { of_owner(item.owner()) }
 }
