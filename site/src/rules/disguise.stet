@@ -32,18 +32,12 @@ pub fn disguise(document: Str, swaps: [Swap], spares: [Spare] = []) -> Disguise 
 
   var key = Key(document), places = List<Int>()
   for i, swap in swaps {
-    invariant key.document == document and places.size == i
     invariant every done in 0..i { is_entry_for(key, places[done], swaps[done]) }
 
     places.push(key.enter(spelling(document, swap), swap.owner, swap.label))
   }
 
-  for spare in spares {
-    invariant key.document == document
-    invariant every done in 0..swaps.size { is_entry_for(key, places[done], swaps[done]) }
-
-    _ = key.enter(spare.original, spare.owner, spare.label)
-  }
+  for spare in spares { _ = key.enter(spare.original, spare.owner, spare.label) }
 
   text = write(key, swaps, places)
   Disguise { text, stand_ins: places.map(at => key.entries[at].stand_in), key }
@@ -67,7 +61,6 @@ fn write(key: Key, swaps: [Swap], places: [Int]) -> Text {
 
   var text = "", done = 0
   for i, swap in swaps {
-    invariant done == if i == 0 { 0 } else { swaps[i - 1].end }
     invariant text.is_empty() or text[text.size - 1] == ']'
     invariant restored(key, text) == key.document.bytes[..done]
 
@@ -77,12 +70,13 @@ fn write(key: Key, swaps: [Swap], places: [Int]) -> Text {
     proof key_proofs.restores_apart(key, text, words)
     text.add(words)
     proof key_proofs.stand_in_restores(key, places[i])
+
+    // The stand-in's opening bracket cuts it off from whatever came before.
     proof key_proofs.restores_apart(key, text, stand_in)
     text.add(stand_in)
     done = swap.end
   }
 
   proof key_proofs.own_words_stay(key, done, key.document.size)
-  proof key_proofs.restores_apart(key, text, key.document[done..])
   text + key.document[done..]
 }

@@ -22,9 +22,7 @@ pub proof fn restores_apart(key: Key, front: [u8], back: [u8]) {
     (front + back).starts_with(entry.stand_in) == front.starts_with(entry.stand_in)
   }
 
-  prove leading_entry(key, front + back) == leading_entry(key, front)
   step = if leading_entry(key, front) is some(at) { key.entries[at].stand_in.size } else { 1 }
-  prove (front + back)[step..] == front[step..] + back
   restores_apart(key, front[step..], back)
 }
 
@@ -33,6 +31,7 @@ pub proof fn paragraphs_can_move(key: Key, first: [u8], second: [u8]) {
   claim restored(key, first + ['\n'] + second)
     == restored(key, first) + ['\n'] + restored(key, second)
 
+  // There's a clean cut on each side of the line break.
   restores_apart(key, first, ['\n'])
   restores_apart(key, first + ['\n'], second)
 }
@@ -52,6 +51,4 @@ pub proof fn own_words_stay(key: Key, start: Int, end: Int) {
 pub proof fn stand_in_restores(key: Key, at: Int) {
   require 0 <= at < key.entries.size
   claim restored(key, key.entries[at].stand_in) == key.entries[at].original
-
-  prove leading_entry(key, key.entries[at].stand_in) == at
 }

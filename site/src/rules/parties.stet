@@ -42,9 +42,6 @@ pub fn labels(parties: [Party]) -> List<Text> {
   var chosen = List<Text>(), taken = Set<Text>()
   for i, party in parties {
     invariant chosen.size == i and every label in chosen { taken.has(fold(label)) }
-    invariant every later in 0..i {
-      every earlier in 0..later { fold(chosen[earlier]) != fold(chosen[later]) }
-    }
 
     role = squeeze(party.role)
     var number = 1

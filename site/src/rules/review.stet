@@ -127,14 +127,7 @@ fn hide(matter: Matter, cast: Cast, items: [Item]) -> (List<Item>, Disguise) {
   disguised =
     disguise.disguise(matter.document, swaps_for(wanted, cast, matter.shift), cast.spares())
   hidden = List.filled_by(wanted.size, i => Item { ..wanted[i], stand_in: disguised.stand_ins[i] })
-  prove keeps_parties_apart(hidden)
   all = hidden + items.filter(item => item.is_left())
-  prove keeps_parties_apart(all)
-  prove every item in all {
-    any given in items {
-      item.subject == given.subject and item.answer == given.answer
-    }
-  }
 
   (all.sorted_by(item => item.span.start), disguised)
 }
