@@ -100,7 +100,7 @@ fn fits(prose: Prose, first: Int, spelling: Spelling) -> Bool {
   words = prose.words.slice(first, end) else return false
   for i, word in words {
     if vocabulary.unabbreviated(word.folded) != spelling.words[i] { return false }
-    if i > 0 and not can_join(words[i - 1], word, spelling) { return false }
+    if i > 0 and not can_join(words[i - 1], word, spelling.marks[i], spelling.form) { return false }
   }
 
   // The "O" of "O'Brien" doesn't end anyone's name.
@@ -114,26 +114,17 @@ fn fits(prose: Prose, first: Int, spelling: Spelling) -> Bool {
   }
 }
 
-// A name may run onto the next line, and may have the punctuation that it was listed with.
-fn can_join(before: Word, word: Word, spelling: Spelling) -> Bool {
+// A name may run onto the next line, and may keep or lose the punctuation that it was listed with.
+fn can_join(before: Word, word: Word, listed_mark: Str, form: Form) -> Bool {
   if word.starts_paragraph() { return false }
-  mark = if vocabulary.is_abbreviation(before.folded) {
-    word.mark().trim_prefix(".")
-  } else {
-    word.mark()
-  }
+  if word.mark() == listed_mark or word.gap is "-" | "‑" | "'" | "’" { return true }
 
-  if mark.is_empty() or word.gap is "-" | "‑" | "'" | "’" { return true }
-  if mark == ","
-      and (spelling.form is :address | :street or vocabulary.is_company_suffix(word.folded)) {
-    return true
+  has_own_stop = vocabulary.is_abbreviation(before.folded)
+  match if has_own_stop { word.mark().trim_prefix(".") } else { word.mark() } {
+    "" => true
+    "," => form is :address | :street or vocabulary.may_follow_comma(word.folded)
+    else => false
   }
-
-  if mark == "," and vocabulary.is_name_suffix(word.folded) { return true }
-  spelling.form is :full | :short | :alias | :address
-      and mark != "."
-      and spelling.text.contains(mark)
-    or spelling.form is :full | :alias and word.gap == "." and spelling.text.has('.')
 }
 
 // "A" and "I" are only initials if they have a full stop. The "D" of "Exhibit D. Okafor denies it"

@@ -62,3 +62,9 @@ test "a name that may be someone else's is doubted" {
 test "a name whose first part has no letters does no harm" {
   expect find(Prose("- a"), [Party { id: 1, name: "- a", role: "Tenant" }]).is_empty()
 }
+
+test "an address is found with the punctuation that it was listed with" {
+  tenant = Party { id: 1, name: "Ito", role: "Tenant", address: "Apt. #4, 12 Oak Street" }
+  expect find(Prose("Apt. #4, 12 Oak St"), [tenant]).map(mention => mention.span)
+    == [Span { start: 0, end: 18 }]
+}

@@ -20,8 +20,8 @@ pub table Form | suffix: Str {
   street       | " street"
 }
 
-// `words` are what a text's words are compared with, and `text` is how the party's entry has them.
-pub data Spelling { party: Int, form: Form, text: Text, words: List<Text> }
+// `words` are what a text's words are compared with, and `marks` has the punctuation before each.
+pub data Spelling { party: Int, form: Form, text: Text, words: List<Text>, marks: List<Text> }
 
 pub fn words_of(text: Str) -> List<Text> {
   Prose(text).words.map(word => "{vocabulary.unabbreviated(word.folded)}")
@@ -53,7 +53,8 @@ pub fn of_all(parties: [Party]) -> List<Spelling> {
 }
 
 fn spell(party: Party, form: Form, text: Str) -> Spelling {
-  Spelling { party: party.id, form, text: squeeze(text), words: words_of(text) }
+  marks = Prose(text).words.map(word => "{word.mark()}")
+  Spelling { party: party.id, form, text: squeeze(text), words: words_of(text), marks }
 }
 
 type Texts = List<(Form, Text)>

@@ -60,6 +60,9 @@ pub fn is_particle(word: Str) -> Bool { particles.has(word) }
 
 pub fn is_company_suffix(word: Str) -> Bool { company_suffixes.has(word) }
 
+// As in "Acme, Inc." and "John Smith, Jr."
+pub fn may_follow_comma(word: Str) -> Bool { is_company_suffix(word) or is_name_suffix(word) }
+
 pub fn is_organization_word(word: Str) -> Bool {
   is_company_suffix(word) or kinds_of_body.has(word)
 }
