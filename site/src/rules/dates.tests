@@ -44,6 +44,7 @@ test "every day in a range or a list is moved" {
 
 test "a date with no year or no day moves with the others" {
   expect shifted("from 9 March to 10 March 2021") == ["14 January", "15 January 2020"]
+  expect shifted("from 9 March to 10 March 2022") == ["13 January", "14 January 2021"]
   expect shifted("in March 2021") == ["January 2020"]
   expect shifted("March 9–11") == ["January 14 – January 16"]
   expect shifted("Ms May 9 March 2021") == ["14 January 2020"]

@@ -10,6 +10,7 @@ test "nothing is offered while a question is open" {
   expect tab.is_visible("2 questions to answer first") and not tab.is_visible("Save the key")
   tab.click("Go to the questions")
   choose(tab, "Ken Ito")
+  expect not tab.is_visible("Get it ready to send")
   tab.click("Month first")
   tab.click("Get it ready to send")
   expect tab.is_visible("Save the key")
