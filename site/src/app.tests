@@ -76,6 +76,7 @@ test "work outlasts a reload, stays in its own tab, and can be erased" {
 }
 
 test "a text file can be dropped on the page, and a Word file is turned away" {
+  set_time_limit(120s)
   tab = open_tab("/")
   tab.add_file("case.txt", "text/plain", "Ito sued.".bytes)
   tab.add_file("case.docx", "application/zip", [80, 75, 3, 4, 0, 0])

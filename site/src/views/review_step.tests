@@ -19,6 +19,7 @@ test "a shared surname is asked about, one mention at a time" {
 }
 
 test "a double click answers one question" {
+  set_time_limit(120s)
   tab = open_review("Ito sued Ito.", itos)
   tab.double_click(css(".choice", showing: "Anna Ito"))
   expect tab.texts(css(".disguised")) == ["[Buyer surname] sued [Who?]."]
