@@ -23,6 +23,11 @@ pub data WrittenDate {
   precision: Precision = :full,
 }
 
+// Whether this is written as 03/04/2021 is, which a reader has to know the order of.
+pub fn WrittenDate.depends_on_order(self) -> Bool {
+  @style.any(part => part is :month_number(_)) and @style[0] is not :year(_)
+}
+
 // Writes this date as it would be if each day were `move(day)`. Each gets its own month and year,
 // since a range may be moved across the end of either.
 pub fn WrittenDate.rewrite(self, move: fn(Date) -> Date) -> Text {

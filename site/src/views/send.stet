@@ -108,11 +108,11 @@ view TakeCopy(text: Str, code: Str, is_locked: Bool) {
 }
 
 fn cover_note() -> Text {
-  order = match (desk.reviewed.unclear_date, desk.reviewed.order) {
-    (some(_), some(:day_first)) => " Dates in figures have the day first."
-    (some(_), some(:month_first)) => " Dates in figures have the month first."
-    else => ""
-  }
+  // A date that could only be read one way may be shifted to one that can be read both ways.
+  has_figures =
+    desk.reviewed.items.any(item => item.subject is :date(date) and date.depends_on_order())
+  first = if desk.reviewed.order is some(:month_first) { "month" } else { "day" }
+  order = if has_figures { " Dates in figures have the {first} first." } else { "" }
 
   "The names and dates in square brackets are stand-ins. Edit and reorder freely, and reuse them as you like, but keep each one as it's written. The days between full dates are true.{order}"
 }

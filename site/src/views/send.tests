@@ -45,3 +45,10 @@ test "the key's table counts each stand-in, and unchecked words get a warning" {
     == ["[Buyer surname]", "Ito", "2", "[Buyer]", "Anna Ito", "1"]
   expect tab.has_text(css(".alert"), "1 phrase that you haven't checked, such as “Leeds”")
 }
+
+test "the note gives the order of figures, even if the real dates made it plain" {
+  set_time_limit(120s)
+  tab = open_review("Paid on 25/03/2021.", [])
+  tab.click("Get it ready to send")
+  expect tab.has_text(css(".note"), "Dates in figures have the day first.")
+}
