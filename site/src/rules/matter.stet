@@ -25,6 +25,10 @@ pub Matter is Json
 pub fn Matter.new(shift: Shift) -> Matter { Matter { shift } }
 
 pub fn Matter.set_document(edit self, document: Str) {
+  // What was decided about one document mustn't be taken for granted in the next.
+  lines = Set.of(document.lines().filter(line => not line.is_blank()).map(line => "{line}"))
+  if not @document.lines().any(line => lines.has(line)) { (@order, @kept) = (none, []) }
+
   @answers = answers.carry_over(@answers, @document, document)
   @document = document
 }
