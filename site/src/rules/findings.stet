@@ -16,13 +16,21 @@ pub fn find(prose: Prose, parties: [Party], order: Order) -> List<Finding> {
 
   names = mentions.find(prose, parties)
   written_dates = dates.find(prose, order)
-  proposed = names.map(mention => Finding { span: mention.span, subject: :name(mention) })
+  proposed = names.map(name_finding)
     + written_dates.map(date => Finding { span: date.span, subject: :date(date) })
     + details.find(prose)
       .filter(detail => not is_false_street(detail, names, written_dates))
       .map(detail => Finding { span: detail.span, subject: :detail(detail.kind) })
 
-  without_overlaps(proposed, prose.text.size)
+  // A name that lost a word to something else, as in "Theresa May 5, 2019", still has the rest.
+  others =
+    without_overlaps(proposed, prose.text.size).filter(finding => finding.subject is not :name(_))
+  remaining = mentions.find(prose, parties, taken: others.map(finding => finding.span))
+  without_overlaps(others + remaining.map(name_finding), prose.text.size)
+}
+
+fn name_finding(mention: Mention) -> Finding {
+  Finding { span: mention.span, subject: :name(mention) }
 }
 
 // Neither "in 2019 Anna Hill" nor "on 3 May Reyes Close" is an address.

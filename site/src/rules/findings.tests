@@ -17,7 +17,12 @@ test "where findings overlap, the likelier one is kept" {
     == ["name: May", "date: 3 May", "name: 14 May Street"]
   expect found_in("In 2019 Anna Hill used hill@mail.example.")
     == ["name: Anna Hill", "email: hill@mail.example"]
-  expect found_in("Theresa May 5, 2019") == ["date: May 5, 2019"]
+}
+
+test "what's left of a name that overlaps something else is still found" {
+  expect found_in("Theresa May 5, 2019") == ["name: Theresa", "date: May 5, 2019"]
+  expect found_in("Hill’s-desk@b.example") == ["name: Hill", "email: s-desk@b.example"]
+  expect found_in("a@b.example.Anna Hill") == ["email: a@b.example.Anna", "name: Hill"]
 }
 
 test "a party gets the address that it's introduced with, and not one that it visits" {

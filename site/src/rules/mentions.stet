@@ -36,15 +36,22 @@ pub spec fn lists_every_bearer(mention: Mention, parties: [Party]) -> Bool {
 // The words from `first` up to `end` are someone's name.
 pub data Match { first: Int, end: Int, spelling: Spelling }
 
-pub fn find(prose: Prose, parties: [Party]) -> List<Mention> {
+// No name is found in the spans that are `taken`, which are in order.
+pub fn find(prose: Prose, parties: [Party], taken: [Span] = []) -> List<Mention> {
   claim every mention in result { lists_every_bearer(mention, parties) }
 
   known = spellings.of_all(parties)
-  matches = find_matches(prose, known)
+  matches = find_matches(prose, known, taken)
   mixed = doubts.parties_with_mixed_titles(prose, matches, parties)
   var mentions = List<Mention>()
   for found in matches {
-    (span, is_possessive) = endings.extend(prose, found.first, found.end)
+    extended = endings.extend(prose, found.first, found.end)
+    (span, is_possessive) = if is_clear(extended.0, taken) {
+      extended
+    } else {
+      (prose.span(found.first, found.end), false)
+    }
+
     mentions.push(Mention {
       span,
       words: found.spelling.words,
@@ -77,7 +84,7 @@ fn candidates_for(words: [Text], known: [Spelling]) -> List<Candidate> {
 }
 
 // Goes from left to right, and takes the longest spelling that fits at each word.
-fn find_matches(prose: Prose, known: [Spelling]) -> List<Match> {
+fn find_matches(prose: Prose, known: [Spelling], taken: [Span]) -> List<Match> {
   by_first_word = known
     .filter(spelling => not spelling.words.is_empty())
     .sorted_by(spelling => -spelling.words.size)
@@ -87,12 +94,20 @@ fn find_matches(prose: Prose, known: [Spelling]) -> List<Match> {
   for first, word in prose.words {
     if first < done { continue }
     choices = by_first_word.get(vocabulary.unabbreviated(word.folded)) else continue
-    spelling = choices.first_where(choice => fits(prose, first, choice)) else continue
+    spelling = choices.first_where(choice => {
+      fits(prose, first, choice) and is_clear(prose.span(first, first + choice.words.size), taken)
+    }) else continue
+
     done = first + spelling.words.size
     matches.push(Match { first, end: done, spelling })
   }
 
   matches
+}
+
+fn is_clear(span: Span, taken: [Span]) -> Bool {
+  next = taken.get(taken.partition_point(other => other.end <= span.start)) else return true
+  not next.overlaps(span)
 }
 
 fn fits(prose: Prose, first: Int, spelling: Spelling) -> Bool {
