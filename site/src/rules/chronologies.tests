@@ -1,0 +1,38 @@
+// Takes dates as medical records write them through the whole pipeline.
+import ./date_style
+import ./dates { Order }
+import ./matter { Matter }
+import ./review { Review }
+import ./shift { Shift }
+import ./tallies
+
+// This is 420 days.
+const usual_shift = Shift { weeks: 60 }
+
+fn reviewed(document: Str, order: Order? = none, moved_by: Shift = usual_shift) -> Review {
+  var matter = Matter(moved_by)
+  matter.set_document(document)
+  matter.order = order
+  review.of(matter)
+}
+
+fn sent(document: Str, order: Order? = none) -> Text? {
+  reviewed(document, order: order).outgoing()?.text
+}
+
+// What the Dates panel lists: each day, and the days since the one before.
+fn listed(document: Str) -> List<(Text, Int?)> {
+  tallies.timeline(reviewed(document), usual_shift)
+    .map(rung => (date_style.plain(rung.real), rung.gap))
+}
+
+test "a date of birth with a two-digit year is in the past" {
+  document = "She was born on 25/07/61 and fell on 25/03/21."
+  expect sent(document) == "She was born on [31/05/60] and fell on [30/01/20]."
+  expect listed(document) == [("25 Jul 1961", none), ("25 Mar 2021", 21_793)]
+  expect listed("31/12/39, 01/01/40") == [("1 Jan 1940", none), ("31 Dec 2039", 36_524)]
+}
+
+test "a year that's shifted to before 1940 is written in full" {
+  expect sent("25/07/40, 9 Mar ’40 and 25/07/41") == "[01/06/1939], [14 Jan 1939] and [31/05/40]"
+}
