@@ -1,4 +1,5 @@
 // Takes dates as medical records write them through the whole pipeline.
+import time { Date }
 import ./date_style
 import ./dates { Order }
 import ./matter { Matter }
@@ -35,4 +36,73 @@ test "a date of birth with a two-digit year is in the past" {
 
 test "a year that's shifted to before 1940 is written in full" {
   expect sent("25/07/40, 9 Mar ’40 and 25/07/41") == "[01/06/1939], [14 Jan 1939] and [31/05/40]"
+}
+
+// A day from 1 January 1940 to 31 December 2039, which every form can write.
+type Day = Int where -10_957 <= it <= 25_566
+
+type Form = long | american | iso | slashes | short_slashes | hyphens | apostrophe
+
+table Joint | words: Str {
+  line      | "\n"
+  comma     | ", "
+  also      | " and "
+  until     | " to "
+  dash      | " – "
+  sentence  | " she was seen. "
+}
+
+fn written(date: Date, form: Form, order: Order) -> Text {
+  month = time.month_names[date.month - 1]
+  year = (date.year % 100).zero_pad(2)
+  (first, second) = if order == :day_first {
+    (date.day, date.month)
+  } else {
+    (date.month, date.day)
+  }
+
+  match form {
+    :long => "{date.day} {month} {date.year}"
+    :american => "{month} {date.day}, {date.year}"
+    :iso => "{date}"
+    :slashes => "{first}/{second}/{date.year}"
+    :short_slashes => "{first.zero_pad(2)}/{second.zero_pad(2)}/{year}"
+    :hyphens => "{date.day}-{month[..3]}-{year}"
+    :apostrophe => "{date.day} {month[..3]} '{year}"
+  }
+}
+
+fn days_in(document: Str, order: Order) -> List<Int> {
+  reviewed(document, order: order).items
+    .flat_map(item => if item.subject is :date(date) and date.precision == :full {
+      date.days
+    } else {
+      []
+    })
+    .map(date => date.day_number())
+}
+
+fn outside_brackets(text: Str) -> Text {
+  text.split(']').list().map(part => "{part.cut('[').0}").join("")
+}
+
+test "in any chronology, each date is hidden whole and moved by the same number of days" (
+  entries: List<(Day, Form, Joint)>,
+  order: Order,
+  roll: Size,
+) {
+  var document = "", between = "", days = List<Int>()
+  for (day, form, joint) in entries {
+    document.add(written(Date.from_day_number(day), form, order) + joint.words)
+    between.add(joint.words)
+    days.push(day)
+  }
+
+  moved_by = shift.pick(roll)
+  outgoing =
+    reviewed(document, order: order, moved_by: moved_by).outgoing() else panic("a question is open")
+  expect outside_brackets(outgoing.text) == between
+  expect days_in(document, order) == days
+  expect days_in(outgoing.text, order) == days.map(day => day - moved_by.days())
+  expect outgoing.key.restore(outgoing.text) == document
 }

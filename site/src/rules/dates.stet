@@ -73,6 +73,11 @@ fn with_nearest_year(date: WrittenDate, full: [WrittenDate]) -> WrittenDate {
 
 // Reads a year of four digits, or of two. The century that's guessed for two is never shown.
 pub fn read_year(digits: Str) -> Int? {
+  // Two digits mean the one year from 1940 to 2039 that ends in them.
+  claim if digits.size == 2 and digits.parse_digits(10) is some(ending) {
+    result is some(year) and 1940 <= year <= 2039 and year % 100 == ending
+  }
+
   number = try digits.parse_digits(10)
   match digits.size {
     2 => if number < 69 { 2000 + number } else { 1900 + number }
