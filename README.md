@@ -36,6 +36,12 @@ The proofs are about calls that return, and don't rule out a panic. Generated te
 - **03/04/2021 is read in the order that the document's other dates show.** If they don't show one, you're asked.
 - **Each spelling has its own stand-in,** such as `[Claimant]`, `[Claimant surname's]` or `[Claimant, spelling 2]`. That's what lets a moved sentence come back exactly. A mention that means several parties, as "the Okafors" does, gets a stand-in of its own.
 
+## Dates that are written short
+
+Each of these rules is a guess at times, so compare the copy with the original. They apply to a returned draft too.
+
+- **A two-digit year is from 1940 to 2039.** So a birth on 25/07/38 is taken for 2038, and its gaps are a century out unless you write the year in full. A full date that's shifted out of those years is given all four digits, as in `[01/06/1939]`.
+
 ## The code
 
 - site/src/rules has the rules, with no vars or views. review.stet runs the pipeline and has the main claims. key.stet, key_proofs.stet and disguise.stet have the round trip, and restoration.stet handles a returned draft.

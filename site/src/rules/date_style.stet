@@ -27,6 +27,15 @@ fn write_part(date: Date, part: Part) -> Text {
   }
 }
 
+// The same style with all four digits of the year, and no apostrophe in place of the first two.
+pub fn with_full_year(style: [Part]) -> List<Part> {
+  style.map(part => match part {
+    :year(_) => Part.year(false)
+    :text(text) if text.contains("'") or text.contains("’") => Part.text(" ")
+    else => part
+  })
+}
+
 table ordinal_suffix(day: Int) -> Str {
   1 or 21 or 31 => "st"
   2 or 22       => "nd"

@@ -33,7 +33,12 @@ pub fn WrittenDate.depends_on_order(self) -> Bool {
 pub fn WrittenDate.rewrite(self, move: fn(Date) -> Date) -> Text {
   var text = ""
   for i, day in @days {
-    text.add(date_style.write(move(day), @style))
+    moved = move(day)
+
+    // 1939 written as "39" would be read as 2039, which is a century off from the other dates.
+    needs_century = @precision == :full and year_ending_in(moved.year % 100) != moved.year
+    style = if needs_century { date_style.with_full_year(@style) } else { @style }
+    text.add(date_style.write(moved, style))
     if @links.get(i) is some(link) { text.add(link) }
   }
 
@@ -71,7 +76,12 @@ fn with_nearest_year(date: WrittenDate, full: [WrittenDate]) -> WrittenDate {
   WrittenDate { ..date, days: date.days.map(day => Date.of(year, day.month, day.day) else day) }
 }
 
-// Reads a year of four digits, or of two. The century that's guessed for two is never shown.
+// The year that these last two digits are taken for.
+fn year_ending_in(ending: Int) -> Int {
+  if ending < 40 { 2000 + ending } else { 1900 + ending }
+}
+
+// Reads a year of four digits, or of two.
 pub fn read_year(digits: Str) -> Int? {
   // Two digits mean the one year from 1940 to 2039 that ends in them.
   claim if digits.size == 2 and digits.parse_digits(10) is some(ending) {
@@ -80,7 +90,7 @@ pub fn read_year(digits: Str) -> Int? {
 
   number = try digits.parse_digits(10)
   match digits.size {
-    2 => if number < 69 { 2000 + number } else { 1900 + number }
+    2 => year_ending_in(number)
     4 if shift.first_year <= number <= shift.last_year => number
     else => none
   }
