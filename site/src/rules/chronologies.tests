@@ -27,6 +27,10 @@ fn listed(document: Str) -> List<(Text, Int?)> {
     .map(rung => (date_style.plain(rung.real), rung.gap))
 }
 
+fn still_showing(document: Str) -> List<Text> {
+  reviewed(document).leftovers.map(leftover => leftover.text)
+}
+
 test "a date of birth with a two-digit year is in the past" {
   document = "She was born on 25/07/61 and fell on 25/03/21."
   expect sent(document) == "She was born on [31/05/60] and fell on [30/01/20]."
@@ -36,6 +40,53 @@ test "a date of birth with a two-digit year is in the past" {
 
 test "a year that's shifted to before 1940 is written in full" {
   expect sent("25/07/40, 9 Mar ’40 and 25/07/41") == "[01/06/1939], [14 Jan 1939] and [31/05/40]"
+}
+
+test "figures with full stops are a date, with or without leading zeros" {
+  expect sent("12.3.21 she saw her doctor.", order: :day_first) == "[17.1.20] she saw her doctor."
+  expect sent("DOB.25.7.61.She fell") == "DOB.[31.5.60].She fell"
+}
+
+test "a date such as 25.3.21 doesn't settle the order for the others" {
+  document = "Seen 25.3.21 and 12.3.21."
+  expect sent(document) is none
+  expect sent(document, order: :day_first) == "Seen [30.1.20] and [17.1.20]."
+  expect sent(document, order: :month_first) == "Seen [1.30.20] and [10.9.20]."
+  expect sent("Seen 25.3.21.") == "Seen [30.1.20]."
+  expect reviewed("25.3.21, 03/25/2021 and 12.3.21").order == :month_first
+  for settling in ["25.03.21", "25.3.2021", "25/3/21"] {
+    expect reviewed("{settling} and 12.3.21").order == :day_first
+  }
+}
+
+test "a clause's number stays as it's written, and is listed to be checked" {
+  document = "See Clause 4.2.11 and item 1.4.2.11, signed 9 March 2021."
+  expect sent(document) == "See Clause 4.2.11 and item 1.4.2.11, signed [14 January 2020]."
+  expect still_showing(document) == ["Clause", "4.2.11"]
+}
+
+test "each word for a part of a document makes the figures after it a clause's number" {
+  word = each("clause", "paragraph", "para", "section", "rule", "article", "schedule", "version")
+  for spelled in ["{word}", "{word}s", word.upper_ascii()] {
+    for number in ["4.2.11", "10.11.12", "25.03.21"] {
+      document = "the {spelled} {number} applies"
+      expect sent(document) == document and still_showing(document).has(number)
+    }
+  }
+}
+
+test "such a word doesn't reach past a full stop or a line's end, or to other forms of date" {
+  expect sent("He broke a rule. 25.3.21 she fell.") == "He broke a rule. [30.1.20] she fell."
+  expect sent("a caesarean section\n25.3.21 home") == "a caesarean section\n[30.1.20] home"
+  expect sent("version 25.3.2021, version 25/3/21") == "version [30.1.2020], version [30/1/20]"
+}
+
+test "a date with no year is still hidden beside a short one" {
+  expect sent("March 22 to 25.3.21") == "[January 27] to [30.1.20]"
+}
+
+test "an email address that has a short date in it is hidden whole" {
+  expect sent("ana.25.7.61@mail.example, 25.3.21@10am") == "[Email 1], [30.1.20]@10am"
 }
 
 // A day from 1 January 1940 to 31 December 2039, which every form can write.
