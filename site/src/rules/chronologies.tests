@@ -92,7 +92,16 @@ test "an email address that has a short date in it is hidden whole" {
 // A day from 1 January 1940 to 31 December 2039, which every form can write.
 type Day = Int where -10_957 <= it <= 25_566
 
-type Form = long | american | iso | slashes | short_slashes | hyphens | apostrophe
+type Form =
+  | long
+  | american
+  | iso
+  | slashes
+  | short_slashes
+  | hyphens
+  | apostrophe
+  | dots
+  | padded_dots
 
 table Joint | words: Str {
   line      | "\n"
@@ -118,6 +127,8 @@ fn written(date: Date, form: Form, order: Order) -> Text {
     :iso => "{date}"
     :slashes => "{first}/{second}/{date.year}"
     :short_slashes => "{first.zero_pad(2)}/{second.zero_pad(2)}/{year}"
+    :dots => "{first}.{second}.{year}"
+    :padded_dots => "{first.zero_pad(2)}.{second.zero_pad(2)}.{year}"
     :hyphens => "{date.day}-{month[..3]}-{year}"
     :apostrophe => "{date.day} {month[..3]} '{year}"
   }
@@ -156,4 +167,20 @@ test "in any chronology, each date is hidden whole and moved by the same number 
   expect days_in(document, order) == days
   expect days_in(outgoing.text, order) == days.map(day => day - moved_by.days())
   expect outgoing.key.restore(outgoing.text) == document
+}
+
+test "dotted figures that make a day are always either shifted or listed" (
+  day: Day,
+  is_padded: Bool,
+  order: Order,
+) {
+  figures = written(Date.from_day_number(day), if is_padded { :padded_dots } else { :dots }, order)
+  for before in ["", "on ", "seen.", "1. ", "(", "rule ", "Rules ", "rule: ", "overrule "] {
+    for after in ["", ".", ".then", ". 5 days", "a", "/5"] {
+      document = "{before}{figures}{after}"
+      is_shifted = days_in(document, order) == [Int(day)]
+      expect is_shifted != still_showing(document).has(figures)
+      expect is_shifted == (before is not "rule " | "Rules ")
+    }
+  }
 }
