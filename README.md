@@ -33,7 +33,7 @@ The proofs are about calls that return, and don't rule out a panic. Generated te
 - **The key isn't encrypted,** and holds the whole original. Keep it as you'd keep the case file.
 - **Work in progress is in the tab's session storage.** It outlasts a reload, and goes when the tab is closed or you press Start over, though a browser that reopens closed tabs may bring it back. After a reload, open the key and the draft again.
 - **Every date that's found is shifted,** even a statute's, since one exception would break the intervals. The shift is one to six years back, in whole weeks, so a reader who knows one real date can work out the rest. A date with no day or no year is shifted approximately. A bare year is flagged and not shifted.
-- **03/04/2021 is read in the order that the document's other dates show.** If they don't show one, you're asked.
+- **03/04/2021 is read in the order that the document's other dates show.** If they don't show one, you're asked. A date such as 25.3.21, with full stops, a two-digit year and a one-digit figure, never shows the order.
 - **Each spelling has its own stand-in,** such as `[Claimant]`, `[Claimant surname's]` or `[Claimant, spelling 2]`. That's what lets a moved sentence come back exactly. A mention that means several parties, as "the Okafors" does, gets a stand-in of its own.
 
 ## Dates that are written short
@@ -41,6 +41,8 @@ The proofs are about calls that return, and don't rule out a panic. Generated te
 Each of these rules is a guess at times, so compare the copy with the original. They apply to a returned draft too.
 
 - **A two-digit year is from 1940 to 2039.** So a birth on 25/07/38 is taken for 2038, and its gaps are a century out unless you write the year in full. A full date that's shifted out of those years is given all four digits, as in `[01/06/1939]`.
+- **12.3.21 is a date if it makes a calendar day,** so the number in "item 4.2.11" is shifted too. It's left alone if it's part of a longer dotted number, such as 1.4.2.11.
+- **Such figures are a clause's number straight after** clause, paragraph, para, section, rule, article, schedule or version, singular or plural, in any case. They stay as written and are listed under "Still showing", as the real date in "caesarean section 12.3.21" would be. Only spaces may come between, on one line, so "para. 4.2.11" and the second number in "clauses 4.2.11 and 4.2.12" are shifted.
 
 ## The code
 

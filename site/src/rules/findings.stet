@@ -15,10 +15,11 @@ pub fn find(prose: Prose, parties: [Party], order: Order) -> List<Finding> {
   }
 
   names = mentions.find(prose, parties)
-  written_dates = dates.find(prose, order)
+  found_details = details.find(prose)
+  written_dates = dates.find(prose, order).filter(date => not is_inside_email(date, found_details))
   proposed = names.map(name_finding)
     + written_dates.map(date => Finding { span: date.span, subject: :date(date) })
-    + details.find(prose)
+    + found_details
       .filter(detail => not is_false_street(detail, names, written_dates))
       .map(detail => Finding { span: detail.span, subject: :detail(detail.kind) })
 
@@ -31,6 +32,15 @@ pub fn find(prose: Prose, parties: [Party], order: Order) -> List<Finding> {
 
 fn name_finding(mention: Mention) -> Finding {
   Finding { span: mention.span, subject: :name(mention) }
+}
+
+// Shifting the date in "ana.25.7.61@mail.example" would leave the rest of the address showing.
+fn is_inside_email(date: WrittenDate, found_details: [Detail]) -> Bool {
+  found_details.any(
+    detail => detail.kind == :email
+      and detail.span.start < date.span.start
+      and date.span.end < detail.span.end
+  )
 }
 
 // Neither "in 2019 Anna Hill" nor "on 3 May Reyes Close" is an address.

@@ -1,4 +1,5 @@
 // Finds what's left that might still identify someone: capitalized words, years and references.
+import ./numeric_dates
 import ./prose { Prose, Span, Word, fold, has_capital, is_all_capitals, squeeze }
 import ./vocabulary
 
@@ -31,6 +32,11 @@ pub fn find(prose: Prose, covered: [Span]) -> List<Leftover> {
 fn phrase_end(prose: Prose, first: Int, is_free: [Bool]) -> Int? {
   word = prose.words[first]
   if not is_free[word.span.start] { return none }
+
+  // What's taken for a clause's number may have been a date.
+  if numeric_dates.is_clause_number(prose, first) {
+    return min(first + 3, run_end(prose, first, is_free, next => next.gap == "."))
+  }
 
   end = run_end(prose, first, is_free, next => next.gap is "" | "/" | "-")
   if is_reference(prose.words[first..end]) { return end }

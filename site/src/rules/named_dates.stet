@@ -3,6 +3,7 @@ import time { Date }
 import ./date_style { Part }
 import ./dates { Precision, WrittenDate }
 import ./day_of_month
+import ./numeric_dates
 import ./prose { Prose, Word, is_all_capitals, squeeze }
 
 type Field = days | month | year
@@ -153,6 +154,9 @@ fn Reading.read_another_day(edit self, prose: Prose) -> Bool {
   if not is_linked or day.number <= @days[@days.size - 1] or word.starts_paragraph() {
     return false
   }
+
+  // In "March 22 to 25.3.21" the 25 belongs to a date of its own.
+  if numeric_dates.read(prose, at, :day_first) is not none { return false }
 
   link = squeeze(prose.text[prose.words[@next - 1].span.end..word.span.start])
   @links.push(if link.starts_with(",") { "{link} " } else { " {link} " })

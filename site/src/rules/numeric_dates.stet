@@ -4,6 +4,8 @@ import ./date_style { Part }
 import ./dates { Order, WrittenDate }
 import ./prose { Prose, Word }
 
+const clause_words: List<Text> = ["clause", "paragraph", "para", "section", "rule", "article", "schedule", "version"]
+
 // Reads the date that begins at this word. One that only makes sense the other way round is read
 // that way, but it's given the style of `order`, so that the disguised dates all agree.
 pub fn read(prose: Prose, at: Int, order: Order) -> WrittenDate? {
@@ -18,6 +20,7 @@ pub fn read(prose: Prose, at: Int, order: Order) -> WrittenDate? {
     return WrittenDate { span, days: [date], style: [:year(false), between, month, between, day] }
   }
 
+  if names_clause(prose, at, figures) { return none }
   date = try (reading(figures, order)
     else reading(figures, :day_first)
     else reading(figures, :month_first))
@@ -36,13 +39,35 @@ pub fn evidence(prose: Prose) -> Evidence {
     at = prose.words.partition_point(word => word.span.start < date.span.start)
     figures = figures_at(prose, at) else continue
     match (reading(figures, :day_first), reading(figures, :month_first)) {
-      (some(_), none) => orders.push_unique(:day_first)
-      (none, some(_)) => orders.push_unique(:month_first)
+      (some(_), none) => if not is_doubtful(figures) { orders.push_unique(:day_first) }
+      (none, some(_)) => if not is_doubtful(figures) { orders.push_unique(:month_first) }
       (one, other) => if one != other and example is none { example = "{prose.at(date.span)}" }
     }
   }
 
   Evidence { shown: if orders.size == 1 { orders[0] } else { none }, example }
+}
+
+// 25.3.21 may be an item's number after all, so it's no guide to the dates around it.
+fn is_doubtful(figures: [Word]) -> Bool {
+  is_short_and_dotted(figures) and figures.any(figure => figure.text.size == 1)
+}
+
+// Whether the three words from here would be a date, if they didn't follow a word such as "clause".
+pub fn is_clause_number(prose: Prose, at: Int) -> Bool {
+  figures = figures_at(prose, at) else return false
+  names_clause(prose, at, figures) and Order.all.any(order => reading(figures, order) is not none)
+}
+
+fn names_clause(prose: Prose, at: Int, figures: [Word]) -> Bool {
+  before = prose.words.get(at - 1) else return false
+  is_short_and_dotted(figures)
+    and figures[0].follows_closely()
+    and clause_words.has(before.folded.trim_suffix("s"))
+}
+
+fn is_short_and_dotted(figures: [Word]) -> Bool {
+  figures[1].gap == "." and figures.all(figure => figure.text.size <= 2)
 }
 
 // Three numbers with the same mark between them.
@@ -56,10 +81,11 @@ fn figures_at(prose: Prose, at: Int) -> [Word]? {
   if not figures.all(figure => figure.is_number()) { return none }
   if figures.any(figure => figure.text.size == 4) { return figures }
 
-  // With no full year to vouch for it, this might be clause 1.2.21, or part of a longer number.
-  is_clause = mark == "." and figures.any(figure => figure.text.size == 1)
-  runs_on = figures[0].gap == mark or prose.words.get(at + 3)?.gap == mark
-  if is_clause or runs_on { none } else { figures }
+  // With no full year to vouch for it, this might be part of a longer number or a reference. A full
+  // stop beside a word is only a missing space, as in "DOB.25.7.61".
+  runs_back = figures[0].gap == mark and (mark != "." or prose.is_number(at - 1))
+  runs_on = prose.words.get(at + 3)?.gap == mark and (mark != "." or prose.is_number(at + 3))
+  if runs_back or runs_on { none } else { figures }
 }
 
 fn reading(figures: [Word], order: Order) -> Date? {

@@ -87,6 +87,9 @@ pub fn Word.follows_space(self) -> Bool {
   not @gap.is_empty() and @mark().is_empty() and not @starts_line()
 }
 
+// Whether only spaces, or nothing at all, come between this word and the one before.
+pub fn Word.follows_closely(self) -> Bool { @gap.is_empty() or @follows_space() }
+
 // The span from the word at `first` up to the one at `end`, which isn't included.
 pub fn Prose.span(self, first: Int, end: Int) -> Span {
   Span { start: @words[first].span.start, end: @words[end - 1].span.end }
@@ -98,3 +101,6 @@ pub fn Prose.at(self, span: Span) -> Str { @text[span.start..span.end] }
 pub fn Prose.is_one_of(self, at: Int, choices: [Str]) -> Bool {
   @words.get(at) is some(word) and choices.has(word.folded)
 }
+
+// Whether there's a word at this position, and it's a number.
+pub fn Prose.is_number(self, at: Int) -> Bool { @words.get(at) is some(word) and word.is_number() }
