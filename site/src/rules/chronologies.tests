@@ -156,14 +156,25 @@ type Form =
   | apostrophe
   | dots
   | padded_dots
+  | short_name
+  | ordinal
+  | run_together
 
 table Joint | words: Str {
   line      | "\n"
+  column    | "\t"
   comma     | ", "
   also      | " and "
   until     | " to "
   dash      | " – "
   sentence  | " she was seen. "
+}
+
+table suffix(day: Int) -> Str {
+  1 or 21 or 31 => "st"
+  2 or 22       => "nd"
+  3 or 23       => "rd"
+  else          => "th"
 }
 
 fn written(date: Date, form: Form, order: Order) -> Text {
@@ -183,6 +194,9 @@ fn written(date: Date, form: Form, order: Order) -> Text {
     :short_slashes => "{first.zero_pad(2)}/{second.zero_pad(2)}/{year}"
     :dots => "{first}.{second}.{year}"
     :padded_dots => "{first.zero_pad(2)}.{second.zero_pad(2)}.{year}"
+    :short_name => "{date.day} {month[..3]} {year}"
+    :ordinal => "{date.day}{suffix(date.day)} {month} {year}"
+    :run_together => "{date.day.zero_pad(2)}{month[..3].upper_ascii()}{year}"
     :hyphens => "{date.day}-{month[..3]}-{year}"
     :apostrophe => "{date.day} {month[..3]} '{year}"
   }
@@ -202,11 +216,8 @@ fn outside_brackets(text: Str) -> Text {
   text.split(']').list().map(part => "{part.cut('[').0}").join("")
 }
 
-test "in any chronology, each date is hidden whole and moved by the same number of days" (
-  entries: List<(Day, Form, Joint)>,
-  order: Order,
-  roll: Size,
-) {
+// Expects each date to be hidden whole, and moved by the same number of days.
+fn expect_disguised(entries: [(Day, Form, Joint)], order: Order, moved_by: Shift) {
   var document = "", between = "", days = List<Int>()
   for (day, form, joint) in entries {
     document.add(written(Date.from_day_number(day), form, order) + joint.words)
@@ -214,13 +225,31 @@ test "in any chronology, each date is hidden whole and moved by the same number 
     days.push(day)
   }
 
-  moved_by = shift.pick(roll)
   outgoing =
     reviewed(document, order: order, moved_by: moved_by).outgoing() else panic("a question is open")
   expect outside_brackets(outgoing.text) == between
   expect days_in(document, order) == days
   expect days_in(outgoing.text, order) == days.map(day => day - moved_by.days())
   expect outgoing.key.restore(outgoing.text) == document
+}
+
+test "any chronology keeps its gaps, and none of its real dates" (
+  entries: List<(Day, Form, Joint)>,
+  order: Order,
+  roll: Size,
+) {
+  expect_disguised(entries, order, shift.pick(roll))
+}
+
+test "no date takes a figure from the one beside it" {
+  // These are 15 March 2010 and 25 March 2021. The first's year could be an hour, or a day.
+  (earlier, later) = (14_683, 18_711)
+  joint = Joint.all[each(0..Joint.all.size)]
+  for first in Form.all {
+    for second in Form.all {
+      expect_disguised([(earlier, first, joint), (later, second, :line)], :day_first, usual_shift)
+    }
+  }
 }
 
 test "dotted figures that make a day are always either shifted or listed" (
