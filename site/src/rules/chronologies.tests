@@ -94,7 +94,9 @@ test "two digits after a day and a month's name are its year" {
   expect sent("Seen 15th March 21 and 15Mar21.") == "Seen [20th January 20] and [20Jan20]."
   expect sent("the 15th of March 21") == "the [20th of January 20]"
   expect sent("Admitted:22-25 Mar 21") == "Admitted:[27 Jan 20 - 30 Jan 20]"
-  for after in [" 10:15", ": 10 mg", ". 15 days", " am", " 1430 hrs", " - May be broken", "\nMay"] {
+  for after in [
+    " 10:15", ": 10 mg", ". 15 days", " am", " 1930 hrs", ", 1430 hrs", " - May be broken", "\nMay",
+  ] {
     expect sent("15 Mar 21{after}") == "[20 Jan 20]{after}"
   }
 
@@ -135,6 +137,7 @@ test "two digits aren't a year on the next line, after a mark, or with the month
 
   expect sent("2021-03-01, March 9-11") == "[2020-01-06], [January 14 - January 16]"
   expect sent("Item 3 March 21, 2021") == "Item 3 [January 26, 2020]"
+  expect sent("10:15 March 21 2021") == "10:15 [January 26 2020]"
 }
 
 test "a two-digit year isn't taken for the first day of a range" {

@@ -1,6 +1,7 @@
 // Finds the dates in prose.
 import json { Json }
 import time { Date }
+import ./bare_years
 import ./date_style { Part }
 import ./named_dates
 import ./numeric_dates
@@ -48,12 +49,24 @@ pub fn WrittenDate.rewrite(self, move: fn(Date) -> Date) -> Text {
 // Returns the dates in the order that they're written. None overlaps another.
 pub fn find(prose: Prose, order: Order) -> List<WrittenDate> {
   // The full dates are found first, so that part of one is never taken for a shorter date.
-  full =
-    scan(prose, at => numeric_dates.read(prose, at, order) else named_dates.read_full(prose, at))
-  partial = scan(prose, at => named_dates.read_partial(prose, at))
-    .filter(date => not full.any(other => other.span.overlaps(date.span)))
-    .map(date => with_nearest_year(date, full))
+  full = scan(prose, at => read_full(prose, at, order))
+  partial =
+    scan(prose, at => read_partial(prose, at, full)).map(date => with_nearest_year(date, full))
   (full + partial).sorted_by(date => date.span.start)
+}
+
+fn read_full(prose: Prose, at: Int, order: Order) -> WrittenDate? {
+  if numeric_dates.read(prose, at, order) is some(date) { return date }
+  date = try named_dates.read_full(prose, at)
+  if bare_years.has_false_year(prose, date, order) { none } else { date }
+}
+
+// A reading that overlaps a full date is dropped here, and not after the scan, so that the "21 and
+// 28 March" in "15 Mar 21 and 28 March" doesn't take the real "28 March" with it.
+fn read_partial(prose: Prose, at: Int, full: [WrittenDate]) -> WrittenDate? {
+  date = try named_dates.read_partial(prose, at)
+  next = full.partition_point(other => other.span.end <= date.span.start)
+  if full.get(next) is some(other) and other.span.overlaps(date.span) { none } else { date }
 }
 
 fn scan(prose: Prose, read_at: fn(Int) -> WrittenDate?) -> List<WrittenDate> {

@@ -46,7 +46,7 @@ fn read(prose: Prose, at: Int, fields: [Field], precision: Precision) -> Written
     is_read = match field {
       :days => reading.read_days(prose)
       :month => reading.read_month(word)
-      :year => reading.read_year(word)
+      :year => reading.read_year(prose)
     }
 
     if not is_read { return none }
@@ -96,16 +96,19 @@ fn Reading.read_month(edit self, word: Word) -> Bool {
   word.is_capitalized() or @precision == :full
 }
 
-fn Reading.read_year(edit self, word: Word) -> Bool {
+fn Reading.read_year(edit self, prose: Prose) -> Bool {
+  (before, word) = (prose.words[@next - 1], prose.words[@next])
+  follows_month = @style[@style.size - 2] is :month_name(_, _)
   @year = dates.read_year(word.text) else return false
   is_short = word.text.size == 2
   @style.push(:year(is_short))
   @next += 1
 
-  // Two digits are a year in 9-Mar-21 and in Mar '21, but not in "March 9-11".
+  // Two digits are a year in 9-Mar-21, Mar '21 and 9 Mar 21, but not in "March 9-11".
   not is_short
     or word.mark() is "'" | "’"
     or (@precision == :full and word.gap is "-" | "/" and word.gap == @first_joiner())
+    or (@precision == :full and follows_month and before.follows_closely() and word.follows_closely())
 }
 
 fn Reading.first_joiner(self) -> Str {
@@ -119,6 +122,7 @@ fn Reading.first_joiner(self) -> Str {
 // Reads one day, or several that go up, as in "9th", "9–11" and "9, 10 and 14".
 fn Reading.read_days(edit self, prose: Prose) -> Bool {
   first = prose.words[@next]
+  ends_number = first.gap is ":" | "." and prose.is_number(@next - 1)
   day = day_of_month.read(prose, @next) else return false
 
   // "In March second thoughts set in" has no date, so here a day in words needs a year.
@@ -129,7 +133,7 @@ fn Reading.read_days(edit self, prose: Prose) -> Bool {
   @next = day.end
 
   // In Mar-9-21 the next number is the year, and in "10:15 to 16 March" this one isn't a day.
-  if (@month != 0 and first.gap is "-" | "/") or first.gap is ":" | "." { return true }
+  if (@month != 0 and first.gap is "-" | "/") or ends_number { return true }
 
   var ahead = copy self
   while ahead.read_another_day(prose) {

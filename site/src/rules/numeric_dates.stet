@@ -36,7 +36,7 @@ pub data Evidence { shown: Order?, example: Text? }
 pub fn evidence(prose: Prose) -> Evidence {
   var orders = List<Order>(), example: Text? = none
   for date in dates.find(prose, :day_first) {
-    at = prose.words.partition_point(word => word.span.start < date.span.start)
+    at = prose.words_before(date.span.start)
     figures = figures_at(prose, at) else continue
     match (reading(figures, :day_first), reading(figures, :month_first)) {
       (some(_), none) => if not is_doubtful(figures) { orders.push_unique(:day_first) }

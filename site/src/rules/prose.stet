@@ -104,3 +104,8 @@ pub fn Prose.is_one_of(self, at: Int, choices: [Str]) -> Bool {
 
 // Whether there's a word at this position, and it's a number.
 pub fn Prose.is_number(self, at: Int) -> Bool { @words.get(at) is some(word) and word.is_number() }
+
+// How many words begin before this byte.
+pub fn Prose.words_before(self, byte: Int) -> Int {
+  @words.partition_point(word => word.span.start < byte)
+}
