@@ -146,6 +146,55 @@ test "a two-digit year isn't taken for the first day of a range" {
   expect sent("15 Mar 21 and 28 March") == "[20 Jan 20] and [2 February]"
 }
 
+test "the first day of a range in figures is shifted" {
+  expect sent("In 22-25/03/2021.") == "In [27/01/2020 - 30/01/2020]."
+  expect sent("Off 25/03/21-28/03/21 and 26–29/03/21.")
+    == "Off [30/01/20]-[02/02/20] and [31/01/20 – 03/02/20]."
+  expect sent("Admitted:22-25.3.21") == "Admitted:[27.1.20 - 30.1.20]"
+  expect sent("22nd-25/03/21") == "[27/01/20 - 30/01/20]"
+  expect sent("22-25-03-21") == "[27-01-20 - 30-01-20]"
+  expect sent("9 March 22-25/03/21") == "[14 January] [27/01/20 - 30/01/20]"
+}
+
+test "figures only end a range if they're read day first" {
+  expect sent("2-5/03/2021") is none
+  expect sent("2-5/03/2021", order: :day_first) == "[7/1/2020 - 10/1/2020]"
+  expect sent("2-5/03/2021", order: :month_first) == "2-[3/9/2020]"
+  expect sent("22-25/03/2021", order: :month_first) == "[01/27/2020 - 01/30/2020]"
+  expect sent("2-03/25/2021") == "2-[01/30/2020]"
+  expect sent("2-2021-03-25") == "2-[2020-01-30]"
+}
+
+test "only a smaller day that's joined by a bare dash begins a range in figures" {
+  for before in [
+    "25-", "28-", "0-", "122-", "22 - ", "22 ", "22—", "10:15-", "28/2-", "1.4.2.11-",
+  ] {
+    expect sent("{before}25/03/2021") == "{before}[30/01/2020]"
+  }
+}
+
+test "a chronology from medical records is shifted whole" {
+  document = """
+    She fell on 9 March 2021.
+    12.3.21 she saw her doctor.
+    15 Mar 21 she had a scan.
+    She was in hospital 22-25/03/2021.
+    """
+  expected = """
+    She fell on [14 January 2020].
+    [17.1.20] she saw her doctor.
+    [20 Jan 20] she had a scan.
+    She was in hospital [27/01/2020 - 30/01/2020].
+    """
+  expect sent(document) == expected
+  expect listed(document).map(((_, gap)) => gap) == [none, 3, 3, 7, 3]
+  expect reviewed(document).outgoing()?.key.restore(expected) == document
+
+  further = reviewed(document, moved_by: Shift { weeks: 238 })
+  expect further.items.map(item => item.stand_in else "")
+    == ["[16 August 2016]", "[19.8.16]", "[22 Aug 16]", "[29/08/2016 - 01/09/2016]"]
+}
+
 // A day from 1 January 1940 to 31 December 2039, which every form can write.
 type Day = Int where -10_957 <= it <= 25_566
 
