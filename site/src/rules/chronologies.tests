@@ -204,6 +204,7 @@ type Form =
   | iso
   | slashes
   | short_slashes
+  | short_hyphens
   | hyphens
   | apostrophe
   | dots
@@ -249,6 +250,7 @@ fn written(date: Date, form: Form, order: Order) -> Text {
     :short_name => "{date.day} {month[..3]} {year}"
     :ordinal => "{date.day}{suffix(date.day)} {month} {year}"
     :run_together => "{date.day.zero_pad(2)}{month[..3].upper_ascii()}{year}"
+    :short_hyphens => "{first.zero_pad(2)}-{second.zero_pad(2)}-{year}"
     :hyphens => "{date.day}-{month[..3]}-{year}"
     :apostrophe => "{date.day} {month[..3]} '{year}"
   }
@@ -268,15 +270,8 @@ fn outside_brackets(text: Str) -> Text {
   text.split(']').list().map(part => "{part.cut('[').0}").join("")
 }
 
-// Expects each date to be hidden whole, and moved by the same number of days.
-fn expect_disguised(entries: [(Day, Form, Joint)], order: Order, moved_by: Shift) {
-  var document = "", between = "", days = List<Int>()
-  for (day, form, joint) in entries {
-    document.add(written(Date.from_day_number(day), form, order) + joint.words)
-    between.add(joint.words)
-    days.push(day)
-  }
-
+// Expects these days to be hidden, each moved by the same number of days, with only `between` left.
+fn expect_disguised(document: Str, days: [Int], between: Str, order: Order, moved_by: Shift) {
   outgoing =
     reviewed(document, order: order, moved_by: moved_by).outgoing() else panic("a question is open")
   expect outside_brackets(outgoing.text) == between
@@ -285,12 +280,23 @@ fn expect_disguised(entries: [(Day, Form, Joint)], order: Order, moved_by: Shift
   expect outgoing.key.restore(outgoing.text) == document
 }
 
+fn expect_chronology(entries: [(Day, Form, Joint)], order: Order, moved_by: Shift) {
+  var document = "", between = "", days = List<Int>()
+  for (day, form, joint) in entries {
+    document.add(written(Date.from_day_number(day), form, order) + joint.words)
+    between.add(joint.words)
+    days.push(day)
+  }
+
+  expect_disguised(document, days, between, order, moved_by)
+}
+
 test "any chronology keeps its gaps, and none of its real dates" (
   entries: List<(Day, Form, Joint)>,
   order: Order,
   roll: Size,
 ) {
-  expect_disguised(entries, order, shift.pick(roll))
+  expect_chronology(entries, order, shift.pick(roll))
 }
 
 test "no date takes a figure from the one beside it" {
@@ -299,7 +305,29 @@ test "no date takes a figure from the one beside it" {
   joint = Joint.all[each(0..Joint.all.size)]
   for first in Form.all {
     for second in Form.all {
-      expect_disguised([(earlier, first, joint), (later, second, :line)], :day_first, usual_shift)
+      expect_chronology([(earlier, first, joint), (later, second, :line)], :day_first, usual_shift)
+    }
+  }
+}
+
+test "both ends of any range of days are moved" (last: Day, pick: Size, roll: Size) {
+  date = Date.from_day_number(last)
+  if date.day == 1 { return }
+  length = 1 + pick % (date.day - 1)
+  for form in Form.all.filter(form => form is not :american | :iso) {
+    for dash in ["-", "–"] {
+      document = "{date.day - length}{dash}{written(date, form, :day_first)}"
+      expect_disguised(document, [last - length, last], "", :day_first, shift.pick(roll))
+    }
+  }
+}
+
+test "any two whole dates that are joined by a dash are two dates" (a: Day, b: Day, order: Order) {
+  days = [Int(min(a, b)), Int(max(a, b))]
+  for form in Form.all {
+    for dash in ["-", "–"] {
+      document = days.map(day => written(Date.from_day_number(day), form, order)).join(dash)
+      expect_disguised(document, days, dash, order, usual_shift)
     }
   }
 }
