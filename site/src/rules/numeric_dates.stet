@@ -1,16 +1,41 @@
-// Reads dates that are all figures: 09/03/2021, 3.9.2021, 9-3-21 and 2021-03-09.
+// Reads dates that are all figures: 09/03/2021, 3.9.2021, 9-3-21, 2021-03-09 and 9-11/03/21.
 import time { Date }
 import ./date_style { Part }
 import ./dates { Order, WrittenDate }
+import ./day_of_month
 import ./prose { Prose, Word }
 
 const clause_words: List<Text> = ["clause", "paragraph", "para", "section", "rule", "article", "schedule", "version"]
 
-// Reads the date that begins at this word. One that only makes sense the other way round is read
-// that way, but it's given the style of `order`, so that the disguised dates all agree.
+// Reads the date that begins at this word, or the range of days.
 pub fn read(prose: Prose, at: Int, order: Order) -> WrittenDate? {
+  read_date(prose, at, at, order) else read_range(prose, at, order)
+}
+
+// A smaller day, a dash and a date that's read day first, as in 22-25/03/2021.
+fn read_range(prose: Prose, at: Int, order: Order) -> WrittenDate? {
+  // Neither the 15 of "10:15-25/03/2021" nor the 2 of "28/2-5/3/2021" is a day.
+  ends_number = prose.words[at].gap is ":" | "." | "/" and prose.is_number(at - 1)
+  if ends_number or not prose.is_number(at) { return none }
+  day = try day_of_month.read(prose, at)
+  figures = try figures_at(prose, day.end)
+  dash = figures[0].gap
+  is_month_first = order == :month_first and reading(figures, :month_first) is not none
+  if dash is not "-" | "–" or is_month_first { return none }
+
+  last = try reading(figures, :day_first)
+  if day.number >= last.day { return none }
+  date = try read_date(prose, at, day.end, order)
+  WrittenDate { ..date, days: [Date { ..last, day: day.number }, last], links: [" {dash} "] }
+}
+
+// Reads the figures at `at`, as a date that's written from `start`. One that only makes sense the
+// other way round is read that way, but it's given the style of `order`, so that the disguised
+// dates all agree.
+fn read_date(prose: Prose, start: Int, at: Int, order: Order) -> WrittenDate? {
   figures = try figures_at(prose, at)
-  span = prose.span(at, at + 3)
+  if is_in_longer_number(prose, start, at) { return none }
+  span = prose.span(start, at + 3)
   between = Part.text(figures[1].gap)
   is_padded = figures.all(figure => figure.text.size > 1)
   (day, month) = (Part.day(is_padded), Part.month_number(is_padded))
@@ -36,8 +61,7 @@ pub data Evidence { shown: Order?, example: Text? }
 pub fn evidence(prose: Prose) -> Evidence {
   var orders = List<Order>(), example: Text? = none
   for date in dates.find(prose, :day_first) {
-    at = prose.words_before(date.span.start)
-    figures = figures_at(prose, at) else continue
+    figures = figures_at(prose, prose.words_before(date.span.end) - 3) else continue
     match (reading(figures, :day_first), reading(figures, :month_first)) {
       (some(_), none) => if not is_doubtful(figures) { orders.push_unique(:day_first) }
       (none, some(_)) => if not is_doubtful(figures) { orders.push_unique(:month_first) }
@@ -56,7 +80,7 @@ fn is_doubtful(figures: [Word]) -> Bool {
 // Whether the three words from here would be a date, if they didn't follow a word such as "clause".
 pub fn is_clause_number(prose: Prose, at: Int) -> Bool {
   figures = figures_at(prose, at) else return false
-  names_clause(prose, at, figures) and Order.all.any(order => reading(figures, order) is not none)
+  names_clause(prose, at, figures) and makes_day(prose, at) and not is_in_longer_number(prose, at, at)
 }
 
 fn names_clause(prose: Prose, at: Int, figures: [Word]) -> Bool {
@@ -78,14 +102,26 @@ fn figures_at(prose: Prose, at: Int) -> [Word]? {
     return none
   }
 
-  if not figures.all(figure => figure.is_number()) { return none }
-  if figures.any(figure => figure.text.size == 4) { return figures }
+  if figures.all(figure => figure.is_number()) { figures } else { none }
+}
 
-  // With no full year to vouch for it, this might be part of a longer number or a reference. A full
-  // stop beside a word is only a missing space, as in "DOB.25.7.61".
-  runs_back = figures[0].gap == mark and (mark != "." or prose.is_number(at - 1))
-  runs_on = prose.words.get(at + 3)?.gap == mark and (mark != "." or prose.is_number(at + 3))
-  if runs_back or runs_on { none } else { figures }
+// With no full year to vouch for them, the figures at `at` might be part of something longer.
+fn is_in_longer_number(prose: Prose, start: Int, at: Int) -> Bool {
+  if prose.words[at..at + 3].any(figure => figure.text.size == 4) { return false }
+  (before, after) = (prose.words[start].gap, prose.words.get(at + 3)?.gap)
+  mark = prose.words[at + 1].gap
+  match mark {
+    // A full stop beside a word is only a missing space, as in "DOB.25.7.61".
+    "." => (before == mark and prose.is_number(start - 1)) or (after == mark and prose.is_number(at + 3))
+    // 25-03-21-28-03-21 is two dates.
+    "-" | "–" => (before == mark and not makes_day(prose, start - 3)) or (after == mark and not makes_day(prose, at + 3))
+    else => before == mark or after == mark
+  }
+}
+
+// Whether the three words from here are figures that make a calendar day, in either order.
+fn makes_day(prose: Prose, at: Int) -> Bool {
+  figures_at(prose, at) is some(figures) and Order.all.any(order => reading(figures, order) is not none)
 }
 
 fn reading(figures: [Word], order: Order) -> Date? {
