@@ -38,7 +38,7 @@ The proofs are about calls that return, and don't rule out a panic. Generated te
 
 ## Dates that are written short
 
-Each of these rules is a guess at times, so compare the copy with the original. They apply to a returned draft too.
+Each of these rules is a guess at times, so compare the copy with the original. They apply to a returned draft too, where a date that an older key's copy showed as written isn't flagged as new.
 
 - **A two-digit year is from 1940 to 2039.** So a birth on 25/07/38 is taken for 2038, and its gaps are a century out unless you write the year in full. A full date that's shifted out of those years is given all four digits, as in `[01/06/1939]`.
 - **12.3.21 is a date if it makes a calendar day,** so the number in "item 4.2.11" is shifted too. It's left alone if it's part of a longer dotted number, such as 1.4.2.11.

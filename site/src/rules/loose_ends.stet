@@ -23,7 +23,9 @@ pub fn find(text: Str, settled: [Span], file: KeyFile) -> List<LooseEnd> {
   novel = (bracketed(text) + unbracketed_labels(text, file.key.entries)).filter(
     span => not file.key.document.contains(text[span.start..span.end])
   )
-  proposed = novel + dates.find(Prose(text), file.order).map(date => date.span)
+  shown = dates_never_hidden(file)
+  new_dates = dates.find(Prose(text), file.order).map(date => date.span).filter(span => not shown.has(text[span.start..span.end]))
+  proposed = novel + new_dates
 
   var taken = settled.list(), found = List<LooseEnd>()
   for span in proposed {
@@ -34,6 +36,15 @@ pub fn find(text: Str, settled: [Span], file: KeyFile) -> List<LooseEnd> {
   }
 
   found.sorted_by(end => end.span.start)
+}
+
+// A key that was saved before the page read dates such as 12.3.21 has no entry for them. They went
+// out real, so they mustn't be shifted back.
+fn dates_never_hidden(file: KeyFile) -> Set<Text> {
+  original = Prose(file.key.document)
+  hidden = Set.of(file.key.entries.map(entry => entry.original))
+  written = dates.find(original, file.order).filter(date => date.precision == :full).map(date => "{original.at(date.span)}")
+  Set.of(written.filter(text => not hidden.has(text)))
 }
 
 // Each pair of square brackets that has no others inside it.

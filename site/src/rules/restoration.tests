@@ -19,10 +19,11 @@ fn send(document: Str, weeks: shift.Weeks = 60) -> (Text, KeyFile) {
   (outgoing.text, KeyFile { code: "1", shift: sent.shift, order: :day_first, key: outgoing.key })
 }
 
-fn guesses(draft: Str) -> List<(Text, Text?)> {
-  of(draft, send(original).1).loose_ends
-    .map(end => (end.text, end.suggestion().map(real => "{real}")))
+fn guesses_with(draft: Str, file: KeyFile) -> List<(Text, Text?)> {
+  of(draft, file).loose_ends.map(end => (end.text, end.suggestion().map(real => "{real}")))
 }
+
+fn guesses(draft: Str) -> List<(Text, Text?)> { guesses_with(draft, send(original).1) }
 
 test "an unedited copy has no loose ends, and its lines can be reordered" {
   (disguised, file) = send(original)
@@ -67,4 +68,39 @@ test "any draft can be restored" (before: Text, after: Text) {
   (disguised, file) = send(original)
   restored = of(before + disguised + after, file)
   expect restored.finish(restored.loose_ends.map(end => end.text)).contains("kept Ito's deposit")
+}
+
+const chronology = """
+  She fell on 9 March 2021.
+  12.3.21 she saw her doctor.
+  15 Mar 21 she had a scan.
+  She was in hospital 22-25/03/2021.
+  """
+
+test "a new date that's written short is offered on the real calendar" {
+  (disguised, file) = send(chronology)
+  expect of(disguised, file).text == chronology and guesses_with(disguised, file).is_empty()
+  expect guesses_with("{disguised} Review on 27 Jan 20, and again on 2.2.20.", file)
+    == [("27 Jan 20", "22 Mar 21"), ("2.2.20", "28.3.21")]
+  expect guesses_with("[20 Jan 20] and 27 Jan 20, off 3-5/02/20, under rule 2.2.20", file)
+    == [("27 Jan 20", "22 Mar 21"), ("3-5/02/20", "29/3/21 - 31/3/21")]
+
+  // The expert never saw the real 12.3.21, so this one is theirs.
+  expect guesses_with("12.3.21", file) == [("12.3.21", "6.5.22")]
+}
+
+// A key from when the page didn't read these forms, and left all or part of each in the copy.
+const earlier_key = """
+  \{"code":"000002","shift":\{"weeks":60},"order":"day_first","key":\{
+  "document":"12.3.21, 15 Mar 21 and 22-25/03/2021",
+  "entries":[\{"stand_in":"[20 Jan]","original":"15 Mar","owner":"date"},
+  \{"stand_in":"[30/01/2020]","original":"25/03/2021","owner":"date"}]}}
+  """
+
+test "a real date that an earlier key left in the copy isn't taken for a new one" {
+  file = key_file.read(earlier_key) else panic("the key can't be read")
+  draft = "12.3.21, [20 Jan] 21 and 22-[30/01/2020]"
+  expect of(draft, file).text == file.key.document
+  expect guesses_with(draft, file).is_empty()
+  expect guesses_with("{draft}, then 2.2.20", file) == [("2.2.20", "28.3.21")]
 }
