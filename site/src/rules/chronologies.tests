@@ -2,7 +2,9 @@
 import time { Date }
 import ./date_style
 import ./dates { Order }
+import ./key_file { KeyFile }
 import ./matter { Matter }
+import ./restoration
 import ./review { Review }
 import ./shift { Shift }
 import ./tallies
@@ -346,4 +348,20 @@ test "dotted figures that make a day are always either shifted or listed" (
       expect is_shifted == (before is not "rule " | "Rules ")
     }
   }
+}
+
+const scraps: List<Text> = [
+  "3", "10", "21", "25", "2021", "Mar", "May", "th", "am", "rule", "12.3.21", "15 Mar 21",
+  "25/03/21", ".", ":", "-", "–", "/", " ", ", ", " and ", "\n",
+]
+
+test "any jumble of figures is restored exactly, with no loose ends" (
+  picks: List<u8>,
+  order: Order,
+) {
+  document = picks.map(pick => scraps[Int(pick) % scraps.size]).join("")
+  outgoing = reviewed(document, order: order).outgoing() else panic("a question is open")
+  file = KeyFile { code: "1", shift: usual_shift, order, key: outgoing.key }
+  restored = restoration.of(outgoing.text, file)
+  expect restored.text == document and restored.loose_ends.is_empty()
 }

@@ -118,3 +118,18 @@ test "the order of a date's figures is asked for" {
   tab.click("Day first")
   expect tab.texts(css(".before")) == ["3 Apr 2021"]
 }
+
+test "short dates are in the timeline, and a clause's number can be hidden" {
+  tab = open_review(
+    "Born 25/07/61, seen 12.3.21, 15 Mar 21 and 22-25/03/2021 under rule 4.2.11.",
+    [],
+  )
+  expect tab.count(css(".unanswered")) == 0
+  expect tab.texts(css(".before"))
+    == ["25 Jul 1961", "12 Mar 2021", "15 Mar 2021", "22 Mar 2021", "25 Mar 2021"]
+  expect tab.texts(css(".gap")) == ["21,780 days", "3 days", "7 days", "3 days"]
+  expect tab.texts(css(".phrase")) == ["4.2.11"]
+  tab.click("Hide 4.2.11")
+  tab.click("Something else")
+  expect tab.texts(css(".disguised"))[0].ends_with("under rule [Detail].")
+}

@@ -52,3 +52,12 @@ test "the note gives the order of figures, even if the real dates made it plain"
   tab.click("Get it ready to send")
   expect tab.has_text(css(".note"), "Dates in figures have the day first.")
 }
+
+test "short dotted dates wait for their order, and the note gives it" {
+  set_time_limit(120s)
+  tab = open_review("Seen 25.3.21 and 12.3.21.", [])
+  expect tab.is_visible("How is 12.3.21 read?") and not tab.is_visible("Get it ready to send")
+  tab.click("Month first")
+  tab.click("Get it ready to send")
+  expect tab.has_text(css(".note"), "Dates in figures have the month first.")
+}
