@@ -37,9 +37,14 @@ fn begins_time(prose: Prose, at: Int) -> Bool {
 fn begins_date(prose: Prose, at: Int, year: Int, order: Order) -> Bool {
   if day_of_month.read(prose, at) is some(day) and day.is_ordinal { return true }
   in_figures = numeric_dates.read(prose, at, order)
-  other = in_figures else named_dates.read_full(prose, at) else named_dates.read_partial(prose, at) else return false
+  other = in_figures
+    else named_dates.read_full(prose, at)
+    else named_dates.read_partial(prose, at)
+    else return false
   next = prose.words[at + 1]
-  if other.days.size > 1 { return next.gap is "-" | "–" and not closes_period(other, year) }
+  if other.days.size > 1 {
+    return next.gap is "-" | "–" and not closes_period(other, year)
+  }
 
   // There's no 21 May in "15 Mar 21 - May be broken", or in "15 Mar 21 May 3, 2021".
   is_joined = next.follows_closely() or next.gap is "-" | "/"

@@ -24,7 +24,9 @@ pub fn find(text: Str, settled: [Span], file: KeyFile) -> List<LooseEnd> {
     span => not file.key.document.contains(text[span.start..span.end])
   )
   shown = dates_never_hidden(file)
-  new_dates = dates.find(Prose(text), file.order).map(date => date.span).filter(span => not shown.has(text[span.start..span.end]))
+  new_dates = dates.find(Prose(text), file.order)
+    .map(date => date.span)
+    .filter(span => not shown.has(text[span.start..span.end]))
   proposed = novel + new_dates
 
   var taken = settled.list(), found = List<LooseEnd>()
@@ -43,7 +45,9 @@ pub fn find(text: Str, settled: [Span], file: KeyFile) -> List<LooseEnd> {
 fn dates_never_hidden(file: KeyFile) -> Set<Text> {
   original = Prose(file.key.document)
   hidden = Set.of(file.key.entries.map(entry => entry.original))
-  written = dates.find(original, file.order).filter(date => date.precision == :full).map(date => "{original.at(date.span)}")
+  written = dates.find(original, file.order)
+    .filter(date => date.precision == :full)
+    .map(date => "{original.at(date.span)}")
   Set.of(written.filter(text => not hidden.has(text)))
 }
 

@@ -108,7 +108,10 @@ fn Reading.read_year(edit self, prose: Prose) -> Bool {
   not is_short
     or word.mark() is "'" | "’"
     or (@precision == :full and word.gap is "-" | "/" and word.gap == @first_joiner())
-    or (@precision == :full and follows_month and before.follows_closely() and word.follows_closely())
+    or (@precision == :full
+      and follows_month
+      and before.follows_closely()
+      and word.follows_closely())
 }
 
 fn Reading.first_joiner(self) -> Str {

@@ -5,7 +5,9 @@ import ./dates { Order, WrittenDate }
 import ./day_of_month
 import ./prose { Prose, Word }
 
-const clause_words: List<Text> = ["clause", "paragraph", "para", "section", "rule", "article", "schedule", "version"]
+const clause_words: List<Text> = [
+  "clause", "paragraph", "para", "section", "rule", "article", "schedule", "version",
+]
 
 // Reads the date that begins at this word, or the range of days.
 pub fn read(prose: Prose, at: Int, order: Order) -> WrittenDate? {
@@ -80,7 +82,9 @@ fn is_doubtful(figures: [Word]) -> Bool {
 // Whether the three words from here would be a date, if they didn't follow a word such as "clause".
 pub fn is_clause_number(prose: Prose, at: Int) -> Bool {
   figures = figures_at(prose, at) else return false
-  names_clause(prose, at, figures) and makes_day(prose, at) and not is_in_longer_number(prose, at, at)
+  names_clause(prose, at, figures)
+    and makes_day(prose, at)
+    and not is_in_longer_number(prose, at, at)
 }
 
 fn names_clause(prose: Prose, at: Int, figures: [Word]) -> Bool {
@@ -112,16 +116,19 @@ fn is_in_longer_number(prose: Prose, start: Int, at: Int) -> Bool {
   mark = prose.words[at + 1].gap
   match mark {
     // A full stop beside a word is only a missing space, as in "DOB.25.7.61".
-    "." => (before == mark and prose.is_number(start - 1)) or (after == mark and prose.is_number(at + 3))
+    "." => (before == mark and prose.is_number(start - 1))
+      or (after == mark and prose.is_number(at + 3))
     // 25-03-21-28-03-21 is two dates.
-    "-" | "–" => (before == mark and not makes_day(prose, start - 3)) or (after == mark and not makes_day(prose, at + 3))
+    "-" | "–" => (before == mark and not makes_day(prose, start - 3))
+      or (after == mark and not makes_day(prose, at + 3))
     else => before == mark or after == mark
   }
 }
 
 // Whether the three words from here are figures that make a calendar day, in either order.
 fn makes_day(prose: Prose, at: Int) -> Bool {
-  figures_at(prose, at) is some(figures) and Order.all.any(order => reading(figures, order) is not none)
+  figures_at(prose, at) is some(figures)
+    and Order.all.any(order => reading(figures, order) is not none)
 }
 
 fn reading(figures: [Word], order: Order) -> Date? {
