@@ -175,6 +175,11 @@ test "only a smaller day that's joined by a bare dash begins a range in figures"
   }
 }
 
+test "days that are listed with hyphens before a month's name aren't a range in figures" {
+  expect sent("9-10-11-12 March 2021", order: :day_first)
+    == "[14 January 2020 - 15 January 2020 - 16 January 2020 - 17 January 2020]"
+}
+
 test "a chronology from medical records is shifted whole" {
   document = """
     She fell on 9 March 2021.
