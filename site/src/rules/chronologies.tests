@@ -329,6 +329,20 @@ test "both ends of any range of days are moved" (last: Day, pick: Size, roll: Si
   }
 }
 
+test "each day is moved in any long list that's joined by dashes" (last: Day, pick: Size) {
+  date = Date.from_day_number(last)
+  if date.day < 4 { return }
+  count = 4 + pick % (date.day - 3)
+  days = List.filled_by(count, i => last - count + 1 + i)
+  earlier = days[..days.size - 1].map(day => "{Date.from_day_number(day).day}")
+  for form in [Form.long, :short_name, :ordinal, :hyphens] {
+    for dash in ["-", "–"] {
+      document = (earlier + [written(date, form, :day_first)]).join(dash)
+      expect days_in(document, :day_first) == days
+    }
+  }
+}
+
 test "any two whole dates that are joined by a dash are two dates" (a: Day, b: Day, order: Order) {
   days = [Int(min(a, b)), Int(max(a, b))]
   for form in Form.all {
