@@ -81,12 +81,21 @@ fn Reading.read_joiner(edit self, prose: Prose, field: Field) -> Bool {
   mark is "" | "-" | "/" or (field == :year and mark is "," | "'" | "’")
 }
 
+// Whether one of the three words from here is a month's name.
+pub fn has_month(prose: Prose, at: Int) -> Bool {
+  any i in at..at + 3 { prose.words.get(i) is some(word) and month_index(word) is not none }
+}
+
+fn month_index(word: Word) -> Int? {
+  name = word.folded
+  if name.size < 3 { return none }
+  is_short = name.size == 3 or name == "sept"
+  months.find_where(month => if is_short { month.starts_with(name) } else { month == name })
+}
+
 fn Reading.read_month(edit self, word: Word) -> Bool {
   name = word.folded
-  if name.size < 3 { return false }
-  is_short = name.size == 3 or name == "sept"
-  found = months.find_where(month => if is_short { month.starts_with(name) } else { month == name })
-  index = found else return false
+  index = month_index(word) else return false
   @month = index + 1
 
   // "May" is its own abbreviation. Beside a hyphen, as in 9-May-21, it's taken for one.

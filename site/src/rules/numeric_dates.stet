@@ -3,6 +3,7 @@ import time { Date }
 import ./date_style { Part }
 import ./dates { Order, WrittenDate }
 import ./day_of_month
+import ./named_dates
 import ./prose { Prose, Word }
 
 const clause_words: List<Text> = [
@@ -121,8 +122,23 @@ fn is_in_longer_number(prose: Prose, start: Int, at: Int) -> Bool {
     // 25-03-21-28-03-21 is two dates.
     "-" | "–" => (before == mark and not makes_day(prose, start - 3))
       or (after == mark and not makes_day(prose, at + 3))
+      or lists_days(prose, start)
     else => before == mark or after == mark
   }
+}
+
+// As in 9-10-11-12 March. With only three numbers, a date in figures is more likely.
+fn lists_days(prose: Prose, start: Int) -> Bool {
+  first = if follows_smaller_day(prose, start) { start - 1 } else { start }
+  var last = start
+  while follows_smaller_day(prose, last + 1) { last += 1 }
+  last - first >= 3 and named_dates.has_month(prose, last)
+}
+
+fn follows_smaller_day(prose: Prose, at: Int) -> Bool {
+  before = day_of_month.read(prose, at - 1) else return false
+  day = day_of_month.read(prose, at) else return false
+  before.number < day.number and prose.words[at].gap is "-" | "–"
 }
 
 // Whether the three words from here are figures that make a calendar day, in either order.
