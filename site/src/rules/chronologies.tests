@@ -180,6 +180,11 @@ test "days that are listed with hyphens before a month's name aren't a range in 
     == "[14 January 2020 - 15 January 2020 - 16 January 2020 - 17 January 2020]"
 }
 
+test "a date with hyphens in it can be joined by one to a date in another form" {
+  expect sent("15 Mar 21-28-03-21") == "[20 Jan 20]-[02-02-20]"
+  expect sent("25-03-21-28 Mar 21") == "[30-01-20]-[2 Feb 20]"
+}
+
 test "a chronology from medical records is shifted whole" {
   document = """
     She fell on 9 March 2021.
