@@ -358,6 +358,19 @@ test "any two whole dates that are joined by a dash are two dates" (a: Day, b: D
   }
 }
 
+test "a dash joins dates of one year in any two forms" (
+  last: Day,
+  pick: Size,
+  forms: (Form, Form),
+) {
+  later = Date.from_day_number(last)
+  earlier = Date { ..later, month: 1 + pick % later.month, day: 1 + pick % min(later.day, 28) }
+  for dash in ["-", "–"] {
+    document = written(earlier, forms.0, :day_first) + dash + written(later, forms.1, :day_first)
+    expect_disguised(document, [earlier.day_number(), last], dash, :day_first, usual_shift)
+  }
+}
+
 test "dotted figures that make a day are always either shifted or listed" (
   day: Day,
   is_padded: Bool,
