@@ -178,6 +178,8 @@ test "only a smaller day that's joined by a bare dash begins a range in figures"
 test "days that are listed with hyphens before a month's name aren't a range in figures" {
   expect sent("9-10-11-12 March 2021", order: :day_first)
     == "[14 January 2020 - 15 January 2020 - 16 January 2020 - 17 January 2020]"
+  expect sent("2021-03-01, March 9-10-11-12")
+    == "[2020-01-06], [January 14 - January 15 - January 16 - January 17]"
 }
 
 test "a date with hyphens in it can be joined by one to a date in another form" {
@@ -365,6 +367,10 @@ test "a dash joins dates of one year in any two forms" (
 ) {
   later = Date.from_day_number(last)
   earlier = Date { ..later, month: 1 + pick % later.month, day: 1 + pick % min(later.day, 28) }
+
+  // 01-02-07-16 May 07 is a list of four days as well, and is read as that.
+  is_rising = earlier.day < earlier.month < later.year % 100 < later.day
+  if is_rising and forms.0 == :short_hyphens { return }
   for dash in ["-", "–"] {
     document = written(earlier, forms.0, :day_first) + dash + written(later, forms.1, :day_first)
     expect_disguised(document, [earlier.day_number(), last], dash, :day_first, usual_shift)

@@ -81,9 +81,9 @@ fn Reading.read_joiner(edit self, prose: Prose, field: Field) -> Bool {
   mark is "" | "-" | "/" or (field == :year and mark is "," | "'" | "’")
 }
 
-// Whether one of the three words from here is a month's name.
-pub fn has_month(prose: Prose, at: Int) -> Bool {
-  any i in at..at + 3 { prose.words.get(i) is some(word) and month_index(word) is not none }
+// Whether there's a word at this position, and it's a month's name.
+pub fn is_month(prose: Prose, at: Int) -> Bool {
+  prose.words.get(at) is some(word) and month_index(word) is not none
 }
 
 fn month_index(word: Word) -> Int? {

@@ -43,8 +43,7 @@ fn read_date(prose: Prose, start: Int, at: Int, order: Order) -> WrittenDate? {
   is_padded = figures.all(figure => figure.text.size > 1)
   (day, month) = (Part.day(is_padded), Part.month_number(is_padded))
 
-  if figures[0].text.size == 4 {
-    date = try date_of(figures[0], figures[1], figures[2])
+  if year_first_reading(figures) is some(date) {
     return WrittenDate { span, days: [date], style: [:year(false), between, month, between, day] }
   }
 
@@ -63,7 +62,7 @@ pub data Evidence { shown: Order?, example: Text? }
 
 pub fn evidence(prose: Prose) -> Evidence {
   var orders = List<Order>(), example: Text? = none
-  for date in dates.find(prose, :day_first) {
+  for date in dates.find(prose, :day_first).filter(date => date.depends_on_order()) {
     figures = figures_at(prose, prose.words_before(date.span.end) - 3) else continue
     match (reading(figures, :day_first), reading(figures, :month_first)) {
       (some(_), none) => if not is_doubtful(figures) { orders.push_unique(:day_first) }
@@ -84,7 +83,7 @@ fn is_doubtful(figures: [Word]) -> Bool {
 pub fn is_clause_number(prose: Prose, at: Int) -> Bool {
   figures = figures_at(prose, at) else return false
   names_clause(prose, at, figures)
-    and makes_day(prose, at)
+    and makes_day(figures)
     and not is_in_longer_number(prose, at, at)
 }
 
@@ -119,20 +118,28 @@ fn is_in_longer_number(prose: Prose, start: Int, at: Int) -> Bool {
     // A full stop beside a word is only a missing space, as in "DOB.25.7.61".
     "." => (before == mark and prose.is_number(start - 1))
       or (after == mark and prose.is_number(at + 3))
-    // 25-03-21-28-03-21 is two dates.
-    "-" | "–" => (before == mark and not makes_day(prose, start - 3))
-      or (after == mark and not makes_day(prose, at + 3))
+    // 25-03-21-28-03-21 and 25-03-21-28 Mar 21 are each two dates.
+    "-" | "–" => (before == mark and not looks_like_date(prose, start - 3))
+      or (after == mark and not looks_like_date(prose, at + 3))
       or lists_days(prose, start)
     else => before == mark or after == mark
   }
 }
 
+// Whether the three words from here make a day, or have a month's name.
+fn looks_like_date(prose: Prose, at: Int) -> Bool {
+  figures = figures_at(prose, at) else return has_month(prose, at)
+  makes_day(figures) or year_first_reading(figures) is not none
+}
+
+fn has_month(prose: Prose, at: Int) -> Bool { any i in at..at + 3 { named_dates.is_month(prose, i) } }
+
 // As in 9-10-11-12 March. With only three numbers, a date in figures is more likely.
 fn lists_days(prose: Prose, start: Int) -> Bool {
-  first = if follows_smaller_day(prose, start) { start - 1 } else { start }
-  var last = start
+  var first = start, last = start
+  while follows_smaller_day(prose, first) { first -= 1 }
   while follows_smaller_day(prose, last + 1) { last += 1 }
-  last - first >= 3 and named_dates.has_month(prose, last)
+  last - first >= 3 and (named_dates.is_month(prose, first - 1) or has_month(prose, last))
 }
 
 fn follows_smaller_day(prose: Prose, at: Int) -> Bool {
@@ -141,10 +148,10 @@ fn follows_smaller_day(prose: Prose, at: Int) -> Bool {
   before.number < day.number and prose.words[at].gap is "-" | "–"
 }
 
-// Whether the three words from here are figures that make a calendar day, in either order.
-fn makes_day(prose: Prose, at: Int) -> Bool {
-  figures_at(prose, at) is some(figures)
-    and Order.all.any(order => reading(figures, order) is not none)
+fn makes_day(figures: [Word]) -> Bool { Order.all.any(order => reading(figures, order) is not none) }
+
+fn year_first_reading(figures: [Word]) -> Date? {
+  if figures[0].text.size == 4 { date_of(figures[0], figures[1], figures[2]) } else { none }
 }
 
 fn reading(figures: [Word], order: Order) -> Date? {
