@@ -82,9 +82,7 @@ fn is_doubtful(figures: [Word]) -> Bool {
 // Whether the three words from here would be a date, if they didn't follow a word such as "clause".
 pub fn is_clause_number(prose: Prose, at: Int) -> Bool {
   figures = figures_at(prose, at) else return false
-  names_clause(prose, at, figures)
-    and makes_day(figures)
-    and not is_in_longer_number(prose, at, at)
+  names_clause(prose, at, figures) and makes_day(figures) and not is_in_longer_number(prose, at, at)
 }
 
 fn names_clause(prose: Prose, at: Int, figures: [Word]) -> Bool {
@@ -132,7 +130,9 @@ fn looks_like_date(prose: Prose, at: Int) -> Bool {
   makes_day(figures) or year_first_reading(figures) is not none
 }
 
-fn has_month(prose: Prose, at: Int) -> Bool { any i in at..at + 3 { named_dates.is_month(prose, i) } }
+fn has_month(prose: Prose, at: Int) -> Bool {
+  any i in at..at + 3 { named_dates.is_month(prose, i) }
+}
 
 // As in 9-10-11-12 March. With only three numbers, a date in figures is more likely.
 fn lists_days(prose: Prose, start: Int) -> Bool {
@@ -148,7 +148,9 @@ fn follows_smaller_day(prose: Prose, at: Int) -> Bool {
   before.number < day.number and prose.words[at].gap is "-" | "–"
 }
 
-fn makes_day(figures: [Word]) -> Bool { Order.all.any(order => reading(figures, order) is not none) }
+fn makes_day(figures: [Word]) -> Bool {
+  Order.all.any(order => reading(figures, order) is not none)
+}
 
 fn year_first_reading(figures: [Word]) -> Date? {
   if figures[0].text.size == 4 { date_of(figures[0], figures[1], figures[2]) } else { none }
