@@ -14,11 +14,40 @@ pub data Spare { original: Text, owner: Owner, label: Text }
 // `stand_ins` has what was written for each swap.
 pub data Disguise { text: Text, key: Key, stand_ins: List<Text> }
 
+// The text with each swap's bytes replaced by its stand-in, and every other byte as it was.
+pub spec fn swapped(text: [u8], swaps: [Swap], stand_ins: [Text]) -> [u8] {
+  require stand_ins.size == swaps.size
+  require every swap in swaps { swap.end <= text.size }
+  require are_in_order(swaps)
+
+  swap = swaps.last() else return text
+  last = swaps.size - 1
+  swapped(text[..swap.start], swaps[..last], stand_ins[..last])
+    + stand_ins[last].bytes
+    + text[swap.end..]
+}
+
+pub spec fn are_in_order(swaps: [Swap]) -> Bool {
+  every later in 0..swaps.size {
+    every earlier in 0..later { swaps[earlier].end <= swaps[later].start }
+  }
+}
+
 pub fn disguise(document: Str, swaps: [Swap], spares: [Spare] = []) -> Disguise {
   require every swap in swaps { swap.end <= document.size }
   require every i in 1..swaps.size { swaps[i - 1].end <= swaps[i].start }
   claim result.key.restore(result.text) == document
   claim result.key.document == document and result.stand_ins.size == swaps.size
+  claim result.text == swapped(document, swaps, result.stand_ins)
+
+  // The key says whose each stand-in is, and what it replaced.
+  claim every i, swap in swaps {
+    any entry in result.key.entries {
+      entry.stand_in == result.stand_ins[i]
+        and entry.original == spelling(document, swap)
+        and entry.owner == swap.owner
+    }
+  }
 
   // Two swaps share a stand-in only if they have one owner and one spelling.
   claim every i in 0..swaps.size {
@@ -58,11 +87,14 @@ fn write(key: Key, swaps: [Swap], places: [Int]) -> Text {
   proved require every i in 0..swaps.size { is_entry_for(key, places[i], swaps[i]) }
   proved require every i in 1..swaps.size { swaps[i - 1].end <= swaps[i].start }
   claim restored(key, result) == key.document
+  claim result == swapped(key.document, swaps, places.map(at => key.entries[at].stand_in))
 
+  spec stand_ins = places.map(at => key.entries[at].stand_in)
   var text = "", done = 0
   for i, swap in swaps {
     invariant text.is_empty() or text[text.size - 1] == ']'
     invariant restored(key, text) == key.document.bytes[..done]
+    invariant text == swapped(key.document.bytes[..done], swaps[..i], stand_ins[..i])
 
     words = key.document[done..swap.start]
     stand_in = key.entries[places[i]].stand_in

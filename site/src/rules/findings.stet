@@ -9,7 +9,16 @@ pub type Subject = name(Mention) | date(WrittenDate) | detail(details.Kind)
 
 pub data Finding { span: Span, subject: Subject }
 
+// Whether each finding is inside the text, and ends before the next begins.
+pub spec fn are_in_order(found: [Finding], text_size: Int) -> Bool {
+  every later in 0..found.size {
+    found[later].span.end <= text_size
+      and every earlier in 0..later { found[earlier].span.end <= found[later].span.start }
+  }
+}
+
 pub fn find(prose: Prose, parties: [Party], order: Order) -> List<Finding> {
+  claim are_in_order(result, prose.text.size)
   claim every finding in result {
     if finding.subject is :name(mention) { lists_every_bearer(mention, parties) }
   }
@@ -55,10 +64,26 @@ fn is_false_street(detail: Detail, names: [Mention], written_dates: [WrittenDate
 // A full date always wins, since every one has to be shifted. After that the longer finding does.
 fn without_overlaps(proposed: [Finding], text_size: Size) -> List<Finding> {
   claim every finding in result { proposed.has(finding) }
+  claim are_in_order(result, text_size)
 
   var is_taken = List.filled(text_size, false), kept = List<Finding>()
   for finding in proposed.sorted_by(finding => (not finding.is_full_date(), -finding.span.size())) {
+    invariant every other in kept {
+      other.span.end <= text_size and every at in other.span.start..other.span.end { is_taken[at] }
+    }
+
+    invariant every a in 0..kept.size {
+      every b in 0..kept.size { a == b or not kept[a].span.overlaps(kept[b].span) }
+    }
+
     if is_taken[finding.span.start..finding.span.end].has(true) { continue }
+    prove every other in kept {
+      first = max(other.span.start, finding.span.start)
+      if other.span.overlaps(finding.span) {
+        is_taken[finding.span.start..finding.span.end][first - finding.span.start]
+      }
+    }
+
     is_taken[finding.span.start..finding.span.end].fill(true)
     kept.push(finding)
   }

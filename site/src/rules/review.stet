@@ -1,9 +1,9 @@
 // Runs the whole pipeline over a matter: find, decide, swap, and see what's left.
 import ./answers { Answer }
 import ./dates { Order }
-import ./disguise { Disguise, Swap }
+import ./disguise { Disguise, Swap, swapped }
 import ./findings { Finding, Subject }
-import ./key { Owner }
+import ./key { Key, Owner }
 import ./leftovers { Leftover }
 import ./matter { Matter }
 import ./mentions { Mention }
@@ -74,9 +74,52 @@ spec fn keeps_parties_apart(items: [Item]) -> Bool {
   }
 }
 
+// Whether the items are stretches of this text, from first to last, and none overlaps another.
+spec fn lie_in_order(text: [u8], items: [Item]) -> Bool {
+  every later, item in items {
+    item.span.end <= text.size
+      and item.text == text[item.span.start..item.span.end]
+      and every earlier in items[..later] { earlier.span.end <= item.span.start }
+  }
+}
+
+// The text with each item that has a stand-in replaced by it, and every other byte as it was.
+spec fn with_stand_ins(text: [u8], items: [Item]) -> [u8] {
+  require lie_in_order(text, items)
+
+  last = items.last() else return text
+  with_stand_ins(text[..last.span.start], items[..items.size - 1])
+    + (last.stand_in else last.text).bytes
+    + text[last.span.end..]
+}
+
+// Whether an item is hidden unless it's to be left, and the key has its stand-in as its owner's.
+spec fn is_accounted_for(item: Item, key: Key) -> Bool {
+  stand_in = item.stand_in else return item.is_left()
+  not item.is_left() and any entry in key.entries {
+    entry.stand_in == stand_in and entry.original == item.text and entry.owner == item.owner()
+  }
+}
+
 pub fn of(matter: Matter) -> Review {
   // Restoring an unedited copy reproduces the original exactly.
   claim if result.outgoing() is some(sent) { sent.key.restore(sent.text) == matter.document }
+
+  // The copy is the original with each item replaced by its stand-in, and nothing else changed.
+  claim lie_in_order(matter.document, result.items)
+  claim if result.outgoing() is some(sent) {
+    sent.text == with_stand_ins(matter.document, result.items)
+      and every item in result.items { is_accounted_for(item, sent.key) }
+  }
+
+  // Nothing that's found stays in the copy, unless it's a name that a person has said to leave.
+  claim result.items.map(item => Finding { span: item.span, subject: item.subject })
+    == findings.find(Prose(matter.document), result.cast.parties, result.order else :day_first)
+  claim every item in result.items {
+    if item.stand_in is none {
+      item.subject is :name(mention) and answers.given_for(matter.answers, mention) is some(:leave)
+    }
+  }
 
   // A surname that two parties share stays open until a person has answered for that very mention.
   claim every item in result.items {
@@ -115,26 +158,91 @@ fn decide(prose: Prose, finding: Finding, matter: Matter) -> Item {
 
 // Returns the items with their stand-ins, and the disguise that those are in.
 fn hide(matter: Matter, cast: Cast, items: [Item]) -> (List<Item>, Disguise) {
+  proved require lie_in_order(matter.document, items)
   claim result.1.key.restore(result.1.text) == matter.document
+  claim result.0.size == items.size
+  claim every i, item in items {
+    result.0[i] == Item { ..item, stand_in: result.0[i].stand_in }
+  }
+
+  claim result.1.text == with_stand_ins(matter.document, result.0)
+  claim every item in result.0 { is_accounted_for(item, result.1.key) }
   claim keeps_parties_apart(result.0)
-  claim every item in result.0 {
-    any given in items {
-      item.subject == given.subject and item.answer == given.answer
+
+  wanted = items.filter(item => not item.is_left())
+  swaps = swaps_for(wanted, cast, matter.shift)
+  disguised = disguise.disguise(matter.document, swaps, cast.spares())
+  all = hand_out(items, disguised.stand_ins)
+  prove every item in hidden(all) { is_accounted_for(item, disguised.key) }
+  proof left_items_change_nothing(matter.document, all, swaps, disguised.stand_ins)
+
+  (all, disguised)
+}
+
+// Gives the stand-ins, in turn, to the items that aren't left.
+fn hand_out(items: [Item], stand_ins: [Text]) -> List<Item> {
+  spec wanted = items.filter(item => not item.is_left())
+  proved require stand_ins.size == wanted.size
+  claim result.size == items.size and hidden(result).size == wanted.size
+  claim every i, item in items {
+    result[i] == Item { ..item, stand_in: result[i].stand_in }
+      and (result[i].stand_in is none) == item.is_left()
+  }
+
+  claim every i, item in wanted { hidden(result)[i] == Item { ..item, stand_in: stand_ins[i] } }
+
+  var all = List<Item>(), used = 0
+  for at, item in items {
+    invariant used == items[..at].count(other => not other.is_left()) and hidden(all).size == used
+    invariant every i in 0..used {
+      hidden(all)[i] == Item { ..wanted[i], stand_in: stand_ins[i] }
+    }
+
+    if item.is_left() {
+      all.push(Item { ..item, stand_in: none })
+    } else {
+      prove wanted
+        == items[..at].filter(other => not other.is_left())
+          + items[at..].filter(other => not other.is_left())
+      prove wanted[used] == item
+      all.push(Item { ..item, stand_in: stand_ins[used] })
+      used += 1
     }
   }
 
-  wanted = items.filter(item => not item.is_left())
-  disguised =
-    disguise.disguise(matter.document, swaps_for(wanted, cast, matter.shift), cast.spares())
-  hidden = List.filled_by(wanted.size, i => Item { ..wanted[i], stand_in: disguised.stand_ins[i] })
-  all = hidden + items.filter(item => item.is_left())
+  all
+}
 
-  (all.sorted_by(item => item.span.start), disguised)
+spec fn hidden(items: [Item]) -> [Item] { items.filter(item => item.stand_in is not none) }
+
+// Swapping just the hidden items gives the same text as going through them all.
+proof fn left_items_change_nothing(text: [u8], items: [Item], swaps: [Swap], stand_ins: [Text]) {
+  require lie_in_order(text, items)
+  require disguise.are_in_order(swaps) and every swap in swaps { swap.end <= text.size }
+  require swaps.size == hidden(items).size and stand_ins.size == swaps.size
+  require every i, item in hidden(items) {
+    (swaps[i].start, swaps[i].end) == (item.span.start, item.span.end)
+      and item.stand_in == stand_ins[i]
+  }
+
+  claim with_stand_ins(text, items) == swapped(text, swaps, stand_ins)
+  decreases items.size
+
+  last = items.last() else return
+  earlier = items[..items.size - 1]
+  count = hidden(earlier).size
+  prove hidden(items) == hidden(earlier) + hidden([last])
+  prove every item in hidden(earlier) { item.span.end <= last.span.start }
+  left_items_change_nothing(text[..last.span.start], earlier, swaps[..count], stand_ins[..count])
 }
 
 fn swaps_for(items: [Item], cast: Cast, shift: Shift) -> List<Swap> {
   claim result.size == items.size
-  claim every i, item in items { result[i].owner == item.owner() }
+  claim every i, item in items {
+    result[i].owner == item.owner()
+      and result[i].start == item.span.start
+      and result[i].end == item.span.end
+  }
 
   var swaps = List<Swap>(), numbering = Numbering()
   for item in items {
