@@ -87,6 +87,11 @@ test "a date with no year is still hidden beside a short one" {
   expect sent("March 22 to 25.3.21") == "[January 27] to [30.1.20]"
 }
 
+test "a date with no year moves with the date beside it, each time that it's written" {
+  expect sent("9 March to 10 March 2021, and a year later 9 March to 10 March 2022")
+    == "[14 January] to [15 January 2020], and a year later [13 January] to [14 January 2021]"
+}
+
 test "an email address that has a short date in it is hidden whole" {
   expect sent("ana.25.7.61@mail.example, 25.3.21@10am") == "[Email 1], [30.1.20]@10am"
 }

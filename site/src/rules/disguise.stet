@@ -2,7 +2,7 @@
 //
 // Finding names and dates in prose is guesswork. It only proposes swaps, and whatever it proposes,
 // the claims here hold.
-import ./key { Key, Owner, restored }
+import ./key { Key, Owner, is_labeled, restored }
 import ./key_proofs
 
 // Asks for the bytes from `start` to `end` to be replaced by `label`, in brackets.
@@ -39,6 +39,7 @@ pub fn disguise(document: Str, swaps: [Swap], spares: [Spare] = []) -> Disguise 
   claim result.key.restore(result.text) == document
   claim result.key.document == document and result.stand_ins.size == swaps.size
   claim result.text == swapped(document, swaps, result.stand_ins)
+  claim every i, swap in swaps { is_labeled(result.stand_ins[i], swap.label) }
 
   // The key says whose each stand-in is, and what it replaced.
   claim every i, swap in swaps {
@@ -78,6 +79,7 @@ spec fn is_entry_for(key: Key, at: Int, swap: Swap) -> Bool {
   0 <= at < key.entries.size
     and swap.end <= key.document.size
     and key.entries[at].owner == swap.owner
+    and is_labeled(key.entries[at].stand_in, swap.label)
     and key.entries[at].original == key.document.bytes[swap.start..swap.end]
 }
 

@@ -35,34 +35,51 @@ pub fn is_bracketed(text: [u8]) -> Bool {
 
 pub fn Key.new(document: Str) -> Key { Key { document, entries: [] } }
 
-// Returns the position of the entry for this owner's spelling, and adds one if there's none. Its
-// stand-in is `label` in brackets, with a number if that's taken.
+// Whether a stand-in says this label, and nothing else but the number of a spelling. A label's own
+// square brackets are made round, and its line breaks become spaces.
+pub spec fn is_labeled(stand_in: Str, label: Str) -> Bool {
+  words = label.bytes.replace("[", "(").replace("]", ")").replace("\n", " ")
+  stand_in == "[" + words + "]" or any number: Int {
+    stand_in == "[" + words + ", spelling " + signed_decimal(number) + "]"
+  }
+}
+
+// Returns the position of the entry for this owner's spelling and this label, and adds one if
+// there's none. Its stand-in is `label` in brackets, with a number if that's taken.
 pub fn Key.enter(edit self, original: Str, owner: Owner, label: Str) -> Int {
   claim 0 <= result < @entries.size
   claim @entries[result].original == original and @entries[result].owner == owner
+  claim is_labeled(@entries[result].stand_in, label)
   claim (old @entries).is_prefix_of(@entries) and @document == old @document
 
-  if @entries.find_where(entry => entry.original == original and entry.owner == owner) is some(at) {
-    return at
-  }
+  // One spelling may need two labels, as "9 March" does if it's moved from two different years.
+  words = label.replace("[", "(").replace("]", ")").replace("\n", " ")
+  known = @entries.find_where(
+    entry => entry.original == original and entry.owner == owner and says(entry.stand_in, words)
+  )
+  if known is some(at) { return at }
 
-  stand_in = @unused_stand_in(label)
+  stand_in = @unused_stand_in(words)
   @entries.push(Entry { stand_in, original, owner })
   @entries.size - 1
 }
 
-fn Key.unused_stand_in(self, label: Str) -> Text {
+fn numbered(words: Str, number: Int) -> Text {
+  if number == 1 { "[{words}]" } else { "[{words}, spelling {number}]" }
+}
+
+fn says(stand_in: Str, words: Str) -> Bool {
+  number = stand_in.trim_suffix("]").cut_last(' ').1?.to_int() else 1
+  stand_in == numbered(words, 1) or stand_in == numbered(words, number)
+}
+
+fn Key.unused_stand_in(self, words: Str) -> Text {
   claim is_bracketed(result) and not @document.contains(result)
   claim every entry in @entries { entry.stand_in != result }
 
-  words = label.replace("[", "(").replace("]", ")").replace("\n", " ")
-  var stand_in = "[{words}]", number = 1
-  while not @is_free(stand_in) {
-    number += 1
-    stand_in = "[{words}, spelling {number}]"
-  }
-
-  stand_in
+  var number = 1
+  while not @is_free(numbered(words, number)) { number += 1 }
+  numbered(words, number)
 }
 
 fn Key.is_free(self, stand_in: Str) -> Bool {

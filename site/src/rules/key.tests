@@ -20,6 +20,15 @@ test "a spelling keeps its stand-in, and a label that's taken gets a number" {
   expect key.entries.map(entry => entry.stand_in) == ["[Witness]", "[Witness, spelling 3]"]
 }
 
+test "a spelling keeps a numbered stand-in too, and gets another for another label" {
+  var key = Key("[Witness 2]")
+  for label in ["Witness 2", "Witness 2", "Witness", "Witness 2"] {
+    _ = key.enter("Ito", :parties([1]), label)
+  }
+
+  expect key.entries.map(entry => entry.stand_in) == ["[Witness 2, spelling 2]", "[Witness]"]
+}
+
 test "any label can be made into a stand-in" (label: Text) {
   var key = Key("")
   at = key.enter("Ito", :detail, label)
