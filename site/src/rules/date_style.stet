@@ -9,11 +9,33 @@ pub type Part =
   | year(is_short: Bool)
   | text(Text)
 
+// Whether a reader would take these words for this part of the date.
+spec fn reads_as(words: [u8], date: Date, part: Part) -> Bool {
+  match part {
+    :day(_) => parsed_int(words) == some(Int(date.day))
+    :ordinal_suffix => words == "st" or words == "nd" or words == "rd" or words == "th"
+    :month_number(_) => parsed_int(words) == some(Int(date.month))
+    :month_name(_, _) => {
+      name = time.month_names[date.month - 1].bytes
+      words == name
+        or words == name[..3]
+        or words == name.upper_ascii()
+        or words == name[..3].upper_ascii()
+    }
+    :year(is_short) => parsed_int(words) == some(if is_short { date.year % 100 } else { date.year })
+    :text(text) => words == text
+  }
+}
+
 pub fn write(date: Date, style: [Part]) -> Text {
+  claim result == style.flat_map(part => write_part(date, part).bytes)
+
   style.map(part => write_part(date, part)).join("")
 }
 
 fn write_part(date: Date, part: Part) -> Text {
+  claim reads_as(result, date, part)
+
   match part {
     :day(is_padded) => date.day.zero_pad(if is_padded { 2 } else { 1 })
     :ordinal_suffix => ordinal_suffix(date.day)
@@ -29,6 +51,15 @@ fn write_part(date: Date, part: Part) -> Text {
 
 // The same style with all four digits of the year, and no apostrophe in place of the first two.
 pub fn with_full_year(style: [Part]) -> List<Part> {
+  claim result.size == style.size
+  claim every i, part in style {
+    match part {
+      :year(_) => result[i] == :year(false)
+      :text(_) => result[i] == part or result[i] == :text(" ")
+      else => result[i] == part
+    }
+  }
+
   style.map(part => match part {
     :year(_) => Part.year(false)
     :text(text) if text.contains("'") or text.contains("’") => Part.text(" ")

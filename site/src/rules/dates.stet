@@ -32,18 +32,28 @@ pub fn WrittenDate.depends_on_order(self) -> Bool {
 // Writes this date as it would be if each day were `move(day)`. Each gets its own month and year,
 // since a range may be moved across the end of either.
 pub fn WrittenDate.rewrite(self, move: fn(Date) -> Date) -> Text {
+  claim result == range_list(0, @days.size).flat_map(i => {
+    moved = move(@days[i])
+    date_style.write(moved, @style_for(moved)).bytes + (@links.get(i) else "").bytes
+  })
+
   var text = ""
   for i, day in @days {
     moved = move(day)
-
-    // 1939 written as "39" would be read as 2039, which is a century off from the other dates.
-    needs_century = @precision == :full and year_ending_in(moved.year % 100) != moved.year
-    style = if needs_century { date_style.with_full_year(@style) } else { @style }
-    text.add(date_style.write(moved, style))
+    text.add(date_style.write(moved, @style_for(moved)))
     if @links.get(i) is some(link) { text.add(link) }
   }
 
   text
+}
+
+// 1939 written as "39" would be read as 2039, which is a century off from the other dates.
+fn WrittenDate.style_for(self, moved: Date) -> List<Part> {
+  claim result == @style or result == date_style.with_full_year(@style)
+  claim if @precision == :full and result.has(:year(true)) { 1940 <= moved.year <= 2039 }
+
+  needs_century = @precision == :full and year_ending_in(moved.year % 100) != moved.year
+  if needs_century { date_style.with_full_year(@style) } else { @style }
 }
 
 // Returns the dates in the order that they're written. None overlaps another.

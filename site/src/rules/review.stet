@@ -1,9 +1,9 @@
 // Runs the whole pipeline over a matter: find, decide, swap, and see what's left.
 import ./answers { Answer }
-import ./dates { Order }
+import ./dates { Order, WrittenDate }
 import ./disguise { Disguise, Swap, swapped }
 import ./findings { Finding, Subject }
-import ./key { Key, Owner }
+import ./key { Key, Owner, is_labeled }
 import ./leftovers { Leftover }
 import ./matter { Matter }
 import ./mentions { Mention }
@@ -101,6 +101,12 @@ spec fn is_accounted_for(item: Item, key: Key) -> Bool {
   }
 }
 
+// If the item is a date, whether its stand-in is that date with each day moved by the shift.
+spec fn is_shifted(item: Item, shift: Shift) -> Bool {
+  :date(date) = item.subject else return true
+  item.stand_in is some(stand_in) and is_labeled(stand_in, shifted(date, shift))
+}
+
 pub fn of(matter: Matter) -> Review {
   // Restoring an unedited copy reproduces the original exactly.
   claim if result.outgoing() is some(sent) { sent.key.restore(sent.text) == matter.document }
@@ -120,6 +126,9 @@ pub fn of(matter: Matter) -> Review {
       item.subject is :name(mention) and answers.given_for(matter.answers, mention) is some(:leave)
     }
   }
+
+  // Every date is moved by the matter's one shift.
+  claim every item in result.items { is_shifted(item, matter.shift) }
 
   // A surname that two parties share stays open until a person has answered for that very mention.
   claim every item in result.items {
@@ -167,6 +176,7 @@ fn hide(matter: Matter, cast: Cast, items: [Item]) -> (List<Item>, Disguise) {
 
   claim result.1.text == with_stand_ins(matter.document, result.0)
   claim every item in result.0 { is_accounted_for(item, result.1.key) }
+  claim every item in result.0 { item.is_left() or is_shifted(item, matter.shift) }
   claim keeps_parties_apart(result.0)
 
   wanted = items.filter(item => not item.is_left())
@@ -244,12 +254,21 @@ fn swaps_for(items: [Item], cast: Cast, shift: Shift) -> List<Swap> {
       and result[i].end == item.span.end
   }
 
+  claim every i, item in items {
+    if item.subject is :date(date) { result[i].label == shifted(date, shift) }
+  }
+
   var swaps = List<Swap>(), numbering = Numbering()
-  for item in items {
+  for at, item in items {
+    invariant swaps.size == at
+    invariant every i in 0..at {
+      if items[i].subject is :date(date) { swaps[i].label == shifted(date, shift) }
+    }
+
     label = match (item.subject, item.answer) {
       (:name(mention), some(:means(ids))) => cast.label_for(mention, item.text, ids)
       (:name(_), _) => "Who?"
-      (:date(date), _) => date.rewrite(day => shift.apply(day))
+      (:date(date), _) => shifted(date, shift)
       (:detail(kind), _) => numbering.label(kind, item.text)
     }
 
@@ -257,4 +276,10 @@ fn swaps_for(items: [Item], cast: Cast, shift: Shift) -> List<Swap> {
   }
 
   swaps
+}
+
+fn shifted(date: WrittenDate, shift: Shift) -> Text {
+  claim if date.rewrite(day => shift.apply(day)) returns moved { result == moved }
+
+  date.rewrite(day => shift.apply(day))
 }

@@ -20,7 +20,11 @@ pub fn pick(roll: Size, previous: Shift? = none) -> Shift {
 
 pub fn Shift.days(self) -> Int { @weeks * 7 }
 
-pub fn Shift.apply(self, date: Date) -> Date { Date.from_day_number(date.day_number() - @days()) }
+pub fn Shift.apply(self, date: Date) -> Date {
+  claim time.days_between(result, date) == @weeks * 7
+
+  Date.from_day_number(date.day_number() - @days())
+}
 
 pub fn Shift.undo(self, date: Date) -> Date { Date.from_day_number(date.day_number() + @days()) }
 
