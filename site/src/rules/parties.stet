@@ -29,9 +29,15 @@ pub fn guess_kind(name: Str) -> Kind {
   if is_body { :organization } else { :person }
 }
 
+spec fn is_role_of(label: Str, party: Party) -> Bool {
+  role = squeeze(party.role).bytes
+  label == role or any number: Int { label == role + " " + signed_decimal(number) }
+}
+
 // Returns each party's label. That's its role, with a number if another party has the same one.
 pub fn labels(parties: [Party]) -> List<Text> {
   claim result.size == parties.size
+  claim every i, party in parties { is_role_of(result[i], party) }
 
   // No two parties have labels that are the same, or that only differ by case or accents.
   claim every later in 0..result.size {
@@ -42,11 +48,14 @@ pub fn labels(parties: [Party]) -> List<Text> {
   var chosen = List<Text>(), taken = Set<Text>()
   for i, party in parties {
     invariant chosen.size == i and every label in chosen { taken.has(fold(label)) }
+    invariant every done in 0..i { is_role_of(chosen[done], parties[done]) }
 
     role = squeeze(party.role)
     var number = 1
     var label = if roles.count(other => other == roles[i]) > 1 { "{role} 1" } else { role }
     while taken.has(fold(label)) {
+      invariant label == role or label == "{role} {number}"
+
       number += 1
       label = "{role} {number}"
     }

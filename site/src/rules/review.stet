@@ -101,10 +101,22 @@ spec fn is_accounted_for(item: Item, key: Key) -> Bool {
   }
 }
 
-// If the item is a date, whether its stand-in is that date with each day moved by the shift.
-spec fn is_shifted(item: Item, shift: Shift) -> Bool {
-  :date(date) = item.subject else return true
-  item.stand_in is some(stand_in) and is_labeled(stand_in, shifted(date, shift))
+// What may be written for an item: its parties' roles, its days moved by the shift, or the kind of
+// detail that it is.
+spec fn is_label_for(label: Str, item: Item, cast: Cast, shift: Shift) -> Bool {
+  match (item.subject, item.answer) {
+    (:name(mention), some(:means(ids))) => label == cast.label_for(mention, item.text, ids)
+    (:name(_), _) => label == "Who?"
+    (:date(date), _) => label == shifted(date, shift)
+    (:detail(kind), _) => stand_ins.is_numbered(label, kind)
+  }
+}
+
+spec fn says_its_label(item: Item, cast: Cast, shift: Shift) -> Bool {
+  stand_in = item.stand_in else return true
+  any label: Text {
+    is_label_for(label, item, cast, shift) and is_labeled(stand_in, label)
+  }
 }
 
 pub fn of(matter: Matter) -> Review {
@@ -127,8 +139,12 @@ pub fn of(matter: Matter) -> Review {
     }
   }
 
-  // Every date is moved by the matter's one shift.
-  claim every item in result.items { is_shifted(item, matter.shift) }
+  // A name is replaced by the listed party's role, and every date is moved by the one shift.
+  claim every item in result.items { says_its_label(item, result.cast, matter.shift) }
+  claim result.cast == Cast(result.cast.parties) and result.cast.parties.size == matter.parties.size
+  claim every i, party in matter.parties {
+    result.cast.parties[i] == Party { ..party, address: result.cast.parties[i].address }
+  }
 
   // A surname that two parties share stays open until a person has answered for that very mention.
   claim every item in result.items {
@@ -176,7 +192,7 @@ fn hide(matter: Matter, cast: Cast, items: [Item]) -> (List<Item>, Disguise) {
 
   claim result.1.text == with_stand_ins(matter.document, result.0)
   claim every item in result.0 { is_accounted_for(item, result.1.key) }
-  claim every item in result.0 { item.is_left() or is_shifted(item, matter.shift) }
+  claim every item in result.0 { says_its_label(item, cast, matter.shift) }
   claim keeps_parties_apart(result.0)
 
   wanted = items.filter(item => not item.is_left())
@@ -254,16 +270,12 @@ fn swaps_for(items: [Item], cast: Cast, shift: Shift) -> List<Swap> {
       and result[i].end == item.span.end
   }
 
-  claim every i, item in items {
-    if item.subject is :date(date) { result[i].label == shifted(date, shift) }
-  }
+  claim every i, item in items { is_label_for(result[i].label, item, cast, shift) }
 
   var swaps = List<Swap>(), numbering = Numbering()
   for at, item in items {
     invariant swaps.size == at
-    invariant every i in 0..at {
-      if items[i].subject is :date(date) { swaps[i].label == shifted(date, shift) }
-    }
+    invariant every i in 0..at { is_label_for(swaps[i].label, items[i], cast, shift) }
 
     label = match (item.subject, item.answer) {
       (:name(mention), some(:means(ids))) => cast.label_for(mention, item.text, ids)

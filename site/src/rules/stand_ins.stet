@@ -10,22 +10,38 @@ import ./spellings { Form }
 
 // The parties, each with its label.
 pub type Cast { pub readonly parties: List<Party>, labels: List<Text> }
+  claim @labels.size == @parties.size
 
 pub fn Cast.new(members: List<Party>) -> Cast {
+  claim result.parties == members and result.labels == parties.labels(members)
+
   Cast { parties: members, labels: parties.labels(members) }
 }
 
 pub fn Cast.position(self, id: Int) -> Int? { @parties.find_where(party => party.id == id) }
 
 pub fn Cast.label(self, id: Int) -> Str {
+  claim any i, party in @parties { party.id == id and result == @labels[i] }
+
   @labels[@position(id) else panic("there's no party {id}")]
+}
+
+fn Cast.labels_of(self, ids: [Int]) -> Text {
+  claim if ids is [only] { result == @label(only) }
+
+  ids.map(id => "{@label(id)}").join(" and ")
 }
 
 // The label for a mention that's written as `text`, and that means these parties.
 pub fn Cast.label_for(self, mention: Mention, text: Str, ids: [Int]) -> Text {
+  // It has the parties' labels and the page's own words, and so nothing of what was written.
+  claim any form: Form {
+    plain = "{@labels_of(ids)}{form.suffix}{if mention.is_possessive { "'s" } else { "" }}"
+    result == plain or (plain.size <= Size.max_items() and result == unicode.upper(plain))
+  }
+
   form = mention.candidates.first_where(candidate => ids.has(candidate.party))?.form else Form.full
-  who = ids.map(id => "{@label(id)}").join(" and ")
-  label = "{who}{form.suffix}{if mention.is_possessive { "'s" } else { "" }}"
+  label = "{@labels_of(ids)}{form.suffix}{if mention.is_possessive { "'s" } else { "" }}"
 
   // A name in a heading is in capitals, and so is its stand-in.
   is_heading = is_all_capitals(text)
@@ -63,7 +79,13 @@ pub type Numbering { seen: Map<Text, List<List<Text>>> = Map() }
 
 pub fn Numbering.new() -> Numbering { Numbering {} }
 
+pub spec fn is_numbered(label: Str, kind: details.Kind) -> Bool {
+  any number: Int { label == kind.label.bytes + " " + signed_decimal(number) }
+}
+
 pub fn Numbering.label(edit self, kind: details.Kind, text: Str) -> Text {
+  claim is_numbered(result, kind)
+
   words = spellings.words_of(text)
   edit seen = @seen.get_or_insert(kind.label, [])
   at = seen.find(words) else seen.size
