@@ -2,6 +2,7 @@
 import time { Date }
 import ./date_style
 import ./dates { Order }
+import ./helpers { Day, Form, Joint, outside_brackets, read_date, stand_ins_in, written }
 import ./key_file { KeyFile }
 import ./matter { Matter }
 import ./restoration
@@ -214,67 +215,6 @@ test "a chronology from medical records is shifted whole" {
     == ["[16 August 2016]", "[19.8.16]", "[22 Aug 16]", "[29/08/2016 - 01/09/2016]"]
 }
 
-// A day from 1 January 1940 to 31 December 2039, which every form can write.
-type Day = Int where -10_957 <= it <= 25_566
-
-type Form =
-  | long
-  | american
-  | iso
-  | slashes
-  | short_slashes
-  | short_hyphens
-  | hyphens
-  | apostrophe
-  | dots
-  | padded_dots
-  | short_name
-  | ordinal
-  | run_together
-
-table Joint | words: Str {
-  line      | "\n"
-  column    | "\t"
-  comma     | ", "
-  also      | " and "
-  until     | " to "
-  dash      | " – "
-  sentence  | " she was seen. "
-}
-
-table suffix(day: Int) -> Str {
-  1 or 21 or 31 => "st"
-  2 or 22       => "nd"
-  3 or 23       => "rd"
-  else          => "th"
-}
-
-fn written(date: Date, form: Form, order: Order) -> Text {
-  month = time.month_names[date.month - 1]
-  year = (date.year % 100).zero_pad(2)
-  (first, second) = if order == :day_first {
-    (date.day, date.month)
-  } else {
-    (date.month, date.day)
-  }
-
-  match form {
-    :long => "{date.day} {month} {date.year}"
-    :american => "{month} {date.day}, {date.year}"
-    :iso => "{date}"
-    :slashes => "{first}/{second}/{date.year}"
-    :short_slashes => "{first.zero_pad(2)}/{second.zero_pad(2)}/{year}"
-    :dots => "{first}.{second}.{year}"
-    :padded_dots => "{first.zero_pad(2)}.{second.zero_pad(2)}.{year}"
-    :short_name => "{date.day} {month[..3]} {year}"
-    :ordinal => "{date.day}{suffix(date.day)} {month} {year}"
-    :run_together => "{date.day.zero_pad(2)}{month[..3].upper_ascii()}{year}"
-    :short_hyphens => "{first.zero_pad(2)}-{second.zero_pad(2)}-{year}"
-    :hyphens => "{date.day}-{month[..3]}-{year}"
-    :apostrophe => "{date.day} {month[..3]} '{year}"
-  }
-}
-
 fn days_in(document: Str, order: Order) -> List<Int> {
   reviewed(document, order: order).items
     .flat_map(item => if item.subject is :date(date) and date.precision == :full {
@@ -283,10 +223,6 @@ fn days_in(document: Str, order: Order) -> List<Int> {
       []
     })
     .map(date => date.day_number())
-}
-
-fn outside_brackets(text: Str) -> Text {
-  text.split(']').list().map(part => "{part.cut('[').0}").join("")
 }
 
 // Expects these days to be hidden, each moved by the same number of days, with only `between` left.
@@ -308,6 +244,11 @@ fn expect_chronology(entries: [(Day, Form, Joint)], order: Order, moved_by: Shif
   }
 
   expect_disguised(document, days, between, order, moved_by)
+
+  // The expert doesn't have the page's reader of dates, or its calendar.
+  copy_text = reviewed(document, order: order, moved_by: moved_by).outgoing()?.text else ""
+  expect stand_ins_in(copy_text).map(label => read_date(label, order))
+    == days.map(day => some(day - moved_by.weeks * 7))
 }
 
 test "any chronology keeps its gaps, and none of its real dates" (
