@@ -1,4 +1,5 @@
 // Finds contact details by their shape, whether or not anyone listed them.
+import ./named_dates
 import ./prose { Prose, Span, is_all_capitals }
 import ./vocabulary
 
@@ -94,10 +95,18 @@ fn phone_end(prose: Prose, first: Int) -> Int? {
   for i, word in prose.words[first..] {
     is_joined = i == 0 or word.gap is " " | "-" | "." | ") " | " (" | ")"
     if not word.is_number() or not is_joined or groups.sum() + word.text.size > 13 { break }
+    if groups.sum() >= 10 and begins_something_else(prose, first + i) { break }
     groups.push(word.text.size)
   }
 
   start = prose.words[first]
-  is_dialed = start.text.starts_with("0") or start.gap.ends_with("+") or groups == [3, 3, 4]
-  if is_dialed and groups.sum() >= 10 { first + groups.size } else { none }
+  is_dialed = start.text.starts_with("0") or start.gap.ends_with("+")
+  if is_dialed and groups.sum() >= 10 { return first + groups.size }
+  if groups.first_items(3) == [3, 3, 4] { first + 3 } else { none }
+}
+
+// As the 3 does in "0113 496 0123 3 Mill Lane" and "0113 496 0123 3 May".
+fn begins_something_else(prose: Prose, at: Int) -> Bool {
+  prose.words[at].follows_space()
+    and (street_end(prose, at) is not none or named_dates.read_partial(prose, at) is not none)
 }

@@ -24,8 +24,13 @@ pub fn find(prose: Prose, parties: [Party], order: Order) -> List<Finding> {
   }
 
   names = mentions.find(prose, parties)
-  found_details = details.find(prose)
-  written_dates = dates.find(prose, order).filter(date => not is_inside_email(date, found_details))
+  shapes = details.find(prose)
+  written_dates = dates.find(prose, order).filter(date => not is_inside_email(date, shapes))
+
+  // A detail that ran on into a full date would lose to it, and then be left showing.
+  full = written_dates.filter(date => date.precision == :full).map(date => date.span)
+  is_tangled = shapes.any(detail => not detail.span.is_clear_of(full))
+  found_details = if is_tangled { details.find(prose.without(full)) } else { shapes }
   proposed = names.map(name_finding)
     + written_dates.map(date => Finding { span: date.span, subject: :date(date) })
     + found_details

@@ -46,7 +46,7 @@ pub fn find(prose: Prose, parties: [Party], taken: [Span] = []) -> List<Mention>
   var mentions = List<Mention>()
   for found in matches {
     extended = endings.extend(prose, found.first, found.end)
-    (span, is_possessive) = if is_clear(extended.0, taken) {
+    (span, is_possessive) = if extended.0.is_clear_of(taken) {
       extended
     } else {
       (prose.span(found.first, found.end), false)
@@ -95,7 +95,7 @@ fn find_matches(prose: Prose, known: [Spelling], taken: [Span]) -> List<Match> {
     if first < done { continue }
     choices = by_first_word.get(vocabulary.unabbreviated(word.folded)) else continue
     spelling = choices.first_where(choice => {
-      fits(prose, first, choice) and is_clear(prose.span(first, first + choice.words.size), taken)
+      fits(prose, first, choice) and prose.span(first, first + choice.words.size).is_clear_of(taken)
     }) else continue
 
     done = first + spelling.words.size
@@ -103,11 +103,6 @@ fn find_matches(prose: Prose, known: [Spelling], taken: [Span]) -> List<Match> {
   }
 
   matches
-}
-
-fn is_clear(span: Span, taken: [Span]) -> Bool {
-  next = taken.get(taken.partition_point(other => other.end <= span.start)) else return true
-  not next.overlaps(span)
 }
 
 fn fits(prose: Prose, first: Int, spelling: Spelling) -> Bool {

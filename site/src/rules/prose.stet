@@ -8,6 +8,12 @@ pub fn Span.size(self) -> Int { @end - @start }
 
 pub fn Span.overlaps(self, other: Span) -> Bool { @start < other.end and other.start < @end }
 
+// The `others` are in order.
+pub fn Span.is_clear_of(self, others: [Span]) -> Bool {
+  next = others.get(others.partition_point(other => other.end <= @start)) else return true
+  not next.overlaps(self)
+}
+
 // A run of letters or a run of digits, so "14th" is two words with nothing between them. `gap` is
 // whatever comes between it and the word before.
 pub data Word { span: Span, text: Text, folded: Text, gap: Text }
@@ -23,6 +29,19 @@ pub fn Prose.new(text: Str) -> Prose {
   }
 
   Prose { text, words }
+}
+
+// The same text, with the words in these spans taken for part of the gaps between the others. The
+// spans are in order.
+pub fn Prose.without(self, spans: [Span]) -> Prose {
+  var words = List<Word>(), previous_end = 0
+  for word in @words {
+    if not word.span.is_clear_of(spans) { continue }
+    words.push(Word { ..word, gap: @text[previous_end..word.span.start] })
+    previous_end = word.span.end
+  }
+
+  Prose { text: @text, words }
 }
 
 // Chinese and Japanese have no spaces, so each of their characters is a word by itself.

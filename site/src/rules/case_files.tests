@@ -1,0 +1,117 @@
+// Puts dates among the names, addresses and numbers that a case file has beside them.
+import time { Date }
+import ./dates { Order }
+import ./helpers { Day, Form, Joint, outside_brackets, read_date, stand_ins_in, written }
+import ./matter { Matter }
+import ./parties { Party }
+import ./review
+import ./shift { Shift }
+
+// This is 420 days.
+const usual_shift = Shift { weeks: 60 }
+
+const cast: List<Party> = [
+  Party { id: 0, name: "Margaret Okafor", role: "Claimant", address: "14 Alder Row, Leeds" },
+  Party { id: 0, name: "Northgate Foods Ltd", role: "Employer", kind: :organization },
+]
+
+fn sent(document: Str, order: Order = :day_first, moved_by: Shift = usual_shift) -> Text {
+  var matter = Matter(moved_by)
+  matter.set_document(document)
+  matter.order = order
+  for party in cast { matter.put_party(party) }
+
+  // The name in "Northgate Foods March 9, 2021" is asked about, since it may be a longer one.
+  for item in review.of(matter).items {
+    if item.is_open() and item.mention()?.candidates is some([only]) {
+      matter.answer(item.span, :means([only.party]))
+    }
+  }
+
+  outgoing = review.of(matter).outgoing() else panic("a question is open")
+  expect outgoing.key.restore(outgoing.text) == document
+  outgoing.text
+}
+
+test "a phone number is hidden when a date comes straight before or after it" {
+  expect sent("07700 900123 9 March 2021") == "[Phone 1] [14 January 2020]"
+  expect sent("(212) 555-0142 9 March 2021") == "[Phone 1] [14 January 2020]"
+  expect sent("09.03.21 0113 496 0123") == "[14.01.20] [Phone 1]"
+}
+
+test "a phone number doesn't take the first figures of an address, or of a date with no year" {
+  expect sent("0113 496 0123 3 Mill Lane") == "[Phone 1] [Address 1]"
+  expect sent("2021-03-01, 07700 900123 9 March") == "[2020-01-06], [Phone 1] [14 January]"
+  expect sent("01 23 45 67 12 March 9, 2021") == "[Phone 1] [January 14, 2020]"
+}
+
+test "an email address is hidden when a date is joined to it" {
+  expect sent("9 March 2021-ana@x.example") == "[14 January 2020]-[Email 1]"
+  expect sent("ana@x.example.9 March 2021") == "[Email 1].[14 January 2020]"
+  expect sent("ana.25.7.61@x.example.9 March 2021") == "[Email 1].[14 January 2020]"
+}
+
+// `label` is what the stand-in says, apart from any number.
+table Neighbor | words: Str                 | label: Str {
+  full_name    | "Margaret Okafor"          | "Claimant"
+  possessive   | "Okafor's"                 | "Claimant surname's"
+  company      | "Northgate Foods"          | "Employer short name"
+  home         | "14 Alder Row, Leeds"      | "Claimant address"
+  house        | "3 Mill Lane"              | "Address"
+  flat         | "21b Old Kent Road"        | "Address"
+  postcode     | "LS6 2QT"                  | "Postcode"
+  email        | "ana.25.7.61@mail.example" | "Email"
+  landline     | "0113 496 0123"            | "Phone"
+  mobile       | "07700 900123"             | "Phone"
+  abroad       | "+44 113 496 0123"         | "Phone"
+  american     | "(212) 555-0142"           | "Phone"
+  hyphenated   | "212-555-0142"             | "Phone"
+}
+
+type Entry = date(Day, Form) | other(Neighbor)
+
+// Each entry has the words that come after it.
+fn expect_case_file(entries: [(Entry, Text)], order: Order, moved_by: Shift) {
+  document = entries
+    .map(((entry, after)) => match entry {
+      :date(day, form) => written(Date.from_day_number(day), form, order) + after
+      :other(neighbor) => "{neighbor.words}{after}"
+    })
+    .join("")
+  copy_text = sent(document, order: order, moved_by: moved_by)
+  labels = stand_ins_in(copy_text)
+  expect (document, outside_brackets(copy_text), labels.size)
+    == (document, entries.map(((_, after)) => after).join(""), entries.size)
+  for i, (entry, _) in entries {
+    match entry {
+      :date(day, _) => expect read_date(labels[i], order) == day - moved_by.weeks * 7
+      :other(neighbor) => expect labels[i].trim_chars(ascii_set(" 0123456789")) == neighbor.label
+    }
+  }
+}
+
+// A joint of none is just a space.
+fn words_of(joint: Joint?) -> Text { joint?.words else " " }
+
+test "in any case file, every date is moved and everything beside it is hidden" (
+  rows: List<(Neighbor, Joint?, Day, Form, Joint?)>,
+  order: Order,
+  roll: Size,
+) {
+  entries = rows.flat_map(((neighbor, before, day, form, after)) => [
+    (Entry.other(neighbor), words_of(before)),
+    (Entry.date(day, form), words_of(after)),
+  ])
+  expect_case_file(entries, order, shift.pick(roll))
+}
+
+test "no neighbor takes a figure from a date in any form, or gives it one" {
+  // These are 2 March 2009 and 25 March 2021. The first's figures could begin a phone number.
+  (day, neighbor) = (each(14_305, 18_711), Neighbor.all[each(0..Neighbor.all.size)])
+  for form in Form.all {
+    for between in [" ", ", ", " and "] {
+      entries = [Entry.other(neighbor), :date(day, form), :other(neighbor)]
+      expect_case_file(entries.map(entry => (entry, "{between}")), :day_first, usual_shift)
+    }
+  }
+}
