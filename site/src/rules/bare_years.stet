@@ -3,15 +3,15 @@ import ./dates { Order, WrittenDate }
 import ./day_of_month
 import ./named_dates
 import ./numeric_dates
-import ./prose { Prose }
+import ./prose { Prose, Span }
 
 // Whether this date's year is two bare digits that belong to something else.
-pub fn has_false_year(prose: Prose, date: WrittenDate, order: Order) -> Bool {
+pub fn has_false_year(prose: Prose, date: WrittenDate, order: Order, names: [Span]) -> Bool {
   at = prose.words_before(date.span.end) - 1
   if prose.words[at].text.size != 2 or not prose.words[at].follows_closely() { return false }
 
   begins_time(prose, at)
-    or begins_date(prose, at, date.days[0].year, order)
+    or begins_date(prose, at, date.days[0].year, order, names)
     or is_day_after_month(prose, at, order)
 }
 
@@ -34,7 +34,7 @@ fn begins_time(prose: Prose, at: Int) -> Bool {
 }
 
 // `year` is what the digits would mean if they didn't.
-fn begins_date(prose: Prose, at: Int, year: Int, order: Order) -> Bool {
+fn begins_date(prose: Prose, at: Int, year: Int, order: Order, names: [Span]) -> Bool {
   if day_of_month.read(prose, at) is some(day) and day.is_ordinal { return true }
   in_figures = numeric_dates.read(prose, at, order)
   other = in_figures
@@ -46,7 +46,11 @@ fn begins_date(prose: Prose, at: Int, year: Int, order: Order) -> Bool {
     return next.gap is "-" | "–" and not closes_period(other, year)
   }
 
-  // There's no 21 May in "15 Mar 21 - May be broken", or in "15 Mar 21 May 3, 2021".
+  // There's no 21 April in "15 Mar 21 April Jones", if she's a party.
+  opens_name = names.any(name => name.start == next.span.start and other.span.end < name.end)
+  if opens_name and other.precision != :full { return false }
+
+  // Nor is there a 21 May in "15 Mar 21 - May be broken", or in "15 Mar 21 May 3, 2021".
   is_joined = next.follows_closely() or next.gap is "-" | "/"
   in_figures is not none or (is_joined and named_dates.read_full(prose, at + 1) is none)
 }

@@ -13,6 +13,8 @@ const usual_shift = Shift { weeks: 60 }
 const cast: List<Party> = [
   Party { id: 0, name: "Margaret Okafor", role: "Claimant", address: "14 Alder Row, Leeds" },
   Party { id: 0, name: "Northgate Foods Ltd", role: "Employer", kind: :organization },
+  Party { id: 0, name: "Theresa May", role: "Witness" },
+  Party { id: 0, name: "April Jones", role: "Nurse" },
 ]
 
 fn sent(document: Str, order: Order = :day_first, moved_by: Shift = usual_shift) -> Text {
@@ -51,21 +53,32 @@ test "an email address is hidden when a date is joined to it" {
   expect sent("ana.25.7.61@x.example.9 March 2021") == "[Email 1].[14 January 2020]"
 }
 
+test "a name that's also a month takes no figures from the date after it" {
+  expect sent("Ms May 2/03/2021") == "Ms [Witness surname] [7/1/2020]"
+  expect sent("Theresa May 02-03-2021") == "[Witness] [07-01-2020]"
+}
+
+test "a name that begins with a month doesn't take the year of the date before it" {
+  expect sent("15 Mar 21 April Jones came.") == "[20 Jan 20] [Nurse] came."
+}
+
 // `label` is what the stand-in says, apart from any number.
-table Neighbor | words: Str                 | label: Str {
-  full_name    | "Margaret Okafor"          | "Claimant"
-  possessive   | "Okafor's"                 | "Claimant surname's"
-  company      | "Northgate Foods"          | "Employer short name"
-  home         | "14 Alder Row, Leeds"      | "Claimant address"
-  house        | "3 Mill Lane"              | "Address"
-  flat         | "21b Old Kent Road"        | "Address"
-  postcode     | "LS6 2QT"                  | "Postcode"
-  email        | "ana.25.7.61@mail.example" | "Email"
-  landline     | "0113 496 0123"            | "Phone"
-  mobile       | "07700 900123"             | "Phone"
-  abroad       | "+44 113 496 0123"         | "Phone"
-  american     | "(212) 555-0142"           | "Phone"
-  hyphenated   | "212-555-0142"             | "Phone"
+table Neighbor     | words: Str                 | label: Str {
+  full_name        | "Margaret Okafor"          | "Claimant"
+  possessive       | "Okafor's"                 | "Claimant surname's"
+  company          | "Northgate Foods"          | "Employer short name"
+  ends_in_month    | "Theresa May"              | "Witness"
+  opens_with_month | "April Jones"              | "Nurse"
+  home             | "14 Alder Row, Leeds"      | "Claimant address"
+  house            | "3 Mill Lane"              | "Address"
+  flat             | "21b Old Kent Road"        | "Address"
+  postcode         | "LS6 2QT"                  | "Postcode"
+  email            | "ana.25.7.61@mail.example" | "Email"
+  landline         | "0113 496 0123"            | "Phone"
+  mobile           | "07700 900123"             | "Phone"
+  abroad           | "+44 113 496 0123"         | "Phone"
+  american         | "(212) 555-0142"           | "Phone"
+  hyphenated       | "212-555-0142"             | "Phone"
 }
 
 type Entry = date(Day, Form) | other(Neighbor)

@@ -56,19 +56,23 @@ fn WrittenDate.style_for(self, moved: Date) -> List<Part> {
   if needs_century { date_style.with_full_year(@style) } else { @style }
 }
 
-// Returns the dates in the order that they're written. None overlaps another.
-pub fn find(prose: Prose, order: Order) -> List<WrittenDate> {
+// Returns the dates in the order that they're written. None overlaps another. `names` has the spans
+// of the parties' names.
+pub fn find(prose: Prose, order: Order, names: [Span] = []) -> List<WrittenDate> {
   // The full dates are found first, so that part of one is never taken for a shorter date.
-  full = scan(prose, at => read_full(prose, at, order))
+  full = scan(prose, at => read_full(prose, at, order, names))
   partial =
     scan(prose, at => read_partial(prose, at, full)).map(date => with_nearest_year(date, full))
   (full + partial).sorted_by(date => date.span.start)
 }
 
-fn read_full(prose: Prose, at: Int, order: Order) -> WrittenDate? {
+fn read_full(prose: Prose, at: Int, order: Order, names: [Span]) -> WrittenDate? {
   if numeric_dates.read(prose, at, order) is some(date) { return date }
   date = try named_dates.read_full(prose, at)
-  if bare_years.has_false_year(prose, date, order) { none } else { date }
+
+  // "Ms May 2/03/2021" has a date in figures, and not two days in May.
+  if numeric_dates.read(prose, at + 1, order)?.span.end == date.span.end { return none }
+  if bare_years.has_false_year(prose, date, order, names) { none } else { date }
 }
 
 // A reading that overlaps a full date is dropped here, and not after the scan, so that the "21 and

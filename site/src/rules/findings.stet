@@ -25,7 +25,8 @@ pub fn find(prose: Prose, parties: [Party], order: Order) -> List<Finding> {
 
   names = mentions.find(prose, parties)
   shapes = details.find(prose)
-  written_dates = dates.find(prose, order).filter(date => not is_inside_email(date, shapes))
+  written_dates = dates.find(prose, order, names: names.map(name => name.span))
+    .filter(date => not is_inside_email(date, shapes))
 
   // A detail that ran on into a full date would lose to it, and then be left showing.
   full = written_dates.filter(date => date.precision == :full).map(date => date.span)
