@@ -59,14 +59,22 @@ fn WrittenDate.style_for(self, moved: Date) -> List<Part> {
 // Returns the dates in the order that they're written. None overlaps another. `names` has the spans
 // of the parties' names.
 pub fn find(prose: Prose, order: Order, names: [Span] = []) -> List<WrittenDate> {
+  claim every a in result {
+    every b in result {
+      if a.precision == :full and b.precision == :full and a.span.overlaps(b.span) { a == b }
+    }
+  }
+
   // The full dates are found first, so that part of one is never taken for a shorter date.
-  full = scan(prose, at => read_full(prose, at, order, names))
-  partial =
-    scan(prose, at => read_partial(prose, at, full)).map(date => with_nearest_year(date, full))
+  full = scan(prose, (words, at) => read_full(words, at, order, names))
+  partial = scan(prose, (words, at) => read_partial(words, at, full))
+    .map(date => with_nearest_year(date, full))
   (full + partial).sorted_by(date => date.span.start)
 }
 
 fn read_full(prose: Prose, at: Int, order: Order, names: [Span]) -> WrittenDate? {
+  claim if result is some(date) { date.span.start == prose.words[at].span.start }
+
   if numeric_dates.read(prose, at, order) is some(date) { return date }
   date = try named_dates.read_full(prose, at)
 
@@ -78,16 +86,34 @@ fn read_full(prose: Prose, at: Int, order: Order, names: [Span]) -> WrittenDate?
 // A reading that overlaps a full date is dropped here, and not after the scan, so that the "21 and
 // 28 March" in "15 Mar 21 and 28 March" doesn't take the real "28 March" with it.
 fn read_partial(prose: Prose, at: Int, full: [WrittenDate]) -> WrittenDate? {
+  claim if result is some(date) {
+    date.precision != :full and date.span.start == prose.words[at].span.start
+  }
+
   date = try named_dates.read_partial(prose, at)
   next = full.partition_point(other => other.span.end <= date.span.start)
   if full.get(next) is some(other) and other.span.overlaps(date.span) { none } else { date }
 }
 
-fn scan(prose: Prose, read_at: fn(Int) -> WrittenDate?) -> List<WrittenDate> {
+fn scan(prose: Prose, read_at: fn(Prose, Int) -> WrittenDate?) -> List<WrittenDate> {
+  claim every date in result {
+    any at in 0..prose.words.size { read_at(prose, at) == date }
+  }
+
+  claim every later in 0..result.size {
+    every earlier in 0..later { result[earlier].span.end <= result[later].span.start }
+  }
+
   var found = List<WrittenDate>(), done = 0
   for at, word in prose.words {
+    invariant every earlier in found { earlier.span.end <= done }
+    invariant every later in 0..found.size {
+      every earlier in 0..later { found[earlier].span.end <= found[later].span.start }
+    }
+
     if word.span.start < done { continue }
-    date = read_at(at) else continue
+    date = read_at(prose, at) else continue
+    prove date.span.start == word.span.start
     done = date.span.end
     found.push(date)
   }

@@ -19,6 +19,18 @@ pub spec fn are_in_order(found: [Finding], text_size: Int) -> Bool {
 
 pub fn find(prose: Prose, parties: [Party], order: Order) -> List<Finding> {
   claim are_in_order(result, prose.text.size)
+
+  // No full date that's read loses to a name or a detail, unless it's part of an email address.
+  claim every date in dates.find(
+    prose,
+    order,
+    names: mentions.find(prose, parties).map(name => name.span),
+  ) {
+    if date.precision == :full and not is_inside_email(date, details.find(prose)) {
+      result.has(Finding { span: date.span, subject: :date(date) })
+    }
+  }
+
   claim every finding in result {
     if finding.subject is :name(mention) { lists_every_bearer(mention, parties) }
   }
@@ -41,7 +53,15 @@ pub fn find(prose: Prose, parties: [Party], order: Order) -> List<Finding> {
   // A name that lost a word to something else, as in "Theresa May 5, 2019", still has the rest.
   others =
     without_overlaps(proposed, prose.text.size).filter(finding => finding.subject is not :name(_))
+  prove are_full_dates_apart(proposed)
+  prove every date in written_dates {
+    if date.precision == :full {
+      others.has(Finding { span: date.span, subject: :date(date) })
+    }
+  }
+
   remaining = mentions.find(prose, parties, taken: others.map(finding => finding.span))
+  prove are_full_dates_apart(others + remaining.map(name_finding))
   without_overlaps(others + remaining.map(name_finding), prose.text.size)
 }
 
@@ -67,13 +87,40 @@ fn is_false_street(detail: Detail, names: [Mention], written_dates: [WrittenDate
     )
 }
 
+spec fn are_full_dates_apart(found: [Finding]) -> Bool {
+  every a in found {
+    every b in found {
+      if a.is_full_date() and b.is_full_date() and a.span.overlaps(b.span) { a == b }
+    }
+  }
+}
+
 // A full date always wins, since every one has to be shifted. After that the longer finding does.
 fn without_overlaps(proposed: [Finding], text_size: Size) -> List<Finding> {
   claim every finding in result { proposed.has(finding) }
   claim are_in_order(result, text_size)
+  claim if are_full_dates_apart(proposed) {
+    every finding in proposed {
+      if finding.is_full_date() { result.has(finding) }
+    }
+  }
 
   var is_taken = List.filled(text_size, false), kept = List<Finding>()
-  for finding in proposed.sorted_by(finding => (not finding.is_full_date(), -finding.span.size())) {
+  ranked = proposed.sorted_by(finding => (not finding.is_full_date(), -finding.span.size()))
+  for rank, finding in ranked {
+    invariant every other in kept { ranked[..rank].has(other) }
+    invariant every at, is_used in is_taken {
+      if is_used {
+        any other in kept { other.span.start <= at < other.span.end }
+      }
+    }
+
+    invariant every done in ranked[..rank] {
+      if done.is_full_date() {
+        any winner in kept { winner.is_full_date() and winner.span.overlaps(done.span) }
+      }
+    }
+
     invariant every other in kept {
       other.span.end <= text_size and every at in other.span.start..other.span.end { is_taken[at] }
     }
