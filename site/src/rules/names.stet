@@ -10,15 +10,21 @@ pub fn read(written: Str) -> Name {
   (before, after) = written.cut(',')
   rest = parts_of(after else "")
   is_reversed = rest.first() is some(part) and not vocabulary.is_name_suffix(bare(part))
-  var parts = if is_reversed { rest + parts_of(before) } else { parts_of(before) + rest }
+  var parts = if is_reversed { rest } else { parts_of(before) + rest }
+  var surnames = if is_reversed { parts_of(before) } else { [] }
 
-  var title = "", suffixes = List<Text>()
-  while parts.size > 1 and vocabulary.is_title(bare(parts[0])) { title = bare(parts.remove(0)) }
-  while parts.size > 1 and vocabulary.is_name_suffix(bare(parts[parts.size - 1])) {
-    suffixes.insert(0, parts.remove(parts.size - 1))
+  // A reversed name may have its suffix in either half, as in "Smith Jr., John".
+  var suffixes = take_suffixes(edit surnames)
+  if is_reversed {
+    suffixes += take_suffixes(edit parts)
+    parts += surnames
   }
 
-  var start = max(0, parts.size - if is_reversed { parts_of(before).size } else { 1 })
+  var title = ""
+  while parts.size > 1 and vocabulary.is_title(bare(parts[0])) { title = bare(parts.remove(0)) }
+  if not is_reversed { suffixes = take_suffixes(edit parts) }
+
+  var start = max(0, parts.size - if is_reversed { surnames.size } else { 1 })
   while start > 0 and belongs_to_surname(parts, start - 1) { start -= 1 }
   Name {
     title,
@@ -28,11 +34,26 @@ pub fn read(written: Str) -> Name {
   }
 }
 
+fn take_suffixes(edit parts: List<Text>) -> List<Text> {
+  var suffixes = List<Text>()
+  while parts.size > 1 and vocabulary.is_name_suffix(bare(parts[parts.size - 1])) {
+    suffixes.insert(0, parts.remove(parts.size - 1))
+  }
+
+  suffixes
+}
+
 // "Van" and "Al" are given names when they come first.
 fn belongs_to_surname(parts: [Text], at: Int) -> Bool {
   vocabulary.is_particle(bare(parts[at])) and (at > 0 or parts[at] == fold(parts[at]))
 }
 
-fn parts_of(text: Str) -> List<Text> { unicode.words(text.replace(",", " ")).map(part => "{part}") }
+// "J.Smith" has two parts, but "Ph.D" has one.
+fn parts_of(text: Str) -> List<Text> {
+  unicode.words(text.replace(",", " ")).flat_map(part => match part.cut_last('.') {
+    (front, some(back)) if back.char_count() > 1 => ["{front}.", "{back}"].list()
+    else => ["{part}"].list()
+  })
+}
 
 fn bare(part: Str) -> Text { fold(part).replace(".", "") }

@@ -73,10 +73,14 @@ fn texts_of(party: Party) -> Texts {
 
 fn person_texts(name: names.Name) -> Texts {
   surname = name.surname
-  first = name.given.first() else return tagged(:full, ["{surname} {name.suffix}".trim()])
+  plural = if fold(surname).ends_with("s") { "{surname}es" } else { "{surname}s" }
+  first = name.given.first()
+    else return tagged(:full, ["{surname} {name.suffix}".trim()])
+      + tagged(:surname, halves(surname))
+      + tagged(:family, [plural])
+
   middles = name.given[1..]
   given = name.given.join(" ")
-  plural = if surname.ends_with("s") { "{surname}es" } else { "{surname}s" }
   fronts: List<Text> = [given, first, "{first} {dotted(middles)}"] + middles
 
   tagged(:full, fronts.flat_map(front => [
@@ -97,7 +101,7 @@ fn person_texts(name: names.Name) -> Texts {
 // "Lloyd-Jones" may be cut to either half, and "van der Berg" to "Berg".
 fn halves(surname: Str) -> List<Text> {
   unicode
-    .split_where(surname, char => char is ' ' | '-')
+    .split_where(surname, char => char is ' ' | '-' | '‑')
     .filter(half => is_spelled_out(half) and not vocabulary.is_particle(fold(half)))
     .map(half => "{half}")
 }

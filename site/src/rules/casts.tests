@@ -1,0 +1,172 @@
+// Draws the parties as well as the document, so that a test knows who each name means without
+// asking the page.
+import unicode
+import ./helpers { outside_brackets, stand_ins_in }
+import ./matter { Matter }
+import ./parties { Party }
+import ./review
+import ./shift { Shift }
+
+fn matter_of(document: Str, names: List<Text>) -> Matter {
+  var matter = Matter(Shift { weeks: 60 })
+  matter.set_document(document)
+  for i, name in names {
+    matter.put_party(Party { id: 0, name, role: "Party{i + 1}" })
+  }
+
+  matter
+}
+
+// What's written for each name, with "[Who?]" where it's asked about.
+fn shown(document: Str, names: List<Text>) -> List<Text> {
+  review.of(matter_of(document, names)).items
+    .map(item => if item.is_open() { "[Who?]" } else { item.stand_in else item.text })
+}
+
+test "a shared surname is asked about, however the second person was listed" {
+  for other in ["Smith Jr., John", "J.Smith", "Mrs Lloyd-Smith", "Jo Lloyd‑Smith"] {
+    expect shown("Smith left.", ["Anna Smith", other]) == ["[Who?]"]
+    expect shown("Smith left.", [other]) == ["[Party1 surname]"]
+  }
+
+  expect shown("the Smiths", ["Anna Smith", "Mr Smith"]) == ["[Who?]"]
+}
+
+test "the S of a possessive isn't anyone's initial" {
+  expect shown("OKAFOR'S REYES", ["Margaret Okafor", "Sam Reyes"])
+    == ["[PARTY1 SURNAME'S]", "[Who?]"]
+  expect shown("THE WIFE'S REYES COUSIN", ["Ana Reyes", "Sam Reyes"]) == ["[Who?]"]
+}
+
+table Given | words: Str {
+  anna      | "Anna"
+  sam       | "Sam"
+  james     | "James"
+  emile     | "Émile"
+}
+
+// `cut` is what the surname may be shortened to.
+table Surname  | words: Str     | cut: Str | plural: Str {
+  ito          | "Ito"          | "Ito"    | "Itos"
+  jones        | "Jones"        | "Jones"  | "Joneses"
+  lloyd_jones  | "Lloyd-Jones"  | "Jones"  | "Lloyd-Joneses"
+  berg         | "Berg"         | "Berg"   | "Bergs"
+  van_der_berg | "van der Berg" | "Berg"   | "van der Bergs"
+  o_neil       | "O'Neil"       | "O'Neil" | "O'Neils"
+  james        | "James"        | "James"  | "Jameses"
+  muller       | "Müller"       | "Muller" | "Müllers"
+  le           | "Le"           | "Le"     | "Les"
+}
+
+// The ways in which a paralegal might type a name into the list.
+type Listing =
+  | plain
+  | titled
+  | with_middle
+  | with_suffix
+  | reversed
+  | reversed_in_capitals
+  | suffix_before_comma
+  | suffix_after_comma
+  | title_only
+  | initial_only
+
+data Person { given: Given, surname: Surname, listing: Listing }
+
+fn Person.listed(self) -> Text {
+  (given, surname) = (@given.words, @surname.words)
+  match @listing {
+    :plain => "{given} {surname}"
+    :titled => "Prof. {given} {surname}"
+    :with_middle => "{given} Quinn {surname}"
+    :with_suffix => "{given} {surname}, Jr."
+    :reversed => "{surname}, {given}"
+    :reversed_in_capitals => "{unicode.upper(surname)}, {given}"
+    :suffix_before_comma => "{surname} Jr., {given}"
+    :suffix_after_comma => "{surname}, {given}, PhD"
+    :title_only => "Dr {surname}"
+    :initial_only => "{given.first_chars(1)}.{surname}"
+  }
+}
+
+type Usage = surname | cut | capitals | possessive | family | full | given | abbreviated
+
+// A given name that wasn't listed can't be found, so the surname is written in its place.
+fn Person.written(self, usage: Usage) -> Text {
+  (given, surname) = (@given.words, @surname.words)
+  match usage {
+    :surname => surname
+    :cut => @surname.cut
+    :capitals => unicode.upper(surname)
+    :possessive => "{surname}’s"
+    :family => @surname.plural
+    _ if @listing is :title_only | :initial_only => surname
+    :full => "{given} {surname}"
+    :given => given
+    :abbreviated => "{given.first_chars(1)}. {surname}"
+  }
+}
+
+// Whether these two could both be meant by the first one's surname, as it's written here.
+fn is_shared(person: Person, usage: Usage, other: Person) -> Bool {
+  match usage {
+    :surname | :capitals | :possessive | :family => other.surname == person.surname
+    :cut => other.surname.cut == person.surname.cut
+    else => false
+  }
+}
+
+// Whether nothing in one's name could be taken for part of the other's.
+fn are_strangers(a: Person, b: Person) -> Bool {
+  [a.given.words, a.surname.cut].all(word => word != b.given.words and word != b.surname.cut)
+}
+
+table Sequel | words: Str {
+  comma      | ", and "
+  verb       | " wrote to "
+  sentence   | " agreed. Later "
+  paragraph  | ".\n\n"
+  quoted     | " (“the driver”) saw "
+}
+
+type People = List<Person> where 1 <= it.size <= 4
+
+fn expect_disguised(people: [Person], uses: [(Int, Usage, Sequel)]) {
+  document = uses.map(((who, usage, sequel)) => people[who].written(usage) + sequel.words).join("")
+  var matter = matter_of(document, people.map(person => person.listed()))
+  items = review.of(matter).items
+  expect items.map(item => item.text) == uses.map(((who, usage, _)) => people[who].written(usage))
+
+  for i, (who, usage, _) in uses {
+    others = people[..who] + people[who + 1..]
+    if others.any(other => is_shared(people[who], usage, other)) { expect items[i].is_open() }
+    if others.all(other => are_strangers(people[who], other)) { expect not items[i].is_open() }
+    if items[i].is_open() { matter.answer(items[i].span, :means([who + 1])) }
+  }
+
+  // Every name is gone, and what's in its place is that person's role and nobody else's.
+  outgoing = review.of(matter).outgoing() else panic("a question is open")
+  expect outside_brackets(outgoing.text) == uses.map(((_, _, sequel)) => "{sequel.words}").join("")
+  expect stand_ins_in(outgoing.text).map(label => label.first_bytes(6).lower_ascii())
+    == uses.map(((who, _, _)) => "party{who + 1}")
+  expect outgoing.key.restore(outgoing.text) == document
+}
+
+test "with any parties, each name goes to its own person, and a shared one is asked about" (
+  people: People,
+  uses: List<(u8, Usage, Sequel)>,
+) {
+  expect_disguised(
+    people,
+    uses.map(((pick, usage, sequel)) => (Int(pick) % people.size, usage, sequel)),
+  )
+}
+
+test "each surname is found and shared, in each way of listing it" {
+  (surname, listing) =
+    (Surname.all[each(0..Surname.all.size)], Listing.all[each(0..Listing.all.size)])
+  person = Person { given: :sam, surname, listing }
+  uses = Usage.all.map(usage => (0, usage, Sequel.comma))
+  expect_disguised([person], uses)
+  expect_disguised([person, Person { given: :anna, surname, listing: :plain }], uses)
+}
