@@ -32,6 +32,20 @@ test "a shared surname is asked about, however the second person was listed" {
   expect shown("the Smiths", ["Anna Smith", "Mr Smith"]) == ["[Who?]"]
 }
 
+test "a surname that the page took for something else is still asked about" {
+  var matter = matter_of("Senior left.", ["Mr Senior", "Anna Senior"])
+  [item] = review.of(matter).items else panic("there should be one name")
+  expect item.is_open()
+  matter.answer(item.span, :means([2]))
+  expect review.of(matter).outgoing()?.text == "[Party2 short name] left."
+}
+
+test "a surname that's in another party's former name is asked about" {
+  var matter = matter_of("Mrs Smith and John Smith", ["John Smith"])
+  matter.put_party(Party { id: 0, name: "Anna Ito", role: "Wife", aliases: ["Anna Smith"] })
+  expect review.of(matter).items.map(item => item.is_open()) == [true, false]
+}
+
 test "the S of a possessive isn't anyone's initial" {
   expect shown("OKAFOR'S REYES", ["Margaret Okafor", "Sam Reyes"])
     == ["[PARTY1 SURNAME'S]", "[Who?]"]

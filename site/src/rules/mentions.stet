@@ -3,7 +3,7 @@ import ./doubts { Doubt }
 import ./endings
 import ./parties { Party }
 import ./prose { Prose, Span, Word, has_capital, is_all_capitals }
-import ./spellings { Form, Spelling, has_surname }
+import ./spellings { Form, Spelling, TypedName, has_in_name, has_run, has_surname }
 import ./vocabulary
 
 pub data Candidate { party: Int, form: Form }
@@ -26,10 +26,13 @@ pub fn Mention.is_address(self) -> Bool {
   @candidates.any(candidate => candidate.form is :address | :street)
 }
 
-// Whether everyone who has this mention's words for a surname is one of its candidates.
+// Whether everyone who has this mention's words for a surname, or anywhere in their name, is one of
+// its candidates.
 pub spec fn lists_every_bearer(mention: Mention, parties: [Party]) -> Bool {
   every party in parties {
-    if has_surname(party, mention.words) { mention.could_be(party.id) }
+    if has_surname(party, mention.words) or has_in_name(party, mention.words) {
+      mention.could_be(party.id)
+    }
   }
 }
 
@@ -41,6 +44,7 @@ pub fn find(prose: Prose, parties: [Party], taken: [Span] = []) -> List<Mention>
   claim every mention in result { lists_every_bearer(mention, parties) }
 
   known = spellings.of_all(parties)
+  typed = spellings.typed_names(parties)
   matches = find_matches(prose, known, taken)
   mixed = doubts.parties_with_mixed_titles(prose, matches, parties)
   var mentions = List<Mention>()
@@ -56,7 +60,7 @@ pub fn find(prose: Prose, parties: [Party], taken: [Span] = []) -> List<Mention>
       span,
       words: found.spelling.words,
       titles: doubts.titles_before(prose, found.first),
-      candidates: candidates_for(found.spelling.words, known),
+      candidates: candidates_for(found.spelling.words, known, typed),
       is_possessive,
       doubt: doubts.about(prose, found, parties, mixed),
     })
@@ -66,10 +70,16 @@ pub fn find(prose: Prose, parties: [Party], taken: [Span] = []) -> List<Mention>
 }
 
 // The candidates depend on the words alone, so that nothing in the context can rule one out.
-fn candidates_for(words: [Text], known: [Spelling]) -> List<Candidate> {
+fn candidates_for(words: [Text], known: [Spelling], typed: [TypedName]) -> List<Candidate> {
   claim every spelling in known {
     if spelling.words == words {
       any candidate in result { candidate.party == spelling.party }
+    }
+  }
+
+  claim every name in typed {
+    if has_run(name.words, words) {
+      any candidate in result { candidate.party == name.party }
     }
   }
 
@@ -77,6 +87,13 @@ fn candidates_for(words: [Text], known: [Spelling]) -> List<Candidate> {
   for spelling in known {
     if spelling.words == words and not candidates.any(other => other.party == spelling.party) {
       candidates.push(Candidate { party: spelling.party, form: spelling.form })
+    }
+  }
+
+  // Which part of a name is its surname is a guess, as in "Anna Senior", so no part is ruled out.
+  for name in typed {
+    if name.includes(words) and not candidates.any(other => other.party == name.party) {
+      candidates.push(Candidate { party: name.party, form: :short })
     }
   }
 

@@ -11,7 +11,7 @@ import ./numeric_dates
 import ./parties { Party }
 import ./prose { Prose, Span }
 import ./shift { Shift }
-import ./spellings { has_surname }
+import ./spellings { has_in_name, has_surname }
 import ./stand_ins { Cast, Numbering }
 
 // Something that was found, and what became of it. Only a name has an `answer`. `stand_in` is none
@@ -59,6 +59,15 @@ spec fn is_shared_surname(mention: Mention, parties: [Party]) -> Bool {
   any a in parties {
     any b in parties {
       a.id != b.id and has_surname(a, mention.words) and has_surname(b, mention.words)
+    }
+  }
+}
+
+// Whether two people's names have this mention's words in them, whichever part is the surname.
+spec fn is_in_two_names(mention: Mention, parties: [Party]) -> Bool {
+  any a in parties {
+    any b in parties {
+      a.id != b.id and has_in_name(a, mention.words) and has_in_name(b, mention.words)
     }
   }
 }
@@ -149,6 +158,13 @@ pub fn of(matter: Matter) -> Review {
   // A surname that two parties share stays open until a person has answered for that very mention.
   claim every item in result.items {
     if item.subject is :name(mention) and is_shared_surname(mention, matter.parties) {
+      item.is_open() or item.answer == answers.given_for(matter.answers, mention)
+    }
+  }
+
+  // So does any other part of two people's names, in case the page has mistaken their surnames.
+  claim every item in result.items {
+    if item.subject is :name(mention) and is_in_two_names(mention, matter.parties) {
       item.is_open() or item.answer == answers.given_for(matter.answers, mention)
     }
   }

@@ -31,6 +31,53 @@ pub spec fn has_surname(party: Party, words: [Text]) -> Bool {
   party.kind == :person and words == words_of(names.read(party.name).surname)
 }
 
+// Whether these words come in a row in a person's name, or in another name of theirs, just as it
+// was typed. Unlike `has_surname`, this doesn't rely on telling which part is the surname.
+pub spec fn has_in_name(party: Party, words: [Text]) -> Bool {
+  party.kind == :person
+    and (has_run(words_of(party.name), words)
+      or any alias in party.aliases { has_run(words_of(alias), words) })
+}
+
+pub spec fn has_run(name: [Text], words: [Text]) -> Bool {
+  any start in 0..=name.size - words.size { name[start..start + words.size] == words }
+}
+
+// One of a person's names, as it was typed.
+pub data TypedName { party: Int, words: List<Text> }
+
+pub fn typed_names(parties: [Party]) -> List<TypedName> {
+  claim every party in parties {
+    if party.kind == :person {
+      result.has(TypedName { party: party.id, words: words_of(party.name) })
+        and every alias in party.aliases {
+          result.has(TypedName { party: party.id, words: words_of(alias) })
+        }
+    }
+  }
+
+  var found = List<TypedName>()
+  for party in parties {
+    if party.kind != :person { continue }
+    found.push(TypedName { party: party.id, words: words_of(party.name) })
+    for alias in party.aliases {
+      found.push(TypedName { party: party.id, words: words_of(alias) })
+    }
+  }
+
+  found
+}
+
+pub fn TypedName.includes(self, words: [Text]) -> Bool {
+  claim result == has_run(@words, words)
+
+  for start in 0..=@words.size - words.size {
+    if @words[start..start + words.size] == words { return true }
+  }
+
+  false
+}
+
 // Lists every party's spellings. A person's surname is always among them.
 pub fn of_all(parties: [Party]) -> List<Spelling> {
   claim every party in parties {
