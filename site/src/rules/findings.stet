@@ -1,7 +1,7 @@
 // Puts the names, dates and details that were found into one list, in which nothing overlaps.
 import ./dates { Order, WrittenDate }
 import ./details { Detail }
-import ./mentions { Mention, lists_every_bearer }
+import ./mentions { Mention, has_own_words, lists_every_bearer }
 import ./parties { Party }
 import ./prose { Prose, Span, squeeze }
 
@@ -33,6 +33,12 @@ pub fn find(prose: Prose, parties: [Party], order: Order) -> List<Finding> {
 
   claim every finding in result {
     if finding.subject is :name(mention) { lists_every_bearer(mention, parties) }
+  }
+
+  claim every finding in result {
+    if finding.subject is :name(mention) {
+      finding.span == mention.span and has_own_words(mention, prose)
+    }
   }
 
   names = mentions.find(prose, parties)

@@ -36,12 +36,26 @@ pub spec fn lists_every_bearer(mention: Mention, parties: [Party]) -> Bool {
   }
 }
 
+// Whether a mention's words are the ones that the text has where the mention is.
+pub spec fn has_own_words(mention: Mention, prose: Prose) -> Bool {
+  any first, word in prose.words {
+    word.span.start == mention.span.start and are_at(mention.words, prose, first)
+  }
+}
+
+spec fn are_at(words: [Text], prose: Prose, first: Int) -> Bool {
+  0 <= first < first + words.size <= prose.words.size and every i, word in words {
+    word == vocabulary.unabbreviated(prose.words[first + i].folded)
+  }
+}
+
 // The words from `first` up to `end` are someone's name.
 pub data Match { first: Int, end: Int, spelling: Spelling }
 
 // No name is found in the spans that are `taken`, which are in order.
 pub fn find(prose: Prose, parties: [Party], taken: [Span] = []) -> List<Mention> {
   claim every mention in result { lists_every_bearer(mention, parties) }
+  claim every mention in result { has_own_words(mention, prose) }
 
   known = spellings.of_all(parties)
   typed = spellings.typed_names(parties)
@@ -102,6 +116,8 @@ fn candidates_for(words: [Text], known: [Spelling], typed: [TypedName]) -> List<
 
 // Goes from left to right, and takes the longest spelling that fits at each word.
 fn find_matches(prose: Prose, known: [Spelling], taken: [Span]) -> List<Match> {
+  claim every found in result { are_at(found.spelling.words, prose, found.first) }
+
   by_first_word = known
     .filter(spelling => not spelling.words.is_empty())
     .sorted_by(spelling => -spelling.words.size)
@@ -123,6 +139,8 @@ fn find_matches(prose: Prose, known: [Spelling], taken: [Span]) -> List<Match> {
 }
 
 fn fits(prose: Prose, first: Int, spelling: Spelling) -> Bool {
+  claim if result { are_at(spelling.words, prose, first) }
+
   end = first + spelling.words.size
   words = prose.words.slice(first, end) else return false
   for i, word in words {
