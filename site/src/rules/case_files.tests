@@ -58,6 +58,10 @@ test "a name that's also a month takes no figures from the date after it" {
   expect sent("Theresa May 02-03-2021") == "[Witness] [07-01-2020]"
 }
 
+test "a name that ends in a month doesn't take the number of the address after it" {
+  expect sent("Theresa May 3 Mill Lane") == "[Witness] [Address 1]"
+}
+
 test "a name that begins with a month doesn't take the year of the date before it" {
   expect sent("15 Mar 21 April Jones came.") == "[20 Jan 20] [Nurse] came."
 }
@@ -125,6 +129,19 @@ test "no neighbor takes a figure from a date in any form, or gives it one" {
     for between in [" ", ", ", " and "] {
       entries = [Entry.other(neighbor), :date(day, form), :other(neighbor)]
       expect_case_file(entries.map(entry => (entry, "{between}")), :day_first, usual_shift)
+    }
+  }
+}
+
+test "no neighbor takes a figure from another" {
+  first = Neighbor.all[each(0..Neighbor.all.size)]
+  for second in Neighbor.all {
+    for between in [" ", ", "] {
+      expect_case_file(
+        [(:other(first), "{between}"), (:other(second), ".")],
+        :day_first,
+        usual_shift,
+      )
     }
   }
 }

@@ -17,6 +17,8 @@ test "a shifted date is written as the real one was" {
     ("March the 9th, 2021", "January the 14th, 2020"),
     ("the ninth of March 2021", "14th of January 2020"),
     ("March Twenty-Third, 2021", "January 28th, 2020"),
+    ("the thirtieth of March 2021", "4th of February 2020"),
+    ("the thirty-first of March 2021", "5th of February 2020"),
     ("09 / 03 / 2021", "14 / 01 / 2020"),
     ("10:05 to 9 March 2021", "14 January 2020"),
     ("9 march 2021", "14 January 2020"),
@@ -45,6 +47,7 @@ test "every day in a range or a list is moved" {
 test "a date with no year or no day moves with the others" {
   expect shifted("from 9 March to 10 March 2021") == ["14 January", "15 January 2020"]
   expect shifted("from 9 March to 10 March 2022") == ["13 January", "14 January 2021"]
+  expect shifted("29 February, 1 March 2021") == ["5 January", "6 January 2020"]
   expect shifted("in March 2021") == ["January 2020"]
   expect shifted("March 9–11") == ["January 14 – January 16"]
   expect shifted("Ms May 9 March 2021") == ["14 January 2020"]

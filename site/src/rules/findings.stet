@@ -84,13 +84,18 @@ fn is_inside_email(date: WrittenDate, found_details: [Detail]) -> Bool {
   )
 }
 
-// Neither "in 2019 Anna Hill" nor "on 3 May Reyes Close" is an address.
+// Neither "in 2019 Anna Hill" nor "on 3 May Reyes Close" is an address, but there's no 3 May in
+// "Theresa May 3 Mill Lane".
 fn is_false_street(detail: Detail, names: [Mention], written_dates: [WrittenDate]) -> Bool {
   if detail.kind != :street { return false }
-  written_dates.any(date => date.span.overlaps(detail.span))
+  written_dates.any(date => date.span.overlaps(detail.span) and not begins_in_name(date, names))
     or names.any(
       name => name.span.start < detail.span.end <= name.span.end and not name.is_address()
     )
+}
+
+fn begins_in_name(date: WrittenDate, names: [Mention]) -> Bool {
+  names.any(name => name.span.start < date.span.start < name.span.end)
 }
 
 spec fn are_full_dates_apart(found: [Finding]) -> Bool {
