@@ -31,3 +31,57 @@ test "an answer follows its line, and is forgotten if that changes" {
   expect carried_to("Ito came.\nThen Ito stayed.").is_empty()
   expect carried_to("Then Ito left.\nThen Ito left.").is_empty()
 }
+
+test "an answer for one of two lines that read the same isn't given to the one that's left" {
+  answer = Answered { start: 0, end: 3, answer: :leave }
+  expect carry_over([answer], "Ito left.\nIto left.", "Ito left.").is_empty()
+}
+
+// With only four, an edit often repeats a line or moves one.
+table Line | words: Str {
+  came     | "Ito came."
+  left     | "Then Ito left."
+  both     | "Ito told Ito."
+  longer   | "Ito came. So Ito left."
+}
+
+fn text_of(lines: [Line], line_end: Str) -> Text {
+  lines.map(line => "{line.words}").join(line_end)
+}
+
+// Each "Ito" in the text, as its line, its place in that, and its place in the text.
+fn itos_in(lines: [Line], line_end: Str) -> List<(Line, Int, Int)> {
+  var found = List<(Line, Int, Int)>(), line_start = 0
+  for line in lines {
+    for column in 0..line.words.size {
+      if line.words[column..].starts_with("Ito") { found.push((line, column, line_start + column)) }
+    }
+
+    line_start += line.words.size + line_end.size
+  }
+
+  found
+}
+
+test "after any edit, an answer is with the very mention that it was given for, or is gone" (
+  before: List<Line>,
+  after: List<Line>,
+  was_windows: Bool,
+) {
+  if before == after { return }
+
+  // Typing in a file from Windows drops its carriage returns.
+  line_end = if was_windows { "\r\n" } else { "\n" }
+  old_itos = itos_in(before, line_end)
+  given = old_itos.map(((_, _, at)) => Answered { start: at, end: at + 3, answer: :means([at]) })
+
+  var expected = List<Answered>()
+  for (line, column, was_at) in old_itos {
+    if before.count(other => other == line) > 1 { continue }
+    [(_, _, at)] =
+      itos_in(after, "\n").filter(ito => (ito.0, ito.1) == (line, column)) else continue
+    expected.push(Answered { start: at, end: at + 3, answer: :means([was_at]) })
+  }
+
+  expect carry_over(given, text_of(before, line_end), text_of(after, "\n")) == expected
+}

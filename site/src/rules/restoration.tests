@@ -70,6 +70,58 @@ test "any draft can be restored" (before: Text, after: Text) {
   expect restored.finish(restored.loose_ends.map(end => end.text)).contains("kept Ito's deposit")
 }
 
+// `real` may have a line break in a name or a date, which its stand-in doesn't keep.
+table Paragraph | real: Str {
+  signing       | "Anna Ito [sic] signed on 9 March 2021."
+  wrapped       | "ANNA\nITO paid Bell's agent on 12 March\n2021,\nat 3 Mill Lane."
+  lookalike     | "[Tenant] was left blank by K. Bell ["
+  plain         | "] Nothing more was said."
+}
+
+test "any paragraphs of a pasted copy come back exactly, in any order, from the key's file" (
+  paragraphs: List<Paragraph>,
+  picks: List<u8>,
+  is_windows: Bool,
+) {
+  if paragraphs.is_empty() { return }
+  line_end = if is_windows { "\r\n" } else { "\n" }
+  real = paragraphs.map(paragraph => paragraph.real.replace("\n", line_end))
+  (disguised, saved) = send(real.join(line_end.repeat(2)) + line_end)
+  file = key_file.read(saved.write()) else panic("the key can't be read")
+  pasted = disguised.replace("\r", "")
+  expect of(with_line_ends_of(file.key.document, pasted), file).finish([]) == file.key.document
+
+  // The editor may move, repeat or drop each one.
+  order = picks.map(pick => Int(pick) % real.size)
+  sent = pasted.trim_end().split_text("\n\n")
+  draft = order.map(at => "{sent[at]}").join("\n\n")
+  restored = of(with_line_ends_of(file.key.document, draft), file)
+  expect restored.text == order.map(at => real[at]).join(line_end.repeat(2))
+
+  // Moving a "[" next to a "]" is flagged, as anything new in brackets is.
+  expect restored.loose_ends.all(end => end.text.starts_with("[{line_end}"))
+}
+
+// `real` is what it becomes if its guess is accepted.
+table Slip    | typed: Str           | real: Str {
+  lowered     | "[tenant]"           | "Anna Ito"
+  unopened    | "Landlord]"          | "Ken Bell"
+  in_capitals | "[LANDLORD SURNAME]" | "Bell"
+  new_date    | "21 January 2020"    | "16 March 2021"
+  unknown     | "[Agent]"            | "[Agent]"
+}
+
+test "a guess is used wherever it's accepted, and nowhere else" (
+  slips: List<Slip>,
+  accepted: List<Slip>,
+) {
+  draft = slips.map(slip => "{slip.typed} met [Tenant surname's] son").join(", ")
+  expected = slips
+    .map(slip => "{if accepted.has(slip) { slip.real } else { slip.typed }} met Ito's son")
+    .join(", ")
+  expect of(draft, send(original).1).finish(accepted.map(slip => "{slip.typed}")) == expected
+}
+
 const chronology = """
   She fell on 9 March 2021.
   12.3.21 she saw her doctor.
