@@ -80,6 +80,10 @@ test "the sample goes there and back, and its loose ends wait to be accepted" {
   tab.click("Download it")
   expect tab.downloads().last()?.text() == tab.copied()
 
+  tab.click("Change it to “Margaret Okafor”")
+  expect tab.texts(css(".restored")).last() == opinion.replace("Margaret Okafor", "[claimant]")
+  tab.click("Change it to “Margaret Okafor”")
+
   tab.type(css("textarea"), "[claimant]")
   expect tab.texts(css(".restored")) == ["[claimant]"]
   tab.click("Start over")

@@ -1,4 +1,6 @@
 import test_tabs { css, role }
+import time
+import ../rules/key_file
 import ../helpers { choose, open_review }
 
 with test_tabs
@@ -35,6 +37,30 @@ test "the copy is locked until its own key has been saved" {
   tab.type(css("textarea"), "Anna Ito paid twice.")
   tab.click(role(:tab, "Send"))
   expect tab.is_disabled("Copy the disguised text")
+}
+
+test "what's shown, copied and downloaded is one copy, made with the shift in its key" {
+  set_time_limit(120s)
+  document = "Ito rang 07700 900123 2021-03-09 and Ito left 2021-04-09."
+  tab = open_review(document, [("Anna Ito", "Buyer"), ("Ken Ito", "Seller")])
+  choose(tab, "Ken Ito")
+  choose(tab, "Anna Ito")
+  for _ in 0..2 {
+    tab.click(role(:tab, "Send"))
+    expect tab.is_disabled("Copy the disguised text") and tab.is_disabled("Download it")
+    for button in ["Save the key", "Copy the disguised text", "Download it"] { tab.click(button) }
+    [key, sent] = tab.downloads().last_items(2).list() else panic("there should be two files")
+    file = key_file.read(key.text()) else panic("the key can't be read")
+    rang = time.Date { year: 2021, month: 3, day: 9 }.plus_days(-7 * file.shift.weeks)
+      else panic("no date")
+    left = rang.plus_days(31) else panic("no date")
+    expected = "[Seller surname] rang [Phone 1] [{rang}] and [Buyer surname] left [{left}]."
+    expect tab.copied() == expected and sent.text() == expected
+    expect tab.texts(css(".outgoing")) == [expected] and file.key.restore(expected) == document
+
+    tab.click(role(:tab, "Review"))
+    tab.click("Pick another shift")
+  }
 }
 
 test "the key's table counts each stand-in, and unchecked words get a warning" {
