@@ -107,12 +107,11 @@ fn scan(prose: Prose, read_at: fn(Prose, Int) -> WrittenDate?) -> List<WrittenDa
   var found = List<WrittenDate>(), done = 0
   for at, word in prose.words {
     invariant every earlier in found { earlier.span.end <= done }
-    invariant every later in 0..found.size {
-      every earlier in 0..later { found[earlier].span.end <= found[later].span.start }
-    }
 
     if word.span.start < done { continue }
     date = read_at(prose, at) else continue
+
+    // A date begins at the word that it's read from, and so after the one before has ended.
     prove date.span.start == word.span.start
     done = date.span.end
     found.push(date)

@@ -31,8 +31,10 @@ pub proof fn paragraphs_can_move(key: Key, first: [u8], second: [u8]) {
   claim restored(key, first + ['\n'] + second)
     == restored(key, first) + ['\n'] + restored(key, second)
 
-  // There's a clean cut on each side of the line break.
+  // There's a clean cut before the line break,
   restores_apart(key, first, ['\n'])
+
+  // and another after it.
   restores_apart(key, first + ['\n'], second)
 }
 

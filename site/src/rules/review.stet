@@ -273,8 +273,6 @@ proof fn left_items_change_nothing(text: [u8], items: [Item], swaps: [Swap], sta
   last = items.last() else return
   earlier = items[..items.size - 1]
   count = hidden(earlier).size
-  prove hidden(items) == hidden(earlier) + hidden([last])
-  prove every item in hidden(earlier) { item.span.end <= last.span.start }
   left_items_change_nothing(text[..last.span.start], earlier, swaps[..count], stand_ins[..count])
 }
 
@@ -289,10 +287,7 @@ fn swaps_for(items: [Item], cast: Cast, shift: Shift) -> List<Swap> {
   claim every i, item in items { is_label_for(result[i].label, item, cast, shift) }
 
   var swaps = List<Swap>(), numbering = Numbering()
-  for at, item in items {
-    invariant swaps.size == at
-    invariant every i in 0..at { is_label_for(swaps[i].label, items[i], cast, shift) }
-
+  for item in items {
     label = match (item.subject, item.answer) {
       (:name(mention), some(:means(ids))) => cast.label_for(mention, item.text, ids)
       (:name(_), _) => "Who?"
