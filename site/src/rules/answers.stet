@@ -11,6 +11,13 @@ pub data Answered { start: Int, end: Int, answer: Answer }
 pub Answered is Json
 
 pub fn given_for(answers: [Answered], mention: Mention) -> Answer? {
+  // An answer never reaches a mention that it wasn't given for.
+  spec place = (mention.span.start, mention.span.end)
+  claim (result is none) == every given in answers { (given.start, given.end) != place }
+  claim if result is some(answer) {
+    any given in answers { (given.start, given.end) == place and given.answer == answer }
+  }
+
   answers.last_where(
     given => given.start == mention.span.start and given.end == mention.span.end
   )?.answer

@@ -169,6 +169,12 @@ pub fn of(matter: Matter) -> Review {
     }
   }
 
+  // There's no copy while any name is unanswered.
+  claim if result.outgoing() is not none {
+    every item in result.items { item.subject is not :name(_) or item.answer is not none }
+  }
+
+  claim matter.order is none or result.order == matter.order
   claim keeps_parties_apart(result.items)
 
   prose = Prose(matter.document)
