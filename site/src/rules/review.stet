@@ -52,6 +52,11 @@ pub fn Review.open_questions(self) -> Int {
 pub fn Review.outgoing(self) -> read Disguise? {
   claim (result is none) == (@needs_order() or any item in @items { item.is_open() })
 
+  // There's no copy while any name is unanswered.
+  claim if result is not none {
+    every item in @items { item.subject is not :name(_) or item.answer is not none }
+  }
+
   if @open_questions() == 0 { @disguise } else { none }
 }
 
@@ -167,11 +172,6 @@ pub fn of(matter: Matter) -> Review {
     if item.subject is :name(mention) and is_in_two_names(mention, matter.parties) {
       item.is_open() or item.answer == answers.given_for(matter.answers, mention)
     }
-  }
-
-  // There's no copy while any name is unanswered.
-  claim if result.outgoing() is not none {
-    every item in result.items { item.subject is not :name(_) or item.answer is not none }
   }
 
   claim matter.order is none or result.order == matter.order
