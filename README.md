@@ -18,13 +18,16 @@ Run `stet run --watch`, open the address that it prints, and press **Try a sampl
 
 | Rule | Proved | Only tested |
 |-|-|-|
+| The copy hides what was found. | The copy is the original with each name, date and detail that was found replaced by its stand-in, and every other byte as it was. Only a name that you've said to leave stays. A name's stand-in has its party's role and the page's own words, and nothing else. A detail's has its kind and a number. | Finding the names and details, and choosing between two that overlap. Listing what's still showing, and warning of a role that has a name in it. |
 | Restoring an unedited copy gives the original exactly. | For any document, parties and answers, the copy's key restores it byte for byte. The key reads back unchanged from its file's text. | Copying, pasting and downloading, and putting back the Windows line ends that a paste drops. |
-| Paragraphs can move. | The text on each side of a line break is restored without regard to the other. | Flagging what the editor retyped or added, and noticing a wrong key, which is a guess. |
-| Different people never share a stand-in. | Mentions that are assigned to different parties get different stand-ins, and no two parties have the same label. | Assigning each mention to the right party, and noticing a namesake who isn't listed. |
-| The days between two full dates are kept. | For dates in the years 1000 to 2999, a shift keeps every interval and weekday, and moves each date by at least 364 days. The two digits of a short year are read as the one year from 1940 to 2039 that ends in them. | Finding the dates and telling which digits are the year, applying the shift to each one, and writing it out. |
-| A shared surname is never assigned silently. | A mention whose words are the surname of two listed people is open until there's an answer for it, and there's no copy to send while one is open. | Finding the mentions, telling which part of a name is the surname, and keeping answers with their lines when the text is edited. |
+| Paragraphs can move. | The text on each side of a line break is restored without regard to the other. With no guess accepted, none is used. | Flagging what the editor retyped or added, using just the guesses that were accepted, and noticing a wrong key, which is a guess. |
+| Different people never share a stand-in. | In the copy, mentions that are assigned to different parties have different stand-ins, and the key gives each stand-in one owner. No two parties have the same label. | Assigning each mention to the right party, and noticing a namesake who isn't listed. |
+| The days between two full dates are kept. | Every full date that's read is replaced, unless it's inside what's taken for an email address. Each date's stand-in is its days moved back by the one shift, which is at least 364 days and keeps every interval and weekday. The day, month and year that are written are the moved day's. Two digits are read as a year from 1940 to 2039, and a full date is only written with two in those years. | Finding the dates, reading the right day from each, and asking for the order of figures. That a full date is written with all three parts, with nothing real between them. Hiding the email address that has a date in it. |
+| A shared surname is never assigned silently. | A mention is open until there's an answer for that very mention if its words are the surname of two listed people, or come anywhere in the names or other names of two, as those were typed. So this doesn't rely on telling which part is the surname. There's no copy to send while one is open. | Finding the mentions, splitting text into words and ignoring case and accents, asking about a plural such as "the Okafors", and keeping answers with their lines when the text is edited. |
 
-The proofs are about calls that return, and don't rule out a panic. Generated tests look for those. What the page draws is only tested. The compiler checks that the page's Stet code makes no requests and has no links or images to load (package.stet).
+The proofs are about calls that return, and don't rule out a panic. Generated tests look for those. A key that's opened is checked then, and refused if a stand-in has two meanings or is in its original. What the page draws, and which text its buttons hand over, are only tested. The compiler checks that the page's Stet code makes no requests and has no links or images to load (package.stet).
+
+Finding things is guesswork that no proof covers, so three sets of tests build a document from parts whose meaning they know, and read the copy without the page's code. chronologies.tests draws dates in 13 forms, case_files.tests puts those among names, addresses and phone numbers, and casts.tests draws the parties and how each was listed.
 
 ## What to know before relying on it
 
@@ -34,7 +37,8 @@ The proofs are about calls that return, and don't rule out a panic. Generated te
 - **Work in progress is in the tab's session storage.** It outlasts a reload, and goes when the tab is closed or you press Start over, though a browser that reopens closed tabs may bring it back. After a reload, open the key and the draft again.
 - **Every date that's found is shifted,** even a statute's, since one exception would break the intervals. The shift is one to six years back, in whole weeks, so a reader who knows one real date can work out the rest. A date with no day or no year is shifted approximately. A bare year is flagged and not shifted.
 - **03/04/2021 is read in the order that the document's other dates show.** If they don't show one, you're asked. A date such as 25.3.21, with full stops, a two-digit year and a one-digit figure, never shows the order.
-- **Each spelling has its own stand-in,** such as `[Claimant]`, `[Claimant surname's]` or `[Claimant, spelling 2]`. That's what lets a moved sentence come back exactly. A mention that means several parties, as "the Okafors" does, gets a stand-in of its own.
+- **You're asked about any words that are in two people's names,** even if they aren't the surname of both, as with "Neil" beside an O'Neil, or "Smith" beside someone whose former name was Anna Smith. If no other party has it, though, that "Smith" isn't hidden, and nor is a surname that's taken for a suffix, as in Anna Senior. Each is listed under "Still showing".
+- **Each spelling has its own stand-in,** such as `[Claimant]`, `[Claimant surname's]` or `[Claimant, spelling 2]`. That's what lets a moved sentence come back exactly. A mention that means several parties, as "the Okafors" does, gets a stand-in of its own. A date with no year may have two, if it's written beside dates of different years.
 
 ## Dates that are written short
 
@@ -45,12 +49,13 @@ Each of these rules is a guess at times, so compare the copy with the original. 
 - **Such figures are a clause's number straight after** clause, paragraph, para, section, rule, article, schedule or version, singular or plural, in any case. They stay as written and are listed under "Still showing", as the real date in "caesarean section 12.3.21" would be. Only spaces may come between, on one line, so "para. 4.2.11" and the second number in "clauses 4.2.11 and 4.2.12" are shifted.
 - **Two digits after a day and a month's name are its year,** if all three are on one line with only spaces or nothing between, as in 15 Mar 21 and 15Mar21. So "On 9 March 12 people came" and "9 March 12.5 mg" are read as 2012, and the 12 is changed. In "15 Mar, 21" and "15 Mar. 21" the 21 stays as written, and isn't listed.
 - **They aren't its year if they begin a time or another date,** as in 10:15, 10.15, 10am, 10 pm, "9 March 12 April" and "9 March 12th", or if they're the day in "item 3 March 21, 2021", which "15 Mar 21, 2000 mg" is mistaken for. So "15 Mar 10 am" always has no year, while the 10 in "15 Mar 10-11 am" is taken for 2010. "15 Mar 19-28 Mar 21" is two whole dates, but "15 Mar 19-28 March 2021" is read as 15 March and a range of days, since its years are neither the same nor both short.
+- **A name can be a month.** The 21 in "15 Mar 21 April Jones" is a year if April Jones is a party, but "15 Mar 21 May left" has a 21 May in it, whoever is listed. Three figures that make a date after a month's name are that date, as in "Ms May 2/03/2021", so "March 9-10-2021" isn't read as two days in March.
 - **22-25/03/2021 is a range of days,** if a smaller day is joined by a hyphen or an en dash, with no spaces, to figures that are read day first. So "ward 3-25/03/2021" is read as one too, and so is the reference 10-11-12-13. The first number stays as written, and isn't listed, in 28-02/04/2021, in "22 - 25/03/2021" and before a date that's read month first.
 - **Two whole dates joined by a dash are two dates,** even in different forms. But four or more rising days beside a month's name, as in "9-10-11-12 March 2021" and "01-02-07-16 May 07", are a list of days.
 
 ## The code
 
-- site/src/rules has the rules, with no vars or views. review.stet runs the pipeline and has the main claims. key.stet, key_proofs.stet and disguise.stet have the round trip, and restoration.stet handles a returned draft. dates.stet finds the dates, and chronologies.tests takes each form of them through the whole pipeline.
+- site/src/rules has the rules, with no vars or views. review.stet runs the pipeline and has the main claims. key.stet, key_proofs.stet and disguise.stet have the round trip, and restoration.stet handles a returned draft. mentions.stet, dates.stet and details.stet do the finding, and findings.stet settles their overlaps.
 - desk.stet, keyring.stet, returned.stet and steps.stet in site/src have the page's state, and site/src/views draws it.
 - `stet prove --thorough` and `stet test --thorough --scripts` check it all. Some of the tests need Chromium.
 
