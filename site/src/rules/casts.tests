@@ -59,6 +59,26 @@ test "the words A and I don't settle a shared surname, unless a full stop makes 
     == ["[Party1 initial and surname]", "[Party2 initial and surname]"]
 }
 
+const okafors: List<Text> = ["Margaret Rose Okafor", "Daniel Robert Okafor"]
+
+test "a title, or a letter that ends the words before, doesn't settle a shared surname" {
+  document = each(
+    "STATEMENT OF MR OKAFOR",
+    "At 10 A.M. Okafor left.",
+    "She took vitamin D. Okafor agreed.",
+    "See Exhibits C and D. Okafor denies it.",
+    "C. The alarm failed.\nD. Okafor denies it.",
+  )
+  expect shown(document, okafors) == ["[Who?]"]
+}
+
+test "a month doesn't settle a shared surname, though it's one party's first name" {
+  smiths: List<Text> = ["June Smith", "John Smith"]
+  expect shown("On 9 June Smith left.", smiths) == ["[16 April]", "[Who?]"]
+  expect shown("In June Smith left.", smiths) == ["[Who?]", "[Who?]"]
+  expect shown("Then June Smith left.", smiths) == ["[Party1]"]
+}
+
 table Given | words: Str {
   anna      | "Anna"
   sam       | "Sam"
