@@ -211,3 +211,63 @@ test "each surname is found and shared, in each way of listing it" {
   expect_disguised([person], uses)
   expect_disguised([person, Person { given: :anna, surname, listing: :plain }], uses)
 }
+
+// A letter that belongs to the words before it. The surname that comes next stands alone.
+table Lettered | front: Str            | back: Str {
+  listed_noun  | "She took vitamin "   | ". "
+  any_noun     | "It came from bin "   | ". "
+  no_stop      | "In bin "             | " "
+  verb         | "The box was marked " | ". "
+  pair         | "See plans X and "    | ". "
+  series       | "See plans X, "       | ". "
+  number       | "She was in seat 4"   | ". "
+  hyphen       | "It was anti-"        | ". "
+  colon        | "Blood group: "       | ". "
+  dotted       | "It was 10 P."        | ". "
+  degree       | "She has a Ph."       | ". "
+  list_item    | "The facts\n"         | ". "
+  opening      | ""                    | ". "
+}
+
+// Whatever the namesake is called, the surname has to be asked about, and may be given to Zed.
+fn expect_asked(lead_in: Str, namesake: Str) {
+  surname = if lead_in == lead_in.upper_ascii() { "ITO" } else { "Ito" }
+  for names in [["{namesake} Ito", "Zed Ito"], ["Zed Ito", "{namesake} Ito"]] {
+    var matter = matter_of(lead_in + surname, names.list())
+    zed = if names[0] == "Zed Ito" { 1 } else { 2 }
+    item = review.of(matter).items.last() else panic("the surname wasn't found")
+    expect (lead_in, item.is_open()) == (lead_in, true)
+    matter.answer(item.span, :means([zed]))
+    expect review.of(matter).items.last()?.answer == some(:means([zed]))
+  }
+}
+
+test "no letter in the prose settles a shared surname by being someone's initial" (
+  lettered: Lettered,
+  given: Given,
+) {
+  expect_asked("{lettered.front}{given.words.first_chars(1)}{lettered.back}", given.words)
+}
+
+test "no word in the prose settles a shared surname by spelling someone's initials" {
+  word = each("MR", "MRS", "MS", "DR", "PC", "GP", "AS", "TO", "IF", "BUT")
+  namesake = word.char_list().map(initial => "{initial}ay").join(" ")
+  for front in ["", "SEEN BY ", "He told "] {
+    for back in [" ", ". "] { expect_asked("{front}{word}{back}", namesake) }
+  }
+}
+
+test "no month in the prose settles a shared surname by being someone's first name" {
+  month = each("April", "May", "June", "August")
+  for front in ["On 9 ", "On 9th ", "On the ninth of ", "In ", "By ", "Last ", "In mid-"] {
+    expect_asked("{front}{month} ", month)
+  }
+}
+
+test "an initial that can only be one settles a shared surname" (given: Given) {
+  initial = given.words.first_chars(1)
+  for front in ["Mr ", "Dr. ", "signed by ", "She left. ", "her son, ", "her son ("] {
+    expect shown("{front}{initial}. Ito", ["{given.words} Ito", "Zed Ito"])
+      == ["[Party1 initial and surname]"]
+  }
+}
