@@ -55,7 +55,7 @@ test "the S of a possessive isn't anyone's initial" {
 test "the words A and I don't settle a shared surname, unless a full stop makes them initials" {
   itos: List<Text> = ["Anna Ito", "Ivo Ito"]
   expect shown("A Ito cousin came. Was I Ito?", itos) == ["[Who?]", "[Who?]"]
-  expect shown("A. Ito and I. Ito", itos)
+  expect shown("By A. Ito and I. Ito", itos)
     == ["[Party1 initial and surname]", "[Party2 initial and surname]"]
 }
 

@@ -5,16 +5,19 @@ import ./mentions { Match }
 import ./names
 import ./parties { Party }
 import ./prose { Prose, Word, fold }
+import ./spellings
 import ./vocabulary
 
 pub type Doubt =
   | longer_name(Text)  // It's part of this name, which nobody listed has.
   | mixed_titles       // The document gives this name to both a Mr and a Ms.
+  | loose_initial      // Another party has the surname, and the letter may not be an initial.
   | plain_word         // It may not be a name at all.
 
 // `mixed` has the parties whose names come with both kinds of title.
 pub fn about(prose: Prose, found: Match, parties: [Party], mixed: [Int]) -> Doubt? {
   if longer_name(prose, found, parties) is some(name) { return :longer_name(name) }
+  if has_loose_initial(prose, found, parties) { return :loose_initial }
   is_titled = not titles_before(prose, found.first).is_empty()
   if is_titled and found.spelling.form == :surname and mixed.has(found.spelling.party) {
     return :mixed_titles
@@ -59,6 +62,37 @@ fn is_name(word: Word, parties: [Party]) -> Bool {
   word.is_capitalized()
     and not vocabulary.is_ordinary(word.folded)
     and not parties.any(party => fold(party.role) == word.folded)
+}
+
+// The words of the surname that this match's party has.
+pub fn surname_of(found: Match, parties: [Party]) -> List<Text> {
+  party = parties.first_where(party => party.id == found.spelling.party)
+    else panic("a spelling has no party")
+  spellings.words_of(names.read(party.name).surname)
+}
+
+// The D of "bin D. Okafor denies it" mustn't settle which Okafor that is.
+fn has_loose_initial(prose: Prose, found: Match, parties: [Party]) -> Bool {
+  if found.spelling.form != :abbreviated { return false }
+  surname = surname_of(found, parties)
+  is_shared = spellings.typed_names(parties)
+    .any(name => name.party != found.spelling.party and name.includes(surname))
+  letters = prose.words[found.first..found.end - surname.size].map(word => word.folded).join("")
+  is_word =
+    letters.size > 1 and (vocabulary.is_ordinary(letters) or vocabulary.is_shorthand(letters))
+  is_shared and (is_word or not is_introduced(prose, found.first))
+}
+
+// Whether a name is expected at this word. At the start of a line, a letter may number a list.
+fn is_introduced(prose: Prose, at: Int) -> Bool {
+  word = prose.words[at]
+  if at == 0 or word.starts_line() or prose.words[at - 1].is_letter() { return false }
+  if word.mark() is "." | "," | ";" | "(" { return true }
+
+  // "C and D" are two letters.
+  word.follows_space()
+    and vocabulary.introduces_name(prose.words[at - 1].folded)
+    and not (at > 1 and prose.words[at - 2].is_letter())
 }
 
 fn could_be_plain_word(prose: Prose, found: Match) -> Bool {

@@ -2,6 +2,7 @@
 import ./dates { Order, WrittenDate }
 import ./details { Detail }
 import ./mentions { Mention, has_own_words, lists_every_bearer }
+import ./named_dates
 import ./parties { Party }
 import ./prose { Prose, Span, squeeze }
 
@@ -50,7 +51,9 @@ pub fn find(prose: Prose, parties: [Party], order: Order) -> List<Finding> {
   full = written_dates.filter(date => date.precision == :full).map(date => date.span)
   is_tangled = shapes.any(detail => not detail.span.is_clear_of(full))
   found_details = if is_tangled { details.find(prose.without(full)) } else { shapes }
-  proposed = names.map(name_finding)
+  proposed = names
+      .filter(name => not opens_with_date_month(prose, name, written_dates))
+      .map(name_finding)
     + written_dates.map(date => Finding { span: date.span, subject: :date(date) })
     + found_details
       .filter(detail => not is_false_street(detail, names, written_dates))
@@ -96,6 +99,12 @@ fn is_false_street(detail: Detail, names: [Mention], written_dates: [WrittenDate
 
 fn begins_in_name(date: WrittenDate, names: [Mention]) -> Bool {
   names.any(name => name.span.start < date.span.start < name.span.end)
+}
+
+// "On 9 June Smith left" has a date, though June Smith is a party.
+fn opens_with_date_month(prose: Prose, name: Mention, written_dates: [WrittenDate]) -> Bool {
+  named_dates.is_month(prose, prose.words_before(name.span.start))
+    and written_dates.any(date => date.span.start < name.span.start < date.span.end)
 }
 
 spec fn are_full_dates_apart(found: [Finding]) -> Bool {

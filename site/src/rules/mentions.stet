@@ -1,6 +1,7 @@
 // Finds where the parties are mentioned, and who each mention could mean.
 import ./doubts { Doubt }
 import ./endings
+import ./named_dates
 import ./parties { Party }
 import ./prose { Prose, Span, Word, has_capital, is_all_capitals }
 import ./spellings { Form, Spelling, TypedName, has_in_name, has_run, has_surname }
@@ -59,7 +60,7 @@ pub fn find(prose: Prose, parties: [Party], taken: [Span] = []) -> List<Mention>
 
   known = spellings.of_all(parties)
   typed = spellings.typed_names(parties)
-  matches = find_matches(prose, known, taken)
+  matches = find_matches(prose, known, typed, taken)
   mixed = doubts.parties_with_mixed_titles(prose, matches, parties)
   var mentions = List<Mention>()
   for found in matches {
@@ -70,13 +71,21 @@ pub fn find(prose: Prose, parties: [Party], taken: [Span] = []) -> List<Mention>
       (prose.span(found.first, found.end), false)
     }
 
+    doubt = doubts.about(prose, found, parties, mixed)
+    var candidates = candidates_for(found.spelling.words, known, typed)
+    if doubt is some(:loose_initial) {
+      candidates += candidates_for(doubts.surname_of(found, parties), known, typed)
+        .filter(other => candidates.all(candidate => candidate.party != other.party))
+        .map(other => Candidate { ..other, form: found.spelling.form })
+    }
+
     mentions.push(Mention {
       span,
       words: found.spelling.words,
       titles: doubts.titles_before(prose, found.first),
-      candidates: candidates_for(found.spelling.words, known, typed),
+      candidates,
       is_possessive,
-      doubt: doubts.about(prose, found, parties, mixed),
+      doubt,
     })
   }
 
@@ -115,7 +124,7 @@ fn candidates_for(words: [Text], known: [Spelling], typed: [TypedName]) -> List<
 }
 
 // Goes from left to right, and takes the longest spelling that fits at each word.
-fn find_matches(prose: Prose, known: [Spelling], taken: [Span]) -> List<Match> {
+fn find_matches(prose: Prose, known: [Spelling], typed: [TypedName], taken: [Span]) -> List<Match> {
   claim every found in result { are_at(found.spelling.words, prose, found.first) }
 
   by_first_word = known
@@ -128,7 +137,9 @@ fn find_matches(prose: Prose, known: [Spelling], taken: [Span]) -> List<Match> {
     if first < done { continue }
     choices = by_first_word.get(vocabulary.unabbreviated(word.folded)) else continue
     spelling = choices.first_where(choice => {
-      fits(prose, first, choice) and prose.span(first, first + choice.words.size).is_clear_of(taken)
+      fits(prose, first, choice)
+        and not may_open_with_month(prose, first, choice, typed)
+        and prose.span(first, first + choice.words.size).is_clear_of(taken)
     }) else continue
 
     done = first + spelling.words.size
@@ -162,6 +173,15 @@ fn fits(prose: Prose, first: Int, spelling: Spelling) -> Bool {
   }
 }
 
+// "In June Smith left" is taken a word at a time, if someone other than June is a Smith.
+fn may_open_with_month(prose: Prose, first: Int, spelling: Spelling, typed: [TypedName]) -> Bool {
+  spelling.words.size > 1
+    and first > 0
+    and named_dates.is_month(prose, first)
+    and vocabulary.introduces_month(prose.words[first - 1].folded)
+    and typed.any(name => name.party != spelling.party and name.includes(spelling.words[1..]))
+}
+
 // A name may run onto the next line, and may keep or lose the punctuation that it was listed with.
 fn can_join(before: Word, word: Word, listed_mark: Str, form: Form) -> Bool {
   if word.starts_paragraph() { return false }
@@ -176,13 +196,23 @@ fn can_join(before: Word, word: Word, listed_mark: Str, form: Form) -> Bool {
 }
 
 // "A" and "I" are only initials if they have a full stop. The "D" of "Exhibit D. Okafor denies it"
-// isn't one at all, and mustn't settle which Okafor that is.
+// isn't one at all, and nor is the M of "10 A.M. Okafor left", or the MR of "MR OKAFOR".
 fn is_initial(prose: Prose, at: Int) -> Bool {
   word = prose.words[at]
   is_heading =
     at > 0 and vocabulary.takes_letter(prose.words[at - 1].folded) and word.follows_space()
+  ends_abbreviation = at > 0
+    and word.gap == "."
+    and (prose.words[at - 1].is_letter() or prose.is_one_of(at - 1, ["ph"]))
+  is_shouted = not word.is_letter()
+    and vocabulary.is_ordinary(word.folded)
+    and is_all_capitals(prose.words[at + 1].text)
+  if is_heading or ends_abbreviation or is_shouted or vocabulary.is_title(word.folded) {
+    return false
+  }
+
   has_stop = prose.words[at + 1].mark() == "."
-  is_all_capitals(word.text) and not is_heading and (has_stop or word.text is not "A" | "I")
+  is_all_capitals(word.text) and (has_stop or word.text is not "A" | "I")
 }
 
 // Initials aren't the middle of "U.S.A.", or the end of "LS6 2QT".

@@ -52,6 +52,20 @@ const openers = set_of("""
 // Names that are so often plain words that, in small letters, they're taken to be.
 const everyday_names = set_of("will may mark bill grant long young white black brown green hall")
 
+// Capitals that mean something of their own, whoever has them for initials.
+const shorthand = set_of("""
+  bp ceo cps ct cv dc di dna dob ds ecg ed ent er eu gp hr icu id iv llp mp mri nhs ot pa pc plc
+  ppe rta tv usa vat
+  """)
+
+// After one of these, a capital letter is far likelier to begin a name than to end a sentence.
+const introducers = set_of("against and by for from of or that to when with")
+
+// After one of these, "June" may be the month.
+const time_words = set_of("""
+  after before by during early from in last late mid next of since that this till until
+  """)
+
 pub fn is_title(word: Str) -> Bool { titles.has(word) }
 
 pub fn is_name_suffix(word: Str) -> Bool { name_suffixes.has(word) }
@@ -73,6 +87,12 @@ pub fn is_harmless(word: Str) -> Bool { is_title(word) or terms_of_art.has(word)
 
 pub fn is_ordinary(word: Str) -> Bool { is_harmless(word) or openers.has(word) }
 
+pub fn is_shorthand(word: Str) -> Bool { shorthand.has(word) }
+
+pub fn introduces_name(word: Str) -> Bool { is_title(word) or introducers.has(word) }
+
+pub fn introduces_month(word: Str) -> Bool { time_words.has(word) }
+
 pub fn is_everyday_name(word: Str) -> Bool { everyday_names.has(word) }
 
 // These may have a capital, and still not be the April or the Will who is a party.
@@ -82,7 +102,7 @@ pub fn is_month_or_verb(word: Str) -> Bool {
 
 pub fn takes_letter(word: Str) -> Bool {
   word is "exhibit" | "appendix" | "annex" | "schedule" | "section" | "part" | "plan" | "ward"
-    | "bay"
+    | "bay" | "flat" | "room" | "block" | "grade" | "type" | "vitamin" | "hepatitis"
 }
 
 // Whether a full stop after this word may be part of it.

@@ -85,6 +85,8 @@ view Question(item: Item, mention: Mention) {
 fn reason(mention: Mention) -> Text {
   match mention.doubt {
     some(:longer_name(name)) => "Nobody on your list is called “{name}”."
+    some(:loose_initial) =>
+      "This surname is shared, and what comes before it may not be an initial."
     _ if mention.candidates.size > 1 =>
       "This fits {mention.candidates.size} parties, and the page won't guess."
     some(:mixed_titles) => "The document uses this name for both a man and a woman."
