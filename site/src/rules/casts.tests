@@ -79,6 +79,18 @@ test "a month doesn't settle a shared surname, though it's one party's first nam
   expect shown("Then June Smith left.", smiths) == ["[Party1]"]
 }
 
+test "someone whose name has a party's whole name in it isn't taken for that party" {
+  document =
+    each("John Daniel Okafor came.", "Daniel Okafor-Smith came.", "Daniel Okafor Ltd paid.")
+  expect shown(document, okafors) == ["[Who?]"]
+  expect shown("Mr Daniel Okafor and Mrs Daniel Okafor", okafors) == ["[Party2]", "[Who?]"]
+}
+
+test "a GP isn't taken for the party who has those initials" {
+  expect shown("Her GP ordered a CT scan.", ["George Patel", "Carol Thomas"])
+    == ["[Who?]", "[Who?]"]
+}
+
 table Given | words: Str {
   anna      | "Anna"
   sam       | "Sam"
