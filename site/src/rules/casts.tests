@@ -315,5 +315,5 @@ test "a date, a title or another party beside a whole name doesn't make it someo
 test "no common abbreviation is taken for a party's initials" {
   word = each("GP", "CT", "MRI", "NHS", "PC", "HR", "DOB", "UK", "AM")
   name = word.char_list().map(initial => "{initial}ay").join(" ")
-  expect shown("It says {word} here.", [name]) == ["[Who?]"]
+  expect shown("It has {word} here.", [name]) == ["[Who?]"]
 }

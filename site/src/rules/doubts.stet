@@ -2,6 +2,7 @@
 // give two people one stand-in, and the other might not be on the list at all.
 import unicode
 import ./mentions { Match }
+import ./named_dates
 import ./names
 import ./parties { Party }
 import ./prose { Prose, Word, fold }
@@ -18,22 +19,52 @@ pub type Doubt =
 pub fn about(prose: Prose, found: Match, parties: [Party], mixed: [Int]) -> Doubt? {
   if longer_name(prose, found, parties) is some(name) { return :longer_name(name) }
   if has_loose_initial(prose, found, parties) { return :loose_initial }
-  is_titled = not titles_before(prose, found.first).is_empty()
-  if is_titled and found.spelling.form == :surname and mixed.has(found.spelling.party) {
+  titles = titles_before(prose, found.first)
+  if mixed.has(found.spelling.party) and may_be_spouse(found, titles, parties) {
     return :mixed_titles
   }
 
-  if not is_titled and could_be_plain_word(prose, found) { :plain_word } else { none }
+  if titles.is_empty() and could_be_plain_word(prose, found) { :plain_word } else { none }
+}
+
+// A wife may go by her husband's whole name, as in "Mrs Daniel Okafor".
+fn may_be_spouse(found: Match, titles: [Text], parties: [Party]) -> Bool {
+  is_surname = found.spelling.form == :surname or found.spelling.words == surname_of(found, parties)
+  if is_surname {
+    not titles.is_empty()
+  } else {
+    is_whole_name(found, parties) and titles.has("mrs")
+  }
+}
+
+// Whether this is a person's surname, along with their first name or initials if they have any.
+pub fn is_whole_name(found: Match, parties: [Party]) -> Bool {
+  found.spelling.form is :full | :abbreviated and party_of(found, parties).kind == :person
+}
+
+fn party_of(found: Match, parties: [Party]) -> read Party {
+  parties.first_where(party => party.id == found.spelling.party)
+    else panic("a spelling has no party")
 }
 
 fn longer_name(prose: Prose, found: Match, parties: [Party]) -> Text? {
   var first = found.first, end = found.end
-  if found.spelling.form is :surname | :given | :middle | :short {
-    while first > 0 and is_attached(prose, first) and is_name(prose.words[first - 1], parties) {
+  is_whole = is_whole_name(found, parties)
+  if is_whole or found.spelling.form is :surname | :given | :middle | :short {
+    while first > 0
+        and is_attached(prose, first)
+        and adds_to_name(prose, first - 1, parties, is_whole) {
       first -= 1
     }
 
-    while is_attached(prose, end) and is_name(prose.words[end], parties) { end += 1 }
+    while is_attached(prose, end) and adds_to_name(prose, end, parties, is_whole) { end += 1 }
+  }
+
+  // Mr James isn't James Ito.
+  if found.spelling.form is :given | :middle
+      and first == found.first
+      and prose.follows_honorific(first) {
+    first -= 1
   }
 
   if prose.is_one_of(end, ["jr", "sr", "junior", "senior"])
@@ -57,6 +88,15 @@ pub fn follows_apostrophe(word: Word) -> Bool {
   word.gap is "'" | "’" and word.is_capitalized() and not word.is_letter()
 }
 
+// A whole name often has a date beside it, or the next party in a list.
+fn adds_to_name(prose: Prose, at: Int, parties: [Party], is_whole: Bool) -> Bool {
+  word = prose.words[at]
+  if not is_name(word, parties) { return false }
+  not is_whole
+    or not (named_dates.is_month(prose, at)
+      or parties.any(party => spellings.words_of(party.name).has(word.folded)))
+}
+
 // A role isn't a name, so "Surgeon Reyes" is just Reyes.
 fn is_name(word: Word, parties: [Party]) -> Bool {
   word.is_capitalized()
@@ -66,20 +106,17 @@ fn is_name(word: Word, parties: [Party]) -> Bool {
 
 // The words of the surname that this match's party has.
 pub fn surname_of(found: Match, parties: [Party]) -> List<Text> {
-  party = parties.first_where(party => party.id == found.spelling.party)
-    else panic("a spelling has no party")
-  spellings.words_of(names.read(party.name).surname)
+  spellings.words_of(names.read(party_of(found, parties).name).surname)
 }
 
 // The D of "bin D. Okafor denies it" mustn't settle which Okafor that is.
 fn has_loose_initial(prose: Prose, found: Match, parties: [Party]) -> Bool {
   if found.spelling.form != :abbreviated { return false }
   surname = surname_of(found, parties)
-  is_shared = spellings.typed_names(parties)
-    .any(name => name.party != found.spelling.party and name.includes(surname))
+  is_shared =
+    spellings.is_in_other_name(surname, found.spelling.party, spellings.typed_names(parties))
   letters = prose.words[found.first..found.end - surname.size].map(word => word.folded).join("")
-  is_word =
-    letters.size > 1 and (vocabulary.is_ordinary(letters) or vocabulary.is_shorthand(letters))
+  is_word = letters.size > 1 and vocabulary.means_something(letters)
   is_shared and (is_word or not is_introduced(prose, found.first))
 }
 
@@ -97,7 +134,7 @@ fn is_introduced(prose: Prose, at: Int) -> Bool {
 
 fn could_be_plain_word(prose: Prose, found: Match) -> Bool {
   if found.spelling.form == :initials {
-    return vocabulary.is_ordinary(found.spelling.words.join(""))
+    return vocabulary.means_something(found.spelling.words.join(""))
   }
 
   word = prose.words[found.first]
@@ -124,9 +161,14 @@ pub fn titles_before(prose: Prose, at: Int) -> List<Text> {
 }
 
 pub fn parties_with_mixed_titles(prose: Prose, matches: [Match], parties: [Party]) -> List<Int> {
+  typed = spellings.typed_names(parties)
   var mixed = List<Int>()
   for party in parties {
-    own = matches.filter(found => found.spelling.party == party.id)
+    // The title before a shared surname may be the other party's.
+    own = matches.filter(
+      found => found.spelling.party == party.id
+        and not spellings.is_in_other_name(found.spelling.words, party.id, typed)
+    )
     titles =
       [names.read(party.name).title] + own.flat_map(found => titles_before(prose, found.first))
     if titles.has("mr") and titles.any(title => title is "mrs" | "ms" | "miss") {

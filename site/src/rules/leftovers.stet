@@ -46,7 +46,7 @@ fn phrase_end(prose: Prose, first: Int, is_free: [Bool]) -> Int? {
   words = prose.words[first..name_end]
   is_telling = words.count(other => other.is_letter()) > 1
     or words.any(other => not other.is_letter() and not vocabulary.is_harmless(other.folded))
-  if is_telling or follows_title(prose, first) { name_end } else { none }
+  if is_telling or prose.follows_honorific(first) { name_end } else { none }
 }
 
 fn run_end(prose: Prose, first: Int, is_free: [Bool], continues: fn(Word) -> Bool) -> Int {
@@ -73,7 +73,7 @@ fn is_reference(words: [Word]) -> Bool {
 // Whether a word's capital is explained by its being a title, in a heading or first in a sentence.
 fn is_plain_opening(prose: Prose, at: Int) -> Bool {
   word = prose.words[at]
-  if follows_title(prose, at) { return word.folded == "justice" or word.folded == "and" }
+  if prose.follows_honorific(at) { return word.folded == "justice" or word.folded == "and" }
   is_title_or_shouted(word) or (starts_sentence(prose, at) and vocabulary.is_ordinary(word.folded))
 }
 
@@ -81,11 +81,6 @@ fn is_title_or_shouted(word: Word) -> Bool {
   is_shouted =
     is_all_capitals(word.text) and not word.is_letter() and vocabulary.is_ordinary(word.folded)
   vocabulary.is_title(word.folded) or is_shouted
-}
-
-// Whatever follows "Mr" is a name, however ordinary a word it is.
-fn follows_title(prose: Prose, at: Int) -> Bool {
-  prose.is_one_of(at - 1, ["mr", "mrs", "ms", "miss", "dr"]) and prose.words[at].gap is " " | ". "
 }
 
 fn starts_sentence(prose: Prose, at: Int) -> Bool {

@@ -73,7 +73,9 @@ pub fn find(prose: Prose, parties: [Party], taken: [Span] = []) -> List<Mention>
 
     doubt = doubts.about(prose, found, parties, mixed)
     var candidates = candidates_for(found.spelling.words, known, typed)
-    if doubt is some(:loose_initial) {
+
+    // A whole name that's in doubt may mean anyone who has its surname.
+    if doubt is not none and doubts.is_whole_name(found, parties) {
       candidates += candidates_for(doubts.surname_of(found, parties), known, typed)
         .filter(other => candidates.all(candidate => candidate.party != other.party))
         .map(other => Candidate { ..other, form: found.spelling.form })
@@ -179,7 +181,7 @@ fn may_open_with_month(prose: Prose, first: Int, spelling: Spelling, typed: [Typ
     and first > 0
     and named_dates.is_month(prose, first)
     and vocabulary.introduces_month(prose.words[first - 1].folded)
-    and typed.any(name => name.party != spelling.party and name.includes(spelling.words[1..]))
+    and spellings.is_in_other_name(spelling.words[1..], spelling.party, typed)
 }
 
 // A name may run onto the next line, and may keep or lose the punctuation that it was listed with.

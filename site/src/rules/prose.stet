@@ -121,6 +121,11 @@ pub fn Prose.is_one_of(self, at: Int, choices: [Str]) -> Bool {
   @words.get(at) is some(word) and choices.has(word.folded)
 }
 
+// Whatever follows "Mr" is a name, however ordinary a word it is.
+pub fn Prose.follows_honorific(self, at: Int) -> Bool {
+  @is_one_of(at - 1, ["mr", "mrs", "ms", "miss", "dr"]) and @words[at].gap is " " | ". "
+}
+
 // Whether there's a word at this position, and it's a number.
 pub fn Prose.is_number(self, at: Int) -> Bool { @words.get(at) is some(word) and word.is_number() }
 

@@ -78,6 +78,11 @@ pub fn TypedName.includes(self, words: [Text]) -> Bool {
   false
 }
 
+// Whether anyone but this party has these words in a name.
+pub fn is_in_other_name(words: [Text], party: Int, typed: [TypedName]) -> Bool {
+  typed.any(name => name.party != party and name.includes(words))
+}
+
 // Lists every party's spellings. A person's surname is always among them.
 pub fn of_all(parties: [Party]) -> List<Spelling> {
   claim every party in parties {

@@ -87,7 +87,8 @@ pub fn is_harmless(word: Str) -> Bool { is_title(word) or terms_of_art.has(word)
 
 pub fn is_ordinary(word: Str) -> Bool { is_harmless(word) or openers.has(word) }
 
-pub fn is_shorthand(word: Str) -> Bool { shorthand.has(word) }
+// Whether these initials spell a word, or an abbreviation such as "GP".
+pub fn means_something(initials: Str) -> Bool { is_ordinary(initials) or shorthand.has(initials) }
 
 pub fn introduces_name(word: Str) -> Bool { is_title(word) or introducers.has(word) }
 
