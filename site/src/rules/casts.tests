@@ -91,6 +91,36 @@ test "a GP isn't taken for the party who has those initials" {
     == ["[Who?]", "[Who?]"]
 }
 
+// The words of the document that stay in the copy with no question asked.
+fn unhidden(document: Str, party: Party) -> Text {
+  var matter = matter_of(document, [])
+  matter.put_party(party)
+  var left = "", done = 0
+  for item in review.of(matter).items {
+    left.add(document[done..item.span.start])
+    done = item.span.end
+  }
+
+  left + document[done..]
+}
+
+fn person(name: Str, aliases: List<Text> = []) -> Party {
+  Party { id: 0, name, role: "Wife", aliases }
+}
+
+test "a former surname is hidden, and so is a name that's also a suffix, a title or a word" {
+  expect unhidden("Mrs Smith left.", person("Anna Ito", aliases: ["Anna Smith"])) == "Mrs  left."
+  expect unhidden("Ms Senior left.", person("Anna Senior")) == "Ms  left."
+  expect unhidden("Justice Ito fell. Justice left.", person("Justice Ito")) == " fell.  left."
+  expect unhidden("seen by mr brown", person("Tom Brown")) == "seen by mr "
+}
+
+test "a note after a listed name isn't taken for the surname" {
+  listed = each("Anna Ito (deceased)", "Anna Ito OBE", "Anna Ito, FRCS", "Anna Ito (née Bell)")
+  expect shown("Anna Ito, the deceased, is Ms Ito or A. Ito.", [listed])
+    == ["[Party1]", "[Party1 surname]", "[Party1 initial and surname]"]
+}
+
 table Given | words: Str {
   anna      | "Anna"
   sam       | "Sam"
