@@ -153,6 +153,9 @@ type Listing =
   | suffix_after_comma
   | title_only
   | initial_only
+  | with_note
+  | with_honor
+  | honor_after_comma
 
 data Person { given: Given, surname: Surname, listing: Listing }
 
@@ -167,6 +170,9 @@ fn Person.listed(self) -> Text {
     :reversed_in_capitals => "{unicode.upper(surname)}, {given}"
     :suffix_before_comma => "{surname} Jr., {given}"
     :suffix_after_comma => "{surname}, {given}, PhD"
+    :with_note => "{given} {surname} (a minor)"
+    :with_honor => "{given} {surname} OBE"
+    :honor_after_comma => "{given} {surname}, FRCS"
     :title_only => "Dr {surname}"
     :initial_only => "{given.first_chars(1)}.{surname}"
   }
@@ -346,4 +352,40 @@ test "no common abbreviation is taken for a party's initials" {
   word = each("GP", "CT", "MRI", "NHS", "PC", "HR", "DOB", "UK", "AM")
   name = word.char_list().map(initial => "{initial}ay").join(" ")
   expect shown("It has {word} here.", [name]) == ["[Who?]"]
+}
+
+// Each could be taken for something other than a name.
+table Awkward | words: Str {
+  usual       | "Mori"
+  suffix      | "Senior"
+  title       | "Justice"
+  color       | "Brown"
+  heading     | "Page"
+  month       | "May"
+}
+
+// Where a name may be typed in the form.
+type Place = first | double_first | middle | last | titled_last | note | former | nickname
+
+test "every part of a name that was typed is hidden, wherever it was typed" (
+  awkward: Awkward,
+  place: Place,
+) {
+  name = awkward.words
+  party = match place {
+    :first => person("{name} Ito")
+    :double_first => person("Anna-{name} Ito")
+    :middle => person("Anna {name} Ito")
+    :last => person("Anna {name}")
+    :titled_last => person("Ms Anna {name}")
+    :note => person("Anna Ito (née {name})")
+    :former => person("Anna Ito", aliases: ["Anna {name}"])
+    :nickname => person("Anna Ito", aliases: ["{name}"])
+  }
+
+  for written in [name, name.upper_ascii(), name.lower_ascii()] {
+    expect unhidden("seen by Ms {written} today", party) == "seen by Ms  today"
+  }
+
+  expect unhidden("Then {name} left.", party) == "Then  left."
 }
