@@ -115,6 +115,11 @@ test "a former surname is hidden, and so is a name that's also a suffix, a title
   expect unhidden("seen by mr brown", person("Tom Brown")) == "seen by mr "
 }
 
+test "the other words in a nickname or a note aren't hidden by themselves" {
+  party = person("Anna Ito (Claimant)", aliases: ["The Boss", "Ito Ltd"])
+  expect unhidden("The Claimant had limited means.", party) == "The Claimant had limited means."
+}
+
 test "a note after a listed name isn't taken for the surname" {
   listed = each("Anna Ito (deceased)", "Anna Ito OBE", "Anna Ito, FRCS", "Anna Ito (née Bell)")
   expect shown("Anna Ito, the deceased, is Ms Ito or A. Ito.", [listed])

@@ -5,7 +5,7 @@ import ./mentions { Match }
 import ./named_dates
 import ./names
 import ./parties { Party }
-import ./prose { Prose, Word, fold }
+import ./prose { Prose, Word, fold, has_capital }
 import ./spellings
 import ./vocabulary
 
@@ -24,7 +24,11 @@ pub fn about(prose: Prose, found: Match, parties: [Party], mixed: [Int]) -> Doub
     return :mixed_titles
   }
 
-  if titles.is_empty() and could_be_plain_word(prose, found) { :plain_word } else { none }
+  if could_be_plain_word(prose, found, is_titled: not titles.is_empty()) {
+    :plain_word
+  } else {
+    none
+  }
 }
 
 // A wife may go by her husband's whole name, as in "Mrs Daniel Okafor".
@@ -132,17 +136,28 @@ fn is_introduced(prose: Prose, at: Int) -> Bool {
     and not (at > 1 and prose.words[at - 2].is_letter())
 }
 
-fn could_be_plain_word(prose: Prose, found: Match) -> Bool {
+// In small letters, such a word is only a name after a title, and may not be one even in "miss
+// work".
+pub fn is_plain_word(word: Word) -> Bool {
+  not has_capital(word.text)
+    and (word.is_letter()
+      or vocabulary.is_ordinary(word.folded)
+      or vocabulary.is_everyday_name(word.folded))
+}
+
+fn could_be_plain_word(prose: Prose, found: Match, is_titled: Bool) -> Bool {
+  word = prose.words[found.first]
+  if is_titled { return found.end == found.first + 1 and is_plain_word(word) }
   if found.spelling.form == :initials {
     return vocabulary.means_something(found.spelling.words.join(""))
   }
 
-  word = prose.words[found.first]
   is_lowered = word.text == unicode.lower(word.text)
     and found.spelling.text != unicode.lower(found.spelling.text)
   found.end == found.first + 1
     and (is_lowered
       or vocabulary.is_ordinary(word.folded)
+      or vocabulary.is_also_name(word.folded)
       or vocabulary.is_month_or_verb(word.folded))
 }
 

@@ -3,7 +3,7 @@ import ./doubts { Doubt }
 import ./endings
 import ./named_dates
 import ./parties { Party }
-import ./prose { Prose, Span, Word, has_capital, is_all_capitals }
+import ./prose { Prose, Span, Word, is_all_capitals }
 import ./spellings { Form, Spelling, TypedName, has_in_name, has_run, has_surname }
 import ./vocabulary
 
@@ -171,7 +171,7 @@ fn fits(prose: Prose, first: Int, spelling: Spelling) -> Bool {
     :initials =>
       is_all_capitals(prose.at(prose.span(first, end))) and stands_alone(prose, first, end)
     :abbreviated => words.size > 1 and is_initial(prose, first)
-    else => words.size > 1 or has_capital(words[0].text) or not is_plain_word(words[0])
+    else => words.size > 1 or not doubts.is_plain_word(words[0]) or prose.follows_honorific(first)
   }
 }
 
@@ -221,10 +221,4 @@ fn is_initial(prose: Prose, at: Int) -> Bool {
 fn stands_alone(prose: Prose, first: Int, end: Int) -> Bool {
   is_joined_before = first > 0 and prose.words[first].gap is "" | "."
   not is_joined_before and not (prose.words.get(end) is some(next) and next.gap is "" | ".")
-}
-
-fn is_plain_word(word: Word) -> Bool {
-  word.is_letter()
-    or vocabulary.is_ordinary(word.folded)
-    or vocabulary.is_everyday_name(word.folded)
 }

@@ -120,7 +120,16 @@ fn texts_of(party: Party) -> Texts {
     :term => tagged(:full, [party.name])
   }
 
-  own + tagged(:alias, party.aliases) + address_texts(party.address)
+  own
+    + tagged(:alias, party.aliases)
+    + tagged(:short, stray_parts(party))
+    + address_texts(party.address)
+}
+
+// These take in a former surname, and one that was mistaken for a suffix, as in "Anna Senior".
+fn stray_parts(party: Party) -> List<Text> {
+  if party.kind != :person { return [] }
+  ([party.name] + party.aliases).flat_map(names.telling_parts).flat_map(halves)
 }
 
 fn person_texts(name: names.Name) -> Texts {

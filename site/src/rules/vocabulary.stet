@@ -7,7 +7,9 @@ const titles = set_of("""
   officer sergeant sgt constable inspector detective captain attorney
   """)
 
-const name_suffixes = set_of("jr sr junior senior ii iii iv esq kc qc md phd")
+const name_suffixes = set_of("""
+  jr sr junior senior ii iii iv esq kc qc md phd cbe obe mbe frcp frcs mrcgp mrcp rn
+  """)
 
 const particles = set_of("van von der den de del della di da dos du la le el al bin ibn ten ter st")
 
@@ -50,7 +52,9 @@ const openers = set_of("""
   """)
 
 // Names that are so often plain words that, in small letters, they're taken to be.
-const everyday_names = set_of("will may mark bill grant long young white black brown green hall")
+const everyday_names = set_of("""
+  will may mark bill grant long young white black brown green hall junior senior
+  """)
 
 // Capitals that mean something of their own, whoever has them for initials.
 const shorthand = set_of("""
@@ -69,6 +73,9 @@ const time_words = set_of("""
 pub fn is_title(word: Str) -> Bool { titles.has(word) }
 
 pub fn is_name_suffix(word: Str) -> Bool { name_suffixes.has(word) }
+
+// These are titles or suffixes, and are also what some people are called.
+pub fn is_also_name(word: Str) -> Bool { word is "justice" | "junior" | "senior" }
 
 pub fn is_particle(word: Str) -> Bool { particles.has(word) }
 
