@@ -119,3 +119,15 @@ test "hiding a leftover leaves none of it showing" (picks: List<(u8, Bool)>, whi
   matter.put_party(Party { id: 0, name: hidden.text, role: "Detail", kind: :term })
   expect of(matter).leftovers.all(leftover => leftover.folded != hidden.folded)
 }
+
+test "a role that reads like another's stand-in doesn't pass for a spelling of it" {
+  var matter = matter_of("The Reyeses met Bo Bell at Elm House, Oak House and 3 Mill Lane.")
+  matter.put_party(Party { id: 3, name: "Tomás Reyes", role: "Surgeon" })
+  matter.put_party(Party { id: 0, name: "Bo Bell", role: "Surgeon family" })
+  for name in ["Elm House", "Oak House"] {
+    matter.put_party(Party { id: 0, name, role: "Address", kind: :term })
+  }
+
+  expect sent(matter)
+    == "The [Surgeon family] met [Surgeon family 1] at [Address 1], [Address 2] and [Address 3]."
+}
