@@ -1,3 +1,5 @@
+import ./helpers { stand_ins_in }
+
 const cast: List<Party> = [
   Party { id: 0, name: "Margaret Okafor", role: "Claimant" },
   Party { id: 0, name: "Daniel Okafor", role: "Witness" },
@@ -130,4 +132,46 @@ test "a role that reads like another's stand-in doesn't pass for a spelling of i
 
   expect sent(matter)
     == "The [Surgeon family] met [Surgeon family 1] at [Address 1], [Address 2] and [Address 3]."
+}
+
+// The page writes each of these for itself, or for a party whose role is another of them.
+const roles: List<Text> = [
+  "Son",
+  "son",
+  "Son 1",
+  "Son 2",
+  "Son's",
+  "Son family",
+  "Son 1 family",
+  "Son surname's",
+  "Son address",
+  "Heir",
+  "Son and Heir",
+  "Son and Heir surname",
+  "Son (A)",
+  "Son [A]",
+  "Address",
+  "Address 1",
+  "Email",
+]
+
+test "whatever the roles, stand-ins that read alike have one owner" (picks: [u8; 4]) {
+  var matter = Matter(Shift { weeks: 60 })
+  matter.set_document(
+    "Al Ito, of 3 Mill Lane, Al Ito's son, Bo Ito, Ito, Cy Bell, the Bells, Bell's aunt, Di Wu, 9 Elm Road, a@b.example"
+  )
+  for i, name in ["Al Ito", "Bo Ito", "Cy Bell", "Di Wu"] {
+    matter.put_party(Party { id: 0, name, role: roles[Int(picks[i]) % roles.size] })
+  }
+
+  for item in of(matter).items {
+    if item.is_open() { matter.answer(item.span, :means([1, 2])) }
+  }
+
+  entries = of(matter).outgoing()?.key.entries else panic("a question is open")
+  readings = entries.map(entry => stand_ins_in(entry.stand_in)[0].lower_ascii())
+  for i, entry in entries {
+    first = entries[readings.find(readings[i]) else panic("it has no reading")]
+    expect (entry.stand_in, entry.owner) == (entry.stand_in, first.owner)
+  }
 }
