@@ -292,7 +292,7 @@ fn swaps_for(items: [Item], cast: Cast, shift: Shift) -> List<Swap> {
 
   claim every i, item in items { is_label_for(result[i].label, item, cast, shift) }
 
-  var swaps = List<Swap>(), numbering = Numbering()
+  var swaps = List<Swap>(), numbering = Numbering(cast)
   for item in items {
     label = match (item.subject, item.answer) {
       (:name(mention), some(:means(ids))) => cast.label_for(mention, item.text, ids)

@@ -29,7 +29,9 @@ pub fn Cast.label(self, id: Int) -> Str {
 fn Cast.labels_of(self, ids: [Int]) -> Text {
   claim if ids is [only] { result == @label(only) }
 
-  ids.map(id => "{@label(id)}").join(" and ")
+  // Two people mustn't read as the one whose role is "Son and Heir".
+  joiner = if @labels.any(label => label.lower_ascii().contains(" and ")) { " + " } else { " and " }
+  ids.map(id => "{@label(id)}").join(joiner)
 }
 
 // The label for a mention that's written as `text`, and that means these parties.
@@ -74,10 +76,12 @@ pub fn Cast.revealing(self) -> List<Party> {
   @parties.filter(party => not mentions.find(Prose(party.role), @parties).is_empty())
 }
 
-// Numbers the details of each kind, as in "Email 2".
-pub type Numbering { seen: Map<Text, List<List<Text>>> = Map() }
+// Numbers the details of each kind, as in "Email 2". `taken` has the parties' labels.
+pub type Numbering { taken: List<Text>, seen: Map<Text, List<List<Text>>> = Map() }
 
-pub fn Numbering.new() -> Numbering { Numbering {} }
+pub fn Numbering.new(cast: Cast) -> Numbering {
+  Numbering { taken: cast.labels.map(label => parties.reading(label)) }
+}
 
 pub spec fn is_numbered(label: Str, kind: details.Kind) -> Bool {
   any number: Int { label == kind.label.bytes + " " + signed_decimal(number) }
@@ -88,6 +92,7 @@ pub fn Numbering.label(edit self, kind: details.Kind, text: Str) -> Text {
 
   words = spellings.words_of(text)
   edit seen = @seen.get_or_insert(kind.label, [])
+  while @taken.has(parties.reading("{kind.label} {seen.size + 1}")) { seen.push([]) }
   at = seen.find(words) else seen.size
   seen.push_unique(words)
   "{kind.label} {at + 1}"
