@@ -193,6 +193,26 @@ test "a date with hyphens in it can be joined by one to a date in another form" 
   expect sent("25-03-21-28 Mar 21") == "[30-01-20]-[2 Feb 20]"
 }
 
+test "a date is shifted whichever hyphens, spaces or invisible marks it was pasted with" {
+  expect sent("25\u{2011}03\u{2011}21") == "[30-01-20]"
+  expect sent("25\u{a0}/\u{a0}03\u{a0}/\u{a0}21") == "[30 / 01 / 20]"
+  expect sent("\u{200e}9 \u{200e}March \u{200e}2021") == "\u{200e}[14 January 2020]"
+}
+
+test "a date is shifted when its own mark joins it to a word" {
+  expect sent("DOB/25/03/61, 25-03-21-seen") == "DOB/[30/01/60], [30-01-20]-seen"
+}
+
+test "full stops may join a month's name to its day and year" {
+  expect sent("09.Mar.21 and 9.March.2021") == "[14.Jan.20] and [14.January.2020]"
+}
+
+test "both days of a range are shifted, whichever words join them" {
+  expect sent("between the 9th and the 12th of March 2021")
+    == "between the [14th of January 2020 and the 17th of January 2020]"
+  expect sent("9 till 12 March 2021") == "[14 January 2020 till 17 January 2020]"
+}
+
 test "a chronology from medical records is shifted whole" {
   document = """
     She fell on 9 March 2021.
