@@ -279,6 +279,52 @@ test "any chronology keeps its gaps, and none of its real dates" (
   expect_chronology(entries, order, shift.pick(roll))
 }
 
+// What a word processor may put in place of a plain character.
+table Typography | plain: Str | pasted: Str {
+  hyphen         | "-"        | "\u{2010}"
+  hard_hyphen    | "-"        | "\u{2011}"
+  figure_dash    | "-"        | "\u{2012}"
+  hard_space     | " "        | "\u{a0}"
+  narrow_space   | " "        | "\u{202f}"
+  marked_space   | " "        | "\u{200e} \u{200e}"
+  marked_slash   | "/"        | "\u{200e}/\u{200e}"
+  marked_stop    | "."        | "\u{200b}."
+}
+
+test "a date is the same date in any typography, and joined to any word" (day: Day, order: Order) {
+  for form in Form.all {
+    plain = written(Date.from_day_number(day), form, order)
+    for change in Typography.all {
+      expect_disguised(plain.replace(change.plain, change.pasted), [day], "", order, usual_shift)
+    }
+
+    for mark in ["-", "/", ".", ":"] {
+      expect_disguised(
+        "DOB{mark}{plain}{mark}seen",
+        [day],
+        "DOB{mark}{mark}seen",
+        order,
+        usual_shift,
+      )
+    }
+  }
+}
+
+test "both days are moved, whichever words join them before a month's name" (
+  last: Day,
+  pick: Size,
+) {
+  date = Date.from_day_number(last)
+  if date.day == 1 { return }
+  length = 1 + pick % (date.day - 1)
+  for link in ["and", "or", "to", "till", "until", "through"] {
+    for article in ["", "the "] {
+      document = "{date.day - length} {link} {article}{written(date, :long, :day_first)}"
+      expect_disguised(document, [last - length, last], "", :day_first, usual_shift)
+    }
+  }
+}
+
 test "no date takes a figure from the one beside it" {
   // These are 15 March 2010 and 25 March 2021. The first's year could be an hour, or a day.
   (earlier, later) = (14_683, 18_711)

@@ -20,6 +20,7 @@ pub type Form =
   | short_name
   | ordinal
   | run_together
+  | dotted_name
 
 pub table Joint | words: Str {
   line          | "\n"
@@ -60,6 +61,7 @@ pub fn written(date: Date, form: Form, order: Order) -> Text {
     :run_together => "{date.day.zero_pad(2)}{month[..3].upper_ascii()}{year}"
     :short_hyphens => "{first.zero_pad(2)}-{second.zero_pad(2)}-{year}"
     :hyphens => "{date.day}-{month[..3]}-{year}"
+    :dotted_name => "{date.day.zero_pad(2)}.{month[..3]}.{year}"
     :apostrophe => "{date.day} {month[..3]} '{year}"
   }
 }
