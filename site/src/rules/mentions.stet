@@ -187,7 +187,7 @@ fn may_open_with_month(prose: Prose, first: Int, spelling: Spelling, typed: [Typ
 // A name may run onto the next line, and may keep or lose the punctuation that it was listed with.
 fn can_join(before: Word, word: Word, listed_mark: Str, form: Form) -> Bool {
   if word.starts_paragraph() { return false }
-  if word.mark() == listed_mark or word.gap is "-" | "‑" | "'" | "’" { return true }
+  if word.mark() == listed_mark or word.gap is "-" | "'" | "’" { return true }
 
   has_own_stop = vocabulary.is_abbreviation(before.folded)
   match if has_own_stop { word.mark().trim_prefix(".") } else { word.mark() } {

@@ -78,7 +78,9 @@ fn Reading.read_joiner(edit self, prose: Prose, field: Field) -> Bool {
   is_after_short_month = @style.last() is some(:month_name(true, _))
   mark = if is_after_short_month { word.mark().trim_prefix(".") } else { word.mark() }
   @style.push(:text(if word.starts_line() { "{word.mark()} " } else { word.gap }))
-  mark is "" | "-" | "/" or (field == :year and mark is "," | "'" | "’")
+  is_dotted =
+    @precision == :full and word.gap == "." and @first_joiner() == "." and not @days.is_empty()
+  is_dotted or mark is "" | "-" | "/" or (field == :year and mark is "," | "'" | "’")
 }
 
 // Whether there's a word at this position, and it's a month's name.
@@ -98,8 +100,8 @@ fn Reading.read_month(edit self, word: Word) -> Bool {
   index = month_index(word) else return false
   @month = index + 1
 
-  // "May" is its own abbreviation. Beside a hyphen, as in 9-May-21, it's taken for one.
-  is_abbreviated = name != months[index] or (name == "may" and word.gap == "-")
+  // "May" is its own abbreviation. In 9-May-21 and 9.May.21, it's taken for one.
+  is_abbreviated = name != months[index] or (name == "may" and word.gap is "-" | ".")
   @style.push(:month_name(is_abbreviated, is_all_capitals(word.text)))
   @next += 1
   word.is_capitalized() or @precision == :full
@@ -116,7 +118,7 @@ fn Reading.read_year(edit self, prose: Prose) -> Bool {
   // Two digits are a year in 9-Mar-21, Mar '21 and 9 Mar 21, but not in "March 9-11".
   not is_short
     or word.mark() is "'" | "’"
-    or (@precision == :full and word.gap is "-" | "/" and word.gap == @first_joiner())
+    or (@precision == :full and word.gap is "-" | "/" | "." and word.gap == @first_joiner())
     or (@precision == :full
       and follows_month
       and before.follows_closely()
@@ -156,9 +158,15 @@ fn Reading.read_days(edit self, prose: Prose) -> Bool {
   true
 }
 
+// Whether there's a word at this position, and it's one that joins two days.
+pub fn is_link(prose: Prose, at: Int) -> Bool {
+  prose.is_one_of(at, ["and", "to", "or", "till", "until", "through"])
+}
+
 fn Reading.read_another_day(edit self, prose: Prose) -> Bool {
-  has_word = prose.is_one_of(@next, ["and", "to", "or", "until", "through"])
-  at = if has_word { @next + 1 } else { @next }
+  has_word = is_link(prose, @next)
+  var at = if has_word { @next + 1 } else { @next }
+  if has_word and prose.is_one_of(at, ["the"]) and prose.words[at].mark().is_empty() { at += 1 }
   word = prose.words.get(at) else return false
   day = day_of_month.read(prose, at) else return false
   is_linked = if has_word {

@@ -110,18 +110,17 @@ fn figures_at(prose: Prose, at: Int) -> [Word]? {
 // With no full year to vouch for them, the figures at `at` might be part of something longer.
 fn is_in_longer_number(prose: Prose, start: Int, at: Int) -> Bool {
   if prose.words[at..at + 3].any(figure => figure.text.size == 4) { return false }
-  (before, after) = (prose.words[start].gap, prose.words.get(at + 3)?.gap)
+
+  // A mark beside a word only takes the place of a space, as in "DOB.25.7.61" and "25-07-61-seen".
   mark = prose.words[at + 1].gap
-  match mark {
-    // A full stop beside a word is only a missing space, as in "DOB.25.7.61".
-    "." => (before == mark and prose.is_number(start - 1))
-      or (after == mark and prose.is_number(at + 3))
-    // 25-03-21-28-03-21 and 25-03-21-28 Mar 21 are each two dates.
-    "-" | "–" => (before == mark and not looks_like_date(prose, start - 3))
-      or (after == mark and not looks_like_date(prose, at + 3))
-      or lists_days(prose, start)
-    else => before == mark or after == mark
-  }
+  runs_back = prose.is_number(start - 1) and prose.words[start].gap == mark
+  runs_on = prose.is_number(at + 3) and prose.words[at + 3].gap == mark
+  if mark is not "-" | "–" { return runs_back or runs_on }
+
+  // 25-03-21-28-03-21 and 25-03-21-28 Mar 21 are each two dates.
+  (runs_back and not looks_like_date(prose, start - 3))
+    or (runs_on and not looks_like_date(prose, at + 3))
+    or lists_days(prose, start)
 }
 
 // Whether the three words from here make a day, or have a month's name.

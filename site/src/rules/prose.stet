@@ -15,7 +15,7 @@ pub fn Span.is_clear_of(self, others: [Span]) -> Bool {
 }
 
 // A run of letters or a run of digits, so "14th" is two words with nothing between them. `gap` is
-// whatever comes between it and the word before.
+// whatever comes between it and the word before, as it looks and not as it was typed.
 pub data Word { span: Span, text: Text, folded: Text, gap: Text }
 
 pub type Prose { pub readonly text: Text, pub readonly words: List<Word> }
@@ -23,8 +23,15 @@ pub type Prose { pub readonly text: Text, pub readonly words: List<Word> }
 pub fn Prose.new(text: Str) -> Prose {
   var words = List<Word>(), previous_end = 0
   for span in word_spans(text) {
-    word = text[span.start..span.end]
-    words.push(Word { span, text: word, folded: fold(word), gap: text[previous_end..span.start] })
+    typed = text[span.start..span.end]
+    word: Text = if typed[0].is_digit() { as_it_looks(typed) } else { typed }
+    words.push(Word {
+      span,
+      text: word,
+      folded: fold(word),
+      gap: as_it_looks(text[previous_end..span.start]),
+    })
+
     previous_end = span.end
   }
 
@@ -37,7 +44,7 @@ pub fn Prose.without(self, spans: [Span]) -> Prose {
   var words = List<Word>(), previous_end = 0
   for word in @words {
     if not word.span.is_clear_of(spans) { continue }
-    words.push(Word { ..word, gap: @text[previous_end..word.span.start] })
+    words.push(Word { ..word, gap: as_it_looks(@text[previous_end..word.span.start]) })
     previous_end = word.span.end
   }
 
@@ -70,6 +77,16 @@ fn run_of(char: Char) -> Run {
 // An accent that's a character of its own, or a soft hyphen, doesn't end a word.
 fn is_invisible(char: Char) -> Bool {
   char > '~' and (unicode.mark_category(char) is not none or unicode.is_default_ignorable(char))
+}
+
+// Word processors have hyphens and spaces of their own, and marks that can't be seen.
+fn as_it_looks(text: Str) -> Text {
+  if text.bytes.all(byte => byte < 128) { return text }
+  Text.from_chars(text.char_list().filter(char => not is_invisible(char)).map(char => match char {
+    '\u{2010}'..='\u{2012}' | '\u{2212}' => '-'
+    '\u{a0}' | '\u{2000}'..='\u{200a}' | '\u{202f}' => ' '
+    else => char
+  }))
 }
 
 // Drops case and accents, so that "JOSE" is taken for "José".

@@ -10,6 +10,7 @@ test "case, accents and soft hyphens don't hide a word" {
   expect words_of("JOSÉ Jose\u{301} Jo\u{ad}se") == ["jose", "jose", "jose"]
 }
 
-test "the words and their gaps are the text, up to its last word" (text: Text) {
-  expect text.starts_with(Prose(text).words.map(word => word.gap + word.text).join(""))
+test "the words and their gaps are the text as it looks, up to its last word" (text: Text) {
+  rebuilt = Prose(text).words.map(word => word.gap + as_it_looks(word.text)).join("")
+  expect as_it_looks(text).starts_with(rebuilt)
 }
