@@ -213,6 +213,20 @@ test "both days of a range are shifted, whichever words join them" {
   expect sent("9 till 12 March 2021") == "[14 January 2020 till 17 January 2020]"
 }
 
+test "what may be part of a date, and isn't shifted, is listed to be checked" {
+  for (document, expected) in [
+    ("seen 15 Mar, 21.", "21"),
+    ("seen 15 Mar. 21.", "21"),
+    ("off 22 - 25/03/2021.", "22"),
+    ("off 28-02/04/2021.", "28"),
+    ("seen 9. March 2021.", "9"),
+    ("born 25 03 61.", "25 03 61"),
+    ("seen on 9 march.", "9 march"),
+  ] {
+    expect still_showing(document) == [expected]
+  }
+}
+
 test "a chronology from medical records is shifted whole" {
   document = """
     She fell on 9 March 2021.
