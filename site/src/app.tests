@@ -88,7 +88,10 @@ test "a text file can be dropped on the page, and a Word file is turned away" {
 
 test "names in the document are offered as parties" {
   tab = open_tab("/")
-  tab.type(css("textarea"), "Anna Ito of Leeds sued Arden Bank. The writ reached Arden Bank.")
+  tab.type(
+    css("textarea"),
+    "Anna Ito of Leeds sued Arden Bank on 9 march. The writ reached Arden Bank.",
+  )
   expect tab.texts(css(".suggestions button")) == ["Arden Bank", "Anna Ito"]
   tab.click("Add Arden Bank")
   expect tab.attribute("Organization", "aria-pressed") == "true"

@@ -16,7 +16,7 @@ pub fn has_false_year(prose: Prose, date: WrittenDate, order: Order, names: [Spa
 }
 
 // As in 10:15, 10.15, 10am, 10 p.m. and 10 o'clock.
-fn begins_time(prose: Prose, at: Int) -> Bool {
+pub fn begins_time(prose: Prose, at: Int) -> Bool {
   hour = prose.words.get(at)?.text.to_int() else return false
   next = prose.words.get(at + 1) else return false
   if next.text.to_int() is some(minutes) {

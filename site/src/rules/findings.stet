@@ -10,6 +10,10 @@ pub type Subject = name(Mention) | date(WrittenDate) | detail(details.Kind)
 
 pub data Finding { span: Span, subject: Subject }
 
+pub fn Finding.date(self) -> WrittenDate? {
+  if @subject is :date(date) { date } else { none }
+}
+
 // Whether each finding is inside the text, and ends before the next begins.
 pub spec fn are_in_order(found: [Finding], text_size: Int) -> Bool {
   every later in 0..found.size {

@@ -1,4 +1,7 @@
-// Finds what's left that might still identify someone: capitalized words, years and references.
+// Finds what's left that might still identify someone: capitalized words, years, references and
+// scraps of dates.
+import ./date_scraps
+import ./dates { WrittenDate }
 import ./numeric_dates
 import ./prose { Prose, Span, Word, fold, has_capital, is_all_capitals, squeeze }
 import ./vocabulary
@@ -6,14 +9,15 @@ import ./vocabulary
 // A phrase, and every place where it's left. `folded` is what those places have in common.
 pub data Leftover { key folded: Text, text: Text, spans: List<Span> }
 
-// `covered` has the spans that are already dealt with. Phrases are listed as they first appear.
-pub fn find(prose: Prose, covered: [Span]) -> List<Leftover> {
+// `covered` has the spans that are already dealt with, and `shifted` has the dates among those.
+// Phrases are listed as they first appear.
+pub fn find(prose: Prose, covered: [Span], shifted: [WrittenDate] = []) -> List<Leftover> {
   var is_free = List.filled(prose.text.size, true)
   for span in covered { is_free[span.start..span.end].fill(false) }
 
   var found = Map<Text, Leftover>(), first = 0
   while first < prose.words.size {
-    end = phrase_end(prose, first, is_free) else {
+    end = phrase_end(prose, first, is_free, shifted) else {
       first += 1
       continue
     }
@@ -29,7 +33,7 @@ pub fn find(prose: Prose, covered: [Span]) -> List<Leftover> {
 }
 
 // The position after the last word of a phrase that begins at `first`, if it's worth a look.
-fn phrase_end(prose: Prose, first: Int, is_free: [Bool]) -> Int? {
+fn phrase_end(prose: Prose, first: Int, is_free: [Bool], shifted: [WrittenDate]) -> Int? {
   word = prose.words[first]
   if not is_free[word.span.start] { return none }
 
@@ -40,6 +44,15 @@ fn phrase_end(prose: Prose, first: Int, is_free: [Bool]) -> Int? {
 
   end = run_end(prose, first, is_free, next => next.gap is "" | "/" | "-")
   if is_reference(prose.words[first..end]) { return end }
+  if date_scraps.end_of(prose, first, shifted) is some(scrap_end) {
+    return run_end(
+      prose,
+      first,
+      is_free,
+      next => next.span.end <= prose.words[scrap_end - 1].span.end,
+    )
+  }
+
   if not has_capital(word.text) or is_plain_opening(prose, first) { return none }
 
   name_end = run_end(prose, first, is_free, continues_name)

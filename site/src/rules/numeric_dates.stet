@@ -85,6 +85,12 @@ pub fn is_clause_number(prose: Prose, at: Int) -> Bool {
   names_clause(prose, at, figures) and makes_day(figures) and not is_in_longer_number(prose, at, at)
 }
 
+// Whether the three words from here would be a date, if they had a mark that dates are read with.
+pub fn is_unread_date(prose: Prose, at: Int) -> Bool {
+  figures = prose.words.slice(at, at + 3) else return false
+  figures[1].gap is " " | "\\" and figures[2].gap == figures[1].gap and makes_day(figures)
+}
+
 fn names_clause(prose: Prose, at: Int, figures: [Word]) -> Bool {
   before = prose.words.get(at - 1) else return false
   is_short_and_dotted(figures)

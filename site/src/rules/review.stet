@@ -187,7 +187,11 @@ pub fn of(matter: Matter) -> Review {
   Review {
     cast,
     items,
-    leftovers: leftovers.find(prose, found.map(finding => finding.span)),
+    leftovers: leftovers.find(
+      prose,
+      found.map(finding => finding.span),
+      shifted: found.filter_map(finding => finding.date()),
+    ),
     order,
     unclear_date: evidence.example,
     disguise: disguised,

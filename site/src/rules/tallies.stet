@@ -29,7 +29,9 @@ const most_suggestions = 8
 // The leftovers that look like whole names, with the commonest first.
 pub fn likely_parties(leftovers: [Leftover]) -> List<Text> {
   leftovers
-    .filter(leftover => leftover.text.has(' '))
+    .filter(
+      leftover => leftover.text.has(' ') and not leftover.text.bytes.any(byte => byte.is_digit())
+    )
     .sorted_by(leftover => -leftover.spans.size)
     .first_items(most_suggestions)
     .map(leftover => leftover.text)

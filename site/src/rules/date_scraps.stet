@@ -1,0 +1,66 @@
+// Finds what may be a real date, or part of one, that no rule for reading dates has taken.
+import ./bare_years
+import ./dates { WrittenDate }
+import ./day_of_month
+import ./named_dates
+import ./numeric_dates
+import ./prose { Prose }
+
+// The position after the last word of a scrap that begins at `first`. The dates are in order.
+pub fn end_of(prose: Prose, first: Int, shifted: [WrittenDate]) -> Int? {
+  next = shifted.partition_point(date => date.span.start < prose.words[first].span.start)
+  if shifted.get(next - 1) is some(date) and trails(prose, first, date) { return first + 1 }
+  if shifted.get(next) is some(date) and leading_day_end(prose, first, date) is some(end) {
+    return end
+  }
+
+  if numeric_dates.is_unread_date(prose, first) {
+    first + 3
+  } else {
+    unread_named_end(prose, first)
+  }
+}
+
+// As the 21 does in "15 Mar, 21".
+fn trails(prose: Prose, at: Int, date: WrittenDate) -> Bool {
+  date.precision == :no_year and prose.words_before(date.span.end) == at and may_be_year(prose, at)
+}
+
+fn may_be_year(prose: Prose, at: Int) -> Bool {
+  prose.is_number(at)
+    and prose.words[at].text.size <= 2
+    and not prose.words[at].starts_line()
+    and not bare_years.begins_time(prose, at)
+}
+
+// As in "22 to 25/03/2021" and "9. March 2021", but not in "10:15 to 25/03/2021" or "1. 9 March".
+fn leading_day_end(prose: Prose, at: Int, date: WrittenDate) -> Int? {
+  day = try day_of_month.read(prose, at)
+  date_at = prose.words_before(date.span.start)
+  opening = prose.words[date_at]
+  if opening.starts_line() or bare_years.begins_time(prose, at - 1) { return none }
+  is_joined = if date_at == day.end {
+    opening.mark() is "-" | "–" | "—" | "/" | "," | "&"
+      or (date.precision != :full and named_dates.is_month(prose, date_at))
+  } else {
+    date_at == day.end + 1 and named_dates.is_link(prose, day.end)
+  }
+
+  if is_joined { day.end } else { none }
+}
+
+// A day and a month's name in either order, with any year, as in "9 march" and "Mar–9–21".
+fn unread_named_end(prose: Prose, first: Int) -> Int? {
+  month_at = if named_dates.is_month(prose, first) { first } else { first + 1 }
+  day_at = if month_at == first { first + 1 } else { first }
+  if not named_dates.is_month(prose, month_at) or not prose.is_number(day_at) { return none }
+
+  // There's no date in "all 5 may go".
+  if day_of_month.read(prose, day_at) is none
+      or prose.words[month_at].text == "may"
+      or prose.words[first + 1].starts_line() {
+    return none
+  }
+
+  if may_be_year(prose, first + 2) { first + 3 } else { first + 2 }
+}
