@@ -93,6 +93,12 @@ test "a date with no year moves with the date beside it, each time that it's wri
     == "[14 January] to [15 January 2020], and a year later [13 January] to [14 January 2021]"
 }
 
+test "a period that runs over the new year keeps its length" {
+  expect sent("28 December to 3 January 2021") == "[4 November] to [10 November 2019]"
+  expect sent("1 May 2019. 28 February to 2 March 2020")
+    == "[7 March 2018]. [4 January] to [7 January 2019]"
+}
+
 test "an email address that has a short date in it is hidden whole" {
   expect sent("ana.25.7.61@mail.example, 25.3.21@10am") == "[Email 1], [30.1.20]@10am"
 }
