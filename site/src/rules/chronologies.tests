@@ -368,6 +368,32 @@ test "both ends of any range of days are moved" (last: Day, pick: Size, roll: Si
   }
 }
 
+fn long_form(day: Int, has_year: Bool) -> Text {
+  whole = written(Date.from_day_number(day), :long, :day_first)
+  if has_year { whole } else { whole.cut_last(' ').0 }
+}
+
+test "a period whose year is written at just one end is moved as if both had it" (
+  first: Day,
+  length: u8,
+  other: Day,
+  roll: Size,
+) {
+  moved_by = shift.pick(roll)
+  nearby = written(Date.from_day_number(other), :iso, :day_first)
+  for link in [" to ", " and ", " – "] {
+    for has_year in [0, 1] {
+      ends = [first, first + length]
+      real = [0, 1].map(i => long_form(ends[i], i == has_year))
+      moved = [0, 1].map(i => long_form(ends[i] - moved_by.weeks * 7, i == has_year))
+      copy_text = reviewed("{nearby}. {real.join(link)}. {nearby}", moved_by: moved_by)
+          .outgoing()?.text
+        else ""
+      expect stand_ins_in(copy_text)[1..3] == moved
+    }
+  }
+}
+
 test "each day is moved in any long list that's joined by dashes" (last: Day, pick: Size) {
   date = Date.from_day_number(last)
   if date.day < 4 { return }
