@@ -68,7 +68,7 @@ pub fn find(prose: Prose, order: Order, names: [Span] = []) -> List<WrittenDate>
   // The full dates are found first, so that part of one is never taken for a shorter date.
   full = scan(prose, (words, at) => read_full(words, at, order, names))
   partial = scan(prose, (words, at) => read_partial(words, at, full))
-    .map(date => with_nearest_year(date, full))
+    .map(date => with_likely_year(prose, date, full))
   (full + partial).sorted_by(date => date.span.start)
 }
 
@@ -121,11 +121,35 @@ fn scan(prose: Prose, read_at: fn(Prose, Int) -> WrittenDate?) -> List<WrittenDa
 }
 
 // "9 March" should move with the "9 March 2021" beside it, which depends on the leap days between.
-fn with_nearest_year(date: WrittenDate, full: [WrittenDate]) -> WrittenDate {
+fn with_likely_year(prose: Prose, date: WrittenDate, full: [WrittenDate]) -> WrittenDate {
   if date.precision != :no_year { return date }
-  nearest = full.min_by(other => (other.span.start - date.span.start).abs()) else return date
-  year = nearest.days[0].year
+  year = likely_year(prose, date, full) else return date
   WrittenDate { ..date, days: date.days.map(day => Date.of(year, day.month, day.day) else day) }
+}
+
+// A period runs forward, so "28 December to 3 January 2021" begins in 2020.
+fn likely_year(prose: Prose, date: WrittenDate, full: [WrittenDate]) -> Int? {
+  own = (date.days[0].month, date.days[0].day)
+  next = full.partition_point(other => other.span.start < date.span.start)
+  if full.get(next) is some(later) and make_period(prose, date.span, later.span) {
+    end = later.days[0]
+    return if own > (end.month, end.day) { end.year - 1 } else { end.year }
+  }
+
+  if full.get(next - 1) is some(earlier) and make_period(prose, earlier.span, date.span) {
+    start = earlier.days[0]
+    return if own < (start.month, start.day) { start.year + 1 } else { start.year }
+  }
+
+  full.min_by(other => (other.span.start - date.span.start).abs())?.days[0].year
+}
+
+// Whether just a dash, or a word such as "to", comes between two dates.
+fn make_period(prose: Prose, first: Span, second: Span) -> Bool {
+  (after, at) = (prose.words_before(first.end), prose.words_before(second.start))
+  if after == at { return prose.words[at].mark() is "-" | "–" | "—" }
+  named_dates.is_link(prose, after)
+    and (at == after + 1 or (at == after + 2 and prose.is_one_of(after + 1, ["the"])))
 }
 
 // The year that these last two digits are taken for.
