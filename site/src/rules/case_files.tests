@@ -66,6 +66,13 @@ test "a name that begins with a month doesn't take the year of the date before i
   expect sent("15 Mar 21 April Jones came.") == "[20 Jan 20] [Nurse] came."
 }
 
+test "a party or a street that's named for a month isn't shifted as a date" {
+  expect sent("15 Mar 21 May left.") == "[20 Jan 20] [Witness surname] left."
+  expect sent("It reached Ms May 5 days later.") == "It reached Ms [Witness surname] 5 days later."
+  expect sent("She went to 14 March Street.") == "She went to [Address 1]."
+  expect sent("On 14 March Court rose.") == "On [19 January] Court rose."
+}
+
 // `label` is what the stand-in says, apart from any number.
 table Neighbor     | words: Str                 | label: Str {
   full_name        | "Margaret Okafor"          | "Claimant"
