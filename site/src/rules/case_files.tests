@@ -80,6 +80,7 @@ table Neighbor     | words: Str                 | label: Str {
   company          | "Northgate Foods"          | "Employer short name"
   ends_in_month    | "Theresa May"              | "Witness"
   opens_with_month | "April Jones"              | "Nurse"
+  month_street     | "14 March Street"          | "Address"
   home             | "14 Alder Row, Leeds"      | "Claimant address"
   house            | "3 Mill Lane"              | "Address"
   flat             | "21b Old Kent Road"        | "Address"
@@ -151,4 +152,16 @@ test "no neighbor takes a figure from another" {
       )
     }
   }
+}
+
+test "no number after a titled name makes it a date" (number: u16) {
+  for title in ["Ms", "Mrs.", "Dr"] {
+    expect sent("{title} May {number} times") == "{title} [Witness surname] {number} times"
+  }
+}
+
+test "a party called May takes nothing from the date before her" (day: Day, form: Form) {
+  copy_text = sent("{written(Date.from_day_number(day), form, :day_first)} May left.")
+  [date, name] = stand_ins_in(copy_text) else panic("there should be two stand-ins")
+  expect (read_date(date, :day_first), name) == (some(day - 420), "Witness surname")
 }
