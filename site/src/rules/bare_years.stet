@@ -46,8 +46,9 @@ fn begins_date(prose: Prose, at: Int, year: Int, order: Order, names: [Span]) ->
     return next.gap is "-" | "–" and not closes_period(other, year)
   }
 
-  // There's no 21 April in "15 Mar 21 April Jones", if she's a party.
-  opens_name = names.any(name => name.start == next.span.start and other.span.end < name.end)
+  // There's no 21 April in "15 Mar 21 April Jones", or 21 May in "15 Mar 21 May left", if she's a
+  // party.
+  opens_name = names.any(name => name.start == next.span.start and other.span.end <= name.end)
   if opens_name and other.precision != :full { return false }
 
   // Nor is there a 21 May in "15 Mar 21 - May be broken", or in "15 Mar 21 May 3, 2021".

@@ -5,6 +5,7 @@ import ./mentions { Mention, has_own_words, lists_every_bearer }
 import ./named_dates
 import ./parties { Party }
 import ./prose { Prose, Span, squeeze }
+import ./vocabulary
 
 pub type Subject = name(Mention) | date(WrittenDate) | detail(details.Kind)
 
@@ -60,7 +61,7 @@ pub fn find(prose: Prose, parties: [Party], order: Order) -> List<Finding> {
       .map(name_finding)
     + written_dates.map(date => Finding { span: date.span, subject: :date(date) })
     + found_details
-      .filter(detail => not is_false_street(detail, names, written_dates))
+      .filter(detail => not is_false_street(prose, detail, names, written_dates))
       .map(detail => Finding { span: detail.span, subject: :detail(detail.kind) })
 
   // A name that lost a word to something else, as in "Theresa May 5, 2019", still has the rest.
@@ -92,13 +93,28 @@ fn is_inside_email(date: WrittenDate, found_details: [Detail]) -> Bool {
 }
 
 // Neither "in 2019 Anna Hill" nor "on 3 May Reyes Close" is an address, but there's no 3 May in
-// "Theresa May 3 Mill Lane".
-fn is_false_street(detail: Detail, names: [Mention], written_dates: [WrittenDate]) -> Bool {
+// "Theresa May 3 Mill Lane" or in "3 May Street".
+fn is_false_street(
+  prose: Prose,
+  detail: Detail,
+  names: [Mention],
+  written_dates: [WrittenDate],
+) -> Bool {
   if detail.kind != :street { return false }
-  written_dates.any(date => date.span.overlaps(detail.span) and not begins_in_name(date, names))
+  written_dates.any(
+    date => date.span.overlaps(detail.span)
+      and not begins_in_name(date, names)
+      and not names_street(prose, date)
+  )
     or names.any(
       name => name.span.start < detail.span.end <= name.span.end and not name.is_address()
     )
+}
+
+// After a date, "Court", "Hill" and "Park" are likelier to begin the next words.
+fn names_street(prose: Prose, date: WrittenDate) -> Bool {
+  next = prose.words.get(prose.words_before(date.span.end)) else return false
+  vocabulary.is_street_type(next.folded) and next.folded is not "court" | "hill" | "park"
 }
 
 fn begins_in_name(date: WrittenDate, names: [Mention]) -> Bool {

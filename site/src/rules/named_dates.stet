@@ -19,6 +19,9 @@ pub fn read_full(prose: Prose, at: Int) -> WrittenDate? {
 }
 
 pub fn read_partial(prose: Prose, at: Int) -> WrittenDate? {
+  // There's no date in "Ms May 5 days later".
+  if is_month(prose, at) and prose.follows_honorific(at) { return none }
+
   found = read(prose, at, [:days, :month], :no_year) else read(prose, at, [:month, :days], :no_year)
   if found is not none { return found }
 
