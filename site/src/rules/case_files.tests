@@ -73,6 +73,19 @@ test "a party or a street that's named for a month isn't shifted as a date" {
   expect sent("On 14 March Court rose.") == "On [19 January] Court rose."
 }
 
+test "a detail is hidden whole, and takes no other words with it" {
+  for (document, expected) in [
+    ("john__smith@x.example", "[Email 1]"),
+    ("sean.o’neil@x.example", "[Email 1]"),
+    ("25mar1961@smith.example", "[Email 1]"),
+    ("at 14-16 Mill Lane", "at [Address 1]"),
+    ("0113 496 0123 12 years ago", "[Phone 1] 12 years ago"),
+    ("In 2019 High Court proceedings began.", "In 2019 High Court proceedings began."),
+  ] {
+    expect sent(document) == expected
+  }
+}
+
 // `label` is what the stand-in says, apart from any number.
 table Neighbor     | words: Str                 | label: Str {
   full_name        | "Margaret Okafor"          | "Claimant"
