@@ -178,3 +178,34 @@ test "a party called May takes nothing from the date before her" (day: Day, form
   [date, name] = stand_ins_in(copy_text) else panic("there should be two stand-ins")
   expect (read_date(date, :day_first), name) == (some(day - 420), "Witness surname")
 }
+
+const mailbox_parts: List<Text> = ["jo", "O’Neil", "61", "25mar1961", "25.7.61", "May21"]
+const mailbox_marks: List<Text> = ["", ".", "_", "__", "-", "--", "+", "'", "._"]
+
+test "no letter or figure of an email address is left" (first: u8, rest: [(u8, u8); 2], size: u8) {
+  var mailbox = mailbox_parts[Int(first) % mailbox_parts.size]
+  for (mark, part) in rest[..size % 3] {
+    mailbox += mailbox_marks[Int(mark) % mailbox_marks.size]
+      + mailbox_parts[Int(part) % mailbox_parts.size]
+  }
+
+  // A date at the front of it is shifted, as it may be one that's only joined to the address.
+  left = outside_brackets(sent("{mailbox}@ito-law.example")).trim_chars(ascii_set("._-+'"))
+  expect (mailbox, left) == (mailbox, "")
+}
+
+test "any run of house numbers is hidden with its street" (first: u8, second: u8) {
+  for mark in ["-", "–", "/"] {
+    expect sent("at {first}{mark}{second} Mill Lane") == "at [Address 1]"
+  }
+}
+
+test "a count after a detail stays in the copy" (neighbor: Neighbor, count: u8) {
+  if neighbor == :ends_in_month { return }
+  expect outside_brackets(sent("{neighbor.words} {count % 100} times")) == " {count % 100} times"
+}
+
+test "no court is an address" {
+  court = each("High", "County", "Crown", "Supreme", "Family", "District", "Magistrates", "Appeal")
+  expect sent("In 2019 {court} Court rules changed.") == "In 2019 {court} Court rules changed."
+}
