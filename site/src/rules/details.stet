@@ -43,23 +43,32 @@ fn with_prefix(prose: Prose, span: Span, kind: Kind) -> Span {
   if has_prefix and is_whole { Span { ..span, start: span.start - 1 } } else { span }
 }
 
-// A house number, up to three names, and a word such as "Road".
+// A house number such as 21b or 14-16, up to three names, and a word such as "Road".
 fn street_end(prose: Prose, first: Int) -> Int? {
   if not prose.words[first].is_number() { return none }
-  has_letter = prose.words.get(first + 1) is some(next) and next.gap.is_empty() and next.is_letter()
-  name_start = if has_letter { first + 2 } else { first + 1 }
+  is_run = prose.is_number(first + 1) and prose.words[first + 1].gap is "-" | "–" | "/"
+  last = if is_run { first + 1 } else { first }
+  has_letter = prose.words.get(last + 1) is some(next) and next.gap.is_empty() and next.is_letter()
+  name_start = if has_letter { last + 2 } else { last + 1 }
   var end: Int? = none
   for at in name_start..min(name_start + 4, prose.words.size) {
     word = prose.words[at]
     if not word.follows_space() or not word.is_capitalized() { break }
     if at > name_start and vocabulary.is_street_type(word.folded) {
       end = at + 1
-    } else if vocabulary.is_ordinary(word.folded) or word.folded is "county" | "crown" | "supreme" {
+    } else if vocabulary.is_ordinary(word.folded) or names_court(prose, at) {
       break
     }
   }
 
   end
+}
+
+// "High Street" is a street, but "High Court" isn't.
+fn names_court(prose: Prose, at: Int) -> Bool {
+  prose.is_one_of(at, [
+    "appeal", "county", "crown", "district", "family", "high", "magistrates", "supreme",
+  ]) and prose.is_one_of(at + 1, ["court"])
 }
 
 // A British postcode, such as LS6 2QT or EC1A 1BB.
@@ -81,13 +90,20 @@ fn postcode_end(prose: Prose, first: Int) -> Int? {
 
 fn email_end(prose: Prose, first: Int) -> Int? {
   // Only the first word of an address is tried, so a long run isn't read again for each word.
-  if first > 0 and is_in_email(prose.words[first].gap) { return none }
+  if first > 0 and is_in_email(prose, first) { return none }
   var end = first + 1
-  while prose.words.get(end) is some(word) and is_in_email(word.gap) { end += 1 }
+  while end < prose.words.size and is_in_email(prose, end) { end += 1 }
   if prose.words[first + 1..end].any(word => word.gap == "@") { end } else { none }
 }
 
-fn is_in_email(gap: Str) -> Bool { gap is "" | "." | "_" | "-" | "+" | "'" | "@" }
+// Whether this word could be in one email address with the word before.
+fn is_in_email(prose: Prose, at: Int) -> Bool {
+  match prose.words[at].gap {
+    "" | "." | "_" | "-" | "+" | "'" | "@" | "__" | "--" | "._" | "_." => true
+    "’" => prose.words[at].folded != "s"
+    else => false
+  }
+}
 
 // Ten to thirteen digits that begin with 0 or +, or that are grouped as American numbers are.
 fn phone_end(prose: Prose, first: Int) -> Int? {
@@ -105,8 +121,12 @@ fn phone_end(prose: Prose, first: Int) -> Int? {
   if groups.first_items(3) == [3, 3, 4] { first + 3 } else { none }
 }
 
-// As the 3 does in "0113 496 0123 3 Mill Lane" and "0113 496 0123 3 May".
+// As the 3 does in "0113 496 0123 3 times", "01 23 45 67 89 3 Mill Lane" and "01 23 45 67 89 3
+// May".
 fn begins_something_else(prose: Prose, at: Int) -> Bool {
+  is_count = prose.words[at].text.size <= 2 and prose.words[at - 1].text.size > 2
   prose.words[at].follows_space()
-    and (street_end(prose, at) is not none or named_dates.read_partial(prose, at) is not none)
+    and (is_count
+      or street_end(prose, at) is not none
+      or named_dates.read_partial(prose, at) is not none)
 }

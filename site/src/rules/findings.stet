@@ -32,7 +32,7 @@ pub fn find(prose: Prose, parties: [Party], order: Order) -> List<Finding> {
     order,
     names: mentions.find(prose, parties).map(name => name.span),
   ) {
-    if date.precision == :full and not is_inside_email(date, details.find(prose)) {
+    if date.precision == :full and not is_inside_email(prose, date, details.find(prose)) {
       result.has(Finding { span: date.span, subject: :date(date) })
     }
   }
@@ -50,7 +50,7 @@ pub fn find(prose: Prose, parties: [Party], order: Order) -> List<Finding> {
   names = mentions.find(prose, parties)
   shapes = details.find(prose)
   written_dates = dates.find(prose, order, names: names.map(name => name.span))
-    .filter(date => not is_inside_email(date, shapes))
+    .filter(date => not is_inside_email(prose, date, shapes))
 
   // A detail that ran on into a full date would lose to it, and then be left showing.
   full = written_dates.filter(date => date.precision == :full).map(date => date.span)
@@ -84,12 +84,21 @@ fn name_finding(mention: Mention) -> Finding {
 }
 
 // Shifting the date in "ana.25.7.61@mail.example" would leave the rest of the address showing.
-fn is_inside_email(date: WrittenDate, found_details: [Detail]) -> Bool {
-  found_details.any(
-    detail => detail.kind == :email
-      and detail.span.start < date.span.start
-      and date.span.end < detail.span.end
-  )
+// So would shifting the one in "25.7.61@mail.example", but "25.7.61@10am" has no domain.
+fn is_inside_email(prose: Prose, date: WrittenDate, found_details: [Detail]) -> Bool {
+  found_details.any(detail => {
+    if detail.kind != :email
+        or date.span.start < detail.span.start
+        or date.span.end >= detail.span.end {
+      return false
+    }
+
+    detail.span.start < date.span.start or is_domain(prose.text[date.span.end..detail.span.end])
+  })
+}
+
+fn is_domain(text: Str) -> Bool {
+  text.starts_with("@") and text.has('.') and not text[1].is_digit()
 }
 
 // Neither "in 2019 Anna Hill" nor "on 3 May Reyes Close" is an address, but there's no 3 May in
