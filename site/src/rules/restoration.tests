@@ -49,6 +49,15 @@ test "a new date is offered on the real calendar, and only changed if that's acc
     == "Due 16 March 2021 or 2020-01-15, not 9 March 2021."
 }
 
+test "what the editor adds to a date's stand-in is flagged, and so is a shifted year" {
+  file = send("She fell on March 9, and left on 12 March 2021.").1
+  expect guesses_with("[January 14], 2020", file) == [("2020", none)]
+  expect guesses_with("on 15 and [17 January 2020]", file) == [("15", none)]
+  expect guesses_with("the 2020 accident", file) == [("2020", none)]
+  expect guesses_with("[January 14] to 20 January 2020", file)
+    == [("20 January 2020", "15 March 2021")]
+}
+
 test "another case's key is suspected, and so is an earlier key for this one" {
   (disguised, file) = send(original)
   other = send("Anna Ito slipped on 9 March 2021 outside a shop that Ken Bell runs.").1
