@@ -131,6 +131,30 @@ test "a guess is used wherever it's accepted, and nowhere else" (
   expect of(draft, send(original).1).finish(accepted.map(slip => "{slip.typed}")) == expected
 }
 
+// The editor can only know the shifted calendar, so none of these may pass without a look.
+table Addition | before: Str     | after: Str            | own: Str {
+  year         | ""              | " 2020"               | "2020"
+  comma_year   | ""              | ", 2020"              | "2020"
+  earlier_day  | "2 and "        | ""                    | "2"
+  ordinal      | "2nd to "       | ""                    | "2nd"
+  later_date   | ""              | " to 28 January 2020" | "28 January 2020"
+  earlier_date | "2 January to " | ""                    | "2 January"
+}
+
+test "whatever the editor writes of a date beside a stand-in is flagged, and nothing else is" (
+  addition: Addition,
+) {
+  for real in ["9 March", "March 9", "9 March 2021", "March 2021", "25/03/2021"] {
+    (disguised, file) = send("{real}\n12 March 2021, in 2019")
+    [stand_in, rest] = disguised.lines() else panic("there should be two lines")
+
+    // A lone number is only a day before a date that begins with a day and a month's name.
+    if addition is :earlier_day | :ordinal and not real.starts_with("9 March") { continue }
+    draft = "{rest}. So {addition.before}{stand_in}{addition.after}."
+    expect (draft, of(draft, file).loose_ends.map(end => end.text)) == (draft, [addition.own])
+  }
+}
+
 const chronology = """
   She fell on 9 March 2021.
   12.3.21 she saw her doctor.
