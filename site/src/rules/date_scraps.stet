@@ -4,7 +4,7 @@ import ./dates { WrittenDate }
 import ./day_of_month
 import ./named_dates
 import ./numeric_dates
-import ./prose { Prose }
+import ./prose { Prose, Span }
 
 // The position after the last word of a scrap that begins at `first`. The dates are in order.
 pub fn end_of(prose: Prose, first: Int, shifted: [WrittenDate]) -> Int? {
@@ -19,6 +19,15 @@ pub fn end_of(prose: Prose, first: Int, shifted: [WrittenDate]) -> Int? {
   } else {
     unread_named_end(prose, first)
   }
+}
+
+// A date's span, along with any scrap on either side of it.
+pub fn around(prose: Prose, date: WrittenDate) -> Span {
+  (first, end) = (prose.words_before(date.span.start), prose.words_before(date.span.end))
+  start = [first - 3, first - 2, first - 1].first_where(
+    at => leading_day_end(prose, at, date) is not none
+  ) else first
+  prose.span(start, if trails(prose, end, date) { end + 1 } else { end })
 }
 
 // As the 21 does in "15 Mar, 21".

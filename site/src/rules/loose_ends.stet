@@ -1,19 +1,21 @@
 // Finds what a key couldn't put back in a draft, because the editor changed it or made it up.
-import ./dates
+import ./date_scraps
+import ./dates { WrittenDate }
 import ./key { Entry }
 import ./key_file { KeyFile }
+import ./named_dates
 import ./prose { Prose, Span, is_all_capitals }
 import ./spellings
 
-// Each case but the last has what the text probably stands for.
-pub type Guess = altered_stand_in(Text) | new_date(Text) | unknown
+// The first two cases have what the text probably stands for.
+pub type Guess = altered_stand_in(Text) | new_date(Text) | part_of_date | unknown
 
 pub data LooseEnd { span: Span, text: Text, guess: Guess }
 
 pub fn LooseEnd.suggestion(self) -> Str? {
   match @guess {
     :altered_stand_in(real) | :new_date(real) => real
-    :unknown => none
+    :part_of_date | :unknown => none
   }
 }
 
@@ -23,18 +25,29 @@ pub fn find(text: Str, settled: [Span], file: KeyFile) -> List<LooseEnd> {
   novel = (bracketed(text) + unbracketed_labels(text, file.key.entries)).filter(
     span => not file.key.document.contains(text[span.start..span.end])
   )
-  shown = dates_never_hidden(file)
-  new_dates = dates.find(Prose(text), file.order)
-    .map(date => date.span)
-    .filter(span => not shown.has(text[span.start..span.end]))
-  proposed = novel + new_dates
+  prose = Prose(text)
+  original = Prose(file.key.document)
+  original_dates = dates.find(original, file.order)
+  shown = dates_never_hidden(original, original_dates, file)
+  written_dates = dates.find(prose, file.order)
+  date_spans = written_dates.map(date => date.span)
+  new_dates = date_spans.filter(span => not shown.has(prose.at(span)))
+  parts = written_dates
+      .filter(date => not date.span.is_clear_of(settled))
+      .flat_map(date => added_to_stand_ins(prose, date_scraps.around(prose, date), settled, file))
+    + new_years(prose.without(date_spans), original, original_dates)
+  proposed = novel + new_dates + parts
 
   var taken = settled.list(), found = List<LooseEnd>()
   for span in proposed {
     if taken.any(other => other.overlaps(span)) { continue }
     taken.push(span)
     written = text[span.start..span.end]
-    found.push(LooseEnd { span, text: written, guess: guess(written, file) })
+    found.push(LooseEnd {
+      span,
+      text: written,
+      guess: guess(written, file) else if parts.has(span) { :part_of_date } else { :unknown },
+    })
   }
 
   found.sorted_by(end => end.span.start)
@@ -42,13 +55,44 @@ pub fn find(text: Str, settled: [Span], file: KeyFile) -> List<LooseEnd> {
 
 // A key that was saved before the page read dates such as 12.3.21 has no entry for them. They went
 // out real, so they mustn't be shifted back.
-fn dates_never_hidden(file: KeyFile) -> Set<Text> {
-  original = Prose(file.key.document)
+fn dates_never_hidden(original: Prose, original_dates: [WrittenDate], file: KeyFile) -> Set<Text> {
   hidden = Set.of(file.key.entries.map(entry => entry.original))
-  written = dates.find(original, file.order)
-    .filter(date => date.precision == :full)
-    .map(date => "{original.at(date.span)}")
+  written =
+    original_dates.filter(date => date.precision == :full).map(date => "{original.at(date.span)}")
   Set.of(written.filter(text => not hidden.has(text)))
+}
+
+// "[14 January] 2020" is restored as "9 March 2020", whose year is still on the shifted calendar.
+// Returns the editor's own stretches of such a date.
+fn added_to_stand_ins(prose: Prose, date: Span, settled: [Span], file: KeyFile) -> List<Span> {
+  if file.key.document.contains(prose.at(date)) { return [] }
+  var added = List<Span>(), is_running = false
+  for at in prose.words_before(date.start)..prose.words_before(date.end) {
+    if not prose.words[at].span.is_clear_of(settled) {
+      is_running = false
+    } else if not named_dates.is_link(prose, at) and not prose.is_one_of(at, ["the", "day", "of"]) {
+      span = prose.words[at].span
+      if is_running {
+        added[added.size - 1] = Span { ..added[added.size - 1], end: span.end }
+      } else {
+        added.push(span)
+      }
+
+      is_running = true
+    }
+  }
+
+  added
+}
+
+// A year that the copy never showed by itself was likely taken from the shifted dates.
+fn new_years(undated: Prose, original: Prose, original_dates: [WrittenDate]) -> List<Span> {
+  if original_dates.is_empty() { return [] }
+  shown =
+    Set.of(original.without(original_dates.map(date => date.span)).words.map(word => word.text))
+  undated.words
+    .filter(word => word.text.to_int() is some(1900..=2099) and not shown.has(word.text))
+    .map(word => word.span)
 }
 
 // Each pair of square brackets that has no others inside it.
@@ -90,7 +134,7 @@ fn whole_word_spans(text: Str, words: Str) -> List<Span> {
   spans
 }
 
-fn guess(written: Str, file: KeyFile) -> Guess {
+fn guess(written: Str, file: KeyFile) -> Guess? {
   words = spellings.words_of(written)
   alike = file.key.entries.filter(entry => spellings.words_of(entry.stand_in) == words)
   if alike.first() is some(first) and alike.all(entry => entry.owner == first.owner) {
@@ -103,6 +147,6 @@ fn guess(written: Str, file: KeyFile) -> Guess {
   match dates.find(Prose(inside), file.order) {
     [date] if date.span.size() == inside.size =>
       :new_date(date.rewrite(day => file.shift.undo(day)))
-    else => :unknown
+    else => none
   }
 }

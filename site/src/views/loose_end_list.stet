@@ -35,5 +35,6 @@ pub view LooseEndList(loose_ends: List<LooseEnd>) {
 table explanation(guess: Guess) -> Str {
   :altered_stand_in(_) => "This looks like a stand-in that was retyped."
   :new_date(_)         => "This date is new. If it was counted from the shifted ones, it needs shifting back."
+  :part_of_date        => "This may be part of a shifted date. Check it, and correct it in the draft."
   :unknown             => "This isn't in the key, or in your original."
 }
