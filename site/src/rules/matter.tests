@@ -16,3 +16,22 @@ test "choices last through an edit, but not into another document" {
   matter.set_document("York\n06/07/2021")
   expect matter.order is none and matter.kept.is_empty()
 }
+
+test "a heading that two documents share doesn't carry one's choices into the other" {
+  var matter = Matter(shift.pick(0))
+  matter.set_document("CASE SUMMARY\nIto denies it.\nThe Boston lease was signed on 04/01/2021.")
+  (matter.order, matter.kept) = (:month_first, ["boston"])
+  matter.answer(Span { start: 13, end: 16 }, :means([1]))
+  matter.set_document(
+    "CASE SUMMARY\nShe fell on 25/03/2021, and was seen on 01/04/2021.\nIto denies it."
+  )
+  expect (matter.order, matter.kept, matter.answers) == (none, [], [])
+}
+
+test "choices last through an edit to a document that's all one paragraph" {
+  var matter = Matter(shift.pick(0))
+  matter.set_document("The Boston lease was signed on 04/01/2021.")
+  (matter.order, matter.kept) = (:month_first, ["boston"])
+  matter.set_document("The Boston leases were signed on 04/01/2021.")
+  expect matter.order == some(:month_first) and matter.kept == ["boston"]
+}
