@@ -35,3 +35,36 @@ test "choices last through an edit to a document that's all one paragraph" {
   matter.set_document("The Boston leases were signed on 04/01/2021.")
   expect matter.order == some(:month_first) and matter.kept == ["boston"]
 }
+
+// Whether the order, the kept words and an answer on the first line outlast this change.
+fn lasting(before: Str, after: Str) -> (Bool, Bool, Bool) {
+  var matter = Matter(shift.pick(0))
+  matter.set_document(before)
+  (matter.order, matter.kept) = (:month_first, ["boston"])
+  matter.answer(Span { start: 0, end: 3 }, :leave)
+  matter.set_document(after)
+  (matter.order is not none, not matter.kept.is_empty(), not matter.answers.is_empty())
+}
+
+fn story(name: Str, paragraphs: Int) -> Text {
+  List.filled_by(paragraphs, i => "{i}. This is what happened next, as told by {name}.\n").join("")
+}
+
+test "no choice passes to a document that only shares its headings" (old_size: u8, new_size: u8) {
+  (before, after) = (story("Ann", 2 + old_size % 9), story("Bob", 2 + new_size % 9))
+  expect lasting("Ito v Bell\n{before}Signed", "Ito v Bell\n{after}Signed") == (false, false, false)
+}
+
+test "every choice outlasts typing, adding, cutting and reordering" (size: u8, at: u16) {
+  (head, body) = ("Ito v Bell\n", story("Ann", 1 + size % 9))
+  cut = Int(at) % body.size
+  for edited in [
+    "{body[..cut]}x{body[cut..]}",
+    body[..cut] + body[cut + 1..],
+    body + story("Bob", 20),
+    "",
+    body.lines().reversed().map(line => "{line}").join("\n"),
+  ] {
+    expect lasting(head + body, head + edited) == (true, true, true)
+  }
+}
