@@ -26,11 +26,30 @@ pub fn Matter.new(shift: Shift) -> Matter { Matter { shift } }
 
 pub fn Matter.set_document(edit self, document: Str) {
   // What was decided about one document mustn't be taken for granted in the next.
-  lines = Set.of(document.lines().filter(line => not line.is_blank()).map(line => "{line}"))
-  if not @document.lines().any(line => lines.has(line)) { (@order, @kept) = (none, []) }
+  if not is_edit_of(@document, document) { (@order, @kept, @answers) = (none, [], []) }
 
   @answers = answers.carry_over(@answers, @document, document)
   @document = document
+}
+
+// Whether most of the text is still there, or most of what's left was there before. A shared
+// heading isn't enough.
+fn is_edit_of(before: Str, after: Str) -> Bool {
+  new_lines = Set.of(after.lines())
+  shared = Set.of(before.lines()).keys().filter(line => new_lines.has(line)).sum(line => line.size)
+  shared * 2 > min(before.size, after.size) or unchanged_ends(before, after) * 2 > before.size
+}
+
+// How many bytes are the same at the front and at the back.
+fn unchanged_ends(before: [u8], after: [u8]) -> Int {
+  limit = min(before.size, after.size)
+  var front = 0, back = 0
+  while front < limit and before[front] == after[front] { front += 1 }
+  while front + back < limit and before[before.size - 1 - back] == after[after.size - 1 - back] {
+    back += 1
+  }
+
+  front + back
 }
 
 // Replaces the party that has this one's id. If there's none, this one is added under a new id.

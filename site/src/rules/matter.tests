@@ -47,7 +47,7 @@ fn lasting(before: Str, after: Str) -> (Bool, Bool, Bool) {
 }
 
 fn story(name: Str, paragraphs: Int) -> Text {
-  List.filled_by(paragraphs, i => "{i}. This is what happened next, as told by {name}.\n").join("")
+  List.filled_by(paragraphs, i => "{"{name} ".repeat(12)}{i}.\n").join("")
 }
 
 test "no choice passes to a document that only shares its headings" (old_size: u8, new_size: u8) {
