@@ -115,3 +115,20 @@ test "an American file from Windows keeps its line ends and its order of dates" 
     "Change it to “{real.month.zero_pad(2)}/{real.day.zero_pad(2)}/{real.year}”"
   )
 }
+
+test "a pasted copy of a file with mixed line ends is restored exactly" {
+  set_time_limit(120s)
+  document = "Signed 25/03/2021.\r\nPaid.\nFiled.\r\n"
+  tab = open_tab("/")
+  tab.add_file("case.txt", "text/plain", document.bytes)
+  tab.drop_files(css(".editor"), ["case.txt"])
+  expect becomes_true(5s, () => tab.is_visible("Review the disguise"))
+  tab.click(role(:tab, "Send"))
+  tab.click("Save the key")
+  tab.click("Download it")
+  disguised = tab.downloads().last()?.text() else ""
+  tab.click(role(:tab, "Restore"))
+  tab.paste(css("textarea"), disguised.replace("\r", ""))
+  tab.click("Download it")
+  expect tab.downloads().last()?.text() == document
+}
