@@ -111,6 +111,22 @@ test "any paragraphs of a pasted copy come back exactly, in any order, from the 
   expect restored.loose_ends.all(end => end.text.starts_with("[{line_end}"))
 }
 
+table LineEnd | bytes: Str {
+  unix        | "\n"
+  windows     | "\r\n"
+  old_mac     | "\r"
+}
+
+test "an unedited copy gives the original, whatever is done to its line ends on the way" (
+  lines: List<(Paragraph, LineEnd)>,
+  returned_end: LineEnd,
+) {
+  document = lines.map(((paragraph, end)) => "{paragraph.real}{end.bytes}").join("")
+  (disguised, file) = send(document)
+  draft = disguised.replace("\r\n", "\n").replace("\r", "\n").replace("\n", returned_end.bytes)
+  expect of(with_line_ends_of(document, draft), file).finish([]) == document
+}
+
 // `real` is what it becomes if its guess is accepted.
 table Slip    | typed: Str           | real: Str {
   lowered     | "[tenant]"           | "Anna Ito"
