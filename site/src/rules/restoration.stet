@@ -5,10 +5,15 @@ import ./loose_ends { LooseEnd }
 import ./prose { Prose, Span }
 
 // `text` is the draft with its stand-ins restored, and the spans are in that.
-pub data Restoration { text: Text, put_back: List<(Span, Entry)>, loose_ends: List<LooseEnd> }
+pub data Restoration {
+  original: Text,
+  text: Text,
+  put_back: List<(Span, Entry)>,
+  loose_ends: List<LooseEnd>,
+}
 
 pub fn of(draft: Str, file: KeyFile) -> Restoration {
-  claim result.text == file.key.restore(draft)
+  claim result.text == file.key.restore(draft) and result.original == file.key.document
 
   var text = "", put_back = List<(Span, Entry)>()
   for piece in file.key.restore_pieces(draft) {
@@ -20,6 +25,7 @@ pub fn of(draft: Str, file: KeyFile) -> Restoration {
   }
 
   Restoration {
+    original: file.key.document,
     text,
     put_back,
     loose_ends: loose_ends.find(text, put_back.map(((span, _)) => span), file),
@@ -28,8 +34,11 @@ pub fn of(draft: Str, file: KeyFile) -> Restoration {
 
 // The finished document. A guess is only used for the loose ends whose text is in `accepted`.
 pub fn Restoration.finish(self, accepted: [Text]) -> Text {
-  claim if accepted.is_empty() { result == @text }
+  claim if accepted.is_empty() {
+    result == if @is_unedited() { @original } else { @text }
+  }
 
+  if @is_unedited() { return @original }
   var text = "", done = 0
   for end in @loose_ends {
     if not accepted.has(end.text) { continue }
@@ -39,6 +48,11 @@ pub fn Restoration.finish(self, accepted: [Text]) -> Text {
 
   text + @text[done..]
 }
+
+// Pasting or saving a copy may change its line ends, which is no edit.
+fn Restoration.is_unedited(self) -> Bool { with_newlines(@text) == with_newlines(@original) }
+
+fn with_newlines(text: Str) -> Text { text.replace("\r\n", "\n").replace("\r", "\n") }
 
 // Every key has a [Claimant], so another case's key would put the wrong names in without a hitch.
 // The signs of one are prose that isn't the original's, or bracketed dates that it doesn't know.

@@ -28,8 +28,8 @@ pub view Restore() {
       >
         <SampleEdit/>
       </Paper>
-      if returned.restored is some(restored) and keyring.held is some(file) {
-        <RestoredSheet restored={restored} original={file.key.document} finished={@finished}/>
+      if returned.restored is some(restored) {
+        <RestoredSheet restored={restored} finished={@finished}/>
       }
     </div>
     <aside class="follows">

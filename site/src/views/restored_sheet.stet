@@ -10,7 +10,7 @@ import ./inks
 
 type Mark = put_back(Entry) | loose(LooseEnd)
 
-pub view RestoredSheet(restored: Restoration, original: Str, finished: Str) {
+pub view RestoredSheet(restored: Restoration, finished: Str) {
   var shows_changes = false
   live marks = restored.put_back.map(((span, entry)) => (span, Mark.put_back(entry)))
     + restored.loose_ends.map(end => (end.span, Mark.loose(end)))
@@ -30,7 +30,7 @@ pub view RestoredSheet(restored: Restoration, original: Str, finished: Str) {
     if @shows_changes {
       <diff_view.Prose
         class="changes"
-        before={paragraphs(original)}
+        before={paragraphs(restored.original)}
         after={paragraphs(finished)}
         whole_text={true}
       />
