@@ -1,4 +1,4 @@
-import test_tabs { css, open_blank_tab, open_tab }
+import test_tabs { BrowserTab, css, open_blank_tab, open_tab }
 import ./helpers { add_party, answer_sample, choose, open_sample }
 import ./rules/sample
 
@@ -98,6 +98,26 @@ test "names in the document are offered as parties" {
   tab.click("Defendant")
   tab.click("Save party")
   expect tab.texts(css(".suggestions button")) == ["Anna Ito"]
+}
+
+// The fields that a browser's spelling checker would read, and might send to another site.
+fn spellchecked(tab: BrowserTab) -> Int {
+  fields = ":is(textarea, input:not([type=file], [type=checkbox], [type=hidden]))"
+  tab.count(css("{fields}:not([spellcheck=false], [spellcheck=false] *)"))
+}
+
+test "no field on any step is read by the spelling checker" {
+  set_time_limit(120s)
+  tab = open_sample()
+  tab.click("Add a party")
+  expect spellchecked(tab) == 0
+  tab.click("Cancel")
+  tab.click("Review the disguise")
+  answer_sample(tab)
+  for button in ["Get it ready to send", "Save the key", "When it comes back, restore it"] {
+    tab.click(button)
+    expect spellchecked(tab) == 0
+  }
 }
 
 test "a long document stays workable" {
