@@ -8,5 +8,6 @@
   %SCRIPTS%
   %STYLES%
 </head>
-<body></body>
+<!-- A spelling checker may send what it reads to another site. -->
+<body spellcheck="false"></body>
 </html>

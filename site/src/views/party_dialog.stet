@@ -50,12 +50,7 @@ view PartyForm(party: Party) {
       </div>
       <label>
         "Full name"
-        <input
-          autocomplete="off"
-          spellcheck="false"
-          autofocus={party.name.is_empty()}
-          value={edit @draft.name}
-        />
+        <input autocomplete="off" autofocus={party.name.is_empty()} value={edit @draft.name}/>
       </label>
       <label>
         "Role"
@@ -74,7 +69,7 @@ view PartyForm(party: Party) {
       </div>
       <label>
         "Address (optional)"
-        <input autocomplete="off" spellcheck="false" value={edit @draft.address}/>
+        <input autocomplete="off" value={edit @draft.address}/>
       </label>
       <Aliases aliases={edit @draft.aliases}/>
       if @problem is some(message) { <p class="alert danger" role="alert">{message}</p> }

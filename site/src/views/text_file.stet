@@ -43,11 +43,9 @@ pub view Paper(
         <Icon name={icons.folder_open}/>"Open a text file"
       </uploads.FileButton>
     </header>
-    // A spelling checker may send what it reads to another site.
     <textarea
       aria-label={label}
       placeholder={placeholder}
-      spellcheck="false"
       value={text}
       on.input={on.type(value)}
     ></textarea>
