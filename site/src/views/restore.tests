@@ -92,6 +92,20 @@ test "the sample goes there and back, and its loose ends wait to be accepted" {
   expect tab.is_visible("Open a key") and tab.value(css("textarea")) == ""
 }
 
+test "correcting the draft keeps the guesses that were accepted, and another key forgets them" {
+  set_time_limit(120s)
+  (disguised, key) = send(original)
+  tab = open_tab("/", browser: "later")
+  tab.click(role(:tab, "Restore"))
+  open_key(tab, key)
+  tab.type(css("textarea"), "{disguised}\n[tenant] is right..")
+  tab.click("Change it to “Anna Ito”")
+  tab.press_in(css("textarea"), "backspace")
+  expect tab.texts(css(".restored")).last() == "Anna Ito is right."
+  open_key(tab, send("Anna Ito slipped.").1)
+  expect tab.texts(css(".restored")).last() == "[tenant] is right."
+}
+
 test "an American file from Windows keeps its line ends and its order of dates" {
   set_time_limit(120s)
   document = "Signed 03/25/2021.\r\nPaid 04/01/2021.\r\n"
