@@ -1,5 +1,6 @@
 // The draft that has come back, and what has been decided about it.
 import ./keyring
+import ./rules/matter
 import ./rules/restoration { Restoration }
 
 pub var draft = ""
@@ -13,14 +14,18 @@ pub live restored: Restoration? = if keyring.held is some(file) and not @draft.i
   none
 }
 
-// A guess that suited one draft or key may not suit the next.
+// A guess that suited one key may not suit the next.
 task forget_guesses {
-  restart on @draft, keyring.held
+  restart on keyring.held
 
   @accepted = []
 }
 
-pub fn set_draft(text: Str) { @draft = text }
+// The guesses outlast a correction, but don't pass to another draft.
+pub fn set_draft(text: Str) {
+  if not matter.is_edit_of(@draft, text) { @accepted = [] }
+  @draft = text
+}
 
 pub fn set_accepted(text: Str, is_accepted: Bool) {
   if is_accepted { @accepted.push_unique(text) } else { @accepted.retain(other => other != text) }

@@ -34,7 +34,7 @@ pub fn Matter.set_document(edit self, document: Str) {
 
 // Whether most of the text is still there, or most of what's left was there before. A shared
 // heading isn't enough.
-fn is_edit_of(before: Str, after: Str) -> Bool {
+pub fn is_edit_of(before: Str, after: Str) -> Bool {
   new_lines = Set.of(after.lines())
   shared = Set.of(before.lines()).keys().filter(line => new_lines.has(line)).sum(line => line.size)
   shared * 2 > min(before.size, after.size) or unchanged_ends(before, after) * 2 > before.size
