@@ -86,6 +86,13 @@ test "a detail is hidden whole, and takes no other words with it" {
   }
 }
 
+test "an email address, a phone number and a date each end where a reader would end them" {
+  expect sent("ana@x.example--she said") == "[Email 1]--she said"
+  expect sent("ana@x.example--bo@x.example") == "[Email 1]--[Email 2]"
+  expect sent("Ring +49 30 123 4567 89.") == "Ring [Phone 1]."
+  expect sent("2021-03-01, March 9 and the 12 men") == "[2020-01-06], [January 14] and the 12 men"
+}
+
 // `label` is what the stand-in says, apart from any number.
 table Neighbor     | words: Str                 | label: Str {
   full_name        | "Margaret Okafor"          | "Claimant"

@@ -351,6 +351,7 @@ test "however a party is written, a namesake that's built on it is asked about" 
 test "a date, a title or another party beside a whole name doesn't make it someone else's" {
   front = each("On 9 March ", "On Monday ", "Mrs ", "Mr Okafor and Mrs ", "Daniel Okafor\t")
   expect shown("{front}Margaret Okafor came.", okafors).last() == "[Party1]"
+  expect shown("{front}Margaret Okafor MD FRCS came.", okafors).last() == "[Party1]"
 }
 
 test "no common abbreviation is taken for a party's initials" {
