@@ -90,10 +90,18 @@ fn postcode_end(prose: Prose, first: Int) -> Int? {
 
 fn email_end(prose: Prose, first: Int) -> Int? {
   // Only the first word of an address is tried, so a long run isn't read again for each word.
-  if first > 0 and is_in_email(prose, first) { return none }
-  var end = first + 1
-  while end < prose.words.size and is_in_email(prose, end) { end += 1 }
-  if prose.words[first + 1..end].any(word => word.gap == "@") { end } else { none }
+  if first > 0 and prose.words[first].gap.size <= 1 and is_in_email(prose, first) { return none }
+  var end = first + 1, has_domain = false
+  while end < prose.words.size and is_in_email(prose, end) {
+    gap = prose.words[end].gap
+
+    // After the domain, "--" is a dash.
+    if has_domain and gap.size > 1 { break }
+    if gap == "@" { has_domain = true }
+    end += 1
+  }
+
+  if has_domain { end } else { none }
 }
 
 // Whether this word could be in one email address with the word before.
@@ -121,10 +129,13 @@ fn phone_end(prose: Prose, first: Int) -> Int? {
   if groups.first_items(3) == [3, 3, 4] { first + 3 } else { none }
 }
 
-// As the 3 does in "0113 496 0123 3 times", "01 23 45 67 89 3 Mill Lane" and "01 23 45 67 89 3
-// May".
+// As the 3 does after a phone number in "3 times", "3 Mill Lane" and "3 May".
 fn begins_something_else(prose: Prose, at: Int) -> Bool {
-  is_count = prose.words[at].text.size <= 2 and prose.words[at - 1].text.size > 2
+  is_count = prose.words[at].text.size <= 2
+    and prose.words[at - 1].text.size > 2
+    and prose.words.get(at + 1) is some(next)
+    and next.follows_space()
+    and not next.is_number()
   prose.words[at].follows_space()
     and (is_count
       or street_end(prose, at) is not none

@@ -92,12 +92,13 @@ pub fn follows_apostrophe(word: Word) -> Bool {
   word.gap is "'" | "’" and word.is_capitalized() and not word.is_letter()
 }
 
-// A whole name often has a date beside it, or the next party in a list.
+// A whole name often has a date or a degree beside it, or the next party in a list.
 fn adds_to_name(prose: Prose, at: Int, parties: [Party], is_whole: Bool) -> Bool {
   word = prose.words[at]
   if not is_name(word, parties) { return false }
   not is_whole
     or not (named_dates.is_month(prose, at)
+      or vocabulary.is_honor(word.folded)
       or parties.any(party => spellings.words_of(party.name).has(word.folded)))
 }
 
@@ -136,8 +137,7 @@ fn is_introduced(prose: Prose, at: Int) -> Bool {
     and not (at > 1 and prose.words[at - 2].is_letter())
 }
 
-// In small letters, such a word is only a name after a title, and may not be one even in "miss
-// work".
+// Such a word is only a name after a title, and may not be one even then, as in "ms may recur".
 pub fn is_plain_word(word: Word) -> Bool {
   not has_capital(word.text)
     and (word.is_letter()

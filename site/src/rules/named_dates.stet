@@ -169,7 +169,15 @@ pub fn is_link(prose: Prose, at: Int) -> Bool {
 fn Reading.read_another_day(edit self, prose: Prose) -> Bool {
   has_word = is_link(prose, @next)
   var at = if has_word { @next + 1 } else { @next }
-  if has_word and prose.is_one_of(at, ["the"]) and prose.words[at].mark().is_empty() { at += 1 }
+
+  // Only a month still to come shows that "and the 12" is a day.
+  if has_word
+      and @month == 0
+      and prose.is_one_of(at, ["the"])
+      and prose.words[at].mark().is_empty() {
+    at += 1
+  }
+
   word = prose.words.get(at) else return false
   day = day_of_month.read(prose, at) else return false
   is_linked = if has_word {

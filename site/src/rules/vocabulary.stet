@@ -7,9 +7,9 @@ const titles = set_of("""
   officer sergeant sgt constable inspector detective captain attorney
   """)
 
-const name_suffixes = set_of("""
-  jr sr junior senior ii iii iv esq kc qc md phd cbe obe mbe frcp frcs mrcgp mrcp rn
-  """)
+const generations = set_of("jr sr junior senior ii iii iv")
+
+const honors = set_of("esq kc qc md phd cbe obe mbe frcp frcs mrcgp mrcp rn")
 
 const particles = set_of("van von der den de del della di da dos du la le el al bin ibn ten ter st")
 
@@ -72,7 +72,9 @@ const time_words = set_of("""
 
 pub fn is_title(word: Str) -> Bool { titles.has(word) }
 
-pub fn is_name_suffix(word: Str) -> Bool { name_suffixes.has(word) }
+pub fn is_name_suffix(word: Str) -> Bool { generations.has(word) or is_honor(word) }
+
+pub fn is_honor(word: Str) -> Bool { honors.has(word) }
 
 // These are titles or suffixes, and are also what some people are called.
 pub fn is_also_name(word: Str) -> Bool { word is "justice" | "junior" | "senior" }
