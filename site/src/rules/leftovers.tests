@@ -24,3 +24,8 @@ test "a phrase is listed once, without the places that are already covered" {
   found = find(Prose("Leeds, LEEDS, Leeds"), [Span { start: 14, end: 19 }])
   expect found.map(leftover => leftover.spans.map(span => span.start)) == [[0, 7]]
 }
+
+test "a phrase doesn't begin with the s of a possessive" {
+  expect leftovers_in("the wife's2021 note") == ["2021"]
+  expect leftovers_in("THE COURT'S Leeds office") == ["Leeds"]
+}
