@@ -35,7 +35,7 @@ pub fn find(prose: Prose, covered: [Span], shifted: [WrittenDate] = []) -> List<
 // The position after the last word of a phrase that begins at `first`, if it's worth a look.
 fn phrase_end(prose: Prose, first: Int, is_free: [Bool], shifted: [WrittenDate]) -> Int? {
   word = prose.words[first]
-  if not is_free[word.span.start] { return none }
+  if not is_free[word.span.start] or prose.is_possessive_ending(first) { return none }
 
   // What's taken for a clause's number may have been a date.
   if numeric_dates.is_clause_number(prose, first) {

@@ -161,8 +161,7 @@ fn fits(prose: Prose, first: Int, spelling: Spelling) -> Bool {
     if i > 0 and not can_join(words[i - 1], word, spelling.marks[i], spelling.form) { return false }
   }
 
-  // The "S" of "OKAFOR'S" doesn't begin anyone's name.
-  if first > 0 and words[0].folded == "s" and words[0].gap is "'" | "’" { return false }
+  if prose.is_possessive_ending(first) { return false }
 
   // The "O" of "O'Brien" doesn't end anyone's name.
   runs_on = prose.words.get(end) is some(next) and doubts.follows_apostrophe(next)

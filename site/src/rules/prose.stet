@@ -138,6 +138,11 @@ pub fn Prose.is_one_of(self, at: Int, choices: [Str]) -> Bool {
   @words.get(at) is some(word) and choices.has(word.folded)
 }
 
+// The "S" of "OKAFOR'S" doesn't begin anyone's name.
+pub fn Prose.is_possessive_ending(self, at: Int) -> Bool {
+  at > 0 and @words[at].folded == "s" and @words[at].gap is "'" | "’"
+}
+
 // Whatever follows "Mr" is a name, however ordinary a word it is.
 pub fn Prose.follows_honorific(self, at: Int) -> Bool {
   @is_one_of(at - 1, ["mr", "mrs", "ms", "miss", "dr"]) and @words[at].gap is " " | ". "
