@@ -152,6 +152,7 @@ fn find_matches(prose: Prose, known: [Spelling], typed: [TypedName], taken: [Spa
 }
 
 fn fits(prose: Prose, first: Int, spelling: Spelling) -> Bool {
+  require not spelling.words.is_empty()
   claim if result { are_at(spelling.words, prose, first) }
 
   end = first + spelling.words.size
