@@ -5,6 +5,14 @@ A web page that swaps the people and dates in a document for stand-ins, so that 
     Dr Reyes saw Ms Okafor on 9 March 2021.
     Dr [Surgeon surname] saw Ms [Claimant surname] on [2 May 2017].
 
+## Questions for the owner
+
+- **Should every initial before a shared surname be asked about?** "D. Okafor" goes to Daniel unasked after a title, a full stop, a comma or a word such as "by", so "a grade of D. Okafor appealed" is misread. So is a first name that only happens to come before the surname, as in "she told Margaret Okafor was late", or at the end of the line above. Asking each time would close both, at the cost of a question for most mentions.
+- **Should a birth on 25/07/38 be read as 1938?** Two-digit years are 1940 to 2039, as you specified, so its gaps are a century out. The page could ask about any date in the future.
+- **Should "22 to 25/03/2021", "15 Mar, 21" and "caesarean section 12.3.21" be shifted?** Your rules for short dates leave the 22, the 21 and the 12.3.21 real. They're listed under "Still showing", where they can be hidden but not shifted.
+- **Should anything unchecked under "Still showing" stop the copy?** It only gets a warning.
+- **Should a firm count as sharing a surname?** Beside Baker Jones LLP, "Jones" goes to Anna Jones unasked, since only a firm's first words are taken for its short name.
+
 ## Using it
 
 Run `stet run --watch`, open the address that it prints, and press **Try a sample case**. `stet release` writes the site to site/dist.
@@ -12,22 +20,22 @@ Run `stet run --watch`, open the address that it prints, and press **Try a sampl
 1. **Parties.** Paste the document, and give each party's name and role. The page gathers their surnames, initials, possessives and addresses.
 2. **Review.** Say who is meant wherever that's in doubt. Hide or keep the capitalized words, years and references that are left.
 3. **Send.** Save the key, which unlocks the copy. Send the copy, and never the key.
-4. **Restore.** Open the key, and paste the returned draft. You can see what the expert changed. A retyped stand-in or a new date is flagged, with a guess that's only used if you accept it.
+4. **Restore.** Open the key, and paste the returned draft. You can see what the expert changed. A retyped stand-in or a new date is flagged, with a guess that's only used if you accept it. A new year, or a day or year that's added to a stand-in, is flagged for you to correct in the draft.
 
 ## The rules that it keeps
 
 | Rule | Proved | Only tested |
 |-|-|-|
-| The copy hides what was found. | The copy is the original with each name, date and detail that was found replaced by its stand-in, and every other byte as it was. Only a name that you've said to leave stays. A name's stand-in has its party's role and the page's own words, and nothing else. A detail's has its kind and a number. | Finding the names and details, and choosing between two that overlap. Listing what's still showing, and warning of a role that has a name in it. |
-| Restoring an unedited copy gives the original exactly. | For any document, parties and answers, the copy's key restores it byte for byte. The key reads back unchanged from its file's text. | Copying, pasting and downloading, and putting back the Windows line ends that a paste drops. |
+| The copy hides what was found. | The copy is the original with each name, date and detail that was found replaced by its stand-in, and every other byte as it was. Only a name that you've said to leave stays. The stand-in for one party's name has its role and the page's own words, and nothing else. A detail's has its kind and a number. | Finding the names and details, and choosing between two that overlap. The stand-in for a name that means several parties. Listing what's still showing, and warning of a role that has a name in it. |
+| Restoring an unedited copy gives the original exactly. | For any document, parties and answers, the copy's key restores it byte for byte. A draft that restores to the original but for its line ends gives the original. The key reads back unchanged from its file's text. | Copying, pasting and downloading, and putting back the Windows line ends that a paste drops from an edited draft. |
 | Paragraphs can move. | The text on each side of a line break is restored without regard to the other. With no guess accepted, none is used. | Flagging what the editor retyped or added, using just the guesses that were accepted, and noticing a wrong key, which is a guess. |
-| Different people never share a stand-in. | In the copy, mentions that are assigned to different parties have different stand-ins, and the key gives each stand-in one owner. No two parties have the same label. | Assigning each mention to the right party, and noticing a namesake who isn't listed. |
+| Different people never share a stand-in. | In the copy, mentions that are assigned to different parties have different stand-ins, and the key gives each stand-in one owner. No two parties have the same label. | Assigning each mention to the right party, and noticing a namesake who isn't listed. That two owners' stand-ins differ by more than the number of a spelling. |
 | The days between two full dates are kept. | Every full date that's read is replaced, unless it's inside what's taken for an email address. Each date's stand-in is its days moved back by the one shift, which is at least 364 days and keeps every interval and weekday. The day, month and year that are written are the moved day's. Two digits are read as a year from 1940 to 2039, and a full date is only written with two in those years. | Finding the dates, reading the right day from each, and asking for the order of figures. That a full date is written with all three parts, with nothing real between them. Hiding the email address that has a date in it. |
-| A shared surname is never assigned silently. | A mention is open until there's an answer for that very mention if its words are the surname of two listed people, or come anywhere in the names or other names of two, as those were typed. So this doesn't rely on telling which part is the surname. There's no copy to send while one is open. | Finding the mentions, splitting text into words and ignoring case and accents, asking about a plural such as "the Okafors", and keeping answers with their lines when the text is edited. |
+| A shared surname is never assigned silently. | A mention is open until there's an answer for that very mention if its words are the surname of two listed people, or come anywhere in the names or other names of two, as those were typed. So this doesn't rely on telling which part is the surname. There's no copy to send while one is open. | Finding the mentions, and so whether the letter or word before a surname is part of the name. Splitting text into words and ignoring case and accents, asking about a plural such as "the Okafors", and keeping answers with their lines when the text is edited. |
 
 The proofs are about calls that return, and don't rule out a panic. Generated tests look for those. A key that's opened is checked then, and refused if a stand-in has two meanings or is in its original. What the page draws, and which text its buttons hand over, are only tested. The compiler checks that the page's Stet code makes no requests and has no links or images to load (package.stet).
 
-Finding things is guesswork that no proof covers, so three sets of tests build a document from parts whose meaning they know, and read the copy without the page's code. chronologies.tests draws dates in 13 forms, case_files.tests puts those among names, addresses and phone numbers, and casts.tests draws the parties and how each was listed.
+Finding things is guesswork that no proof covers, so three sets of tests build a document from parts whose meaning they know, and read the copy without the page's code. chronologies.tests draws dates in 14 forms, case_files.tests puts those among names, addresses and phone numbers, and casts.tests draws the parties and how each was listed.
 
 ## What to know before relying on it
 
@@ -35,9 +43,12 @@ Finding things is guesswork that no proof covers, so three sets of tests build a
 - **It knows English prose, as plain text.** It has no Word or PDF import, and keeps no formatting.
 - **The key isn't encrypted,** and holds the whole original. Keep it as you'd keep the case file.
 - **Work in progress is in the tab's session storage.** It outlasts a reload, and goes when the tab is closed or you press Start over, though a browser that reopens closed tabs may bring it back. After a reload, open the key and the draft again.
-- **Every date that's found is shifted,** even a statute's, since one exception would break the intervals. The shift is one to six years back, in whole weeks, so a reader who knows one real date can work out the rest. A date with no day or no year is shifted approximately. A bare year is flagged and not shifted.
+- **Your choices last while most of the text is the same.** Pasting another document over it forgets the answers, the kept words and the order of dates. Two that are mostly one template count as the same, so press Start over between cases. An answer is also forgotten if its own line changes.
+- **Every date that's found is shifted,** even a statute's, since one exception would break the intervals. The shift is one to six years back, in whole weeks, so a reader who knows one real date can work out the rest. A date with no day or no year is shifted approximately, unless the other end of its period has the year, as in "28 December to 3 January 2021". A bare year is flagged and not shifted.
 - **03/04/2021 is read in the order that the document's other dates show.** If they don't show one, you're asked. A date such as 25.3.21, with full stops, a two-digit year and a one-digit figure, never shows the order.
-- **You're asked about any words that are in two people's names,** even if they aren't the surname of both, as with "Neil" beside an O'Neil, or "Smith" beside someone whose former name was Anna Smith. If no other party has it, though, that "Smith" isn't hidden, and nor is a surname that's taken for a suffix, as in Anna Senior. Each is listed under "Still showing".
+- **You're asked about any words that are in two people's names,** even if they aren't the surname of both, as with "Neil" beside an O'Neil, or "Smith" beside someone whose former name was Anna Smith. If no other party has it, that "Smith" is hidden as her short name.
+- **You're asked about a name that may be someone else's,** as in "John Daniel Okafor", "Mr Daniel", or "Mrs Daniel Okafor" beside a Mr Daniel Okafor, and about initials such as GP. A capitalized word that the page doesn't know, as in "Suddenly Daniel Okafor", is enough. With a shared surname, you're also asked about "met D. Okafor" and "in June Smith". A namesake with no such sign isn't noticed.
+- **A lone initial stays,** as in "Okafor, M." and "M. and D. Okafor", and so does a name that's run into others in small letters, as in a web address. Neither is listed.
 - **Each spelling has its own stand-in,** such as `[Claimant]`, `[Claimant surname's]` or `[Claimant, spelling 2]`. That's what lets a moved sentence come back exactly. A mention that means several parties, as "the Okafors" does, gets a stand-in of its own. A date with no year may have two, if it's written beside dates of different years.
 
 ## Dates that are written short
@@ -47,15 +58,17 @@ Each of these rules is a guess at times, so compare the copy with the original. 
 - **A two-digit year is from 1940 to 2039.** So a birth on 25/07/38 is taken for 2038, and its gaps are a century out unless you write the year in full. A full date that's shifted out of those years is given all four digits, as in `[01/06/1939]`.
 - **12.3.21 is a date if it makes a calendar day,** so the number in "item 4.2.11" is shifted too. It's left alone if it's part of a longer dotted number, such as 1.4.2.11.
 - **Such figures are a clause's number straight after** clause, paragraph, para, section, rule, article, schedule or version, singular or plural, in any case. They stay as written and are listed under "Still showing", as the real date in "caesarean section 12.3.21" would be. Only spaces may come between, on one line, so "para. 4.2.11" and the second number in "clauses 4.2.11 and 4.2.12" are shifted.
-- **Two digits after a day and a month's name are its year,** if all three are on one line with only spaces or nothing between, as in 15 Mar 21 and 15Mar21. So "On 9 March 12 people came" and "9 March 12.5 mg" are read as 2012, and the 12 is changed. In "15 Mar, 21" and "15 Mar. 21" the 21 stays as written, and isn't listed.
+- **Two digits after a day and a month's name are its year,** if all three are on one line with only spaces or nothing between, as in 15 Mar 21 and 15Mar21. So "On 9 March 12 people came" and "9 March 12.5 mg" are read as 2012, and the 12 is changed. In "15 Mar, 21" and "15 Mar. 21" the 21 stays as written, and is listed.
 - **They aren't its year if they begin a time or another date,** as in 10:15, 10.15, 10am, 10 pm, "9 March 12 April" and "9 March 12th", or if they're the day in "item 3 March 21, 2021", which "15 Mar 21, 2000 mg" is mistaken for. So "15 Mar 10 am" always has no year, while the 10 in "15 Mar 10-11 am" is taken for 2010. "15 Mar 19-28 Mar 21" is two whole dates, but "15 Mar 19-28 March 2021" is read as 15 March and a range of days, since its years are neither the same nor both short.
-- **A name can be a month.** The 21 in "15 Mar 21 April Jones" is a year if April Jones is a party, but "15 Mar 21 May left" has a 21 May in it, whoever is listed. Three figures that make a date after a month's name are that date, as in "Ms May 2/03/2021", so "March 9-10-2021" isn't read as two days in March.
-- **22-25/03/2021 is a range of days,** if a smaller day is joined by a hyphen or an en dash, with no spaces, to figures that are read day first. So "ward 3-25/03/2021" is read as one too, and so is the reference 10-11-12-13. The first number stays as written, and isn't listed, in 28-02/04/2021, in "22 - 25/03/2021" and before a date that's read month first.
+- **A name can be a month.** The 21 in "15 Mar 21 April Jones" or "15 Mar 21 May left" is a year if she's a party. "On 9 June Smith left" has a date, whoever is listed, and "Ms May 5 days later" has none. "14 May Street" is an address, unless it ends in Court, Hill or Park. Three figures that make a date after a month's name are that date, as in "Ms May 2/03/2021", so "March 9-10-2021" isn't read as two days in March.
+- **22-25/03/2021 is a range of days,** if a smaller day is joined by a hyphen or an en dash, with no spaces, to figures that are read day first. So "ward 3-25/03/2021" is read as one too, and so is the reference 10-11-12-13. The first number stays as written, and is listed, in 28-02/04/2021, in "22 - 25/03/2021" and before a date that's read month first.
 - **Two whole dates joined by a dash are two dates,** even in different forms. But four or more rising days beside a month's name, as in "9-10-11-12 March 2021" and "01-02-07-16 May 07", are a list of days.
+- **Figures that are joined to a word are still a date,** as in DOB/25/03/61, so the reference AB-10-11-12 is shifted too.
+- **Some forms aren't shifted whole.** 25 03 21, "9 march" and the year of 2021-Mar-09 stay as written, and are listed. 25/3 stays and isn't listed, since it may be a fraction.
 
 ## The code
 
-- site/src/rules has the rules, with no vars or views. review.stet runs the pipeline and has the main claims. key.stet, key_proofs.stet and disguise.stet have the round trip, and restoration.stet handles a returned draft. mentions.stet, dates.stet and details.stet do the finding, and findings.stet settles their overlaps.
+- site/src/rules has the rules, with no vars or views. review.stet runs the pipeline and has the main claims. key.stet, key_proofs.stet and disguise.stet have the round trip, and restoration.stet handles a returned draft. mentions.stet, dates.stet and details.stet do the finding, and findings.stet settles their overlaps. leftovers.stet and date_scraps.stet list what's still showing.
 - desk.stet, keyring.stet, returned.stet and steps.stet in site/src have the page's state, and site/src/views draws it.
 - `stet prove --thorough` and `stet test --thorough --scripts` check it all. Some of the tests need Chromium.
 
