@@ -395,3 +395,49 @@ test "every part of a name that was typed is hidden, wherever it was typed" (
 
   expect unhidden("Then {name} left.", party) == "Then  left."
 }
+
+// The people, and then a firm whose role is Firm.
+fn matter_with_firm(
+  document: Str,
+  people: List<Text>,
+  name: Str,
+  aliases: List<Text> = [],
+) -> Matter {
+  var matter = matter_of(document, people)
+  matter.put_party(Party { id: 0, name, role: "Firm", kind: :organization, aliases })
+  matter
+}
+
+// The words of each name that's asked about, and the parties that are offered for it.
+fn questions(matter: Matter) -> List<(Text, List<Int>)> {
+  review.of(matter).items.filter(item => item.is_open()).filter_map(item => {
+    mention = try item.mention()
+    (item.text, mention.candidates.map(candidate => candidate.party).sorted())
+  })
+}
+
+// The copy, once every question has been answered with this party.
+fn sent_as(take matter: Matter, party: Int) -> Text {
+  for item in review.of(matter).items {
+    if item.is_open() { matter.answer(item.span, :means([party])) }
+  }
+
+  outgoing = review.of(matter).outgoing() else panic("a question is open")
+  expect outgoing.key.restore(outgoing.text) == matter.document
+  outgoing.text
+}
+
+test "a surname that's in a family firm's name is asked about" {
+  document = "Okafor was fined, and Daniel Okafor left J Okafor & Sons Ltd."
+  matter = matter_with_firm(document, ["Daniel Okafor"], "J Okafor & Sons Ltd")
+  expect questions(matter) == [("Okafor", [1, 2])] and review.of(matter).outgoing() is none
+  expect sent_as(matter, 2) == "[Firm short name] was fined, and [Party1] left [Firm]."
+}
+
+test "a surname that's second in a firm's name is asked about, and the longer names aren't" {
+  document = "Baker Jones LLP acted for Anna Jones. Jones wrote, and Baker Jones replied."
+  matter = matter_with_firm(document, ["Anna Jones"], "Baker Jones LLP")
+  expect questions(matter) == [("Jones", [1, 2])]
+  expect sent_as(matter, 1)
+    == "[Firm] acted for [Party1]. [Party1 surname] wrote, and [Firm short name] replied."
+}
