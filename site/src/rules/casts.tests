@@ -441,3 +441,69 @@ test "a surname that's second in a firm's name is asked about, and the longer na
   expect sent_as(matter, 1)
     == "[Firm] acted for [Party1]. [Party1 surname] wrote, and [Firm short name] replied."
 }
+
+// Where a surname may come in a firm's name.
+table Signboard | front: Str        | back: Str {
+  after_initial | "Z "              | " & Sons Ltd"
+  last_partner  | "Baker "          | " LLP"
+  in_the_middle | "Baker, "         | " and Mori"
+  hyphenated    | "Baker-"          | " Holdings"
+  possessive    | "Old "            | "'s Bakery"
+  at_the_end    | "The Friends of " | ""
+}
+
+test "wherever a firm has a person's surname, each way of writing it may be given to either" (
+  person: Person,
+  board: Signboard,
+  is_trading_name: Bool,
+) {
+  name = "{board.front}{person.surname.words}{board.back}"
+  listed: Text = if is_trading_name { "Acme Ltd" } else { name }
+  aliases: List<Text> = if is_trading_name { [name] } else { [] }
+  for usage in [Usage.surname, :cut, :capitals, :possessive, :family] {
+    written = person.written(usage)
+    matter = matter_with_firm("Then {written} left.", [person.listed()], listed, aliases: aliases)
+    expect questions(matter) == [(written, [1, 2])]
+    expect stand_ins_in(sent_as(matter, 1))[0].lower_ascii().starts_with("party1")
+    expect stand_ins_in(sent_as(matter, 2))[0].lower_ascii().trim_suffix("'s") == "firm short name"
+  }
+}
+
+test "a firm shares half of a surname, a former one, and one that looks like a suffix" {
+  party = each(
+    person("Anna Lloyd-Senior"),
+    person("Anna Ito", aliases: ["Anna Senior"]),
+    person("Anna Ito (née Senior)"),
+    person("Anna Senior"),
+  )
+  var matter = matter_with_firm("Then Senior left.", [], "Baker Senior LLP")
+  matter.put_party(party)
+  expect questions(matter) == [("Senior", [1, 2])]
+}
+
+test "no letter or month in the prose settles a surname that a firm shares" {
+  for lead_in in Lettered.all.map(it => "{it.front}J{it.back}") + ["In June ", "On 9 June "] {
+    matter = matter_with_firm("{lead_in}Ito left.", ["June Ito"], "Baker Ito LLP")
+    item = review.of(matter).items.last() else panic("the surname wasn't found")
+    expect (lead_in, questions(matter).last()) == (lead_in, some((item.text, [1, 2])))
+    var answered = copy matter
+    answered.answer(item.span, :means([2]))
+    expect review.of(answered).items.last()?.stand_in == "[Firm short name]"
+  }
+}
+
+test "a firm that shares a surname leaves the other names as they were" {
+  var matter = matter_with_firm(
+    "Anna Ito, Anna, Mr Ken Ito, Mrs Ken Ito and the deed by A. Ito. Baker left.",
+    ["Anna Ito"],
+    "St Anna Baker Ito LLP",
+  )
+  matter.put_party(Party { id: 0, name: "Baker Ltd", role: "Shop", kind: :organization })
+  matter.put_party(Party { id: 0, name: "Ken Ito", role: "Son" })
+  expect questions(matter).map(((text, _)) => text) == ["Ken Ito"]
+}
+
+test "a title still shows a namesake, though a firm has the surname" {
+  matter = matter_with_firm("Mr Ito met Mrs Ken Ito.", ["Ken Ito"], "Baker Ito LLP")
+  expect questions(matter).map(((text, _)) => text) == ["Ito", "Ken Ito"]
+}

@@ -11,7 +11,7 @@ import ./numeric_dates
 import ./parties { Party }
 import ./prose { Prose, Span }
 import ./shift { Shift }
-import ./spellings { has_in_name, has_surname }
+import ./spellings { has_in_name, has_surname, shares_surname }
 import ./stand_ins { Cast, Numbering }
 
 // Something that was found, and what became of it. Only a name has an `answer`. `stand_in` is none
@@ -164,6 +164,19 @@ pub fn of(matter: Matter) -> Review {
   claim every item in result.items {
     if item.subject is :name(mention) and is_shared_surname(mention, matter.parties) {
       item.is_open() or item.answer == answers.given_for(matter.answers, mention)
+    }
+  }
+
+  // So does a person's surname that's anywhere in an organization's names, and both are offered.
+  claim every item in result.items {
+    every firm in matter.parties {
+      if item.subject is :name(mention) and shares_surname(firm, mention.words, matter.parties) {
+        (item.is_open() or item.answer == answers.given_for(matter.answers, mention))
+          and mention.could_be(firm.id)
+          and every person in matter.parties {
+            if has_surname(person, mention.words) { mention.could_be(person.id) }
+          }
+      }
     }
   }
 

@@ -34,9 +34,19 @@ pub spec fn has_surname(party: Party, words: [Text]) -> Bool {
 // Whether these words come in a row in a person's name, or in another name of theirs, just as it
 // was typed. Unlike `has_surname`, this doesn't rely on telling which part is the surname.
 pub spec fn has_in_name(party: Party, words: [Text]) -> Bool {
-  party.kind == :person
-    and (has_run(words_of(party.name), words)
-      or any alias in party.aliases { has_run(words_of(alias), words) })
+  party.kind == :person and is_typed_with(party, words)
+}
+
+// Whether this is an organization that has these words in a name, and they're a person's surname.
+pub spec fn shares_surname(firm: Party, words: [Text], parties: [Party]) -> Bool {
+  firm.kind == :organization
+    and is_typed_with(firm, words)
+    and any person in parties { has_surname(person, words) }
+}
+
+spec fn is_typed_with(party: Party, words: [Text]) -> Bool {
+  has_run(words_of(party.name), words)
+    or any alias in party.aliases { has_run(words_of(alias), words) }
 }
 
 pub spec fn has_run(name: [Text], words: [Text]) -> Bool {
