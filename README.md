@@ -11,7 +11,6 @@ A web page that swaps the people and dates in a document for stand-ins, so that 
 - **Should a birth on 25/07/38 be read as 1938?** Two-digit years are 1940 to 2039, as you specified, so its gaps are a century out. The page could ask about any date in the future.
 - **Should "22 to 25/03/2021", "15 Mar, 21" and "caesarean section 12.3.21" be shifted?** Your rules for short dates leave the 22, the 21 and the 12.3.21 real. They're listed under "Still showing", where they can be hidden but not shifted.
 - **Should anything unchecked under "Still showing" stop the copy?** It only gets a warning.
-- **Should a firm count as sharing a surname?** Beside Baker Jones LLP, "Jones" goes to Anna Jones unasked, since only a firm's first words are taken for its short name.
 
 ## Using it
 
@@ -31,7 +30,7 @@ Run `stet run --watch`, open the address that it prints, and press **Try a sampl
 | Paragraphs can move. | The text on each side of a line break is restored without regard to the other. With no guess accepted, none is used. | Flagging what the editor retyped or added, using just the guesses that were accepted, and noticing a wrong key, which is a guess. |
 | Different people never share a stand-in. | In the copy, mentions that are assigned to different parties have different stand-ins, and the key gives each stand-in one owner. No two parties have the same label. | Assigning each mention to the right party, and noticing a namesake who isn't listed. That two owners' stand-ins differ by more than the number of a spelling. |
 | The days between two full dates are kept. | Every full date that's read is replaced, unless it's inside what's taken for an email address. Each date's stand-in is its days moved back by the one shift, which is at least 364 days and keeps every interval and weekday. The day, month and year that are written are the moved day's. Two digits are read as a year from 1940 to 2039, and a full date is only written with two in those years. | Finding the dates, reading the right day from each, and asking for the order of figures. That a full date is written with all three parts, with nothing real between them. Hiding the email address that has a date in it. |
-| A shared surname is never assigned silently. | A mention is open until there's an answer for that very mention if its words are the surname of two listed people, or come anywhere in the names or other names of two, as those were typed. So this doesn't rely on telling which part is the surname. There's no copy to send while one is open. | Finding the mentions, and so whether the letter or word before a surname is part of the name. Splitting text into words and ignoring case and accents, asking about a plural such as "the Okafors", and keeping answers with their lines when the text is edited. |
+| A shared surname is never assigned silently. | A mention is open until there's an answer for that very mention if its words are the surname of two listed people, or come anywhere in the names or other names of two, as those were typed. So between people, this doesn't rely on telling which part is the surname. The same goes for the whole surname in a person's listed name, if it's anywhere in an organization's name or other names, and both are offered. There's no copy to send while one is open. | Finding the mentions, and so whether the letter or word before a surname is part of the name. Splitting text into words and ignoring case and accents, asking about a plural such as "the Okafors" or about a former or half surname that an organization has, and keeping answers with their lines when the text is edited. |
 
 The proofs are about calls that return, and don't rule out a panic. Generated tests look for those. A key that's opened is checked then, and refused if a stand-in has two meanings or is in its original. What the page draws, and which text its buttons hand over, are only tested. The compiler checks that the page's Stet code makes no requests and has no links or images to load (package.stet).
 
@@ -47,6 +46,7 @@ Finding things is guesswork that no proof covers, so three sets of tests build a
 - **Every date that's found is shifted,** even a statute's, since one exception would break the intervals. The shift is one to six years back, in whole weeks, so a reader who knows one real date can work out the rest. A date with no day or no year is shifted approximately, unless the other end of its period has the year, as in "28 December to 3 January 2021". A bare year is flagged and not shifted.
 - **03/04/2021 is read in the order that the document's other dates show.** If they don't show one, you're asked. A date such as 25.3.21, with full stops, a two-digit year and a one-digit figure, never shows the order.
 - **You're asked about any words that are in two people's names,** even if they aren't the surname of both, as with "Neil" beside an O'Neil, or "Smith" beside someone whose former name was Anna Smith. If no other party has it, that "Smith" is hidden as her short name.
+- **An organization shares a surname that's anywhere in its name or other names.** So beside Baker Jones LLP and Anna Jones, you're asked about "Jones" and "the Joneses", which are the firm's short name if you choose it. That includes a former surname and half of a double-barrelled one. It has to be there as a word, so BakerJones LLP shares nothing, and a first or middle name doesn't count, such as the García of Ana García Ruiz.
 - **You're asked about a name that may be someone else's,** as in "John Daniel Okafor", "Mr Daniel", or "Mrs Daniel Okafor" beside a Mr Daniel Okafor, and about initials such as GP. A capitalized word that the page doesn't know, as in "Suddenly Daniel Okafor", is enough. With a shared surname, you're also asked about "met D. Okafor" and "in June Smith". A namesake with no such sign isn't noticed.
 - **A lone initial stays,** as in "Okafor, M." and "M. and D. Okafor", and so does a name that's run into others in small letters, as in a web address. Neither is listed.
 - **Each spelling has its own stand-in,** such as `[Claimant]`, `[Claimant surname's]` or `[Claimant, spelling 2]`. That's what lets a moved sentence come back exactly. A mention that means several parties, as "the Okafors" does, gets a stand-in of its own. A date with no year may have two, if it's written beside dates of different years.

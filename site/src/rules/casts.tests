@@ -481,6 +481,11 @@ test "a firm shares half of a surname, a former one, and one that looks like a s
   expect questions(matter) == [("Senior", [1, 2])]
 }
 
+test "a firm that has a surname's plural shares that" {
+  matter = matter_with_firm("The Itos sued Ito.", ["Anna Ito"], "Baker & Itos Ltd")
+  expect questions(matter) == [("Itos", [1, 2])]
+}
+
 test "no letter or month in the prose settles a surname that a firm shares" {
   for lead_in in Lettered.all.map(it => "{it.front}J{it.back}") + ["In June ", "On 9 June "] {
     matter = matter_with_firm("{lead_in}Ito left.", ["June Ito"], "Baker Ito LLP")

@@ -6,7 +6,7 @@ import ./named_dates
 import ./names
 import ./parties { Party }
 import ./prose { Prose, Word, fold, has_capital }
-import ./spellings
+import ./spellings { TypedName }
 import ./vocabulary
 
 pub type Doubt =
@@ -16,9 +16,15 @@ pub type Doubt =
   | plain_word         // It may not be a name at all.
 
 // `mixed` has the parties whose names come with both kinds of title.
-pub fn about(prose: Prose, found: Match, parties: [Party], mixed: [Int]) -> Doubt? {
+pub fn about(
+  prose: Prose,
+  found: Match,
+  parties: [Party],
+  typed: [TypedName],
+  mixed: [Int],
+) -> Doubt? {
   if longer_name(prose, found, parties) is some(name) { return :longer_name(name) }
-  if has_loose_initial(prose, found, parties) { return :loose_initial }
+  if has_loose_initial(prose, found, parties, typed) { return :loose_initial }
   titles = titles_before(prose, found.first)
   if mixed.has(found.spelling.party) and may_be_spouse(found, titles, parties) {
     return :mixed_titles
@@ -115,11 +121,10 @@ pub fn surname_of(found: Match, parties: [Party]) -> List<Text> {
 }
 
 // The D of "bin D. Okafor denies it" mustn't settle which Okafor that is.
-fn has_loose_initial(prose: Prose, found: Match, parties: [Party]) -> Bool {
+fn has_loose_initial(prose: Prose, found: Match, parties: [Party], typed: [TypedName]) -> Bool {
   if found.spelling.form != :abbreviated { return false }
   surname = surname_of(found, parties)
-  is_shared =
-    spellings.is_in_other_name(surname, found.spelling.party, spellings.typed_names(parties))
+  is_shared = spellings.is_in_other_name(surname, found.spelling.party, typed)
   letters = prose.words[found.first..found.end - surname.size].map(word => word.folded).join("")
   is_word = letters.size > 1 and vocabulary.means_something(letters)
   is_shared and (is_word or not is_introduced(prose, found.first))
@@ -179,7 +184,7 @@ pub fn parties_with_mixed_titles(prose: Prose, matches: [Match], parties: [Party
   typed = spellings.typed_names(parties)
   var mixed = List<Int>()
   for party in parties {
-    // The title before a shared surname may be the other party's.
+    // The title before a shared surname may be the other person's, though not a firm's.
     own = matches.filter(
       found => found.spelling.party == party.id
         and not spellings.is_in_other_name(found.spelling.words, party.id, typed)

@@ -4,7 +4,7 @@ import ./endings
 import ./named_dates
 import ./parties { Party }
 import ./prose { Prose, Span, Word, is_all_capitals }
-import ./spellings { Form, Spelling, TypedName, has_in_name, has_run, has_surname }
+import ./spellings { Form, Spelling, TypedName, has_in_name, has_run, has_surname, shares_surname }
 import ./vocabulary
 
 pub data Candidate { party: Int, form: Form }
@@ -28,10 +28,12 @@ pub fn Mention.is_address(self) -> Bool {
 }
 
 // Whether everyone who has this mention's words for a surname, or anywhere in their name, is one of
-// its candidates.
+// its candidates, along with each organization that shares it.
 pub spec fn lists_every_bearer(mention: Mention, parties: [Party]) -> Bool {
   every party in parties {
-    if has_surname(party, mention.words) or has_in_name(party, mention.words) {
+    if has_surname(party, mention.words)
+        or has_in_name(party, mention.words)
+        or shares_surname(party, mention.words, parties) {
       mention.could_be(party.id)
     }
   }
@@ -59,7 +61,8 @@ pub fn find(prose: Prose, parties: [Party], taken: [Span] = []) -> List<Mention>
   claim every mention in result { has_own_words(mention, prose) }
 
   known = spellings.of_all(parties)
-  typed = spellings.typed_names(parties)
+  shared = spellings.shared_with_firms(parties)
+  typed = spellings.typed_names(parties) + shared
   matches = find_matches(prose, known, typed, taken)
   mixed = doubts.parties_with_mixed_titles(prose, matches, parties)
   var mentions = List<Mention>()
@@ -71,14 +74,17 @@ pub fn find(prose: Prose, parties: [Party], taken: [Span] = []) -> List<Mention>
       (prose.span(found.first, found.end), false)
     }
 
-    doubt = doubts.about(prose, found, parties, mixed)
+    doubt = doubts.about(prose, found, parties, typed, mixed)
     var candidates = candidates_for(found.spelling.words, known, typed)
 
     // A whole name that's in doubt may mean anyone who has its surname.
     if doubt is not none and doubts.is_whole_name(found, parties) {
       candidates += candidates_for(doubts.surname_of(found, parties), known, typed)
         .filter(other => candidates.all(candidate => candidate.party != other.party))
-        .map(other => Candidate { ..other, form: found.spelling.form })
+        .map(other => {
+          is_firm = shared.any(name => name.party == other.party)
+          Candidate { ..other, form: if is_firm { :short } else { found.spelling.form } }
+        })
     }
 
     mentions.push(Mention {

@@ -53,7 +53,7 @@ pub spec fn has_run(name: [Text], words: [Text]) -> Bool {
   any start in 0..=name.size - words.size { name[start..start + words.size] == words }
 }
 
-// One of a person's names, as it was typed.
+// One of a person's names as it was typed, or a surname that's in an organization's.
 pub data TypedName { party: Int, words: List<Text> }
 
 pub fn typed_names(parties: [Party]) -> List<TypedName> {
@@ -76,6 +76,46 @@ pub fn typed_names(parties: [Party]) -> List<TypedName> {
   }
 
   found
+}
+
+// Gives each organization the people's surnames that are in its names, and their plurals.
+pub fn shared_with_firms(parties: [Party]) -> List<TypedName> {
+  claim every firm in parties {
+    every person in parties {
+      surname = words_of(names.read(person.name).surname)
+      if person.kind == :person and firm.kind == :organization and is_typed_with(firm, surname) {
+        result.has(TypedName { party: firm.id, words: surname })
+      }
+    }
+  }
+
+  surnames = parties.filter(party => party.kind == :person).flat_map(surnames_of)
+  var found = List<TypedName>()
+  for firm in parties {
+    if firm.kind != :organization { continue }
+    typed =
+      ([firm.name] + firm.aliases).map(name => TypedName { party: firm.id, words: words_of(name) })
+    for surname in surnames {
+      (words, plural) = (words_of(surname), words_of(plural_of(surname)))
+      if typed.any(name => name.includes(words)) { found.push(TypedName { party: firm.id, words }) }
+      if typed.any(name => name.includes(words) or name.includes(plural)) {
+        found.push(TypedName { party: firm.id, words: plural })
+      }
+    }
+  }
+
+  found
+}
+
+// Every part of a person's names but the given ones, which takes in a former surname.
+fn surnames_of(person: Party) -> List<Text> {
+  claim result.has(names.read(person.name).surname)
+
+  ([person.name] + person.aliases).flat_map(written => {
+    name = names.read(written)
+    others = names.telling_parts(written).filter(part => not name.given.has(part))
+    [name.surname] + ([name.surname] + others).flat_map(halves)
+  })
 }
 
 pub fn TypedName.includes(self, words: [Text]) -> Bool {
@@ -144,7 +184,7 @@ fn stray_parts(party: Party) -> List<Text> {
 
 fn person_texts(name: names.Name) -> Texts {
   surname = name.surname
-  plural = if fold(surname).ends_with("s") { "{surname}es" } else { "{surname}s" }
+  plural = plural_of(surname)
   first = name.given.first()
     else return tagged(:full, ["{surname} {name.suffix}".trim()])
       + tagged(:surname, halves(surname))
@@ -167,6 +207,10 @@ fn person_texts(name: names.Name) -> Texts {
     + tagged(:given, [first, given].filter(is_spelled_out))
     + tagged(:middle, middles.filter(is_spelled_out))
     + tagged(:family, [plural])
+}
+
+fn plural_of(surname: Str) -> Text {
+  if fold(surname).ends_with("s") { "{surname}es" } else { "{surname}s" }
 }
 
 // "Lloyd-Jones" may be cut to either half, and "van der Berg" to "Berg".
