@@ -94,23 +94,25 @@ test "an email address, a phone number and a date each end where a reader would 
 }
 
 // `label` is what the stand-in says, apart from any number.
-table Neighbor     | words: Str                 | label: Str {
-  full_name        | "Margaret Okafor"          | "Claimant"
-  possessive       | "Okafor's"                 | "Claimant surname's"
-  company          | "Northgate Foods"          | "Employer short name"
-  ends_in_month    | "Theresa May"              | "Witness"
-  opens_with_month | "April Jones"              | "Nurse"
-  month_street     | "14 March Street"          | "Address"
-  home             | "14 Alder Row, Leeds"      | "Claimant address"
-  house            | "3 Mill Lane"              | "Address"
-  flat             | "21b Old Kent Road"        | "Address"
-  postcode         | "LS6 2QT"                  | "Postcode"
-  email            | "ana.25.7.61@mail.example" | "Email"
-  landline         | "0113 496 0123"            | "Phone"
-  mobile           | "07700 900123"             | "Phone"
-  abroad           | "+44 113 496 0123"         | "Phone"
-  american         | "(212) 555-0142"           | "Phone"
-  hyphenated       | "212-555-0142"             | "Phone"
+table Neighbor     | words: Str                          | label: Str {
+  full_name        | "Margaret Okafor"                   | "Claimant"
+  possessive       | "Okafor's"                          | "Claimant surname's"
+  company          | "Northgate Foods"                   | "Employer short name"
+  ends_in_month    | "Theresa May"                       | "Witness"
+  opens_with_month | "April Jones"                       | "Nurse"
+  month_street     | "14 March Street"                   | "Address"
+  home             | "14 Alder Row, Leeds"               | "Claimant address"
+  house            | "3 Mill Lane"                       | "Address"
+  flat             | "21b Old Kent Road"                 | "Address"
+  postcode         | "LS6 2QT"                           | "Postcode"
+  email            | "ana.25.7.61@mail.example"          | "Email"
+  site             | "www.okafor.example/2021/03/09/p/1" | "Web address"
+  dotted_site      | "northgate-foods.co.uk"             | "Web address"
+  landline         | "0113 496 0123"                     | "Phone"
+  mobile           | "07700 900123"                      | "Phone"
+  abroad           | "+44 113 496 0123"                  | "Phone"
+  american         | "(212) 555-0142"                    | "Phone"
+  hyphenated       | "212-555-0142"                      | "Phone"
 }
 
 type Entry = date(Day, Form) | other(Neighbor)
