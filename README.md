@@ -29,7 +29,7 @@ Run `stet run --watch`, open the address that it prints, and press **Try a sampl
 | Restoring an unedited copy gives the original exactly. | For any document, parties and answers, the copy's key restores it byte for byte. A draft that restores to the original but for its line ends gives the original. The key reads back unchanged from its file's text. | Copying, pasting and downloading, and putting back the Windows line ends that a paste drops from an edited draft. |
 | Paragraphs can move. | The text on each side of a line break is restored without regard to the other. With no guess accepted, none is used. | Flagging what the editor retyped or added, using just the guesses that were accepted, and noticing a wrong key, which is a guess. |
 | Different people never share a stand-in. | In the copy, mentions that are assigned to different parties have different stand-ins, and the key gives each stand-in one owner. No two parties have the same label. | Assigning each mention to the right party, and noticing a namesake who isn't listed. That two owners' stand-ins differ by more than the number of a spelling. |
-| The days between two full dates are kept. | Every full date that's read is replaced, unless it's inside what's taken for an email address. Each date's stand-in is its days moved back by the one shift, which is at least 364 days and keeps every interval and weekday. The day, month and year that are written are the moved day's. Two digits are read as a year from 1940 to 2039, and a full date is only written with two in those years. | Finding the dates, reading the right day from each, and asking for the order of figures. That a full date is written with all three parts, with nothing real between them. Hiding the email address that has a date in it. |
+| The days between two full dates are kept. | Every full date that's read is replaced, unless it's inside a web address that's replaced, or inside what's taken for an email address. Each date's stand-in is its days moved back by the one shift, which is at least 364 days and keeps every interval and weekday. The day, month and year that are written are the moved day's. Two digits are read as a year from 1940 to 2039, and a full date is only written with two in those years. | Finding the dates, reading the right day from each, and asking for the order of figures. That a full date is written with all three parts, with nothing real between them. Hiding the email address that has a date in it. |
 | A shared surname is never assigned silently. | A mention is open until there's an answer for that very mention if its words are the surname of two listed people, or come anywhere in the names or other names of two, as those were typed. So between people, this doesn't rely on telling which part is the surname. The same goes for the whole surname in a person's listed name, if it's anywhere in an organization's name or other names, and both are offered. There's no copy to send while one is open. | Finding the mentions, and so whether the letter or word before a surname is part of the name. Splitting text into words and ignoring case and accents, asking about a plural such as "the Okafors" or about a former or half surname that an organization has, and keeping answers with their lines when the text is edited. |
 
 The proofs are about calls that return, and don't rule out a panic. Generated tests look for those. A key that's opened is checked then, and refused if a stand-in has two meanings or is in its original. What the page draws, and which text its buttons hand over, are only tested. The compiler checks that the page's Stet code makes no requests and has no links or images to load (package.stet).
@@ -48,7 +48,8 @@ Finding things is guesswork that no proof covers, so three sets of tests build a
 - **You're asked about any words that are in two people's names,** even if they aren't the surname of both, as with "Neil" beside an O'Neil, or "Smith" beside someone whose former name was Anna Smith. If no other party has it, that "Smith" is hidden as her short name.
 - **An organization shares a surname that's anywhere in its name or other names.** So beside Baker Jones LLP and Anna Jones, you're asked about "Jones" and "the Joneses", which are the firm's short name if you choose it. That includes a former surname and half of a double-barrelled one. It has to be there as a word, so BakerJones LLP shares nothing, and a first or middle name doesn't count, such as the García of Ana García Ruiz.
 - **You're asked about a name that may be someone else's,** as in "John Daniel Okafor", "Mr Daniel", or "Mrs Daniel Okafor" beside a Mr Daniel Okafor, and about initials such as GP. A capitalized word that the page doesn't know, as in "Suddenly Daniel Okafor", is enough. With a shared surname, you're also asked about "met D. Okafor" and "in June Smith". A namesake with no such sign isn't noticed.
-- **A lone initial stays,** as in "Okafor, M." and "M. and D. Okafor", and so does a name that's run into others in small letters, as in a web address. Neither is listed.
+- **A lone initial stays,** as in "Okafor, M." and "M. and D. Okafor", and so does a name that's run into others in small letters. Neither is listed.
+- **A web address is hidden whole,** as `[Web address 1]`, with any name or date that's wholly inside it. Such a date says nothing about the order of the others. An address begins with http://, https:// or www., or is a dotted name that ends in .com, .org, .net, .gov, .edu or .uk, in any case. So bit.ly/okafor and x.com.au aren't addresses, and a slip such as "the total.Net pay" has one. It runs to the next white space, less the punctuation that closes it, which takes in a bracket of its own but not a slash. So the end of one that's broken across lines stays. A full date that runs out of it, as in "x.com/9 March 2021", is shifted, and the rest is hidden. An email address, and a party that's listed as Acme.com Ltd, keep their own stand-ins. The same address keeps its number, whatever its case or last slash, but www.x.com and x.com have two.
 - **Each spelling has its own stand-in,** such as `[Claimant]`, `[Claimant surname's]` or `[Claimant, spelling 2]`. That's what lets a moved sentence come back exactly. A mention that means several parties, as "the Okafors" does, gets a stand-in of its own. A date with no year may have two, if it's written beside dates of different years.
 
 ## Dates that are written short
@@ -68,7 +69,7 @@ Each of these rules is a guess at times, so compare the copy with the original. 
 
 ## The code
 
-- site/src/rules has the rules, with no vars or views. review.stet runs the pipeline and has the main claims. key.stet, key_proofs.stet and disguise.stet have the round trip, and restoration.stet handles a returned draft. mentions.stet, dates.stet and details.stet do the finding, and findings.stet settles their overlaps. leftovers.stet and date_scraps.stet list what's still showing.
+- site/src/rules has the rules, with no vars or views. review.stet runs the pipeline and has the main claims. key.stet, key_proofs.stet and disguise.stet have the round trip, and restoration.stet handles a returned draft. mentions.stet, dates.stet, details.stet and web_addresses.stet do the finding, and findings.stet settles their overlaps. leftovers.stet and date_scraps.stet list what's still showing.
 - desk.stet, keyring.stet, returned.stet and steps.stet in site/src have the page's state, and site/src/views draws it.
 - `stet prove --thorough` and `stet test --thorough --scripts` check it all. Some of the tests need Chromium.
 

@@ -57,8 +57,13 @@ fn WrittenDate.style_for(self, moved: Date) -> List<Part> {
 }
 
 // Returns the dates in the order that they're written. None overlaps another. `names` has the spans
-// of the parties' names.
-pub fn find(prose: Prose, order: Order, names: [Span] = []) -> List<WrittenDate> {
+// of the parties' names, and `sites` has those of the web addresses.
+pub fn find(
+  prose: Prose,
+  order: Order,
+  names: [Span] = [],
+  sites: [Span] = [],
+) -> List<WrittenDate> {
   claim every a in result {
     every b in result {
       if a.precision == :full and b.precision == :full and a.span.overlaps(b.span) { a == b }
@@ -66,8 +71,8 @@ pub fn find(prose: Prose, order: Order, names: [Span] = []) -> List<WrittenDate>
   }
 
   // The full dates are found first, so that part of one is never taken for a shorter date.
-  full = scan(prose, (words, at) => read_full(words, at, order, names))
-  partial = scan(prose, (words, at) => read_partial(words, at, full))
+  full = scan(prose, sites, (words, at) => read_full(words, at, order, names))
+  partial = scan(prose, sites, (words, at) => read_partial(words, at, full))
     .map(date => with_likely_year(prose, date, full))
   (full + partial).sorted_by(date => date.span.start)
 }
@@ -95,7 +100,7 @@ fn read_partial(prose: Prose, at: Int, full: [WrittenDate]) -> WrittenDate? {
   if full.get(next) is some(other) and other.span.overlaps(date.span) { none } else { date }
 }
 
-fn scan(prose: Prose, read_at: fn(Prose, Int) -> WrittenDate?) -> List<WrittenDate> {
+fn scan(prose: Prose, sites: [Span], read_at: fn(Prose, Int) -> WrittenDate?) -> List<WrittenDate> {
   claim every date in result {
     any at in 0..prose.words.size { read_at(prose, at) == date }
   }
@@ -110,6 +115,9 @@ fn scan(prose: Prose, read_at: fn(Prose, Int) -> WrittenDate?) -> List<WrittenDa
 
     if word.span.start < done { continue }
     date = read_at(prose, at) else continue
+
+    // The 3 of "a.com/3 and 9 March" isn't the first of two days.
+    if date.days.size > 1 and word.is_number() and not word.span.is_clear_of(sites) { continue }
 
     // A date begins at the word that it's read from, and so after the one before has ended.
     prove date.span.start == word.span.start

@@ -8,6 +8,7 @@ pub table Kind | label: Str {
   postcode     | "Postcode"
   email        | "Email"
   phone        | "Phone"
+  web          | "Web address"
 }
 
 pub data Detail { span: Span, kind: Kind }
@@ -33,6 +34,7 @@ fn end_of(kind: Kind, prose: Prose, first: Int) -> Int? {
     :postcode => postcode_end(prose, first)
     :email => email_end(prose, first)
     :phone => phone_end(prose, first)
+    :web => none  // These are for web_addresses.stet to find.
   }
 }
 
@@ -88,7 +90,7 @@ fn postcode_end(prose: Prose, first: Int) -> Int? {
   none
 }
 
-fn email_end(prose: Prose, first: Int) -> Int? {
+pub fn email_end(prose: Prose, first: Int) -> Int? {
   // Only the first word of an address is tried, so a long run isn't read again for each word.
   if first > 0 and prose.words[first].gap.size <= 1 and is_in_email(prose, first) { return none }
   var end = first + 1, has_domain = false

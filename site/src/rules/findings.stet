@@ -6,6 +6,7 @@ import ./named_dates
 import ./parties { Party }
 import ./prose { Prose, Span, squeeze }
 import ./vocabulary
+import ./web_addresses
 
 pub type Subject = name(Mention) | date(WrittenDate) | detail(details.Kind)
 
@@ -26,14 +27,18 @@ pub spec fn are_in_order(found: [Finding], text_size: Int) -> Bool {
 pub fn find(prose: Prose, parties: [Party], order: Order) -> List<Finding> {
   claim are_in_order(result, prose.text.size)
 
-  // No full date that's read loses to a name or a detail, unless it's part of an email address.
+  // No full date that's read loses to a name or a detail, unless it's part of an email address, or
+  // of a web address that's among the findings.
   claim every date in dates.find(
     prose,
     order,
     names: mentions.find(prose, parties).map(name => name.span),
+    sites: web_addresses.find(prose),
   ) {
     if date.precision == :full and not is_inside_email(prose, date, details.find(prose)) {
-      result.has(Finding { span: date.span, subject: :date(date) })
+      result.has(Finding { span: date.span, subject: :date(date) }) or any finding in result {
+        finding.subject is :detail(:web) and finding.span.contains(date.span)
+      }
     }
   }
 
@@ -49,17 +54,23 @@ pub fn find(prose: Prose, parties: [Party], order: Order) -> List<Finding> {
 
   names = mentions.find(prose, parties)
   shapes = details.find(prose)
-  written_dates = dates.find(prose, order, names: names.map(name => name.span))
-    .filter(date => not is_inside_email(prose, date, shapes))
+  addresses = web_addresses.find(prose)
+  all_dates = dates.find(prose, order, names: names.map(name => name.span), sites: addresses)
+  sites = sites_to_hide(prose, addresses, names, full_spans(all_dates))
+  written_dates = all_dates.filter(
+    date => not is_inside_email(prose, date, shapes)
+      and not sites.any(site => site.contains(date.span))
+  )
 
-  // A detail that ran on into a full date would lose to it, and then be left showing.
-  full = written_dates.filter(date => date.precision == :full).map(date => date.span)
-  is_tangled = shapes.any(detail => not detail.span.is_clear_of(full))
-  found_details = if is_tangled { details.find(prose.without(full)) } else { shapes }
+  // A detail that ran on into a full date or a web address would lose to it, and be left showing.
+  settled = (full_spans(written_dates) + sites).sorted_by(span => span.start)
+  is_tangled = shapes.any(detail => not detail.span.is_clear_of(settled))
+  found_details = if is_tangled { details.find(prose.without(settled)) } else { shapes }
   proposed = names
       .filter(name => not opens_with_date_month(prose, name, written_dates))
       .map(name_finding)
     + written_dates.map(date => Finding { span: date.span, subject: :date(date) })
+    + sites.map(span => Finding { span, subject: :detail(:web) })
     + found_details
       .filter(detail => not is_false_street(prose, detail, names, written_dates))
       .map(detail => Finding { span: detail.span, subject: :detail(detail.kind) })
@@ -67,7 +78,7 @@ pub fn find(prose: Prose, parties: [Party], order: Order) -> List<Finding> {
   // A name that lost a word to something else, as in "Theresa May 5, 2019", still has the rest.
   others =
     without_overlaps(proposed, prose.text.size).filter(finding => finding.subject is not :name(_))
-  prove are_full_dates_apart(proposed)
+  prove are_winners_apart(proposed)
   prove every date in written_dates {
     if date.precision == :full {
       others.has(Finding { span: date.span, subject: :date(date) })
@@ -75,12 +86,25 @@ pub fn find(prose: Prose, parties: [Party], order: Order) -> List<Finding> {
   }
 
   remaining = mentions.find(prose, parties, taken: others.map(finding => finding.span))
-  prove are_full_dates_apart(others + remaining.map(name_finding))
+  prove are_winners_apart(others + remaining.map(name_finding))
   without_overlaps(others + remaining.map(name_finding), prose.text.size)
 }
 
 fn name_finding(mention: Mention) -> Finding {
   Finding { span: mention.span, subject: :name(mention) }
+}
+
+fn full_spans(written_dates: [WrittenDate]) -> List<Span> {
+  written_dates.filter(date => date.precision == :full).map(date => date.span)
+}
+
+// A party that's listed as Acme.com Ltd keeps its own stand-in, unless a date would break it up.
+fn sites_to_hide(prose: Prose, addresses: [Span], names: [Mention], full: [Span]) -> List<Span> {
+  addresses
+    .filter(
+      address => not names.any(name => name.span.contains(address) and name.span.is_clear_of(full))
+    )
+    .filter_map(address => web_addresses.apart_from(prose, address, full))
 }
 
 // Shifting the date in "ana.25.7.61@mail.example" would leave the rest of the address showing.
@@ -136,26 +160,26 @@ fn opens_with_date_month(prose: Prose, name: Mention, written_dates: [WrittenDat
     and written_dates.any(date => date.span.start < name.span.start < date.span.end)
 }
 
-spec fn are_full_dates_apart(found: [Finding]) -> Bool {
+spec fn are_winners_apart(found: [Finding]) -> Bool {
   every a in found {
     every b in found {
-      if a.is_full_date() and b.is_full_date() and a.span.overlaps(b.span) { a == b }
+      if a.always_wins() and b.always_wins() and a.span.overlaps(b.span) { a == b }
     }
   }
 }
 
-// A full date always wins, since every one has to be shifted. After that the longer finding does.
+// Of two that overlap, the longer is kept, unless the other is of a kind that always wins.
 fn without_overlaps(proposed: [Finding], text_size: Size) -> List<Finding> {
   claim every finding in result { proposed.has(finding) }
   claim are_in_order(result, text_size)
-  claim if are_full_dates_apart(proposed) {
+  claim if are_winners_apart(proposed) {
     every finding in proposed {
-      if finding.is_full_date() { result.has(finding) }
+      if finding.always_wins() { result.has(finding) }
     }
   }
 
   var is_taken = List.filled(text_size, false), kept = List<Finding>()
-  ranked = proposed.sorted_by(finding => (not finding.is_full_date(), -finding.span.size()))
+  ranked = proposed.sorted_by(finding => (not finding.always_wins(), -finding.span.size()))
   for rank, finding in ranked {
     invariant every other in kept { ranked[..rank].has(other) }
     invariant every at, is_used in is_taken {
@@ -165,8 +189,8 @@ fn without_overlaps(proposed: [Finding], text_size: Size) -> List<Finding> {
     }
 
     invariant every done in ranked[..rank] {
-      if done.is_full_date() {
-        any winner in kept { winner.is_full_date() and winner.span.overlaps(done.span) }
+      if done.always_wins() {
+        any winner in kept { winner.always_wins() and winner.span.overlaps(done.span) }
       }
     }
 
@@ -193,7 +217,10 @@ fn without_overlaps(proposed: [Finding], text_size: Size) -> List<Finding> {
   kept.sorted_by(finding => finding.span.start)
 }
 
-fn Finding.is_full_date(self) -> Bool { @subject is :date(date) and date.precision == :full }
+// Every full date has to be shifted, and every web address has to be hidden whole.
+fn Finding.always_wins(self) -> Bool {
+  @subject is :detail(:web) or (@subject is :date(date) and date.precision == :full)
+}
 
 const address_phrases: List<Text> = [
   "of", "lives at", "who lives at", "lived at", "who lived at", "resides at", "who resides at",

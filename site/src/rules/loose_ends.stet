@@ -1,11 +1,12 @@
 // Finds what a key couldn't put back in a draft, because the editor changed it or made it up.
 import ./date_scraps
 import ./dates { WrittenDate }
-import ./key { Entry }
+import ./key { Entry, Key }
 import ./key_file { KeyFile }
 import ./named_dates
 import ./prose { Prose, Span, is_all_capitals }
 import ./spellings
+import ./web_addresses
 
 // The first two cases have what the text probably stands for.
 pub type Guess = altered_stand_in(Text) | new_date(Text) | part_of_date | unknown
@@ -26,7 +27,7 @@ pub fn find(text: Str, settled: [Span], file: KeyFile) -> List<LooseEnd> {
     span => not file.key.document.contains(text[span.start..span.end])
   )
   prose = Prose(text)
-  original = Prose(file.key.document)
+  original = without_hidden_sites(file.key)
   original_dates = dates.find(original, file.order)
   shown = dates_never_hidden(original, original_dates, file)
   written_dates = dates.find(prose, file.order)
@@ -51,6 +52,13 @@ pub fn find(text: Str, settled: [Span], file: KeyFile) -> List<LooseEnd> {
   }
 
   found.sorted_by(end => end.span.start)
+}
+
+// The editor never saw a date or a year that's in a web address, unless an older key left it out.
+fn without_hidden_sites(key: Key) -> Prose {
+  original = Prose(key.document)
+  hidden = Set.of(key.entries.map(entry => entry.original))
+  original.without(web_addresses.find(original).filter(site => hidden.has(original.at(site))))
 }
 
 // A key that was saved before the page read dates such as 12.3.21 has no entry for them. They went

@@ -5,6 +5,7 @@ import ./dates { Order, WrittenDate }
 import ./day_of_month
 import ./named_dates
 import ./prose { Prose, Word }
+import ./web_addresses
 
 const clause_words: List<Text> = [
   "clause", "paragraph", "para", "section", "rule", "article", "schedule", "version",
@@ -62,7 +63,9 @@ pub data Evidence { shown: Order?, example: Text? }
 
 pub fn evidence(prose: Prose) -> Evidence {
   var orders = List<Order>(), example: Text? = none
-  for date in dates.find(prose, :day_first).filter(date => date.depends_on_order()) {
+  sites = web_addresses.find(prose)
+  for date in dates.find(prose, :day_first, sites: sites).filter(date => date.depends_on_order()) {
+    if sites.any(site => site.contains(date.span)) { continue }
     figures = figures_at(prose, prose.words_before(date.span.end) - 3) else continue
     match (reading(figures, :day_first), reading(figures, :month_first)) {
       (some(_), none) => if not is_doubtful(figures) { orders.push_unique(:day_first) }

@@ -205,3 +205,28 @@ test "a real date that an earlier key left in the copy isn't taken for a new one
   expect guesses_with(draft, file).is_empty()
   expect guesses_with("{draft}, then 2.2.20", file) == [("2.2.20", "28.3.21")]
 }
+
+const linked = "Anna Ito wrote www.x.example/2021/03/09/Ito and x.com/2020/a on 12 March 2021."
+
+test "a date or a year that was hidden in a web address is new if the editor writes it" {
+  (disguised, file) = send(linked)
+  expect of(disguised, file).text == linked and guesses_with(disguised, file).is_empty()
+  expect guesses_with("{disguised} In 2020, on 2021/03/09.", file)
+    == [("2020", none), ("2021/03/09", "2022/05/03")]
+}
+
+// The page wrote this before it hid web addresses. Its spare entries are left out.
+const key_with_open_addresses = """
+  \{"code":"1","shift":\{"weeks":60},"order":"day_first","key":\{
+  "document":"Anna Ito wrote www.x.example/2021/03/09/Ito and x.com/2020/a on 12 March 2021.",
+  "entries":[\{"stand_in":"[Tenant]","original":"Anna Ito","owner":\{"parties":[1]}},
+  \{"stand_in":"[2020/01/14]","original":"2021/03/09","owner":"date"},
+  \{"stand_in":"[Tenant surname]","original":"Ito","owner":\{"parties":[1]}},
+  \{"stand_in":"[17 January 2020]","original":"12 March 2021","owner":"date"}]}}
+  """
+
+test "a key from before web addresses were hidden still restores its copy" {
+  file = key_file.read(key_with_open_addresses) else panic("the key can't be read")
+  draft = "[Tenant] wrote www.x.example/[2020/01/14]/[Tenant surname] and x.com/2020/a on [17 January 2020]."
+  expect of(draft, file).finish([]) == linked and guesses_with(draft, file).is_empty()
+}

@@ -5,7 +5,7 @@ import ./disguise { Spare }
 import ./key
 import ./mentions { Mention }
 import ./parties { Party }
-import ./prose { Prose, is_all_capitals }
+import ./prose { Prose, fold, is_all_capitals }
 import ./spellings { Form }
 
 // The parties, each with its label.
@@ -90,7 +90,13 @@ pub spec fn is_numbered(label: Str, kind: details.Kind) -> Bool {
 pub fn Numbering.label(edit self, kind: details.Kind, text: Str) -> Text {
   claim is_numbered(result, kind)
 
-  words = spellings.words_of(text)
+  // Punctuation tells one web address from another.
+  words: List<Text> = if kind == :web {
+    [fold(text).trim_suffix("/")]
+  } else {
+    spellings.words_of(text)
+  }
+
   edit seen = @seen.get_or_insert(kind.label, [])
   while @taken.has(parties.reading("{kind.label} {seen.size + 1}")) { seen.push([]) }
   at = seen.find(words) else seen.size

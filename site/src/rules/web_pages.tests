@@ -134,16 +134,18 @@ test "a date that runs out of a web address is shifted, and the rest of the addr
 test "a web address keeps its own last word, and takes none from what's beside it" {
   for (document, expected) in [
     ("x.com/p/3 and 9 March 2021", "[Web address 1] and [14 January 2020]"),
-    ("x.com/p/3 to 9 March", "[Web address 1] to [15 January]"),
+    ("x.com/p/3 to 9 March", "[Web address 1] to [14 January]"),
     ("x.com,9 March 2021", "[Web address 1],[14 January 2020]"),
     ("x.com/Northgate Logistics Ltd", "[Web address 1] Logistics Ltd"),
-    ("Margaret Okafor.com", "[Claimant first name] [Web address 1]"),
     ("07700 900123 24hrs.com", "[Phone 1] [Web address 1]"),
   ] {
     expect sent(document) == expected
   }
 
+  // What's left of a name may be anyone's, so it's asked about.
   expect sent("x.com/Daniel Okafor was fined.") is none
+  expect reviewed("Margaret Okafor.com").items.map(item => (item.text, item.is_open()))
+    == [("Margaret", true), ("Okafor.com", false)]
 }
 
 test "a date in a web address doesn't settle the order of the others" {
