@@ -1,0 +1,43 @@
+// Reads what's listed under "Still showing" once a case's names and dates have been hidden.
+import ./matter { Matter }
+import ./parties { Party }
+import ./review
+import ./shift { Shift }
+
+const cast: List<Party> = [
+  Party { id: 0, name: "Margaret Okafor", role: "Claimant" },
+  Party { id: 0, name: "Northgate Logistics Ltd", role: "Defendant", kind: :organization },
+]
+
+// The shift is 420 days.
+fn matter_of(document: Str, others: List<Party> = []) -> Matter {
+  var matter = Matter(Shift { weeks: 60 })
+  matter.set_document(document)
+  for party in cast + others { matter.put_party(party) }
+  matter
+}
+
+fn sent(matter: Matter) -> Text {
+  outgoing = review.of(matter).outgoing() else panic("a question is open")
+  expect outgoing.key.restore(outgoing.text) == matter.document
+  outgoing.text
+}
+
+// Each phrase, once for each place where it's marked.
+fn listed(matter: Matter) -> List<Text> {
+  review.of(matter).leftovers.flat_map(leftover => leftover.spans.map(_ => leftover.text))
+}
+
+test "a name that's run together is listed, and can be hidden" {
+  var matter = matter_of(
+    "She posts as @margaretokafor, and sent northgatelogistics_rota.pdf from m.okafor@northgatelogistics.co.uk."
+  )
+  expect sent(matter)
+    == "She posts as @margaretokafor, and sent northgatelogistics_rota.pdf from [Email 1]."
+  expect listed(matter) == ["margaretokafor", "northgatelogistics"]
+  for name in listed(matter) {
+    matter.put_party(Party { id: 0, name, role: "Detail", kind: :term })
+  }
+
+  expect sent(matter) == "She posts as @[Detail 1], and sent [Detail 2]_rota.pdf from [Email 1]."
+}
