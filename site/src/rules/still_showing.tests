@@ -41,3 +41,37 @@ test "a name that's run together is listed, and can be hidden" {
 
   expect sent(matter) == "She posts as @[Detail 1], and sent [Detail 2]_rota.pdf from [Email 1]."
 }
+
+const driver = Party { id: 0, name: "Zoë van Lloyd-Ann", role: "Driver", aliases: ["Annie"] }
+
+// The words of each party's names.
+const name_words: List<List<Text>> = [
+  ["margaret", "okafor"],
+  ["northgate", "logistics", "ltd"],
+  ["zoë", "zoe", "van", "lloyd", "ann", "annie"],
+]
+
+type Picks = List<(u8, Bool)> where 2 <= it.size <= 5
+
+test "any words of one party's name are listed if they're run together, in any order or case" (
+  who: u8,
+  picks: Picks,
+) {
+  words = name_words[Int(who) % name_words.size]
+  handle = picks
+    .map(((pick, is_shouted)) => {
+      word = words[Int(pick) % words.size]
+      if is_shouted { word.upper_ascii() } else { word }
+    })
+    .join("")
+  for (before, after) in [("", ""), ("as @", ","), ("in old_", ".pdf"), ("#", "7 and so on")] {
+    shown = listed(matter_of("{before}{handle}{after}", others: [driver]))
+    expect shown.size == 1 and shown[0].trim_suffix("7") == handle
+  }
+}
+
+test "a word that isn't made of one party's words alone isn't listed" {
+  word =
+    each("margaretnorthgate", "margaretokaforx", "xmargaretokafor", "vanilla", "van", "logistics")
+  expect listed(matter_of("a {word} here", others: [driver])).is_empty()
+}
