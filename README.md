@@ -48,7 +48,8 @@ Finding things is guesswork that no proof covers, so three sets of tests build a
 - **You're asked about any words that are in two people's names,** even if they aren't the surname of both, as with "Neil" beside an O'Neil, or "Smith" beside someone whose former name was Anna Smith. If no other party has it, that "Smith" is hidden as her short name.
 - **An organization shares a surname that's anywhere in its name or other names.** So beside Baker Jones LLP and Anna Jones, you're asked about "Jones" and "the Joneses", which are the firm's short name if you choose it. That includes a former surname and half of a double-barrelled one. It has to be there as a word, so BakerJones LLP shares nothing, and a first or middle name doesn't count, such as the García of Ana García Ruiz.
 - **You're asked about a name that may be someone else's,** as in "John Daniel Okafor", "Mr Daniel", or "Mrs Daniel Okafor" beside a Mr Daniel Okafor, and about initials such as GP. A capitalized word that the page doesn't know, as in "Suddenly Daniel Okafor", is enough. With a shared surname, you're also asked about "met D. Okafor" and "in June Smith". A namesake with no such sign isn't noticed.
-- **A lone initial stays,** as in "Okafor, M." and "M. and D. Okafor", and so does a name that's run into others in small letters. Neither is listed.
+- **A lone initial stays,** as in "Okafor, M." and "M. and D. Okafor", and isn't listed.
+- **A word that's two or more words of one party's names run together is listed,** in any order or case, as in @margaretokafor. It isn't hidden until you say so. It has to be made of those words alone, so mokafor and okaforfamily aren't listed, while an ordinary word that happens to be, such as "goodwill" beside a Will Good, is.
 - **A web address is hidden whole,** as `[Web address 1]`, with any name or date that's wholly inside it. Such a date says nothing about the order of the others. An address begins with http://, https:// or www., or is a dotted name that ends in .com, .org, .net, .gov, .edu or .uk, in any case. So bit.ly/okafor and x.com.au aren't addresses, and a slip such as "the total.Net pay" has one. It runs to the next white space, less the punctuation that closes it, which takes in a bracket of its own but not a slash. So the end of one that's broken across lines stays. A full date that runs out of it, as in "x.com/9 March 2021", is shifted, and the rest is hidden. An email address, and a party that's listed as Acme.com Ltd, keep their own stand-ins. The same address keeps its number, whatever its case or last slash, but www.x.com and x.com have two.
 - **Each spelling has its own stand-in,** such as `[Claimant]`, `[Claimant surname's]` or `[Claimant, spelling 2]`. That's what lets a moved sentence come back exactly. A mention that means several parties, as "the Okafors" does, gets a stand-in of its own. A date with no year may have two, if it's written beside dates of different years.
 
@@ -69,7 +70,7 @@ Each of these rules is a guess at times, so compare the copy with the original. 
 
 ## The code
 
-- site/src/rules has the rules, with no vars or views. review.stet runs the pipeline and has the main claims. key.stet, key_proofs.stet and disguise.stet have the round trip, and restoration.stet handles a returned draft. mentions.stet, dates.stet, details.stet and web_addresses.stet do the finding, and findings.stet settles their overlaps. leftovers.stet and date_scraps.stet list what's still showing.
+- site/src/rules has the rules, with no vars or views. review.stet runs the pipeline and has the main claims. key.stet, key_proofs.stet and disguise.stet have the round trip, and restoration.stet handles a returned draft. mentions.stet, dates.stet, details.stet and web_addresses.stet do the finding, and findings.stet settles their overlaps. leftovers.stet, date_scraps.stet and name_scraps.stet list what's still showing.
 - desk.stet, keyring.stet, returned.stet and steps.stet in site/src have the page's state, and site/src/views draws it.
 - `stet prove --thorough` and `stet test --thorough --scripts` check it all. Some of the tests need Chromium.
 

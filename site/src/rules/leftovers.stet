@@ -1,8 +1,10 @@
-// Finds what's left that might still identify someone: capitalized words, years, references and
-// scraps of dates.
+// Finds what's left that might still identify someone: capitalized words, years, references, and
+// scraps of dates and names.
 import ./date_scraps
 import ./dates { WrittenDate }
+import ./name_scraps
 import ./numeric_dates
+import ./parties { Party }
 import ./prose { Prose, Span, Word, fold, has_capital, is_all_capitals, squeeze }
 import ./vocabulary
 
@@ -11,22 +13,34 @@ pub data Leftover { key folded: Text, text: Text, spans: List<Span> }
 
 // `covered` has the spans that are already dealt with, and `shifted` has the dates among those.
 // Phrases are listed as they first appear.
-pub fn find(prose: Prose, covered: [Span], shifted: [WrittenDate] = []) -> List<Leftover> {
+pub fn find(
+  prose: Prose,
+  covered: [Span],
+  shifted: [WrittenDate] = [],
+  parties: [Party] = [],
+) -> List<Leftover> {
   var is_free = List.filled(prose.text.size, true)
   for span in covered { is_free[span.start..span.end].fill(false) }
 
-  var found = Map<Text, Leftover>(), first = 0
-  while first < prose.words.size {
-    end = phrase_end(prose, first, is_free, shifted) else {
-      first += 1
+  name_words = name_scraps.words_of_each(parties)
+  var found = Map<Text, Leftover>(), done = 0
+  for first, word in prose.words {
+    if first < done or not is_free[word.span.start] or prose.is_possessive_ending(first) {
       continue
     }
 
-    span = prose.span(first, end)
+    if phrase_end(prose, first, is_free, shifted) is some(end) {
+      done = end
+    } else if name_words.any(words => name_scraps.is_run_together(word.folded, words)) {
+      done = first + 1
+    } else {
+      continue
+    }
+
+    span = prose.span(first, done)
     text = squeeze(prose.at(span))
     found.get_or_insert(fold(text), Leftover { folded: fold(text), text, spans: [] }).spans
       .push(span)
-    first = end
   }
 
   found.values()
@@ -34,9 +48,6 @@ pub fn find(prose: Prose, covered: [Span], shifted: [WrittenDate] = []) -> List<
 
 // The position after the last word of a phrase that begins at `first`, if it's worth a look.
 fn phrase_end(prose: Prose, first: Int, is_free: [Bool], shifted: [WrittenDate]) -> Int? {
-  word = prose.words[first]
-  if not is_free[word.span.start] or prose.is_possessive_ending(first) { return none }
-
   // What's taken for a clause's number may have been a date.
   if numeric_dates.is_clause_number(prose, first) {
     return min(first + 3, run_end(prose, first, is_free, next => next.gap == "."))
@@ -53,7 +64,7 @@ fn phrase_end(prose: Prose, first: Int, is_free: [Bool], shifted: [WrittenDate])
     )
   }
 
-  if not has_capital(word.text) or is_plain_opening(prose, first) { return none }
+  if not has_capital(prose.words[first].text) or is_plain_opening(prose, first) { return none }
 
   name_end = run_end(prose, first, is_free, continues_name)
   words = prose.words[first..name_end]

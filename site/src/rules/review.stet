@@ -204,6 +204,7 @@ pub fn of(matter: Matter) -> Review {
       prose,
       found.map(finding => finding.span),
       shifted: found.filter_map(finding => finding.date()),
+      parties: matter.parties,
     ),
     order,
     unclear_date: evidence.example,

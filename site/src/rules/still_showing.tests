@@ -70,6 +70,13 @@ test "any words of one party's name are listed if they're run together, in any o
   }
 }
 
+test "a firm's & may be spelled out, and a name of one word has nothing to run together" {
+  firm = Party { id: 0, name: "J Ito & Sons Ltd", role: "Firm", kind: :organization }
+  letter = Party { id: 0, name: "M", role: "Detail", kind: :term }
+  expect listed(matter_of("@itoandsons, @jitolimited, 5 mm", others: [firm, letter]))
+    == ["itoandsons", "jitolimited"]
+}
+
 test "a word that isn't made of one party's words alone isn't listed" {
   word =
     each("margaretnorthgate", "margaretokaforx", "xmargaretokafor", "vanilla", "van", "logistics")
