@@ -82,3 +82,12 @@ test "a word that isn't made of one party's words alone isn't listed" {
     each("margaretnorthgate", "margaretokaforx", "xmargaretokafor", "vanilla", "van", "logistics")
   expect listed(matter_of("a {word} here", others: [driver])).is_empty()
 }
+
+test "a day and a month in figures are listed, and aren't shifted" {
+  matter = matter_of(
+    "She was seen 25/3 and 3/26, and went home 27/3/21, with pain of 7/10 and a 3/52 review."
+  )
+  expect sent(matter)
+    == "She was seen 25/3 and 3/26, and went home [1/2/20], with pain of 7/10 and a 3/52 review."
+  expect listed(matter) == ["25/3", "3/26", "7/10"]
+}
