@@ -91,3 +91,35 @@ test "a day and a month in figures are listed, and aren't shifted" {
     == "She was seen 25/3 and 3/26, and went home [1/2/20], with pain of 7/10 and a 3/52 review."
   expect listed(matter) == ["25/3", "3/26", "7/10"]
 }
+
+fn is_day_of(day: Int, month: Int) -> Bool {
+  1 <= day <= ([31, 29, 31, 30, 31, 30, 31, 31, 30, 31, 30, 31].get(month - 1) else 0)
+}
+
+test "two figures with a slash are listed just if they make a day and a month" {
+  (first, second) = (each(0..=32), each(0..=32))
+  for figures in ["{first}/{second}", "{first}/{second.zero_pad(2)}"] {
+    // Four digits are listed whatever they make, as a reference.
+    is_listed = is_day_of(first, second) or is_day_of(second, first) or figures.size == 5
+    expect listed(matter_of("seen {figures} again")) == if is_listed { [figures] } else { [] }
+  }
+}
+
+test "a day and a month stay whole and are listed, whatever date is beside them" {
+  link = each(" and ", " to ", " – ", ", ", "\n")
+  for date in ["27/3/21", "27 March 2021", "27 March", "March 27, 2021"] {
+    for document in ["25/3{link}{date}", "{date}{link}25/3"] {
+      matter = matter_of(document)
+      expect (document, sent(matter).contains("25/3"), listed(matter)) == (document, true, ["25/3"])
+    }
+  }
+}
+
+test "a month is listed if the date before it has taken its day" {
+  document = each("March 9 and 25/3", "15 Mar 25/3")
+  expect listed(matter_of(document)) == ["3"]
+}
+
+test "a longer run of figures and slashes has no day and month in it" {
+  expect listed(matter_of("plan 1/2/3, and 0/1/2")).is_empty()
+}
