@@ -66,7 +66,8 @@ Each of these rules is a guess at times, so compare the copy with the original. 
 - **22-25/03/2021 is a range of days,** if a smaller day is joined by a hyphen or an en dash, with no spaces, to figures that are read day first. So "ward 3-25/03/2021" is read as one too, and so is the reference 10-11-12-13. The first number stays as written, and is listed, in 28-02/04/2021, in "22 - 25/03/2021" and before a date that's read month first.
 - **Two whole dates joined by a dash are two dates,** even in different forms. But four or more rising days beside a month's name, as in "9-10-11-12 March 2021" and "01-02-07-16 May 07", are a list of days.
 - **Figures that are joined to a word are still a date,** as in DOB/25/03/61, so the reference AB-10-11-12 is shifted too.
-- **Some forms aren't shifted whole.** 25 03 21, "9 march" and the year of 2021-Mar-09 stay as written, and are listed. 25/3 stays and isn't listed, since it may be a fraction.
+- **Some forms aren't shifted whole.** 25 03 21, "9 march" and the year of 2021-Mar-09 stay as written, and are listed.
+- **25/3 is listed and isn't shifted,** since it may be a fraction. So are any two figures joined by a slash that make a day and a month in either order, even a pain score of 7/10. 3/52, 31/4, 25.3, "25 / 3" and the longer run 1/2/3 aren't listed. Figures that can be read as part of a date beside them are shifted with it, as in "7/10 and 12 March". In "15 Mar 25/3", that leaves just the 3 to be listed.
 
 ## The code
 

@@ -8,6 +8,11 @@ import ./prose { Prose, Span }
 
 // The position after the last word of a scrap that begins at `first`. The dates are in order.
 pub fn end_of(prose: Prose, first: Int, shifted: [WrittenDate]) -> Int? {
+  if numeric_dates.is_day_and_month(prose, first) { return first + 2 }
+
+  // A date has taken the 25 of "15 Mar 25/3".
+  if numeric_dates.is_day_and_month(prose, first - 1) { return first + 1 }
+
   next = shifted.partition_point(date => date.span.start < prose.words[first].span.start)
   if shifted.get(next - 1) is some(date) and trails(prose, first, date) { return first + 1 }
   if shifted.get(next) is some(date) and leading_day_end(prose, first, date) is some(end) {

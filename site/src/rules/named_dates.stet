@@ -11,7 +11,7 @@ type Field = days | month | year
 const months: List<Text> = time.month_names.map(name => name.lower_ascii())
 
 // A date with no year is tried in a leap year, so that 29 February is one.
-const leap_year = 2000
+pub const leap_year = 2000
 const middle_of_month = 15
 
 pub fn read_full(prose: Prose, at: Int) -> WrittenDate? {
@@ -139,7 +139,8 @@ fn Reading.first_joiner(self) -> Str {
 // Reads one day, or several that go up, as in "9th", "9–11" and "9, 10 and 14".
 fn Reading.read_days(edit self, prose: Prose) -> Bool {
   first = prose.words[@next]
-  ends_number = first.gap is ":" | "." and prose.is_number(@next - 1)
+  ends_number = (first.gap is ":" | "." and prose.is_number(@next - 1))
+    or numeric_dates.is_day_and_month(prose, @next - 1)
   day = day_of_month.read(prose, @next) else return false
 
   // "In March second thoughts set in" has no date, so here a day in words needs a year.
@@ -149,7 +150,8 @@ fn Reading.read_days(edit self, prose: Prose) -> Bool {
   if day.is_ordinal { @style.push(:ordinal_suffix) }
   @next = day.end
 
-  // In Mar-9-21 the next number is the year, and in "10:15 to 16 March" this one isn't a day.
+  // In Mar-9-21 the next number is the year, and in "10:15 to 16 March" and "25/3 to 27 March" this
+  // one isn't a day.
   if (@month != 0 and first.gap is "-" | "/") or ends_number { return true }
 
   var ahead = copy self

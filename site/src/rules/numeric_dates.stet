@@ -94,6 +94,23 @@ pub fn is_unread_date(prose: Prose, at: Int) -> Bool {
   figures[1].gap is " " | "\\" and figures[2].gap == figures[1].gap and makes_day(figures)
 }
 
+// Whether the two words from here make a day and a month, as in 25/3, and no more figures go with
+// them. They may be a fraction, so they aren't read as a date.
+pub fn is_day_and_month(prose: Prose, at: Int) -> Bool {
+  if not is_slashed(prose, at + 1) or is_slashed(prose, at) or is_slashed(prose, at + 2) {
+    return false
+  }
+
+  (first, second) = (prose.words[at], prose.words[at + 1])
+  date_in(named_dates.leap_year, first, second) is not none
+    or date_in(named_dates.leap_year, second, first) is not none
+}
+
+// Whether this word and the one before are numbers with a slash between them.
+fn is_slashed(prose: Prose, at: Int) -> Bool {
+  prose.is_number(at - 1) and prose.is_number(at) and prose.words[at].gap == "/"
+}
+
 fn names_clause(prose: Prose, at: Int, figures: [Word]) -> Bool {
   before = prose.words.get(at - 1) else return false
   is_short_and_dotted(figures)
@@ -172,6 +189,10 @@ fn reading(figures: [Word], order: Order) -> Date? {
 }
 
 fn date_of(year: Word, month: Word, day: Word) -> Date? {
+  date_in(try dates.read_year(year.text), month, day)
+}
+
+fn date_in(year: Int, month: Word, day: Word) -> Date? {
   if month.text.size > 2 or day.text.size > 2 { return none }
-  Date.of(try dates.read_year(year.text), try month.text.to_int(), try day.text.to_int())
+  Date.of(year, try month.text.to_int(), try day.text.to_int())
 }
