@@ -123,3 +123,20 @@ test "a month is listed if the date before it has taken its day" {
 test "a longer run of figures and slashes has no day and month in it" {
   expect listed(matter_of("plan 1/2/3, and 0/1/2")).is_empty()
 }
+
+test "an initial beside a hidden name is listed, in that place alone" {
+  matter = matter_of("A nurse saw Margaret A. Okafor, who signed as Okafor, M. I saw it.")
+  expect sent(matter)
+    == "A nurse saw [Claimant first name] A. [Claimant surname], who signed as [Claimant surname], M. I saw it."
+  expect listed(matter) == ["A", "M"]
+  expect review.of(matter).leftovers[0].spans.map(span => span.start)
+    == ["A nurse saw Margaret ".size]
+}
+
+test "an initial that shares its surname with the next is listed" {
+  daniel = Party { id: 0, name: "Daniel Okafor", role: "Witness" }
+  var matter = matter_of("It was signed by M. and D. Okafor.", others: [daniel])
+  matter.answer(review.of(matter).items[0].span, :means([3]))
+  expect sent(matter) == "It was signed by M. and [Witness initial and surname]."
+  expect listed(matter) == ["M"]
+}
