@@ -140,3 +140,53 @@ test "an initial that shares its surname with the next is listed" {
   expect sent(matter) == "It was signed by M. and [Witness initial and surname]."
   expect listed(matter) == ["M"]
 }
+
+table Letter | text: Str | needs_stop: Bool {
+  a          | "A"       | true
+  i          | "I"       | true
+  k          | "K"       | false
+  accented   | "É"       | false
+}
+
+// `is_close` says whether a letter is still straight beside a name with this between them.
+table Between | text: Str | is_close: Bool {
+  space       | " "       | true
+  hard_space  | "\u{a0}"  | true
+  comma       | ", "      | true
+  stop        | " . "     | true
+  also        | " and "   | true
+  ampersand   | " & "     | true
+  word        | " or "    | false
+  semicolon   | "; "      | false
+  bracket     | " ("      | false
+  line        | "\n"      | false
+}
+
+type Betweens = List<Between> where 1 <= it.size <= 3
+
+test "a lone capital is listed just if it's straight beside a hidden name" (
+  letter: Letter,
+  has_stop: Bool,
+  betweens: Betweens,
+) {
+  initial = "{letter.text}{if has_stop { "." } else { "" }}"
+  between = betweens.map(it => "{it.text}").join("")
+  is_listed = betweens.all(it => it.is_close) and (has_stop or not letter.needs_stop)
+  for name in ["Okafor", "Margaret Okafor's", "Northgate Logistics'"] {
+    for document in ["by {initial}{between}{name} then", "by {name}{between}{initial} then"] {
+      expected: List<Text> = if is_listed { [letter.text] } else { [] }
+      expect (document, listed(matter_of(document))) == (document, expected)
+    }
+  }
+}
+
+test "a letter isn't listed beside anything but a hidden name, or if it's part of a word" {
+  document =
+    each("K, 9 March 2021, K", "K, a@b.example", "Okafor, k.", "Okafor X-rayed anti-D Okafor")
+  expect listed(matter_of(document)).is_empty()
+  expect listed(matter_of("Okafor, of 3 Mill Lane, K")).is_empty()
+
+  var matter = matter_of("Okafor, K.")
+  matter.answer(review.of(matter).items[0].span, :leave)
+  expect listed(matter).is_empty()
+}
