@@ -11,12 +11,13 @@ import ./vocabulary
 // A phrase, and every place where it's left. `folded` is what those places have in common.
 pub data Leftover { key folded: Text, text: Text, spans: List<Span> }
 
-// `covered` has the spans that are already dealt with, and `shifted` has the dates among those.
-// Phrases are listed as they first appear.
+// `covered` has the spans that are already dealt with. `shifted` has the dates among those, and
+// `names` has the names that are hidden. Phrases are listed as they first appear.
 pub fn find(
   prose: Prose,
   covered: [Span],
   shifted: [WrittenDate] = [],
+  names: [Span] = [],
   parties: [Party] = [],
 ) -> List<Leftover> {
   var is_free = List.filled(prose.text.size, true)
@@ -31,7 +32,8 @@ pub fn find(
 
     if phrase_end(prose, first, is_free, shifted) is some(end) {
       done = end
-    } else if name_words.any(words => name_scraps.is_run_together(word.folded, words)) {
+    } else if name_scraps.is_stray_initial(prose, first, names)
+        or name_words.any(words => name_scraps.is_run_together(word.folded, words)) {
       done = first + 1
     } else {
       continue

@@ -1,6 +1,6 @@
 // Finds what may be a party's name, or part of one, that no spelling of it has taken.
 import ./parties { Party }
-import ./prose { Prose }
+import ./prose { Prose, Span, fold }
 import ./spellings
 
 // The folded words in the names of each party that has several, both as typed and spelled out.
@@ -29,4 +29,31 @@ pub fn is_run_together(word: [u8], parts: [Text]) -> Bool {
   }
 
   is_made[word.size]
+}
+
+// Whether this word is a lone capital that's straight before or after one of these names, as in
+// "Okafor, M." The names are in order.
+pub fn is_stray_initial(prose: Prose, at: Int, names: [Span]) -> Bool {
+  word = prose.words[at]
+  if not word.is_letter() or not word.is_capitalized() { return false }
+  if is_hyphenated(prose, at) or is_hyphenated(prose, at + 1) { return false }
+  if word.text is "A" | "I" and not prose.text[word.span.end..].starts_with(".") { return false }
+
+  next = names.partition_point(name => name.start < word.span.start)
+  (names.get(next - 1) is some(before) and are_close(prose, before, word.span))
+    or (names.get(next) is some(after) and are_close(prose, word.span, after))
+}
+
+// As "ray" is in "X-ray".
+fn is_hyphenated(prose: Prose, at: Int) -> Bool {
+  at > 0 and prose.words.get(at) is some(word) and word.gap == "-"
+}
+
+// Whether only spaces, commas, full stops, "and" and "&" come between two spans.
+fn are_close(prose: Prose, first: Span, second: Span) -> Bool {
+  between = prose.words[prose.words_before(first.end)..prose.words_before(second.start)]
+  between.all(word => word.folded == "and")
+    and fold(prose.text[first.end..second.start])
+      .replace("and", "").bytes
+      .all(byte => byte is ' ' | '\t' | ',' | '.' | '&')
 }

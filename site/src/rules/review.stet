@@ -26,6 +26,11 @@ pub fn Item.is_open(self) -> Bool { @subject is :name(_) and @answer is none }
 
 pub fn Item.is_left(self) -> Bool { @answer is some(:leave) }
 
+// A name that's still open counts, since it's hidden unless someone says otherwise.
+fn Item.is_hidden_name(self) -> Bool {
+  @subject is :name(mention) and not mention.is_address() and not @is_left()
+}
+
 pub fn Item.owner(self) -> Owner {
   if @answer is some(:means(ids)) { return :parties(ids) }
   if @subject is :date(_) { :date } else { :detail }
@@ -204,6 +209,7 @@ pub fn of(matter: Matter) -> Review {
       prose,
       found.map(finding => finding.span),
       shifted: found.filter_map(finding => finding.date()),
+      names: items.filter(item => item.is_hidden_name()).map(item => item.span),
       parties: matter.parties,
     ),
     order,
