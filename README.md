@@ -25,7 +25,7 @@ Run `stet run --watch`, open the address that it prints, and press **Try a sampl
 
 | Rule | Proved | Only tested |
 |-|-|-|
-| The copy hides what was found. | The copy is the original with each name, date and detail that was found replaced by its stand-in, and every other byte as it was. Only a name that you've said to leave stays. The stand-in for one party's name has its role and the page's own words, and nothing else. A detail's has its kind and a number. | Finding the names and details, and choosing between two that overlap. The stand-in for a name that means several parties. Listing what's still showing, and warning of a role that has a name in it. |
+| The copy hides what was found. | The copy is the original with each name, date and detail that was found replaced by its stand-in, and every other byte as it was. Only a name that you've said to leave stays. A name's stand-in has the label of each party that it means, however many there are, and the page's own words, and nothing else. A label is the party's role, with a number if it needs one. A detail's has its kind and a number. | Finding the names and details, and choosing between two that overlap. Listing what's still showing, and warning of a role that has a name in it. |
 | Restoring an unedited copy gives the original exactly. | For any document, parties and answers, the copy's key restores it byte for byte. A draft that restores to the original but for its line ends gives the original. The key reads back unchanged from its file's text. | Copying, pasting and downloading, and putting back the Windows line ends that a paste drops from an edited draft. |
 | Paragraphs can move. | The text on each side of a line break is restored without regard to the other. With no guess accepted, none is used. | Flagging what the editor retyped or added, using just the guesses that were accepted, and noticing a wrong key, which is a guess. |
 | Different people never share a stand-in. | In the copy, mentions that are assigned to different parties have different stand-ins, and the key gives each stand-in one owner. No two parties have the same label. | Assigning each mention to the right party, and noticing a namesake who isn't listed. That two owners' stand-ins differ by more than the number of a spelling. |

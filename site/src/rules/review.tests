@@ -42,6 +42,32 @@ test "nothing can be sent until each shared surname has an answer of its own" {
     == "[Claimant surname] told [Witness 1 surname] about the [Claimant and Witness 1 family] and Okafor."
 }
 
+// The copy of "The Okafors came.", answered with "All of them".
+fn sent_for_family(members: [(Text, Text)]) -> Text? {
+  var matter = Matter(Shift { weeks: 60 })
+  matter.set_document("The Okafors came.")
+  for (given, role) in members {
+    matter.put_party(Party { id: 0, name: "{given} Okafor", role })
+  }
+
+  item = of(matter).items[0]
+  matter.answer(item.span, :means(try item.mention()?.candidates.map(candidate => candidate.party)))
+  sent(matter)
+}
+
+test "a name that means three parties has all three roles" {
+  expect sent_for_family([("Margaret", "Claimant"), ("Daniel", "Husband"), ("Ruth", "Daughter")])
+    == "The [Claimant and Husband and Daughter family] came."
+}
+
+test "a name that means any number of parties has each one's role, and nothing of their names" {
+  (size, role) = (each(1..=12), each("Cousin", "Son and Heir"))
+  members = List.filled_by(size, i => ("Ann{"a".repeat(i)}", "{role} {i + 1}"))
+  joiner = if role == "Cousin" { " and " } else { " + " }
+  expect sent_for_family(members)
+    == "The [{members.map(member => member.1).join(joiner)} family] came."
+}
+
 test "a date that could be two days is asked about, unless another date settles it" {
   var matter = matter_of("03/09/2021")
   expect sent(matter) is none

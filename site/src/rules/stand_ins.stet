@@ -29,6 +29,10 @@ pub fn Cast.label(self, id: Int) -> Str {
 fn Cast.labels_of(self, ids: [Int]) -> Text {
   claim if ids is [only] { result == @label(only) }
 
+  // However many parties there are, it has every one's label, and only a joining word besides.
+  spec each_label = ids.map(id => "{@label(id)}")
+  claim result == each_label.join(" and ") or result == each_label.join(" + ")
+
   // Two people mustn't read as the one whose role is "Son and Heir".
   joiner = if @labels.any(label => label.lower_ascii().contains(" and ")) { " + " } else { " and " }
   ids.map(id => "{@label(id)}").join(joiner)
