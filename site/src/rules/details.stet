@@ -14,6 +14,8 @@ pub table Kind | label: Str {
 pub data Detail { span: Span, kind: Kind }
 
 pub fn find(prose: Prose) -> List<Detail> {
+  claim every detail in result { detail.kind != :web }
+
   var found = List<Detail>(), done = 0
   for first in 0..prose.words.size {
     if first < done { continue }

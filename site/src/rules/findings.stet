@@ -62,27 +62,69 @@ pub fn find(prose: Prose, parties: [Party], order: Order) -> List<Finding> {
       and not sites.any(site => site.contains(date.span))
   )
 
+  prove every site in sites {
+    every date in written_dates { date.precision != :full or not site.overlaps(date.span) }
+  }
+
+  proposed = propose(prose, names, written_dates, sites, shapes)
+  prove are_winners_apart(proposed)
+  settle(prose, parties, proposed)
+}
+
+// Everything that may be a finding, though some of it overlaps.
+fn propose(
+  prose: Prose,
+  names: [Mention],
+  written_dates: [WrittenDate],
+  sites: [Span],
+  take shapes: List<Detail>,
+) -> List<Finding> {
+  proved require every detail in shapes { detail.kind != :web }
+  claim every date in written_dates {
+    result.has(Finding { span: date.span, subject: :date(date) })
+  }
+
+  claim every span in sites { result.has(Finding { span, subject: :detail(:web) }) }
+  claim every finding in result {
+    match finding.subject {
+      :date(date) => finding.span == date.span and written_dates.has(date)
+      :detail(:web) => sites.has(finding.span)
+      else => true
+    }
+  }
+
   // A detail that ran on into a full date or a web address would lose to it, and be left showing.
-  settled = (full_spans(written_dates) + sites).sorted_by(span => span.start)
-  is_tangled = shapes.any(detail => not detail.span.is_clear_of(settled))
-  found_details = if is_tangled { details.find(prose.without(settled)) } else { shapes }
-  proposed = names
-      .filter(name => not opens_with_date_month(prose, name, written_dates))
-      .map(name_finding)
+  winners = (full_spans(written_dates) + sites).sorted_by(span => span.start)
+  is_tangled = shapes.any(detail => not detail.span.is_clear_of(winners))
+  found_details = if is_tangled { details.find(prose.without(winners)) } else { shapes }
+  names.filter(name => not opens_with_date_month(prose, name, written_dates)).map(name_finding)
     + written_dates.map(date => Finding { span: date.span, subject: :date(date) })
     + sites.map(span => Finding { span, subject: :detail(:web) })
     + found_details
       .filter(detail => not is_false_street(prose, detail, names, written_dates))
       .map(detail => Finding { span: detail.span, subject: :detail(detail.kind) })
+}
 
-  // A name that lost a word to something else, as in "Theresa May 5, 2019", still has the rest.
+// A name that lost a word to something else, as in "Theresa May 5, 2019", still has the rest.
+fn settle(prose: Prose, parties: [Party], proposed: [Finding]) -> List<Finding> {
+  proved require are_winners_apart(proposed)
+  claim are_in_order(result, prose.text.size)
+  claim every finding in proposed {
+    if finding.always_wins() { result.has(finding) }
+  }
+
+  claim every finding in result {
+    if finding.subject is :name(mention) {
+      lists_every_bearer(mention, parties)
+        and finding.span == mention.span
+        and has_own_words(mention, prose)
+    }
+  }
+
   others =
     without_overlaps(proposed, prose.text.size).filter(finding => finding.subject is not :name(_))
-  prove are_winners_apart(proposed)
-  prove every date in written_dates {
-    if date.precision == :full {
-      others.has(Finding { span: date.span, subject: :date(date) })
-    }
+  prove every finding in proposed {
+    if finding.always_wins() { others.has(finding) }
   }
 
   remaining = mentions.find(prose, parties, taken: others.map(finding => finding.span))
@@ -100,6 +142,12 @@ fn full_spans(written_dates: [WrittenDate]) -> List<Span> {
 
 // A party that's listed as Acme.com Ltd keeps its own stand-in, unless a date would break it up.
 fn sites_to_hide(prose: Prose, addresses: [Span], names: [Mention], full: [Span]) -> List<Span> {
+  proved require web_addresses.are_apart(addresses)
+  claim web_addresses.are_apart(result)
+  claim every site in result {
+    every date in full { site.contains(date) or not site.overlaps(date) }
+  }
+
   addresses
     .filter(
       address => not names.any(name => name.span.contains(address) and name.span.is_clear_of(full))

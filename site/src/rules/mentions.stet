@@ -67,6 +67,8 @@ pub fn find(prose: Prose, parties: [Party], taken: [Span] = []) -> List<Mention>
   mixed = doubts.parties_with_mixed_titles(prose, matches, parties)
   var mentions = List<Mention>()
   for found in matches {
+    invariant every mention in mentions { lists_every_bearer(mention, parties) }
+
     extended = endings.extend(prose, found.first, found.end)
     (span, is_possessive) = if extended.0.is_clear_of(taken) {
       extended
@@ -76,6 +78,12 @@ pub fn find(prose: Prose, parties: [Party], taken: [Span] = []) -> List<Mention>
 
     doubt = doubts.about(prose, found, parties, typed, mixed)
     var candidates = candidates_for(found.spelling.words, known, typed)
+    prove every party in parties {
+      if shares_surname(party, found.spelling.words, parties) {
+        typed.has(TypedName { party: party.id, words: found.spelling.words })
+          and has_run(found.spelling.words, found.spelling.words)
+      }
+    }
 
     // A whole name that's in doubt may mean anyone who has its surname.
     if doubt is not none and doubts.is_whole_name(found, parties) {
@@ -85,6 +93,18 @@ pub fn find(prose: Prose, parties: [Party], taken: [Span] = []) -> List<Mention>
           is_firm = shared.any(name => name.party == other.party)
           Candidate { ..other, form: if is_firm { :short } else { found.spelling.form } }
         })
+    }
+
+    prove every party in parties {
+      if shares_surname(party, found.spelling.words, parties) {
+        any candidate in candidates { candidate.party == party.id }
+      }
+    }
+
+    prove every party in parties {
+      if has_surname(party, found.spelling.words) or has_in_name(party, found.spelling.words) {
+        any candidate in candidates { candidate.party == party.id }
+      }
     }
 
     mentions.push(Mention {

@@ -10,12 +10,6 @@ pub fn Span.overlaps(self, other: Span) -> Bool { @start < other.end and other.s
 
 pub fn Span.contains(self, other: Span) -> Bool { @start <= other.start and other.end <= @end }
 
-pub spec fn are_in_order(spans: [Span]) -> Bool {
-  every later in 0..spans.size {
-    every earlier in 0..later { spans[earlier].end <= spans[later].start }
-  }
-}
-
 // The `others` are in order.
 pub fn Span.is_clear_of(self, others: [Span]) -> Bool {
   next = others.get(others.partition_point(other => other.end <= @start)) else return true

@@ -6,7 +6,7 @@ import ./findings { Finding, Subject }
 import ./key { Key, Owner, is_labeled }
 import ./leftovers { Leftover }
 import ./matter { Matter }
-import ./mentions { Mention }
+import ./mentions { Mention, lists_every_bearer }
 import ./numeric_dates
 import ./parties { Party }
 import ./prose { Prose, Span }
@@ -71,6 +71,10 @@ spec fn is_shared_surname(mention: Mention, parties: [Party]) -> Bool {
       a.id != b.id and has_surname(a, mention.words) and has_surname(b, mention.words)
     }
   }
+}
+
+spec fn is_shared_with_firm(mention: Mention, parties: [Party]) -> Bool {
+  any firm in parties { shares_surname(firm, mention.words, parties) }
 }
 
 // Whether two people's names have this mention's words in them, whichever part is the surname.
@@ -174,15 +178,13 @@ pub fn of(matter: Matter) -> Review {
 
   // So does a person's surname that's anywhere in an organization's names, and both are offered.
   claim every item in result.items {
-    every firm in matter.parties {
-      if item.subject is :name(mention) and shares_surname(firm, mention.words, matter.parties) {
-        (item.is_open() or item.answer == answers.given_for(matter.answers, mention))
-          and mention.could_be(firm.id)
-          and every person in matter.parties {
-            if has_surname(person, mention.words) { mention.could_be(person.id) }
-          }
-      }
+    if item.subject is :name(mention) and is_shared_with_firm(mention, matter.parties) {
+      item.is_open() or item.answer == answers.given_for(matter.answers, mention)
     }
+  }
+
+  claim every item in result.items {
+    if item.subject is :name(mention) { lists_every_bearer(mention, matter.parties) }
   }
 
   // So does any other part of two people's names, in case the page has mistaken their surnames.
@@ -200,6 +202,22 @@ pub fn of(matter: Matter) -> Review {
   evidence = numeric_dates.evidence(prose)
   order = matter.order else evidence.shown
   found = findings.find(prose, cast.parties, order else :day_first)
+  prove every finding in found {
+    if finding.subject is :name(mention) { lists_every_bearer(mention, matter.parties) }
+  } by {
+    addresses_change_no_bearer(matter.parties, cast.parties)
+  }
+
+  prove every a in matter.parties {
+    every b in matter.parties { a.id != b.id or a.kind == b.kind }
+  }
+
+  prove every finding in found {
+    if finding.subject is :name(mention) and is_shared_with_firm(mention, matter.parties) {
+      mention.candidates.size != 1
+    }
+  }
+
   (items, disguised) = hide(matter, cast, found.map(finding => decide(prose, finding, matter)))
 
   Review {
@@ -215,6 +233,23 @@ pub fn of(matter: Matter) -> Review {
     order,
     unclear_date: evidence.example,
     disguise: disguised,
+  }
+}
+
+proof fn addresses_change_no_bearer(listed: [Party], gathered: [Party]) {
+  require gathered.size == listed.size
+  require every i, party in listed {
+    gathered[i] == Party { ..party, address: gathered[i].address }
+  }
+
+  claim every mention: Mention {
+    if lists_every_bearer(mention, gathered) { lists_every_bearer(mention, listed) }
+  }
+
+  prove every i, firm in listed {
+    every words: List<Text> {
+      if shares_surname(firm, words, listed) { shares_surname(gathered[i], words, gathered) }
+    }
   }
 }
 

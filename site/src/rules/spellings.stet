@@ -39,6 +39,8 @@ pub spec fn has_in_name(party: Party, words: [Text]) -> Bool {
 
 // Whether this is an organization that has these words in a name, and they're a person's surname.
 pub spec fn shares_surname(firm: Party, words: [Text], parties: [Party]) -> Bool {
+  opaque
+
   firm.kind == :organization
     and is_typed_with(firm, words)
     and any person in parties { has_surname(person, words) }
@@ -81,26 +83,37 @@ pub fn typed_names(parties: [Party]) -> List<TypedName> {
 // Gives each organization the people's surnames that are in its names, and their plurals.
 pub fn shared_with_firms(parties: [Party]) -> List<TypedName> {
   claim every firm in parties {
-    every person in parties {
-      surname = words_of(names.read(person.name).surname)
-      if person.kind == :person and firm.kind == :organization and is_typed_with(firm, surname) {
-        result.has(TypedName { party: firm.id, words: surname })
-      }
+    every words: List<Text> {
+      if shares_surname(firm, words, parties) { result.has(TypedName { party: firm.id, words }) }
     }
   }
 
-  surnames = parties.filter(party => party.kind == :person).flat_map(surnames_of)
+  surnames = parties
+    .filter(party => party.kind == :person)
+    .flat_map(surnames_of)
+    .map(surname => (words_of(surname), words_of(plural_of(surname))))
+  prove every person in parties {
+    if person.kind == :person {
+      any surname in surnames { has_surname(person, surname.0) }
+    }
+  }
+
+  parties.filter(party => party.kind == :organization).flat_map(firm => shared_with(firm, surnames))
+}
+
+fn shared_with(firm: Party, surnames: [(List<Text>, List<Text>)]) -> List<TypedName> {
+  claim every surname in surnames {
+    if is_typed_with(firm, surname.0) { result.has(TypedName { party: firm.id, words: surname.0 }) }
+  }
+
+  typed =
+    ([firm.name] + firm.aliases).map(name => TypedName { party: firm.id, words: words_of(name) })
   var found = List<TypedName>()
-  for firm in parties {
-    if firm.kind != :organization { continue }
-    typed =
-      ([firm.name] + firm.aliases).map(name => TypedName { party: firm.id, words: words_of(name) })
-    for surname in surnames {
-      (words, plural) = (words_of(surname), words_of(plural_of(surname)))
-      if typed.any(name => name.includes(words)) { found.push(TypedName { party: firm.id, words }) }
-      if typed.any(name => name.includes(words) or name.includes(plural)) {
-        found.push(TypedName { party: firm.id, words: plural })
-      }
+  for (words, plural) in surnames {
+    is_shared = typed.any(name => name.includes(words))
+    if is_shared { found.push(TypedName { party: firm.id, words }) }
+    if is_shared or typed.any(name => name.includes(plural)) {
+      found.push(TypedName { party: firm.id, words: plural })
     }
   }
 

@@ -1,10 +1,17 @@
 // Finds web addresses by their shape. One may have anything in it, so it's found before the rest.
 import unicode
 import ./details
-import ./prose { Prose, Span, are_in_order }
+import ./prose { Prose, Span }
 
+pub spec fn are_apart(spans: [Span]) -> Bool {
+  every a in spans {
+    every b in spans { a == b or not a.overlaps(b) }
+  }
+}
+
+// Returns the addresses in the order that they're written.
 pub fn find(prose: Prose) -> List<Span> {
-  claim are_in_order(result)
+  claim are_apart(result)
 
   var found = List<Span>(), done = 0
   for first, word in prose.words {
