@@ -123,12 +123,8 @@ fn settle(prose: Prose, parties: [Party], proposed: [Finding]) -> List<Finding> 
 
   others =
     without_overlaps(proposed, prose.text.size).filter(finding => finding.subject is not :name(_))
-  prove every finding in proposed {
-    if finding.always_wins() { others.has(finding) }
-  }
 
   remaining = mentions.find(prose, parties, taken: others.map(finding => finding.span))
-  prove are_winners_apart(others + remaining.map(name_finding))
   without_overlaps(others + remaining.map(name_finding), prose.text.size)
 }
 

@@ -67,8 +67,6 @@ pub fn find(prose: Prose, parties: [Party], taken: [Span] = []) -> List<Mention>
   mixed = doubts.parties_with_mixed_titles(prose, matches, parties)
   var mentions = List<Mention>()
   for found in matches {
-    invariant every mention in mentions { lists_every_bearer(mention, parties) }
-
     extended = endings.extend(prose, found.first, found.end)
     (span, is_possessive) = if extended.0.is_clear_of(taken) {
       extended

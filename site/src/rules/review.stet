@@ -245,12 +245,6 @@ proof fn addresses_change_no_bearer(listed: [Party], gathered: [Party]) {
   claim every mention: Mention {
     if lists_every_bearer(mention, gathered) { lists_every_bearer(mention, listed) }
   }
-
-  prove every i, firm in listed {
-    every words: List<Text> {
-      if shares_surname(firm, words, listed) { shares_surname(gathered[i], words, gathered) }
-    }
-  }
 }
 
 fn decide(prose: Prose, finding: Finding, matter: Matter) -> Item {

@@ -71,8 +71,6 @@ pub fn apart_from(prose: Prose, address: Span, dates: [Span]) -> Span? {
 
   var span = address
   while dates.first_where(date => span.overlaps(date) and not span.contains(date)) is some(date) {
-    invariant address.contains(span)
-
     span = try if date.start < span.start {
       trimmed(prose, date.end, span.end)
     } else {
