@@ -133,3 +133,27 @@ test "short dates are in the timeline, and a clause's number can be hidden" {
   tab.click("Something else")
   expect tab.texts(css(".disguised"))[0].ends_with("under rule [Detail].")
 }
+
+test "a firm is offered for a surname, a web address is hidden, and scraps are listed" {
+  tab = open_review(
+    "Ito was fined on 25/3. See www.x.example/kenito, @kenito and Ken A. Ito's note.",
+    [("Ken Ito", "Buyer")],
+  )
+  tab.click(role(:tab, "Parties"))
+  tab.click("Add a party")
+  tab.click("Organization")
+  tab.type("Full name", "J Ito & Sons Ltd")
+  tab.type("Role", "Seller")
+  tab.click("Save party")
+  tab.click(role(:tab, "Review"))
+  expect tab.texts(css(".choice .stand-in")) == ["[Buyer]", "[Seller]"]
+  choose(tab, "J Ito & Sons Ltd")
+  choose(tab, "Ken Ito")
+  expect tab.texts(css(".phrase")) == ["25/3", "kenito", "A"]
+  expect tab.texts(css(".disguised mark")) == ["25/3", "kenito", "A"]
+  tab.click("Hide kenito")
+  tab.click("Something else")
+  expect tab.texts(css(".disguised")) == [
+    "[Seller short name] was fined on 25/3. See [Web address 1], @[Detail] and [Buyer first name] A. [Buyer surname's] note.",
+  ]
+}
