@@ -5,19 +5,12 @@ A web page that swaps the people and dates in a document for stand-ins, so that 
     Dr Reyes saw Ms Okafor on 9 March 2021.
     Dr [Surgeon surname] saw Ms [Claimant surname] on [2 May 2017].
 
-## Questions for the owner
-
-- **Should every initial before a shared surname be asked about?** "D. Okafor" goes to Daniel unasked after a title, a full stop, a comma or a word such as "by", so "a grade of D. Okafor appealed" is misread. So is a first name that only happens to come before the surname, as in "she told Margaret Okafor was late", or at the end of the line above. Asking each time would close both, at the cost of a question for most mentions.
-- **Should a birth on 25/07/38 be read as 1938?** Two-digit years are 1940 to 2039, as you specified, so its gaps are a century out. The page could ask about any date in the future.
-- **Should "22 to 25/03/2021", "15 Mar, 21" and "caesarean section 12.3.21" be shifted?** Your rules for short dates leave the 22, the 21 and the 12.3.21 real. They're listed under "Still showing", where they can be hidden but not shifted.
-- **Should anything unchecked under "Still showing" stop the copy?** It only gets a warning.
-
 ## Using it
 
 Run `stet run --watch`, open the address that it prints, and press **Try a sample case**. `stet release` writes the site to site/dist.
 
 1. **Parties.** Paste the document, and give each party's name and role. The page gathers their surnames, initials, possessives and addresses.
-2. **Review.** Say who is meant wherever that's in doubt. Hide or keep the capitalized words, years and references that are left.
+2. **Review.** Say who is meant wherever that's in doubt. Hide or keep the capitalized words, years, references and scraps of names and dates that are left.
 3. **Send.** Save the key, which unlocks the copy. Send the copy, and never the key.
 4. **Restore.** Open the key, and paste the returned draft. You can see what the expert changed. A retyped stand-in or a new date is flagged, with a guess that's only used if you accept it. A new year, or a day or year that's added to a stand-in, is flagged for you to correct in the draft.
 
@@ -29,12 +22,12 @@ Run `stet run --watch`, open the address that it prints, and press **Try a sampl
 | Restoring an unedited copy gives the original exactly. | For any document, parties and answers, the copy's key restores it byte for byte. A draft that restores to the original but for its line ends gives the original. The key reads back unchanged from its file's text. | Copying, pasting and downloading, and putting back the Windows line ends that a paste drops from an edited draft. |
 | Paragraphs can move. | The text on each side of a line break is restored without regard to the other. With no guess accepted, none is used. | Flagging what the editor retyped or added, using just the guesses that were accepted, and noticing a wrong key, which is a guess. |
 | Different people never share a stand-in. | In the copy, mentions that are assigned to different parties have different stand-ins, and the key gives each stand-in one owner. No two parties have the same label. | Assigning each mention to the right party, and noticing a namesake who isn't listed. That two owners' stand-ins differ by more than the number of a spelling. |
-| The days between two full dates are kept. | Every full date that's read is replaced, unless it's inside a web address that's replaced, or inside what's taken for an email address. Each date's stand-in is its days moved back by the one shift, which is at least 364 days and keeps every interval and weekday. The day, month and year that are written are the moved day's. Two digits are read as a year from 1940 to 2039, and a full date is only written with two in those years. | Finding the dates, reading the right day from each, and asking for the order of figures. That a full date is written with all three parts, with nothing real between them. Hiding the email address that has a date in it. |
-| A shared surname is never assigned silently. | A mention is open until there's an answer for that very mention if its words are the surname of two listed people, or come anywhere in the names or other names of two, as those were typed. So between people, this doesn't rely on telling which part is the surname. The same goes for the whole surname in a person's listed name, if it's anywhere in an organization's name or other names, and both are offered. There's no copy to send while one is open. | Finding the mentions, and so whether the letter or word before a surname is part of the name. Splitting text into words and ignoring case and accents, asking about a plural such as "the Okafors" or about a former or half surname that an organization has, and keeping answers with their lines when the text is edited. |
+| The days between two full dates are kept. | Every full date that's read is replaced, unless it's inside a web address that's replaced, or inside what's taken for an email address. Each date's stand-in is its days moved back by the one shift, which is at least 364 days and keeps every interval and weekday. The day, month and year that are written are the moved day's. Two digits are read as a year from 1940 to 2039, and a full date is only written with two in those years. | Finding the dates, reading the right day from each, and asking for the order of figures. That a full date is written with all three parts, with nothing real between them. Hiding the email address that has a date in it, and telling where a web address begins and ends. |
+| A shared surname is never assigned silently. | A mention is open until there's an answer for that very mention if its words are the surname of two listed people, or come anywhere in the names or other names of two, as those were typed. So between people, this doesn't rely on telling which part is the surname. The same goes for the whole surname in a person's listed name, if it's anywhere in an organization's name or other names, and both are offered. There's no copy to send while one is open. | Finding the mentions, and so whether the letter or word before a surname is part of the name. Splitting text into words and ignoring case and accents, telling which part is the surname that an organization shares, asking about a plural such as "the Okafors" or about a former or half surname that an organization has, and keeping answers with their lines when the text is edited. |
 
 The proofs are about calls that return, and don't rule out a panic. Generated tests look for those. A key that's opened is checked then, and refused if a stand-in has two meanings or is in its original. What the page draws, and which text its buttons hand over, are only tested. The compiler checks that the page's Stet code makes no requests and has no links or images to load (package.stet).
 
-Finding things is guesswork that no proof covers, so three sets of tests build a document from parts whose meaning they know, and read the copy without the page's code. chronologies.tests draws dates in 14 forms, case_files.tests puts those among names, addresses and phone numbers, and casts.tests draws the parties and how each was listed.
+Finding things is guesswork that no proof covers, so five sets of tests build a document from parts whose meaning they know, and read the copy without the page's code. chronologies.tests draws dates in 14 forms, case_files.tests puts those among names, addresses and phone numbers, casts.tests draws the parties and how each was listed, web_pages.tests draws web addresses, and still_showing.tests draws what has to be listed.
 
 ## What to know before relying on it
 
@@ -46,6 +39,7 @@ Finding things is guesswork that no proof covers, so three sets of tests build a
 - **Every date that's found is shifted,** even a statute's, since one exception would break the intervals. The shift is one to six years back, in whole weeks, so a reader who knows one real date can work out the rest. A date with no day or no year is shifted approximately, unless the other end of its period has the year, as in "28 December to 3 January 2021". A bare year is flagged and not shifted.
 - **03/04/2021 is read in the order that the document's other dates show.** If they don't show one, you're asked. A date such as 25.3.21, with full stops, a two-digit year and a one-digit figure, never shows the order.
 - **You're asked about any words that are in two people's names,** even if they aren't the surname of both, as with "Neil" beside an O'Neil, or "Smith" beside someone whose former name was Anna Smith. If no other party has it, that "Smith" is hidden as her short name.
+- **A first name or an introduced initial settles a shared surname.** "D. Okafor" goes to Daniel unasked after a title, a full stop, a comma or a word such as "by", so "a grade of D. Okafor appealed" is misread. So is a first name that only happens to come before the surname, as in "she told Margaret Okafor was late", or at the end of the line above.
 - **An organization shares a surname that's anywhere in its name or other names.** So beside Baker Jones LLP and Anna Jones, you're asked about "Jones" and "the Joneses", which are the firm's short name if you choose it. That includes a former surname and half of a double-barrelled one. It has to be there as a word, so BakerJones LLP shares nothing, and a first or middle name doesn't count, such as the García of Ana García Ruiz.
 - **You're asked about a name that may be someone else's,** as in "John Daniel Okafor", "Mr Daniel", or "Mrs Daniel Okafor" beside a Mr Daniel Okafor, and about initials such as GP. A capitalized word that the page doesn't know, as in "Suddenly Daniel Okafor", is enough. With a shared surname, you're also asked about "met D. Okafor" and "in June Smith". A namesake with no such sign isn't noticed.
 - **A lone capital beside a hidden name is listed,** as in "Okafor, M." and "M. and D. Okafor", and stays until you hide it. It has to be on the name's line, with only spaces, commas, full stops, "and" or "&" between, and "A" and "I" need a full stop after them. So the letters in "Okafor (M)" and "Margaret A Okafor" aren't listed, nor is the J of "Okafor, M. J." until the M is hidden, while the I of "Okafor and I." is. Hiding a letter hides it throughout, and you're then asked about each A or I.
@@ -63,7 +57,7 @@ Each of these rules is a guess at times, so compare the copy with the original. 
 - **Two digits after a day and a month's name are its year,** if all three are on one line with only spaces or nothing between, as in 15 Mar 21 and 15Mar21. So "On 9 March 12 people came" and "9 March 12.5 mg" are read as 2012, and the 12 is changed. In "15 Mar, 21" and "15 Mar. 21" the 21 stays as written, and is listed.
 - **They aren't its year if they begin a time or another date,** as in 10:15, 10.15, 10am, 10 pm, "9 March 12 April" and "9 March 12th", or if they're the day in "item 3 March 21, 2021", which "15 Mar 21, 2000 mg" is mistaken for. So "15 Mar 10 am" always has no year, while the 10 in "15 Mar 10-11 am" is taken for 2010. "15 Mar 19-28 Mar 21" is two whole dates, but "15 Mar 19-28 March 2021" is read as 15 March and a range of days, since its years are neither the same nor both short.
 - **A name can be a month.** The 21 in "15 Mar 21 April Jones" or "15 Mar 21 May left" is a year if she's a party. "On 9 June Smith left" has a date, whoever is listed, and "Ms May 5 days later" has none. "14 May Street" is an address, unless it ends in Court, Hill or Park. Three figures that make a date after a month's name are that date, as in "Ms May 2/03/2021", so "March 9-10-2021" isn't read as two days in March.
-- **22-25/03/2021 is a range of days,** if a smaller day is joined by a hyphen or an en dash, with no spaces, to figures that are read day first. So "ward 3-25/03/2021" is read as one too, and so is the reference 10-11-12-13. The first number stays as written, and is listed, in 28-02/04/2021, in "22 - 25/03/2021" and before a date that's read month first.
+- **22-25/03/2021 is a range of days,** if a smaller day is joined by a hyphen or an en dash, with no spaces, to figures that are read day first. So "ward 3-25/03/2021" is read as one too, and so is the reference 10-11-12-13. The first number stays as written, and is listed, in 28-02/04/2021, in "22 - 25/03/2021", in "22 to 25/03/2021" and before a date that's read month first.
 - **Two whole dates joined by a dash are two dates,** even in different forms. But four or more rising days beside a month's name, as in "9-10-11-12 March 2021" and "01-02-07-16 May 07", are a list of days.
 - **Figures that are joined to a word are still a date,** as in DOB/25/03/61, so the reference AB-10-11-12 is shifted too.
 - **Some forms aren't shifted whole.** 25 03 21, "9 march" and the year of 2021-Mar-09 stay as written, and are listed.
