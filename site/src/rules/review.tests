@@ -90,7 +90,8 @@ test "a role that gives a name away is noticed" {
 const scraps: List<Text> = [
   "Margaret", "Okafor", "OKAFOR", "Daniel", "D.", "M.O.", "Reyes", "Tomas", "Mrs", "Mr", "'s", "’",
   "[", "]", "[Claimant]", "9", "March", "2021", "03/04/2021", "of", "14 Alder Row", "a@b.example",
-  "and", ",", ".", "-", "\n", "\r\n\r\n", "Leeds", "王", "0113 496 0123",
+  "and", ",", ".", "-", "\n", "\r\n\r\n", "Leeds", "王", "0113 496 0123", "www.", ".com", "/",
+  "25/3", "K", "A.", "danielokafor",
 ]
 
 fn document_of(picks: [(u8, Bool)]) -> Text {
