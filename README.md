@@ -42,7 +42,7 @@ Finding things is guesswork that no proof covers, so five sets of tests build a 
 - **A first name or an introduced initial settles a shared surname.** "D. Okafor" goes to Daniel unasked after a title, a full stop, a comma or a word such as "by", so "a grade of D. Okafor appealed" is misread. So is a first name that only happens to come before the surname, as in "she told Margaret Okafor was late", or at the end of the line above.
 - **An organization shares a surname that's anywhere in its name or other names.** So beside Baker Jones LLP and Anna Jones, you're asked about "Jones" and "the Joneses", which are the firm's short name if you choose it. That includes a former surname and half of a double-barrelled one. It has to be there as a word, so BakerJones LLP shares nothing, and a first or middle name doesn't count, such as the García of Ana García Ruiz.
 - **You're asked about a name that may be someone else's,** as in "John Daniel Okafor", "Mr Daniel", or "Mrs Daniel Okafor" beside a Mr Daniel Okafor, and about initials such as GP. A capitalized word that the page doesn't know, as in "Suddenly Daniel Okafor", is enough. With a shared surname, you're also asked about "met D. Okafor" and "in June Smith". A namesake with no such sign isn't noticed.
-- **A lone capital beside a hidden name is listed,** as in "Okafor, M." and "M. and D. Okafor", and stays until you hide it. It has to be on the name's line, with only spaces, commas, full stops, "and" or "&" between, and "A" and "I" need a full stop after them. So the letters in "Okafor (M)" and "Margaret A Okafor" aren't listed, nor is the J of "Okafor, M. J." until the M is hidden, while the I of "Okafor and I." is. Hiding a letter hides it throughout, and you're then asked about each A or I.
+- **A lone capital beside a hidden name is listed,** as in "Okafor, M." and "M. and D. Okafor", and stays until you hide it. It has to be on the name's line, with only spaces, commas, full stops, "and" or "&" between, and "A" and "I" need a full stop after them. So the letters in "Okafor (M)" and "Margaret A Okafor" aren't listed, nor is the J of "Okafor, M. J." until the M is hidden, while the I of "Okafor and I." is. Hiding a letter hides it throughout, though for A or I you're asked about each place.
 - **A word that's two or more words of one party's names run together is listed,** in any order or case, as in @margaretokafor. It isn't hidden until you say so. It has to be made of those words alone, so mokafor and okaforfamily aren't listed, while an ordinary word that happens to be, such as "goodwill" beside a Will Good, is.
 - **A web address is hidden whole,** as `[Web address 1]`, with any name or date that's wholly inside it. Such a date says nothing about the order of the others. An address begins with http://, https:// or www., or is a dotted name that ends in .com, .org, .net, .gov, .edu or .uk, in any case. So bit.ly/okafor and x.com.au aren't addresses, and a slip such as "the total.Net pay" has one. It runs to the next white space, less the punctuation that closes it, which takes in a bracket of its own but not a slash. So the end of one that's broken across lines stays. A full date that runs out of it, as in "x.com/9 March 2021", is shifted, and the rest is hidden. An email address, and a party that's listed as Acme.com Ltd, keep their own stand-ins. The same address keeps its number, whatever its case or last slash, but www.x.com and x.com have two.
 - **Each spelling has its own stand-in,** such as `[Claimant]`, `[Claimant surname's]` or `[Claimant, spelling 2]`. That's what lets a moved sentence come back exactly. A mention that means several parties, as "the Okafors" does, gets a stand-in of its own. A date with no year may have two, if it's written beside dates of different years.

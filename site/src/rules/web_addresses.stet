@@ -13,13 +13,13 @@ pub spec fn are_apart(spans: [Span]) -> Bool {
 pub fn find(prose: Prose) -> List<Span> {
   claim are_apart(result)
 
-  var found = List<Span>(), done = 0
+  var found = List<Span>(), done = 0, after_email = 0
   for first, word in prose.words {
     invariant every earlier in found { earlier.end <= done }
 
-    if word.span.start < done { continue }
+    if word.span.start < done or first < after_email { continue }
     if details.email_end(prose, first) is some(end) {
-      done = max(done, prose.words[end - 1].span.end)
+      after_email = end
     } else if has_prefix(prose, first) or begins_dotted_name(prose, first) {
       rest = unicode.split_prefix_where(prose.text[word.span.start..], char => not is_white(char)).0
       span = trimmed(prose, word.span.start, word.span.start + rest.size) else continue
