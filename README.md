@@ -40,7 +40,7 @@ Finding things is guesswork that no proof covers, so five sets of tests build a 
 - **03/04/2021 is read in the order that the document's other dates show.** If they don't show one, you're asked. A date such as 25.3.21, with full stops, a two-digit year and a one-digit figure, never shows the order.
 - **You're asked about any words that are in two people's names,** even if they aren't the surname of both, as with "Neil" beside an O'Neil, or "Smith" beside someone whose former name was Anna Smith. If no other party has it, that "Smith" is hidden as her short name.
 - **A first name or an introduced initial settles a shared surname.** "D. Okafor" goes to Daniel unasked after a title, a full stop, a comma or a word such as "by", so "a grade of D. Okafor appealed" is misread. So is a first name that only happens to come before the surname, as in "she told Margaret Okafor was late", or at the end of the line above.
-- **An organization shares a surname that's anywhere in its name or other names.** So beside Baker Jones LLP and Anna Jones, you're asked about "Jones" and "the Joneses", which are the firm's short name if you choose it. That includes a former surname and half of a double-barrelled one. It has to be there as a word, so BakerJones LLP shares nothing, and a first or middle name doesn't count, such as the García of Ana García Ruiz.
+- **An organization shares a surname that's anywhere in its name or other names.** So beside Baker Jones LLP and Anna Jones, you're asked about "Jones" and "the Joneses", which are the firm's short name if you choose it, unless it's listed under that very word. That includes a former surname and half of a double-barrelled one. It has to be there as a word, so BakerJones LLP shares nothing, and a first or middle name doesn't count, such as the García of Ana García Ruiz.
 - **You're asked about a name that may be someone else's,** as in "John Daniel Okafor", "Mr Daniel", or "Mrs Daniel Okafor" beside a Mr Daniel Okafor, and about initials such as GP. A capitalized word that the page doesn't know, as in "Suddenly Daniel Okafor", is enough. With a shared surname, you're also asked about "met D. Okafor" and "in June Smith". A namesake with no such sign isn't noticed.
 - **A lone capital beside a hidden name is listed,** as in "Okafor, M." and "M. and D. Okafor", and stays until you hide it. It has to be on the name's line, with only spaces, commas, full stops, "and" or "&" between, and "A" and "I" need a full stop after them. So the letters in "Okafor (M)" and "Margaret A Okafor" aren't listed, nor is the J of "Okafor, M. J." until the M is hidden, while the I of "Okafor and I." is. Hiding a letter hides it throughout, though for A or I you're asked about each place.
 - **A word that's two or more words of one party's names run together is listed,** in any order or case, as in @margaretokafor. It isn't hidden until you say so. It has to be made of those words alone, so mokafor and okaforfamily aren't listed, while an ordinary word that happens to be, such as "goodwill" beside a Will Good, is.
