@@ -14,6 +14,17 @@ Run `stet run --watch`, open the address that it prints, and press **Try a sampl
 3. **Send.** Save the key, which unlocks the copy. Send the copy, and never the key.
 4. **Restore.** Open the key, and paste the returned draft. You can see what the expert changed. A retyped stand-in or a new date is flagged, with a guess that's only used if you accept it. A new year, or a day or year that's added to a stand-in, is flagged for you to correct in the draft.
 
+## Carrying a case on
+
+A case's next document keeps its shift, parties, stand-ins and kept words. Begin it with **Continue a case** on Parties, which opens a key, with **Add another document** on Send, or with **Send it out again** on Restore. Each is one step for Undo, and Start over leaves the case.
+
+- **Always go on from the newest key.** Each key holds the whole case so far, and its file's name says how many documents that is. Continuing twice from one key makes two cases that disagree, and the page can't know. Saving again after an edit replaces the document that's open, so it replaces that document's last key and copy too.
+- **A key from before cases could be carried on** restores its copy, but can't be continued, since it doesn't list the parties.
+- **An earlier party keeps its label, names, kind and address,** and can't be removed. It may gain other names, or an address if it has none. A new party whose role is taken is numbered from 2. One is also numbered if its stand-ins would read like the case's, as the role "Address 1" would.
+- **The same spelling with the same meaning keeps its stand-in,** and a detail keeps its number. A new stand-in is never one that an earlier document used or says. A document that says one of the case's stand-ins has no copy until it's reworded.
+- **Answers and the order of figures don't carry over,** and a surname is shared among all of the case's parties. In Send it out again, a name that would be asked about is answered if the key has just put it back, for whoever its stand-in meant.
+- **The newest key restores a draft of any document, or of several.** It's taken for the one with the most wording in common, or the latest on a tie, and you can choose another. That one is used for "What changed", the line ends and the order of a new date. You're only warned of a wrong key if the draft fits none of them.
+
 ## The rules that it keeps
 
 | Rule | Proved | Only tested |
