@@ -2,7 +2,7 @@
 //
 // Finding names and dates in prose is guesswork. It only proposes swaps, and whatever it proposes,
 // the claims here hold.
-import ./key { Key, Owner, is_labeled, restored }
+import ./key { Entry, Key, Owner, entry_for_name, is_labeled, restored }
 import ./key_proofs
 
 // Asks for the bytes from `start` to `end` to be replaced by `label`, in brackets.
@@ -33,13 +33,36 @@ pub spec fn are_in_order(swaps: [Swap]) -> Bool {
   }
 }
 
-pub fn disguise(document: Str, swaps: [Swap], spares: [Spare] = []) -> Disguise {
-  require every swap in swaps { swap.end <= document.size }
+// A name that the case already has keeps its stand-in, and anything else is given its label.
+pub spec fn is_stand_in_for(
+  stand_in: Str,
+  original: [u8],
+  owner: Owner,
+  label: Str,
+  carried: [Entry],
+) -> Bool {
+  at = entry_for_name(carried, original, owner) else return is_labeled(stand_in, label)
+  stand_in == carried[at].stand_in
+}
+
+// `start` has the document, and whatever its case has carried over.
+pub fn disguise(start: Key, swaps: [Swap], spares: [Spare] = []) -> Disguise {
+  spec document = start.document
+  require every swap in swaps { swap.end <= start.document.size }
   require every i in 1..swaps.size { swaps[i - 1].end <= swaps[i].start }
   claim result.key.restore(result.text) == document
   claim result.key.document == document and result.stand_ins.size == swaps.size
   claim result.text == swapped(document, swaps, result.stand_ins)
-  claim every i, swap in swaps { is_labeled(result.stand_ins[i], swap.label) }
+  claim start.entries.is_prefix_of(result.key.entries) and result.key.earlier == start.earlier
+  claim every i, swap in swaps {
+    is_stand_in_for(
+      result.stand_ins[i],
+      spelling(document, swap),
+      swap.owner,
+      swap.label,
+      start.entries,
+    )
+  }
 
   // The key says whose each stand-in is, and what it replaced.
   claim every i, swap in swaps {
@@ -60,11 +83,26 @@ pub fn disguise(document: Str, swaps: [Swap], spares: [Spare] = []) -> Disguise 
     }
   }
 
-  var key = Key(document), places = List<Int>()
+  var key = start, places = List<Int>()
   for i, swap in swaps {
     invariant every done in 0..i { is_entry_for(key, places[done], swaps[done]) }
+    invariant every done, earlier in swaps[..i] {
+      stand_in = key.entries[places[done]].stand_in
+      is_stand_in_for(
+        stand_in,
+        spelling(document, earlier),
+        earlier.owner,
+        earlier.label,
+        start.entries,
+      )
+    }
 
-    places.push(key.enter(spelling(document, swap), swap.owner, swap.label))
+    // A name's label may have changed since, as it does if it has become one of a party's aliases.
+    original = spelling(start.document, swap)
+    places.push(
+      entry_for_name(start.entries, original, swap.owner)
+        else key.enter(original, swap.owner, swap.label)
+    )
   }
 
   for spare in spares { _ = key.enter(spare.original, spare.owner, spare.label) }
@@ -79,7 +117,6 @@ spec fn is_entry_for(key: Key, at: Int, swap: Swap) -> Bool {
   0 <= at < key.entries.size
     and swap.end <= key.document.size
     and key.entries[at].owner == swap.owner
-    and is_labeled(key.entries[at].stand_in, swap.label)
     and key.entries[at].original == key.document.bytes[swap.start..swap.end]
 }
 

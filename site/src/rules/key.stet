@@ -3,6 +3,7 @@
 // A stand-in has one spelling behind it, so "Okafor" and "OKAFOR" get different ones. That's why
 // restoring needs no positions, and doesn't mind where a paragraph has gone.
 import json { Json }
+import ./dates { Order }
 
 // Whose a piece of text is. It's several parties' where it means all of them, as a family name may.
 pub type Owner = parties(List<Int>) | date | detail
@@ -11,10 +12,23 @@ pub Owner is Json
 pub data Entry { stand_in: Text, original: Text, owner: Owner }
 pub Entry is Json
 
-pub type Key { pub readonly document: Text, pub readonly entries: List<Entry> }
+// One of a case's documents. `code` is its copy's number, and `order` is how its figures were read.
+pub data Document { code: Text, order: Order, text: Text }
+pub Document is Json
+
+// `document` is the case's latest, and `entries` has the stand-ins of the `earlier` ones too.
+pub type Key {
+  pub readonly document: Text,
+  pub readonly entries: List<Entry>,
+  pub readonly earlier: List<Document> = [],
+}
   claim every entry in @entries { is_bracketed(entry.stand_in) }
-  // Nothing that the document already says can be mistaken for a stand-in.
+  // Nothing that any of the documents already says can be mistaken for a stand-in.
   claim every entry in @entries { not @document.contains(entry.stand_in) }
+  // allow(slow-guard): a key is the firm's own file, and has tens of documents.
+  claim every entry in @entries {
+    every sent in @earlier { not sent.text.contains(entry.stand_in) }
+  }
   // No stand-in has two meanings.
   // allow(slow-guard): a key is the firm's own file, and has hundreds of entries.
   claim every later in 0..@entries.size {
@@ -35,6 +49,29 @@ pub fn is_bracketed(text: [u8]) -> Bool {
 
 pub fn Key.new(document: Str) -> Key { Key { document, entries: [] } }
 
+// The key that the case's next document begins with. `code` and `order` are this key's document's.
+// A stand-in that the next document says can't be in it, so that one has to be reworded first.
+pub fn Key.followed_by(self, document: Str, code: Str, order: Order) -> Key {
+  claim result.document == document
+  claim result.earlier == @earlier + [Document { code, order, text: @document }]
+  claim if every entry in @entries { not document.contains(entry.stand_in) } {
+    result.entries == @entries
+  }
+
+  Key {
+    document,
+    entries: @entries.filter(entry => not document.contains(entry.stand_in)),
+    earlier: @earlier + [Document { code, order, text: @document }],
+  }
+}
+
+// The position of the first entry for this spelling of these parties' name. A date has none, since
+// one spelling may mean two days, and nor has a detail, whose label is always the same.
+pub fn entry_for_name(entries: [Entry], original: [u8], owner: Owner) -> Int? {
+  if owner is not :parties(_) { return none }
+  entries.find_where(entry => entry.original == original and entry.owner == owner)
+}
+
 // Whether a stand-in says this label, and nothing else but the number of a spelling. A label's own
 // square brackets are made round, and its line breaks become spaces.
 pub spec fn is_labeled(stand_in: Str, label: Str) -> Bool {
@@ -50,7 +87,8 @@ pub fn Key.enter(edit self, original: Str, owner: Owner, label: Str) -> Int {
   claim 0 <= result < @entries.size
   claim @entries[result].original == original and @entries[result].owner == owner
   claim is_labeled(@entries[result].stand_in, label)
-  claim (old @entries).is_prefix_of(@entries) and @document == old @document
+  claim (old @entries).is_prefix_of(@entries)
+  claim @document == old @document and @earlier == old @earlier
 
   // One spelling may need two labels, as "9 March" does if it's moved from two different years.
   words = label.replace("[", "(").replace("]", ")").replace("\n", " ")
@@ -76,6 +114,7 @@ fn says(stand_in: Str, words: Str) -> Bool {
 fn Key.unused_stand_in(self, words: Str) -> Text {
   claim is_bracketed(result) and not @document.contains(result)
   claim every entry in @entries { entry.stand_in != result }
+  claim every sent in @earlier { not sent.text.contains(result) }
 
   var number = 1
   while not @is_free(numbered(words, number)) { number += 1 }
@@ -86,6 +125,7 @@ fn Key.is_free(self, stand_in: Str) -> Bool {
   is_bracketed(stand_in)
     and @entries.all(entry => entry.stand_in != stand_in)
     and not @document.contains(stand_in)
+    and @earlier.all(sent => not sent.text.contains(stand_in))
 }
 
 // The position of the entry whose stand-in this text begins with.

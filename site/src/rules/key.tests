@@ -41,3 +41,18 @@ test "a key that gives a stand-in two meanings can't be read" {
   expect json.try_decode<Key>(saved.replace("[Defendant]", "[Claimant]")) is none
   expect json.try_decode<Key>(saved.replace("[Defendant]", "")) is none
 }
+
+test "a new stand-in isn't one that an earlier document used, or says" {
+  var first = Key("Ito left [Witness, spelling 2] blank.")
+  _ = first.enter("Ito", :parties([1]), "Witness")
+  var third = first.followed_by("", "000001", :day_first).followed_by("ITO", "000002", :day_first)
+  _ = third.enter("ITO", :parties([1]), "Witness")
+  expect third.entries.map(entry => entry.stand_in) == ["[Witness]", "[Witness, spelling 3]"]
+  expect third.earlier.map(sent => sent.code) == ["000001", "000002"]
+}
+
+test "a key whose earlier document says a stand-in can't be read" {
+  key = okafor_key().followed_by("Reyes left.", "000001", :day_first)
+  expect json.try_decode<Key>(json.encode(key)) == key
+  expect json.try_decode<Key>(json.encode(key).replace(" met ", " [Claimant] ")) is none
+}

@@ -272,7 +272,7 @@ fn hide(matter: Matter, cast: Cast, items: [Item]) -> (List<Item>, Disguise) {
 
   wanted = items.filter(item => not item.is_left())
   swaps = swaps_for(wanted, cast, matter.shift)
-  disguised = disguise.disguise(matter.document, swaps, cast.spares())
+  disguised = disguise.disguise(Key(matter.document), swaps, cast.spares())
   all = hand_out(items, disguised.stand_ins)
   prove every item in hidden(all) { is_accounted_for(item, disguised.key) }
   proof left_items_change_nothing(matter.document, all, swaps, disguised.stand_ins)
