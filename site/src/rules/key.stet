@@ -12,6 +12,11 @@ pub Owner is Json
 pub data Entry { stand_in: Text, original: Text, owner: Owner }
 pub Entry is Json
 
+// What its stand-in says, without the brackets or the number of a spelling.
+pub fn Entry.label(self) -> Str {
+  @stand_in.trim_prefix("[").trim_suffix("]").cut_text(", spelling ").0
+}
+
 // One of a case's documents. `code` is its copy's number, and `order` is how its figures were read.
 pub data Document { code: Text, order: Order, text: Text }
 pub Document is Json

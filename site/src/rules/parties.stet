@@ -30,9 +30,10 @@ pub fn guess_kind(name: Str) -> Kind {
   if is_body { :organization } else { :person }
 }
 
-spec fn is_role_of(label: Str, party: Party) -> Bool {
-  role = squeeze(party.role).bytes
-  label == role or any number: Int { label == role + " " + signed_decimal(number) }
+// Whether a label is this party's role, with nothing else but a number.
+pub fn is_role_of(label: Str, party: Party) -> Bool {
+  role = squeeze(party.role)
+  label == role or (label.cut_last(' ').1?.to_int() is some(number) and label == "{role} {number}")
 }
 
 // What tells one label from another. A stand-in makes square brackets round.
@@ -45,9 +46,24 @@ fn reads_as_stand_in(role: Str, roles: [Text]) -> Bool {
       or Form.all.any(form => form != :full and role.ends_with(form.suffix)))
 }
 
+// The readings of every label that could make a stand-in with these words, as "Son" and "Son
+// family" both could make "Son family's".
+fn labels_behind(words: Str) -> List<Text> {
+  whole = reading(words)
+  [whole] + Form.all.map(form => "{whole.trim_suffix("'s").trim_suffix(form.suffix)}")
+}
+
 // Returns each party's label. That's its role, with a number if it could be taken for another's.
-pub fn labels(parties: [Party]) -> List<Text> {
-  claim result.size == parties.size
+// The first parties have been `settled` by a case's earlier documents, whose stand-ins say
+// `in_use`.
+pub fn labels(parties: [Party], settled: [Text] = [], in_use: [Text] = []) -> List<Text> {
+  proved require settled.size <= parties.size
+  proved require every i, label in settled { is_role_of(label, parties[i]) }
+  proved require every later in 0..settled.size {
+    every earlier in 0..later { reading(settled[earlier]) != reading(settled[later]) }
+  }
+
+  claim result.size == parties.size and settled.is_prefix_of(result)
   claim every i, party in parties { is_role_of(result[i], party) }
 
   // No two parties have labels that are the same, or that only differ by case, accents or brackets.
@@ -56,15 +72,16 @@ pub fn labels(parties: [Party]) -> List<Text> {
   }
 
   roles = parties.map(party => reading(squeeze(party.role)))
-  var chosen = List<Text>(), taken = Set<Text>()
-  for i, party in parties {
+  var chosen = settled.list()
+  var taken = Set.of(settled.map(label => reading(label)) + in_use.flat_map(labels_behind))
+  for i in settled.size..parties.size {
     invariant chosen.size == i and every label in chosen { taken.has(reading(label)) }
     invariant every done in 0..i { is_role_of(chosen[done], parties[done]) }
 
-    role = squeeze(party.role)
-    var number = 1
+    role = squeeze(parties[i].role)
+    var number = if roles[..settled.size].has(roles[i]) { 2 } else { 1 }
     needs_number = roles.count(other => other == roles[i]) > 1 or reads_as_stand_in(roles[i], roles)
-    var label = if needs_number { "{role} 1" } else { role }
+    var label = if needs_number { "{role} {number}" } else { role }
     while taken.has(reading(label)) {
       invariant label == role or label == "{role} {number}"
 

@@ -164,7 +164,7 @@ pub fn of(matter: Matter) -> Review {
 
   // A name is replaced by the listed party's role, and every date is moved by the one shift.
   claim every item in result.items { says_its_label(item, result.cast, matter.shift) }
-  claim result.cast == Cast(result.cast.parties) and result.cast.parties.size == matter.parties.size
+  claim result.cast.parties.size == matter.parties.size
   claim every i, party in matter.parties {
     result.cast.parties[i] == Party { ..party, address: result.cast.parties[i].address }
   }
@@ -198,7 +198,7 @@ pub fn of(matter: Matter) -> Review {
   claim keeps_parties_apart(result.items)
 
   prose = Prose(matter.document)
-  cast = Cast(findings.with_addresses(prose, matter.parties))
+  cast = Cast().joined_by(findings.with_addresses(prose, matter.parties), [])
   evidence = numeric_dates.evidence(prose)
   order = matter.order else evidence.shown
   found = findings.find(prose, cast.parties, order else :day_first)
@@ -345,7 +345,7 @@ fn swaps_for(items: [Item], cast: Cast, shift: Shift) -> List<Swap> {
 
   claim every i, item in items { is_label_for(result[i].label, item, cast, shift) }
 
-  var swaps = List<Swap>(), numbering = Numbering(cast)
+  var swaps = List<Swap>(), numbering = Numbering(cast, [])
   for item in items {
     label = match (item.subject, item.answer) {
       (:name(mention), some(:means(ids))) => cast.label_for(mention, item.text, ids)

@@ -1,21 +1,39 @@
 // Chooses the words that go in each stand-in.
+import json { Json }
 import unicode
 import ./details
 import ./disguise { Spare }
-import ./key
+import ./key { Entry }
 import ./mentions { Mention }
 import ./parties { Party }
 import ./prose { Prose, fold, is_all_capitals }
 import ./spellings { Form }
 
 // The parties, each with its label.
-pub type Cast { pub readonly parties: List<Party>, labels: List<Text> }
+pub type Cast { pub readonly parties: List<Party>, pub readonly labels: List<Text> }
   claim @labels.size == @parties.size
+  claim every i, party in @parties { parties.is_role_of(@labels[i], party) }
+  // No two parties have labels that are the same, or that only differ by case, accents or brackets.
+  // allow(slow-guard): a key is the firm's own file, and has tens of parties.
+  claim every later in 0..@labels.size {
+    every earlier in 0..later {
+      parties.reading(@labels[earlier]) != parties.reading(@labels[later])
+    }
+  }
 
-pub fn Cast.new(members: List<Party>) -> Cast {
-  claim result.parties == members and result.labels == parties.labels(members)
+pub Cast is Json
 
-  Cast { parties: members, labels: parties.labels(members) }
+pub fn Cast.new() -> Cast { Cast { parties: [], labels: [] } }
+
+// The cast of the case's next document, whose first `members` are this one's. `carried` has the
+// case's stand-ins.
+pub fn Cast.joined_by(self, members: List<Party>, carried: [Entry]) -> Cast {
+  proved require @parties.size <= members.size
+  proved require every i, party in @parties { members[i].role == party.role }
+  claim result.parties == members and @labels.is_prefix_of(result.labels)
+
+  in_use = carried.map(entry => "{entry.label()}")
+  Cast { parties: members, labels: parties.labels(members, settled: @labels, in_use: in_use) }
 }
 
 pub fn Cast.position(self, id: Int) -> Int? { @parties.find_where(party => party.id == id) }
@@ -83,8 +101,17 @@ pub fn Cast.revealing(self) -> List<Party> {
 // Numbers the details of each kind, as in "Email 2". `taken` has the parties' labels.
 pub type Numbering { taken: List<Text>, seen: Map<Text, List<List<Text>>> = Map() }
 
-pub fn Numbering.new(cast: Cast) -> Numbering {
-  Numbering { taken: cast.labels.map(label => parties.reading(label)) }
+// The details among the case's `carried` stand-ins are numbered first, in the order that they came.
+// That gives each the number that it had, since no later party's label reads as one of theirs.
+pub fn Numbering.new(cast: Cast, carried: [Entry]) -> Numbering {
+  var numbering = Numbering { taken: cast.labels.map(label => parties.reading(label)) }
+  for entry in carried {
+    if entry.owner != :detail { continue }
+    kind = details.Kind.all.first_where(kind => entry.label().starts_with(kind.label)) else continue
+    _ = numbering.label(kind, entry.original)
+  }
+
+  numbering
 }
 
 pub spec fn is_numbered(label: Str, kind: details.Kind) -> Bool {
