@@ -85,5 +85,5 @@ pub fn set_order(order: Order) { change(it => it.order = order) }
 
 pub fn shift_again() {
   next = random_shift(previous: @current.shift)
-  change(it => it.shift = next)
+  change(it => it.set_shift(next))
 }

@@ -2,12 +2,23 @@
 import crc
 import json { Json }
 import ./dates { Order }
-import ./key { Key }
+import ./key { Document, Key }
 import ./shift { Shift }
+import ./stand_ins { Cast }
 
-// The shift and the order are for any new dates that the editor writes.
-pub data KeyFile { code: Text, shift: Shift, order: Order, key: Key }
+// What a case's next document takes over, besides the shift and the stand-ins.
+pub data Carried { cast: Cast, kept: List<Text> }
+pub Carried is Json
+
+// The code and the order are those of the case's latest document. A key from before cases could be
+// continued has nothing `carried`.
+pub data KeyFile { code: Text, shift: Shift, order: Order, key: Key, carried: Carried? = none }
 pub KeyFile is Json
+
+// Every document of the case, from the first to the latest.
+pub fn KeyFile.documents(self) -> List<Document> {
+  @key.earlier + [Document { code: @code, order: @order, text: @key.document }]
+}
 
 // Six digits that go in the names of both a copy and its key, so that the two can be paired. They
 // come from the copy, and so tell its reader nothing new.

@@ -2,31 +2,87 @@
 import json { Json }
 import ./answers { Answer, Answered }
 import ./dates { Order }
+import ./key { Entry, Key }
+import ./key_file { KeyFile }
 import ./parties { Party }
 import ./prose { Span }
 import ./shift { Shift }
+import ./stand_ins { Cast }
 
 // `kept` has the folded leftovers that may stay, and `order` is none until someone chooses one.
+// `earlier` is the key that it goes on from, unless it's the first document of its case.
 pub type Matter {
   pub readonly document: Text = "",
   pub readonly parties: List<Party> = [],
   pub readonly answers: List<Answered> = [],
   pub kept: List<Text> = [],
   pub order: Order? = none,
-  pub shift: Shift,
+  pub readonly shift: Shift,
+  pub readonly earlier: KeyFile? = none,
   next_id: Int = 1,
 }
   // An id is never used twice, so an old answer can't come to mean someone new.
   claim every party in @parties { party.id < @next_id }
   claim every i in 1..@parties.size { @parties[i - 1].id < @parties[i].id }
+  // A case keeps its shift, and none of its parties is changed or removed.
+  claim if @earlier is some(file) {
+    @shift == file.shift
+      and file.carried is some(carried)
+      and carried.cast.parties.size <= @parties.size
+      and every i, party in carried.cast.parties { @parties[i].carries_on(party) }
+  }
 
 pub Matter is Json
 
 pub fn Matter.new(shift: Shift) -> Matter { Matter { shift } }
 
+// The empty document that comes next in this key's case, or none if the key is too old for that.
+pub fn following(file: KeyFile) -> Matter? {
+  claim (result is none) == (file.carried is none)
+  claim if result is some(next) and file.carried is some(carried) {
+    next.earlier == file and next.parties == carried.cast.parties and next.kept == carried.kept
+  }
+
+  // No answer carries over, and nor does the order of figures.
+  claim if result is some(next) { next.answers.is_empty() and next.order is none }
+
+  carried = try file.carried
+  Matter {
+    parties: carried.cast.parties,
+    kept: carried.kept,
+    shift: file.shift,
+    earlier: file,
+    next_id: (carried.cast.parties.last()?.id else 0) + 1,
+  }
+}
+
+pub fn Matter.earlier_cast(self) -> Cast { @earlier?.carried?.cast else Cast() }
+
+// The party with this id as the earlier documents left it, if they had it.
+pub fn Matter.earlier_party(self, id: Int) -> Party? {
+  @earlier?.carried?.cast.parties.first_where(party => party.id == id)
+}
+
+pub fn Matter.earlier_entries(self) -> [Entry] {
+  if @earlier is some(file) { file.key.entries } else { [] }
+}
+
+// The key before any of this document's stand-ins are in it.
+pub fn Matter.starting_key(self) -> Key {
+  file = @earlier else return Key(@document)
+  file.key.followed_by(@document, file.code, file.order)
+}
+
+// A case's shift is settled by its first document.
+pub fn Matter.set_shift(edit self, shift: Shift) {
+  if @earlier is none { @shift = shift }
+}
+
 pub fn Matter.set_document(edit self, document: Str) {
   // What was decided about one document mustn't be taken for granted in the next.
-  if not is_edit_of(@document, document) { (@order, @kept, @answers) = (none, [], []) }
+  if not is_edit_of(@document, document) {
+    (@order, @kept, @answers) = (none, @earlier?.carried?.kept else [], [])
+  }
 
   @answers = answers.carry_over(@answers, @document, document)
   @document = document
@@ -55,7 +111,7 @@ fn unchanged_ends(before: [u8], after: [u8]) -> Int {
 // Replaces the party that has this one's id. If there's none, this one is added under a new id.
 pub fn Matter.put_party(edit self, party: Party) {
   if @parties.find_where(other => other.id == party.id) is some(at) {
-    @parties[at] = party
+    @parties[at] = @earlier_party(party.id)?.with_gains(party) else party
   } else {
     @parties.push(Party { ..party, id: @next_id })
     @next_id += 1
@@ -63,6 +119,7 @@ pub fn Matter.put_party(edit self, party: Party) {
 }
 
 pub fn Matter.remove_party(edit self, id: Int) {
+  if @earlier_party(id) is not none { return }
   at = @parties.find_where(party => party.id == id) else return
   @parties.remove(at)
 }

@@ -24,6 +24,24 @@ pub data Party {
 
 pub Party is Json
 
+// Whether this is the `earlier` party still, with at most some other names or an address gained.
+pub fn Party.carries_on(self, earlier: Party) -> Bool {
+  (@id, @name, @role, @kind) == (earlier.id, earlier.name, earlier.role, earlier.kind)
+    and earlier.aliases.all(alias => @aliases.has(alias))
+    and (earlier.address.is_blank() or @address == earlier.address)
+}
+
+// This party, with the other names and the address that it lacks and `edited` has.
+pub fn Party.with_gains(self, edited: Party) -> Party {
+  claim result.carries_on(self)
+
+  Party {
+    ..self,
+    address: if @address.is_blank() { edited.address } else { @address },
+    aliases: @aliases + edited.aliases.filter(alias => not @aliases.has(alias)),
+  }
+}
+
 pub fn guess_kind(name: Str) -> Kind {
   is_body =
     name.has('&') or Prose(name).words.any(word => vocabulary.is_organization_word(word.folded))

@@ -1,9 +1,9 @@
 // Runs the whole pipeline over a matter: find, decide, swap, and see what's left.
 import ./answers { Answer }
 import ./dates { Order, WrittenDate }
-import ./disguise { Disguise, Swap, swapped }
+import ./disguise { Disguise, Swap, is_stand_in_for, swapped }
 import ./findings { Finding, Subject }
-import ./key { Key, Owner, is_labeled }
+import ./key { Entry, Key, Owner }
 import ./leftovers { Leftover }
 import ./matter { Matter }
 import ./mentions { Mention, lists_every_bearer }
@@ -36,14 +36,16 @@ pub fn Item.owner(self) -> Owner {
   if @subject is :date(_) { :date } else { :detail }
 }
 
-// `unclear_date` is one that could be either of two days, if there is one. The disguise is private,
-// so that the only way to get at it is `outgoing`.
+// `unclear_date` is one that could be either of two days, if there is one. `clashes` has the case's
+// stand-ins that the document itself says. The disguise is private, so that the only way to get at
+// it is `outgoing`.
 pub type Review {
   pub readonly cast: Cast,
   pub readonly items: List<Item>,
   pub readonly leftovers: List<Leftover>,
   pub readonly order: Order?,
   pub readonly unclear_date: Text?,
+  pub readonly clashes: List<Text>,
   disguise: Disguise,
 }
 
@@ -53,16 +55,17 @@ pub fn Review.open_questions(self) -> Int {
   @items.count(item => item.is_open()) + if @needs_order() { 1 } else { 0 }
 }
 
-// The copy to send and its key, once there's nothing left to ask.
+// The copy to send and its key, once there's nothing left to ask or to reword.
 pub fn Review.outgoing(self) -> read Disguise? {
-  claim (result is none) == (@needs_order() or any item in @items { item.is_open() })
+  claim (result is none)
+    == (@needs_order() or not @clashes.is_empty() or any item in @items { item.is_open() })
 
   // There's no copy while any name is unanswered.
   claim if result is not none {
     every item in @items { item.subject is not :name(_) or item.answer is not none }
   }
 
-  if @open_questions() == 0 { @disguise } else { none }
+  if @open_questions() == 0 and @clashes.is_empty() { @disguise } else { none }
 }
 
 spec fn is_shared_surname(mention: Mention, parties: [Party]) -> Bool {
@@ -135,10 +138,12 @@ spec fn is_label_for(label: Str, item: Item, cast: Cast, shift: Shift) -> Bool {
   }
 }
 
-spec fn says_its_label(item: Item, cast: Cast, shift: Shift) -> Bool {
+// A name that's among the case's `carried` stand-ins has that one, and so the label it had then.
+spec fn says_its_label(item: Item, cast: Cast, shift: Shift, carried: [Entry]) -> Bool {
   stand_in = item.stand_in else return true
   any label: Text {
-    is_label_for(label, item, cast, shift) and is_labeled(stand_in, label)
+    is_label_for(label, item, cast, shift)
+      and is_stand_in_for(stand_in, item.text, item.owner(), label, carried)
   }
 }
 
@@ -163,11 +168,26 @@ pub fn of(matter: Matter) -> Review {
   }
 
   // A name is replaced by the listed party's role, and every date is moved by the one shift.
-  claim every item in result.items { says_its_label(item, result.cast, matter.shift) }
+  claim every item in result.items {
+    says_its_label(item, result.cast, matter.shift, matter.starting_key().entries)
+  }
+
   claim result.cast.parties.size == matter.parties.size
   claim every i, party in matter.parties {
     result.cast.parties[i] == Party { ..party, address: result.cast.parties[i].address }
   }
+
+  // There's no copy of a document that says one of its case's stand-ins. Any other's key has all
+  // of those, as they were, and the earlier parties have their labels.
+  claim result.clashes.is_empty()
+    == every entry in matter.earlier_entries() { not matter.document.contains(entry.stand_in) }
+  claim if result.outgoing() is some(sent) {
+    matter.earlier_entries().is_prefix_of(sent.key.entries)
+      and sent.key.earlier == matter.starting_key().earlier
+      and sent.key.document == matter.document
+  }
+
+  claim matter.earlier_cast().labels.is_prefix_of(result.cast.labels)
 
   // A surname that two parties share stays open until a person has answered for that very mention.
   claim every item in result.items {
@@ -198,7 +218,8 @@ pub fn of(matter: Matter) -> Review {
   claim keeps_parties_apart(result.items)
 
   prose = Prose(matter.document)
-  cast = Cast().joined_by(findings.with_addresses(prose, matter.parties), [])
+  cast = matter.earlier_cast()
+    .joined_by(findings.with_addresses(prose, matter.parties), matter.earlier_entries())
   evidence = numeric_dates.evidence(prose)
   order = matter.order else evidence.shown
   found = findings.find(prose, cast.parties, order else :day_first)
@@ -232,6 +253,9 @@ pub fn of(matter: Matter) -> Review {
     ),
     order,
     unclear_date: evidence.example,
+    clashes: matter.earlier_entries()
+      .map(entry => entry.stand_in)
+      .filter(stand_in => matter.document.contains(stand_in)),
     disguise: disguised,
   }
 }
@@ -260,6 +284,9 @@ fn decide(prose: Prose, finding: Finding, matter: Matter) -> Item {
 fn hide(matter: Matter, cast: Cast, items: [Item]) -> (List<Item>, Disguise) {
   proved require lie_in_order(matter.document, items)
   claim result.1.key.restore(result.1.text) == matter.document
+  claim matter.starting_key().entries.is_prefix_of(result.1.key.entries)
+  claim result.1.key.earlier == matter.starting_key().earlier
+  claim result.1.key.document == matter.document
   claim result.0.size == items.size
   claim every i, item in items {
     result.0[i] == Item { ..item, stand_in: result.0[i].stand_in }
@@ -267,12 +294,15 @@ fn hide(matter: Matter, cast: Cast, items: [Item]) -> (List<Item>, Disguise) {
 
   claim result.1.text == with_stand_ins(matter.document, result.0)
   claim every item in result.0 { is_accounted_for(item, result.1.key) }
-  claim every item in result.0 { says_its_label(item, cast, matter.shift) }
+  claim every item in result.0 {
+    says_its_label(item, cast, matter.shift, matter.starting_key().entries)
+  }
+
   claim keeps_parties_apart(result.0)
 
   wanted = items.filter(item => not item.is_left())
-  swaps = swaps_for(wanted, cast, matter.shift)
-  disguised = disguise.disguise(Key(matter.document), swaps, cast.spares())
+  swaps = swaps_for(wanted, cast, matter.shift, matter.earlier_entries())
+  disguised = disguise.disguise(matter.starting_key(), swaps, cast.spares())
   all = hand_out(items, disguised.stand_ins)
   prove every item in hidden(all) { is_accounted_for(item, disguised.key) }
   proof left_items_change_nothing(matter.document, all, swaps, disguised.stand_ins)
@@ -335,7 +365,7 @@ proof fn left_items_change_nothing(text: [u8], items: [Item], swaps: [Swap], sta
   left_items_change_nothing(text[..last.span.start], earlier, swaps[..count], stand_ins[..count])
 }
 
-fn swaps_for(items: [Item], cast: Cast, shift: Shift) -> List<Swap> {
+fn swaps_for(items: [Item], cast: Cast, shift: Shift, carried: [Entry]) -> List<Swap> {
   claim result.size == items.size
   claim every i, item in items {
     result[i].owner == item.owner()
@@ -345,7 +375,7 @@ fn swaps_for(items: [Item], cast: Cast, shift: Shift) -> List<Swap> {
 
   claim every i, item in items { is_label_for(result[i].label, item, cast, shift) }
 
-  var swaps = List<Swap>(), numbering = Numbering(cast, [])
+  var swaps = List<Swap>(), numbering = Numbering(cast, carried)
   for item in items {
     label = match (item.subject, item.answer) {
       (:name(mention), some(:means(ids))) => cast.label_for(mention, item.text, ids)

@@ -11,6 +11,7 @@ import ./spellings { Form }
 
 // The parties, each with its label.
 pub type Cast { pub readonly parties: List<Party>, pub readonly labels: List<Text> }
+  claim every i in 1..@parties.size { @parties[i - 1].id < @parties[i].id }
   claim @labels.size == @parties.size
   claim every i, party in @parties { parties.is_role_of(@labels[i], party) }
   // No two parties have labels that are the same, or that only differ by case, accents or brackets.
@@ -28,6 +29,7 @@ pub fn Cast.new() -> Cast { Cast { parties: [], labels: [] } }
 // The cast of the case's next document, whose first `members` are this one's. `carried` has the
 // case's stand-ins.
 pub fn Cast.joined_by(self, members: List<Party>, carried: [Entry]) -> Cast {
+  proved require every i in 1..members.size { members[i - 1].id < members[i].id }
   proved require @parties.size <= members.size
   proved require every i, party in @parties { members[i].role == party.role }
   claim result.parties == members and @labels.is_prefix_of(result.labels)
