@@ -70,6 +70,11 @@ pub fn Key.followed_by(self, document: Str, code: Str, order: Order) -> Key {
   }
 }
 
+// Whether any of the case's documents has this text in it.
+pub fn Key.was_said(self, text: Str) -> Bool {
+  @document.contains(text) or @earlier.any(sent => sent.text.contains(text))
+}
+
 // The position of the first entry for this spelling of these parties' name. A date has none, since
 // one spelling may mean two days, and nor has a detail, whose label is always the same.
 pub fn entry_for_name(entries: [Entry], original: [u8], owner: Owner) -> Int? {
@@ -129,8 +134,7 @@ fn Key.unused_stand_in(self, words: Str) -> Text {
 fn Key.is_free(self, stand_in: Str) -> Bool {
   is_bracketed(stand_in)
     and @entries.all(entry => entry.stand_in != stand_in)
-    and not @document.contains(stand_in)
-    and @earlier.all(sent => not sent.text.contains(stand_in))
+    and not @was_said(stand_in)
 }
 
 // The position of the entry whose stand-in this text begins with.

@@ -1,7 +1,7 @@
 // Finds what a key couldn't put back in a draft, because the editor changed it or made it up.
 import ./date_scraps
-import ./dates { WrittenDate }
-import ./key { Entry, Key }
+import ./dates { Order, WrittenDate }
+import ./key { Document, Entry }
 import ./key_file { KeyFile }
 import ./named_dates
 import ./prose { Prose, Span, is_all_capitals }
@@ -20,23 +20,27 @@ pub fn LooseEnd.suggestion(self) -> Str? {
   }
 }
 
-// `text` has been restored, and `settled` has the spans that the key put back.
-pub fn find(text: Str, settled: [Span], file: KeyFile) -> List<LooseEnd> {
-  // What the original also said, such as "[sic]", isn't the editor's doing.
+// One of the case's documents, and the dates in it.
+data Original { prose: Prose, dates: List<WrittenDate> }
+
+// `text` has been restored, and `settled` has the spans that the key put back. Its paragraphs may be
+// from any of the case's documents, but a new date is read in this `order`.
+pub fn find(text: Str, settled: [Span], file: KeyFile, order: Order) -> List<LooseEnd> {
+  // What an original also said, such as "[sic]", isn't the editor's doing.
   novel = (bracketed(text) + unbracketed_labels(text, file.key.entries)).filter(
-    span => not file.key.document.contains(text[span.start..span.end])
+    span => not file.key.was_said(text[span.start..span.end])
   )
   prose = Prose(text)
-  original = without_hidden_sites(file.key)
-  original_dates = dates.find(original, file.order)
-  shown = dates_never_hidden(original, original_dates, file)
-  written_dates = dates.find(prose, file.order)
+  hidden = Set.of(file.key.entries.map(entry => entry.original))
+  originals = file.documents().map(sent => without_hidden_sites(sent, hidden))
+  shown = dates_never_hidden(originals, hidden)
+  written_dates = dates.find(prose, order)
   date_spans = written_dates.map(date => date.span)
   new_dates = date_spans.filter(span => not shown.has(prose.at(span)))
   parts = written_dates
       .filter(date => not date.span.is_clear_of(settled))
       .flat_map(date => added_to_stand_ins(prose, date_scraps.around(prose, date), settled, file))
-    + new_years(prose.without(date_spans), original, original_dates)
+    + new_years(prose.without(date_spans), originals)
   proposed = novel + new_dates + parts
 
   var taken = settled.list(), found = List<LooseEnd>()
@@ -47,7 +51,7 @@ pub fn find(text: Str, settled: [Span], file: KeyFile) -> List<LooseEnd> {
     found.push(LooseEnd {
       span,
       text: written,
-      guess: guess(written, file) else if parts.has(span) { :part_of_date } else { :unknown },
+      guess: guess(written, file, order) else if parts.has(span) { :part_of_date } else { :unknown },
     })
   }
 
@@ -55,25 +59,25 @@ pub fn find(text: Str, settled: [Span], file: KeyFile) -> List<LooseEnd> {
 }
 
 // The editor never saw a date or a year that's in a web address, unless an older key left it out.
-fn without_hidden_sites(key: Key) -> Prose {
-  original = Prose(key.document)
-  hidden = Set.of(key.entries.map(entry => entry.original))
-  original.without(web_addresses.find(original).filter(site => hidden.has(original.at(site))))
+fn without_hidden_sites(sent: Document, hidden: Set<Text>) -> Original {
+  whole = Prose(sent.text)
+  prose = whole.without(web_addresses.find(whole).filter(site => hidden.has(whole.at(site))))
+  Original { dates: dates.find(prose, sent.order), prose }
 }
 
 // A key that was saved before the page read dates such as 12.3.21 has no entry for them. They went
 // out real, so they mustn't be shifted back.
-fn dates_never_hidden(original: Prose, original_dates: [WrittenDate], file: KeyFile) -> Set<Text> {
-  hidden = Set.of(file.key.entries.map(entry => entry.original))
-  written =
-    original_dates.filter(date => date.precision == :full).map(date => "{original.at(date.span)}")
+fn dates_never_hidden(originals: [Original], hidden: Set<Text>) -> Set<Text> {
+  written = originals.flat_map(original => {
+    original.dates.filter(date => date.precision == :full).map(date => "{original.prose.at(date.span)}")
+  })
   Set.of(written.filter(text => not hidden.has(text)))
 }
 
 // "[14 January] 2020" is restored as "9 March 2020", whose year is still on the shifted calendar.
 // Returns the editor's own stretches of such a date.
 fn added_to_stand_ins(prose: Prose, date: Span, settled: [Span], file: KeyFile) -> List<Span> {
-  if file.key.document.contains(prose.at(date)) { return [] }
+  if file.key.was_said(prose.at(date)) { return [] }
   var added = List<Span>(), is_running = false
   for at in prose.words_before(date.start)..prose.words_before(date.end) {
     if not prose.words[at].span.is_clear_of(settled) {
@@ -93,11 +97,12 @@ fn added_to_stand_ins(prose: Prose, date: Span, settled: [Span], file: KeyFile) 
   added
 }
 
-// A year that the copy never showed by itself was likely taken from the shifted dates.
-fn new_years(undated: Prose, original: Prose, original_dates: [WrittenDate]) -> List<Span> {
-  if original_dates.is_empty() { return [] }
-  shown =
-    Set.of(original.without(original_dates.map(date => date.span)).words.map(word => word.text))
+// A year that no copy showed by itself was likely taken from the shifted dates.
+fn new_years(undated: Prose, originals: [Original]) -> List<Span> {
+  if originals.all(original => original.dates.is_empty()) { return [] }
+  shown = Set.of(originals.flat_map(original => {
+    original.prose.without(original.dates.map(date => date.span)).words.map(word => word.text)
+  }))
   undated.words
     .filter(word => word.text.to_int() is some(1900..=2099) and not shown.has(word.text))
     .map(word => word.span)
@@ -142,19 +147,32 @@ fn whole_word_spans(text: Str, words: Str) -> List<Span> {
   spans
 }
 
-fn guess(written: Str, file: KeyFile) -> Guess? {
+fn guess(written: Str, file: KeyFile, order: Order) -> Guess? {
+  date = lone_date(written, order)
+  has_figures = date is some(found) and found.depends_on_order()
   words = spellings.words_of(written)
-  alike = file.key.entries.filter(entry => spellings.words_of(entry.stand_in) == words)
+  alike = file.key.entries.filter(
+    entry => spellings.words_of(entry.stand_in) == words
+      and not (has_figures and is_in_other_order(entry, file, order))
+  )
   if alike.first() is some(first) and alike.all(entry => entry.owner == first.owner) {
     same_case =
       alike.find_where(entry => is_all_capitals(entry.stand_in) == is_all_capitals(written))
     return :altered_stand_in(alike[same_case else 0].original)
   }
 
+  :new_date((try date).rewrite(day => file.shift.undo(day)))
+}
+
+fn lone_date(written: Str, order: Order) -> WrittenDate? {
   inside = written.trim_prefix("[").trim_suffix("]").trim()
-  match dates.find(Prose(inside), file.order) {
-    [date] if date.span.size() == inside.size =>
-      :new_date(date.rewrite(day => file.shift.undo(day)))
+  match dates.find(Prose(inside), order) {
+    [date] if date.span.size() == inside.size => date
     else => none
   }
+}
+
+// One document's [01/09/2020] is in January, and isn't the 1 September of another's draft.
+fn is_in_other_order(entry: Entry, file: KeyFile, order: Order) -> Bool {
+  file.documents().any(sent => sent.order != order and sent.text.contains(entry.original))
 }

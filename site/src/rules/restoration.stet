@@ -4,16 +4,69 @@ import ./key_file { KeyFile }
 import ./loose_ends { LooseEnd }
 import ./prose { Prose, Span }
 
-// `text` is the draft with its stand-ins restored, and the spans are in that.
+// `text` is the draft with its stand-ins restored, and the spans are in that. `taken_for` is the
+// position of the `original` among the case's documents.
 pub data Restoration {
+  taken_for: Int,
   original: Text,
   text: Text,
   put_back: List<(Span, Entry)>,
   loose_ends: List<LooseEnd>,
 }
 
-pub fn of(draft: Str, file: KeyFile) -> Restoration {
-  claim result.text == file.key.restore(draft) and result.original == file.key.document
+// Restores a draft as the document that's been `chosen`, or else as the likeliest.
+pub fn of_pasted(draft: Str, file: KeyFile, chosen: Int? = none) -> Restoration {
+  documents = file.documents()
+  taken_for = if chosen is some(at) and 0 <= at < documents.size {
+    at
+  } else {
+    likeliest(draft, file)
+  }
+
+  of(with_line_ends_of(documents[taken_for].text, draft), file, taken_for: taken_for)
+}
+
+// The position of the document that has the most wording in common with a draft, or of the latest
+// on a tie.
+fn likeliest(draft: Str, file: KeyFile) -> Int {
+  claim 0 <= result < file.documents().size
+
+  // An unedited copy is taken for its own document, even if a later one has all of its wording.
+  claim if any sent in file.documents() { sent.text == file.key.restore(draft) } {
+    file.documents()[result].text == file.key.restore(draft)
+  }
+
+  if file.key.earlier.is_empty() { return 0 }
+  (documents, text) = (file.documents(), file.key.restore(draft))
+  plain = with_newlines(text)
+  unedited = documents.find_last_where(sent => sent.text == text)
+    else documents.find_last_where(sent => with_newlines(sent.text) == plain)
+  if unedited is some(at) { return at }
+
+  words = words_in(text)
+  scores = documents.map(sent => wording_in_common(words, words_in(sent.text)))
+  var best = 0
+  for at, score in scores {
+    if score >= scores[best] { best = at }
+  }
+
+  best
+}
+
+// How many phrases two texts share, and then how many words, which are all that a short draft has.
+fn wording_in_common(these: [Text], those: [Text]) -> (Int, Int) {
+  (count_shared(phrases_of(these), phrases_of(those)), count_shared(these, those))
+}
+
+fn count_shared(these: [Text], those: [Text]) -> Int {
+  known = Set.of(those)
+  Set.of(these).keys().count(text => known.has(text))
+}
+
+pub fn of(draft: Str, file: KeyFile, taken_for: Int = 0) -> Restoration {
+  require 0 <= taken_for < file.documents().size
+  claim result.text == file.key.restore(draft)
+  claim result.original == file.documents()[taken_for].text and result.taken_for == taken_for
 
   var text = "", put_back = List<(Span, Entry)>()
   for piece in file.key.restore_pieces(draft) {
@@ -24,11 +77,13 @@ pub fn of(draft: Str, file: KeyFile) -> Restoration {
     text.add(piece.text)
   }
 
+  sent = file.documents()[taken_for]
   Restoration {
-    original: file.key.document,
+    taken_for,
+    original: sent.text,
     text,
     put_back,
-    loose_ends: loose_ends.find(text, put_back.map(((span, _)) => span), file),
+    loose_ends: loose_ends.find(text, put_back.map(((span, _)) => span), file, sent.order),
   }
 }
 
@@ -55,10 +110,11 @@ fn Restoration.is_unedited(self) -> Bool { with_newlines(@text) == with_newlines
 fn with_newlines(text: Str) -> Text { text.replace("\r\n", "\n").replace("\r", "\n") }
 
 // Every key has a [Claimant], so another case's key would put the wrong names in without a hitch.
-// The signs of one are prose that isn't the original's, or bracketed dates that it doesn't know.
+// The signs of one are prose that's in none of its documents, or bracketed dates that it doesn't
+// know.
 pub fn Restoration.suspects_wrong_key(self, file: KeyFile) -> Bool {
-  known = Set.of(phrases_in(file.key.document))
-  phrases = phrases_in(@text)
+  known = Set.of(file.documents().flat_map(sent => phrases_of(words_in(sent.text))))
+  phrases = phrases_of(words_in(@text))
   is_strange =
     phrases.size >= least_phrases and phrases.count(phrase => known.has(phrase)) * 5 < phrases.size
 
@@ -69,9 +125,10 @@ pub fn Restoration.suspects_wrong_key(self, file: KeyFile) -> Bool {
 // A shorter draft is too little to judge by.
 const least_phrases = 10
 
+fn words_in(text: Str) -> List<Text> { Prose(text).words.map(word => word.folded) }
+
 // Each run of three words.
-fn phrases_in(text: Str) -> List<Text> {
-  words = Prose(text).words.map(word => word.folded)
+fn phrases_of(words: [Text]) -> List<Text> {
   List.filled_by(max(0, words.size - 2), i => words[i..i + 3].join(" "))
 }
 

@@ -1,3 +1,4 @@
+import ./cases { begin, copy_of, first_copy, first_document, key_of, second_copy, second_document }
 import ./matter { Matter }
 import ./parties { Party }
 import ./review
@@ -229,4 +230,80 @@ test "a key from before web addresses were hidden still restores its copy" {
   file = key_file.read(key_with_open_addresses) else panic("the key can't be read")
   draft = "[Tenant] wrote www.x.example/[2020/01/14]/[Tenant surname] and x.com/2020/a on [17 January 2020]."
   expect of(draft, file).finish([]) == linked and guesses_with(draft, file).is_empty()
+}
+
+test "the newest key takes each copy for its own document, with no loose end or warning" {
+  file = cases.second_key()
+  for at, (sent, document) in [(first_copy, first_document), (second_copy, second_document)] {
+    restored = of_pasted(sent, file)
+    expect restored.finish([]) == document and restored.taken_for == at
+    expect restored.loose_ends.is_empty() and not restored.suspects_wrong_key(file)
+  }
+
+  mixed = "[Witness 2] wrote from [Email 2]. [Claimant], of [Claimant address], fell on [14 January 2020]."
+  expect of_pasted(mixed, file).finish([])
+    == "Tom Reyes wrote from tom@mail.example. Margaret Okafor, of 14 Alder Row, fell on 9 March 2021."
+  expect of_pasted(second_copy, cases.first_key()).loose_ends.map(end => end.text)
+    == ["[Witness 2]", "[Claimant street]", "[17 January 2020]", "[Email 2]"]
+}
+
+// The key of a case that has these documents, and no parties.
+fn key_of_all(documents: [Str]) -> KeyFile {
+  var file: KeyFile? = none
+  for document in documents { file = key_of(begin(file, document)) }
+  file else panic("there are no documents")
+}
+
+test "a draft is taken for the document with the most of its wording, or the latest on a tie" {
+  file = key_of_all([
+    "the dog bit a man",
+    "a man bit the dog today",
+    "rain fell",
+    "the dog bit a man twice",
+  ])
+  for (draft, at) in [
+    ("a man bit the cat", 1),
+    ("so the dog bit a man", 3),
+    ("the dog bit a man", 0),
+    ("rain", 2),
+    ("nothing alike", 3),
+  ] {
+    expect (draft, of_pasted(draft, file).taken_for) == (draft, at)
+  }
+
+  expect of_pasted("rain", file, chosen: 1).original == "a man bit the dog today"
+}
+
+test "a draft has the line ends of the document that it's taken for" {
+  file = key_of_all(["one\r\ntwo", "one\ntwo\nthree", "four\nfive", "four\r\nfive"])
+  expect of_pasted("one\ntwo", file).finish([]) == "one\r\ntwo"
+  expect of_pasted("four\nfive", file).finish([]) == "four\nfive"
+  expect of_pasted("two\none", file).finish([]) == "two\none"
+  expect of_pasted("two\none", file, chosen: 0).finish([]) == "two\r\none"
+}
+
+test "a new date is read in the order of the document that the draft is taken for" {
+  var second = begin(key_of(begin(none, "She fell on 25/03/2021.")), "She rang on 03/04/2021.")
+  second.order = :month_first
+  file = key_of(second)
+  for (date, day_first, month_first) in [
+    ("02/03/2020", "26/04/2021", "03/29/2021"),
+    // These are the figures of the second document's stand-in too.
+    ("01/09/2020", "26/10/2021", "03/04/2021"),
+  ] {
+    draft = "She fell on [30/01/2020]. It hurt on {date}."
+    expect of_pasted(draft, file).taken_for == 0
+    expect of_pasted(draft, file).loose_ends[0].suggestion() == day_first
+    expect of_pasted(draft, file, chosen: 1).loose_ends[0].suggestion() == month_first
+  }
+}
+
+test "a draft that mixes every document has no loose end or warning, and a stranger's is suspected" {
+  documents = List.filled_by(8, i => "[note {i}] a{i} b{i} c{i} in 201{i} or on {i + 1} May 2021")
+  file = key_of_all(documents.map(text => text[..]))
+  draft = documents.map(text => copy_of(begin(none, text)) else "").join("\n")
+  restored = of_pasted(draft, file)
+  expect restored.text == documents.join("\n") and restored.loose_ends.is_empty()
+  expect not restored.suspects_wrong_key(file)
+  expect of_pasted(send(original).0, file).suspects_wrong_key(file)
 }
