@@ -58,6 +58,9 @@ pub fn load_sample() {
   change(it => it = copy loaded)
 }
 
+// Puts the next document of a case in place of whatever is open.
+pub fn go_on(next: Matter) { change(it => it = copy next) }
+
 // This forgets the history too, since the point is to leave nothing behind.
 pub fn clear() {
   @saved.set(Matter(random_shift()))

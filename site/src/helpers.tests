@@ -28,3 +28,8 @@ pub fn choose(tab: BrowserTab, name: Str) { tab.click(css(".choice", showing: na
 pub fn answer_sample(tab: BrowserTab) {
   for name in ["Margaret", "Daniel", "Margaret", "Margaret", "Both"] { choose(tab, name) }
 }
+
+pub fn continue_case(tab: BrowserTab, key: Str) {
+  tab.add_file("key.json", "application/json", key.bytes)
+  tab.type(css("[aria-label=Case] input[type=file]"), "key.json")
+}

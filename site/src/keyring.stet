@@ -4,7 +4,10 @@ import ./rules/key_file { KeyFile }
 
 pub var held: KeyFile? = none
 
-pub fn file_name(file: KeyFile) -> Text { "PRIVATE-key-{file.code}.json" }
+pub fn file_name(file: KeyFile) -> Text {
+  count = file.documents().size.with_noun("document", "documents")
+  "PRIVATE-key-{file.code}-{count.replace(" ", "-")}.json"
+}
 
 pub fn save(file: KeyFile) {
   Files.download(File([file.write()], file_name(file)))
@@ -16,5 +19,7 @@ pub fn open(text: Str) -> Bool {
   @held = key_file.read(text) else return false
   true
 }
+
+pub fn hold(file: KeyFile) { @held = file }
 
 pub fn forget() { @held = none }

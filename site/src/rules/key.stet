@@ -21,6 +21,8 @@ pub fn Entry.label(self) -> Str {
 pub data Document { code: Text, order: Order, text: Text }
 pub Document is Json
 
+pub fn Document.opening(self) -> Text { "{@text.trim().cut('\n').0.first_chars(50).trim()}…" }
+
 // `document` is the case's latest, and `entries` has the stand-ins of the `earlier` ones too.
 pub type Key {
   pub readonly document: Text,

@@ -22,7 +22,11 @@ pub view PartyDialog() {
 }
 
 view PartyForm(party: Party) {
-  var draft = party
+  // What the case's earlier documents knew of a party can only be added to.
+  live earlier = desk.current.earlier_party(party.id)
+  live is_settled = @earlier is not none
+  live settled_aliases = @earlier?.aliases else []
+  var draft = Party { ..party, aliases: party.aliases.filter(alias => not @settled_aliases.has(alias)) }
   var problem: Text? = none
   live title = if party.id == 0 { "Add a party" } else { "Edit this party" }
 
@@ -41,37 +45,42 @@ view PartyForm(party: Party) {
   <dialog.AlertDialog aria-label={@title} on.close={@editing = none}>
     <form on.submit={save()} on.input={@problem = none}>
       <h2>{@title}</h2>
+      if @is_settled {
+        <p class="muted">"This party is in an earlier document, so it can only gain other names, or an address if it has none."</p>
+      }
       <div class="segmented" role="group" aria-label="Kind of party">
         for kind in Kind.all {
-          <button type="button" aria-pressed={@draft.kind == kind} on.click={@draft.kind = kind}>
+          <button type="button" disabled={@is_settled} aria-pressed={@draft.kind == kind} on.click={@draft.kind = kind}>
             {kind.title}
           </button>
         }
       </div>
       <label>
         "Full name"
-        <input autocomplete="off" autofocus={party.name.is_empty()} value={edit @draft.name}/>
+        <input autocomplete="off" autofocus={party.name.is_empty()} disabled={@is_settled} value={edit @draft.name}/>
       </label>
       <label>
         "Role"
-        <input autocomplete="off" autofocus={not party.name.is_empty()} value={edit @draft.role}/>
+        <input autocomplete="off" autofocus={not party.name.is_empty()} disabled={@is_settled} value={edit @draft.role}/>
       </label>
-      <div class="roles" role="group" aria-label="Usual roles">
-        for role in usual_roles {
-          <button
-            type="button"
-            class="small ghost"
-            on.click={(@draft.role, @problem) = (role, none)}
-          >
-            {role}
-          </button>
-        }
-      </div>
+      if not @is_settled {
+        <div class="roles" role="group" aria-label="Usual roles">
+          for role in usual_roles {
+            <button
+              type="button"
+              class="small ghost"
+              on.click={(@draft.role, @problem) = (role, none)}
+            >
+              {role}
+            </button>
+          }
+        </div>
+      }
       <label>
         "Address (optional)"
-        <input autocomplete="off" value={edit @draft.address}/>
+        <input autocomplete="off" disabled={@earlier is some(known) and not known.address.is_blank()} value={edit @draft.address}/>
       </label>
-      <Aliases aliases={edit @draft.aliases}/>
+      <Aliases aliases={edit @draft.aliases} settled={@settled_aliases}/>
       if @problem is some(message) { <p class="alert danger" role="alert">{message}</p> }
       <footer>
         <button type="button" on.click={@editing = none}>"Cancel"</button>
@@ -81,11 +90,12 @@ view PartyForm(party: Party) {
   </dialog.AlertDialog>
 }
 
-view Aliases(edit aliases: List<Text>) {
+view Aliases(edit aliases: List<Text>, settled: List<Text>) {
   live chosen = @aliases.map(alias => combobox.Option { value: alias, label: alias })
 
   <div class="aliases">
     <label for="aliases">"Other names (optional)"</label>
+    if not settled.is_empty() { <small>"Already known as {settled.join(", ")}."</small> }
     <combobox.MultiSelect
       id="aliases"
       allows_custom={true}

@@ -61,14 +61,16 @@ view PartyCard(party: Party, is_revealing: Bool) {
       >
         <Icon name={icons.pencil}/>
       </button>
-      <button
-        class="ghost icon small"
-        aria-label="Remove {party.name}"
-        data-tip="Remove"
-        on.click={desk.remove_party(party.id)}
-      >
-        <Icon name={icons.x}/>
-      </button>
+      if desk.current.earlier_party(party.id) is none {
+        <button
+          class="ghost icon small"
+          aria-label="Remove {party.name}"
+          data-tip="Remove"
+          on.click={desk.remove_party(party.id)}
+        >
+          <Icon name={icons.x}/>
+        </button>
+      }
     </div>
     <div class="usages">
       for usage in @usages {

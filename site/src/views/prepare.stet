@@ -1,6 +1,7 @@
 // The first step: the document, and who is in it.
 import icons { Icon }
 import ../desk
+import ./case_panel { CasePanel }
 import ./notices { GoTo }
 import ./party_list { PartyList }
 import ./text_file { Paper }
@@ -11,17 +12,18 @@ pub view Prepare() {
     <Paper
       label="Your document"
       text={desk.current.document}
-      placeholder="Paste the case summary here."
+      placeholder={if desk.current.earlier is none { "Paste the case summary here." } else { "Paste the case's next document here." }}
       on.type={desk.type_document(value)}
       on.open={desk.replace_document(value)}
     >
-      if desk.current.document.is_empty() and desk.current.parties.is_empty() {
+      if desk.current.document.is_empty() and desk.current.parties.is_empty() and desk.current.earlier is none {
         <button class="small primary" on.click={desk.load_sample()}>
           <Icon name={icons.sparkles}/>"Try a sample case"
         </button>
       }
     </Paper>
     <aside>
+      <CasePanel/>
       <PartyList/>
       if desk.current.document.is_blank() {
         <Promises/>

@@ -2,13 +2,13 @@
 import browser
 import icons { Icon }
 import uploads
-import widgets/toasts
 import ../desk
 import ../keyring
 import ../returned
 import ../rules/key_file { KeyFile }
 import ../rules/restoration { Restoration }
 import ../rules/sample
+import ./case_panel
 import ./copying
 import ./loose_end_list { LooseEndList }
 import ./restored_sheet { RestoredSheet }
@@ -62,7 +62,7 @@ view KeyPanel() {
 
     file = files.first() else return
     if not keyring.open(await Files.read_text(file) else "") {
-      toasts.show("{Files.name(file)} isn't a key from this page, or it's damaged.", kind: :error)
+      case_panel.refuse_file(file)
     }
   }
 
@@ -73,7 +73,7 @@ view KeyPanel() {
     </header>
     <p class="muted">
       if keyring.held is some(file) {
-        "For the document that begins “{opening(file.key.document)}”"
+        "For the document that begins “{file.documents()[0].opening()}”"
       } else {
         "Open the key that you saved when you sent the copy. Its name begins with PRIVATE-key."
       }
@@ -89,8 +89,6 @@ view KeyPanel() {
     </uploads.FileButton>
   </section>
 }
-
-fn opening(document: Str) -> Text { "{document.trim().cut('\n').0.first_chars(50).trim()}…" }
 
 view Outcome(restored: Restoration, file: KeyFile, finished: Str) {
   <section class="panel" aria-label="Result">

@@ -3,8 +3,10 @@ import browser
 import icons { Icon }
 import ../desk
 import ../keyring
+import ../rules/cases
 import ../rules/disguise { Disguise }
 import ../rules/key_file { KeyFile }
+import ../rules/matter
 import ../steps
 import ./copying
 import ./key_table { KeyTable }
@@ -13,8 +15,9 @@ import ./notices { Blocked, GoTo, NoDocument }
 pub view Send() {
   if desk.current.document.is_blank() {
     <NoDocument/>
-  } else if desk.reviewed.outgoing() is some(outgoing) {
-    <Handover outgoing={outgoing}/>
+  } else if desk.reviewed.outgoing() is some(outgoing)
+      and cases.key_for(desk.current, desk.reviewed) is some(file) {
+    <Handover outgoing={outgoing} file={file}/>
   } else {
     <Blocked title="{desk.reviewed.open_questions().with_noun("question", "questions")} to answer first">
       <p class="muted">"The page won't guess who a name means, or which day a date is."</p>
@@ -23,30 +26,28 @@ pub view Send() {
   }
 }
 
-view Handover(outgoing: Disguise) {
-  live file = KeyFile {
-    code: key_file.code_for(outgoing.text),
-    shift: desk.current.shift,
-    order: desk.reviewed.order else :day_first,
-    key: outgoing.key,
-  }
+view Handover(outgoing: Disguise, file: KeyFile) {
+  live is_saved = keyring.held == file
 
-  // A copy can only be taken once its own key has been saved, so any change locks it again.
-  live is_saved = keyring.held == @file
+  // A copy can only be taken once its own key has been saved, so any change locks it again, unless
+  // it only matters to the next document, as keeping a word does.
+  live is_unlocked =
+    keyring.held is some(held) and KeyFile { ..held, carried: file.carried } == file
 
   <div class="workbench">
     <div class="pile">
       <section class="paper" aria-label="The copy to send">
-        <header><h2>"The copy to send"</h2> <span class="badge">"No. {@file.code}"</span></header>
+        <header><h2>"The copy to send"</h2> <span class="badge">"No. {file.code}"</span></header>
         <div class="prose outgoing" tabindex="0">{outgoing.text}</div>
       </section>
       <KeyTable items={desk.reviewed.items}/>
     </div>
     <aside class="first-on-phone">
       <Warnings/>
-      <SaveKey file={@file} is_saved={@is_saved}/>
-      <TakeCopy text={outgoing.text} code={@file.code} is_locked={not @is_saved}/>
-      if @is_saved {
+      <SaveKey file={file} is_saved={@is_saved}/>
+      <TakeCopy text={outgoing.text} code={file.code} is_locked={not @is_unlocked}/>
+      <AddAnother file={file} is_locked={not @is_saved}/>
+      if @is_unlocked {
         <button class="ghost" on.click={steps.go_to(:restore)}>
           "When it comes back, restore it" <Icon name={icons.arrow_right}/>
         </button>
@@ -77,6 +78,9 @@ view SaveKey(file: KeyFile, is_saved: Bool) {
     </header>
     <p class="muted">
       "It holds the real names, the date shift and your original text. File it with the case, and never send it."
+      if not file.key.earlier.is_empty() {
+        " It holds all {file.documents().size} documents, and takes the place of the case's earlier keys."
+      }
     </p>
     <button class.primary={not is_saved} on.click={keyring.save(file)}>
       <Icon name={icons.key_round}/>"Save the key"
@@ -103,6 +107,23 @@ view TakeCopy(text: Str, code: Str, is_locked: Bool) {
     <blockquote class="note">{cover_note()}</blockquote>
     <button class="ghost" on.click={copying.copy_text(cover_note(), "the note")}>
       "Copy this note for the expert"
+    </button>
+  </section>
+}
+
+view AddAnother(file: KeyFile, is_locked: Bool) {
+  fn add() {
+    desk.go_on(matter.following(file) else panic("a new key has nothing carried"))
+    steps.go_to(:prepare)
+  }
+
+  <section class="panel" aria-label="Go on with the case">
+    <p class="muted">
+      if is_locked { "Save the key for this version first. " }
+      "The case's next document will have the same stand-ins and shift. Always go on from the newest key."
+    </p>
+    <button disabled={is_locked} on.click={add()}>
+      <Icon name={icons.file_plus}/>"Add another document"
     </button>
   </section>
 }

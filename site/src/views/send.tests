@@ -87,3 +87,47 @@ test "short dotted dates wait for their order, and the note gives it" {
   tab.click("Get it ready to send")
   expect tab.has_text(css(".note"), "Dates in figures have the month first.")
 }
+
+test "another document can be added once the key is saved, and saving again replaces only that one" {
+  set_time_limit(120s)
+  tab = open_review("The form says [Email 1].", [])
+  tab.click("Get it ready to send")
+  expect tab.is_disabled("Add another document")
+  tab.click("Save the key")
+  tab.click("Add another document")
+  expect tab.count(css(".earlier li")) == 1 and not tab.is_visible("Try a sample case")
+  tab.click("Undo")
+  expect tab.value(css("textarea")) == "The form says [Email 1]."
+  tab.click(role(:tab, "Send"))
+  tab.click("Add another document")
+  for document in ["Write to tim@mail.example.", "Write to tom@mail.example."] {
+    tab.click(role(:tab, "Parties"))
+    tab.type(css("textarea"), document)
+    tab.click(role(:tab, "Send"))
+    expect tab.texts(css(".outgoing")) == ["Write to [Email 1, spelling 2]."]
+    expect tab.is_disabled("Add another document") and tab.is_disabled("Download it")
+    tab.click("Save the key")
+  }
+
+  keys = tab.downloads()
+  expect keys.map(key => "{key.name["PRIVATE-key-123456".size..]}")
+    == ["-1-document.json", "-2-documents.json", "-2-documents.json"]
+  expect key_file.read(keys[2].text())?.documents().map(sent => sent.text)
+    == some(["The form says [Email 1].", "Write to tom@mail.example."])
+}
+
+test "keeping a word doesn't lock the copy, but the case only goes on from a key that has it" {
+  set_time_limit(120s)
+  tab = open_review("She took Nurofen.", [])
+  tab.click("Get it ready to send")
+  tab.click("Save the key")
+  tab.click("Check now")
+  tab.click("Keep Nurofen")
+  tab.click("Get it ready to send")
+  expect not tab.is_disabled("Download it") and tab.is_disabled("Add another document")
+  tab.click("Save the key")
+  tab.click("Add another document")
+  tab.type(css("textarea"), "He gave her Nurofen in Leeds.")
+  tab.click("Review the disguise")
+  expect tab.is_visible("1 to check") and tab.is_visible("Check Nurofen again")
+}
