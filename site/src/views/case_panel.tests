@@ -104,3 +104,23 @@ test "only a sound, new key replaces the open work, which Undo brings back and S
   tab.click("Review the disguise")
   expect not tab.is_disabled("Pick another shift")
 }
+
+test "every step points to a stand-in that the document says, until it's reworded" {
+  set_time_limit(120s)
+  tab = open_case()
+  tab.type(css("textarea"), "The form says [Claimant] here.")
+  for step in ["Parties", "Review", "Send"] {
+    tab.click(role(:tab, step))
+    expect tab.texts(css("[aria-label='To reword'] mark")) == ["[Claimant]"]
+    expect tab.texts(css("blockquote")) == ["The form says [Claimant] here."]
+    expect not tab.is_visible("Get it ready to send") and not tab.is_visible("Save the key")
+  }
+
+  tab.click("Reword the document")
+  tab.type(css("textarea"), "The form says (Claimant) here.")
+  expect tab.count(css("blockquote")) == 0
+  tab.click("Review the disguise")
+  tab.click("Get it ready to send")
+  expect tab.texts(css(".outgoing")) == ["The form says (Claimant) here."]
+  expect tab.is_visible("Save the key")
+}

@@ -2,6 +2,7 @@
 import icons { Icon }
 import ../desk
 import ./case_panel { CasePanel }
+import ./clashes { Clashes }
 import ./notices { GoTo }
 import ./party_list { PartyList }
 import ./text_file { Paper }
@@ -23,6 +24,7 @@ pub view Prepare() {
       }
     </Paper>
     <aside>
+      <Clashes/>
       <CasePanel/>
       <PartyList/>
       if desk.current.document.is_blank() {

@@ -1,5 +1,6 @@
 // The second step: see the disguise, and settle whatever is in doubt.
 import ../desk
+import ./clashes { Clashes }
 import ./comparison { Comparison }
 import ./leftover_list { LeftoverList }
 import ./notices { GoTo, NoDocument }
@@ -13,10 +14,11 @@ pub view ReviewStep() {
     <div class="workbench aside-first">
       <Comparison/>
       <aside class="follows">
+        <Clashes><GoTo step={:prepare}>"Reword the document"</GoTo></Clashes>
         <Questions/>
         <OrderQuestion/>
         <LeftoverList/>
-        if desk.reviewed.open_questions() == 0 { <GoTo step={:send}>"Get it ready to send"</GoTo> }
+        if desk.reviewed.outgoing() is not none { <GoTo step={:send}>"Get it ready to send"</GoTo> }
         <Timeline/>
       </aside>
     </div>

@@ -12,3 +12,8 @@
   color: inherit;
   font: italic 1rem / 1.45 var(--font-paper);
 }
+
+.alone {
+  max-width: 34rem;
+  margin: 3rem auto;
+}

@@ -8,6 +8,7 @@ import ../rules/disguise { Disguise }
 import ../rules/key_file { KeyFile }
 import ../rules/matter
 import ../steps
+import ./clashes { Clashes }
 import ./copying
 import ./key_table { KeyTable }
 import ./notices { Blocked, GoTo, NoDocument }
@@ -18,6 +19,8 @@ pub view Send() {
   } else if desk.reviewed.outgoing() is some(outgoing)
       and cases.key_for(desk.current, desk.reviewed) is some(file) {
     <Handover outgoing={outgoing} file={file}/>
+  } else if not desk.reviewed.clashes.is_empty() {
+    <div class="alone"><Clashes><GoTo step={:prepare}>"Reword the document"</GoTo></Clashes></div>
   } else {
     <Blocked title="{desk.reviewed.open_questions().with_noun("question", "questions")} to answer first">
       <p class="muted">"The page won't guess who a name means, or which day a date is."</p>
