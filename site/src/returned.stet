@@ -8,22 +8,36 @@ pub var draft = ""
 // The loose ends whose guesses are to be used.
 pub var accepted: List<Text> = []
 
+// The position of the document that the draft is of, if someone has said.
+var chosen: Int? = none
+
 pub live restored: Restoration? = if keyring.held is some(file) and not @draft.is_empty() {
-  restoration.of(restoration.with_line_ends_of(file.key.document, @draft), file)
+  restoration.of_pasted(@draft, file, chosen: @chosen)
 } else {
   none
 }
 
-// A guess that suited one key may not suit the next.
-task forget_guesses {
+live order = @restored?.original.order
+
+// What suited one key may not suit the next.
+task forget_choices {
   restart on keyring.held
+
+  (@accepted, @chosen) = ([], none)
+}
+
+// A new date's guess is another day once it's read in the other order.
+task forget_guesses {
+  restart on @order
 
   @accepted = []
 }
 
-// The guesses outlast a correction, but don't pass to another draft.
+pub fn choose_document(at: Int) { @chosen = at }
+
+// The choices outlast a correction, but don't pass to another draft.
 pub fn set_draft(text: Str) {
-  if not matter.is_edit_of(@draft, text) { @accepted = [] }
+  if not matter.is_edit_of(@draft, text) { (@accepted, @chosen) = ([], none) }
   @draft = text
 }
 

@@ -1,5 +1,5 @@
 // Restores a draft that has come back, and says how far to trust the result.
-import ./key { Entry }
+import ./key { Document, Entry }
 import ./key_file { KeyFile }
 import ./loose_ends { LooseEnd }
 import ./prose { Prose, Span }
@@ -8,7 +8,7 @@ import ./prose { Prose, Span }
 // position of the `original` among the case's documents.
 pub data Restoration {
   taken_for: Int,
-  original: Text,
+  original: Document,
   text: Text,
   put_back: List<(Span, Entry)>,
   loose_ends: List<LooseEnd>,
@@ -66,7 +66,7 @@ fn count_shared(these: [Text], those: [Text]) -> Int {
 pub fn of(draft: Str, file: KeyFile, taken_for: Int = 0) -> Restoration {
   require 0 <= taken_for < file.documents().size
   claim result.text == file.key.restore(draft)
-  claim result.original == file.documents()[taken_for].text and result.taken_for == taken_for
+  claim result.original == file.documents()[taken_for] and result.taken_for == taken_for
 
   var text = "", put_back = List<(Span, Entry)>()
   for piece in file.key.restore_pieces(draft) {
@@ -80,7 +80,7 @@ pub fn of(draft: Str, file: KeyFile, taken_for: Int = 0) -> Restoration {
   sent = file.documents()[taken_for]
   Restoration {
     taken_for,
-    original: sent.text,
+    original: sent,
     text,
     put_back,
     loose_ends: loose_ends.find(text, put_back.map(((span, _)) => span), file, sent.order),
@@ -90,10 +90,10 @@ pub fn of(draft: Str, file: KeyFile, taken_for: Int = 0) -> Restoration {
 // The finished document. A guess is only used for the loose ends whose text is in `accepted`.
 pub fn Restoration.finish(self, accepted: [Text]) -> Text {
   claim if accepted.is_empty() {
-    result == if @is_unedited() { @original } else { @text }
+    result == if @is_unedited() { @original.text } else { @text }
   }
 
-  if @is_unedited() { return @original }
+  if @is_unedited() { return @original.text }
   var text = "", done = 0
   for end in @loose_ends {
     if not accepted.has(end.text) { continue }
@@ -105,7 +105,7 @@ pub fn Restoration.finish(self, accepted: [Text]) -> Text {
 }
 
 // Pasting or saving a copy may change its line ends, which is no edit.
-fn Restoration.is_unedited(self) -> Bool { with_newlines(@text) == with_newlines(@original) }
+fn Restoration.is_unedited(self) -> Bool { with_newlines(@text) == with_newlines(@original.text) }
 
 fn with_newlines(text: Str) -> Text { text.replace("\r\n", "\n").replace("\r", "\n") }
 

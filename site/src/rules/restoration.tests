@@ -271,7 +271,7 @@ test "a draft is taken for the document with the most of its wording, or the lat
     expect (draft, of_pasted(draft, file).taken_for) == (draft, at)
   }
 
-  expect of_pasted("rain", file, chosen: 1).original == "a man bit the dog today"
+  expect of_pasted("rain", file, chosen: 1).original.text == "a man bit the dog today"
 }
 
 test "a draft has the line ends of the document that it's taken for" {

@@ -35,6 +35,7 @@ pub view Restore() {
     <aside class="follows">
       <KeyPanel/>
       if returned.restored is some(restored) and keyring.held is some(file) {
+        if not file.key.earlier.is_empty() { <TakenFor at={restored.taken_for} file={file}/> }
         if not restored.loose_ends.is_empty() { <LooseEndList loose_ends={restored.loose_ends}/> }
         <Outcome restored={restored} file={file} finished={@finished}/>
       }
@@ -61,9 +62,7 @@ view KeyPanel() {
     restart if running
 
     file = files.first() else return
-    if not keyring.open(await Files.read_text(file) else "") {
-      case_panel.refuse_file(file)
-    }
+    if not keyring.open(await Files.read_text(file) else "") { case_panel.refuse_file(file) }
   }
 
   <section class="panel" aria-label="Key">
@@ -73,7 +72,12 @@ view KeyPanel() {
     </header>
     <p class="muted">
       if keyring.held is some(file) {
-        "For the document that begins “{file.documents()[0].opening()}”"
+        documents = file.documents()
+        if documents.size == 1 {
+          "For the document that begins “{documents[0].opening()}”"
+        } else {
+          "For the {documents.size} documents of the case that begins “{documents[0].opening()}”"
+        }
       } else {
         "Open the key that you saved when you sent the copy. Its name begins with PRIVATE-key."
       }
@@ -90,17 +94,33 @@ view KeyPanel() {
   </section>
 }
 
+view TakenFor(at: Int, file: KeyFile) {
+  <section class="panel" aria-label="Which document">
+    <label>
+      "Taken for a draft of"
+      <select value={at} on.change={returned.choose_document(value)}>
+        for i, sent in file.documents() key i {
+          <option value={i}>"No. {sent.code}: {sent.opening()}"</option>
+        }
+      </select>
+    </label>
+    <small class="muted">
+      "This is the one for “What changed”, the line ends and the order of a new date."
+    </small>
+  </section>
+}
+
 view Outcome(restored: Restoration, file: KeyFile, finished: Str) {
   <section class="panel" aria-label="Result">
     <header><h2>"Result"</h2></header>
     if restored.suspects_wrong_key(file) {
       <p class="alert danger" role="alert">
-        "This draft doesn't look like the copy that this key was made for. The wrong key would put in the wrong names and dates."
+        "This draft doesn't look like {if file.key.earlier.is_empty() { "the" } else { "any" }} copy that this key was made for. The wrong key would put in the wrong names and dates."
       </p>
     } else {
       <p class="settled" role="status">
         <Icon name={icons.circle_check}/>
-        if finished == file.key.document {
+        if finished == restored.original.text {
           "This is your original, character for character."
         } else {
           "Put back {restored.put_back.size.with_noun("stand-in", "stand-ins")}."
@@ -110,7 +130,7 @@ view Outcome(restored: Restoration, file: KeyFile, finished: Str) {
     <button class="primary" on.click={copying.copy_text(finished, "the restored text")}>
       <Icon name={icons.clipboard_copy}/>"Copy the restored text"
     </button>
-    <button on.click={Files.download(File([finished], "restored-{file.code}.txt"))}>
+    <button on.click={Files.download(File([finished], "restored-{restored.original.code}.txt"))}>
       <Icon name={icons.download}/>"Download it"
     </button>
   </section>

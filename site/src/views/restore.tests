@@ -1,6 +1,7 @@
 import test_tabs { BrowserTab, becomes_true, css, open_tab, role }
 import time
-import ../rules/key_file
+import ../rules/cases { begin, first_copy, first_document, key_of, second_copy, second_document }
+import ../rules/key_file { KeyFile }
 import ../helpers { answer_sample, open_review, open_sample }
 
 with test_tabs
@@ -145,4 +146,52 @@ test "a pasted copy of a file with mixed line ends is restored exactly" {
   tab.paste(css("textarea"), disguised.replace("\r", ""))
   tab.click("Download it")
   expect tab.downloads().last()?.text() == document
+}
+
+fn open_restore(file: KeyFile) -> BrowserTab {
+  tab = open_tab("/")
+  tab.click(role(:tab, "Restore"))
+  open_key(tab, file.write())
+  tab
+}
+
+test "the newest key restores each copy as its own document" {
+  set_time_limit(120s)
+  tab = open_restore(cases.second_key())
+  for at, (sent, document) in [(first_copy, first_document), (second_copy, second_document)] {
+    tab.type(css("textarea"), sent)
+    expect tab.value("Taken for a draft of") == "{at}" and tab.count(css(".loose-end, .alert")) == 0
+    expect tab.is_visible("This is your original, character for character.")
+    tab.click("Download it")
+    saved = tab.downloads().last() else panic("nothing was saved")
+    expect (saved.name, saved.text()) == ("restored-{key_file.code_for(sent)}.txt", document)
+  }
+
+  open_key(tab, cases.first_key().write())
+  expect tab.texts(css(".loose-end strong"))
+    == ["[Witness 2]", "[Claimant street]", "[17 January 2020]", "[Email 2]"]
+  expect tab.count(css("select")) == 0
+}
+
+test "choosing another document changes what's compared, and how a new date is read" {
+  set_time_limit(120s)
+  var second = begin(key_of(begin(none, "She fell on 25/03/2021.")), "She rang on 03/04/2021.")
+  second.order = :month_first
+  file = key_of(second)
+  tab = open_restore(file)
+  tab.type(css("textarea"), "She fell on [30/01/2020]. It hurt on 02/03/2020.")
+  expect tab.value("Taken for a draft of") == "0"
+  tab.click("Change it to “26/04/2021”")
+  tab.click("What changed")
+  expect not tab.has_text(css(".changes"), "rang")
+
+  tab.type("Taken for a draft of", "No. {file.code}: She rang on 03/04/2021.…")
+  expect tab.has_text(css(".changes"), "rang") and not tab.is_checked("Change it to “03/29/2021”")
+
+  // The choice outlasts a correction, but not another draft.
+  tab.press_in(css("textarea"), "backspace")
+  expect tab.value(css("textarea")).ends_with("02/03/2020")
+  expect tab.value("Taken for a draft of") == "1"
+  tab.type(css("textarea"), "Yes, she fell on a step.")
+  expect tab.value("Taken for a draft of") == "0"
 }

@@ -30,7 +30,7 @@ pub view RestoredSheet(restored: Restoration, finished: Str) {
     if @shows_changes {
       <diff_view.Prose
         class="changes"
-        before={paragraphs(restored.original)}
+        before={paragraphs(restored.original.text)}
         after={paragraphs(finished)}
         whole_text={true}
       />
