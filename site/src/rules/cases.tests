@@ -147,3 +147,62 @@ test "a family keeps its stand-in, though a later role changes how labels are jo
   second.answer(span, :means([1, 2]))
   expect copy_of(second) == "The [Buyer and Seller family] left."
 }
+
+pub fn okafors_key(document: Str = "Okafor fell. Okafor helped.") -> KeyFile {
+  var first = begin(none, document, [("Margaret Okafor", "Claimant"), ("Daniel Okafor", "Husband")])
+  answer_with(edit first, [1, 2])
+  key_of(first)
+}
+
+fn sent_again(draft: Str, file: KeyFile, accepted: [Text] = []) -> Matter {
+  send_again(file, restoration.of_pasted(draft, file), accepted) else panic("the key is too old")
+}
+
+// Where each name that's still open begins.
+fn asked(written: Matter) -> List<Int> {
+  review.of(written).items.filter(item => item.is_open()).map(item => item.span.start)
+}
+
+test "a draft goes out again as it came, and only a name that's added is asked about" {
+  draft = "[Husband surname] helped when [Claimant surname] fell."
+  var again = sent_again(draft, okafors_key())
+  expect again.document == "Okafor helped when Okafor fell." and copy_of(again) == draft
+  again.set_document("Okafor helped when Okafor fell.\nOkafor agrees.")
+  expect asked(again) == [32]
+  again.answer(prose.Span { start: 0, end: 6 }, :means([1]))
+  answer_with(edit again, [2])
+  expect copy_of(again)
+    == "[Claimant surname] helped when [Claimant surname] fell.\n[Husband surname] agrees."
+  again.set_document("Okafor helped after Okafor fell.\nOkafor agrees.")
+  expect asked(again) == [0, 20]
+}
+
+test "a name that the editor wrote, retyped or lengthened is asked about, but not for an ending" {
+  draft = "[claimant surname], Okafor, [Husband surname]s, [Husband surname]'s, [Claimant surname]"
+  again = sent_again(draft, okafors_key(), accepted: ["[claimant surname]"])
+  expect again.document == "Okafor, Okafor, Okafors, Okafor's, Okafor"
+    and asked(again) == [0, 8, 16]
+  expect review.of(again).items[3..].map(item => item.answer) == [:means([2]), :means([1])]
+}
+
+test "an unedited copy goes out again with its answers, whatever became of its line ends" {
+  document = "A\r\nB\r\nC\nOkafor\r\nOkafor"
+  again = sent_again("A\nB\nC\n[Claimant surname]\n[Husband surname]", okafors_key(document))
+  expect again.document == document
+  expect copy_of(again) == "A\r\nB\r\nC\n[Claimant surname]\r\n[Husband surname]"
+}
+
+test "a surname that's put back is asked about if a party is then added who shares it" {
+  var again = sent_again("[Claimant surname] fell.", first_key())
+  expect copy_of(again) == "[Claimant surname] fell."
+  again.put_party(Party { id: 0, name: "Daniel Okafor", role: "Husband" })
+  expect asked(again) == [0]
+}
+
+test "a name that's put back doesn't pass unasked to someone else" {
+  var first =
+    begin(none, "bin D. Okafor", [("Margaret Okafor", "Claimant"), ("Daniel Okafor", "Husband")])
+  answer_with(edit first, [1])
+  expect copy_of(first) == "bin [Claimant initial and surname]"
+  expect asked(sent_again("by [Claimant initial and surname]", key_of(first))) == [3]
+}

@@ -23,6 +23,12 @@ pub fn Mention.could_be(self, party: Int) -> Bool {
   @candidates.any(candidate => candidate.party == party)
 }
 
+// Where its own words are, without any ending.
+pub fn Mention.name_span(self, prose: Prose) -> Span {
+  first = prose.words_before(@span.start)
+  prose.span(first, first + @words.size)
+}
+
 pub fn Mention.is_address(self) -> Bool {
   @candidates.any(candidate => candidate.form is :address | :street)
 }

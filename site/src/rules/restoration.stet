@@ -104,6 +104,31 @@ pub fn Restoration.finish(self, accepted: [Text]) -> Text {
   text + @text[done..]
 }
 
+// What the key put back, with the spans that those have in the finished document.
+pub fn Restoration.put_back_once_finished(self, accepted: [Text]) -> List<(Span, Entry)> {
+  if @is_unedited() {
+    (before, after) = (places_within_lines(@text), places_within_lines(@original.text))
+    return @put_back.filter_map(((span, entry)) => {
+      first = before.partition_point(at => at < span.start)
+      places = after[first..before.partition_point(at => at < span.end)]
+      (Span { start: try places.first(), end: (try places.last()) + 1 }, entry)
+    })
+  }
+
+  used = @loose_ends.filter(end => accepted.has(end.text))
+  @put_back.map(((span, entry)) => {
+    growth = used
+      .filter(end => end.span.start < span.start)
+      .sum(end => (end.suggestion() else end.text).size - end.text.size)
+    (Span { start: span.start + growth, end: span.end + growth }, entry)
+  })
+}
+
+// The position of each byte that isn't part of a line's end.
+fn places_within_lines(text: Str) -> List<Int> {
+  List.filled_by(text.size, at => at).filter(at => text[at] is not '\r' | '\n')
+}
+
 // Pasting or saving a copy may change its line ends, which is no edit.
 fn Restoration.is_unedited(self) -> Bool { with_newlines(@text) == with_newlines(@original.text) }
 

@@ -73,7 +73,7 @@ test "a surname that a later party makes shared holds up the copy" {
   expect tab.texts(css(".outgoing")) == ["[Husband surname] rang from [Email 1, spelling 2]."]
 }
 
-const old_key = """
+pub const old_key = """
   \{"code":"000001","shift":\{"weeks":60},"order":"day_first","key":\{"document":"Ito",
   "entries":[\{"stand_in":"[Tenant]","original":"Ito","owner":\{"parties":[1]}}]}}
   """

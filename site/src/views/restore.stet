@@ -5,9 +5,11 @@ import uploads
 import ../desk
 import ../keyring
 import ../returned
+import ../rules/cases
 import ../rules/key_file { KeyFile }
 import ../rules/restoration { Restoration }
 import ../rules/sample
+import ../steps
 import ./case_panel
 import ./copying
 import ./loose_end_list { LooseEndList }
@@ -111,6 +113,11 @@ view TakenFor(at: Int, file: KeyFile) {
 }
 
 view Outcome(restored: Restoration, file: KeyFile, finished: Str) {
+  fn send_again() {
+    desk.go_on(cases.send_again(file, restored, returned.accepted) else return)
+    steps.go_to(:prepare)
+  }
+
   <section class="panel" aria-label="Result">
     <header><h2>"Result"</h2></header>
     if restored.suspects_wrong_key(file) {
@@ -133,5 +140,15 @@ view Outcome(restored: Restoration, file: KeyFile, finished: Str) {
     <button on.click={Files.download(File([finished], "restored-{restored.original.code}.txt"))}>
       <Icon name={icons.download}/>"Download it"
     </button>
+    <button disabled={file.carried is none} on.click={send_again()}>
+      <Icon name={icons.repeat}/>"Send it out again"
+    </button>
+    <small class="muted">
+      if file.carried is none {
+        "This is an older key. {case_panel.why_too_old}"
+      } else {
+        "That makes it the case's next document. Always go on from the newest key."
+      }
+    </small>
   </section>
 }

@@ -3,6 +3,7 @@ import time
 import ../rules/cases { begin, first_copy, first_document, key_of, second_copy, second_document }
 import ../rules/key_file { KeyFile }
 import ../helpers { answer_sample, open_review, open_sample }
+import ./case_panel { old_key }
 
 with test_tabs
 
@@ -194,4 +195,37 @@ test "choosing another document changes what's compared, and how a new date is r
   expect tab.value("Taken for a draft of") == "1"
   tab.type(css("textarea"), "Yes, she fell on a step.")
   expect tab.value("Taken for a draft of") == "0"
+}
+
+test "a restored draft is sent out again with its answers, as one step for Undo" {
+  set_time_limit(120s)
+  draft = "[Husband surname] helped when [Claimant surname] fell."
+  tab = open_restore(cases.okafors_key())
+  tab.type(css("textarea"), draft)
+  tab.click("Send it out again")
+  tab.click("Undo")
+  expect tab.value(css("textarea")) == "" and tab.count(css(".party, .earlier li")) == 0
+  tab.click(role(:tab, "Restore"))
+  tab.click("Send it out again")
+  expect tab.value(css("textarea")) == "Okafor helped when Okafor fell."
+  expect tab.count(css(".earlier li")) == 1
+  tab.click(role(:tab, "Send"))
+  expect tab.texts(css(".outgoing")) == [draft]
+
+  tab.click(role(:tab, "Parties"))
+  tab.press_in(css("textarea"), "end")
+  tab.press("enter")
+  tab.paste(css("textarea"), "Okafor agrees.")
+  tab.click("Review the disguise")
+  expect tab.is_visible("1 to answer") and tab.texts(css(".disguised")) == [draft, "[Who?] agrees."]
+}
+
+test "an older key restores its copy, and says why that can't go out again" {
+  set_time_limit(120s)
+  tab = open_tab("/")
+  tab.click(role(:tab, "Restore"))
+  open_key(tab, old_key)
+  tab.type(css("textarea"), "[Tenant]")
+  expect tab.texts(css(".restored")) == ["Ito"] and tab.is_disabled("Send it out again")
+  expect tab.has_text(css("[aria-label=Result]"), "saved before keys listed the parties")
 }
