@@ -13,14 +13,18 @@ pub fn key_for(matter: Matter, reviewed: Review) -> KeyFile? {
     shift: matter.shift,
     order: reviewed.order else :day_first,
     key: sent.key,
-    carried: Carried { cast: reviewed.cast, kept: matter.kept },
+    carried: Carried {
+      parties: reviewed.cast.parties,
+      labels: reviewed.cast.labels,
+      kept: matter.kept,
+    },
   }
 }
 
 // The case's next document, which begins as a draft that this key has restored. It's none if the
-// key is too old to go on from.
+// key can't be continued.
 pub fn send_again(file: KeyFile, restored: Restoration, accepted: [Text]) -> Matter? {
-  claim (result is none) == (file.carried is none)
+  claim (result is none) == (file.cast() is none)
   claim if result is some(next) {
     next.earlier == file and next.document == restored.finish(accepted)
   }

@@ -3,17 +3,25 @@ import crc
 import json { Json }
 import ./dates { Order }
 import ./key { Document, Key }
+import ./parties { Party }
 import ./shift { Shift }
 import ./stand_ins { Cast }
 
 // What a case's next document takes over, besides the shift and the stand-ins.
-pub data Carried { cast: Cast, kept: List<Text> }
+pub data Carried { parties: List<Party>, labels: List<Text>, kept: List<Text> }
 pub Carried is Json
 
 // The code and the order are those of the case's latest document. A key from before cases could be
 // continued has nothing `carried`.
 pub data KeyFile { code: Text, shift: Shift, order: Order, key: Key, carried: Carried? = none }
 pub KeyFile is Json
+
+// The case's parties with their labels. It's none if the key is too old to have them, or if they've
+// been damaged, though it still restores a draft.
+pub fn KeyFile.cast(self) -> Cast? {
+  carried = try @carried
+  stand_ins.checked_cast(carried.parties, carried.labels)
+}
 
 // Every document of the case, from the first to the latest.
 pub fn KeyFile.documents(self) -> List<Document> {

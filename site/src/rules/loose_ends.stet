@@ -23,8 +23,8 @@ pub fn LooseEnd.suggestion(self) -> Str? {
 // One of the case's documents, and the dates in it.
 data Original { prose: Prose, dates: List<WrittenDate> }
 
-// `text` has been restored, and `settled` has the spans that the key put back. Its paragraphs may be
-// from any of the case's documents, but a new date is read in this `order`.
+// `text` has been restored, and `settled` has the spans that the key put back. Its paragraphs may
+// be from any of the case's documents, but a new date is read in this `order`.
 pub fn find(text: Str, settled: [Span], file: KeyFile, order: Order) -> List<LooseEnd> {
   // What an original also said, such as "[sic]", isn't the editor's doing.
   novel = (bracketed(text) + unbracketed_labels(text, file.key.entries)).filter(
@@ -51,7 +51,8 @@ pub fn find(text: Str, settled: [Span], file: KeyFile, order: Order) -> List<Loo
     found.push(LooseEnd {
       span,
       text: written,
-      guess: guess(written, file, order) else if parts.has(span) { :part_of_date } else { :unknown },
+      guess: guess(written, file, order)
+        else if parts.has(span) { :part_of_date } else { :unknown },
     })
   }
 
@@ -69,8 +70,11 @@ fn without_hidden_sites(sent: Document, hidden: Set<Text>) -> Original {
 // out real, so they mustn't be shifted back.
 fn dates_never_hidden(originals: [Original], hidden: Set<Text>) -> Set<Text> {
   written = originals.flat_map(original => {
-    original.dates.filter(date => date.precision == :full).map(date => "{original.prose.at(date.span)}")
+    original.dates
+      .filter(date => date.precision == :full)
+      .map(date => "{original.prose.at(date.span)}")
   })
+
   Set.of(written.filter(text => not hidden.has(text)))
 }
 
@@ -103,6 +107,7 @@ fn new_years(undated: Prose, originals: [Original]) -> List<Span> {
   shown = Set.of(originals.flat_map(original => {
     original.prose.without(original.dates.map(date => date.span)).words.map(word => word.text)
   }))
+
   undated.words
     .filter(word => word.text.to_int() is some(1900..=2099) and not shown.has(word.text))
     .map(word => word.span)

@@ -28,39 +28,42 @@ pub type Matter {
   claim if @earlier is some(file) {
     @shift == file.shift
       and file.carried is some(carried)
-      and carried.cast.parties.size <= @parties.size
-      and every i, party in carried.cast.parties { @parties[i].carries_on(party) }
+      and carried.parties.size <= @parties.size
+      and every i, party in carried.parties { @parties[i].carries_on(party) }
   }
 
 pub Matter is Json
 
 pub fn Matter.new(shift: Shift) -> Matter { Matter { shift } }
 
-// The empty document that comes next in this key's case, or none if the key is too old for that.
+// The empty document that comes next in this key's case, or none if the key can't be continued.
 pub fn following(file: KeyFile) -> Matter? {
-  claim (result is none) == (file.carried is none)
+  claim (result is none) == (file.cast() is none)
   claim if result is some(next) and file.carried is some(carried) {
-    next.earlier == file and next.parties == carried.cast.parties and next.kept == carried.kept
+    next.earlier == file and next.parties == carried.parties and next.kept == carried.kept
   }
 
   // No answer carries over, and nor does the order of figures.
   claim if result is some(next) { next.answers.is_empty() and next.order is none }
 
-  carried = try file.carried
+  cast = try file.cast()
   Matter {
-    parties: carried.cast.parties,
-    kept: carried.kept,
+    parties: cast.parties,
+    kept: (try file.carried).kept,
     shift: file.shift,
     earlier: file,
-    next_id: (carried.cast.parties.last()?.id else 0) + 1,
+    next_id: (cast.parties.last()?.id else 0) + 1,
   }
 }
 
-pub fn Matter.earlier_cast(self) -> Cast { @earlier?.carried?.cast else Cast() }
+pub fn Matter.earlier_cast(self) -> Cast {
+  file = @earlier else return Cast()
+  file.cast() else panic("a case went on from a damaged key")
+}
 
 // The party with this id as the earlier documents left it, if they had it.
 pub fn Matter.earlier_party(self, id: Int) -> Party? {
-  @earlier?.carried?.cast.parties.first_where(party => party.id == id)
+  @earlier?.carried?.parties.first_where(party => party.id == id)
 }
 
 pub fn Matter.earlier_entries(self) -> [Entry] {

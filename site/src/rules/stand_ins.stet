@@ -1,5 +1,4 @@
 // Chooses the words that go in each stand-in.
-import json { Json }
 import unicode
 import ./details
 import ./disguise { Spare }
@@ -15,16 +14,33 @@ pub type Cast { pub readonly parties: List<Party>, pub readonly labels: List<Tex
   claim @labels.size == @parties.size
   claim every i, party in @parties { parties.is_role_of(@labels[i], party) }
   // No two parties have labels that are the same, or that only differ by case, accents or brackets.
-  // allow(slow-guard): a key is the firm's own file, and has tens of parties.
   claim every later in 0..@labels.size {
     every earlier in 0..later {
       parties.reading(@labels[earlier]) != parties.reading(@labels[later])
     }
   }
 
-pub Cast is Json
-
 pub fn Cast.new() -> Cast { Cast { parties: [], labels: [] } }
+
+// The cast that a key gives, or none if the page couldn't have made it.
+pub fn checked_cast(members: [Party], labels: [Text]) -> Cast? {
+  claim if result is some(cast) { cast.parties == members and cast.labels == labels }
+
+  if labels.size != members.size { return none }
+  readings = labels.map(label => parties.reading(label))
+  for i, party in members {
+    invariant every done in 0..i { parties.is_role_of(labels[done], members[done]) }
+    invariant every done in 1..i { members[done - 1].id < members[done].id }
+    invariant every later in 0..i {
+      every earlier in 0..later { readings[earlier] != readings[later] }
+    }
+
+    if not parties.is_role_of(labels[i], party) or readings[..i].has(readings[i]) { return none }
+    if i > 0 and members[i - 1].id >= party.id { return none }
+  }
+
+  Cast { parties: members.list(), labels: labels.list() }
+}
 
 // The cast of the case's next document, whose first `members` are this one's. `carried` has the
 // case's stand-ins.

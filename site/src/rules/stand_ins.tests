@@ -1,5 +1,3 @@
-import json
-
 test "a detail keeps the number that it had in the case, and a new one takes the next" {
   cast = Cast().joined_by([Party { id: 1, name: "Elm House", role: "Address 2" }], [])
   var numbering = Numbering(cast, [
@@ -15,10 +13,11 @@ test "a detail keeps the number that it had in the case, and a new one takes the
   expect numbering.label(:web, "X.com") == "Web address 1"
 }
 
-test "a saved cast can't be read if a label isn't its party's role, or is another's" {
-  cast = Cast().joined_by([1, 2].map(id => Party { id, name: "Ito", role: "Son" }), [])
-  saved = json.encode(cast)
-  expect json.try_decode<Cast>(saved) == cast
-  expect json.try_decode<Cast>(saved.replace("Son 2", "Ito 2")) is none
-  expect json.try_decode<Cast>(saved.replace("Son 2", "Son 1")) is none
+test "a key's cast is refused if a label isn't its party's role, or a label or an id is another's" {
+  sons = [1, 2].map(id => Party { id, name: "Ito", role: "Son" })
+  expect checked_cast(sons, ["Son 1", "Son 2"]) == Cast().joined_by(sons, [])
+  expect checked_cast(sons, ["Son 1", "Ito 2"]) is none
+  expect checked_cast(sons, ["Son 1", "Son 1"]) is none
+  expect checked_cast(sons, ["Son 1"]) is none
+  expect checked_cast([sons[0], sons[0]], ["Son 1", "Son 2"]) is none
 }

@@ -5,10 +5,17 @@ import uploads
 import widgets/toasts
 import ../desk
 import ../keyring
-import ../rules/key_file
+import ../rules/key_file { KeyFile }
 import ../rules/matter
 
-pub const why_too_old = "It was saved before keys listed the parties, so it can restore its copy, but its case can't be continued."
+// For a key that has no cast.
+pub fn why_not_continued(file: KeyFile) -> Str {
+  if file.carried is none {
+    "This key was saved before keys listed the parties. It still restores its copy, but can't be continued."
+  } else {
+    "This key's list of parties is damaged, so it can't be continued."
+  }
+}
 
 pub fn refuse_file(file: File) {
   toasts.show("{Files.name(file)} isn't a key from this page, or it's damaged.", kind: :error)
@@ -24,7 +31,7 @@ pub view CasePanel() {
       keyring.hold(opened)
       desk.go_on(next)
     } else {
-      toasts.show("{Files.name(file)} is an older key. {why_too_old}", kind: :error)
+      toasts.show(why_not_continued(opened), kind: :error)
     }
   }
 

@@ -82,7 +82,12 @@ test "only a sound, new key replaces the open work, which Undo brings back and S
   set_time_limit(120s)
   tab = open_review("Anna Ito paid.", [("Anna Ito", "Buyer")])
   tab.click(role(:tab, "Parties"))
-  for (text, reason) in [(old_key, "saved before keys listed"), ("Dear Sir", "isn't a key")] {
+  relabeled = first_key().write().replace(`"labels":["Claimant"`, `"labels":["Okafor"`)
+  for (text, reason) in [
+    (old_key, "saved before keys listed"),
+    ("Dear Sir", "isn't a key"),
+    (relabeled, "parties is damaged"),
+  ] {
     continue_case(tab, text)
     expect tab.texts(css(".toast")).count(toast => toast.contains(reason)) == 1
     expect tab.value(css("textarea")) == "Anna Ito paid." and labels(tab) == ["[Buyer]"]

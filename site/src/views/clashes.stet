@@ -19,7 +19,8 @@ pub view Clashes(children: view()) {
 // The first place where the document says it.
 view Clash(stand_in: Str) {
   start = desk.current.document.bytes.find_bytes(stand_in) else return
-  (before, after) = questions.context(desk.current.document, Span { start, end: start + stand_in.size })
+  (before, after) =
+    questions.context(desk.current.document, Span { start, end: start + stand_in.size })
 
   <blockquote>{before} <mark class="real open">{stand_in}</mark> {after}</blockquote>
 }

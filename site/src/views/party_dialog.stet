@@ -26,7 +26,11 @@ view PartyForm(party: Party) {
   live earlier = desk.current.earlier_party(party.id)
   live is_settled = @earlier is not none
   live settled_aliases = @earlier?.aliases else []
-  var draft = Party { ..party, aliases: party.aliases.filter(alias => not @settled_aliases.has(alias)) }
+  var draft = Party {
+    ..party,
+    aliases: party.aliases.filter(alias => not @settled_aliases.has(alias)),
+  }
+
   var problem: Text? = none
   live title = if party.id == 0 { "Add a party" } else { "Edit this party" }
 
@@ -46,22 +50,39 @@ view PartyForm(party: Party) {
     <form on.submit={save()} on.input={@problem = none}>
       <h2>{@title}</h2>
       if @is_settled {
-        <p class="muted">"This party is in an earlier document, so it can only gain other names, or an address if it has none."</p>
+        <p class="muted">
+          "This party is in an earlier document, so it can only gain other names, or an address if it has none."
+        </p>
       }
       <div class="segmented" role="group" aria-label="Kind of party">
         for kind in Kind.all {
-          <button type="button" disabled={@is_settled} aria-pressed={@draft.kind == kind} on.click={@draft.kind = kind}>
+          <button
+            type="button"
+            disabled={@is_settled}
+            aria-pressed={@draft.kind == kind}
+            on.click={@draft.kind = kind}
+          >
             {kind.title}
           </button>
         }
       </div>
       <label>
         "Full name"
-        <input autocomplete="off" autofocus={party.name.is_empty()} disabled={@is_settled} value={edit @draft.name}/>
+        <input
+          autocomplete="off"
+          autofocus={party.name.is_empty()}
+          disabled={@is_settled}
+          value={edit @draft.name}
+        />
       </label>
       <label>
         "Role"
-        <input autocomplete="off" autofocus={not party.name.is_empty()} disabled={@is_settled} value={edit @draft.role}/>
+        <input
+          autocomplete="off"
+          autofocus={not party.name.is_empty()}
+          disabled={@is_settled}
+          value={edit @draft.role}
+        />
       </label>
       if not @is_settled {
         <div class="roles" role="group" aria-label="Usual roles">
@@ -78,7 +99,11 @@ view PartyForm(party: Party) {
       }
       <label>
         "Address (optional)"
-        <input autocomplete="off" disabled={@earlier is some(known) and not known.address.is_blank()} value={edit @draft.address}/>
+        <input
+          autocomplete="off"
+          disabled={@earlier is some(known) and not known.address.is_blank()}
+          value={edit @draft.address}
+        />
       </label>
       <Aliases aliases={edit @draft.aliases} settled={@settled_aliases}/>
       if @problem is some(message) { <p class="alert danger" role="alert">{message}</p> }

@@ -13,11 +13,19 @@ pub view Prepare() {
     <Paper
       label="Your document"
       text={desk.current.document}
-      placeholder={if desk.current.earlier is none { "Paste the case summary here." } else { "Paste the case's next document here." }}
+      placeholder={
+        if desk.current.earlier is none {
+          "Paste the case summary here."
+        } else {
+          "Paste the case's next document here."
+        }
+      }
       on.type={desk.type_document(value)}
       on.open={desk.replace_document(value)}
     >
-      if desk.current.document.is_empty() and desk.current.parties.is_empty() and desk.current.earlier is none {
+      if desk.current.document.is_empty()
+          and desk.current.parties.is_empty()
+          and desk.current.earlier is none {
         <button class="small primary" on.click={desk.load_sample()}>
           <Icon name={icons.sparkles}/>"Try a sample case"
         </button>

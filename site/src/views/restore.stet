@@ -140,12 +140,12 @@ view Outcome(restored: Restoration, file: KeyFile, finished: Str) {
     <button on.click={Files.download(File([finished], "restored-{restored.original.code}.txt"))}>
       <Icon name={icons.download}/>"Download it"
     </button>
-    <button disabled={file.carried is none} on.click={send_again()}>
+    <button disabled={file.cast() is none} on.click={send_again()}>
       <Icon name={icons.repeat}/>"Send it out again"
     </button>
     <small class="muted">
-      if file.carried is none {
-        "This is an older key. {case_panel.why_too_old}"
+      if file.cast() is none {
+        {case_panel.why_not_continued(file)}
       } else {
         "That makes it the case's next document. Always go on from the newest key."
       }

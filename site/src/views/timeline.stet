@@ -13,14 +13,20 @@ pub view Timeline() {
   <section class="panel" aria-label="Dates">
     <header>
       <h2>"Dates"</h2>
-      <button class="small ghost" disabled={desk.current.earlier is not none} on.click={desk.shift_again()}>
+      <button
+        class="small ghost"
+        disabled={desk.current.earlier is not none}
+        on.click={desk.shift_again()}
+      >
         <Icon name={icons.dices}/>"Pick another shift"
       </button>
     </header>
     <p class="muted shift">
       "Every date moves back " <strong>"{desk.current.shift.days().with_commas()} days"</strong>
       ", so the gaps and the weekdays stay true."
-      if desk.current.earlier is not none { " It's the shift that the case's earlier documents had." }
+      if desk.current.earlier is not none {
+        " It's the shift that the case's earlier documents had."
+      }
       if @has_partial { " One with no day or no year moves by about as much." }
     </p>
     if not desk.reviewed.needs_order() { <OrderChoice/> }
