@@ -52,6 +52,8 @@ pub fn decide(mention: Mention, given: Answer?) -> Answer? {
 // Returns the answers that still apply after the document has been edited. An answer follows its
 // line if that's unchanged, and if no other line reads the same and so could be mistaken for it.
 pub fn carry_over(answers: [Answered], before: Str, after: Str) -> List<Answered> {
+  claim result.size <= answers.size
+
   if before == after or answers.is_empty() { return answers }
   (old_starts, new_starts) = (line_starts(before), line_starts(after))
   answers.filter_map(given => {

@@ -169,7 +169,7 @@ test "a draft goes out again as it came, and only a name that's added is asked a
   expect again.document == "Okafor helped when Okafor fell." and copy_of(again) == draft
   again.set_document("Okafor helped when Okafor fell.\nOkafor agrees.")
   expect asked(again) == [32]
-  again.answer(prose.Span { start: 0, end: 6 }, :means([1]))
+  again.answer(Span { start: 0, end: 6 }, :means([1]))
   answer_with(edit again, [2])
   expect copy_of(again)
     == "[Claimant surname] helped when [Claimant surname] fell.\n[Husband surname] agrees."

@@ -276,6 +276,9 @@ const address_phrases: List<Text> = [
 pub fn with_addresses(prose: Prose, parties: [Party]) -> List<Party> {
   claim result.size == parties.size
   claim every i, party in parties { result[i] == Party { ..party, address: result[i].address } }
+  claim every i, party in parties {
+    party.address.is_blank() or result[i].address == party.address
+  }
 
   streets = details.find(prose).filter(detail => detail.kind == :street)
   names = if streets.is_empty() { [] } else { mentions.find(prose, parties) }

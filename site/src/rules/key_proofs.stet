@@ -54,3 +54,43 @@ pub proof fn stand_in_restores(key: Key, at: Int) {
   require 0 <= at < key.entries.size
   claim restored(key, key.entries[at].stand_in) == key.entries[at].original
 }
+
+// Whether the `later` key has every stand-in and every document of the `earlier`, as they were.
+pub spec fn extends(later: Key, earlier: Key) -> Bool {
+  earlier.entries.is_prefix_of(later.entries)
+    and earlier.earlier.is_prefix_of(later.earlier)
+    and later.earlier.get(earlier.earlier.size)?.text == earlier.document
+}
+
+// A later key restores a text as an earlier one did, unless that left one of its stand-ins there.
+pub proof fn later_key_agrees(earlier: Key, later: Key, text: [u8]) {
+  require earlier.entries.is_prefix_of(later.entries)
+  require every entry in later.entries { not restored(earlier, text).contains(entry.stand_in) }
+  claim restored(later, text) == restored(earlier, text)
+  decreases text.size
+
+  if text.is_empty() { return }
+  if leading_entry(earlier, text) is some(at) {
+    prove leading_entry(later, text) == at
+    later_key_agrees(earlier, later, text[earlier.entries[at].stand_in.size..])
+    return
+  }
+
+  // A new stand-in here would have been left whole, since no other can begin inside it.
+  if leading_entry(later, text) is some(at) {
+    stand_in = later.entries[at].stand_in
+    plain_start_stays(earlier, text[1..], stand_in.size - 1)
+    prove restored(earlier, text).starts_with(stand_in)
+  }
+
+  later_key_agrees(earlier, later, text[1..])
+}
+
+// Nothing is changed before the first opening bracket.
+proof fn plain_start_stays(key: Key, text: [u8], size: Int) {
+  require 0 <= size <= text.size and every at in 0..size { text[at] != '[' }
+  claim restored(key, text) == text[..size] + restored(key, text[size..])
+  decreases size
+
+  if size > 0 { plain_start_stays(key, text[1..], size - 1) }
+}

@@ -25,8 +25,8 @@ pub fn Mention.could_be(self, party: Int) -> Bool {
 
 // Where its own words are, without any ending.
 pub fn Mention.name_span(self, prose: Prose) -> Span {
-  first = prose.words_before(@span.start)
-  prose.span(first, first + @words.size)
+  last = prose.words[prose.words_before(@span.start) + @words.size - 1]
+  Span { ..@span, end: last.span.end }
 }
 
 pub fn Mention.is_address(self) -> Bool {

@@ -188,6 +188,7 @@ pub fn of(matter: Matter) -> Review {
   }
 
   claim matter.earlier_cast().labels.is_prefix_of(result.cast.labels)
+  claim every i, party in matter.parties { result.cast.parties[i].carries_on(party) }
 
   // A surname that two parties share stays open until a person has answered for that very mention.
   claim every item in result.items {
