@@ -66,17 +66,12 @@ pub proof fn stand_ins_last(earlier: KeyFile, later: KeyFile, at: Int) {
   claim every other in later.key.entries {
     if other.stand_in == entry.stand_in { other == entry }
   }
-
-  key_proofs.stand_in_restores(earlier.key, at)
-  key_proofs.stand_in_restores(later.key, at)
 }
 
 // Every later key of its case restores an unedited copy exactly, as the copy's `own` key does.
 pub proof fn copies_last(own: KeyFile, later: KeyFile, sent: [u8]) {
   require goes_on_from(later, own) and key.restored(own.key, sent) == own.key.document
   claim key.restored(later.key, sent) == own.key.document
-
-  prove later.key.earlier[own.key.earlier.size].text == own.key.document
 
   key_proofs.later_key_agrees(own.key, later.key, sent)
 }

@@ -76,6 +76,15 @@ pub fn Matter.starting_key(self) -> Key {
   file.key.followed_by(@document, file.code, file.order)
 }
 
+// The case's stand-ins that this document says itself.
+pub fn Matter.clashes(self) -> List<Text> {
+  claim result.is_empty()
+    == every entry in @earlier_entries() { not @document.contains(entry.stand_in) }
+  claim if result.is_empty() { @starting_key().entries == @earlier_entries() }
+
+  @earlier_entries().map(entry => entry.stand_in).filter(stand_in => @document.contains(stand_in))
+}
+
 // A case's shift is settled by its first document.
 pub fn Matter.set_shift(edit self, shift: Shift) {
   if @earlier is none { @shift = shift }

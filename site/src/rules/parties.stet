@@ -101,8 +101,6 @@ pub fn labels(parties: [Party], settled: [Text] = [], in_use: [Text] = []) -> Li
     needs_number = roles.count(other => other == roles[i]) > 1 or reads_as_stand_in(roles[i], roles)
     var label = if needs_number { "{role} {number}" } else { role }
     while taken.has(reading(label)) {
-      invariant label == role or label == "{role} {number}"
-
       number += 1
       label = "{role} {number}"
     }

@@ -254,9 +254,7 @@ pub fn of(matter: Matter) -> Review {
     ),
     order,
     unclear_date: evidence.example,
-    clashes: matter.earlier_entries()
-      .map(entry => entry.stand_in)
-      .filter(stand_in => matter.document.contains(stand_in)),
+    clashes: matter.clashes(),
     disguise: disguised,
   }
 }

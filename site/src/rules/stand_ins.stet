@@ -29,12 +29,6 @@ pub fn checked_cast(members: [Party], labels: [Text]) -> Cast? {
   if labels.size != members.size { return none }
   readings = labels.map(label => parties.reading(label))
   for i, party in members {
-    invariant every done in 0..i { parties.is_role_of(labels[done], members[done]) }
-    invariant every done in 1..i { members[done - 1].id < members[done].id }
-    invariant every later in 0..i {
-      every earlier in 0..later { readings[earlier] != readings[later] }
-    }
-
     if not parties.is_role_of(labels[i], party) or readings[..i].has(readings[i]) { return none }
     if i > 0 and members[i - 1].id >= party.id { return none }
   }
