@@ -148,6 +148,11 @@ view Outcome(restored: Restoration, file: KeyFile, finished: Str) {
         {case_panel.why_not_continued(file)}
       } else {
         "That makes it the case's next document. Always go on from the newest key."
+        if restored.loose_ends.any(
+          end => end.guess is :new_date(_) and not returned.accepted.has(end.text)
+        ) {
+          " A new date that you haven't changed will be taken as real, and shifted again."
+        }
       }
     </small>
   </section>

@@ -182,7 +182,9 @@ test "choosing another document changes what's compared, and how a new date is r
   tab = open_restore(file)
   tab.type(css("textarea"), "She fell on [30/01/2020]. It hurt on 02/03/2020.")
   expect tab.value("Taken for a draft of") == "0"
+  expect tab.has_text(css("[aria-label=Result]"), "shifted again")
   tab.click("Change it to “26/04/2021”")
+  expect not tab.has_text(css("[aria-label=Result]"), "shifted again")
   tab.click("What changed")
   expect not tab.has_text(css(".changes"), "rang")
 
@@ -228,4 +230,15 @@ test "an older key restores its copy, and says why that can't go out again" {
   tab.type(css("textarea"), "[Tenant]")
   expect tab.texts(css(".restored")) == ["Ito"] and tab.is_disabled("Send it out again")
   expect tab.has_text(css("[aria-label=Result]"), "saved before keys listed the parties")
+}
+
+test "random use of a case that has gone on breaks nothing, and its steps fit a phone" {
+  set_time_limit(120s)
+  tab = open_restore(cases.second_key())
+  tab.resize(360, 740)
+  tab.paste(css("textarea"), first_copy)
+  expect not tab.overflows_horizontally(css("html"))
+  tab.click("Send it out again")
+  expect not tab.overflows_horizontally(css("html"))
+  tab.run_random_steps(60)
 }
