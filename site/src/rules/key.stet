@@ -80,6 +80,15 @@ pub fn Key.was_said(self, text: Str) -> Bool {
 // The position of the first entry for this spelling of these parties' name. A date has none, since
 // one spelling may mean two days, and nor has a detail, whose label is always the same.
 pub fn entry_for_name(entries: [Entry], original: [u8], owner: Owner) -> Int? {
+  claim (result is not none)
+    == (owner is :parties(_)
+      and any entry in entries { entry.original == original and entry.owner == owner })
+  claim if result is some(at) {
+    entries[at].original == original
+      and entries[at].owner == owner
+      and every entry in entries[..at] { entry.original != original or entry.owner != owner }
+  }
+
   if owner is not :parties(_) { return none }
   entries.find_where(entry => entry.original == original and entry.owner == owner)
 }

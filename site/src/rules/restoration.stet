@@ -16,6 +16,11 @@ pub data Restoration {
 
 // Restores a draft as the document that's been `chosen`, or else as the likeliest.
 pub fn of_pasted(draft: Str, file: KeyFile, chosen: Int? = none) -> Restoration {
+  claim if chosen is none
+      and any sent in file.documents() { sent.text == file.key.restore(draft) } {
+    result.original.text == file.key.restore(draft)
+  }
+
   documents = file.documents()
   taken_for = if chosen is some(at) and 0 <= at < documents.size {
     at
