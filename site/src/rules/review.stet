@@ -241,6 +241,10 @@ pub fn of(matter: Matter) -> Review {
   }
 
   (items, disguised) = hide(matter, cast, found.map(finding => decide(prose, finding, matter)))
+  clashes = matter.clashes()
+
+  // The starting key only leaves out a stand-in that clashes.
+  prove if clashes.is_empty() { matter.earlier_entries().is_prefix_of(disguised.key.entries) }
 
   Review {
     cast,
@@ -254,7 +258,7 @@ pub fn of(matter: Matter) -> Review {
     ),
     order,
     unclear_date: evidence.example,
-    clashes: matter.clashes(),
+    clashes,
     disguise: disguised,
   }
 }
