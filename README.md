@@ -5,11 +5,6 @@ A web page that swaps the people and dates in a document for stand-ins, so that 
     Dr Reyes saw Ms Okafor on 9 March 2021.
     Dr [Surgeon surname] saw Ms [Claimant surname] on [2 May 2017].
 
-## Questions for the owner
-
-- **Should a copy that's been replaced still restore?** Saving again after an edit replaces the open document, so a stand-in that was new in it, such as `[Email 2]`, may then mean something else. If the first version was already sent, only its own key restores it. To keep both, use Add another document.
-- **Should `[Address 1]` stay once it's known whose it is?** For now, an address that becomes a party's goes out from then on as `[Witness address]`, since its meaning has changed. Both restore.
-
 ## Using it
 
 Run `stet run --watch`, open the address that it prints, and press **Try a sample case**. `stet release` writes the site to site/dist.
@@ -23,15 +18,28 @@ Run `stet run --watch`, open the address that it prints, and press **Try a sampl
 
 A case's next document keeps its shift, parties, stand-ins and kept words. Begin it with **Continue a case** on Parties, which opens a key, with **Add another document** on Send, or with **Send it out again** on Restore. Each is one step for Undo, and Start over leaves the case.
 
-- **Always go on from the newest key.** Each key holds the whole case so far, and its file's name says how many documents that is. Continuing twice from one key makes two cases that disagree, and the page can't know. So does Undo, if it goes back past a document that's been sent. Saving again after an edit replaces the document that's open, along with its last key and copy.
+- **Always go on from the newest key.** Each key holds the whole case so far, and its file's name says how many documents that is. Continuing twice from one key makes two cases that disagree, and the page can't know. So does Undo, if it goes back past a document that's been sent.
+- **A copy that's been replaced needs its own key.** Saving again after an edit replaces the document that's open, so a stand-in that was new in it, such as `[Email 2]`, may then mean something else. To keep both versions, use Add another document.
 - **Add another document needs a key with your latest choices.** Keeping a word after you've saved doesn't lock the copy, but the key has to be saved again to carry it. The key that Continue a case opens becomes the one on Restore, even if you then press Undo.
 - **A key from before cases could be carried on** restores its copy, but can't be continued, since it doesn't list the parties.
-- **An earlier party keeps its label, names, kind and address,** and can't be removed. It may gain other names, or an address if it has none. A new party whose role is taken is numbered from 2. One is also numbered if its stand-ins would read like the case's, as the role "Address 1" would.
-- **The same spelling with the same meaning keeps its stand-in,** and a detail keeps its number. A new stand-in is never one that an earlier document used or says. A document that says one of the case's stand-ins has no copy until it's reworded. Those include each party's name and surname, even if no copy has had them. A date gets another stand-in if it's read in the other order, or if it has no year and is beside dates of another.
+- **An earlier party keeps its names, kind and address,** and can't be removed. It keeps its label unless you change its role. It may gain other names, or an address if it has none. A new party whose role is taken is numbered from 2. One is also numbered if its stand-ins would read like the case's, as the role "Address 1" would.
+- **`[Address 1]` becomes `[Witness address]` once it's known whose it is.** Both restore.
+- **The same spelling with the same meaning keeps its stand-in,** unless its party's label changes, and a detail keeps its number. A new stand-in is never one that an earlier document used or says. A document that says one of the case's stand-ins has no copy until it's reworded. Those include each party's name and surname, even if no copy has had them. A date gets another stand-in if it's read in the other order, or if it has no year and is beside dates of another.
 - **Answers and the order of figures don't carry over,** and a surname is shared among all of the case's parties. In Send it out again, a name that would be asked about is answered if the key has just put it back, for whoever its stand-in meant, and an "'s" after the stand-in makes no difference. A name from an accepted guess is asked about. So is one that only becomes shared when you then add a party, and one that would now be read as someone else.
 - **Loose ends go out again as they're written.** So a new date whose guess you haven't accepted is shifted a second time, and the page says so.
 - **The newest key restores a draft of any document, or of several.** It's taken for the one with the most wording in common, or the latest on a tie, and you can choose another. Wording is counted in runs of three words, and then in words, but an unedited copy is always taken for a document that it restores to. That one is used for "What changed", the line ends and the order of a new date. You're only warned of a wrong key if the draft fits none of them, even taken together. What any of the documents said, such as "[sic]" or a bare year, isn't a loose end.
 - **Each copy's figures are in its own order,** which its note gives. So a draft that mixes paragraphs may have both orders.
+
+## Changing a role
+
+Edit an earlier party to change its role. That's one step for Undo, and your answers, the kept words and the shift stay as they are. It works from any key that can be continued.
+
+- **From the open document on, all of its stand-ins have the new label,** including its address and a mention of several parties. The old ones still restore, and a document that says one still has to be reworded.
+- **If the role is taken, it gets the next free number from 2.** It's taken if any other party has it, even one that's new in this document, or if it was ever another's label. So after the Claimant becomes the Deceased, the next Claimant is `[Claimant 2]`.
+- **No other earlier party's label changes.** If two change to one role, the one that you changed first has it with no number. A number stays even if the party that caused it then changes or goes.
+- **The document where a label changes says so.** Parties shows "was [Witness]", and the note for the expert ends with "[Second Defendant] was [Witness] before." for each such party, in the list's order. That's the label that the last document had, and you're warned on Send if it has a party's name in it. Later documents show neither.
+- **Changing it back in the same document is no change at all.** In a later one, it's another change. The party has its old label and stand-ins again, unless the role is taken, which numbers it as above.
+- **Only a current role is read as a title.** Once Reyes is no longer the Surgeon, you're asked about "Surgeon Reyes", as about any name that may be someone else's.
 
 ## The rules that it keeps
 
