@@ -25,6 +25,7 @@ pub fn key_for(matter: Matter, reviewed: Review) -> KeyFile? {
       parties: reviewed.cast.parties,
       labels: reviewed.cast.labels,
       kept: matter.kept,
+      former: reviewed.cast.former,
     },
   }
 }

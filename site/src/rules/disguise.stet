@@ -33,20 +33,28 @@ pub spec fn are_in_order(swaps: [Swap]) -> Bool {
   }
 }
 
-// A name that the case already has keeps its stand-in, and anything else is given its label.
+// A name that the case already has keeps its stand-in unless that's outdated, and anything else is
+// given its label.
 pub spec fn is_stand_in_for(
   stand_in: Str,
   original: [u8],
   owner: Owner,
   label: Str,
   carried: [Entry],
+  outdated: [Text],
 ) -> Bool {
-  at = entry_for_name(carried, original, owner) else return is_labeled(stand_in, label)
+  at = entry_for_name(carried, original, owner, outdated) else return is_labeled(stand_in, label)
   stand_in == carried[at].stand_in
 }
 
-// `start` has the document, and whatever its case has carried over.
-pub fn disguise(start: Key, swaps: [Swap], spares: [Spare] = []) -> Disguise {
+// `start` has the document, and whatever its case has carried over. The `outdated` stand-ins have
+// a label that their party no longer has.
+pub fn disguise(
+  start: Key,
+  swaps: [Swap],
+  spares: [Spare] = [],
+  outdated: [Text] = [],
+) -> Disguise {
   spec document = start.document
   require every swap in swaps { swap.end <= start.document.size }
   require every i in 1..swaps.size { swaps[i - 1].end <= swaps[i].start }
@@ -61,6 +69,7 @@ pub fn disguise(start: Key, swaps: [Swap], spares: [Spare] = []) -> Disguise {
       swap.owner,
       swap.label,
       start.entries,
+      outdated,
     )
   }
 
@@ -94,13 +103,14 @@ pub fn disguise(start: Key, swaps: [Swap], spares: [Spare] = []) -> Disguise {
         earlier.owner,
         earlier.label,
         start.entries,
+        outdated,
       )
     }
 
     // A name's label may have changed since, as it does if it has become one of a party's aliases.
     original = spelling(start.document, swap)
     places.push(
-      entry_for_name(start.entries, original, swap.owner)
+      entry_for_name(start.entries, original, swap.owner, outdated)
         else key.enter(original, swap.owner, swap.label)
     )
   }

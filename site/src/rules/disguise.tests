@@ -19,3 +19,10 @@ test "a name keeps the case's stand-in whatever its label now is, but a date doe
   expect second.text == "[Claimant short name], [13 January], [Witness surname]"
   expect second.key.restore(first.text) == "Ito, 9 March"
 }
+
+test "an outdated stand-in isn't used again, but still restores" {
+  name = Swap { start: 0, end: 3, owner: :parties([1]), label: "Witness" }
+  start = disguise(Key("Ito"), [name]).key.followed_by("Ito", "000001", :day_first)
+  second = disguise(start, [Swap { ..name, label: "Carer" }], outdated: ["[Witness]"])
+  expect second.text == "[Carer]" and second.key.restore("[Witness], [Carer]") == "Ito, Ito"
+}

@@ -77,20 +77,30 @@ pub fn Key.was_said(self, text: Str) -> Bool {
   @document.contains(text) or @earlier.any(sent => sent.text.contains(text))
 }
 
-// The position of the first entry for this spelling of these parties' name. A date has none, since
-// one spelling may mean two days, and nor has a detail, whose label is always the same.
-pub fn entry_for_name(entries: [Entry], original: [u8], owner: Owner) -> Int? {
+// The position of the first entry for this spelling of these parties' name, whose stand-in isn't
+// `outdated`. A date has none, since one spelling may mean two days, and nor has a detail, whose
+// label is always the same.
+pub fn entry_for_name(entries: [Entry], original: [u8], owner: Owner, outdated: [Text]) -> Int? {
   claim (result is not none)
-    == (owner is :parties(_)
-      and any entry in entries { entry.original == original and entry.owner == owner })
+    == (owner is :parties(_) and any entry in entries {
+      entry.original == original and entry.owner == owner and not outdated.has(entry.stand_in)
+    })
+
   claim if result is some(at) {
     entries[at].original == original
       and entries[at].owner == owner
-      and every entry in entries[..at] { entry.original != original or entry.owner != owner }
+      and not outdated.has(entries[at].stand_in)
+      and every entry in entries[..at] {
+        entry.original != original or entry.owner != owner or outdated.has(entry.stand_in)
+      }
   }
 
   if owner is not :parties(_) { return none }
-  entries.find_where(entry => entry.original == original and entry.owner == owner)
+  entries.find_where(
+    entry => entry.original == original
+      and entry.owner == owner
+      and not outdated.has(entry.stand_in)
+  )
 }
 
 // Whether a stand-in says this label, and nothing else but the number of a spelling. A label's own

@@ -5,10 +5,16 @@ import ./dates { Order }
 import ./key { Document, Key }
 import ./parties { Party }
 import ./shift { Shift }
-import ./stand_ins { Cast }
+import ./stand_ins { Cast, FormerLabel }
 
 // What a case's next document takes over, besides the shift and the stand-ins.
-pub data Carried { parties: List<Party>, labels: List<Text>, kept: List<Text> }
+pub data Carried {
+  parties: List<Party>,
+  labels: List<Text>,
+  kept: List<Text>,
+  former: List<FormerLabel> = [],
+}
+
 pub Carried is Json
 
 // The code and the order are those of the case's latest document. A key from before cases could be
@@ -20,7 +26,7 @@ pub KeyFile is Json
 // been damaged, though it still restores a draft.
 pub fn KeyFile.cast(self) -> Cast? {
   carried = try @carried
-  stand_ins.checked_cast(carried.parties, carried.labels)
+  stand_ins.checked_cast(carried.parties, carried.labels, carried.former)
 }
 
 // Every document of the case, from the first to the latest.

@@ -138,12 +138,19 @@ spec fn is_label_for(label: Str, item: Item, cast: Cast, shift: Shift) -> Bool {
   }
 }
 
-// A name that's among the case's `carried` stand-ins has that one, and so the label it had then.
-spec fn says_its_label(item: Item, cast: Cast, shift: Shift, carried: [Entry]) -> Bool {
+// A name that's among the case's stand-ins has that one, unless it's outdated.
+spec fn says_its_label(item: Item, cast: Cast, matter: Matter) -> Bool {
   stand_in = item.stand_in else return true
   any label: Text {
-    is_label_for(label, item, cast, shift)
-      and is_stand_in_for(stand_in, item.text, item.owner(), label, carried)
+    is_label_for(label, item, cast, matter.shift)
+      and is_stand_in_for(
+        stand_in,
+        item.text,
+        item.owner(),
+        label,
+        matter.starting_key().entries,
+        cast.outdated(matter.earlier_entries()),
+      )
   }
 }
 
@@ -168,9 +175,7 @@ pub fn of(matter: Matter) -> Review {
   }
 
   // A name is replaced by the listed party's role, and every date is moved by the one shift.
-  claim every item in result.items {
-    says_its_label(item, result.cast, matter.shift, matter.starting_key().entries)
-  }
+  claim every item in result.items { says_its_label(item, result.cast, matter) }
 
   claim result.cast.parties.size == matter.parties.size
   claim every i, party in matter.parties {
@@ -297,15 +302,14 @@ fn hide(matter: Matter, cast: Cast, items: [Item]) -> (List<Item>, Disguise) {
 
   claim result.1.text == with_stand_ins(matter.document, result.0)
   claim every item in result.0 { is_accounted_for(item, result.1.key) }
-  claim every item in result.0 {
-    says_its_label(item, cast, matter.shift, matter.starting_key().entries)
-  }
+  claim every item in result.0 { says_its_label(item, cast, matter) }
 
   claim keeps_parties_apart(result.0)
 
   wanted = items.filter(item => not item.is_left())
   swaps = swaps_for(wanted, cast, matter.shift, matter.earlier_entries())
-  disguised = disguise.disguise(matter.starting_key(), swaps, cast.spares())
+  outdated = cast.outdated(matter.earlier_entries())
+  disguised = disguise.disguise(matter.starting_key(), swaps, cast.spares(), outdated)
   all = hand_out(items, disguised.stand_ins)
   prove every item in hidden(all) { is_accounted_for(item, disguised.key) }
   proof left_items_change_nothing(matter.document, all, swaps, disguised.stand_ins)

@@ -1,4 +1,5 @@
 // Chooses the words that go in each stand-in.
+import json { Json }
 import unicode
 import ./details
 import ./disguise { Spare }
@@ -8,8 +9,16 @@ import ./parties { Party }
 import ./prose { Prose, fold, is_all_capitals }
 import ./spellings { Form }
 
-// The parties, each with its label.
-pub type Cast { pub readonly parties: List<Party>, pub readonly labels: List<Text> }
+// A label that a party had before its role changed. The case had `until` stand-ins by then.
+pub data FormerLabel { party: Int, label: Text, until: Int }
+pub FormerLabel is Json
+
+// The parties, each with its label. The `former` labels are in the order that they were given up.
+pub type Cast {
+  pub readonly parties: List<Party>,
+  pub readonly labels: List<Text>,
+  pub readonly former: List<FormerLabel> = [],
+}
   claim every i in 1..@parties.size { @parties[i - 1].id < @parties[i].id }
   claim @labels.size == @parties.size
   claim every i, party in @parties { parties.is_role_of(@labels[i], party) }
@@ -19,12 +28,20 @@ pub type Cast { pub readonly parties: List<Party>, pub readonly labels: List<Tex
       parties.reading(@labels[earlier]) != parties.reading(@labels[later])
     }
   }
+  // Nor has any party a label that was once another's.
+  claim every was in @former {
+    every i, party in @parties {
+      party.id == was.party or parties.reading(@labels[i]) != parties.reading(was.label)
+    }
+  }
 
 pub fn Cast.new() -> Cast { Cast { parties: [], labels: [] } }
 
 // The cast that a key gives, or none if the page couldn't have made it.
-pub fn checked_cast(members: [Party], labels: [Text]) -> Cast? {
-  claim if result is some(cast) { cast.parties == members and cast.labels == labels }
+pub fn checked_cast(members: [Party], labels: [Text], former: [FormerLabel] = []) -> Cast? {
+  claim if result is some(cast) {
+    cast.parties == members and cast.labels == labels and cast.former == former
+  }
 
   if labels.size != members.size { return none }
   readings = labels.map(label => parties.reading(label))
@@ -33,7 +50,12 @@ pub fn checked_cast(members: [Party], labels: [Text]) -> Cast? {
     if i > 0 and members[i - 1].id >= party.id { return none }
   }
 
-  Cast { parties: members.list(), labels: labels.list() }
+  for was in former {
+    own = try members.find_where(party => party.id == was.party)
+    if readings.find(parties.reading(was.label)) is some(at) and at != own { return none }
+  }
+
+  Cast { parties: members.list(), labels: labels.list(), former: former.list() }
 }
 
 // The cast of the case's next document, whose first `members` are this one's. `carried` has the
@@ -44,8 +66,34 @@ pub fn Cast.joined_by(self, members: List<Party>, carried: [Entry]) -> Cast {
   proved require every i, party in @parties { members[i].role == party.role }
   claim result.parties == members and @labels.is_prefix_of(result.labels)
 
-  in_use = carried.map(entry => "{entry.label()}")
-  Cast { parties: members, labels: parties.labels(members, settled: @labels, in_use: in_use) }
+  in_use = carried.map(entry => "{entry.label()}") + @former_labels()
+  Cast {
+    ..self,
+    parties: members,
+    labels: parties.labels(members, settled: @labels, in_use: in_use),
+  }
+}
+
+fn Cast.former_labels(self) -> List<Text> { @former.map(was => was.label) }
+
+// Every label that a party has, or once had.
+fn Cast.all_labels(self) -> List<Text> { @labels + @former_labels() }
+
+// The case's stand-ins that were made when one of their parties had another label.
+pub fn Cast.outdated(self, carried: [Entry]) -> List<Text> {
+  var found = List<Text>()
+  for at, entry in carried {
+    :parties(ids) = entry.owner else continue
+    if ids.any(id => @had_other_label(id, at)) { found.push(entry.stand_in) }
+  }
+
+  found
+}
+
+// Whether a party's label was another when the stand-in at this position was made.
+fn Cast.had_other_label(self, id: Int, at: Int) -> Bool {
+  @former.first_where(was => was.party == id and at < was.until) is some(was)
+    and was.label != @label(id)
 }
 
 pub fn Cast.position(self, id: Int) -> Int? { @parties.find_where(party => party.id == id) }
@@ -64,7 +112,12 @@ fn Cast.labels_of(self, ids: [Int]) -> Text {
   claim result == each_label.join(" and ") or result == each_label.join(" + ")
 
   // Two people mustn't read as the one whose role is "Son and Heir".
-  joiner = if @labels.any(label => label.lower_ascii().contains(" and ")) { " + " } else { " and " }
+  joiner = if @all_labels().any(label => label.lower_ascii().contains(" and ")) {
+    " + "
+  } else {
+    " and "
+  }
+
   ids.map(id => "{@label(id)}").join(joiner)
 }
 
@@ -110,13 +163,14 @@ pub fn Cast.revealing(self) -> List<Party> {
   @parties.filter(party => not mentions.find(Prose(party.role), @parties).is_empty())
 }
 
-// Numbers the details of each kind, as in "Email 2". `taken` has the parties' labels.
+// Numbers the details of each kind, as in "Email 2". `taken` has the parties' labels, past and
+// present.
 pub type Numbering { taken: List<Text>, seen: Map<Text, List<List<Text>>> = Map() }
 
 // The details among the case's `carried` stand-ins are numbered first, in the order that they came.
 // That gives each the number that it had, since no later party's label reads as one of theirs.
 pub fn Numbering.new(cast: Cast, carried: [Entry]) -> Numbering {
-  var numbering = Numbering { taken: cast.labels.map(label => parties.reading(label)) }
+  var numbering = Numbering { taken: cast.all_labels().map(label => parties.reading(label)) }
   for entry in carried {
     if entry.owner != :detail { continue }
     kind = details.Kind.all.first_where(kind => entry.label().starts_with(kind.label)) else continue
