@@ -62,7 +62,7 @@ test "the next document has the case's shift, parties, stand-ins and kept words"
   expect file.key.restore(second_copy) == second_document
 }
 
-test "an earlier party can only gain names or an address, and the shift stays" {
+test "an earlier party can only change its role and gain names or an address, and the shift stays" {
   var second = second_matter()
   second.set_shift(Shift { weeks: 70 })
   for id in 1..=4 {
@@ -80,9 +80,9 @@ test "an earlier party can only gain names or an address, and the shift stays" {
     party => "{party.name}, {party.role}, {party.kind.name}, {party.address}"
   )
     == [
-      "Margaret Okafor, Claimant, person, 14 Alder Row",
-      "Priya Nair, Witness, person, Hull",
-      "Headingley, Place, term, Hull",
+      "Margaret Okafor, Son, person, 14 Alder Row",
+      "Priya Nair, Son, person, Hull",
+      "Headingley, Son, term, Hull",
       "Al, Son, organization, Hull",
     ]
   expect second.parties.all(party => party.aliases == ["Bo"]) and second.shift.weeks == 60

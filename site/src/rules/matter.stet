@@ -11,6 +11,8 @@ import ./stand_ins { Cast }
 
 // `kept` has the folded leftovers that may stay, and `order` is none until someone chooses one.
 // `earlier` is the key that it goes on from, unless it's the first document of its case.
+// `new_labels` has the label of each earlier party whose role this document changes, by its id.
+// It's chosen when the role is, so that a later change can't take it away.
 pub type Matter {
   pub readonly document: Text = "",
   pub readonly parties: List<Party> = [],
@@ -19,12 +21,13 @@ pub type Matter {
   pub order: Order? = none,
   pub readonly shift: Shift,
   pub readonly earlier: KeyFile? = none,
+  pub readonly new_labels: Map<Int, Text> = Map(),
   next_id: Int = 1,
 }
   // An id is never used twice, so an old answer can't come to mean someone new.
   claim every party in @parties { party.id < @next_id }
   claim every i in 1..@parties.size { @parties[i - 1].id < @parties[i].id }
-  // A case keeps its shift, and none of its parties is changed or removed.
+  // A case keeps its shift, and none of its parties is renamed or removed.
   claim if @earlier is some(file) {
     @shift == file.shift
       and file.carried is some(carried)
@@ -123,7 +126,17 @@ fn unchanged_ends(before: [u8], after: [u8]) -> Int {
 // Replaces the party that has this one's id. If there's none, this one is added under a new id.
 pub fn Matter.put_party(edit self, party: Party) {
   if @parties.find_where(other => other.id == party.id) is some(at) {
-    @parties[at] = @earlier_party(party.id)?.with_gains(party) else party
+    earlier = @earlier_party(party.id)
+    if earlier is some(known) and party.role != @parties[at].role {
+      if party.role == known.role {
+        _ = @new_labels.swap_remove(party.id)
+      } else {
+        cast = @earlier_cast().joined_by(@parties, @earlier_entries(), @new_labels)
+        @new_labels[party.id] = cast.label_in_new_role(party, @earlier_entries())
+      }
+    }
+
+    @parties[at] = earlier?.with_gains(party) else party
   } else {
     @parties.push(Party { ..party, id: @next_id })
     @next_id += 1

@@ -24,19 +24,21 @@ pub data Party {
 
 pub Party is Json
 
-// Whether this is the `earlier` party still, with at most some other names or an address gained.
+// Whether this is the `earlier` party still, with at most a new role, and some other names or an
+// address gained.
 pub fn Party.carries_on(self, earlier: Party) -> Bool {
-  (@id, @name, @role, @kind) == (earlier.id, earlier.name, earlier.role, earlier.kind)
+  (@id, @name, @kind) == (earlier.id, earlier.name, earlier.kind)
     and earlier.aliases.all(alias => @aliases.has(alias))
     and (earlier.address.is_blank() or @address == earlier.address)
 }
 
-// This party, with the other names and the address that it lacks and `edited` has.
+// This party, with the role that `edited` has, and the other names and the address that it lacks.
 pub fn Party.with_gains(self, edited: Party) -> Party {
-  claim result.carries_on(self)
+  claim result.carries_on(self) and result.role == edited.role
 
   Party {
     ..self,
+    role: edited.role,
     address: if @address.is_blank() { edited.address } else { @address },
     aliases: @aliases + edited.aliases.filter(alias => not @aliases.has(alias)),
   }
@@ -73,8 +75,13 @@ fn labels_behind(words: Str) -> List<Text> {
 
 // Returns each party's label. That's its role, with a number if it could be taken for another's.
 // The first parties have been `settled` by a case's earlier documents, whose stand-ins say
-// `in_use`.
-pub fn labels(parties: [Party], settled: [Text] = [], in_use: [Text] = []) -> List<Text> {
+// `in_use`. One of the rest is numbered from 2 if its role is `held`.
+pub fn labels(
+  parties: [Party],
+  settled: [Text] = [],
+  held: [Text] = [],
+  in_use: [Text] = [],
+) -> List<Text> {
   proved require settled.size <= parties.size
   proved require every i, label in settled { is_role_of(label, parties[i]) }
   proved require every later in 0..settled.size {
@@ -89,7 +96,9 @@ pub fn labels(parties: [Party], settled: [Text] = [], in_use: [Text] = []) -> Li
     every earlier in 0..later { reading(result[earlier]) != reading(result[later]) }
   }
 
-  roles = parties.map(party => reading(squeeze(party.role)))
+  roles = (held.list() + parties[settled.size..].map(party => party.role)).map(
+    role => reading(squeeze(role))
+  )
   var chosen = settled.list()
   var taken = Set.of(settled.map(label => reading(label)) + in_use.flat_map(labels_behind))
   for i in settled.size..parties.size {
@@ -97,8 +106,9 @@ pub fn labels(parties: [Party], settled: [Text] = [], in_use: [Text] = []) -> Li
     invariant every done in 0..i { is_role_of(chosen[done], parties[done]) }
 
     role = squeeze(parties[i].role)
-    var number = if roles[..settled.size].has(roles[i]) { 2 } else { 1 }
-    needs_number = roles.count(other => other == roles[i]) > 1 or reads_as_stand_in(roles[i], roles)
+    own = reading(role)
+    var number = if roles[..held.size].has(own) { 2 } else { 1 }
+    needs_number = roles.count(other => other == own) > 1 or reads_as_stand_in(own, roles)
     var label = if needs_number { "{role} {number}" } else { role }
     while taken.has(reading(label)) {
       number += 1

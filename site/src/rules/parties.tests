@@ -4,7 +4,12 @@ fn labels_for(roles: [Str]) -> List<Text> { labels_after([], roles) }
 fn labels_after(earlier: [Str], roles: [Str], others: [Text] = []) -> List<Text> {
   listed = (earlier.list() + roles.list()).map(role => Party { id: 0, name: "", role })
   settled = labels(listed[..earlier.size])
-  labels(listed, settled: settled, in_use: settled + others.list())
+  labels(
+    listed,
+    settled: settled,
+    held: earlier.map(role => "{role}"),
+    in_use: settled + others.list(),
+  )
 }
 
 test "parties with one role are numbered" {

@@ -224,8 +224,11 @@ pub fn of(matter: Matter) -> Review {
   claim keeps_parties_apart(result.items)
 
   prose = Prose(matter.document)
-  cast = matter.earlier_cast()
-    .joined_by(findings.with_addresses(prose, matter.parties), matter.earlier_entries())
+  cast = matter.earlier_cast().joined_by(
+    findings.with_addresses(prose, matter.parties),
+    matter.earlier_entries(),
+    matter.new_labels,
+  )
   evidence = numeric_dates.evidence(prose)
   order = matter.order else evidence.shown
   found = findings.find(prose, cast.parties, order else :day_first)

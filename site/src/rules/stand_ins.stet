@@ -59,19 +59,58 @@ pub fn checked_cast(members: [Party], labels: [Text], former: [FormerLabel] = []
 }
 
 // The cast of the case's next document, whose first `members` are this one's. `carried` has the
-// case's stand-ins.
-pub fn Cast.joined_by(self, members: List<Party>, carried: [Entry]) -> Cast {
+// case's stand-ins, and `new_labels` has a label for each id whose role has changed.
+pub fn Cast.joined_by(
+  self,
+  members: List<Party>,
+  carried: [Entry],
+  new_labels: Map<Int, Text> = Map(),
+) -> Cast {
   proved require every i in 1..members.size { members[i - 1].id < members[i].id }
   proved require @parties.size <= members.size
-  proved require every i, party in @parties { members[i].role == party.role }
-  claim result.parties == members and @labels.is_prefix_of(result.labels)
+  claim result.parties == members
 
-  in_use = carried.map(entry => "{entry.label()}") + @former_labels()
+  settled = @relabeled(members[..@parties.size], new_labels, carried.size)
+  former = settled.former_labels()
+
+  // A changed role is only held as its label, so whoever had that role first isn't renumbered.
+  held = @parties.map(party => party.role) + new_labels.values() + former
+  in_use = carried.map(entry => "{entry.label()}") + former
   Cast {
-    ..self,
     parties: members,
-    labels: parties.labels(members, settled: @labels, in_use: in_use),
+    labels: parties.labels(members, settled: settled.labels, held: held, in_use: in_use),
+    former: settled.former,
   }
+}
+
+// The same parties in the roles that they have as `members`, once the case has `until` stand-ins.
+fn Cast.relabeled(self, members: [Party], new_labels: Map<Int, Text>, until: Int) -> Cast {
+  var labels = List<Text>(), former = @former
+  for i, party in @parties {
+    label = new_labels.get(party.id) else @labels[i]
+    labels.push(label)
+    if label != @labels[i] {
+      former.push(FormerLabel { party: party.id, label: @labels[i], until })
+    }
+  }
+
+  checked_cast(members, labels, former) else panic("a changed role has a label that it can't")
+}
+
+// The label for one of these parties in the role that it has now. That's what a new party would
+// get, except that its own labels and stand-ins aren't in its way.
+pub fn Cast.label_in_new_role(self, party: Party, carried: [Entry]) -> Text {
+  var roles = List<Text>(), labels = List<Text>()
+  for i, other in @parties {
+    if other.id == party.id { continue }
+    roles.push(other.role)
+    labels.push(@labels[i])
+  }
+
+  former = @former.filter(was => was.party != party.id).map(was => was.label)
+  said =
+    carried.filter(entry => entry.owner != :parties([party.id])).map(entry => "{entry.label()}")
+  parties.labels([party], held: roles + former, in_use: labels + former + said)[0]
 }
 
 fn Cast.former_labels(self) -> List<Text> { @former.map(was => was.label) }
