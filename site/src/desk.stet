@@ -3,6 +3,7 @@ import storage
 import extra/undo
 import ./rules/answers { Answer }
 import ./rules/dates { Order }
+import ./rules/label_changes
 import ./rules/matter { Matter }
 import ./rules/parties { Party }
 import ./rules/prose { Span }
@@ -18,6 +19,7 @@ live saved = storage.slot("matter", Matter(@first_shift), area: :session)
 pub live current = @saved.value
 pub live reviewed = review.of(@current)
 pub live unchecked = @reviewed.leftovers.filter(leftover => not @current.kept.has(leftover.folded))
+pub live changed_labels = label_changes.between(@current.earlier_cast(), @reviewed.cast)
 
 var history = undo.History<Matter>.new(max_steps: 100)
 var is_typing = false

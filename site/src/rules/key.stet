@@ -122,7 +122,7 @@ pub fn Key.enter(edit self, original: Str, owner: Owner, label: Str) -> Int {
   claim @document == old @document and @earlier == old @earlier
 
   // One spelling may need two labels, as "9 March" does if it's moved from two different years.
-  words = label.replace("[", "(").replace("]", ")").replace("\n", " ")
+  words = wording(label)
   known = @entries.find_where(
     entry => entry.original == original and entry.owner == owner and says(entry.stand_in, words)
   )
@@ -132,6 +132,9 @@ pub fn Key.enter(edit self, original: Str, owner: Owner, label: Str) -> Int {
   @entries.push(Entry { stand_in, original, owner })
   @entries.size - 1
 }
+
+// A label as it's written in a stand-in.
+pub fn wording(label: Str) -> Text { label.replace("[", "(").replace("]", ")").replace("\n", " ") }
 
 fn numbered(words: Str, number: Int) -> Text {
   if number == 1 { "[{words}]" } else { "[{words}, spelling {number}]" }

@@ -24,11 +24,9 @@ test "a case goes on from its key in a new tab, and outlasts a reload" {
     expect tab.is_visible("Remove Tom Reyes") and not tab.is_visible("Remove Priya Nair")
     for (name, is_settled) in [("Priya Nair", true), ("Tom Reyes", false)] {
       tab.click("Edit {name}")
-      for field in ["Full name", "Role", "Organization"] {
-        expect tab.is_disabled(field) == is_settled
-      }
+      for field in ["Full name", "Organization"] { expect tab.is_disabled(field) == is_settled }
 
-      expect tab.is_visible("Doctor") != is_settled
+      expect not tab.is_disabled("Role") and tab.is_visible("Doctor")
       tab.click("Cancel")
     }
 

@@ -22,7 +22,7 @@ pub view PartyDialog() {
 }
 
 view PartyForm(party: Party) {
-  // What the case's earlier documents knew of a party can only be added to.
+  // What the case's earlier documents knew of a party can only be added to, apart from its role.
   live earlier = desk.current.earlier_party(party.id)
   live is_settled = @earlier is not none
   live settled_aliases = @earlier?.aliases else []
@@ -51,7 +51,7 @@ view PartyForm(party: Party) {
       <h2>{@title}</h2>
       if @is_settled {
         <p class="muted">
-          "This party is in an earlier document, so it can only gain other names, or an address if it has none."
+          "This party is in an earlier document, so its name and kind are fixed. It can change its role, and gain other names, or an address if it has none."
         </p>
       }
       <div class="segmented" role="group" aria-label="Kind of party">
@@ -77,26 +77,19 @@ view PartyForm(party: Party) {
       </label>
       <label>
         "Role"
-        <input
-          autocomplete="off"
-          autofocus={not party.name.is_empty()}
-          disabled={@is_settled}
-          value={edit @draft.role}
-        />
+        <input autocomplete="off" autofocus={not party.name.is_empty()} value={edit @draft.role}/>
       </label>
-      if not @is_settled {
-        <div class="roles" role="group" aria-label="Usual roles">
-          for role in usual_roles {
-            <button
-              type="button"
-              class="small ghost"
-              on.click={(@draft.role, @problem) = (role, none)}
-            >
-              {role}
-            </button>
-          }
-        </div>
-      }
+      <div class="roles" role="group" aria-label="Usual roles">
+        for role in usual_roles {
+          <button
+            type="button"
+            class="small ghost"
+            on.click={(@draft.role, @problem) = (role, none)}
+          >
+            {role}
+          </button>
+        }
+      </div>
       <label>
         "Address (optional)"
         <input

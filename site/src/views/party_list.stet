@@ -51,6 +51,9 @@ view PartyCard(party: Party, is_revealing: Bool) {
     <div class="who">
       <strong>{party.name}</strong>
       <span class="stand-in">"[{desk.reviewed.cast.label(party.id)}]"</span>
+      if desk.changed_labels.first_where(change => change.party == party.id) is some(change) {
+        <small class="was muted">"was [{change.was}]"</small>
+      }
     </div>
     <div class="tools">
       <button

@@ -71,6 +71,13 @@ view Warnings() {
   for party in desk.reviewed.cast.revealing() {
     <p class="alert warning">"The role “{party.role}” has a party's name in it."</p>
   }
+  for change in desk.changed_labels key change.party {
+    if change.is_revealing(desk.current.parties) {
+      <p class="alert warning">
+        "The note gives the old role “{change.was}”, which has a party's name in it."
+      </p>
+    }
+  }
 }
 
 view SaveKey(file: KeyFile, is_saved: Bool) {
@@ -137,6 +144,7 @@ fn cover_note() -> Text {
     desk.reviewed.items.any(item => item.subject is :date(date) and date.depends_on_order())
   first = if desk.reviewed.order is some(:month_first) { "month" } else { "day" }
   order = if has_figures { " Dates in figures have the {first} first." } else { "" }
+  changes = desk.changed_labels.map(change => " {change.sentence()}").join("")
 
-  "The names and dates in square brackets are stand-ins. Edit and reorder freely, and reuse them as you like, but keep each one as it's written. The days between full dates are true.{order}"
+  "The names and dates in square brackets are stand-ins. Edit and reorder freely, and reuse them as you like, but keep each one as it's written. The days between full dates are true.{order}{changes}"
 }
