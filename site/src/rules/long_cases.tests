@@ -40,8 +40,15 @@ type Phrase = whole(u8) | surname(u8) | detail(Detail) | date(Day, Form)
 // `joining` has the role of each person who's added. `boxes` are in the text, in square brackets.
 data Drawn { joining: [u8?; 2], phrases: [Phrase; 6], boxes: [u8?; 2], order: Order }
 
-// One line of a document. `meaning` is none for a date, which has a `day`.
-data Line { text: Text, meaning: Text? = none, party: Int? = none, day: Int? = none }
+// One line of a document. `meaning` is none for a date, which has a `day`. `label` is the one
+// that its party went out with.
+data Line {
+  text: Text,
+  meaning: Text? = none,
+  party: Int? = none,
+  day: Int? = none,
+  label: Text? = none,
+}
 
 fn line_for(phrase: Phrase, listed: Int, order: Order) -> Line? {
   match phrase {
@@ -68,16 +75,53 @@ fn answer_all(edit next: Matter, lines: [Line]) {
   }
 }
 
+// Picks an earlier party and its new role, which it takes before or after the new parties join.
+data Change { party: u8, role: u8, is_early: Bool }
+
+// Expects each change to leave the other earlier parties' labels alone.
+fn change_roles(edit next: Matter, changes: [Change]) {
+  earlier = next.earlier_cast()
+  if earlier.parties.is_empty() { return }
+  for change in changes {
+    (at, role) = (Int(change.party) % earlier.parties.size, roles[Int(change.role) % roles.size])
+    before = review.of(next).cast.labels
+    next.put_party(Party { ..next.parties[at], role })
+    after = review.of(next).cast.labels
+    for other in 0..earlier.parties.size { expect other == at or after[other] == before[other] }
+    if role == earlier.parties[at].role {
+      expect after[at] == earlier.labels[at]
+    } else {
+      expect after[at] == role or after[at].strip_prefix("{role} ")?.to_int() is some(1..=20)
+    }
+  }
+}
+
 test "a case's copies agree with each other, and every later key restores each of them" (
   drawn: [Drawn; 3],
 ) {
+  read_together(drawn, [[], [], []])
+}
+
+test "so they do when roles change, and each name has its party's label of the time" (
+  drawn: [Drawn; 3],
+  second: [Change; 3],
+  third: [Change; 3],
+) {
+  read_together(drawn, [[], second.list(), third.list()])
+}
+
+// `changes` has those that are made in each document.
+fn read_together(drawn: [Drawn], changes: [List<Change>]) {
   var file: KeyFile? = none, sent = List<(Text, Text)>(), seen = List<(Line, Text)>()
-  for plan in drawn {
+  for number, plan in drawn {
     var next = begin(file, "")
+    change_roles(edit next, changes[number].filter(change => change.is_early))
     for pick in plan.joining {
       role = roles[Int(pick else continue) % roles.size]
       next.put_party(Party { id: 0, name: people[next.parties.size], role })
     }
+
+    change_roles(edit next, changes[number].filter(change => not change.is_early))
 
     // A box that the key would restore has to be reworded.
     lines = plan.phrases.filter_map(phrase => line_for(phrase, next.parties.size, plan.order))
@@ -111,6 +155,10 @@ test "a case's copies agree with each other, and every later key restores each o
       stand_in = disguised.lines()[i]
       if line.day is some(day) {
         expect read_date(stand_ins_in(stand_in)[0], plan.order) == day - 420
+      } else if line.party is some(id) {
+        label = newest.carried?.labels.get(id - 1) else panic("the key has no such party")
+        expect stand_ins_in(stand_in)[0] == label + if line.text.has(' ') { "" } else { " surname" }
+        seen.push((Line { ..line, label: "{label}" }, stand_in))
       } else {
         seen.push((line, stand_in))
       }
@@ -125,7 +173,7 @@ test "a case's copies agree with each other, and every later key restores each o
         stand_ins_in(a_stand_in)[0].lower_ascii() == stand_ins_in(b_stand_in)[0].lower_ascii()
       if a.meaning != b.meaning {
         expect not reads_alike
-      } else if a.text == b.text {
+      } else if a.text == b.text and (a.label == b.label or changes.all(made => made.is_empty())) {
         expect a_stand_in == b_stand_in
       } else if a.party is none {
         expect reads_alike
