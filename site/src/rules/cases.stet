@@ -4,6 +4,7 @@ import ./key { Entry }
 import ./key_file { Carried, KeyFile }
 import ./key_proofs
 import ./matter { Matter }
+import ./parties
 import ./prose { Prose, Span }
 import ./restoration { Restoration }
 import ./review { Review }
@@ -36,7 +37,11 @@ spec fn goes_on_from(later: KeyFile, earlier: KeyFile) -> Bool {
     and key_proofs.extends(later.key, earlier.key)
     and earlier.carried is some(before)
     and later.carried is some(after)
-    and before.labels.is_prefix_of(after.labels)
+    and before.former.is_prefix_of(after.former)
+    and (every i, party in before.parties {
+      after.labels.get(i) == before.labels.get(i)
+        or any was in after.former { was.party == party.id and before.labels.get(i) == was.label }
+    })
     and before.parties.size <= after.parties.size
     and every i, party in before.parties { after.parties[i].carries_on(party) }
 }
@@ -56,6 +61,21 @@ pub proof fn key_goes_on(next: Matter) {
 pub proof fn goes_on_from_all(last: KeyFile, middle: KeyFile, first: KeyFile) {
   require goes_on_from(last, middle) and goes_on_from(middle, first)
   claim goes_on_from(last, first)
+}
+
+// A label that one document gave a party is nobody else's in any later one.
+pub proof fn labels_never_pass_on(earlier: KeyFile, next: Matter, reviewed: Review) {
+  claim if key_for(next, reviewed) returns some(later) {
+    if goes_on_from(later, earlier) and earlier.carried is some(before) {
+      every i, party in before.parties {
+        every j, other in reviewed.cast.parties {
+          if other.id != party.id and before.labels.get(i) is some(label) {
+            parties.reading(reviewed.cast.labels[j]) != parties.reading(label)
+          }
+        }
+      }
+    }
+  }
 }
 
 // A stand-in never changes its meaning, or whose it is.

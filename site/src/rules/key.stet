@@ -61,6 +61,7 @@ pub fn Key.new(document: Str) -> Key { Key { document, entries: [] } }
 pub fn Key.followed_by(self, document: Str, code: Str, order: Order) -> Key {
   claim result.document == document
   claim result.earlier == @earlier + [Document { code, order, text: @document }]
+  claim every entry in result.entries { @entries.has(entry) }
   claim if every entry in @entries { not document.contains(entry.stand_in) } {
     result.entries == @entries
   }

@@ -69,6 +69,17 @@ pub fn Matter.earlier_party(self, id: Int) -> Party? {
   @earlier?.carried?.parties.first_where(party => party.id == id)
 }
 
+// The label in this document of the earlier party at this position.
+pub spec fn Matter.settled_label(self, at: Int) -> Text? {
+  carried = try @earlier?.carried
+  known = try carried.parties.get(at)
+  if @parties.get(at)?.role == known.role {
+    carried.labels.get(at)
+  } else {
+    @new_labels.get(known.id)
+  }
+}
+
 pub fn Matter.earlier_entries(self) -> [Entry] {
   if @earlier is some(file) { file.key.entries } else { [] }
 }
@@ -125,6 +136,13 @@ fn unchanged_ends(before: [u8], after: [u8]) -> Int {
 
 // Replaces the party that has this one's id. If there's none, this one is added under a new id.
 pub fn Matter.put_party(edit self, party: Party) {
+  // Changing one party's role leaves every other earlier party's label as it was.
+  claim every at, other in old @parties {
+    other.id == party.id or @settled_label(at) == old @settled_label(at)
+  }
+
+  claim (@answers, @kept, @order, @shift) == old (@answers, @kept, @order, @shift)
+
   if @parties.find_where(other => other.id == party.id) is some(at) {
     earlier = @earlier_party(party.id)
     if earlier is some(known) and party.role != @parties[at].role {

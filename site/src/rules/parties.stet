@@ -91,6 +91,10 @@ pub fn labels(
   claim result.size == parties.size and settled.is_prefix_of(result)
   claim every i, party in parties { is_role_of(result[i], party) }
 
+  claim every label in result[settled.size..] {
+    every words in in_use { reading(label) != reading(words) }
+  }
+
   // No two parties have labels that are the same, or that only differ by case, accents or brackets.
   claim every later in 0..result.size {
     every earlier in 0..later { reading(result[earlier]) != reading(result[later]) }
@@ -103,6 +107,11 @@ pub fn labels(
   var taken = Set.of(settled.map(label => reading(label)) + in_use.flat_map(labels_behind))
   for i in settled.size..parties.size {
     invariant chosen.size == i and every label in chosen { taken.has(reading(label)) }
+    invariant every words in in_use { taken.has(reading(words)) }
+    invariant every done in settled.size..i {
+      every words in in_use { reading(chosen[done]) != reading(words) }
+    }
+
     invariant every done in 0..i { is_role_of(chosen[done], parties[done]) }
 
     role = squeeze(parties[i].role)

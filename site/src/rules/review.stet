@@ -183,7 +183,7 @@ pub fn of(matter: Matter) -> Review {
   }
 
   // There's no copy of a document that says one of its case's stand-ins. Any other's key has all
-  // of those, as they were, and the earlier parties have their labels.
+  // of those, as they were.
   claim result.clashes.is_empty()
     == every entry in matter.earlier_entries() { not matter.document.contains(entry.stand_in) }
   claim if result.outgoing() is some(sent) {
@@ -192,7 +192,13 @@ pub fn of(matter: Matter) -> Review {
       and sent.key.document == matter.document
   }
 
-  claim matter.earlier_cast().labels.is_prefix_of(result.cast.labels)
+  // An earlier party has its label, unless its role has changed.
+  claim matter.earlier_cast()
+    .is_relabeled_as(result.cast, matter.new_labels, matter.earlier_entries().size)
+  claim every at in 0..matter.earlier_cast().parties.size {
+    matter.settled_label(at) == result.cast.labels[at]
+  }
+
   claim every i, party in matter.parties { result.cast.parties[i].carries_on(party) }
 
   // A surname that two parties share stays open until a person has answered for that very mention.
@@ -269,6 +275,46 @@ pub fn of(matter: Matter) -> Review {
     clashes,
     disguise: disguised,
   }
+}
+
+// Once a party has a label that it never had before, its every stand-in says that, even for a
+// spelling that the case already has. `of` claims the first two conditions of each item.
+pub proof fn new_label_is_used(matter: Matter, earlier: Cast, cast: Cast, at: Int, item: Item) {
+  spec carried = matter.earlier_entries()
+
+  require says_its_label(item, cast, matter)
+  require earlier.is_relabeled_as(cast, matter.new_labels, carried.size)
+  require matter.starting_key() returns _
+  require cast.outdated(carried) returns _
+  require 0 <= at < earlier.parties.size and earlier.parties[at].id == cast.parties[at].id
+  require earlier.labels[at] != cast.labels[at]
+  require every was in cast.former { was.label != cast.labels[at] }
+
+  claim if item.stand_in is some(stand_in)
+      and item.subject is :name(mention)
+      and item.answer is some(:means(ids))
+      and ids.has(cast.parties[at].id) {
+    key.is_labeled(stand_in, cast.label_for(mention, item.text, ids))
+  }
+
+  prove every place in 0..carried.size { cast.has_new_label_since(cast.parties[at].id, place) }
+  prove every entry in matter.starting_key().entries { carried.has(entry) }
+  some(:means(meant)) = item.answer else return
+  if item.stand_in is none or not meant.has(cast.parties[at].id) { return }
+  prove every place in 0..carried.size {
+    any id in meant { cast.has_new_label_since(id, place) }
+  }
+
+  prove every entry in carried {
+    entry.owner != item.owner() or cast.outdated(carried).has(entry.stand_in)
+  }
+
+  prove key.entry_for_name(
+    matter.starting_key().entries,
+    item.text,
+    item.owner(),
+    cast.outdated(carried),
+  ) is none
 }
 
 proof fn addresses_change_no_bearer(listed: [Party], gathered: [Party]) {

@@ -51,8 +51,11 @@ pub fn checked_cast(members: [Party], labels: [Text], former: [FormerLabel] = []
   }
 
   for was in former {
-    own = try members.find_where(party => party.id == was.party)
-    if readings.find(parties.reading(was.label)) is some(at) and at != own { return none }
+    if not members.any(party => party.id == was.party) { return none }
+    given_up = parties.reading(was.label)
+    for i, party in members {
+      if party.id != was.party and readings[i] == given_up { return none }
+    }
   }
 
   Cast { parties: members.list(), labels: labels.list(), former: former.list() }
@@ -68,7 +71,7 @@ pub fn Cast.joined_by(
 ) -> Cast {
   proved require every i in 1..members.size { members[i - 1].id < members[i].id }
   proved require @parties.size <= members.size
-  claim result.parties == members
+  claim result.parties == members and @is_relabeled_as(result, new_labels, carried.size)
 
   settled = @relabeled(members[..@parties.size], new_labels, carried.size)
   former = settled.former_labels()
@@ -85,23 +88,76 @@ pub fn Cast.joined_by(
 
 // The same parties in the roles that they have as `members`, once the case has `until` stand-ins.
 fn Cast.relabeled(self, members: [Party], new_labels: Map<Int, Text>, until: Int) -> Cast {
+  proved require members.size == @parties.size
+  claim result.parties == members and @is_relabeled_as(result, new_labels, until)
+
   var labels = List<Text>(), former = @former
   for i, party in @parties {
-    label = new_labels.get(party.id) else @labels[i]
+    invariant labels.size == i and @former.is_prefix_of(former)
+    invariant every done in 0..i {
+      labels[done]
+        == if members[done].role == @parties[done].role {
+          some(@labels[done])
+        } else {
+          new_labels.get(@parties[done].id)
+        }
+    }
+
+    invariant every done in 0..i {
+      labels[done] == @labels[done]
+        or former.has(FormerLabel { party: @parties[done].id, label: @labels[done], until })
+    }
+
+    invariant labels != @labels[..i] or former == @former
+
+    label = if members[i].role == party.role {
+      @labels[i]
+    } else {
+      new_labels.get(party.id) else panic("a changed role has no label")
+    }
+
     labels.push(label)
     if label != @labels[i] {
       former.push(FormerLabel { party: party.id, label: @labels[i], until })
     }
   }
 
-  checked_cast(members, labels, former) else panic("a changed role has a label that it can't")
+  checked_cast(members, labels, former) else panic("a changed role's label isn't its own")
+}
+
+// Whether each of these parties has kept its label unless its role has changed, and `next` lists
+// the labels that have been given up.
+pub spec fn Cast.is_relabeled_as(self, next: Cast, new_labels: Map<Int, Text>, until: Int) -> Bool {
+  @parties.size <= next.parties.size
+    and @former.is_prefix_of(next.former)
+    and (not @labels.is_prefix_of(next.labels) or next.former == @former)
+    and every i, party in @parties {
+      (if next.parties[i].role == party.role {
+        next.labels[i] == @labels[i]
+      } else {
+        new_labels.get(party.id) == next.labels[i]
+      })
+        and (next.labels[i] == @labels[i]
+          or next.former.has(FormerLabel { party: party.id, label: @labels[i], until }))
+    }
 }
 
 // The label for one of these parties in the role that it has now. That's what a new party would
 // get, except that its own labels and stand-ins aren't in its way.
 pub fn Cast.label_in_new_role(self, party: Party, carried: [Entry]) -> Text {
+  claim parties.is_role_of(result, party)
+  claim every i, other in @parties {
+    other.id == party.id or parties.reading(result) != parties.reading(@labels[i])
+  }
+
+  claim every was in @former {
+    was.party == party.id or parties.reading(result) != parties.reading(was.label)
+  }
+
   var roles = List<Text>(), labels = List<Text>()
   for i, other in @parties {
+    invariant every done in 0..i { @parties[done].id == party.id or labels.has(@labels[done]) }
+
     if other.id == party.id { continue }
     roles.push(other.role)
     labels.push(@labels[i])
@@ -120,6 +176,22 @@ fn Cast.all_labels(self) -> List<Text> { @labels + @former_labels() }
 
 // The case's stand-ins that were made when one of their parties had another label.
 pub fn Cast.outdated(self, carried: [Entry]) -> List<Text> {
+  // A party whose label has never changed keeps its stand-ins.
+  claim every stand_in in result {
+    any entry in carried {
+      entry.stand_in == stand_in
+        and entry.owner is :parties(ids)
+        and any was in @former { ids.has(was.party) }
+    }
+  }
+
+  // One whose label is new to it keeps none from before it changed.
+  claim every at, entry in carried {
+    if entry.owner is :parties(ids) and any id in ids { @has_new_label_since(id, at) } {
+      result.has(entry.stand_in)
+    }
+  }
+
   var found = List<Text>()
   for at, entry in carried {
     :parties(ids) = entry.owner else continue
@@ -127,6 +199,13 @@ pub fn Cast.outdated(self, carried: [Entry]) -> List<Text> {
   }
 
   found
+}
+
+// Whether a party has changed to a label that it never had, since the stand-in at this position.
+pub spec fn Cast.has_new_label_since(self, id: Int, at: Int) -> Bool {
+  (any was in @former { was.party == id and at < was.until }) and every i, party in @parties {
+    party.id != id or every was in @former { was.party != id or was.label != @labels[i] }
+  }
 }
 
 // Whether a party's label was another when the stand-in at this position was made.
