@@ -93,7 +93,6 @@ fn Cast.relabeled(self, members: [Party], new_labels: Map<Int, Text>, until: Int
 
   var labels = List<Text>(), former = @former
   for i, party in @parties {
-    invariant labels.size == i and @former.is_prefix_of(former)
     invariant every done in 0..i {
       labels[done]
         == if members[done].role == @parties[done].role {
