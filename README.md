@@ -22,7 +22,7 @@ A case's next document keeps its shift, parties, stand-ins and kept words. Begin
 - **A copy that's been replaced needs its own key.** Saving again after an edit replaces the document that's open, so a stand-in that was new in it, such as `[Email 2]`, may then mean something else. To keep both versions, use Add another document.
 - **Add another document needs a key with your latest choices.** Keeping a word after you've saved doesn't lock the copy, but the key has to be saved again to carry it. The key that Continue a case opens becomes the one on Restore, even if you then press Undo.
 - **A key from before cases could be carried on** restores its copy, but can't be continued, since it doesn't list the parties.
-- **An earlier party keeps its names, kind and address,** and can't be removed. It keeps its label unless you change its role. It may gain other names, or an address if it has none. A new party whose role is taken is numbered from 2. One is also numbered if its stand-ins would read like the case's, as the role "Address 1" would.
+- **An earlier party keeps its names, kind and address,** and can't be removed. It keeps its label unless you change its role. It may gain other names, or an address if it has none. A new party whose role is taken, or was once another's label, is numbered from 2. One is also numbered if its stand-ins would read like the case's, as the role "Address 1" would.
 - **`[Address 1]` becomes `[Witness address]` once it's known whose it is.** Both restore.
 - **The same spelling with the same meaning keeps its stand-in,** unless its party's label changes, and a detail keeps its number. A new stand-in is never one that an earlier document used or says. A document that says one of the case's stand-ins has no copy until it's reworded. Those include each party's name and surname, even if no copy has had them. A date gets another stand-in if it's read in the other order, or if it has no year and is beside dates of another.
 - **Answers and the order of figures don't carry over,** and a surname is shared among all of the case's parties. In Send it out again, a name that would be asked about is answered if the key has just put it back, for whoever its stand-in meant, and an "'s" after the stand-in makes no difference. A name from an accepted guess is asked about. So is one that only becomes shared when you then add a party, and one that would now be read as someone else.
@@ -45,19 +45,20 @@ Edit an earlier party to change its role. That's one step for Undo, and your ans
 
 | Rule | Proved | Only tested |
 |-|-|-|
-| The copy hides what was found. | The copy is the original with each name, date and detail that was found replaced by its stand-in, and every other byte as it was. Only a name that you've said to leave stays. A name's stand-in has the label of each party that it means, however many there are, and the page's own words, and nothing else, or it's the one that the case already has for that spelling and those parties. A label is the party's role, with a number if it needs one. A detail's has its kind and a number. | Finding the names and details, and choosing between two that overlap. Listing what's still showing, and warning of a role that has a name in it. |
+| The copy hides what was found. | The copy is the original with each name, date and detail that was found replaced by its stand-in, and every other byte as it was. Only a name that you've said to leave stays. A name's stand-in has the label of each party that it means, however many there are, and the page's own words, and nothing else, or it's one that the case already has for that spelling and those parties. A label is the party's role, with a number if it needs one. A detail's has its kind and a number. | Finding the names and details, and choosing between two that overlap. Listing what's still showing, and warning of a role that has a name in it. |
 | Restoring an unedited copy gives the original exactly. | For any document, parties and answers, the copy's key restores it byte for byte. A draft that restores to the original but for its line ends gives the original. The key reads back unchanged from its file's text. | Copying, pasting and downloading, and putting back the Windows line ends that a paste drops from an edited draft. |
 | Paragraphs can move. | The text on each side of a line break is restored without regard to the other. With no guess accepted, none is used. | Flagging what the editor retyped or added, using just the guesses that were accepted, and noticing a wrong key, which is a guess. |
 | Different people never share a stand-in. | In the copy, mentions that are assigned to different parties have different stand-ins, and the key gives each stand-in one owner. No two parties have the same label. | Assigning each mention to the right party, and noticing a namesake who isn't listed. That two owners' stand-ins differ by more than the number of a spelling. |
 | The days between two full dates are kept. | Every full date that's read is replaced, unless it's inside a web address that's replaced, or inside what's taken for an email address. Each date's stand-in is its days moved back by the one shift, which is at least 364 days and keeps every interval and weekday. The day, month and year that are written are the moved day's. Two digits are read as a year from 1940 to 2039, and a full date is only written with two in those years. | Finding the dates, reading the right day from each, and asking for the order of figures. That a full date is written with all three parts, with nothing real between them. Hiding the email address that has a date in it, and telling where a web address begins and ends. |
 | A shared surname is never assigned silently. | A mention is open until there's an answer for that very mention if its words are the surname of two listed people, or come anywhere in the names or other names of two, as those were typed. So between people, this doesn't rely on telling which part is the surname. The same goes for the whole surname in a person's listed name, if it's anywhere in an organization's name or other names, and both are offered. There's no copy to send while one is open. | Finding the mentions, and so whether the letter or word before a surname is part of the name. Splitting text into words and ignoring case and accents, telling which part is the surname that an organization shares, asking about a plural such as "the Okafors" or about a former or half surname that an organization has, and keeping answers with their lines when the text is edited. |
-| Within a case, a stand-in never changes its meaning. | A key has every stand-in, document, party and label of the key that it went on from, and of all before that, and the same shift. A party has at most gained names or an address. So each stand-in has the same original and owner in every later key, and each of those restores an unedited copy byte for byte. A name that the case has gets the same stand-in again. There's no copy of a document that says one of the case's stand-ins. The rules above hold for each document, with all of the case's parties. | That a date gets the same stand-in again and a detail keeps its number, which number a new party gets, and that the kept words stay kept. |
+| Within a case, a stand-in never changes its meaning. | A key has every stand-in, document and party of the key that it went on from, and of all before that, and the same shift. It has each label too, as its party's label or as a former one. A party has at most changed its role, and gained names or an address. So each stand-in has the same original and owner in every later key, and each of those restores an unedited copy byte for byte. A name that the case has gets the same stand-in again, if none of its parties has a former label. There's no copy of a document that says one of the case's stand-ins. The rules above hold for each document, with all of the case's parties. | That a date gets the same stand-in again, as does a name after its party's label has changed, that a detail keeps its number, which number a new party gets, and that the kept words stay kept. |
+| A role can change, and no other earlier label does. | Editing a party leaves every other earlier party's label as it was, and the answers, kept words and shift. A party with the role that the last document gave it has that document's label. A label that one document gave a party is nobody else's in a later one. The label that's chosen for a new role is that role, with at most a number, and no other party's, past or present. That's checked again whenever it's used. In the document where a party takes a label that it never had, each of its stand-ins has that label. | Which number it gets. That later documents use the new label, and that going back to an old one brings back its stand-ins. What Parties and the note say of a change. That a new party's label is as it was before roles could change. |
 | Answers don't carry over. | A case's next document begins with no answers and no order of figures. One that's sent out again only has answers for names that begin in what the key put back, each for that stand-in's parties. | Working out where those are in the finished text, and that each such name gets its answer. |
 | A draft is taken for the right document. | Unless you choose, a draft that restores to one of the documents byte for byte is taken for one with that text. | Counting the wording in common for any other draft, and using that document's line ends and order. |
 
-The proofs are about calls that return, and don't rule out a panic. Generated tests look for those. A key that's opened is checked then, and refused if a stand-in has two meanings or is in one of its documents. Its case is only continued if each label is its party's role, and no two read alike. What the page draws, and which text its buttons hand over, are only tested. The compiler checks that the page's Stet code makes no requests and has no links or images to load (package.stet).
+The proofs are about calls that return, and don't rule out a panic. Generated tests look for those. A key that's opened is checked then, and refused if a stand-in has two meanings or is in one of its documents. Its case is only continued if each label is its party's role, and none reads like another party's, past or present. What the page draws, and which text its buttons hand over, are only tested. The compiler checks that the page's Stet code makes no requests and has no links or images to load (package.stet).
 
-Finding things is guesswork that no proof covers, so six sets of tests build a document from parts whose meaning they know, and read the copy without the page's code. chronologies.tests draws dates in 14 forms, case_files.tests puts those among names, addresses and phone numbers, casts.tests draws the parties and how each was listed, web_pages.tests draws web addresses, still_showing.tests draws what has to be listed, and long_cases.tests draws three documents of one case.
+Finding things is guesswork that no proof covers, so six sets of tests build a document from parts whose meaning they know, and read the copy without the page's code. chronologies.tests draws dates in 14 forms, case_files.tests puts those among names, addresses and phone numbers, casts.tests draws the parties and how each was listed, web_pages.tests draws web addresses, still_showing.tests draws what has to be listed, and long_cases.tests draws three documents of one case, with and without changes of role.
 
 ## What to know before relying on it
 
@@ -95,7 +96,7 @@ Each of these rules is a guess at times, so compare the copy with the original. 
 
 ## The code
 
-- site/src/rules has the rules, with no vars or views. review.stet runs the pipeline and has the main claims. key.stet, key_proofs.stet and disguise.stet have the round trip, restoration.stet handles a returned draft, and cases.stet goes from one document to the next. mentions.stet, dates.stet, details.stet and web_addresses.stet do the finding, and findings.stet settles their overlaps. leftovers.stet, date_scraps.stet and name_scraps.stet list what's still showing.
+- site/src/rules has the rules, with no vars or views. review.stet runs the pipeline and has the main claims. key.stet, key_proofs.stet and disguise.stet have the round trip, restoration.stet handles a returned draft, and cases.stet goes from one document to the next. stand_ins.stet keeps the parties' labels, past and present, and label_changes.stet says which have just changed. mentions.stet, dates.stet, details.stet and web_addresses.stet do the finding, and findings.stet settles their overlaps. leftovers.stet, date_scraps.stet and name_scraps.stet list what's still showing.
 - desk.stet, keyring.stet, returned.stet and steps.stet in site/src have the page's state, and site/src/views draws it.
 - `stet prove --thorough` and `stet test --thorough --scripts` check it all. Some of the tests need Chromium.
 
