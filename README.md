@@ -37,7 +37,7 @@ Edit an earlier party to change its role. That's one step for Undo, and your ans
 - **From the open document on, all of its stand-ins have the new label,** including its address and a mention of several parties. The old ones still restore, and a document that says one still has to be reworded.
 - **If the role is taken, it gets the next free number from 2.** It's taken if any other party has it, even one that's new in this document, or if it was ever another's label. So after the Claimant becomes the Deceased, the next Claimant is `[Claimant 2]`.
 - **No other earlier party's label changes.** If two change to one role, the one that you changed first has it with no number. A number stays even if the party that caused it then changes or goes.
-- **The document where a label changes says so.** Parties shows "was [Witness]", and the note for the expert ends with "[Second Defendant] was [Witness] before." for each such party, in the list's order. That's the label that the last document had, and you're warned on Send if it has a party's name in it. Later documents show neither.
+- **The document where a label changes says so.** Parties shows "was [Witness]", and the note for the expert ends with "[Second Defendant] was [Witness] before." for each such party, in the list's order. That's the label that the last document had, and you're warned on Send if it has a party's name in it. Later documents show neither. A changed label locks the copy until the key is saved again.
 - **Changing it back in the same document is no change at all.** In a later one, it's another change. The party has its old label and stand-ins again, unless the role is taken, which numbers it as above.
 - **Only a current role is read as a title.** Once Reyes is no longer the Surgeon, you're asked about "Surgeon Reyes", as about any name that may be someone else's.
 

@@ -47,7 +47,7 @@ pub fn recast(take written: Matter, roles: [(Int, Str)]) -> Matter {
   written
 }
 
-fn joined() -> Matter {
+pub fn joined() -> Matter {
   recast(begin(first_key(), joined_document), [(priya, "Second Defendant")])
 }
 

@@ -1,6 +1,7 @@
 import test_tabs { BrowserTab, css, open_tab, role }
 import ../helpers { add_party, choose, continue_case }
-import ../rules/new_roles { joined_copy, joined_document, saved_key }
+import ../rules/cases { key_of }
+import ../rules/new_roles { joined, joined_copy, joined_document, saved_key }
 
 with test_tabs
 
@@ -91,6 +92,20 @@ test "a change asks nothing again, and locks the copy until its key is saved" {
   expect sent(tab).0 == "We met the [Deceased and Husband family]. [Deceased surname] left."
   tab.click(role(:tab, "Send"))
   expect tab.is_disabled("Copy the disguised text") and tab.is_disabled("Add another document")
+}
+
+test "going back to an old role locks the copy too, though only the note shows it" {
+  set_time_limit(120s)
+  tab = open_case("Okafor rang.", key: key_of(joined()).write())
+  tab.click(role(:tab, "Send"))
+  tab.click("Save the key")
+  tab.click(role(:tab, "Parties"))
+  set_role(tab, "Priya Nair", "Witness")
+  expect sent(tab) == ("[Claimant surname] rang.", " [Witness] was [Second Defendant] before.")
+  tab.click(role(:tab, "Send"))
+  expect tab.is_disabled("Copy the disguised text")
+  tab.click("Save the key")
+  expect not tab.is_disabled("Copy the disguised text")
 }
 
 test "a blank role is refused, and a name in a new role or in the note's old one is warned of" {

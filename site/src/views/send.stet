@@ -33,9 +33,11 @@ view Handover(outgoing: Disguise, file: KeyFile) {
   live is_saved = keyring.held == file
 
   // A copy can only be taken once its own key has been saved, so any change locks it again, unless
-  // it only matters to the next document, as keeping a word does.
-  live is_unlocked =
-    keyring.held is some(held) and KeyFile { ..held, carried: file.carried } == file
+  // it only matters to the next document, as keeping a word does. A label matters to the note, even
+  // if it makes no new stand-in.
+  live is_unlocked = keyring.held is some(held)
+    and KeyFile { ..held, carried: file.carried } == file
+    and (held.carried is none or held.carried?.labels == file.carried?.labels)
 
   <div class="workbench">
     <div class="pile">
