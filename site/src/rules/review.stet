@@ -278,7 +278,7 @@ pub fn of(matter: Matter) -> Review {
 }
 
 // Once a party has a label that it never had before, its every stand-in says that, even for a
-// spelling that the case already has. `of` claims the first two conditions of each item.
+// spelling that the case already has. `of` claims the first two conditions below.
 pub proof fn new_label_is_used(matter: Matter, earlier: Cast, cast: Cast, at: Int, item: Item) {
   spec carried = matter.earlier_entries()
 
