@@ -43,22 +43,68 @@ Edit an earlier party to change its role. That's one step for Undo, and your ans
 
 ## The rules that it keeps
 
-| Rule | Proved | Only tested |
-|-|-|-|
-| The copy hides what was found. | The copy is the original with each name, date and detail that was found replaced by its stand-in, and every other byte as it was. Only a name that you've said to leave stays. A name's stand-in has the label of each party that it means, however many there are, and the page's own words, and nothing else, or it's one that the case already has for that spelling and those parties. A label is the party's role, with a number if it needs one. A detail's has its kind and a number. | Finding the names and details, and choosing between two that overlap. Listing what's still showing, and warning of a role that has a name in it. |
-| Restoring an unedited copy gives the original exactly. | For any document, parties and answers, the copy's key restores it byte for byte. A draft that restores to the original but for its line ends gives the original. The key reads back unchanged from its file's text. | Copying, pasting and downloading, and putting back the Windows line ends that a paste drops from an edited draft. |
-| Paragraphs can move. | The text on each side of a line break is restored without regard to the other. With no guess accepted, none is used. | Flagging what the editor retyped or added, using just the guesses that were accepted, and noticing a wrong key, which is a guess. |
-| Different people never share a stand-in. | In the copy, mentions that are assigned to different parties have different stand-ins, and the key gives each stand-in one owner. No two parties have the same label. | Assigning each mention to the right party, and noticing a namesake who isn't listed. That two owners' stand-ins differ by more than the number of a spelling. |
-| The days between two full dates are kept. | Every full date that's read is replaced, unless it's inside a web address that's replaced, or inside what's taken for an email address. Each date's stand-in is its days moved back by the one shift, which is at least 364 days and keeps every interval and weekday. The day, month and year that are written are the moved day's. Two digits are read as a year from 1940 to 2039, and a full date is only written with two in those years. | Finding the dates, reading the right day from each, and asking for the order of figures. That a full date is written with all three parts, with nothing real between them. Hiding the email address that has a date in it, and telling where a web address begins and ends. |
-| A shared surname is never assigned silently. | A mention is open until there's an answer for that very mention if its words are the surname of two listed people, or come anywhere in the names or other names of two, as those were typed. So between people, this doesn't rely on telling which part is the surname. The same goes for the whole surname in a person's listed name, if it's anywhere in an organization's name or other names, and both are offered. There's no copy to send while one is open. | Finding the mentions, and so whether the letter or word before a surname is part of the name. Splitting text into words and ignoring case and accents, telling which part is the surname that an organization shares, asking about a plural such as "the Okafors" or about a former or half surname that an organization has, and keeping answers with their lines when the text is edited. |
-| Within a case, a stand-in never changes its meaning. | A key has every stand-in, document and party of the key that it went on from, and of all before that, and the same shift. It has each label too, as its party's label or as a former one. A party has at most changed its role, and gained names or an address. So each stand-in has the same original and owner in every later key, and each of those restores an unedited copy byte for byte. A name that the case has gets the same stand-in again, if none of its parties has a former label. There's no copy of a document that says one of the case's stand-ins. The rules above hold for each document, with all of the case's parties. | That a date gets the same stand-in again, as does a name after its party's label has changed, that a detail keeps its number, which number a new party gets, and that the kept words stay kept. |
-| A role can change, and no other earlier label does. | Editing a party leaves every other earlier party's label as it was, and the answers, kept words and shift. A party with the role that the last document gave it has that document's label. A label that one document gave a party is nobody else's in a later one. The label that's chosen for a new role is that role, with at most a number, and no other party's, past or present. That's checked again whenever it's used. In the document where a party takes a label that it never had, each of its stand-ins has that label. | Which number it gets. That later documents use the new label, and that going back to an old one brings back its stand-ins. What Parties and the note say of a change. That a new party's label is as it was before roles could change. |
-| Answers don't carry over. | A case's next document begins with no answers and no order of figures. One that's sent out again only has answers for names that begin in what the key put back, each for that stand-in's parties. | Working out where those are in the finished text, and that each such name gets its answer. |
-| A draft is taken for the right document. | Unless you choose, a draft that restores to one of the documents byte for byte is taken for one with that text. | Counting the wording in common for any other draft, and using that document's line ends and order. |
+Three limits apply to every rule below.
 
-The proofs are about calls that return, and don't rule out a panic. Generated tests look for those. A key that's opened is checked then, and refused if a stand-in has two meanings or is in one of its documents. Its case is only continued if each label is its party's role, and none reads like another party's, past or present. What the page draws, and which text its buttons hand over, are only tested. The compiler checks that the page's Stet code makes no requests and has no links or images to load (package.stet).
+- **Finding and reading are only tested.** The proofs begin with the names, dates and details that the page has found. They don't say that it finds them all, takes each name for the right party, or reads the right day from a date. REVIEWS.md has ordinary sentences where it doesn't.
+- **The page itself is only tested.** That covers what it shows, that what you type or choose takes effect, and copying, pasting, opening and downloading.
+- **The proofs don't rule out a crash.** Generated tests look for those.
 
-Finding things is guesswork that no proof covers, so six sets of tests build a document from parts whose meaning they know, and read the copy without the page's code. chronologies.tests draws dates in 14 forms, case_files.tests puts those among names, addresses and phone numbers, casts.tests draws the parties and how each was listed, web_pages.tests draws web addresses, still_showing.tests draws what has to be listed, and long_cases.tests draws three documents of one case, with and without changes of role.
+**The copy hides what was found.**
+- Proved: each name, date and detail that was found is replaced by its stand-in, unless it's a name that you said to leave. Nothing else in the text changes.
+- Proved: a name's stand-in has only its parties' labels and the page's own words, such as "surname", or it's one that the case already has for that name. A label is the role that you typed, with at most a number. A detail's stand-in is its kind and a number.
+- Only tested: which of two overlapping finds is used, the list of what's still showing, and the warning that a role has a name in it.
+
+**Restoring an unedited copy gives the original exactly.**
+- Proved: the copy's key restores it byte for byte, for any document, parties and answers. The key reads back unchanged from its file's text.
+- Proved: if the restored text differs from the original only in its line ends, you get the original.
+- Only tested: putting back the Windows line ends that a paste drops, which is done before any draft is restored.
+
+**Paragraphs can move.**
+- Proved: each line is restored in the same way, whatever lines are around it. If you accept no guess, none is used.
+- Only tested: flagging what the expert retyped or added, using just the guesses that you accepted, and noticing a wrong key, which can be missed.
+
+**Different people never share a stand-in.**
+- Proved: names that are taken for different parties get different stand-ins, and each stand-in has one meaning in the key. No two parties have the same label.
+- Only tested: noticing that a name belongs to someone who isn't listed, and that two parties' stand-ins differ by more than ", spelling 2".
+
+**The days between two full dates are kept.**
+- Proved: every full date that's found is replaced, unless it's inside a hidden web address or what's taken for an email address.
+- Proved: all dates move back by one shift, which is at least 364 days and keeps every gap and weekday. A stand-in's day, month and year are those of the moved date.
+- Proved: a two-digit year is read as 1940 to 2039, and a full date is only written with one in those years.
+- Only tested: asking whether the day or the month is first, writing all three parts of a full date with nothing real between them, and hiding an email address that has a date in it.
+
+**A shared surname is never assigned silently.**
+- Proved: a name needs an answer if its words are in the names or other names of two listed people, as you typed them. It needn't be the surname of either.
+- Proved: so does a person's whole surname that's anywhere in an organization's names, and both are offered.
+- Proved: an answer only applies at the place in the text that it was given for, and there's no copy while any name needs one.
+- Only tested: whether the word or letter before a surname is part of the name, so that "D. Okafor" needs no answer. Ignoring case and accents, and asking about a plural such as "the Okafors". Telling which part of a name is the surname that an organization shares, and asking about a former or half surname that it shares. Keeping answers with their lines when you edit the text.
+
+**Within a case, a stand-in never changes its meaning.** This is about a key and the keys that it went on from. It doesn't cover a copy that was replaced, or going on twice from one key.
+- Proved: a key has the same shift as those before it, and all of their documents, parties, labels and stand-ins. A party has at most changed its role, and gained names or an address.
+- Proved: each stand-in means the same in every later key, so each of those restores an earlier, unedited copy byte for byte.
+- Proved: a spelling of a name gets the stand-in that it had before, if it means the same parties and their labels have never changed.
+- Proved: there's no copy of a document that itself says one of the case's stand-ins. The rules above hold for each document, with all of the case's parties.
+- Only tested: that a date gets the same stand-in again, as does a name whose party's label changed in an earlier document. That a detail keeps its number, which number a new party gets, and that kept words stay kept.
+
+**A role can change, and no other earlier label does.**
+- Proved: editing a party doesn't change any other earlier party's label, your saved answers, the kept words or the shift.
+- Proved: a party whose role is the same as in the last document has the same label. A label that one document gave a party is nobody else's in a later one.
+- Proved: the label that's chosen for a new role is that role, with at most a number, and has never been another party's. That's checked again each time it's used.
+- Proved: in the document where a party takes a label that it never had, all of its stand-ins in the copy have that label.
+- Only tested: that saving the form changes the role, and that you aren't asked again about names that you've answered. Which number the label gets, that later documents use it, and that going back to an old label brings back its stand-ins. That a case with no change of role gets the labels that it always did.
+
+**Answers don't carry over.**
+- Proved: a case's next document begins with no answers, and no choice of day or month first.
+- Proved: with Send it out again, only a name that begins where the key put one back is answered for you, and the answer is whoever that stand-in meant.
+- Only tested: working out where those places are in the finished text, and that each such name does get its answer.
+
+**A draft is taken for the right document.**
+- Proved: unless you choose one, a draft that restores byte for byte to one of the case's documents is taken for a document with that text.
+- Only tested: picking the document for any other draft, even one that has only lost its Windows line ends, and using that document's line ends and order of dates.
+
+A key is checked when it's opened, and refused if a stand-in has two meanings or is in one of its documents. Its case is only continued if each label is its party's role, and none is another party's, past or present. The compiler checks that the page's Stet code makes no requests and has no links or images to load (package.stet).
+
+To test the finding, six sets of tests build a document from parts whose meaning they know, and read the copy without the page's code. chronologies.tests draws dates in 14 forms, case_files.tests puts those among names, addresses and phone numbers, casts.tests draws the parties and how each was listed, web_pages.tests draws web addresses, still_showing.tests draws what has to be listed, and long_cases.tests draws three documents of one case, with and without changes of role.
 
 ## What to know before relying on it
 
