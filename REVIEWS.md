@@ -62,3 +62,55 @@ README.md or a claim allows each of these, or says nothing of it. None gets a qu
 - **Should these be listed?** `@mokafor`, `the sixteenth`, and the year of `the ninth of March two thousand and twenty-one` go out as written.
 - **Should a two-digit year that's read as the future be asked about?** `born on 25/07/38 and died on 25/07/21` is read as a birth in 2038.
 - **Should details that differ only in punctuation have their own numbers?** Two people's `j.smith@x.example` and `j_smith@x.example` are `[Email 1]` and `[Email 1, spelling 2]`.
+
+## 9 January 2027, second review, at f6272de
+
+The code is the same as in the review above, so its bugs are still open, and these are numbered on from them. Each bug and gap below was seen in the built page in Chromium. The shift is 60 weeks unless it says otherwise.
+
+I tried what that review hadn't: Undo after typing, the expert's own notes and dates in a draft, sending a draft out again, clinical figures, lists and wrapped lines, other encodings, control characters, and a key opened as a document. I also ran 10,000 random cases of up to two garbled documents through the rules, restoring each copy, editing it and sending it out again. Nothing panicked, and each unedited copy came back exactly and went out the same again. A case of 150 parties and 25 documents of 63 KB took under 2 s a step, though typing in it lagged by about 1 s a key.
+
+### Bugs, worst first
+
+**8. Clinical figures are hidden as a phone number, with no way to keep them.**
+- `She had morphine at 0800 1200 1600. Her creatinine was 0.8 0.9 1.4 2.6 3.1 that week.` goes out as `She had morphine at [Phone 1]. Her creatinine was [Phone 2] that week.`
+- `Visiting was 09.00-12.30 14.00-17.00.` goes out as `Visiting was [Phone 1]-17.00.`
+
+The figures should stay, or be asked about. They identify nobody, and are what a medical expert is asked to judge. There's no warning, and a detail can't be clicked on Review as a name can. README.md doesn't mention it.
+
+**9. One stray key and Undo lose the whole document.** Press Add another document, paste `Margaret Okafor was seen on 12 March 2021.`, and look at Review and Send, where there's nothing to answer. A minute later, go back to Parties, type one letter and press Undo. Just the letter should go, but the document is emptied. There's no Redo, and the browser's own undo doesn't bring it back, so any rewording that was done in the page since the paste is lost. The same happens in a first document whose parties were listed before the paste.
+
+**10. A month with a two-digit year is shifted as a day.** `It began in Oct-19, was found in Mar-20 and was removed in Jan-21.` goes out as `It began in [Aug-25], was found in [Jan-25] and was removed in [Nov-28].` That's how a spreadsheet writes months. They should be Aug-18, Jan-19 and Nov-19, or be asked about or listed. The expert reads that it was found before it began, and removed nearly four years later. Nothing is flagged, and README.md's rules for short dates don't have this form.
+
+**11. Someone unlisted gets a party's stand-in, in three more ways than bug 4.**
+
+| The Claimant | The document says | The copy says | But it asks about |
+|-|-|-|-|
+| Maria Souza | `Dr de Souza saw her.` | `Dr de [Claimant surname] saw her.` | |
+| Sara Rashid | `Dr al-Rashid saw her.` | `Dr al-[Claimant surname] saw her.` | `Dr Al-Rashid` |
+| Priya Patel | `Dr A. Patel saw her.` | `Dr A. [Claimant surname] saw her.` | `Dr B. Patel` |
+| Anna Smith | `seen by John`, a line break, `Smith` | `seen by John`, `[Claimant surname]` | `John Smith` on one line |
+
+The initials I and V do as A does. The first two rows have no warning at all, and the others only list "A" or "John". Each should be asked about, since SPEC.md says that different people never share a stand-in.
+
+**12. A listed party's name goes out, and isn't listed.** With the organization Next plc (Defendant), `She worked for Next plc. Next denied liability.` goes out as `She worked for [Defendant]. Next denied liability.`, with nothing under "Still showing" and no warning on Send. So does "Three" for Three UK Ltd. It should be asked about, as it is if "Next" is also typed as another name, or at least be listed. The expert learns who the defendant is.
+
+**13. Plain words in small letters go out as a party, unasked.** With the organization Home Care Services Ltd (Defendant), `She needs home care twice a day.` goes out as `She needs [Defendant short name] twice a day.` With the other name "the Trust", `She lost the trust of her son.` goes out as `She lost [Defendant alias] of her son.` Each should stay or be asked about. The sense is lost, and the first lets the expert guess the name. It's like bug 6, but here the text has no capital.
+
+**14. Three kinds of date that the expert adds are handled wrongly on Restore.**
+- The original has `9 March 2022`, and the draft adds `[Note: she should have been seen by 14 January 2021.]`. The whole note is flagged as "This isn't in the key, or in your original", but its date isn't called new, and 10 March 2022 isn't offered. Send it out again then shifts it to `[21 November 2019]`, without the warning that README.md promises.
+- With the same original, the draft adds `from 14 January to 20 January 2021`. The guesses are "9 March" and "16 March 2022", so 6 days become 7. The first should be 10 March. README.md says that a date with no year is exact when the other end of its period has one.
+- `September 2021` went out as `[July 2020]`, and the draft says `until 31 [July 2020]`. It's restored as `until 31 September 2021`, with no loose end, though `30 [July 2020]` is flagged. README.md says that a day that's added to a stand-in is flagged.
+
+### Gaps for the owner to decide
+
+README.md allows each of these, or says nothing of it.
+
+- **Should Send it out again say that it can give the shift away?** The expert adds `Signed 9 January 2027.`, which is rightly left as it is, and gets back `Signed [15 November 2025].` The difference is the shift, so they can work out every real date in the case. Any new date whose guess isn't accepted does this. The page only says that it will be "shifted again".
+- **Should "Leave it as written" last through Send it out again?** Correct bug 6 by leaving "Leeds", and send the unedited draft out again. `She lives in Leeds.` becomes `She lives in [Defendant short name].` unasked, which tells the expert the defendant's name.
+- **Should a list that has surnames first be asked about?** With Anna Smith (Claimant), Anna Jones (Nurse) and Tom Jones (Witness), the lines `Smith, Anna` and `Jones, Tom` go out as the one line `[Claimant surname], [Nurse], [Witness first name]`. Tom's shared surname goes unasked to someone who isn't in the list.
+- **Should an answer pass to another letter from the same template?** In a letter headed `Re: Margaret Okafor`, answer `Okafor has consented to their release.` as Margaret. Paste the same letter over it, headed `Re: Daniel Okafor`. It goes out unasked, with `[Claimant surname]` as the one who consented.
+- **Should a dose after a date be asked about?** `on 9 March 12.5 mg daily` goes out as `on [14 January 11].5 mg daily`, with no warning.
+- **Should these be listed?** The real date in `She fell on 25.3.21.4`, where the 4 is a footnote's number. The figures of the National Insurance number `QQ 12 34 56 C`, which stay once "QQ" is hidden, and of the passport number `123 456 789`. The "Page" of `Page helped her.`, when she isn't a party.
+- **Should two months ever go out as one?** With a shift of 63 weeks, `well in February 2021 and ill in March 2021` goes out as `well in [December 2019] and ill in [December 2019, spelling 2]`. About one shift in ten does that to some pair of months in 2021.
+- **Should an answer be able to name two of three people?** With a child Sam Okafor also listed, `Mr and Mrs Okafor` can only mean one of the three, or all of them.
+- **Should a text file that isn't UTF-8 be opened?** One in Windows-1252 with a "£" in it, or in UTF-16, is refused with "isn't a plain text file". Nothing is lost.
