@@ -190,3 +190,16 @@ test "a letter isn't listed beside anything but a hidden name, or if it's part o
   matter.answer(review.of(matter).items[0].span, :leave)
   expect listed(matter).is_empty()
 }
+
+fn firm_named(name: Str) -> Party { Party { id: 0, name, role: "Employer", kind: :organization } }
+
+test "a word of a party's name is listed, even where it opens a sentence" {
+  matter = matter_of(
+    "She worked for Next plc. Next denied liability. The next day she left.",
+    others: [firm_named("Next plc")],
+  )
+  expect sent(matter) == "She worked for [Employer]. Next denied liability. The next day she left."
+  expect listed(matter) == ["Next"]
+  expect listed(matter_of("Three denied liability.", others: [firm_named("Three UK Ltd")]))
+    == ["Three"]
+}
