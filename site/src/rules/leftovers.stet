@@ -11,6 +11,23 @@ import ./vocabulary
 // A phrase, and every place where it's left. `folded` is what those places have in common.
 pub data Leftover { key folded: Text, text: Text, spans: List<Span> }
 
+// Whether each capitalized word of a party's name is listed, unless it begins in a `covered` span.
+pub spec fn lists_every_name(
+  found: [Leftover],
+  prose: Prose,
+  covered: [Span],
+  parties: [Party],
+) -> Bool {
+  every at, word in prose.words {
+    if (any party in parties { name_scraps.gives_away(prose, at, party) })
+        and every span in covered { not span.start <= word.span.start < span.end } {
+      any leftover in found {
+        any span in leftover.spans { span.contains(word.span) }
+      }
+    }
+  }
+}
+
 // `covered` has the spans that are already dealt with. `shifted` has the dates among those, and
 // `names` has the names that are hidden. Phrases are listed as they first appear.
 pub fn find(
@@ -20,6 +37,8 @@ pub fn find(
   names: [Span] = [],
   parties: [Party] = [],
 ) -> List<Leftover> {
+  claim lists_every_name(result, prose, covered, parties)
+
   var is_free = List.filled(prose.text.size, true)
   for span in covered { is_free[span.start..span.end].fill(false) }
 

@@ -1,7 +1,27 @@
 // Finds what may be a party's name, or part of one, that no spelling of it has taken.
+import ./names
 import ./parties { Party }
-import ./prose { Prose, Span, fold }
+import ./prose { Prose, Span, fold, has_capital }
 import ./spellings
+
+// Whether this word has a capital, and is in one of this party's names.
+pub spec fn gives_away(prose: Prose, at: Int, party: Party) -> Bool {
+  has_capital(prose.words[at].text)
+    and not prose.is_possessive_ending(at)
+    and telling_words(party).has(prose.words[at].folded)
+}
+
+// The folded words of a party's names, less a person's title and five words that tell nothing.
+pub fn telling_words(party: Party) -> List<Text> {
+  ([party.name] + party.aliases).flat_map(written => {
+    name = Prose(written)
+    title = if party.kind == :person { names.read(written).title } else { "" }
+    List.filled_by(name.words.size, at => at)
+      .filter(at => not name.is_possessive_ending(at))
+      .map(at => name.words[at].folded)
+      .filter(word => word != title and word is not "the" | "a" | "an" | "and" | "of")
+  })
+}
 
 // The folded words in the names of each party that has several, both as typed and spelled out.
 pub fn words_of_each(parties: [Party]) -> List<List<Text>> {

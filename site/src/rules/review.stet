@@ -174,6 +174,14 @@ pub fn of(matter: Matter) -> Review {
     }
   }
 
+  // A capitalized word of a party's name is listed, unless it's part of something that was found.
+  claim leftovers.lists_every_name(
+    result.leftovers,
+    Prose(matter.document),
+    result.items.map(item => item.span),
+    matter.parties,
+  )
+
   // A name is replaced by the listed party's role, and every date is moved by the one shift.
   claim every item in result.items { says_its_label(item, result.cast, matter) }
 

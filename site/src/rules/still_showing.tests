@@ -203,3 +203,69 @@ test "a word of a party's name is listed, even where it opens a sentence" {
   expect listed(matter_of("Three denied liability.", others: [firm_named("Three UK Ltd")]))
     == ["Three"]
 }
+
+// Most of these would have a capital for some other reason.
+const firm_words: List<Text> = [
+  "Next", "Three", "For", "Court", "Friday", "Miss", "Day", "Until", "UK", "I", "J", "Élan", "Ltd",
+]
+
+// What comes before and after a word.
+const settings: List<(Text, Text)> = [
+  ("", " denied it. "), ("The ", " agreed. "), ("and so ", ", "), ("\n", "\n"), ("(", "'s van) "),
+  ("Mr ", " left. "), ("", " Leeds "), ("old_", "7.pdf "), ("the 9th ", " of March 2021 "),
+  ("9 ", " 12 March 2021 "), ("8 to ", " 12 March 2021 "),
+]
+
+type FirmName = List<u8> where 1 <= it.size <= 3
+
+// Whether this stretch of the document is asked about, listed, or replaced by other words.
+fn is_dealt_with(reviewed: review.Review, start: Int, word: Str) -> Bool {
+  end = start + word.size
+  reviewed.leftovers.any(left => left.spans.any(span => span.start <= start and end <= span.end))
+    or reviewed.items.any(
+      item => item.span.start <= start
+        and end <= item.span.end
+        and (item.is_open() or item.stand_in is some(stand_in) and not stand_in.contains(word))
+    )
+}
+
+test "no capitalized word of any party's name goes out unseen, wherever it is" (
+  picks: FirmName,
+  kind: parties.Kind,
+  is_other_name: Bool,
+  uses: List<(u8, u8, Bool)>,
+) {
+  words = picks.map(pick => firm_words[Int(pick) % firm_words.size])
+  name = "Acme {words.join(" ")} Mori"
+  party = Party {
+    id: 0,
+    name: if is_other_name { "Zed" } else { name },
+    role: "Other",
+    kind,
+    aliases: if is_other_name { [name] } else { [] },
+  }
+
+  var document = "", places = List<(Int, Text)>()
+  for (which, setting, is_shouted) in uses {
+    typed = words[Int(which) % words.size]
+    word = if is_shouted { typed.upper_ascii() } else { typed }
+    (before, after) = settings[Int(setting) % settings.size]
+    places.push((document.size + before.size, word))
+    document.add("{before}{word}{after}")
+  }
+
+  reviewed = review.of(matter_of(document, others: [party]))
+  for (start, word) in places {
+    expect (document, start, is_dealt_with(reviewed, start, word)) == (document, start, true)
+  }
+}
+
+test "small letters, five small words and a person's title aren't listed for being in a name" {
+  others: List<Party> = [
+    firm_named("The Bank of An And A Next Ltd"),
+    firm_named("Sainsbury's plc"),
+    Party { id: 0, name: "Dr Tom Reyes", role: "Surgeon" },
+  ]
+  document = "The next day came. A man saw Dr Reyes. An hour went. And then? Of course. Exhibit S."
+  expect listed(matter_of(document, others: others)).is_empty()
+}
