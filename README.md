@@ -52,7 +52,8 @@ Three limits apply to every rule below.
 **The copy hides what was found.**
 - Proved: each name, date and detail that was found is replaced by its stand-in, unless it's a name that you said to leave. Nothing else in the text changes.
 - Proved: a name's stand-in has only its parties' labels and the page's own words, such as "surname", or it's one that the case already has for that name. A label is the role that you typed, with at most a number. A detail's stand-in is its kind and a number.
-- Only tested: which of two overlapping finds is used, the list of what's still showing, and the warning that a role has a name in it.
+- Proved: each capitalized word of a party's names is part of something that was found, or is among the leftovers. That leaves out The, A, An, And, Of and a person's title.
+- Only tested: cutting a name into those words, listing one that a date's stand-in copies, and the rest of what's still showing. Which of two overlapping finds is used, and the warning that a role has a name in it.
 
 **Restoring an unedited copy gives the original exactly.**
 - Proved: the copy's key restores it byte for byte, for any document, parties and answers. The key reads back unchanged from its file's text.
@@ -119,6 +120,7 @@ To test the finding, six sets of tests build a document from parts whose meaning
 - **A first name or an introduced initial settles a shared surname.** "D. Okafor" goes to Daniel unasked after a title, a full stop, a comma or a word such as "by", so "a grade of D. Okafor appealed" is misread. So is a first name that only happens to come before the surname, as in "she told Margaret Okafor was late", or at the end of the line above.
 - **An organization shares a surname that's anywhere in its name or other names.** So beside Baker Jones LLP and Anna Jones, you're asked about "Jones" and "the Joneses", which are the firm's short name if you choose it, unless it's listed under that very word. That includes a former surname and half of a double-barrelled one. It has to be there as a word, so BakerJones LLP shares nothing, and a first or middle name doesn't count, such as the García of Ana García Ruiz.
 - **You're asked about a name that may be someone else's,** as in "John Daniel Okafor", "Mr Daniel", or "Mrs Daniel Okafor" beside a Mr Daniel Okafor, and about initials such as GP. A capitalized word that the page doesn't know, as in "Suddenly Daniel Okafor", is enough. With a shared surname, you're also asked about "met D. Okafor" and "in June Smith". A namesake with no such sign isn't noticed.
+- **A capitalized word of a party's name or other names is listed if it isn't hidden or asked about,** even where it opens a sentence, as the "Next" of Next plc may. That goes for whatever you've hidden too, so hiding "Leeds County Court" lists each "Court". The, A, An, And and Of aren't listed for this, and nor is the title that a person was listed with, such as the Dr of Dr Tomás Reyes. A word that a date's stand-in copies, as with "9th Day of March" beside an Anna Day, is listed, and has to be kept or reworded. A role goes out as you typed it, and is only warned of if it has a name that would be hidden.
 - **A lone capital beside a hidden name is listed,** as in "Okafor, M." and "M. and D. Okafor", and stays until you hide it. It has to be on the name's line, with only spaces, commas, full stops, "and" or "&" between, and "A" and "I" need a full stop after them. So the letters in "Okafor (M)" and "Margaret A Okafor" aren't listed, nor is the J of "Okafor, M. J." until the M is hidden, while the I of "Okafor and I." is. Hiding a letter hides it throughout, though for A or I you're asked about each place.
 - **A word that's two or more words of one party's names run together is listed,** in any order or case, as in @margaretokafor. It isn't hidden until you say so. It has to be made of those words alone, so mokafor and okaforfamily aren't listed, while an ordinary word that happens to be, such as "goodwill" beside a Will Good, is.
 - **A web address is hidden whole,** as `[Web address 1]`, with any name or date that's wholly inside it. Such a date says nothing about the order of the others. An address begins with http://, https:// or www., or is a dotted name that ends in .com, .org, .net, .gov, .edu or .uk, in any case. So bit.ly/okafor and x.com.au aren't addresses, and a slip such as "the total.Net pay" has one. It runs to the next white space, less the punctuation that closes it, which takes in a bracket of its own but not a slash. So the end of one that's broken across lines stays. A full date that runs out of it, as in "x.com/9 March 2021", is shifted, and the rest is hidden. An email address, and a party that's listed as Acme.com Ltd, keep their own stand-ins. The same address keeps its number, whatever its case or last slash, but www.x.com and x.com have two.

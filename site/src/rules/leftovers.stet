@@ -11,7 +11,7 @@ import ./vocabulary
 // A phrase, and every place where it's left. `folded` is what those places have in common.
 pub data Leftover { key folded: Text, text: Text, spans: List<Span> }
 
-// Whether each capitalized word of a party's name is listed, unless it begins in a `covered` span.
+// Whether each capitalized word of a party's name is listed, unless it overlaps a `covered` span.
 pub spec fn lists_every_name(
   found: [Leftover],
   prose: Prose,
@@ -20,7 +20,7 @@ pub spec fn lists_every_name(
 ) -> Bool {
   every at, word in prose.words {
     if (any party in parties { name_scraps.gives_away(prose, at, party) })
-        and every span in covered { not span.start <= word.span.start < span.end } {
+        and every span in covered { not span.overlaps(word.span) } {
       any leftover in found {
         any span in leftover.spans { span.contains(word.span) }
       }
@@ -28,8 +28,8 @@ pub spec fn lists_every_name(
   }
 }
 
-// `covered` has the spans that are already dealt with. `shifted` has the dates among those, and
-// `names` has the names that are hidden. Phrases are listed as they first appear.
+// `covered` has the spans that are already dealt with, in order. `shifted` has the dates among
+// those, and `names` has the names that are hidden. Phrases are listed as they first appear.
 pub fn find(
   prose: Prose,
   covered: [Span],
@@ -39,11 +39,42 @@ pub fn find(
 ) -> List<Leftover> {
   claim lists_every_name(result, prose, covered, parties)
 
+  phrases = worth_a_look(prose, covered, shifted, names, parties)
+
+  // Whatever else explains its capital, a word of a party's name may be that party.
+  named = name_scraps.name_words_in(prose, parties)
+  unlisted = named.filter(
+    span => (span.is_clear_of(covered) or is_copied_by_date(prose, span, shifted))
+      and not span.is_inside_any(phrases)
+  )
+  prove every word in named {
+    if every span in covered { not span.overlaps(word) } {
+      unlisted.has(word) or any span in phrases { span.contains(word) }
+    }
+  }
+
+  spans = (phrases + unlisted).sorted_by(span => span.start)
+  prove every word in named {
+    if every span in covered { not span.overlaps(word) } {
+      any span in spans { span.contains(word) }
+    }
+  }
+
+  by_phrase(prose, spans)
+}
+
+fn worth_a_look(
+  prose: Prose,
+  covered: [Span],
+  shifted: [WrittenDate],
+  names: [Span],
+  parties: [Party],
+) -> List<Span> {
   var is_free = List.filled(prose.text.size, true)
   for span in covered { is_free[span.start..span.end].fill(false) }
 
   name_words = name_scraps.words_of_each(parties)
-  var found = Map<Text, Leftover>(), done = 0
+  var spans = List<Span>(), done = 0
   for first, word in prose.words {
     if first < done or not is_free[word.span.start] or prose.is_possessive_ending(first) {
       continue
@@ -58,13 +89,33 @@ pub fn find(
       continue
     }
 
-    span = prose.span(first, done)
+    spans.push(prose.span(first, done))
+  }
+
+  spans
+}
+
+fn by_phrase(prose: Prose, spans: [Span]) -> List<Leftover> {
+  claim every span in spans {
+    any leftover in result { leftover.spans.has(span) }
+  }
+
+  var found = Map<Text, Leftover>()
+  for span in spans {
     text = squeeze(prose.at(span))
     found.get_or_insert(fold(text), Leftover { folded: fold(text), text, spans: [] }).spans
       .push(span)
   }
 
   found.values()
+}
+
+// As "Day" is by the stand-in for "9th Day of March". The dates are in order.
+fn is_copied_by_date(prose: Prose, word: Span, shifted: [WrittenDate]) -> Bool {
+  date = shifted.get(shifted.partition_point(it => it.span.end <= word.start)) else return false
+  text = prose.at(word)
+  date.span.contains(word)
+    and (date.links.any(link => link.contains(text)) or date.style.has(:text(" {text}")))
 }
 
 // The position after the last word of a phrase that begins at `first`, if it's worth a look.

@@ -6,17 +6,47 @@ import ./spellings
 
 // Whether this word has a capital, and is in one of this party's names.
 pub spec fn gives_away(prose: Prose, at: Int, party: Party) -> Bool {
+  opaque
+
   has_capital(prose.words[at].text)
     and not prose.is_possessive_ending(at)
     and telling_words(party).has(prose.words[at].folded)
 }
 
+// Each place where the text has a capitalized word of a party's name.
+pub fn name_words_in(prose: Prose, parties: [Party]) -> List<Span> {
+  claim every at, word in prose.words {
+    if any party in parties { gives_away(prose, at, party) } { result.has(word.span) }
+  }
+
+  telling = Set.of(parties.flat_map(telling_words))
+  prove every party in parties {
+    every word in telling_words(party) { telling.has(word) }
+  }
+
+  var spans = List<Span>()
+  for at, word in prose.words {
+    invariant every done in 0..at {
+      if any party in parties { gives_away(prose, done, party) } {
+        spans.has(prose.words[done].span)
+      }
+    }
+
+    if telling.has(word.folded) and has_capital(word.text) and not prose.is_possessive_ending(at) {
+      spans.push(word.span)
+    }
+  }
+
+  spans
+}
+
 // The folded words of a party's names, less a person's title and five words that tell nothing.
-pub fn telling_words(party: Party) -> List<Text> {
+fn telling_words(party: Party) -> List<Text> {
   ([party.name] + party.aliases).flat_map(written => {
     name = Prose(written)
     title = if party.kind == :person { names.read(written).title } else { "" }
-    List.filled_by(name.words.size, at => at)
+    List
+      .filled_by(name.words.size, at => at)
       .filter(at => not name.is_possessive_ending(at))
       .map(at => name.words[at].folded)
       .filter(word => word != title and word is not "the" | "a" | "an" | "and" | "of")

@@ -16,6 +16,12 @@ pub fn Span.is_clear_of(self, others: [Span]) -> Bool {
   not next.overlaps(self)
 }
 
+// The `others` are in order.
+pub fn Span.is_inside_any(self, others: [Span]) -> Bool {
+  next = others.get(others.partition_point(other => other.end <= @start)) else return false
+  next.contains(self)
+}
+
 // A run of letters or a run of digits, so "14th" is two words with nothing between them. `gap` is
 // whatever comes between it and the word before, as it looks and not as it was typed.
 pub data Word { span: Span, text: Text, folded: Text, gap: Text }

@@ -157,3 +157,10 @@ test "a firm is offered for a surname, a web address is hidden, and scraps are l
     "[Seller short name] was fined on 25/3. See [Web address 1], @[Detail] and [Buyer first name] A. [Buyer surname's] note.",
   ]
 }
+
+test "a party's name that a date's stand-in copies is listed, and the date is marked whole" {
+  tab = open_review("Signed this 9th Day of March 2021.", [("Anna Day", "Buyer")])
+  expect tab.texts(css(".phrase")) == ["Day"]
+  expect tab.texts(css(".original")) == ["Signed this 9th Day of March 2021."]
+  expect tab.texts(css(".original .date")) == ["9th Day of March 2021"]
+}

@@ -131,3 +131,30 @@ test "keeping a word doesn't lock the copy, but the case only goes on from a key
   tab.click("Review the disguise")
   expect tab.is_visible("1 to check") and tab.is_visible("Check Nurofen again")
 }
+
+test "a word of a party's name is warned of until it's kept or hidden" {
+  set_time_limit(120s)
+  tab = open_review("She worked for Next plc. Next denied liability.", [])
+  tab.click(role(:tab, "Parties"))
+  for button in ["Add a party", "Organization"] { tab.click(button) }
+  tab.type("Full name", "Next plc")
+  tab.type("Role", "Defendant")
+  for button in ["Save party", "Review the disguise"] { tab.click(button) }
+  expect tab.texts(css(".phrase")) == ["Next"] and tab.texts(css(".disguised mark")) == ["Next"]
+  tab.click("Get it ready to send")
+  expect tab.has_text(css(".alert"), "1 phrase that you haven't checked, such as “Next”")
+  tab.click("Check now")
+  tab.click("Keep Next")
+  tab.click("Get it ready to send")
+  expect tab.count(css(".alert")) == 0
+
+  tab.click("Undo")
+  tab.click("Check now")
+  tab.click("Hide Next")
+  tab.click("An organization")
+  choose(tab, "[Organization]")
+  tab.click("Get it ready to send")
+  expect tab.count(css(".alert")) == 0
+  expect tab.texts(css(".outgoing"))
+    == ["She worked for [Defendant]. [Organization] denied liability."]
+}
