@@ -242,3 +242,39 @@ test "random use of a case that has gone on breaks nothing, and its steps fit a 
   expect not tab.overflows_horizontally(css("html"))
   tab.run_random_steps(60)
 }
+
+test "the dates that the expert wrote are warned of, until each is gone from the document" {
+  set_time_limit(120s)
+  first = begin(none, "Margaret Okafor fell on 9 March 2021.", [("Margaret Okafor", "Claimant")])
+  (note, signed) = (" [Note: checked 4 January 2027.]", " Signed 9 January 2027.")
+  draft = "[Claimant] fell on [14 January 2020]. She came back on 22 January 2020."
+  tab = open_restore(key_of(first))
+  tab.type(css("textarea"), "{draft}{note}{signed}")
+  tab.click("Change it to “17 March 2021”")
+  both = "The expert wrote “4 January 2027” and “9 January 2027”, which will be shifted again. Sending those dates lets the expert work out every real date, so take them out."
+  expect tab.texts(css("[aria-label=Result] .expert-dates")) == [both]
+
+  tab.click("Send it out again")
+  for _ in 0..2 {
+    tab.click(role(:tab, "Send"))
+    expect tab.texts(css(".expert-dates")) == [both]
+    tab.reload()
+  }
+
+  kept = "Margaret Okafor fell on 9 March 2021. She came back on 17 March 2021."
+  tab.type(css("textarea"), "{kept}{signed}")
+  tab.click(role(:tab, "Send"))
+  expect tab.texts(css(".expert-dates")) == [
+    "The expert wrote “9 January 2027”, which will be shifted again. Sending that date lets the expert work out every real date, so take it out.",
+  ]
+  tab.click("Save the key")
+  tab.click("Copy the disguised text")
+  expect (tab.copied() else "").ends_with("Signed [15 November 2025].")
+
+  tab.click(role(:tab, "Parties"))
+  tab.type(css("textarea"), kept)
+  tab.click(role(:tab, "Send"))
+  expect tab.count(css(".expert-dates")) == 0
+  expect tab.texts(css(".outgoing"))
+    == ["[Claimant] fell on [14 January 2020]. She came back on [22 January 2020]."]
+}
