@@ -6,6 +6,7 @@ import ../desk
 import ../keyring
 import ../returned
 import ../rules/cases
+import ../rules/expert_dates
 import ../rules/key_file { KeyFile }
 import ../rules/restoration { Restoration }
 import ../rules/sample
@@ -148,9 +149,7 @@ view Outcome(restored: Restoration, file: KeyFile, finished: Str) {
         {case_panel.why_not_continued(file)}
       } else {
         "That makes it the case's next document. Always go on from the newest key."
-        if restored.loose_ends.any(
-          end => end.guess is :new_date(_) and not returned.accepted.has(end.text)
-        ) {
+        if not expert_dates.in_draft(restored, file, returned.accepted).is_empty() {
           " A new date that you haven't changed will be taken as real, and shifted again."
         }
       }

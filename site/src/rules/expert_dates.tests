@@ -1,0 +1,100 @@
+import json
+import time { Date }
+import ./cases { begin, copy_of, key_of }
+import ./dates { Order }
+import ./helpers { Day, Form, written }
+
+// Its copy is "[Claimant] fell on [14 January 2020], and left on [15 January]."
+fn first_key() -> KeyFile {
+  document = "Margaret Okafor fell on 9 March 2021, and left on 10 March."
+  key_of(begin(none, document, [("Margaret Okafor", "Claimant")]))
+}
+
+// What Restore warns of, and the next document as it's read back after a reload.
+fn sent_again(draft: Str, accepted: [Text] = []) -> (List<Text>, Matter) {
+  file = first_key()
+  restored = restoration.of_pasted(draft, file)
+  next = cases.send_again(file, restored, accepted) else panic("the key can't be continued")
+  (in_draft(restored, file, accepted), json.decode<Matter>(json.encode(next)))
+}
+
+fn warned_of(next: Matter) -> List<Text> { still_in(next, review.of(next)) }
+
+// A guess is only offered for a date that has no other words in its brackets.
+table Setting | before: Str                  | after: Str | has_guess: Bool {
+  bare        | "Signed "                    | "."        | true
+  bracketed   | "Due ["                      | "]."       | true
+  note        | "[Note: checked "            | ".]"       | false
+  nested      | "[Note: [Claimant] rang on " | ".]"       | true
+}
+
+data Addition { day: Day, form: Form, setting: Setting, is_accepted: Bool, is_deleted: Bool }
+
+test "each date that the expert wrote is warned of until it's gone, and no other date is" (
+  additions: List<Addition>,
+  order: Order,
+) {
+  // No two are on one day, and none is on a day of the case, whether real or shifted.
+  var days: List<Int> = [18_275, 18_695], lines = List<(Addition, Text)>()
+  for added in additions {
+    if days.any(day => (day - added.day).abs() is 0 | 420) { continue }
+    days.push(added.day)
+    lines.push((added, written(Date.from_day_number(added.day), added.form, :day_first)))
+  }
+
+  draft = "[Claimant] fell on [14 January 2020].\n"
+    + lines.map(((added, date)) => "{added.setting.before}{date}{added.setting.after}\n").join("")
+  accepted = lines
+    .filter(((added, _)) => added.is_accepted and added.setting.has_guess)
+    .map(((added, date)) => if added.setting == :bracketed { "[{date}]" } else { date })
+  own = lines.filter(((added, _)) => not (added.is_accepted and added.setting.has_guess))
+
+  (on_restore, opened) = sent_again(draft, accepted: accepted)
+  var next = opened
+  next.order = order
+  expect on_restore == own.map(line => line.1) and warned_of(next) == on_restore
+  expect copy_of(next) is not none
+
+  kept = next.document.lines()[1..].map(line => "{line}")
+  next.set_document(
+    List.filled_by(lines.size, i => if lines[i].0.is_deleted { "" } else { kept[i] }).join("\n")
+  )
+  expect warned_of(next) == own.filter(line => not line.0.is_deleted).map(line => line.1)
+}
+
+test "a retyped stand-in, part of a date and a date that's built on a stand-in are warned of" {
+  for (draft, expected) in [
+    ("She fell on 14 January 2020.", "14 January 2020"),
+    ("Review on 3 February.", "3 February"),
+    ("Review on 3 May\n2020.", "3 May 2020"),
+    ("Review in February 2020.", "February 2020"),
+    ("She left on [15 January] 2020.", "10 March 2020"),
+    ("She fell on 2 and [14 January 2020].", "2 and 9 March 2021"),
+  ] {
+    (on_restore, next) = sent_again(draft)
+    expect on_restore == [expected] and warned_of(next) == [expected]
+  }
+}
+
+test "a date that was put back, or that goes out in a hidden address, isn't warned of" {
+  draft = each(
+    "[Claimant] fell on [14 January 2020], and left on [15 January].",
+    "From [14 January 2020] to [15 January], see x.com/2027/01/09/a.",
+  )
+  (on_restore, next) = sent_again(draft)
+  expect on_restore.is_empty() and warned_of(next).is_empty()
+}
+
+test "the warning follows a date that's moved or retyped, and not one that only looks like it" {
+  var next = sent_again("Signed 4 January 2027, or 2 and [14 January 2020].").1
+  for (document, expected) in [
+    ("", ""),
+    ("Another text, of 4 January 2027 and 4 January 2027.", "4 January 2027"),
+    ("Signed 4th Jan 27.", "4th Jan 27"),
+    ("Signed 4-5 January 2027.", "4-5 January 2027"),
+    ("Signed 14 January 2027, or 9 March 2021.", ""),
+  ] {
+    next.set_document(document)
+    expect warned_of(next).join("; ") == expected
+  }
+}
