@@ -26,7 +26,8 @@ A case's next document keeps its shift, parties, stand-ins and kept words. Begin
 - **`[Address 1]` becomes `[Witness address]` once it's known whose it is.** Both restore.
 - **The same spelling with the same meaning keeps its stand-in,** unless its party's label changes, and a detail keeps its number. A new stand-in is never one that an earlier document used or says. A document that says one of the case's stand-ins has no copy until it's reworded. Those include each party's name and surname, even if no copy has had them. A date gets another stand-in if it's read in the other order, or if it has no year and is beside dates of another.
 - **Answers and the order of figures don't carry over,** and a surname is shared among all of the case's parties. In Send it out again, a name that would be asked about is answered if the key has just put it back, for whoever its stand-in meant, and an "'s" after the stand-in makes no difference. A name from an accepted guess is asked about. So is one that only becomes shared when you then add a party, and one that would now be read as someone else.
-- **Loose ends go out again as they're written.** So a new date whose guess you haven't accepted is shifted a second time, and the page says so.
+- **Loose ends go out again as they're written.** So a date that the expert wrote, and whose guess you haven't accepted, is shifted, which lets them work out every real date. Each is named in a warning beside Send it out again, and on Send for the new document. That includes one in their own brackets, a stand-in that they retyped, and a date that they built on a stand-in, as in "2 and [14 January 2020]". It doesn't lock the copy.
+- **That warning lasts while the document has the date,** through a reload and any edit. A full date that's all theirs is recognized in any form, even where it's a real date of the case too. Any other is only recognized as they wrote it.
 - **The newest key restores a draft of any document, or of several.** It's taken for the one with the most wording in common, or the latest on a tie, and you can choose another. Wording is counted in runs of three words, and then in words, but an unedited copy is always taken for a document that it restores to. That one is used for "What changed", the line ends and the order of a new date. You're only warned of a wrong key if the draft fits none of them, even taken together. What any of the documents said, such as "[sic]" or a bare year, isn't a loose end.
 - **Each copy's figures are in its own order,** which its note gives. So a draft that mixes paragraphs may have both orders.
 
@@ -99,6 +100,10 @@ Three limits apply to every rule below.
 - Proved: with Send it out again, only a name that begins where the key put one back is answered for you, and the answer is whoever that stand-in meant.
 - Only tested: working out where those places are in the finished text, and that each such name does get its answer.
 
+**You're warned before the expert's own dates go back to them.**
+- Proved: editing the document never loses the record of those dates. The ones picked for Send's warning are just those that are still found in the document.
+- Only tested: telling which dates in a draft the expert wrote, and keeping that record through a reload.
+
 **A draft is taken for the right document.**
 - Proved: unless you choose one, a draft that restores byte for byte to one of the case's documents is taken for a document with that text.
 - Only tested: picking the document for any other draft, even one that has only lost its Windows line ends, and using that document's line ends and order of dates.
@@ -144,7 +149,7 @@ Each of these rules is a guess at times, so compare the copy with the original. 
 
 ## The code
 
-- site/src/rules has the rules, with no vars or views. review.stet runs the pipeline and has the main claims. key.stet, key_proofs.stet and disguise.stet have the round trip, restoration.stet handles a returned draft, and cases.stet goes from one document to the next. stand_ins.stet keeps the parties' labels, past and present, and label_changes.stet says which have just changed. mentions.stet, dates.stet, details.stet and web_addresses.stet do the finding, and findings.stet settles their overlaps. leftovers.stet, date_scraps.stet and name_scraps.stet list what's still showing.
+- site/src/rules has the rules, with no vars or views. review.stet runs the pipeline and has the main claims. key.stet, key_proofs.stet and disguise.stet have the round trip, restoration.stet handles a returned draft, cases.stet goes from one document to the next, and expert_dates.stet follows the dates that the expert wrote. stand_ins.stet keeps the parties' labels, past and present, and label_changes.stet says which have just changed. mentions.stet, dates.stet, details.stet and web_addresses.stet do the finding, and findings.stet settles their overlaps. leftovers.stet, date_scraps.stet and name_scraps.stet list what's still showing.
 - desk.stet, keyring.stet, returned.stet and steps.stet in site/src have the page's state, and site/src/views draws it.
 - `stet prove --thorough` and `stet test --thorough --scripts` check it all. Some of the tests need Chromium.
 

@@ -1,5 +1,6 @@
 // A case is the documents that go out one after another, with one shift and one set of stand-ins.
 import ./answers { Answered }
+import ./expert_dates
 import ./key { Entry }
 import ./key_file { Carried, KeyFile }
 import ./key_proofs
@@ -123,6 +124,7 @@ pub fn send_again(file: KeyFile, restored: Restoration, accepted: [Text]) -> Mat
 
   var next = try matter.following(file)
   next.set_document(restored.finish(accepted))
+  next.expert_dates = expert_dates.in_draft(restored, file, accepted)
   (prose, put_back) = (Prose(next.document), restored.put_back_once_finished(accepted))
   for item in review.of(next).items {
     invariant are_put_back(next.answers, put_back)

@@ -1,15 +1,55 @@
 // A date that the expert wrote gives away the shift if it goes back to them shifted.
+import json { Json }
+import time { Date }
+import ./findings
 import ./key_file { KeyFile }
-import ./matter { Matter }
+import ./loose_ends
+import ./prose { Prose, squeeze }
 import ./restoration { Restoration }
-import ./review { Review }
+import ./review { Item }
 
-// The dates that the expert wrote in a draft, as they're written once it's finished.
-pub fn in_draft(restored: Restoration, _file: KeyFile, accepted: [Text]) -> List<Text> {
-  restored.loose_ends
-    .filter(end => end.guess is :new_date(_) and not accepted.has(end.text))
-    .map(end => end.text)
+// `days` lets it be recognized in another form. It's empty unless the expert wrote a whole, full
+// date, since a part of one may be a real date's too.
+pub data ExpertDate { text: Text, days: List<Date> }
+pub ExpertDate is Json
+
+// The dates in a finished draft that would be shifted, and that the expert wrote all or part of.
+// One whose guess is accepted is on the real calendar, so it isn't among them.
+pub fn in_draft(restored: Restoration, file: KeyFile, accepted: [Text]) -> List<ExpertDate> {
+  if restored.is_unedited() { return [] }
+  prose = Prose(restored.finish(accepted))
+  real = restored.real_once_finished(accepted)
+  var found = List<ExpertDate>()
+  for finding in findings.find(prose, file.carried?.parties else [], restored.original.order) {
+    date = finding.date() else continue
+    is_whole = date.span.is_clear_of(real)
+    if is_whole or not loose_ends.added_to_stand_ins(prose, date.span, real, file).is_empty() {
+      days = if is_whole and date.precision == :full { date.days } else { [] }
+      found.push(ExpertDate { text: squeeze(prose.at(date.span)), days })
+    }
+  }
+
+  found
 }
 
-// Those that the open document still has.
-pub fn still_in(_matter: Matter, _reviewed: Review) -> List<Text> { [] }
+// Whether this item is that date, as the expert wrote it or with one of its days.
+fn repeats(item: Item, written: ExpertDate) -> Bool {
+  item.subject is :date(date)
+    and (squeeze(item.text) == written.text
+      or (date.precision == :full and date.days.any(day => written.days.has(day))))
+}
+
+// The expert's dates that are among a document's items, as that now writes them.
+pub fn still_in(items: [Item], written: [ExpertDate]) -> List<Text> {
+  claim every item in items {
+    if any date in written { repeats(item, date) } { result.has(squeeze(item.text)) }
+  }
+
+  claim every text in result {
+    any item in items {
+      text == squeeze(item.text) and any date in written { repeats(item, date) }
+    }
+  }
+
+  items.filter(item => written.any(date => repeats(item, date))).map(item => squeeze(item.text))
+}

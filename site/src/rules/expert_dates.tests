@@ -3,6 +3,7 @@ import time { Date }
 import ./cases { begin, copy_of, key_of }
 import ./dates { Order }
 import ./helpers { Day, Form, written }
+import ./matter { Matter }
 
 // Its copy is "[Claimant] fell on [14 January 2020], and left on [15 January]."
 fn first_key() -> KeyFile {
@@ -15,10 +16,13 @@ fn sent_again(draft: Str, accepted: [Text] = []) -> (List<Text>, Matter) {
   file = first_key()
   restored = restoration.of_pasted(draft, file)
   next = cases.send_again(file, restored, accepted) else panic("the key can't be continued")
-  (in_draft(restored, file, accepted), json.decode<Matter>(json.encode(next)))
+  on_restore = in_draft(restored, file, accepted).map(date => date.text)
+  (on_restore, json.decode<Matter>(json.encode(next)))
 }
 
-fn warned_of(next: Matter) -> List<Text> { still_in(next, review.of(next)) }
+fn warned_of(next: Matter) -> List<Text> {
+  Set.of(still_in(review.of(next).items, next.expert_dates)).keys()
+}
 
 // A guess is only offered for a date that has no other words in its brackets.
 table Setting | before: Str                  | after: Str | has_guess: Bool {

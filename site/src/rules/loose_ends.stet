@@ -80,7 +80,7 @@ fn dates_never_hidden(originals: [Original], hidden: Set<Text>) -> Set<Text> {
 
 // "[14 January] 2020" is restored as "9 March 2020", whose year is still on the shifted calendar.
 // Returns the editor's own stretches of such a date.
-fn added_to_stand_ins(prose: Prose, date: Span, settled: [Span], file: KeyFile) -> List<Span> {
+pub fn added_to_stand_ins(prose: Prose, date: Span, settled: [Span], file: KeyFile) -> List<Span> {
   if file.key.was_said(prose.at(date)) { return [] }
   var added = List<Span>(), is_running = false
   for at in prose.words_before(date.start)..prose.words_before(date.end) {

@@ -2,6 +2,7 @@
 import json { Json }
 import ./answers { Answer, Answered }
 import ./dates { Order }
+import ./expert_dates { ExpertDate }
 import ./key { Entry, Key }
 import ./key_file { KeyFile }
 import ./parties { Party }
@@ -13,6 +14,7 @@ import ./stand_ins { Cast }
 // `earlier` is the key that it goes on from, unless it's the first document of its case.
 // `new_labels` has the label of each earlier party whose role this document changes, by its id.
 // It's chosen when the role is, so that a later change can't take it away.
+// `expert_dates` has the dates that the expert wrote, if it began as their draft.
 pub type Matter {
   pub readonly document: Text = "",
   pub readonly parties: List<Party> = [],
@@ -22,6 +24,7 @@ pub type Matter {
   pub readonly shift: Shift,
   pub readonly earlier: KeyFile? = none,
   pub readonly new_labels: Map<Int, Text> = Map(),
+  pub expert_dates: List<ExpertDate> = [],
   next_id: Int = 1,
 }
   // An id is never used twice, so an old answer can't come to mean someone new.
@@ -105,6 +108,9 @@ pub fn Matter.set_shift(edit self, shift: Shift) {
 }
 
 pub fn Matter.set_document(edit self, document: Str) {
+  // The expert knows their own dates, whatever text those are cut from or pasted into.
+  claim @expert_dates == old @expert_dates
+
   // What was decided about one document mustn't be taken for granted in the next.
   if not is_edit_of(@document, document) {
     (@order, @kept, @answers) = (none, @earlier?.carried?.kept else [], [])

@@ -129,13 +129,28 @@ pub fn Restoration.put_back_once_finished(self, accepted: [Text]) -> List<(Span,
   })
 }
 
+// The spans of the finished document that the key or an accepted guess has filled in, in order.
+pub fn Restoration.real_once_finished(self, accepted: [Text]) -> List<Span> {
+  var spans = @put_back_once_finished(accepted).map(((span, _)) => span), growth = 0
+  if @is_unedited() { return spans }
+  for end in @loose_ends {
+    if not accepted.has(end.text) { continue }
+    real = end.suggestion() else continue
+    start = end.span.start + growth
+    if not real.is_empty() { spans.push(Span { start, end: start + real.size }) }
+    growth += real.size - end.text.size
+  }
+
+  spans.sorted_by(span => span.start)
+}
+
 // The position of each byte that isn't part of a line's end.
 fn places_within_lines(text: Str) -> List<Int> {
   List.filled_by(text.size, at => at).filter(at => text[at] is not '\r' | '\n')
 }
 
 // Pasting or saving a copy may change its line ends, which is no edit.
-fn Restoration.is_unedited(self) -> Bool { with_newlines(@text) == with_newlines(@original.text) }
+pub fn Restoration.is_unedited(self) -> Bool { with_newlines(@text) == with_newlines(@original.text) }
 
 fn with_newlines(text: Str) -> Text { text.replace("\r\n", "\n").replace("\r", "\n") }
 

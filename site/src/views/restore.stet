@@ -13,6 +13,7 @@ import ../rules/sample
 import ../steps
 import ./case_panel
 import ./copying
+import ./expert_warning { ExpertWarning }
 import ./loose_end_list { LooseEndList }
 import ./restored_sheet { RestoredSheet }
 import ./text_file { Paper }
@@ -144,14 +145,16 @@ view Outcome(restored: Restoration, file: KeyFile, finished: Str) {
     <button disabled={file.cast() is none} on.click={send_again()}>
       <Icon name={icons.repeat}/>"Send it out again"
     </button>
+    if file.cast() is not none {
+      <ExpertWarning
+        dates={expert_dates.in_draft(restored, file, returned.accepted).map(date => date.text)}
+      />
+    }
     <small class="muted">
       if file.cast() is none {
         {case_panel.why_not_continued(file)}
       } else {
         "That makes it the case's next document. Always go on from the newest key."
-        if not expert_dates.in_draft(restored, file, returned.accepted).is_empty() {
-          " A new date that you haven't changed will be taken as real, and shifted again."
-        }
       }
     </small>
   </section>

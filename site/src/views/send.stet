@@ -5,11 +5,13 @@ import ../desk
 import ../keyring
 import ../rules/cases
 import ../rules/disguise { Disguise }
+import ../rules/expert_dates
 import ../rules/key_file { KeyFile }
 import ../rules/matter
 import ../steps
 import ./clashes { Clashes }
 import ./copying
+import ./expert_warning { ExpertWarning }
 import ./key_table { KeyTable }
 import ./notices { Blocked, GoTo, NoDocument }
 
@@ -62,6 +64,7 @@ view Handover(outgoing: Disguise, file: KeyFile) {
 }
 
 view Warnings() {
+  <ExpertWarning dates={expert_dates.still_in(desk.reviewed.items, desk.current.expert_dates)}/>
   if not desk.unchecked.is_empty() {
     <p class="alert warning">
       <span>
