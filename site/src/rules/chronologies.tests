@@ -527,3 +527,29 @@ test "any jumble of figures is restored exactly, with no loose ends" (
   restored = restoration.of(outgoing.text, file)
   expect restored.text == document and restored.loose_ends.is_empty()
 }
+
+test "days are read the same with weekdays among them" {
+  expect sent("She was off work from Monday 8 to Friday 12 March 2021.")
+    == "She was off work from Monday [13 January 2020 to Friday 17 January 2020]."
+  expect sent("Mon 8th - Fri 12th March 2021") == "Mon [13th January 2020 - Fri 17th January 2020]"
+  expect sent("Mon 22-Thu 25/03/2021") == "Mon [27/01/2020 - Thu 30/01/2020]"
+  expect sent("Monday 28 December to Sunday 3 January 2021")
+    == "Monday [4 November] to Sunday [10 November 2019]"
+
+  document = "from Monday 29 to Friday 2 April 2021"
+  expect sent(document) == "from Monday 29 to Friday [7 February 2020]"
+  expect still_showing(document) == ["29"]
+}
+
+test "a day's ending may have come loose from it" {
+  for day in ["9 th ", "9\nth\n", "9\r\nth "] {
+    expect sent("She fell on {day}March 2021 and was seen on 12 March 2021.")
+      == "She fell on [14th January 2020] and was seen on [17 January 2020]."
+  }
+}
+
+test "each day of a list that isn't shifted is listed" {
+  document = "She was seen on 8, 9, 10 March 2021."
+  expect sent(document) == "She was seen on 8, 9, [15 January 2020]."
+  expect still_showing(document) == ["8", "9"]
+}
