@@ -1,13 +1,15 @@
 // Finds what may be a real date, or part of one, that no rule for reading dates has taken.
 import ./bare_years
 import ./dates { WrittenDate }
+import ./day_lists
 import ./day_of_month
 import ./named_dates
 import ./numeric_dates
 import ./prose { Prose, Span }
 
-// The position after the last word of a scrap that begins at `first`. The dates are in order.
-pub fn end_of(prose: Prose, first: Int, shifted: [WrittenDate]) -> Int? {
+// The position after the last word of a scrap that begins at `first`. `days` has those that a range
+// or list has left unshifted. They and the dates are in order.
+pub fn end_of(prose: Prose, first: Int, shifted: [WrittenDate], days: [Span]) -> Int? {
   if numeric_dates.is_day_and_month(prose, first) { return first + 2 }
 
   // A date has taken the 25 of "15 Mar 25/3".
@@ -15,23 +17,25 @@ pub fn end_of(prose: Prose, first: Int, shifted: [WrittenDate]) -> Int? {
 
   next = shifted.partition_point(date => date.span.start < prose.words[first].span.start)
   if shifted.get(next - 1) is some(date) and trails(prose, first, date) { return first + 1 }
-  if shifted.get(next) is some(date) and leading_day_end(prose, first, date) is some(end) {
-    return end
-  }
+  if numeric_dates.is_unread_date(prose, first) { return first + 3 }
+  if unread_named_end(prose, first) is some(end) { return end }
 
-  if numeric_dates.is_unread_date(prose, first) {
-    first + 3
-  } else {
-    unread_named_end(prose, first)
-  }
+  day = try day_of_month.read(prose, first)
+  is_ordinal_number = day.is_ordinal and prose.is_number(first)
+  if is_ordinal_number or prose.words[first].span.is_inside_any(days) { day.end } else { none }
 }
 
-// A date's span, along with any scrap on either side of it.
-pub fn around(prose: Prose, date: WrittenDate) -> Span {
+// A date's span, along with any scrap on either side of it. `days` is as for `end_of`.
+pub fn around(prose: Prose, date: WrittenDate, days: [Span]) -> Span {
   (first, end) = (prose.words_before(date.span.start), prose.words_before(date.span.end))
-  start = [first - 3, first - 2, first - 1].first_where(
-    at => leading_day_end(prose, at, date) is not none
-  ) else first
+  var start = first
+  if days.get(days.partition_point(day => day.end <= date.span.start) - 1) is some(day) {
+    after = prose.words_before(day.end)
+    if after == first or day_lists.link_end(prose, after) == first {
+      start = prose.words_before(day.start)
+    }
+  }
+
   prose.span(start, if trails(prose, end, date) { end + 1 } else { end })
 }
 
@@ -45,22 +49,6 @@ fn may_be_year(prose: Prose, at: Int) -> Bool {
     and prose.words[at].text.size <= 2
     and not prose.words[at].starts_line()
     and not bare_years.begins_time(prose, at)
-}
-
-// As in "22 to 25/03/2021" and "9. March 2021", but not in "10:15 to 25/03/2021" or "1. 9 March".
-fn leading_day_end(prose: Prose, at: Int, date: WrittenDate) -> Int? {
-  day = try day_of_month.read(prose, at)
-  date_at = prose.words_before(date.span.start)
-  opening = prose.words[date_at]
-  if opening.starts_line() or bare_years.begins_time(prose, at - 1) { return none }
-  is_joined = if date_at == day.end {
-    opening.mark() is "-" | "–" | "—" | "/" | "," | "&"
-      or (date.precision != :full and named_dates.is_month(prose, date_at))
-  } else {
-    date_at == day.end + 1 and named_dates.is_link(prose, day.end)
-  }
-
-  if is_joined { day.end } else { none }
 }
 
 // A day and a month's name in either order, with any year, as in "9 march" and "Mar–9–21".

@@ -67,7 +67,7 @@ pub fn with_full_year(style: [Part]) -> List<Part> {
   })
 }
 
-table ordinal_suffix(day: Int) -> Str {
+pub table ordinal_suffix(day: Int) -> Str {
   1 or 21 or 31 => "st"
   2 or 22       => "nd"
   3 or 23       => "rd"

@@ -5,8 +5,9 @@ import ./bare_years
 import ./date_style { Part }
 import ./named_dates
 import ./numeric_dates
-import ./prose { Prose, Span }
+import ./prose { Prose, Span, squeeze }
 import ./shift
+import ./weekdays
 
 // Which comes first in a date such as 03/04/2021.
 pub type Order = day_first | month_first
@@ -27,6 +28,14 @@ pub data WrittenDate {
 // Whether this is written as 03/04/2021 is, which a reader has to know the order of.
 pub fn WrittenDate.depends_on_order(self) -> Bool {
   @style.any(part => part is :month_number(_)) and @style[0] is not :year(_)
+}
+
+// What's between two days, spaced to go between two whole dates.
+pub fn link_as_written(between: Str) -> Text {
+  var spaced: Text = between
+  for dash in ["-", "–", "—"] { spaced = spaced.replace(dash, " {dash} ") }
+  link = squeeze(spaced)
+  if link.starts_with(",") { "{link} " } else { " {link} " }
 }
 
 // Writes this date as it would be if each day were `move(day)`. Each gets its own month and year,
@@ -152,12 +161,14 @@ fn likely_year(prose: Prose, date: WrittenDate, full: [WrittenDate]) -> Int? {
   full.min_by(other => (other.span.start - date.span.start).abs())?.days[0].year
 }
 
-// Whether just a dash, or a word such as "to", comes between two dates.
+// Whether just a dash, or a word such as "to", comes between two dates and their weekdays.
 fn make_period(prose: Prose, first: Span, second: Span) -> Bool {
-  (after, at) = (prose.words_before(first.end), prose.words_before(second.start))
-  if after == at { return prose.words[at].mark() is "-" | "–" | "—" }
+  at = prose.words_before(second.start)
+  (after, word) = weekdays.skip(prose, prose.words_before(first.end)) else return false
+  if after == at { return word.mark() is "-" | "–" | "—" }
+  (next, article) = weekdays.skip(prose, after + 1) else return false
   named_dates.is_link(prose, after)
-    and (at == after + 1 or (at == after + 2 and prose.is_one_of(after + 1, ["the"])))
+    and (next == at or (article.folded == "the" and weekdays.skip(prose, next + 1)?.0 == at))
 }
 
 // The year that these last two digits are taken for.

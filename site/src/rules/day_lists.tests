@@ -104,8 +104,10 @@ test "any range or list is read the same with weekdays, or with endings that hav
   entries: Entries,
   frame: Frame,
 ) {
-  // With no weekdays, 8–9–10 is a date in figures.
-  if entries.count(entry => entry.joiner == :bare_dash) > 1 { return }
+  // With no weekdays, 8–9–10 and 8 - 9 - 10 are dates in figures, and not lists.
+  for dash in [Joiner.dash, :bare_dash] {
+    if entries.count(entry => entry.joiner == dash) > 1 { return }
+  }
 
   // Only a full date is followed onto the next line.
   if entries.last()?.figure == :own_line and frame is :no_year | :small { return }

@@ -1,4 +1,6 @@
 // Reads the day in a date that names its month: "9", "9th" or "twenty-ninth".
+import ./date_style
+import ./named_dates
 import ./prose { Prose }
 
 // `end` is the position after its last word.
@@ -19,9 +21,20 @@ fn in_figures(prose: Prose, at: Int) -> Day? {
   digits = prose.words[at].text
   number = try digits.to_int()
   if digits.size > 2 or not 1 <= number <= 31 { return none }
-  is_ordinal =
-    prose.is_one_of(at + 1, ["st", "nd", "rd", "th"]) and prose.words[at + 1].gap.is_empty()
+  is_ordinal = is_ending(prose, at + 1, number)
   Day { number, end: if is_ordinal { at + 2 } else { at + 1 }, is_ordinal }
+}
+
+// A raised "th" may be pasted apart from its day. But "21 St Mary's" and "12 st 4 lb" have none.
+fn is_ending(prose: Prose, at: Int, day: Int) -> Bool {
+  if not prose.is_one_of(at, ["st", "nd", "rd", "th"]) { return false }
+  word = prose.words[at]
+  month_at = if prose.is_one_of(at + 1, ["of"]) { at + 2 } else { at + 1 }
+  word.mark().is_empty()
+    and (word.gap.is_empty()
+      or word.folded == "th"
+      or word.text == date_style.ordinal_suffix(day)
+      or named_dates.is_month(prose, month_at))
 }
 
 fn in_words(prose: Prose, at: Int) -> Day? {

@@ -2,6 +2,7 @@
 // scraps of dates and names.
 import ./date_scraps
 import ./dates { WrittenDate }
+import ./day_lists
 import ./name_scraps
 import ./numeric_dates
 import ./parties { Party }
@@ -73,6 +74,7 @@ fn worth_a_look(
   var is_free = List.filled(prose.text.size, true)
   for span in covered { is_free[span.start..span.end].fill(false) }
 
+  days = day_lists.unshifted(prose, shifted)
   name_words = name_scraps.words_of_each(parties)
   var spans = List<Span>(), done = 0
   for first, word in prose.words {
@@ -80,7 +82,7 @@ fn worth_a_look(
       continue
     }
 
-    if phrase_end(prose, first, is_free, shifted) is some(end) {
+    if phrase_end(prose, first, is_free, shifted, days) is some(end) {
       done = end
     } else if name_scraps.is_stray_initial(prose, first, names)
         or name_words.any(words => name_scraps.is_run_together(word.folded, words)) {
@@ -119,7 +121,13 @@ fn is_copied_by_date(prose: Prose, word: Span, shifted: [WrittenDate]) -> Bool {
 }
 
 // The position after the last word of a phrase that begins at `first`, if it's worth a look.
-fn phrase_end(prose: Prose, first: Int, is_free: [Bool], shifted: [WrittenDate]) -> Int? {
+fn phrase_end(
+  prose: Prose,
+  first: Int,
+  is_free: [Bool],
+  shifted: [WrittenDate],
+  days: [Span],
+) -> Int? {
   // What's taken for a clause's number may have been a date.
   if numeric_dates.is_clause_number(prose, first) {
     return min(first + 3, run_end(prose, first, is_free, next => next.gap == "."))
@@ -127,12 +135,12 @@ fn phrase_end(prose: Prose, first: Int, is_free: [Bool], shifted: [WrittenDate])
 
   end = run_end(prose, first, is_free, next => next.gap is "" | "/" | "-")
   if is_reference(prose.words[first..end]) { return end }
-  if date_scraps.end_of(prose, first, shifted) is some(scrap_end) {
+  if date_scraps.end_of(prose, first, shifted, days) is some(scrap_end) {
     return run_end(
       prose,
       first,
       is_free,
-      next => next.span.end <= prose.words[scrap_end - 1].span.end,
+      next => next.span.end <= prose.words[scrap_end - 1].span.end and not next.starts_paragraph(),
     )
   }
 

@@ -1,12 +1,14 @@
 // Finds what a key couldn't put back in a draft, because the editor changed it or made it up.
 import ./date_scraps
 import ./dates { Order, WrittenDate }
+import ./day_lists
 import ./key { Document, Entry }
 import ./key_file { KeyFile }
 import ./named_dates
 import ./prose { Prose, Span, is_all_capitals }
 import ./spellings
 import ./web_addresses
+import ./weekdays
 
 // The first two cases have what the text probably stands for.
 pub type Guess = altered_stand_in(Text) | new_date(Text) | part_of_date | unknown
@@ -37,9 +39,10 @@ pub fn find(text: Str, settled: [Span], file: KeyFile, order: Order) -> List<Loo
   written_dates = dates.find(prose, order)
   date_spans = written_dates.map(date => date.span)
   new_dates = date_spans.filter(span => not shown.has(prose.at(span)))
+  days = day_lists.unshifted(prose, written_dates)
   parts = written_dates
       .filter(date => not date.span.is_clear_of(settled))
-      .flat_map(date => added_to_stand_ins(prose, date_scraps.around(prose, date), settled, file))
+      .flat_map(date => added_to_stand_ins(prose, date_scraps.around(prose, date, days), settled, file))
     + new_years(prose.without(date_spans), originals)
   proposed = novel + new_dates + parts
 
@@ -86,7 +89,9 @@ pub fn added_to_stand_ins(prose: Prose, date: Span, settled: [Span], file: KeyFi
   for at in prose.words_before(date.start)..prose.words_before(date.end) {
     if not prose.words[at].span.is_clear_of(settled) {
       is_running = false
-    } else if not named_dates.is_link(prose, at) and not prose.is_one_of(at, ["the", "day", "of"]) {
+    } else if not named_dates.is_link(prose, at)
+        and not weekdays.is_weekday(prose, at)
+        and not prose.is_one_of(at, ["the", "day", "of"]) {
       span = prose.words[at].span
       if is_running {
         added[added.size - 1] = Span { ..added[added.size - 1], end: span.end }

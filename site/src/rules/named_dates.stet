@@ -5,6 +5,7 @@ import ./dates { Precision, WrittenDate }
 import ./day_of_month
 import ./numeric_dates
 import ./prose { Prose, Word, is_all_capitals, squeeze }
+import ./weekdays
 
 type Field = days | month | year
 
@@ -39,6 +40,7 @@ type Reading {
   days: List<Int> = [],
   links: List<Text> = [],
   style: List<Part> = [],
+  last_link_is_comma: Bool = false,
 }
 
 fn read(prose: Prose, at: Int, fields: [Field], precision: Precision) -> WrittenDate? {
@@ -157,7 +159,7 @@ fn Reading.read_days(edit self, prose: Prose) -> Bool {
   var ahead = copy self
   while ahead.read_another_day(prose) {
     // A list doesn't end with a comma, so "paragraph 3, 9 March" is just the one day.
-    if ahead.links.last() != ", " { self = copy ahead }
+    if not ahead.last_link_is_comma { self = copy ahead }
   }
 
   true
@@ -169,18 +171,16 @@ pub fn is_link(prose: Prose, at: Int) -> Bool {
 }
 
 fn Reading.read_another_day(edit self, prose: Prose) -> Bool {
-  has_word = is_link(prose, @next)
-  var at = if has_word { @next + 1 } else { @next }
+  var next = weekdays.skip(prose, @next) else return false
+  has_word = is_link(prose, next.0)
+  if has_word { next = weekdays.skip(prose, next.0 + 1) else return false }
 
   // Only a month still to come shows that "and the 12" is a day.
-  if has_word
-      and @month == 0
-      and prose.is_one_of(at, ["the"])
-      and prose.words[at].mark().is_empty() {
-    at += 1
+  if has_word and @month == 0 and next.1.folded == "the" and next.1.mark().is_empty() {
+    next = weekdays.skip(prose, next.0 + 1) else return false
   }
 
-  word = prose.words.get(at) else return false
+  (at, word) = next
   day = day_of_month.read(prose, at) else return false
   is_linked = if has_word {
     word.mark().is_empty()
@@ -195,8 +195,8 @@ fn Reading.read_another_day(edit self, prose: Prose) -> Bool {
   // In "March 22 to 25.3.21" the 25 belongs to a date of its own.
   if numeric_dates.read(prose, at, :day_first) is not none { return false }
 
-  link = squeeze(prose.text[prose.words[@next - 1].span.end..word.span.start])
-  @links.push(if link.starts_with(",") { "{link} " } else { " {link} " })
+  @last_link_is_comma = not has_word and word.mark() == ","
+  @links.push(dates.link_as_written(prose.text[prose.words[@next - 1].span.end..word.span.start]))
   @days.push(day.number)
   @next = day.end
   true

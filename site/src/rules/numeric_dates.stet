@@ -6,6 +6,7 @@ import ./day_of_month
 import ./named_dates
 import ./prose { Prose, Word }
 import ./web_addresses
+import ./weekdays
 
 const clause_words: List<Text> = [
   "clause", "paragraph", "para", "section", "rule", "article", "schedule", "version",
@@ -22,15 +23,18 @@ fn read_range(prose: Prose, at: Int, order: Order) -> WrittenDate? {
   ends_number = prose.words[at].gap is ":" | "." | "/" and prose.is_number(at - 1)
   if ends_number or not prose.is_number(at) { return none }
   day = try day_of_month.read(prose, at)
-  figures = try figures_at(prose, day.end)
-  dash = figures[0].gap
+  (last_at, opening) = try weekdays.skip(prose, day.end)
+  figures = try figures_at(prose, last_at)
+  dash = opening.gap
   is_month_first = order == :month_first and reading(figures, :month_first) is not none
   if dash is not "-" | "–" or is_month_first { return none }
 
   last = try reading(figures, :day_first)
   if day.number >= last.day { return none }
-  date = try read_date(prose, at, day.end, order)
-  WrittenDate { ..date, days: [Date { ..last, day: day.number }, last], links: [" {dash} "] }
+  date = try read_date(prose, at, last_at, order)
+  between = prose.words[day.end..last_at].map(word => word.gap + word.text).join("")
+  link = dates.link_as_written(between + figures[0].gap)
+  WrittenDate { ..date, days: [Date { ..last, day: day.number }, last], links: [link] }
 }
 
 // Reads the figures at `at`, as a date that's written from `start`. One that only makes sense the

@@ -150,7 +150,9 @@ fn places_within_lines(text: Str) -> List<Int> {
 }
 
 // Pasting or saving a copy may change its line ends, which is no edit.
-pub fn Restoration.is_unedited(self) -> Bool { with_newlines(@text) == with_newlines(@original.text) }
+pub fn Restoration.is_unedited(self) -> Bool {
+  with_newlines(@text) == with_newlines(@original.text)
+}
 
 fn with_newlines(text: Str) -> Text { text.replace("\r\n", "\n").replace("\r", "\n") }
 

@@ -307,3 +307,9 @@ test "a draft that mixes every document has no loose end or warning, and a stran
   expect not restored.suspects_wrong_key(file)
   expect of_pasted(send(original).0, file).suspects_wrong_key(file)
 }
+
+test "a day that the editor adds before a stand-in is flagged the same with weekdays" {
+  file = send("She fell on 9 March 2021.").1
+  expect guesses_with("from Monday 6 to Tuesday [14 January 2020]", file) == [("6", none)]
+  expect guesses_with("from Monday 30 to Tuesday [14 January 2020]", file) == [("30", none)]
+}
