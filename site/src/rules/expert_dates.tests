@@ -34,15 +34,23 @@ table Setting | before: Str                  | after: Str | has_guess: Bool {
 
 data Addition { day: Day, form: Form, setting: Setting, is_accepted: Bool, is_deleted: Bool }
 
+// This is the same for 5 March and 3 May, since 05.03 may be read as either.
+fn in_either_order(day: Int) -> (Int, Int, Int) {
+  date = Date.from_day_number(day)
+  (date.year, min(date.day, date.month), max(date.day, date.month))
+}
+
 test "each date that the expert wrote is warned of until it's gone, and no other date is" (
   additions: List<Addition>,
   order: Order,
 ) {
-  // No two are on one day, and none is on a day of the case, whether real or shifted.
-  var days: List<Int> = [18_275, 18_695], lines = List<(Addition, Text)>()
+  // No two are on one day, nor is one on another's guess or on a day of the case.
+  var taken = [18_275, 18_695].list().map(day => in_either_order(day))
+  var lines = List<(Addition, Text)>()
   for added in additions {
-    if days.any(day => (day - added.day).abs() is 0 | 420) { continue }
-    days.push(added.day)
+    days = [in_either_order(added.day), in_either_order(added.day + 420)]
+    if days.any(day => taken.has(day)) { continue }
+    taken.extend(days)
     lines.push((added, written(Date.from_day_number(added.day), added.form, :day_first)))
   }
 
