@@ -512,3 +512,20 @@ test "a title still shows a namesake, though a firm has the surname" {
   matter = matter_with_firm("Mr Ito met Mrs Ken Ito.", ["Ken Ito"], "Baker Ito LLP")
   expect questions(matter).map(((text, _)) => text) == ["Ito", "Ken Ito"]
 }
+
+test "a surname after someone else's initial, a particle or a wrapped name is asked about" {
+  for (document, name, expected) in [
+    ("Dr A. Patel saw her.", "Priya Patel", "[Who?]"),
+    ("Dr I. Patel saw her.", "Priya Patel", "[Who?]"),
+    ("Dr V. Patel saw her.", "Priya Patel", "[Who?]"),
+    ("Ms P. Patel fell.", "Priya Patel", "[Party1 initial and surname]"),
+    ("Ms Patel fell.", "Priya Patel", "[Party1 surname]"),
+    ("Dr de Souza saw her.", "Maria Souza", "[Who?]"),
+    ("Dr al-Rashid saw her.", "Sara Rashid", "[Who?]"),
+    ("Ms de Souza came.", "Maria de Souza", "[Party1 surname]"),
+    ("She was seen by John\nSmith at noon.", "Anna Smith", "[Who?]"),
+    ("She was seen by John\n\nSmith went home.", "Anna Smith", "[Party1 surname]"),
+  ] {
+    expect (document, shown(document, [name]).join(" ")) == (document, expected)
+  }
+}
