@@ -125,6 +125,8 @@ To test the finding, six sets of tests build a document from parts whose meaning
 - **A first name or an introduced initial settles a shared surname.** "D. Okafor" goes to Daniel unasked after a title, a full stop, a comma or a word such as "by", so "a grade of D. Okafor appealed" is misread. So is a first name that only happens to come before the surname, as in "she told Margaret Okafor was late", or at the end of the line above.
 - **An organization shares a surname that's anywhere in its name or other names.** So beside Baker Jones LLP and Anna Jones, you're asked about "Jones" and "the Joneses", which are the firm's short name if you choose it, unless it's listed under that very word. That includes a former surname and half of a double-barrelled one. It has to be there as a word, so BakerJones LLP shares nothing, and a first or middle name doesn't count, such as the García of Ana García Ruiz.
 - **You're asked about a name that may be someone else's,** as in "John Daniel Okafor", "Mr Daniel", or "Mrs Daniel Okafor" beside a Mr Daniel Okafor, and about initials such as GP. A capitalized word that the page doesn't know, as in "Suddenly Daniel Okafor", is enough. With a shared surname, you're also asked about "met D. Okafor" and "in June Smith". A namesake with no such sign isn't noticed.
+- **You're asked about a surname after an initial or a particle that isn't the party's.** That's any capital with a full stop, so "So did I. Patel left" is asked about too, and de, da, di, du, van, von, bin, al- and el-. A party's own initial is that of their first name. Any name of theirs that stands alone counts as a surname here, as the James of "Dr A. James" does beside a James Ito.
+- **A line break before a surname makes no difference,** so you're asked about a "John Smith" that's split over two lines, and about a Smith just below a heading. A blank line ends the name. A party's first name or whole name isn't asked about for being below a capitalized word.
 - **A capitalized word of a party's name or other names is listed if it isn't hidden or asked about,** even where it opens a sentence, as the "Next" of Next plc may. That goes for whatever you've hidden too, so hiding "Leeds County Court" lists each "Court". The, A, An, And and Of aren't listed for this, and nor is the title that a person was listed with, such as the Dr of Dr Tomás Reyes. A word that a date's stand-in copies, as with "9th Day of March" beside an Anna Day, is listed, and has to be kept or reworded. A role goes out as you typed it, and is only warned of if it has a name that would be hidden.
 - **A lone capital beside a hidden name is listed,** as in "Okafor, M." and "M. and D. Okafor", and stays until you hide it. It has to be on the name's line, with only spaces, commas, full stops, "and" or "&" between, and "A" and "I" need a full stop after them. So the letters in "Okafor (M)" and "Margaret A Okafor" aren't listed, nor is the J of "Okafor, M. J." until the M is hidden, while the I of "Okafor and I." is. Hiding a letter hides it throughout, though for A or I you're asked about each place.
 - **A word that's two or more words of one party's names run together is listed,** in any order or case, as in @margaretokafor. It isn't hidden until you say so. It has to be made of those words alone, so mokafor and okaforfamily aren't listed, while an ordinary word that happens to be, such as "goodwill" beside a Will Good, is.

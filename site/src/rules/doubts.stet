@@ -5,8 +5,8 @@ import ./mentions { Match }
 import ./named_dates
 import ./names
 import ./parties { Party }
-import ./prose { Prose, Word, fold, has_capital }
-import ./spellings { TypedName }
+import ./prose { Prose, Word, fold, has_capital, squeeze }
+import ./spellings { Spelling, TypedName }
 import ./vocabulary
 
 pub type Doubt =
@@ -58,7 +58,7 @@ fn party_of(found: Match, parties: [Party]) -> read Party {
 }
 
 fn longer_name(prose: Prose, found: Match, parties: [Party]) -> Text? {
-  var first = found.first, end = found.end
+  var first = start_before_surname(prose, found, parties) else found.first, end = found.end
   is_whole = is_whole_name(found, parties)
   if is_whole or found.spelling.form is :surname | :given | :middle | :short {
     while first > 0
@@ -73,7 +73,7 @@ fn longer_name(prose: Prose, found: Match, parties: [Party]) -> Text? {
   // Mr James isn't James Ito.
   if found.spelling.form is :given | :middle
       and first == found.first
-      and prose.follows_honorific(first) {
+      and prose.follows_honorific(first, may_wrap: true) {
     first -= 1
   }
 
@@ -83,13 +83,68 @@ fn longer_name(prose: Prose, found: Match, parties: [Party]) -> Text? {
     end += 1
   }
 
-  if (first, end) == (found.first, found.end) { none } else { "{prose.at(prose.span(first, end))}" }
+  if (first, end) == (found.first, found.end) { return none }
+  squeeze(prose.at(prose.span(first, end)))
+}
+
+// Where someone else's name begins, if this is its surname, as in "A. Patel", "de Souza" and a "John
+// Smith" that's split over two lines. Those wouldn't add to any other part of a name.
+fn start_before_surname(prose: Prose, found: Match, parties: [Party]) -> Int? {
+  party = party_of(found, parties)
+  before = try prose.words.get(found.first - 1)
+  word = prose.words[found.first].unwrapped()
+  if word.starts_paragraph() or not may_be_surname(found.spelling, party) { return none }
+
+  is_initial = before.is_letter() and before.is_capitalized() and word.mark() == "."
+  if is_initial and not has_initial(party, before.folded) { return found.first - 1 }
+  if start_of_other_particles(prose, found.first, party) is some(start) { return start }
+
+  // A heading is often just above a first name.
+  is_wrapped = prose.words[found.first].starts_line()
+    and found.spelling.form is :surname | :short | :full
+    and joins(before, word)
+    and adds_to_name(prose, found.first - 1, parties, is_whole_name(found, parties))
+  if is_wrapped { found.first - 1 } else { none }
+}
+
+// One party's first name is another person's surname, as in "Dr A. James".
+fn may_be_surname(spelling: Spelling, party: Party) -> Bool {
+  match spelling.form {
+    :surname | :given | :middle | :abbreviated | :family => true
+    :short => party.kind == :person or spelling.words.size == 1
+    :full | :alias => party.kind == :person and names.read(spelling.text).given.is_empty()
+    :initials | :address | :street => false
+  }
+}
+
+// Whether the first name in any of a party's names begins with this folded letter.
+fn has_initial(party: Party, letter: Str) -> Bool {
+  ([party.name] + party.aliases).any(
+    name => names.read(name).given.first() is some(given) and fold(given).starts_with(letter)
+  )
+}
+
+// Where the particles before this word begin, if one that sets a surname apart isn't the party's.
+fn start_of_other_particles(prose: Prose, at: Int, party: Party) -> Int? {
+  for i in reverse 0..at {
+    (particle, next) = (prose.words[i].folded, prose.words[i + 1].unwrapped())
+    if not vocabulary.is_particle(particle) or not (next.follows_space() or next.gap == "-") { break }
+    is_own = ([party.name] + party.aliases).any(name => spellings.words_of(name).has(particle))
+    if vocabulary.sets_surname_apart(particle, has_hyphen: next.gap == "-") and not is_own {
+      return i
+    }
+  }
+
+  none
 }
 
 // Whether this word and the one before it could be parts of one name.
 fn is_attached(prose: Prose, at: Int) -> Bool {
-  word = prose.words.get(at) else return false
-  follows_initial = prose.words[at - 1].is_letter() and word.gap is "." | ". "
+  prose.words.get(at) is some(word) and joins(prose.words[at - 1], word)
+}
+
+fn joins(before: Word, word: Word) -> Bool {
+  follows_initial = before.is_letter() and word.gap is "." | ". "
   word.follows_space() or word.gap is "-" | " & " or follows_apostrophe(word) or follows_initial
 }
 

@@ -201,7 +201,9 @@ fn fits(prose: Prose, first: Int, spelling: Spelling) -> Bool {
     :initials =>
       is_all_capitals(prose.at(prose.span(first, end))) and stands_alone(prose, first, end)
     :abbreviated => words.size > 1 and is_initial(prose, first)
-    else => words.size > 1 or not doubts.is_plain_word(words[0]) or prose.follows_honorific(first)
+    else => words.size > 1
+      or not doubts.is_plain_word(words[0])
+      or prose.follows_honorific(first, may_wrap: true)
   }
 }
 

@@ -126,6 +126,14 @@ pub fn Word.starts_line(self) -> Bool { @gap.has('\n') }
 
 pub fn Word.starts_paragraph(self) -> Bool { @gap.count("\n") > 1 }
 
+// This word as it would be if the line above had gone on. A blank line stays.
+pub fn Word.unwrapped(self) -> Word {
+  (above, some(below)) = @gap.cut('\n') else return self
+  if @starts_paragraph() { return self }
+  space = if above.trim_end() == "-" { "" } else { " " }
+  Word { ..self, gap: "{above.trim_end()}{space}{below.trim_start()}" }
+}
+
 // Whether only spaces come between this word and the one before.
 pub fn Word.follows_space(self) -> Bool {
   not @gap.is_empty() and @mark().is_empty() and not @starts_line()
@@ -152,8 +160,10 @@ pub fn Prose.is_possessive_ending(self, at: Int) -> Bool {
 }
 
 // Whatever follows "Mr" is a name, however ordinary a word it is.
-pub fn Prose.follows_honorific(self, at: Int) -> Bool {
-  @is_one_of(at - 1, ["mr", "mrs", "ms", "miss", "dr"]) and @words[at].gap is " " | ". "
+pub fn Prose.follows_honorific(self, at: Int, may_wrap: Bool = false) -> Bool {
+  if not @is_one_of(at - 1, ["mr", "mrs", "ms", "miss", "dr"]) { return false }
+  gap = if may_wrap { @words[at].unwrapped().gap } else { @words[at].gap }
+  gap is " " | ". "
 }
 
 // Whether there's a word at this position, and it's a number.

@@ -125,7 +125,8 @@ test "a longer run of figures and slashes has no day and month in it" {
 }
 
 test "an initial beside a hidden name is listed, in that place alone" {
-  matter = matter_of("A nurse saw Margaret A. Okafor, who signed as Okafor, M. I saw it.")
+  var matter = matter_of("A nurse saw Margaret A. Okafor, who signed as Okafor, M. I saw it.")
+  matter.answer(review.of(matter).items[1].span, :means([1]))
   expect sent(matter)
     == "A nurse saw [Claimant first name] A. [Claimant surname], who signed as [Claimant surname], M. I saw it."
   expect listed(matter) == ["A", "M"]

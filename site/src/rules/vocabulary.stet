@@ -81,6 +81,11 @@ pub fn is_also_name(word: Str) -> Bool { word is "justice" | "junior" | "senior"
 
 pub fn is_particle(word: Str) -> Bool { particles.has(word) }
 
+// Whether a surname with this before it is another surname, as de Souza is beside Souza.
+pub fn sets_surname_apart(word: Str, has_hyphen: Bool) -> Bool {
+  word is "de" | "da" | "di" | "du" | "van" | "von" | "bin" or (has_hyphen and word is "al" | "el")
+}
+
 pub fn is_company_suffix(word: Str) -> Bool { company_suffixes.has(word) }
 
 // As in "Acme, Inc." and "John Smith, Jr."

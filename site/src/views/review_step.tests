@@ -164,3 +164,15 @@ test "a party's name that a date's stand-in copies is listed, and the date is ma
   expect tab.texts(css(".original")) == ["Signed this 9th Day of March 2021."]
   expect tab.texts(css(".original .date")) == ["9th Day of March 2021"]
 }
+
+test "a namesake that's split over two lines can be added from the question" {
+  tab = open_review("Dr A. Ito saw her with John\nIto.", [("Ken Ito", "Buyer")])
+  for (name, role) in [("A. Ito", "Surgeon"), ("John Ito", "Witness")] {
+    expect tab.is_visible("Nobody on your list is called “{name}”.")
+    tab.click("Someone else…")
+    tab.type("Role", role)
+    tab.click("Save party")
+  }
+
+  expect tab.texts(css(".disguised")) == ["Dr [Surgeon] saw her with [Witness]."]
+}
