@@ -553,3 +553,27 @@ test "each day of a list that isn't shifted is listed" {
   expect sent(document) == "She was seen on 8, 9, [15 January 2020]."
   expect still_showing(document) == ["8", "9"]
 }
+
+test "the number of a ward or a paragraph doesn't begin a range of days" {
+  document = "She was on Ward 7 until 15 March 2021."
+  expect sent(document) == "She was on Ward 7 until [20 January 2020]."
+  expect still_showing(document) == ["Ward", "7"] and listed(document) == [("15 Mar 2021", none)]
+  expect sent("See para 3 - 9 March 2021.") == "See para 3 - [14 January 2020]."
+  expect still_showing("See para 3 - 9 March 2021.") == ["3"]
+  expect sent("She was in from 7 until 15 March 2021.")
+    == "She was in from [12 January 2020 until 20 January 2020]."
+}
+
+test "a time in hours isn't a year" {
+  for (clock, unit) in [("1430", "hrs"), ("2030", "hours")] {
+    document = "She fell on 2 March 2021 and was admitted on 9 March {clock} {unit}."
+    expect sent(document)
+      == "She fell on [7 January 2020] and was admitted on [14 January] {clock} {unit}."
+    expect still_showing(document) == [clock]
+  }
+}
+
+test "a numbered line and a bare time can't be told from a range and a year" {
+  expect sent("1 - 9 March 2021 fall") == "[6 January 2020 - 14 January 2020] fall"
+  expect sent("on 9 March 1430.") == "on [13 January 1429]."
+}
