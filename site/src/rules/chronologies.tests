@@ -577,3 +577,69 @@ test "a numbered line and a bare time can't be told from a range and a year" {
   expect sent("1 - 9 March 2021 fall") == "[6 January 2020 - 14 January 2020] fall"
   expect sent("on 9 March 1430.") == "on [13 January 1429]."
 }
+
+const numbered_things: List<Text> = [
+  "ward", "Ward", "WARD", "wards", "bed", "Bay", "room", "page", "Item", "clause", "paragraph",
+  "Para", "paras", "section", "RULE", "article", "schedule", "version",
+]
+
+// Expects just this day to be shifted, and these figures to stay in the copy and be listed.
+fn expect_only_date(document: Str, day: Int, figures: Str, before: Str, after: Str) {
+  expect (document, days_in(document, :day_first)) == (document, [day].list())
+  expect (document, sent(document, order: :day_first).map(text => outside_brackets(text)))
+    == (document, some("{before}{after}"))
+  expect (document, still_showing(document).any(text => text.starts_with(figures)))
+    == (document, true)
+}
+
+test "the number of any such thing stays and is listed, whatever joins it to any date" (
+  day: Day,
+  pick: u8,
+  form: Form,
+) {
+  date = Date.from_day_number(day)
+  if date.day == 1 { return }
+  number = "{1 + Int(pick) % (date.day - 1)}"
+  for thing in numbered_things {
+    for link in [" until ", " - ", "-", "–", " and the ", " & ", " to Friday ", ". To ", " to\n"] {
+      before = "in {thing} {number}{link}"
+      expect_only_date("{before}{written(date, form, :day_first)}.", day, number, before, ".")
+    }
+  }
+}
+
+test "the days after such a number are still a list, and such a word doesn't reach further" {
+  expect sent("Bed 3, 8 and 9 March 2021") == "Bed 3, [13 January 2020 and 14 January 2020]"
+  expect sent("on the ward 9 March 2021") == "on the ward [14 January 2020]"
+  for before in ["the ward. ", "the ward, ", "the ward\n", "a steward "] {
+    expect sent("{before}8 to 9 March 2021") == "{before}[13 January 2020 to 14 January 2020]"
+  }
+
+  expect sent("in bed 8th to 9th March 2021") == "in bed [13th January 2020 to 14th January 2020]"
+}
+
+type Clock = Int where 1000 <= it <= 2359
+
+test "no time in hours becomes a year, whatever date it follows" (clock: Clock) {
+  for date in ["25 March ", "25th of March, ", "March 25 ", "March 25, ", "25-Mar-", "25Mar"] {
+    for unit in [" hrs", "hrs", " hours", "\u{a0}HRS", " Hours"] {
+      document = "2021-03-01, {date}{clock}{unit}"
+      copy_text = sent(document) else ""
+      expect (document, days_in(document, :day_first).size) == (document, 1)
+      expect copy_text.contains("30") and copy_text.ends_with("{clock}{unit}")
+      expect (document, unnoticed(document.replace(unit, " hrs"), :day_first)) == (document, "hrs")
+    }
+  }
+
+  for date in ["March ", "25/03/", "25.03.", "25 - 03 - ", "25.Mar.", "25\nMarch "] {
+    document = "{date}{clock} hrs"
+    expect sent(document) == document
+    expect (document, unnoticed(document, :day_first)) == (document, "hrs")
+  }
+}
+
+test "a year is still a year if anything but spaces comes between it and the hours" {
+  for after in [" 1430 hrs", " at 1430 hours", ", hours later", ". Hours passed", "\nhours: 8"] {
+    expect sent("9 March 2021{after}") == "[14 January 2020]{after}"
+  }
+}
