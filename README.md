@@ -143,7 +143,10 @@ Each of these rules is a guess at times, so compare the copy with the original. 
 - **Two digits after a day and a month's name are its year,** if all three are on one line with only spaces or nothing between, as in 15 Mar 21 and 15Mar21. So "On 9 March 12 people came" and "9 March 12.5 mg" are read as 2012, and the 12 is changed. In "15 Mar, 21" and "15 Mar. 21" the 21 stays as written, and is listed.
 - **They aren't its year if they begin a time or another date,** as in 10:15, 10.15, 10am, 10 pm, "9 March 12 April" and "9 March 12th", or if they're the day in "item 3 March 21, 2021", which "15 Mar 21, 2000 mg" is mistaken for. So "15 Mar 10 am" always has no year, while the 10 in "15 Mar 10-11 am" is taken for 2010. "15 Mar 19-28 Mar 21" is two whole dates, but "15 Mar 19-28 March 2021" is read as 15 March and a range of days, since its years are neither the same nor both short.
 - **A name can be a month.** The 21 in "15 Mar 21 April Jones" or "15 Mar 21 May left" is a year if she's a party. "On 9 June Smith left" has a date, whoever is listed, and "Ms May 5 days later" has none. "14 May Street" is an address, unless it ends in Court, Hill or Park. Three figures that make a date after a month's name are that date, as in "Ms May 2/03/2021", so "March 9-10-2021" isn't read as two days in March.
-- **22-25/03/2021 is a range of days,** if a smaller day is joined by a hyphen or an en dash, with no spaces, to figures that are read day first. So "ward 3-25/03/2021" is read as one too, and so is the reference 10-11-12-13. The first number stays as written, and is listed, in 28-02/04/2021, in "22 - 25/03/2021", in "22 to 25/03/2021" and before a date that's read month first.
+- **22-25/03/2021 is a range of days,** if a smaller day is joined by a hyphen or an en dash, with no spaces, to figures that are read day first. So "cubicle 3-25/03/2021" is read as one too, and so is the reference 10-11-12-13. The first number stays as written, and is listed, in 28-02/04/2021, in "22 - 25/03/2021", in "22 to 25/03/2021" and before a date that's read month first.
+- **A number doesn't begin a range or list of days straight after** ward, bed, bay, room, page, item or one of the words for a clause, singular or plural, in any case. So the 7 of "Ward 7 until 15 March" stays, and is listed. Only spaces may come between, on one line. An ordinal, as in "in bed 7th to 9th March", is still a day.
+- **Four figures aren't a year if "hrs" or "hours" comes straight after them** on their line, as in "9 March 1430 hrs". They stay, and are listed. So is all of "25/03/2021 hours", which then has no date.
+- **The text can't settle a numbered line, or a time with no "hrs".** "1 - 9 March 2021" is read as a range of days, even with a weekday before the 9. The 1430 of a bare "9 March 1430", or of "9 March 1430-1500 hrs", is read as a year. Reword those, as "1. 9 March 2021" and "9 March at 1430".
 - **Weekdays make no difference to a range, a list or a period,** whether they're full or short. So "Monday 8 to Friday 12 March 2021", "Mon 22-Thu 25/03/2021" and "8 (Mon) to 12 March" have both days shifted, and the weekdays stay true. "9 th March" is read as the 9th, even with the "th" on a line of its own, but the "St" of "21 St Mary's" isn't an ending.
 - **A day in a range or list that isn't shifted is listed,** as the 29 is in "29 to 2 April", the 8 and 9 in "8, 9, 10 March", and the 9 and 10 in "March 8, 9, 10". It has to be joined to a date or a month by dashes, commas, semicolons, slashes, "&", "+", weekdays or words such as "to" and "and", with no blank line. Spaces alone don't make a list. After a date that ends in its year, a number needs a weekday to be listed, so the 12 of "9 March 2021 and 12 others" isn't.
 - **Two whole dates joined by a dash are two dates,** even in different forms. But four or more rising days beside a month's name, as in "9-10-11-12 March 2021" and "01-02-07-16 May 07", are a list of days.

@@ -33,6 +33,13 @@ pub fn begins_time(prose: Prose, at: Int) -> Bool {
   is_clock_word and next.follows_closely() and 1 <= hour <= 12
 }
 
+// Four figures aren't a year either, in "1430 hrs" and "2030 hours".
+pub fn is_hours(prose: Prose, at: Int) -> Bool {
+  prose.is_one_of(at + 1, ["hrs", "hours"])
+    and prose.words[at + 1].follows_closely()
+    and prose.words[at].text.size == 4
+}
+
 // `year` is what the digits would mean if they didn't.
 fn begins_date(prose: Prose, at: Int, year: Int, order: Order, names: [Span]) -> Bool {
   if day_of_month.read(prose, at) is some(day) and day.is_ordinal { return true }

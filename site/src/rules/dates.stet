@@ -3,6 +3,7 @@ import json { Json }
 import time { Date }
 import ./bare_years
 import ./date_style { Part }
+import ./day_of_month
 import ./named_dates
 import ./numeric_dates
 import ./prose { Prose, Span, squeeze }
@@ -125,8 +126,13 @@ fn scan(prose: Prose, sites: [Span], read_at: fn(Prose, Int) -> WrittenDate?) ->
     if word.span.start < done { continue }
     date = read_at(prose, at) else continue
 
-    // The 3 of "a.com/3 and 9 March" isn't the first of two days.
-    if date.days.size > 1 and word.is_number() and not word.span.is_clear_of(sites) { continue }
+    // The 3 of "a.com/3 and 9 March" isn't the first of two days, nor is that of "Bay 3 to 9
+    // March".
+    if date.days.size > 1
+        and word.is_number()
+        and (not word.span.is_clear_of(sites) or day_of_month.is_number_of_thing(prose, at)) {
+      continue
+    }
 
     // A date begins at the word that it's read from, and so after the one before has ended.
     prove date.span.start == word.span.start

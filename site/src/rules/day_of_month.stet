@@ -2,6 +2,7 @@
 import ./date_style
 import ./named_dates
 import ./prose { Prose }
+import ./vocabulary
 
 // `end` is the position after its last word.
 pub data Day { number: Int, end: Int, is_ordinal: Bool }
@@ -15,6 +16,15 @@ const ordinals: List<Text> = [
 pub fn read(prose: Prose, at: Int) -> Day? {
   word = try prose.words.get(at)
   if word.is_number() { in_figures(prose, at) } else { in_words(prose, at) }
+}
+
+// As the 7 is in "Ward 7 until 15 March". The 7th of "in bed 7th to 9th March" is a day.
+pub fn is_number_of_thing(prose: Prose, at: Int) -> Bool {
+  prose.words.get(at - 1) is some(before)
+    and vocabulary.takes_number(before.folded)
+    and prose.words[at].follows_closely()
+    and read(prose, at) is some(day)
+    and not day.is_ordinal
 }
 
 fn in_figures(prose: Prose, at: Int) -> Day? {

@@ -1,5 +1,6 @@
 // Reads dates that name their month, such as "the 9th of March, 2021" and "Mar. 9–11".
 import time { Date }
+import ./bare_years
 import ./date_style { Part }
 import ./dates { Precision, WrittenDate }
 import ./day_of_month
@@ -115,6 +116,7 @@ fn Reading.read_month(edit self, word: Word) -> Bool {
 fn Reading.read_year(edit self, prose: Prose) -> Bool {
   (before, word) = (prose.words[@next - 1], prose.words[@next])
   follows_month = @style[@style.size - 2] is :month_name(_, _)
+  if bare_years.is_hours(prose, @next) { return false }
   @year = dates.read_year(word.text) else return false
   is_short = word.text.size == 2
   @style.push(:year(is_short))

@@ -1,16 +1,14 @@
 // Reads dates that are all figures: 09/03/2021, 3.9.2021, 9-3-21, 2021-03-09 and 9-11/03/21.
 import time { Date }
+import ./bare_years
 import ./date_style { Part }
 import ./dates { Order, WrittenDate }
 import ./day_of_month
 import ./named_dates
 import ./prose { Prose, Word }
+import ./vocabulary
 import ./web_addresses
 import ./weekdays
-
-const clause_words: List<Text> = [
-  "clause", "paragraph", "para", "section", "rule", "article", "schedule", "version",
-]
 
 // Reads the date that begins at this word, or the range of days.
 pub fn read(prose: Prose, at: Int, order: Order) -> WrittenDate? {
@@ -42,7 +40,7 @@ fn read_range(prose: Prose, at: Int, order: Order) -> WrittenDate? {
 // dates all agree.
 fn read_date(prose: Prose, start: Int, at: Int, order: Order) -> WrittenDate? {
   figures = try figures_at(prose, at)
-  if is_in_longer_number(prose, start, at) { return none }
+  if is_in_longer_number(prose, start, at) or bare_years.is_hours(prose, at + 2) { return none }
   span = prose.span(start, at + 3)
   between = Part.text(figures[1].gap)
   is_padded = figures.all(figure => figure.text.size > 1)
@@ -92,10 +90,13 @@ pub fn is_clause_number(prose: Prose, at: Int) -> Bool {
   names_clause(prose, at, figures) and makes_day(figures) and not is_in_longer_number(prose, at, at)
 }
 
-// Whether the three words from here would be a date, if they had a mark that dates are read with.
+// Whether the three words from here would be a date, if they had a mark that dates are read with,
+// or if "hrs" didn't follow.
 pub fn is_unread_date(prose: Prose, at: Int) -> Bool {
   figures = prose.words.slice(at, at + 3) else return false
-  figures[1].gap is " " | "\\" and figures[2].gap == figures[1].gap and makes_day(figures)
+  has_odd_mark = figures[1].gap is " " | "\\" and figures[2].gap == figures[1].gap
+  ends_in_hours = figures_at(prose, at) is not none and bare_years.is_hours(prose, at + 2)
+  (has_odd_mark or ends_in_hours) and makes_day(figures)
 }
 
 // Whether the two words from here make a day and a month, as in 25/3, and no more figures go with
@@ -119,7 +120,7 @@ fn names_clause(prose: Prose, at: Int, figures: [Word]) -> Bool {
   before = prose.words.get(at - 1) else return false
   is_short_and_dotted(figures)
     and figures[0].follows_closely()
-    and clause_words.has(before.folded.trim_suffix("s"))
+    and vocabulary.names_clause(before.folded)
 }
 
 fn is_short_and_dotted(figures: [Word]) -> Bool {
@@ -147,8 +148,10 @@ fn is_in_longer_number(prose: Prose, start: Int, at: Int) -> Bool {
   runs_on = prose.is_number(at + 3) and prose.words[at + 3].gap == mark
   if mark is not "-" | "–" { return runs_back or runs_on }
 
-  // 25-03-21-28-03-21 and 25-03-21-28 Mar 21 are each two dates.
-  (runs_back and not looks_like_date(prose, start - 3))
+  // 25-03-21-28-03-21 and 25-03-21-28 Mar 21 are each two dates, and "ward 3-25-03-21" has one.
+  (runs_back
+    and not looks_like_date(prose, start - 3)
+    and not day_of_month.is_number_of_thing(prose, start - 1))
     or (runs_on and not looks_like_date(prose, at + 3))
     or lists_days(prose, start)
 }

@@ -65,6 +65,10 @@ const shorthand = set_of("""
 // After one of these, a capital letter is far likelier to begin a name than to end a sentence.
 const introducers = set_of("against and by for from of or that to when with")
 
+const clause_words = set_of("clause paragraph para section rule article schedule version")
+
+const numbered_things = set_of("ward bed bay room page item")
+
 // After one of these, "June" may be the month.
 const time_words = set_of("""
   after before by during early from in last late mid next of since that this till until
@@ -107,6 +111,14 @@ pub fn means_something(initials: Str) -> Bool { is_ordinary(initials) or shortha
 pub fn introduces_name(word: Str) -> Bool { is_title(word) or introducers.has(word) }
 
 pub fn introduces_month(word: Str) -> Bool { time_words.has(word) }
+
+// Whether 4.2.11 after this word is its number, and not a date.
+pub fn names_clause(word: Str) -> Bool { clause_words.has(word.trim_suffix("s")) }
+
+// Whether 7 after this word is its number, and not the first of several days.
+pub fn takes_number(word: Str) -> Bool {
+  names_clause(word) or numbered_things.has(word.trim_suffix("s"))
+}
 
 pub fn is_everyday_name(word: Str) -> Bool { everyday_names.has(word) }
 
