@@ -78,7 +78,9 @@ fn dates_never_hidden(originals: [Original], hidden: Set<Text>) -> Set<Text> {
       .map(date => "{original.prose.at(date.span)}")
   })
 
-  Set.of(written.filter(text => not hidden.has(text)))
+  // An older key may have hidden one as part of a range, as in "Ward 7 until 15 March 2021".
+  replaced = hidden.keys()
+  Set.of(written.filter(text => not hidden.has(text) and not replaced.any(it => it.ends_with(text))))
 }
 
 // "[14 January] 2020" is restored as "9 March 2020", whose year is still on the shifted calendar.
