@@ -58,7 +58,12 @@ fn party_of(found: Match, parties: [Party]) -> read Party {
 }
 
 fn longer_name(prose: Prose, found: Match, parties: [Party]) -> Text? {
-  var first = start_before_surname(prose, found, parties) else found.first, end = found.end
+  var first = found.first, end = found.end
+  if start_before_surname(prose, found, parties) is some(start)
+      and may_be_surname(found.spelling, party_of(found, parties)) {
+    first = start
+  }
+
   is_whole = is_whole_name(found, parties)
   if is_whole or found.spelling.form is :surname | :given | :middle | :short {
     while first > 0
@@ -87,13 +92,13 @@ fn longer_name(prose: Prose, found: Match, parties: [Party]) -> Text? {
   squeeze(prose.at(prose.span(first, end)))
 }
 
-// Where someone else's name begins, if this is its surname, as in "A. Patel", "de Souza" and a "John
-// Smith" that's split over two lines. Those wouldn't add to any other part of a name.
+// Where someone else's name begins, if this is its surname, as in "A. Patel", "de Souza" and a
+// "John Smith" that's split over two lines. Those wouldn't add to any other part of a name.
 fn start_before_surname(prose: Prose, found: Match, parties: [Party]) -> Int? {
   party = party_of(found, parties)
   before = try prose.words.get(found.first - 1)
   word = prose.words[found.first].unwrapped()
-  if word.starts_paragraph() or not may_be_surname(found.spelling, party) { return none }
+  if word.starts_paragraph() { return none }
 
   is_initial = before.is_letter() and before.is_capitalized() and word.mark() == "."
   if is_initial and not has_initial(party, before.folded) { return found.first - 1 }
@@ -124,13 +129,20 @@ fn has_initial(party: Party, letter: Str) -> Bool {
   )
 }
 
+fn has_word(party: Party, word: Str) -> Bool {
+  ([party.name] + party.aliases).any(name => spellings.words_of(name).has(word))
+}
+
 // Where the particles before this word begin, if one that sets a surname apart isn't the party's.
 fn start_of_other_particles(prose: Prose, at: Int, party: Party) -> Int? {
   for i in reverse 0..at {
     (particle, next) = (prose.words[i].folded, prose.words[i + 1].unwrapped())
-    if not vocabulary.is_particle(particle) or not (next.follows_space() or next.gap == "-") { break }
-    is_own = ([party.name] + party.aliases).any(name => spellings.words_of(name).has(particle))
-    if vocabulary.sets_surname_apart(particle, has_hyphen: next.gap == "-") and not is_own {
+    if not vocabulary.is_particle(particle) or not (next.follows_space() or next.gap == "-") {
+      break
+    }
+
+    if vocabulary.sets_surname_apart(particle, has_hyphen: next.gap == "-")
+        and not has_word(party, particle) {
       return i
     }
   }

@@ -22,6 +22,7 @@ pub fn in_draft(restored: Restoration, file: KeyFile, accepted: [Text]) -> List<
   var found = List<ExpertDate>()
   for finding in findings.find(prose, file.carried?.parties else [], restored.original.order) {
     date = finding.date() else continue
+    if date.span.is_inside_any(real) { continue }
     is_whole = date.span.is_clear_of(real)
     if is_whole or not loose_ends.added_to_stand_ins(prose, date.span, real, file).is_empty() {
       days = if is_whole and date.precision == :full { date.days } else { [] }
@@ -33,7 +34,7 @@ pub fn in_draft(restored: Restoration, file: KeyFile, accepted: [Text]) -> List<
 }
 
 // Whether this item is that date, as the expert wrote it or with one of its days.
-fn repeats(item: Item, written: ExpertDate) -> Bool {
+spec fn repeats(item: Item, written: ExpertDate) -> Bool {
   item.subject is :date(date)
     and (squeeze(item.text) == written.text
       or (date.precision == :full and date.days.any(day => written.days.has(day))))
@@ -51,5 +52,25 @@ pub fn still_in(items: [Item], written: [ExpertDate]) -> List<Text> {
     }
   }
 
-  items.filter(item => written.any(date => repeats(item, date))).map(item => squeeze(item.text))
+  // An expert who drops every bracket has written every date.
+  texts = Set.of(written.map(date => date.text))
+  days = Set.of(written.flat_map(date => date.days))
+  prove every day in days {
+    any date in written { date.days.has(day) }
+  }
+
+  prove every text in texts {
+    any date in written { date.text == text }
+  }
+
+  found = items.filter(
+    item => item.subject is :date(date)
+      and (texts.has(squeeze(item.text))
+        or (date.precision == :full and date.days.any(day => days.has(day))))
+  )
+  prove every item in found {
+    any date in written { repeats(item, date) }
+  }
+
+  found.map(item => squeeze(item.text))
 }

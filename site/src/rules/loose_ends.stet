@@ -42,7 +42,9 @@ pub fn find(text: Str, settled: [Span], file: KeyFile, order: Order) -> List<Loo
   days = day_lists.unshifted(prose, written_dates)
   parts = written_dates
       .filter(date => not date.span.is_clear_of(settled))
-      .flat_map(date => added_to_stand_ins(prose, date_scraps.around(prose, date, days), settled, file))
+      .flat_map(
+        date => added_to_stand_ins(prose, date_scraps.around(prose, date, days), settled, file)
+      )
     + new_years(prose.without(date_spans), originals)
   proposed = novel + new_dates + parts
 
@@ -80,7 +82,9 @@ fn dates_never_hidden(originals: [Original], hidden: Set<Text>) -> Set<Text> {
 
   // An older key may have hidden one as part of a range, as in "Ward 7 until 15 March 2021".
   replaced = hidden.keys()
-  Set.of(written.filter(text => not hidden.has(text) and not replaced.any(it => it.ends_with(text))))
+  Set.of(
+    written.filter(text => not hidden.has(text) and not replaced.any(it => it.ends_with(text)))
+  )
 }
 
 // "[14 January] 2020" is restored as "9 March 2020", whose year is still on the shifted calendar.

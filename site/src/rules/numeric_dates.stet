@@ -150,8 +150,8 @@ fn is_in_longer_number(prose: Prose, start: Int, at: Int) -> Bool {
 
   // 25-03-21-28-03-21 and 25-03-21-28 Mar 21 are each two dates, and "ward 3-25-03-21" has one.
   (runs_back
-    and not looks_like_date(prose, start - 3)
-    and not day_of_month.is_number_of_thing(prose, start - 1))
+      and not looks_like_date(prose, start - 3)
+      and not day_of_month.is_number_of_thing(prose, start - 1))
     or (runs_on and not looks_like_date(prose, at + 3))
     or lists_days(prose, start)
 }
