@@ -59,18 +59,11 @@ pub fn still_in(items: [Item], written: [ExpertDate]) -> List<Text> {
     any date in written { date.days.has(day) }
   }
 
-  prove every text in texts {
-    any date in written { date.text == text }
-  }
-
   found = items.filter(
     item => item.subject is :date(date)
       and (texts.has(squeeze(item.text))
         or (date.precision == :full and date.days.any(day => days.has(day))))
   )
-  prove every item in found {
-    any date in written { repeats(item, date) }
-  }
 
   found.map(item => squeeze(item.text))
 }

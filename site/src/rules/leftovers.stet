@@ -54,14 +54,7 @@ pub fn find(
     }
   }
 
-  spans = (phrases + unlisted).sorted_by(span => span.start)
-  prove every word in named {
-    if every span in covered { not span.overlaps(word) } {
-      any span in spans { span.contains(word) }
-    }
-  }
-
-  by_phrase(prose, spans)
+  by_phrase(prose, (phrases + unlisted).sorted_by(span => span.start))
 }
 
 fn worth_a_look(

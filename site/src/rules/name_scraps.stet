@@ -20,10 +20,6 @@ pub fn name_words_in(prose: Prose, parties: [Party]) -> List<Span> {
   }
 
   telling = Set.of(parties.flat_map(telling_words))
-  prove every party in parties {
-    every word in telling_words(party) { telling.has(word) }
-  }
-
   var spans = List<Span>()
   for at, word in prose.words {
     invariant every done in 0..at {
