@@ -53,7 +53,7 @@ Three limits apply to every rule below.
 **The copy hides what was found.**
 - Proved: each name, date and detail that was found is replaced by its stand-in, unless it's a name that you said to leave. Nothing else in the text changes.
 - Proved: a name's stand-in has only its parties' labels and the page's own words, such as "surname", or it's one that the case already has for that name. A label is the role that you typed, with at most a number. A detail's stand-in is its kind and a number.
-- Proved: each capitalized word of a party's names is part of something that was found, or is among the leftovers. That leaves out The, A, An, And, Of and a person's title.
+- Proved: each capitalized word of a party's names that's in the document is part of something that was found, or is among the leftovers. That leaves out The, A, An, And, Of and a person's title.
 - Only tested: cutting a name into those words, listing one that a date's stand-in copies, and the rest of what's still showing. Which of two overlapping finds is used, and the warning that a role has a name in it.
 
 **Restoring an unedited copy gives the original exactly.**
@@ -67,13 +67,13 @@ Three limits apply to every rule below.
 
 **Different people never share a stand-in.**
 - Proved: names that are taken for different parties get different stand-ins, and each stand-in has one meaning in the key. No two parties have the same label.
-- Only tested: noticing that a name belongs to someone who isn't listed, and that two parties' stand-ins differ by more than ", spelling 2".
+- Only tested: noticing that a name belongs to someone who isn't listed, as after another initial, and that two parties' stand-ins differ by more than ", spelling 2".
 
 **The days between two full dates are kept.**
 - Proved: every full date that's found is replaced, unless it's inside a hidden web address or what's taken for an email address.
 - Proved: all dates move back by one shift, which is at least 364 days and keeps every gap and weekday. A stand-in's day, month and year are those of the moved date.
 - Proved: a two-digit year is read as 1940 to 2039, and a full date is only written with one in those years.
-- Only tested: asking whether the day or the month is first, writing all three parts of a full date with nothing real between them, and hiding an email address that has a date in it.
+- Only tested: that each day of a range or list is shifted or listed, and that a ward's number or a time in hours isn't taken into a date. Asking whether the day or the month is first, writing all three parts of a full date with nothing real between them, and hiding an email address that has a date in it.
 
 **A shared surname is never assigned silently.**
 - Proved: a name needs an answer if its words are in the names or other names of two listed people, as you typed them. It needn't be the surname of either.
@@ -101,7 +101,7 @@ Three limits apply to every rule below.
 - Only tested: working out where those places are in the finished text, and that each such name does get its answer.
 
 **You're warned before the expert's own dates go back to them.**
-- Proved: editing the document never loses the record of those dates. The ones picked for Send's warning are just those that are still found in the document.
+- Proved: editing the document never loses the record of those dates. A date that's found in the document is picked for Send's warning just if it's written as one in that record, or is a full date with one of the record's days.
 - Only tested: telling which dates in a draft the expert wrote, and keeping that record through a reload.
 
 **A draft is taken for the right document.**
@@ -110,7 +110,7 @@ Three limits apply to every rule below.
 
 A key is checked when it's opened, and refused if a stand-in has two meanings or is in one of its documents. Its case is only continued if each label is its party's role, and none is another party's, past or present. The compiler checks that the page's Stet code makes no requests and has no links or images to load (package.stet).
 
-To test the finding, six sets of tests build a document from parts whose meaning they know, and read the copy without the page's code. chronologies.tests draws dates in 14 forms, case_files.tests puts those among names, addresses and phone numbers, casts.tests draws the parties and how each was listed, web_pages.tests draws web addresses, still_showing.tests draws what has to be listed, and long_cases.tests draws three documents of one case, with and without changes of role.
+To test the finding, seven sets of tests build a document from parts whose meaning they know, and read the copy without the page's code. chronologies.tests draws dates in 14 forms, day_lists.tests draws ranges and lists of days, case_files.tests puts those among names, addresses and phone numbers, casts.tests draws the parties and how each was listed, web_pages.tests draws web addresses, still_showing.tests draws what has to be listed, and long_cases.tests draws three documents of one case, with and without changes of role.
 
 ## What to know before relying on it
 

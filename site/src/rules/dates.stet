@@ -126,8 +126,7 @@ fn scan(prose: Prose, sites: [Span], read_at: fn(Prose, Int) -> WrittenDate?) ->
     if word.span.start < done { continue }
     date = read_at(prose, at) else continue
 
-    // The 3 of "a.com/3 and 9 March" isn't the first of two days, nor is that of "Bay 3 to 9
-    // March".
+    // The 3 isn't the first of two days in "a.com/3 and 9 March" or "Bay 3 to 9 March".
     if date.days.size > 1
         and word.is_number()
         and (not word.span.is_clear_of(sites) or day_of_month.is_number_of_thing(prose, at)) {

@@ -93,7 +93,7 @@ fn longer_name(prose: Prose, found: Match, parties: [Party]) -> Text? {
 }
 
 // Where someone else's name begins, if this is its surname, as in "A. Patel", "de Souza" and a
-// "John Smith" that's split over two lines. Those wouldn't add to any other part of a name.
+// "John Smith" that's split over two lines.
 fn start_before_surname(prose: Prose, found: Match, parties: [Party]) -> Int? {
   party = party_of(found, parties)
   before = try prose.words.get(found.first - 1)
