@@ -11,8 +11,10 @@ test "each party's spellings are gathered and counted" {
     "Anna Ito, of 3 Mill Lane, is A.I. Ito's dog bit Ito. Ito left Mill Lane.",
   )
   add_party(tab, "Anna Ito", "Owner")
+
+  // "I. Ito" may be someone else.
   expect tab.texts(css(".usage"))
-    == ["Anna Ito", "3 Mill Lane", "A.I", "Ito's", "Ito ×2", "Mill Lane"]
+    == ["Anna Ito", "3 Mill Lane", "A.I", "Ito's ?", "Ito ×2", "Mill Lane"]
 
   add_party(tab, "Ken Ito", "Owner")
   expect tab.texts(css(".party .stand-in")) == ["[Owner 1]", "[Owner 2]"]
