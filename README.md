@@ -12,7 +12,7 @@ Run `stet run --watch`, open the address that it prints, and press **Try a sampl
 1. **Parties.** Paste the document, and give each party's name and role. The page gathers their surnames, initials, possessives and addresses.
 2. **Review.** Say who is meant wherever that's in doubt. Hide or keep the capitalized words, years, references and scraps of names and dates that are left.
 3. **Send.** Save the key, which unlocks the copy. Send the copy, and never the key.
-4. **Restore.** Open the key, and paste the returned draft. You can see what the expert changed. A retyped stand-in or a new date is flagged, with a guess that's only used if you accept it. A new year, or a day or year that's added to a stand-in, is flagged for you to correct in the draft.
+4. **Restore.** Open the key, and paste the returned draft. You can see what the expert changed. A retyped stand-in or a new date is flagged, with a guess that's only used if you accept it. A new year, or a day or year that's added to a stand-in, is flagged for you to correct in the draft. "Known limits" has three kinds of date that are missed or misjudged.
 
 ## Carrying a case on
 
@@ -22,7 +22,7 @@ A case's next document keeps its shift, parties, stand-ins and kept words. Begin
 - **A copy that's been replaced needs its own key.** Saving again after an edit replaces the document that's open, so a stand-in that was new in it, such as `[Email 2]`, may then mean something else. To keep both versions, use Add another document.
 - **Add another document needs a key with your latest choices.** Keeping a word after you've saved doesn't lock the copy, but the key has to be saved again to carry it. The key that Continue a case opens becomes the one on Restore, even if you then press Undo.
 - **A key from before cases could be carried on** restores its copy, but can't be continued, since it doesn't list the parties.
-- **An earlier party keeps its names, kind and address,** and can't be removed. It keeps its label unless you change its role. It may gain other names, or an address if it has none. A new party whose role is taken, or was once another's label, is numbered from 2. One is also numbered if its stand-ins would read like the case's, as the role "Address 1" would.
+- **An earlier party keeps its names, kind and address,** and can't be removed. It keeps its label unless you change its role. It may gain other names, or an address if it has none. A new party whose role is taken, or was once another's label, is numbered from 2. One is also numbered if its stand-ins would read like the case's, as the role "Address 1" would, though that can be missed in a document that changes a role.
 - **`[Address 1]` becomes `[Witness address]` once it's known whose it is.** Both restore.
 - **The same spelling with the same meaning keeps its stand-in,** unless its party's label changes, and a detail keeps its number. A new stand-in is never one that an earlier document used or says. A document that says one of the case's stand-ins has no copy until it's reworded. Those include each party's name and surname, even if no copy has had them. A date gets another stand-in if it's read in the other order, or if it has no year and is beside dates of another.
 - **Answers and the order of figures don't carry over,** and a surname is shared among all of the case's parties. In Send it out again, a name that would be asked about is answered if the key has just put it back, for whoever its stand-in meant, and an "'s" after the stand-in makes no difference. A name from an accepted guess is asked about. So is one that only becomes shared when you then add a party, and one that would now be read as someone else.
@@ -46,7 +46,7 @@ Edit an earlier party to change its role. That's one step for Undo, and your ans
 
 Three limits apply to every rule below.
 
-- **Finding and reading are only tested.** The proofs begin with the names, dates and details that the page has found. They don't say that it finds them all, takes each name for the right party, or reads the right day from a date. REVIEWS.md has ordinary sentences where it doesn't.
+- **Finding and reading are only tested.** The proofs begin with the names, dates and details that the page has found. They don't say that it finds them all, takes each name for the right party, or reads the right day from a date. "Known limits" has ordinary sentences where it doesn't.
 - **The page itself is only tested.** That covers what it shows, that what you type or choose takes effect, and copying, pasting, opening and downloading.
 - **The proofs don't rule out a crash.** Generated tests look for those.
 
@@ -65,7 +65,7 @@ Three limits apply to every rule below.
 - Proved: each line is restored in the same way, whatever lines are around it. If you accept no guess, none is used.
 - Only tested: flagging what the expert retyped or added, using just the guesses that you accepted, and noticing a wrong key, which can be missed.
 
-**Different people never share a stand-in.**
+**Different parties never share a stand-in.**
 - Proved: names that are taken for different parties get different stand-ins, and each stand-in has one meaning in the key. No two parties have the same label.
 - Only tested: noticing that a name belongs to someone who isn't listed, as after another initial, and that two parties' stand-ins differ by more than ", spelling 2".
 
@@ -119,12 +119,12 @@ To test the finding, seven sets of tests build a document from parts whose meani
 - **The key isn't encrypted,** and holds every original of its case. Keep it as you'd keep the case file.
 - **Work in progress is in the tab's session storage.** It outlasts a reload, and goes when the tab is closed or you press Start over, though a browser that reopens closed tabs may bring it back. It includes the case's earlier documents, and a browser has room for about 5 MB. After a reload, open the key and the draft again.
 - **Your choices last while most of the text is the same.** Pasting another document over it forgets the answers, the order of dates and the words that were kept for that document. Two that are mostly one template count as the same, so press Start over between cases. An answer is also forgotten if its own line changes.
-- **Every date that's found is shifted,** even a statute's, since one exception would break the intervals. The shift is one to six years back, in whole weeks, so a reader who knows one real date can work out the rest. A date with no day or no year is shifted approximately, unless the other end of its period has the year, as in "28 December to 3 January 2021". A bare year is flagged and not shifted.
-- **03/04/2021 is read in the order that the document's other dates show.** If they don't show one, you're asked. A date such as 25.3.21, with full stops, a two-digit year and a one-digit figure, never shows the order.
+- **Every date that's found is shifted,** even a statute's, since one exception would break the intervals. The shift is one to six years back, in whole weeks, so a reader who knows one real date can work out the rest. A date with no day or no year is shifted approximately, unless the other end of its period has the year, as in "28 December to 3 January 2021". A guess on Restore doesn't use that year. A bare year is flagged and not shifted.
+- **03/04/2021 is read in the order that the document's other dates show.** Any figures that are read as a date count, even a sort code. If they don't show one, you're asked. A date such as 25.3.21, with full stops, a two-digit year and a one-digit figure, never shows the order.
 - **You're asked about any words that are in two people's names,** even if they aren't the surname of both, as with "Neil" beside an O'Neil, or "Smith" beside someone whose former name was Anna Smith. If no other party has it, that "Smith" is hidden as her short name.
 - **A first name or an introduced initial settles a shared surname.** "D. Okafor" goes to Daniel unasked after a title, a full stop, a comma or a word such as "by", so "a grade of D. Okafor appealed" is misread. So is a first name that only happens to come before the surname, as in "she told Margaret Okafor was late", or at the end of the line above.
 - **An organization shares a surname that's anywhere in its name or other names.** So beside Baker Jones LLP and Anna Jones, you're asked about "Jones" and "the Joneses", which are the firm's short name if you choose it, unless it's listed under that very word. That includes a former surname and half of a double-barrelled one. It has to be there as a word, so BakerJones LLP shares nothing, and a first or middle name doesn't count, such as the García of Ana García Ruiz.
-- **You're asked about a name that may be someone else's,** as in "John Daniel Okafor", "Mr Daniel", or "Mrs Daniel Okafor" beside a Mr Daniel Okafor, and about initials such as GP. A capitalized word that the page doesn't know, as in "Suddenly Daniel Okafor", is enough. With a shared surname, you're also asked about "met D. Okafor" and "in June Smith". A namesake with no such sign isn't noticed.
+- **You're asked about a name that may be someone else's,** as in "John Daniel Okafor", "Mr Daniel", or "Mrs Daniel Okafor" beside a Mr Daniel Okafor, and about initials that the page knows as a word or an abbreviation, such as GP. A capitalized word that the page doesn't know, as in "Suddenly Daniel Okafor", is enough. With a shared surname, you're also asked about "met D. Okafor" and "in June Smith". A namesake with no such sign isn't noticed, nor is a first name before a plural or before another name that you listed.
 - **You're asked about a surname after an initial or a particle that isn't the party's.** That's any capital with a full stop, so "So did I. Patel left" is asked about too, and de, da, di, du, van, von, bin, al- and el-. A party's own initial is that of their first name. Any name of theirs that stands alone counts as a surname here, as the James of "Dr A. James" does beside a James Ito.
 - **A line break before a surname makes no difference,** so you're asked about a "John Smith" that's split over two lines, and about a Smith just below a heading. A blank line ends the name. A party's first name or whole name isn't asked about for being below a capitalized word.
 - **A capitalized word of a party's name or other names is listed if it isn't hidden or asked about,** even where it opens a sentence, as the "Next" of Next plc may. That goes for whatever you've hidden too, so hiding "Leeds County Court" lists each "Court". The, A, An, And and Of aren't listed for this, and nor is the title that a person was listed with, such as the Dr of Dr Tomás Reyes. A word that a date's stand-in copies, as with "9th Day of March" beside an Anna Day, is listed, and has to be kept or reworded. A role goes out as you typed it, and is only warned of if it has a name that would be hidden.
@@ -153,6 +153,37 @@ Each of these rules is a guess at times, so compare the copy with the original. 
 - **Figures that are joined to a word are still a date,** as in DOB/25/03/61, so the reference AB-10-11-12 is shifted too.
 - **Some forms aren't shifted whole.** 25 03 21, "9 march" and the year of 2021-Mar-09 stay as written, and are listed.
 - **25/3 is listed and isn't shifted,** since it may be a fraction. So are any two figures joined by a slash that make a day and a month in either order, even a pain score of 7/10. 3/52, 31/4, 25.3, "25 / 3" and the longer run 1/2/3 aren't listed. Figures that can be read as part of a date beside them are shifted with it, as in "7/10 and 12 March". In "15 Mar 25/3", that leaves just the 3 to be listed.
+
+## Known limits
+
+The page gets each of these wrong, and asks nothing. The examples have a shift of 60 weeks.
+
+**Words can be taken for a party who isn't meant.** Click the name on Review to correct it.
+
+- Someone who isn't listed can get a party's stand-in. Beside the Claimant Anna Wood, "Mr Woods" and "Sarah Woods" go out as "Mr [Claimant family]" and "Sarah [Claimant family]". If her other name is just "Smith", then "John Smith" goes out as "John [Claimant alias]".
+- Another address can go out as a party's. If the Claimant lives at 14 St John's Road, then "14 St Mary's Road" goes out as "[Claimant address] Mary's Road". In the same way, "Flat 3, 14 Alder Row" is taken for Flat 2, 14 Alder Row, and "3 High Street, York" for 3 High Street, Leeds.
+- A town or an honour can go out as a party. Beside Leeds Teaching Hospitals NHS Trust, "She lives in Leeds" goes out as "She lives in [Defendant short name]". Beside the Claimant Kate Clark, "Tom Reyes KC" goes out as "[Counsel] [Claimant initials]".
+- Plain words in small letters can go out as a party. Beside Home Care Services Ltd, "She needs home care" goes out as "She needs [Defendant short name]". With the other name "the Trust", "the trust of her son" goes out as "[Defendant alias] of her son".
+
+**Figures can be misread.** A date or a detail can't be corrected on Review, so reword the document.
+
+- A sort code can settle the order of dates. "03/04/2021 and 10/04/2021, to sort code 04-29-09" is read month first, and goes out as "[01/09/2020] and [08/10/2020], to sort code [03-05-08]". Payments that were 7 days apart are then 214 apart.
+- Clinical figures can be hidden as a phone number. "morphine at 0800 1200 1600" goes out as "morphine at [Phone 1]", and the same happens to "0.8 0.9 1.4 2.6 3.1" and to most of "09.00-12.30 14.00-17.00".
+- A month with a two-digit year is shifted as if the year were a day. "Oct-19, Mar-20 and Jan-21" goes out as "[Aug-26], [Jan-25] and [Nov-27]".
+- A timesheet's "09/03/2021 Hours: 7.5" is listed, and isn't shifted.
+
+**Three kinds of date that the expert adds are handled wrongly on Restore.**
+
+- A date in the expert's own note gets no guess. "[Note: she should have been seen by 14 January 2021.]" is flagged whole, as text that isn't in the key, and 10 March 2022 isn't offered. Send it out again does warn of the date.
+- A guess doesn't take its year from the other end of a period. For "from 14 January to 20 January 2021", the guesses are 9 March and 16 March 2022, so 6 days become 7.
+- A day that the real month doesn't have isn't flagged. If September 2021 went out as `[July 2020]`, then "31 [July 2020]" is restored as "31 September 2021".
+
+**A case that goes on can mislead the expert, or tell them too much.**
+
+- After a change of role, two parties' stand-ins can read as spellings of one. In a second document, change Priya Nair's role to "Defendant family", and then add Tom Reyes as Defendant. "Priya Nair met the Reyeses" goes out as "[Defendant family] met the [Defendant family, spelling 2]".
+- An older version of the page sent "Ward 7 until 15 March 2021" out as "Ward [12 January 2020 until 20 January 2020]". Sending that copy out again gives "Ward 7 until [20 January 2020]", which shows the expert that the 7th became the 12th.
+
+**Undo can take back more than you expect.** All of your typing and pasting since the last change of another kind is one step, and there's no Redo. So if you paste a document, look at Review, come back to type one letter and press Undo, the whole document goes.
 
 ## The code
 
