@@ -643,3 +643,18 @@ test "a year is still a year if anything but spaces comes between it and the hou
     expect sent("9 March 2021{after}") == "[14 January 2020]{after}"
   }
 }
+
+test "a range in figures, a list with a weekday and a room's number are told apart" {
+  document =
+    "Off 22-25/03/2021, and seen on 5, 6 and Friday 9 April 2021 in Room 3 - 12 April 2021."
+  expect sent(document)
+    == "Off [27/01/2020 - 30/01/2020], and seen on [10 February 2020, 11 February 2020 and Friday 14 February 2020] in Room 3 - [17 February 2020]."
+  expect still_showing(document) == ["Off", "Room", "3"]
+}
+
+test "a period with weekdays, a ward's number and a loose ending are told apart" {
+  document = "She was off from Monday 28 December to Sunday 3 January 2021, and on Ward 4 until 5 th January 2021."
+  expect sent(document)
+    == "She was off from Monday [4 November] to Sunday [10 November 2019], and on Ward 4 until [12th November 2019]."
+  expect still_showing(document) == ["Ward", "4"]
+}

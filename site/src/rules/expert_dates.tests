@@ -110,3 +110,17 @@ test "the warning follows a date that's moved or retyped, and not one that only 
     expect warned_of(next).join("; ") == expected
   }
 }
+
+test "accepted guesses go out as they came, with the answers after them, and aren't warned of" {
+  file = cases.okafors_key("Okafor fell on 9 March 2021. Okafor helped.")
+  draft = "On 21 January 2020 [claimant] said that [Husband surname] helped [Claimant surname]. Signed 9 January 2027."
+  restored = restoration.of_pasted(draft, file)
+  expect restored.loose_ends[..2].map(end => end.suggestion() else "")
+    == ["16 March 2021", "Margaret Okafor"]
+
+  next = cases.send_again(file, restored, ["21 January 2020", "[claimant]"])
+    else panic("the key can't be continued")
+  expect warned_of(next) == ["9 January 2027"]
+  expect copy_of(next)
+    == "On [21 January 2020] [Claimant] said that [Husband surname] helped [Claimant surname]. Signed [15 November 2025]."
+}

@@ -1,4 +1,4 @@
-import ./cases { begin, key_of }
+import ./cases { begin, copy_of, key_of }
 import ./new_roles { recast }
 import ./review
 
@@ -19,4 +19,23 @@ test "each label that has changed gets a sentence, in the list's order" {
 test "there's no sentence for a role that's changed back, or that leaves the label as it was" {
   expect sentences(["Son", "Son"], [(1, "Heir"), (1, "Son")]).is_empty()
   expect sentences(["Son", "Son"], [(2, "Son 2")]).is_empty()
+}
+
+test "labels that are given up stay out of use, for a new party and for a new detail" {
+  var first = begin(none, "Elm House is near 3 Mill Lane. Priya Nair lives there.")
+  first.put_party(Party { id: 0, name: "Elm House", role: "Address 1", kind: :term })
+  first.put_party(Party { id: 0, name: "Priya Nair", role: "Witness" })
+  first_copy = "[Address 1] is near [Address 2]. [Witness] lives there."
+  expect copy_of(first) == first_copy
+
+  document = "Tom Reyes saw Priya Nair at 9 Oak Road, near Elm House and 3 Mill Lane."
+  var second = recast(begin(key_of(first), document), [(1, "Home"), (2, "Carer")])
+  second.put_party(Party { id: 0, name: "Tom Reyes", role: "Witness" })
+  second_copy = "[Witness 2] saw [Carer] at [Address 3], near [Home] and [Address 2]."
+  expect copy_of(second) == second_copy
+  expect between(second.earlier_cast(), review.of(second).cast).map(change => change.sentence())
+    == ["[Home] was [Address 1] before.", "[Carer] was [Witness] before."]
+
+  newest = key_of(second).key
+  expect newest.restore(first_copy) == first.document and newest.restore(second_copy) == document
 }

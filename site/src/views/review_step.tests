@@ -18,6 +18,19 @@ test "a shared surname is asked about, one mention at a time" {
   expect tab.has_text(css("#question"), "No name is in doubt.")
 }
 
+test "the original and its disguise can each be shown alone" {
+  document = "Anna Ito saw Dr Bell on 9 March 2021."
+  tab = open_review(document, [("Anna Ito", "Claimant"), ("Ken Bell", "Surgeon")])
+  tab.click("Original")
+  expect tab.texts(css(".line p")) == [document]
+
+  moved =
+    time.Date { year: 2021, month: 3, day: 9 }.plus_days(-days_shifted(tab)) else panic("no date")
+  date = "{moved.day} {time.month_names[moved.month - 1]} {moved.year}"
+  tab.click("Disguised")
+  expect tab.texts(css(".line p")) == ["[Claimant] saw Dr [Surgeon surname] on [{date}]."]
+}
+
 test "a double click answers one question" {
   set_time_limit(120s)
   tab = open_review("Ito sued Ito.", itos)
@@ -54,6 +67,22 @@ test "an unlisted namesake can be added from the question" {
   tab.click("Witness")
   tab.click("Save party")
   expect tab.texts(css(".disguised")) == ["[Buyer] met [Witness]."]
+}
+
+test "a namesake with another initial or a particle is named in its question, and can be left" {
+  tab = open_review("Ms A. Smith met Dr B. Wood and Mr van Smith.", [("Anna Smith", "Claimant")])
+  tab.click(role(:tab, "Parties"))
+  tab.click("Edit Anna Smith")
+  tab.type("Other names (optional)", "Anna Wood")
+  for button in ["Save party", "Review the disguise"] { tab.click(button) }
+  for name in ["B. Wood", "van Smith"] {
+    expect tab.is_visible("Nobody on your list is called “{name}”.")
+    tab.click("Leave it as written")
+  }
+
+  expect tab.texts(css(".disguised"))
+    == ["Ms [Claimant initial and surname] met Dr B. Wood and Mr van Smith."]
+  expect tab.texts(css(".phrase")) == ["B"]
 }
 
 test "listing a second party with the surname reopens what was taken to be the first" {

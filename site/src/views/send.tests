@@ -1,4 +1,4 @@
-import test_tabs { css, role }
+import test_tabs { becomes_true, css, role }
 import time
 import ../rules/key_file
 import ../helpers { choose, open_review }
@@ -70,6 +70,20 @@ test "the key's table counts each stand-in, and unchecked words get a warning" {
   expect tab.texts(css("tbody td")).filter(text => not text.is_empty())
     == ["[Buyer surname]", "Ito", "2", "[Buyer]", "Anna Ito", "1"]
   expect tab.has_text(css(".alert"), "1 phrase that you haven't checked, such as “Leeds”")
+}
+
+test "the key's table can be searched" {
+  set_time_limit(120s)
+  tab = open_review("Anna Ito saw Dr Bell on 9 March 2021.", [
+    ("Anna Ito", "Claimant"), ("Ken Bell", "Surgeon"),
+  ])
+  tab.click("Get it ready to send")
+  tab.type("Search the key", "Bell")
+  rows: List<Text> = ["[Surgeon surname]", "Bell", "1"]
+  expect becomes_true(
+    5s,
+    () => tab.texts(css("tbody td")).filter(text => not text.is_empty()) == rows,
+  )
 }
 
 test "the note gives the order of figures, even if the real dates made it plain" {
