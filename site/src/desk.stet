@@ -2,7 +2,6 @@
 import storage
 import extra/undo
 import ./rules/answers { Answer }
-import ./rules/dates { Order }
 import ./rules/label_changes
 import ./rules/matter { Matter }
 import ./rules/parties { Party }
@@ -10,6 +9,7 @@ import ./rules/prose { Span }
 import ./rules/review
 import ./rules/sample
 import ./rules/shift { Shift }
+import ./rules/written_dates { Order }
 
 var first_shift = random_shift()
 

@@ -1,43 +1,19 @@
 // The 21 in "15 Mar 21" has no mark to show that it's a year, so what comes after it has to tell.
-import ./dates { Order, WrittenDate }
 import ./day_of_month
 import ./named_dates
 import ./numeric_dates
 import ./prose { Prose, Span }
+import ./times
+import ./written_dates { Order, WrittenDate }
 
 // Whether this date's year is two bare digits that belong to something else.
 pub fn has_false_year(prose: Prose, date: WrittenDate, order: Order, names: [Span]) -> Bool {
   at = prose.words_before(date.span.end) - 1
   if prose.words[at].text.size != 2 or not prose.words[at].follows_closely() { return false }
 
-  begins_time(prose, at)
+  times.begins_time(prose, at)
     or begins_date(prose, at, date.days[0].year, order, names)
     or is_day_after_month(prose, at, order)
-}
-
-// As in 10:15, 10.15, 10am, 10 p.m. and 10 o'clock.
-pub fn begins_time(prose: Prose, at: Int) -> Bool {
-  hour = prose.words.get(at)?.text.to_int() else return false
-  next = prose.words.get(at + 1) else return false
-  if next.text.to_int() is some(minutes) {
-    return next.gap is ":" | "." and next.text.size == 2 and hour <= 24 and minutes < 60
-  }
-
-  is_clock_word = match next.folded {
-    "am" | "pm" => true
-    "a" | "p" => prose.is_one_of(at + 2, ["m"])
-    "o" => prose.is_one_of(at + 2, ["clock"])
-    else => false
-  }
-
-  is_clock_word and next.follows_closely() and 1 <= hour <= 12
-}
-
-// Four figures aren't a year either, in "1430 hrs" and "2030 hours".
-pub fn is_hours(prose: Prose, at: Int) -> Bool {
-  prose.is_one_of(at + 1, ["hrs", "hours"])
-    and prose.words[at + 1].follows_closely()
-    and prose.words[at].text.size == 4
 }
 
 // `year` is what the digits would mean if they didn't.
@@ -76,7 +52,7 @@ fn closes_period(range: WrittenDate, opening_year: Int) -> Bool {
 fn is_day_after_month(prose: Prose, at: Int, order: Order) -> Bool {
   other = named_dates.read_full(prose, at - 1) else return false
   year_at = prose.words_before(other.span.end) - 1
-  (prose.words[year_at].mark() == "," or begins_time(prose, at - 3))
+  (prose.words[year_at].mark() == "," or times.begins_time(prose, at - 3))
     and 1900 <= other.days[0].year <= 2099
     and numeric_dates.read(prose, year_at, order) is none
 }

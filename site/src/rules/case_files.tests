@@ -1,11 +1,11 @@
 // Puts dates among the names, addresses and numbers that a case file has beside them.
 import time { Date }
-import ./dates { Order }
 import ./helpers { Day, Form, Joint, outside_brackets, read_date, stand_ins_in, written }
 import ./matter { Matter }
 import ./parties { Party }
 import ./review
 import ./shift { Shift }
+import ./written_dates { Order }
 
 // This is 420 days.
 const usual_shift = Shift { weeks: 60 }

@@ -1,7 +1,6 @@
 // Takes dates as medical records write them through the whole pipeline.
 import time { Date }
 import ./date_style
-import ./dates { Order }
 import ./helpers { Day, Form, Joint, outside_brackets, read_date, stand_ins_in, written }
 import ./key_file { KeyFile }
 import ./matter { Matter }
@@ -9,6 +8,7 @@ import ./restoration
 import ./review { Review }
 import ./shift { Shift }
 import ./tallies
+import ./written_dates { Order }
 
 // This is 420 days.
 const usual_shift = Shift { weeks: 60 }

@@ -1,11 +1,11 @@
 // Finds what may be a real date, or part of one, that no rule for reading dates has taken.
-import ./bare_years
-import ./dates { WrittenDate }
 import ./day_lists
 import ./day_of_month
-import ./named_dates
+import ./months
 import ./numeric_dates
 import ./prose { Prose, Span }
+import ./times
+import ./written_dates { WrittenDate }
 
 // The position after the last word of a scrap that begins at `first`. `days` has those that a range
 // or list has left unshifted. They and the dates are in order.
@@ -48,14 +48,14 @@ fn may_be_year(prose: Prose, at: Int) -> Bool {
   prose.is_number(at)
     and prose.words[at].text.size <= 2
     and not prose.words[at].starts_line()
-    and not bare_years.begins_time(prose, at)
+    and not times.begins_time(prose, at)
 }
 
 // A day and a month's name in either order, with any year, as in "9 march" and "Mar–9–21".
 fn unread_named_end(prose: Prose, first: Int) -> Int? {
-  month_at = if named_dates.is_month(prose, first) { first } else { first + 1 }
+  month_at = if months.is_month(prose, first) { first } else { first + 1 }
   day_at = if month_at == first { first + 1 } else { first }
-  if not named_dates.is_month(prose, month_at) or not prose.is_number(day_at) { return none }
+  if not months.is_month(prose, month_at) or not prose.is_number(day_at) { return none }
 
   // There's no date in "all 5 may go".
   if day_of_month.read(prose, day_at) is none

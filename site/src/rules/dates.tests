@@ -1,4 +1,4 @@
-import ./numeric_dates { Evidence }
+import ./date_order { Evidence }
 import ./shift { Shift }
 
 // Sixty weeks before Tuesday 9 March 2021 is Tuesday 14 January 2020.
@@ -75,10 +75,10 @@ test "figures are read in the document's order, unless they can't be" {
 }
 
 test "a document's dates show their order, or leave it open" {
-  expect numeric_dates.evidence(Prose("3/4/2021 and 3/25/2021"))
+  expect date_order.evidence(Prose("3/4/2021 and 3/25/2021"))
     == Evidence { shown: :month_first, example: "3/4/2021" }
-  expect numeric_dates.evidence(Prose("25/3/2021, 3/25/2021 and 3/4/2021")).shown is none
-  expect numeric_dates.evidence(Prose("4/4/2021 and 2021-03-04"))
+  expect date_order.evidence(Prose("25/3/2021, 3/25/2021 and 3/4/2021")).shown is none
+  expect date_order.evidence(Prose("4/4/2021 and 2021-03-04"))
     == Evidence { shown: none, example: none }
 }
 

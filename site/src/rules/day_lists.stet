@@ -1,12 +1,13 @@
 // Finds the days in a range or list of dates that no date has taken. It goes by looser rules than
 // reading a date does, since a mistake here only costs a look.
-import ./bare_years
-import ./dates { WrittenDate }
 import ./day_of_month
-import ./named_dates
+import ./months
 import ./numeric_dates
 import ./prose { Prose, Span, Word }
+import ./times
+import ./vocabulary
 import ./weekdays { is_weekday }
+import ./written_dates { WrittenDate }
 
 // The spans of those days, in order. The dates are in order too.
 pub fn unshifted(prose: Prose, shifted: [WrittenDate]) -> List<Span> {
@@ -27,7 +28,7 @@ fn read_list(prose: Prose, start: Int, shifted: [WrittenDate], edit found: List<
       (follows_date, follows_month) = (true, date.precision == :no_year)
     } else {
       day = day_of_month.read(prose, at) else return end
-      if bare_years.begins_time(prose, at - 1) or bare_years.begins_time(prose, at) { return end }
+      if times.begins_time(prose, at - 1) or times.begins_time(prose, at) { return end }
 
       // Once a date has ended in its year, it takes a weekday to tell a day from a count.
       has_weekday = any i in end..at { is_weekday(prose, i) }
@@ -56,7 +57,7 @@ fn date_at(prose: Prose, at: Int, shifted: [WrittenDate]) -> read WrittenDate? {
 
 // There's no month in "3 or 4 may go".
 fn is_month(prose: Prose, at: Int) -> Bool {
-  named_dates.is_month(prose, at) and prose.words[at].text != "may"
+  months.is_month(prose, at) and prose.words[at].text != "may"
 }
 
 // As the 8 is in "march 8".
@@ -79,10 +80,10 @@ pub fn link_end(prose: Prose, start: Int) -> Int? {
   var is_linked = false
   for at in start..prose.words.size {
     word = Word { ..prose.words[at], gap: weekdays.plain_gap(prose, at) }
-    is_link = named_dates.is_link(prose, at) or word.folded == "thru"
+    is_link = vocabulary.joins_days(word.folded) or word.folded == "thru"
     has_link_mark = not word.mark().is_empty() and word.mark().char_list().all(is_link_mark)
     if not is_link {
-      is_plain = word.mark().is_empty() or has_link_mark or named_dates.is_link(prose, at - 1)
+      is_plain = word.mark().is_empty() or has_link_mark or weekdays.follows_link_word(prose, at)
       if word.starts_paragraph() or not is_plain { return none }
     }
 

@@ -1,6 +1,6 @@
 // Reads the day in a date that names its month: "9", "9th" or "twenty-ninth".
 import ./date_style
-import ./named_dates
+import ./months
 import ./prose { Prose }
 import ./vocabulary
 
@@ -44,7 +44,7 @@ fn is_ending(prose: Prose, at: Int, day: Int) -> Bool {
     and (word.gap.is_empty()
       or word.folded == "th"
       or word.text == date_style.ordinal_suffix(day)
-      or named_dates.is_month(prose, month_at))
+      or months.is_month(prose, month_at))
 }
 
 fn in_words(prose: Prose, at: Int) -> Day? {

@@ -2,7 +2,7 @@
 // give two people one stand-in, and the other might not be on the list at all.
 import unicode
 import ./mentions { Match }
-import ./named_dates
+import ./months
 import ./names
 import ./parties { Party }
 import ./prose { Prose, Word, fold, has_capital, squeeze }
@@ -170,7 +170,7 @@ fn adds_to_name(prose: Prose, at: Int, parties: [Party], is_whole: Bool) -> Bool
   word = prose.words[at]
   if not is_name(word, parties) { return false }
   not is_whole
-    or not (named_dates.is_month(prose, at)
+    or not (months.is_month(prose, at)
       or vocabulary.is_honor(word.folded)
       or parties.any(party => spellings.words_of(party.name).has(word.folded)))
 }

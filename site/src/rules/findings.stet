@@ -1,12 +1,13 @@
 // Puts the names, dates and details that were found into one list, in which nothing overlaps.
-import ./dates { Order, WrittenDate }
+import ./dates
 import ./details { Detail }
 import ./mentions { Mention, has_own_words, lists_every_bearer }
-import ./named_dates
+import ./months
 import ./parties { Party }
 import ./prose { Prose, Span, squeeze }
 import ./vocabulary
 import ./web_addresses
+import ./written_dates { Order, WrittenDate }
 
 pub type Subject = name(Mention) | date(WrittenDate) | detail(details.Kind)
 
@@ -200,7 +201,7 @@ fn begins_in_name(date: WrittenDate, names: [Mention]) -> Bool {
 
 // "On 9 June Smith left" has a date, though June Smith is a party.
 fn opens_with_date_month(prose: Prose, name: Mention, written_dates: [WrittenDate]) -> Bool {
-  named_dates.is_month(prose, prose.words_before(name.span.start))
+  months.is_month(prose, prose.words_before(name.span.start))
     and written_dates.any(date => date.span.start < name.span.start < date.span.end)
 }
 

@@ -1,7 +1,7 @@
 // Writes dates for the drawn tests, and reads a copy as a person would. None of this may call the
 // page's own code, or a slip there would be made here too.
 import time { Date }
-import ./dates { Order }
+import ./written_dates { Order }
 
 // A day from 1 January 1940 to 31 December 2039, which every form can write.
 pub type Day = Int where -10_958 <= it <= 25_566

@@ -3,7 +3,7 @@
 // A stand-in has one spelling behind it, so "Okafor" and "OKAFOR" get different ones. That's why
 // restoring needs no positions, and doesn't mind where a paragraph has gone.
 import json { Json }
-import ./dates { Order }
+import ./written_dates { Order }
 
 // Whose a piece of text is. It's several parties' where it means all of them, as a family name may.
 pub type Owner = parties(List<Int>) | date | detail

@@ -1,11 +1,11 @@
 // The file that stays with the firm, and that's all it takes to restore a draft.
 import crc
 import json { Json }
-import ./dates { Order }
 import ./key { Document, Key }
 import ./parties { Party }
 import ./shift { Shift }
 import ./stand_ins { Cast, FormerLabel }
+import ./written_dates { Order }
 
 // What a case's next document takes over, besides the shift and the stand-ins.
 pub data Carried {

@@ -1,13 +1,13 @@
 // Finds what's left that might still identify someone: capitalized words, years, references, and
 // scraps of dates and names.
 import ./date_scraps
-import ./dates { WrittenDate }
 import ./day_lists
 import ./name_scraps
 import ./numeric_dates
 import ./parties { Party }
 import ./prose { Prose, Span, Word, fold, has_capital, is_all_capitals, squeeze }
 import ./vocabulary
+import ./written_dates { WrittenDate }
 
 // A phrase, and every place where it's left. `folded` is what those places have in common.
 pub data Leftover { key folded: Text, text: Text, spans: List<Span> }

@@ -1,14 +1,15 @@
 // Finds what a key couldn't put back in a draft, because the editor changed it or made it up.
 import ./date_scraps
-import ./dates { Order, WrittenDate }
+import ./dates
 import ./day_lists
 import ./key { Document, Entry }
 import ./key_file { KeyFile }
-import ./named_dates
 import ./prose { Prose, Span, is_all_capitals }
 import ./spellings
+import ./vocabulary
 import ./web_addresses
 import ./weekdays
+import ./written_dates { Order, WrittenDate }
 
 // The first two cases have what the text probably stands for.
 pub type Guess = altered_stand_in(Text) | new_date(Text) | part_of_date | unknown
@@ -95,7 +96,7 @@ pub fn added_to_stand_ins(prose: Prose, date: Span, settled: [Span], file: KeyFi
   for at in prose.words_before(date.start)..prose.words_before(date.end) {
     if not prose.words[at].span.is_clear_of(settled) {
       is_running = false
-    } else if not named_dates.is_link(prose, at)
+    } else if not vocabulary.joins_days(prose.words[at].folded)
         and not weekdays.is_weekday(prose, at)
         and not prose.is_one_of(at, ["the", "day", "of"]) {
       span = prose.words[at].span

@@ -1,7 +1,6 @@
 // A matter is one document, and everything that a person has said about it.
 import json { Json }
 import ./answers { Answer, Answered }
-import ./dates { Order }
 import ./expert_dates { ExpertDate }
 import ./key { Entry, Key }
 import ./key_file { KeyFile }
@@ -9,6 +8,7 @@ import ./parties { Party }
 import ./prose { Span }
 import ./shift { Shift }
 import ./stand_ins { Cast }
+import ./written_dates { Order }
 
 // `kept` has the folded leftovers that may stay, and `order` is none until someone chooses one.
 // `earlier` is the key that it goes on from, unless it's the first document of its case.

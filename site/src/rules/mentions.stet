@@ -1,7 +1,7 @@
 // Finds where the parties are mentioned, and who each mention could mean.
 import ./doubts { Doubt }
 import ./endings
-import ./named_dates
+import ./months
 import ./parties { Party }
 import ./prose { Prose, Span, Word, is_all_capitals }
 import ./spellings { Form, Spelling, TypedName, has_in_name, has_run, has_surname, shares_surname }
@@ -211,7 +211,7 @@ fn fits(prose: Prose, first: Int, spelling: Spelling) -> Bool {
 fn may_open_with_month(prose: Prose, first: Int, spelling: Spelling, typed: [TypedName]) -> Bool {
   spelling.words.size > 1
     and first > 0
-    and named_dates.is_month(prose, first)
+    and months.is_month(prose, first)
     and vocabulary.introduces_month(prose.words[first - 1].folded)
     and spellings.is_in_other_name(spelling.words[1..], spelling.party, typed)
 }

@@ -1,19 +1,17 @@
 // Reads dates that name their month, such as "the 9th of March, 2021" and "Mar. 9–11".
 import time { Date }
-import ./bare_years
 import ./date_style { Part }
-import ./dates { Precision, WrittenDate }
 import ./day_of_month
+import ./months
 import ./numeric_dates
-import ./prose { Prose, Word, is_all_capitals, squeeze }
+import ./prose { Prose, Word, is_all_capitals }
+import ./times
+import ./vocabulary
 import ./weekdays
+import ./written_dates { Precision, WrittenDate }
 
 type Field = days | month | year
 
-const months: List<Text> = time.month_names.map(name => name.lower_ascii())
-
-// A date with no year is tried in a leap year, so that 29 February is one.
-pub const leap_year = 2000
 const middle_of_month = 15
 
 pub fn read_full(prose: Prose, at: Int) -> WrittenDate? {
@@ -22,7 +20,7 @@ pub fn read_full(prose: Prose, at: Int) -> WrittenDate? {
 
 pub fn read_partial(prose: Prose, at: Int) -> WrittenDate? {
   // There's no date in "Ms May 5 days later".
-  if is_month(prose, at) and prose.follows_honorific(at) { return none }
+  if months.is_month(prose, at) and prose.follows_honorific(at) { return none }
 
   found = read(prose, at, [:days, :month], :no_year) else read(prose, at, [:month, :days], :no_year)
   if found is not none { return found }
@@ -36,7 +34,7 @@ pub fn read_partial(prose: Prose, at: Int) -> WrittenDate? {
 type Reading {
   next: Int,
   precision: Precision,
-  year: Int = leap_year,
+  year: Int = written_dates.leap_year,
   month: Int = 0,
   days: List<Int> = [],
   links: List<Text> = [],
@@ -89,26 +87,9 @@ fn Reading.read_joiner(edit self, prose: Prose, field: Field) -> Bool {
   is_dotted or mark is "" | "-" | "/" or (field == :year and mark is "," | "'" | "’")
 }
 
-// Whether there's a word at this position, and it's a month's name.
-pub fn is_month(prose: Prose, at: Int) -> Bool {
-  prose.words.get(at) is some(word) and month_index(word) is not none
-}
-
-fn month_index(word: Word) -> Int? {
-  name = word.folded
-  if name.size < 3 { return none }
-  is_short = name.size == 3 or name == "sept"
-  months.find_where(month => if is_short { month.starts_with(name) } else { month == name })
-}
-
 fn Reading.read_month(edit self, word: Word) -> Bool {
-  name = word.folded
-  index = month_index(word) else return false
-  @month = index + 1
-
-  // "May" is its own abbreviation. In 9-May-21 and 9.May.21, it's taken for one.
-  is_abbreviated = name != months[index] or (name == "may" and word.gap is "-" | ".")
-  @style.push(:month_name(is_abbreviated, is_all_capitals(word.text)))
+  @month = months.number_of(word) else return false
+  @style.push(:month_name(months.is_abbreviated(word), is_all_capitals(word.text)))
   @next += 1
   word.is_capitalized() or @precision == :full
 }
@@ -116,8 +97,8 @@ fn Reading.read_month(edit self, word: Word) -> Bool {
 fn Reading.read_year(edit self, prose: Prose) -> Bool {
   (before, word) = (prose.words[@next - 1], prose.words[@next])
   follows_month = @style[@style.size - 2] is :month_name(_, _)
-  if bare_years.is_hours(prose, @next) { return false }
-  @year = dates.read_year(word.text) else return false
+  if times.is_hours(prose, @next) { return false }
+  @year = written_dates.read_year(word.text) else return false
   is_short = word.text.size == 2
   @style.push(:year(is_short))
   @next += 1
@@ -167,14 +148,9 @@ fn Reading.read_days(edit self, prose: Prose) -> Bool {
   true
 }
 
-// Whether there's a word at this position, and it's one that joins two days.
-pub fn is_link(prose: Prose, at: Int) -> Bool {
-  prose.is_one_of(at, ["and", "to", "or", "till", "until", "through"])
-}
-
 fn Reading.read_another_day(edit self, prose: Prose) -> Bool {
   var next = weekdays.skip(prose, @next) else return false
-  has_word = is_link(prose, next.0)
+  has_word = vocabulary.joins_days(next.1.folded)
   if has_word { next = weekdays.skip(prose, next.0 + 1) else return false }
 
   // Only a month still to come shows that "and the 12" is a day.
@@ -198,7 +174,9 @@ fn Reading.read_another_day(edit self, prose: Prose) -> Bool {
   if numeric_dates.read(prose, at, :day_first) is not none { return false }
 
   @last_link_is_comma = not has_word and word.mark() == ","
-  @links.push(dates.link_as_written(prose.text[prose.words[@next - 1].span.end..word.span.start]))
+  @links.push(
+    written_dates.link_as_written(prose.text[prose.words[@next - 1].span.end..word.span.start])
+  )
   @days.push(day.number)
   @next = day.end
   true

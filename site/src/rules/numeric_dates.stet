@@ -1,14 +1,13 @@
 // Reads dates that are all figures: 09/03/2021, 3.9.2021, 9-3-21, 2021-03-09 and 9-11/03/21.
 import time { Date }
-import ./bare_years
 import ./date_style { Part }
-import ./dates { Order, WrittenDate }
 import ./day_of_month
-import ./named_dates
+import ./months
 import ./prose { Prose, Word }
+import ./times
 import ./vocabulary
-import ./web_addresses
 import ./weekdays
+import ./written_dates { Order, WrittenDate }
 
 // Reads the date that begins at this word, or the range of days.
 pub fn read(prose: Prose, at: Int, order: Order) -> WrittenDate? {
@@ -31,7 +30,7 @@ fn read_range(prose: Prose, at: Int, order: Order) -> WrittenDate? {
   if day.number >= last.day { return none }
   date = try read_date(prose, at, last_at, order)
   between = prose.words[day.end..last_at].map(word => word.gap + word.text).join("")
-  link = dates.link_as_written(between + figures[0].gap)
+  link = written_dates.link_as_written(between + figures[0].gap)
   WrittenDate { ..date, days: [Date { ..last, day: day.number }, last], links: [link] }
 }
 
@@ -40,7 +39,7 @@ fn read_range(prose: Prose, at: Int, order: Order) -> WrittenDate? {
 // dates all agree.
 fn read_date(prose: Prose, start: Int, at: Int, order: Order) -> WrittenDate? {
   figures = try figures_at(prose, at)
-  if is_in_longer_number(prose, start, at) or bare_years.is_hours(prose, at + 2) { return none }
+  if is_in_longer_number(prose, start, at) or times.is_hours(prose, at + 2) { return none }
   span = prose.span(start, at + 3)
   between = Part.text(figures[1].gap)
   is_padded = figures.all(figure => figure.text.size > 1)
@@ -59,24 +58,19 @@ fn read_date(prose: Prose, start: Int, at: Int, order: Order) -> WrittenDate? {
   WrittenDate { span, days: [date], style: [first, between, second, between, year] }
 }
 
-// What a document's own dates say about their order. `shown` is the order, if some date can only be
-// read one way and none says otherwise. `example` is a date that could be either of two days.
-pub data Evidence { shown: Order?, example: Text? }
+// A date's figures may only make a day in one order, or may make a different day in each.
+pub type Clue = only_reads(Order) | two_days
 
-pub fn evidence(prose: Prose) -> Evidence {
-  var orders = List<Order>(), example: Text? = none
-  sites = web_addresses.find(prose)
-  for date in dates.find(prose, :day_first, sites: sites).filter(date => date.depends_on_order()) {
-    if sites.any(site => site.contains(date.span)) { continue }
-    figures = figures_at(prose, prose.words_before(date.span.end) - 3) else continue
-    match (reading(figures, :day_first), reading(figures, :month_first)) {
-      (some(_), none) => if not is_doubtful(figures) { orders.push_unique(:day_first) }
-      (none, some(_)) => if not is_doubtful(figures) { orders.push_unique(:month_first) }
-      (one, other) => if one != other and example is none { example = "{prose.at(date.span)}" }
-    }
+// What the figures that end this date say about their order, if anything.
+pub fn clue(prose: Prose, date: WrittenDate) -> Clue? {
+  figures = try figures_at(prose, prose.words_before(date.span.end) - 3)
+  match (reading(figures, :day_first), reading(figures, :month_first)) {
+    (some(one), some(other)) => if one == other { none } else { :two_days }
+    _ if is_doubtful(figures) => none
+    (some(_), none) => :only_reads(:day_first)
+    (none, some(_)) => :only_reads(:month_first)
+    (none, none) => none
   }
-
-  Evidence { shown: if orders.size == 1 { orders[0] } else { none }, example }
 }
 
 // 25.3.21 may be an item's number after all, so it's no guide to the dates around it.
@@ -95,7 +89,7 @@ pub fn is_clause_number(prose: Prose, at: Int) -> Bool {
 pub fn is_unread_date(prose: Prose, at: Int) -> Bool {
   figures = prose.words.slice(at, at + 3) else return false
   has_odd_mark = figures[1].gap is " " | "\\" and figures[2].gap == figures[1].gap
-  ends_in_hours = figures_at(prose, at) is not none and bare_years.is_hours(prose, at + 2)
+  ends_in_hours = figures_at(prose, at) is not none and times.is_hours(prose, at + 2)
   (has_odd_mark or ends_in_hours) and makes_day(figures)
 }
 
@@ -107,8 +101,8 @@ pub fn is_day_and_month(prose: Prose, at: Int) -> Bool {
   }
 
   (first, second) = (prose.words[at], prose.words[at + 1])
-  date_in(named_dates.leap_year, first, second) is not none
-    or date_in(named_dates.leap_year, second, first) is not none
+  date_in(written_dates.leap_year, first, second) is not none
+    or date_in(written_dates.leap_year, second, first) is not none
 }
 
 // Whether this word and the one before are numbers with a slash between them.
@@ -163,7 +157,7 @@ fn looks_like_date(prose: Prose, at: Int) -> Bool {
 }
 
 fn has_month(prose: Prose, at: Int) -> Bool {
-  any i in at..at + 3 { named_dates.is_month(prose, i) }
+  any i in at..at + 3 { months.is_month(prose, i) }
 }
 
 // As in 9-10-11-12 March. With only three numbers, a date in figures is more likely.
@@ -171,7 +165,7 @@ fn lists_days(prose: Prose, start: Int) -> Bool {
   var first = start, last = start
   while follows_smaller_day(prose, first) { first -= 1 }
   while follows_smaller_day(prose, last + 1) { last += 1 }
-  last - first >= 3 and (named_dates.is_month(prose, first - 1) or has_month(prose, last))
+  last - first >= 3 and (months.is_month(prose, first - 1) or has_month(prose, last))
 }
 
 fn follows_smaller_day(prose: Prose, at: Int) -> Bool {
@@ -196,7 +190,7 @@ fn reading(figures: [Word], order: Order) -> Date? {
 }
 
 fn date_of(year: Word, month: Word, day: Word) -> Date? {
-  date_in(try dates.read_year(year.text), month, day)
+  date_in(try written_dates.read_year(year.text), month, day)
 }
 
 fn date_in(year: Int, month: Word, day: Word) -> Date? {

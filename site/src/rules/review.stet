@@ -1,18 +1,18 @@
 // Runs the whole pipeline over a matter: find, decide, swap, and see what's left.
 import ./answers { Answer }
-import ./dates { Order, WrittenDate }
+import ./date_order
 import ./disguise { Disguise, Swap, is_stand_in_for, swapped }
 import ./findings { Finding, Subject }
 import ./key { Entry, Key, Owner }
 import ./leftovers { Leftover }
 import ./matter { Matter }
 import ./mentions { Mention, lists_every_bearer }
-import ./numeric_dates
 import ./parties { Party }
 import ./prose { Prose, Span }
 import ./shift { Shift }
 import ./spellings { has_in_name, has_surname, shares_surname }
 import ./stand_ins { Cast, Numbering }
+import ./written_dates { Order, WrittenDate }
 
 // Something that was found, and what became of it. Only a name has an `answer`. `stand_in` is none
 // if it's left as it was written.
@@ -243,7 +243,7 @@ pub fn of(matter: Matter) -> Review {
     matter.earlier_entries(),
     matter.new_labels,
   )
-  evidence = numeric_dates.evidence(prose)
+  evidence = date_order.evidence(prose)
   order = matter.order else evidence.shown
   found = findings.find(prose, cast.parties, order else :day_first)
   prove every finding in found {

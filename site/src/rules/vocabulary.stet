@@ -112,6 +112,9 @@ pub fn introduces_name(word: Str) -> Bool { is_title(word) or introducers.has(wo
 
 pub fn introduces_month(word: Str) -> Bool { time_words.has(word) }
 
+// As in "9 and 12 March".
+pub fn joins_days(word: Str) -> Bool { word is "and" | "to" | "or" | "till" | "until" | "through" }
+
 // Whether 4.2.11 after this word is its number, and not a date.
 pub fn names_clause(word: Str) -> Bool { clause_words.has(word.trim_suffix("s")) }
 

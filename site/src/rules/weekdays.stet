@@ -1,7 +1,7 @@
 // Reads past the weekdays in a range or list of days, which make no difference to it.
-import ./bare_years
-import ./named_dates
 import ./prose { Prose, Word }
+import ./times
+import ./vocabulary
 
 const names: List<Text> = [
   "monday", "tuesday", "wednesday", "thursday", "friday", "saturday", "sunday", "mon", "tue",
@@ -28,9 +28,9 @@ pub fn plain_gap(prose: Prose, at: Int) -> Str {
 // would have if the weekday weren't there, so the 12 of "8 - Fri. 12" follows " - ".
 pub fn skip(prose: Prose, start: Int) -> (Int, Word)? {
   var at = start, word = Word { ..try prose.words.get(start), gap: plain_gap(prose, start) }
-  while is_weekday(prose, at) and not bare_years.begins_time(prose, at + 1) {
+  while is_weekday(prose, at) and not times.begins_time(prose, at + 1) {
     next = Word { ..try prose.words.get(at + 1), gap: plain_gap(prose, at + 1) }
-    if not word.mark().is_empty() or named_dates.is_link(prose, at - 1) {
+    if not word.mark().is_empty() or follows_link_word(prose, at) {
       // It comes before its day, as in "to Friday, 12".
       if next.starts_paragraph() or next.mark() is not "" | "," { break }
       word = Word { ..next, gap: word.gap }
@@ -44,4 +44,8 @@ pub fn skip(prose: Prose, start: Int) -> (Int, Word)? {
   }
 
   (at, word)
+}
+
+pub fn follows_link_word(prose: Prose, at: Int) -> Bool {
+  prose.words.get(at - 1) is some(word) and vocabulary.joins_days(word.folded)
 }

@@ -2,8 +2,8 @@
 import icons { Icon }
 import ../desk
 import ../rules/date_style
-import ../rules/dates { Order }
 import ../rules/tallies
+import ../rules/written_dates { Order }
 
 pub view Timeline() {
   live rungs = tallies.timeline(desk.reviewed, desk.current.shift)
