@@ -1,5 +1,5 @@
 // Finds what may be a real date, or part of one, that no rule for reading dates has taken.
-import ./day_lists
+import ./day_links
 import ./day_of_month
 import ./months
 import ./numeric_dates
@@ -31,7 +31,7 @@ pub fn around(prose: Prose, date: WrittenDate, days: [Span]) -> Span {
   var start = first
   if days.get(days.partition_point(day => day.end <= date.span.start) - 1) is some(day) {
     after = prose.words_before(day.end)
-    if after == first or day_lists.link_end(prose, after) == first {
+    if after == first or day_links.end_of_loose(prose, after) == first {
       start = prose.words_before(day.start)
     }
   }

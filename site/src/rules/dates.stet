@@ -1,12 +1,11 @@
 // Finds the dates in prose.
 import time { Date }
 import ./bare_years
+import ./day_links
 import ./day_of_month
 import ./named_dates
 import ./numeric_dates
 import ./prose { Prose, Span }
-import ./vocabulary
-import ./weekdays
 import ./written_dates { Order, WrittenDate }
 
 // Returns the dates in the order that they're written. None overlaps another. `names` has the spans
@@ -109,12 +108,7 @@ fn likely_year(prose: Prose, date: WrittenDate, full: [WrittenDate]) -> Int? {
   full.min_by(other => (other.span.start - date.span.start).abs())?.days[0].year
 }
 
-// Whether just a dash, or a word such as "to", comes between two dates and their weekdays.
 fn make_period(prose: Prose, first: Span, second: Span) -> Bool {
-  at = prose.words_before(second.start)
-  (after, word) = weekdays.skip(prose, prose.words_before(first.end)) else return false
-  if after == at { return word.mark() is "-" | "–" | "—" }
-  (next, article) = weekdays.skip(prose, after + 1) else return false
-  vocabulary.joins_days(word.folded)
-    and (next == at or (article.folded == "the" and weekdays.skip(prose, next + 1)?.0 == at))
+  link = day_links.read(prose, prose.words_before(first.end)) else return false
+  link.end() == prose.words_before(second.start) and link.makes_period()
 }

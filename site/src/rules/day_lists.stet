@@ -1,11 +1,11 @@
 // Finds the days in a range or list of dates that no date has taken. It goes by looser rules than
 // reading a date does, since a mistake here only costs a look.
+import ./day_links
 import ./day_of_month
 import ./months
 import ./numeric_dates
-import ./prose { Prose, Span, Word }
+import ./prose { Prose, Span }
 import ./times
-import ./vocabulary
 import ./weekdays { is_weekday }
 import ./written_dates { WrittenDate }
 
@@ -44,7 +44,7 @@ fn read_list(prose: Prose, start: Int, shifted: [WrittenDate], edit found: List<
     }
 
     if is_dated { found.append(replace(edit waiting, [])) }
-    at = link_end(prose, end) else return end
+    at = day_links.end_of_loose(prose, end) else return end
   }
 }
 
@@ -74,27 +74,3 @@ fn is_before_month(prose: Prose, end: Int, shifted: [WrittenDate]) -> Bool {
   month = prose.words[at]
   not month.starts_line() or (month.mark().is_empty() and not month.starts_paragraph())
 }
-
-// If what's at `start` may join one day to another, this is the position where that one would be.
-pub fn link_end(prose: Prose, start: Int) -> Int? {
-  var is_linked = false
-  for at in start..prose.words.size {
-    word = Word { ..prose.words[at], gap: weekdays.plain_gap(prose, at) }
-    is_link = vocabulary.joins_days(word.folded) or word.folded == "thru"
-    has_link_mark = not word.mark().is_empty() and word.mark().char_list().all(is_link_mark)
-    if not is_link {
-      is_plain = word.mark().is_empty() or has_link_mark or weekdays.follows_link_word(prose, at)
-      if word.starts_paragraph() or not is_plain { return none }
-    }
-
-    is_filler = is_link or is_weekday(prose, at)
-    is_linked = is_linked or is_filler or has_link_mark
-    if not is_filler and word.folded is not "the" | "up" | "st" | "nd" | "rd" | "th" {
-      return if is_linked { at } else { none }
-    }
-  }
-
-  none
-}
-
-fn is_link_mark(char: Char) -> Bool { char is '-' | '–' | '—' | '/' | ',' | ';' | '&' | '+' | ' ' }

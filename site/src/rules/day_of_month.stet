@@ -37,7 +37,7 @@ fn in_figures(prose: Prose, at: Int) -> Day? {
 
 // A raised "th" may be pasted apart from its day. But "21 St Mary's" and "12 st 4 lb" have none.
 fn is_ending(prose: Prose, at: Int, day: Int) -> Bool {
-  if not prose.is_one_of(at, ["st", "nd", "rd", "th"]) { return false }
+  if not vocabulary.is_ordinal_ending(prose.folded(at)) { return false }
   word = prose.words[at]
   month_at = if prose.is_one_of(at + 1, ["of"]) { at + 2 } else { at + 1 }
   word.mark().is_empty()

@@ -163,7 +163,7 @@ fn continues_name(word: Word) -> Bool {
 // A year, a long number, a day such as "16th", or a code such as "PI/0042".
 fn is_reference(words: [Word]) -> Bool {
   digits = words.filter(word => word.is_number()).sum(word => word.text.size)
-  is_ordinal = words.size == 2 and words[1].folded is "st" | "nd" | "rd" | "th"
+  is_ordinal = words.size == 2 and vocabulary.is_ordinal_ending(words[1].folded)
   digits >= 4 or (digits > 0 and (is_ordinal or words.any(word => is_all_capitals(word.text))))
 }
 

@@ -1,13 +1,12 @@
 // Reads dates that name their month, such as "the 9th of March, 2021" and "Mar. 9–11".
 import time { Date }
 import ./date_style { Part }
+import ./day_links { Link }
 import ./day_of_month
 import ./months
 import ./numeric_dates
 import ./prose { Prose, Word, is_all_capitals }
 import ./times
-import ./vocabulary
-import ./weekdays
 import ./written_dates { Precision, WrittenDate }
 
 type Field = days | month | year
@@ -35,11 +34,10 @@ type Reading {
   next: Int,
   precision: Precision,
   year: Int = written_dates.leap_year,
-  month: Int = 0,
+  month: Int? = none,
   days: List<Int> = [],
   links: List<Text> = [],
   style: List<Part> = [],
-  last_link_is_comma: Bool = false,
 }
 
 fn read(prose: Prose, at: Int, fields: [Field], precision: Precision) -> WrittenDate? {
@@ -58,7 +56,7 @@ fn read(prose: Prose, at: Int, fields: [Field], precision: Precision) -> Written
 
   var days = List<Date>()
   for day in if precision == :no_day { [middle_of_month] } else { reading.days } {
-    days.push(try Date.of(reading.year, reading.month, day))
+    days.push(try Date.of(reading.year, try reading.month, day))
   }
 
   span = prose.span(at, reading.next)
@@ -88,7 +86,8 @@ fn Reading.read_joiner(edit self, prose: Prose, field: Field) -> Bool {
 }
 
 fn Reading.read_month(edit self, word: Word) -> Bool {
-  @month = months.number_of(word) else return false
+  @month = months.number_of(word)
+  if @month is none { return false }
   @style.push(:month_name(months.is_abbreviated(word), is_all_capitals(word.text)))
   @next += 1
   word.is_capitalized() or @precision == :full
@@ -124,12 +123,13 @@ fn Reading.first_joiner(self) -> Str {
 // Reads one day, or several that go up, as in "9th", "9–11" and "9, 10 and 14".
 fn Reading.read_days(edit self, prose: Prose) -> Bool {
   first = prose.words[@next]
+  is_after_month = @month is not none
   ends_number = (first.gap is ":" | "." and prose.is_number(@next - 1))
     or numeric_dates.is_day_and_month(prose, @next - 1)
   day = day_of_month.read(prose, @next) else return false
 
   // "In March second thoughts set in" has no date, so here a day in words needs a year.
-  if not first.is_number() and @precision != :full and @month != 0 { return false }
+  if not first.is_number() and @precision != :full and is_after_month { return false }
   @days.push(day.number)
   @style.push(:day(first.text.starts_with("0")))
   if day.is_ordinal { @style.push(:ordinal_suffix) }
@@ -137,47 +137,30 @@ fn Reading.read_days(edit self, prose: Prose) -> Bool {
 
   // In Mar-9-21 the next number is the year, and in "10:15 to 16 March" and "25/3 to 27 March" this
   // one isn't a day.
-  if (@month != 0 and first.gap is "-" | "/") or ends_number { return true }
+  if (is_after_month and first.gap is "-" | "/") or ends_number { return true }
 
   var ahead = copy self
-  while ahead.read_another_day(prose) {
+  while ahead.read_another_day(prose) is some(link) {
     // A list doesn't end with a comma, so "paragraph 3, 9 March" is just the one day.
-    if not ahead.last_link_is_comma { self = copy ahead }
+    if not link.is_comma() { self = copy ahead }
   }
 
   true
 }
 
-fn Reading.read_another_day(edit self, prose: Prose) -> Bool {
-  var next = weekdays.skip(prose, @next) else return false
-  has_word = vocabulary.joins_days(next.1.folded)
-  if has_word { next = weekdays.skip(prose, next.0 + 1) else return false }
-
-  // Only a month still to come shows that "and the 12" is a day.
-  if has_word and @month == 0 and next.1.folded == "the" and next.1.mark().is_empty() {
-    next = weekdays.skip(prose, next.0 + 1) else return false
-  }
-
-  (at, word) = next
-  day = day_of_month.read(prose, at) else return false
-  is_linked = if has_word {
-    word.mark().is_empty()
-  } else {
-    word.mark() is "-" | "–" | "—" | "&" | "," | "/"
-  }
-
-  if not is_linked or day.number <= @days[@days.size - 1] or word.starts_paragraph() {
-    return false
-  }
+// Returns the link that led to the day, if there is one.
+fn Reading.read_another_day(edit self, prose: Prose) -> Link? {
+  link = try day_links.read(prose, @next)
+  is_before_month = @month is none
+  if not link.joins_named_days(is_before_month) { return none }
+  day = try day_of_month.read(prose, link.end())
+  if day.number <= @days[@days.size - 1] { return none }
 
   // In "March 22 to 25.3.21" the 25 belongs to a date of its own.
-  if numeric_dates.read(prose, at, :day_first) is not none { return false }
+  if numeric_dates.read(prose, link.end(), :day_first) is not none { return none }
 
-  @last_link_is_comma = not has_word and word.mark() == ","
-  @links.push(
-    written_dates.link_as_written(prose.text[prose.words[@next - 1].span.end..word.span.start])
-  )
+  @links.push(link.as_typed(prose))
   @days.push(day.number)
   @next = day.end
-  true
+  link
 }

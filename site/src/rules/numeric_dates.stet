@@ -1,12 +1,12 @@
 // Reads dates that are all figures: 09/03/2021, 3.9.2021, 9-3-21, 2021-03-09 and 9-11/03/21.
 import time { Date }
 import ./date_style { Part }
+import ./day_links
 import ./day_of_month
 import ./months
 import ./prose { Prose, Word }
 import ./times
 import ./vocabulary
-import ./weekdays
 import ./written_dates { Order, WrittenDate }
 
 // Reads the date that begins at this word, or the range of days.
@@ -20,18 +20,16 @@ fn read_range(prose: Prose, at: Int, order: Order) -> WrittenDate? {
   ends_number = prose.words[at].gap is ":" | "." | "/" and prose.is_number(at - 1)
   if ends_number or not prose.is_number(at) { return none }
   day = try day_of_month.read(prose, at)
-  (last_at, opening) = try weekdays.skip(prose, day.end)
-  figures = try figures_at(prose, last_at)
-  dash = opening.gap
-  is_month_first = order == :month_first and reading(figures, :month_first) is not none
-  if dash is not "-" | "–" or is_month_first { return none }
+  link = try day_links.read(prose, day.end)
+  if not link.joins_figures() { return none }
+  figures = try figures_at(prose, link.end())
+  if order == :month_first and reading(figures, :month_first) is not none { return none }
 
   last = try reading(figures, :day_first)
   if day.number >= last.day { return none }
-  date = try read_date(prose, at, last_at, order)
-  between = prose.words[day.end..last_at].map(word => word.gap + word.text).join("")
-  link = written_dates.link_as_written(between + figures[0].gap)
-  WrittenDate { ..date, days: [Date { ..last, day: day.number }, last], links: [link] }
+  date = try read_date(prose, at, link.end(), order)
+  first = Date { ..last, day: day.number }
+  WrittenDate { ..date, days: [first, last], links: [link.as_it_looks(prose)] }
 }
 
 // Reads the figures at `at`, as a date that's written from `start`. One that only makes sense the

@@ -149,6 +149,11 @@ pub fn Prose.span(self, first: Int, end: Int) -> Span {
 
 pub fn Prose.at(self, span: Span) -> Str { @text[span.start..span.end] }
 
+// The folded word at this position, which is empty if there's none.
+pub fn Prose.folded(self, at: Int) -> Str {
+  if @words.get(at) is some(word) { word.folded } else { "" }
+}
+
 // Whether there's a word at this position, and it's one of these folded words.
 pub fn Prose.is_one_of(self, at: Int, choices: [Str]) -> Bool {
   @words.get(at) is some(word) and choices.has(word.folded)

@@ -112,6 +112,8 @@ pub fn introduces_name(word: Str) -> Bool { is_title(word) or introducers.has(wo
 
 pub fn introduces_month(word: Str) -> Bool { time_words.has(word) }
 
+pub fn is_ordinal_ending(word: Str) -> Bool { word is "st" | "nd" | "rd" | "th" }
+
 // As in "9 and 12 March".
 pub fn joins_days(word: Str) -> Bool { word is "and" | "to" | "or" | "till" | "until" | "through" }
 

@@ -24,13 +24,16 @@ pub fn plain_gap(prose: Prose, at: Int) -> Str {
   if is_weekday(prose, at) { gap.trim_suffix("(") } else { gap }
 }
 
-// The first word from `start` that isn't a day's weekday, and its position. It has the gap that it
-// would have if the weekday weren't there, so the 12 of "8 - Fri. 12" follows " - ".
-pub fn skip(prose: Prose, start: Int) -> (Int, Word)? {
+// A word and its position. It has the gap that it would have if the weekdays before it weren't
+// there, so the 12 of "8 - Fri. 12" follows " - ".
+pub data Reached { at: Int, word: Word }
+
+// The first word from `start` that isn't a day's weekday.
+pub fn skip(prose: Prose, start: Int) -> Reached? {
   var at = start, word = Word { ..try prose.words.get(start), gap: plain_gap(prose, start) }
   while is_weekday(prose, at) and not times.begins_time(prose, at + 1) {
     next = Word { ..try prose.words.get(at + 1), gap: plain_gap(prose, at + 1) }
-    if not word.mark().is_empty() or follows_link_word(prose, at) {
+    if not word.mark().is_empty() or vocabulary.joins_days(prose.folded(at - 1)) {
       // It comes before its day, as in "to Friday, 12".
       if next.starts_paragraph() or next.mark() is not "" | "," { break }
       word = Word { ..next, gap: word.gap }
@@ -43,9 +46,5 @@ pub fn skip(prose: Prose, start: Int) -> (Int, Word)? {
     at += 1
   }
 
-  (at, word)
-}
-
-pub fn follows_link_word(prose: Prose, at: Int) -> Bool {
-  prose.words.get(at - 1) is some(word) and vocabulary.joins_days(word.folded)
+  Reached { at, word }
 }

@@ -2,7 +2,7 @@
 import json { Json }
 import time { Date }
 import ./date_style { Part }
-import ./prose { Span, squeeze }
+import ./prose { Span }
 import ./shift
 
 // Which comes first in a date such as 03/04/2021.
@@ -27,14 +27,6 @@ pub data WrittenDate {
 // Whether this is written as 03/04/2021 is, which a reader has to know the order of.
 pub fn WrittenDate.depends_on_order(self) -> Bool {
   @style.any(part => part is :month_number(_)) and @style[0] is not :year(_)
-}
-
-// What's between two days, spaced to go between two whole dates.
-pub fn link_as_written(between: Str) -> Text {
-  var spaced: Text = between
-  for dash in ["-", "–", "—"] { spaced = spaced.replace(dash, " {dash} ") }
-  link = squeeze(spaced)
-  if link.starts_with(",") { "{link} " } else { " {link} " }
 }
 
 // Writes this date as it would be if each day were `move(day)`. Each gets its own month and year,
