@@ -1,8 +1,13 @@
-// Finds the dates in prose.
+// Finds the dates in prose. Start here, and read down. Each line only uses those below it.
+// - bare_years decides whether the 21 of "15 Mar 21" is a year.
+// - named_dates reads a date that names its month.
+// - numeric_dates reads one that's all figures.
+// - day_links reads what joins two days.
+// - day_of_month, weekdays, months and times each read one part.
+// - written_dates and date_style have what the readers make, and write it out again.
 import time { Date }
 import ./bare_years
 import ./day_links
-import ./day_of_month
 import ./named_dates
 import ./numeric_dates
 import ./prose { Prose, Span }
@@ -68,12 +73,8 @@ fn scan(prose: Prose, sites: [Span], read_at: fn(Prose, Int) -> WrittenDate?) ->
     if word.span.start < done { continue }
     date = read_at(prose, at) else continue
 
-    // The 3 isn't the first of two days in "a.com/3 and 9 March" or "Bay 3 to 9 March".
-    if date.days.size > 1
-        and word.is_number()
-        and (not word.span.is_clear_of(sites) or day_of_month.is_number_of_thing(prose, at)) {
-      continue
-    }
+    // The 3 isn't the first of two days in "a.com/3 and 9 March".
+    if date.days.size > 1 and word.is_number() and not word.span.is_clear_of(sites) { continue }
 
     // A date begins at the word that it's read from, and so after the one before has ended.
     prove date.span.start == word.span.start

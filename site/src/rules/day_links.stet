@@ -5,6 +5,7 @@
 // - `joins_figures` takes just a bare dash, since a number before figures may be anything.
 // - `makes_period` takes no comma or slash, since only a period is sure to run forward.
 // - `end_of_loose` takes the most, since it only lists a day, and a mistake costs just a look.
+import ./day_of_month
 import ./prose { Prose, Word, squeeze }
 import ./vocabulary
 import ./weekdays { Reached }
@@ -13,8 +14,9 @@ import ./weekdays { Reached }
 // `next` is the word that it leads to, which may be no day at all.
 pub type Link { start: Int, has_word: Bool, article: Word? = none, next: Reached }
 
-// `start` is the position after the day's last word.
+// `start` is the position after the day's last word. Nothing joins a ward's number to a date.
 pub fn read(prose: Prose, start: Int) -> Link? {
+  if is_number_of_thing(prose, start - 1) { return none }
   first = try weekdays.skip(prose, start)
   if not vocabulary.joins_days(first.word.folded) {
     return Link { start, has_word: false, next: first }
@@ -28,6 +30,14 @@ pub fn read(prose: Prose, start: Int) -> Link? {
     article: second.word,
     next: try weekdays.skip(prose, second.at + 1),
   }
+}
+
+// As the 7 is in "Ward 7 until 15 March". The 7th of "in bed 7th to 9th March" is a day.
+fn is_number_of_thing(prose: Prose, at: Int) -> Bool {
+  vocabulary.takes_number(prose.folded(at - 1))
+    and prose.words[at].follows_closely()
+    and day_of_month.read(prose, at) is some(day)
+    and not day.is_ordinal
 }
 
 // The position of the word that it leads to.

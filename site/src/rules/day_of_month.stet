@@ -18,13 +18,10 @@ pub fn read(prose: Prose, at: Int) -> Day? {
   if word.is_number() { in_figures(prose, at) } else { in_words(prose, at) }
 }
 
-// As the 7 is in "Ward 7 until 15 March". The 7th of "in bed 7th to 9th March" is a day.
-pub fn is_number_of_thing(prose: Prose, at: Int) -> Bool {
-  prose.words.get(at - 1) is some(before)
-    and vocabulary.takes_number(before.folded)
-    and prose.words[at].follows_closely()
-    and read(prose, at) is some(day)
-    and not day.is_ordinal
+// Whether this word ends a time or a dotted number, as the 15 does in 10:15 and 1.15. No range or
+// list of days begins there.
+pub fn ends_number(prose: Prose, at: Int) -> Bool {
+  prose.words[at].gap is ":" | "." and prose.is_number(at - 1)
 }
 
 fn in_figures(prose: Prose, at: Int) -> Day? {

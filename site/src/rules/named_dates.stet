@@ -122,11 +122,9 @@ fn Reading.first_joiner(self) -> Str {
 
 // Reads one day, or several that go up, as in "9th", "9–11" and "9, 10 and 14".
 fn Reading.read_days(edit self, prose: Prose) -> Bool {
-  first = prose.words[@next]
+  (at, first) = (@next, prose.words[@next])
+  day = day_of_month.read(prose, at) else return false
   is_after_month = @month is not none
-  ends_number = (first.gap is ":" | "." and prose.is_number(@next - 1))
-    or numeric_dates.is_day_and_month(prose, @next - 1)
-  day = day_of_month.read(prose, @next) else return false
 
   // "In March second thoughts set in" has no date, so here a day in words needs a year.
   if not first.is_number() and @precision != :full and is_after_month { return false }
@@ -135,9 +133,14 @@ fn Reading.read_days(edit self, prose: Prose) -> Bool {
   if day.is_ordinal { @style.push(:ordinal_suffix) }
   @next = day.end
 
-  // In Mar-9-21 the next number is the year, and in "10:15 to 16 March" and "25/3 to 27 March" this
-  // one isn't a day.
-  if (is_after_month and first.gap is "-" | "/") or ends_number { return true }
+  // In Mar-9-21 the next number is the year.
+  if is_after_month and first.gap is "-" | "/" { return true }
+
+  // This number isn't a day in "10:15 to 16 March" or "25/3 to 27 March". Any other slash before it
+  // may join days, as in "14/15 and 16 March".
+  if day_of_month.ends_number(prose, at) or numeric_dates.is_day_and_month(prose, at - 1) {
+    return true
+  }
 
   var ahead = copy self
   while ahead.read_another_day(prose) is some(link) {

@@ -17,8 +17,10 @@ pub fn read(prose: Prose, at: Int, order: Order) -> WrittenDate? {
 // A smaller day, a dash and a date that's read day first, as in 22-25/03/2021.
 fn read_range(prose: Prose, at: Int, order: Order) -> WrittenDate? {
   // Neither the 15 of "10:15-25/03/2021" nor the 2 of "28/2-5/3/2021" is a day.
-  ends_number = prose.words[at].gap is ":" | "." | "/" and prose.is_number(at - 1)
-  if ends_number or not prose.is_number(at) { return none }
+  if not prose.is_number(at) or day_of_month.ends_number(prose, at) or is_slashed(prose, at) {
+    return none
+  }
+
   day = try day_of_month.read(prose, at)
   link = try day_links.read(prose, day.end)
   if not link.joins_figures() { return none }
@@ -140,10 +142,9 @@ fn is_in_longer_number(prose: Prose, start: Int, at: Int) -> Bool {
   runs_on = prose.is_number(at + 3) and prose.words[at + 3].gap == mark
   if mark is not "-" | "–" { return runs_back or runs_on }
 
-  // 25-03-21-28-03-21 and 25-03-21-28 Mar 21 are each two dates, and "ward 3-25-03-21" has one.
-  (runs_back
-      and not looks_like_date(prose, start - 3)
-      and not day_of_month.is_number_of_thing(prose, start - 1))
+  // A dash may join things that are whole, so 25-03-21-28-03-21 and 25-03-21-28 Mar 21 are each two
+  // dates. It may also be no link at all, as the first isn't in "ward 3-25-03-21".
+  (runs_back and not looks_like_date(prose, start - 3) and day_links.read(prose, start) is not none)
     or (runs_on and not looks_like_date(prose, at + 3))
     or lists_days(prose, start)
 }
