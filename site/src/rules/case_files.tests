@@ -1,14 +1,11 @@
 // Puts dates among the names, addresses and numbers that a case file has beside them.
 import time { Date }
 import ./helpers { Day, Form, Joint, outside_brackets, read_date, stand_ins_in, written }
-import ./matter { Matter }
 import ./parties { Party }
 import ./review
+import ./setup { copy_of, matter_of, usual_shift }
 import ./shift { Shift }
 import ./written_dates { Order }
-
-// This is 420 days.
-const usual_shift = Shift { weeks: 60 }
 
 const cast: List<Party> = [
   Party { id: 0, name: "Margaret Okafor", role: "Claimant", address: "14 Alder Row, Leeds" },
@@ -17,60 +14,56 @@ const cast: List<Party> = [
   Party { id: 0, name: "April Jones", role: "Nurse" },
 ]
 
-fn sent(document: Str, order: Order = :day_first, moved_by: Shift = usual_shift) -> Text {
-  var matter = Matter(moved_by)
-  matter.set_document(document)
-  matter.order = order
-  for party in cast { matter.put_party(party) }
-
-  // The name in "Northgate Foods March 9, 2021" is asked about, since it may be a longer one.
+// The copy, once each name that fits just one of the cast has been confirmed. The name in
+// "Northgate Foods March 9, 2021" is asked about, since it may be a longer one.
+fn confirmed(document: Str, order: Order = :day_first, moved_by: Shift = usual_shift) -> Text {
+  var matter = matter_of(document, parties: cast, order: order, moved_by: moved_by)
   for item in review.of(matter).items {
     if item.is_open() and item.mention()?.candidates is some([only]) {
       matter.answer(item.span, :means([only.party]))
     }
   }
 
-  outgoing = review.of(matter).outgoing() else panic("a question is open")
-  expect outgoing.key.restore(outgoing.text) == document
-  outgoing.text
+  copy_of(matter) else panic("a question is open")
 }
 
 test "a phone number is hidden when a date comes straight before or after it" {
-  expect sent("07700 900123 9 March 2021") == "[Phone 1] [14 January 2020]"
-  expect sent("(212) 555-0142 9 March 2021") == "[Phone 1] [14 January 2020]"
-  expect sent("09.03.21 0113 496 0123") == "[14.01.20] [Phone 1]"
+  expect confirmed("07700 900123 9 March 2021") == "[Phone 1] [14 January 2020]"
+  expect confirmed("(212) 555-0142 9 March 2021") == "[Phone 1] [14 January 2020]"
+  expect confirmed("09.03.21 0113 496 0123") == "[14.01.20] [Phone 1]"
 }
 
 test "a phone number doesn't take the first figures of an address, or of a date with no year" {
-  expect sent("0113 496 0123 3 Mill Lane") == "[Phone 1] [Address 1]"
-  expect sent("2021-03-01, 07700 900123 9 March") == "[2020-01-06], [Phone 1] [14 January]"
-  expect sent("01 23 45 67 12 March 9, 2021") == "[Phone 1] [January 14, 2020]"
+  expect confirmed("0113 496 0123 3 Mill Lane") == "[Phone 1] [Address 1]"
+  expect confirmed("2021-03-01, 07700 900123 9 March") == "[2020-01-06], [Phone 1] [14 January]"
+  expect confirmed("01 23 45 67 12 March 9, 2021") == "[Phone 1] [January 14, 2020]"
 }
 
 test "an email address is hidden when a date is joined to it" {
-  expect sent("9 March 2021-ana@x.example") == "[14 January 2020]-[Email 1]"
-  expect sent("ana@x.example.9 March 2021") == "[Email 1].[14 January 2020]"
-  expect sent("ana.25.7.61@x.example.9 March 2021") == "[Email 1].[14 January 2020]"
+  expect confirmed("9 March 2021-ana@x.example") == "[14 January 2020]-[Email 1]"
+  expect confirmed("ana@x.example.9 March 2021") == "[Email 1].[14 January 2020]"
+  expect confirmed("ana.25.7.61@x.example.9 March 2021") == "[Email 1].[14 January 2020]"
 }
 
 test "a name that's also a month takes no figures from the date after it" {
-  expect sent("Ms May 2/03/2021") == "Ms [Witness surname] [7/1/2020]"
-  expect sent("Theresa May 02-03-2021") == "[Witness] [07-01-2020]"
+  expect confirmed("Ms May 2/03/2021") == "Ms [Witness surname] [7/1/2020]"
+  expect confirmed("Theresa May 02-03-2021") == "[Witness] [07-01-2020]"
 }
 
 test "a name that ends in a month doesn't take the number of the address after it" {
-  expect sent("Theresa May 3 Mill Lane") == "[Witness] [Address 1]"
+  expect confirmed("Theresa May 3 Mill Lane") == "[Witness] [Address 1]"
 }
 
 test "a name that begins with a month doesn't take the year of the date before it" {
-  expect sent("15 Mar 21 April Jones came.") == "[20 Jan 20] [Nurse] came."
+  expect confirmed("15 Mar 21 April Jones came.") == "[20 Jan 20] [Nurse] came."
 }
 
 test "a party or a street that's named for a month isn't shifted as a date" {
-  expect sent("15 Mar 21 May left.") == "[20 Jan 20] [Witness surname] left."
-  expect sent("It reached Ms May 5 days later.") == "It reached Ms [Witness surname] 5 days later."
-  expect sent("She went to 14 March Street.") == "She went to [Address 1]."
-  expect sent("On 14 March Court rose.") == "On [19 January] Court rose."
+  expect confirmed("15 Mar 21 May left.") == "[20 Jan 20] [Witness surname] left."
+  expect confirmed("It reached Ms May 5 days later.")
+    == "It reached Ms [Witness surname] 5 days later."
+  expect confirmed("She went to 14 March Street.") == "She went to [Address 1]."
+  expect confirmed("On 14 March Court rose.") == "On [19 January] Court rose."
 }
 
 test "a detail is hidden whole, and takes no other words with it" {
@@ -82,15 +75,16 @@ test "a detail is hidden whole, and takes no other words with it" {
     ("0113 496 0123 12 years ago", "[Phone 1] 12 years ago"),
     ("In 2019 High Court proceedings began.", "In 2019 High Court proceedings began."),
   ] {
-    expect sent(document) == expected
+    expect confirmed(document) == expected
   }
 }
 
 test "an email address, a phone number and a date each end where a reader would end them" {
-  expect sent("ana@x.example--she said") == "[Email 1]--she said"
-  expect sent("ana@x.example--bo@x.example") == "[Email 1]--[Email 2]"
-  expect sent("Ring +49 30 123 4567 89.") == "Ring [Phone 1]."
-  expect sent("2021-03-01, March 9 and the 12 men") == "[2020-01-06], [January 14] and the 12 men"
+  expect confirmed("ana@x.example--she said") == "[Email 1]--she said"
+  expect confirmed("ana@x.example--bo@x.example") == "[Email 1]--[Email 2]"
+  expect confirmed("Ring +49 30 123 4567 89.") == "Ring [Phone 1]."
+  expect confirmed("2021-03-01, March 9 and the 12 men")
+    == "[2020-01-06], [January 14] and the 12 men"
 }
 
 // `label` is what the stand-in says, apart from any number.
@@ -125,7 +119,7 @@ fn expect_case_file(entries: [(Entry, Text)], order: Order, moved_by: Shift) {
       :other(neighbor) => "{neighbor.words}{after}"
     })
     .join("")
-  copy_text = sent(document, order: order, moved_by: moved_by)
+  copy_text = confirmed(document, order: order, moved_by: moved_by)
   labels = stand_ins_in(copy_text)
   expect (document, outside_brackets(copy_text), labels.size)
     == (document, entries.map(((_, after)) => after).join(""), entries.size)
@@ -178,12 +172,12 @@ test "no neighbor takes a figure from another" {
 
 test "no number after a titled name makes it a date" (number: u16) {
   for title in ["Ms", "Mrs.", "Dr"] {
-    expect sent("{title} May {number} times") == "{title} [Witness surname] {number} times"
+    expect confirmed("{title} May {number} times") == "{title} [Witness surname] {number} times"
   }
 }
 
 test "a party called May takes nothing from the date before her" (day: Day, form: Form) {
-  copy_text = sent("{written(Date.from_day_number(day), form, :day_first)} May left.")
+  copy_text = confirmed("{written(Date.from_day_number(day), form, :day_first)} May left.")
   [date, name] = stand_ins_in(copy_text) else panic("there should be two stand-ins")
   expect (read_date(date, :day_first), name) == (some(day - 420), "Witness surname")
 }
@@ -199,22 +193,23 @@ test "no letter or figure of an email address is left" (first: u8, rest: [(u8, u
   }
 
   // A date at the front of it is shifted, as it may be one that's only joined to the address.
-  left = outside_brackets(sent("{mailbox}@ito-law.example")).trim_chars(ascii_set("._-+'"))
+  left = outside_brackets(confirmed("{mailbox}@ito-law.example")).trim_chars(ascii_set("._-+'"))
   expect (mailbox, left) == (mailbox, "")
 }
 
 test "any run of house numbers is hidden with its street" (first: u8, second: u8) {
   for mark in ["-", "–", "/"] {
-    expect sent("at {first}{mark}{second} Mill Lane") == "at [Address 1]"
+    expect confirmed("at {first}{mark}{second} Mill Lane") == "at [Address 1]"
   }
 }
 
 test "a count after a detail stays in the copy" (neighbor: Neighbor, count: u8) {
   if neighbor == :ends_in_month { return }
-  expect outside_brackets(sent("{neighbor.words} {count % 100} times")) == " {count % 100} times"
+  expect outside_brackets(confirmed("{neighbor.words} {count % 100} times"))
+    == " {count % 100} times"
 }
 
 test "no court is an address" {
   court = each("High", "County", "Crown", "Supreme", "Family", "District", "Magistrates", "Appeal")
-  expect sent("In 2019 {court} Court rules changed.") == "In 2019 {court} Court rules changed."
+  expect confirmed("In 2019 {court} Court rules changed.") == "In 2019 {court} Court rules changed."
 }

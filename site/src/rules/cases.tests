@@ -1,31 +1,11 @@
 import ./parties { Party }
+import ./setup { answer_with, begin, copy_of, key_of }
 import ./shift { Shift }
 
 pub const first_document = "Margaret Okafor, of 14 Alder Row, Headingley, fell on 9 March 2021. Priya Nair gave her Nurofen, and wrote from priya@mail.example."
 pub const first_copy = "[Claimant], of [Claimant address], [Place], fell on [14 January 2020]. [Witness] gave her Nurofen, and wrote from [Email 1]."
 pub const second_document = "Tom Reyes saw Margaret Okafor at Alder Row in Headingley on 12 March 2021. He took Nurofen, and wrote from tom@mail.example to Priya Nair at priya@mail.example."
 pub const second_copy = "[Witness 2] saw [Claimant] at [Claimant street] in [Place] on [17 January 2020]. He took Nurofen, and wrote from [Email 2] to [Witness] at [Email 1]."
-
-// The next document of this key's case, or the first of a new one, with these names and roles
-// added.
-pub fn begin(earlier: KeyFile?, document: Str, added: [(Str, Str)] = []) -> Matter {
-  var next = match earlier {
-    some(file) => matter.following(file) else panic("the key can't be continued")
-    none => Matter(Shift { weeks: 60 })
-  }
-
-  next.set_document(document)
-  for (name, role) in added { next.put_party(Party { id: 0, name, role }) }
-  next
-}
-
-pub fn copy_of(written: Matter) -> Text? { review.of(written).outgoing()?.text }
-
-// The key, as it's read back from its file.
-pub fn key_of(written: Matter) -> KeyFile {
-  saved = key_for(written, review.of(written)) else panic("there's no copy")
-  key_file.read(saved.write()) else panic("the key can't be read")
-}
 
 fn first_matter() -> Matter {
   var first =
@@ -42,13 +22,6 @@ fn second_matter() -> Matter {
 }
 
 pub fn second_key() -> KeyFile { key_of(second_matter()) }
-
-// Gives the open names these parties, in turn.
-pub fn answer_with(edit written: Matter, ids: [Int]) {
-  for i, item in review.of(written).items.filter(item => item.is_open()) {
-    written.answer(item.span, :means([ids[i]]))
-  }
-}
 
 test "the next document has the case's shift, parties, stand-ins and kept words" {
   second = second_matter()

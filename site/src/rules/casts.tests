@@ -5,21 +5,17 @@ import ./helpers { outside_brackets, stand_ins_in }
 import ./matter { Matter }
 import ./parties { Party }
 import ./review
-import ./shift { Shift }
+import ./setup { copy_of, matter_of, reviewed }
 
-fn matter_of(document: Str, names: List<Text>) -> Matter {
-  var matter = Matter(Shift { weeks: 60 })
-  matter.set_document(document)
-  for i, name in names {
-    matter.put_party(Party { id: 0, name, role: "Party{i + 1}" })
-  }
-
-  matter
+// Their roles are Party1, Party2 and so on.
+fn matter_with_people(document: Str, names: List<Text>) -> Matter {
+  people = List.filled_by(names.size, i => Party { id: 0, name: names[i], role: "Party{i + 1}" })
+  matter_of(document, parties: people)
 }
 
 // What's written for each name, with "[Who?]" where it's asked about.
 fn shown(document: Str, names: List<Text>) -> List<Text> {
-  review.of(matter_of(document, names)).items
+  review.of(matter_with_people(document, names)).items
     .map(item => if item.is_open() { "[Who?]" } else { item.stand_in else item.text })
 }
 
@@ -33,15 +29,15 @@ test "a shared surname is asked about, however the second person was listed" {
 }
 
 test "a surname that the page took for something else is still asked about" {
-  var matter = matter_of("Senior left.", ["Mr Senior", "Anna Senior"])
+  var matter = matter_with_people("Senior left.", ["Mr Senior", "Anna Senior"])
   [item] = review.of(matter).items else panic("there should be one name")
   expect item.is_open()
   matter.answer(item.span, :means([2]))
-  expect review.of(matter).outgoing()?.text == "[Party2 short name] left."
+  expect copy_of(matter) == "[Party2 short name] left."
 }
 
 test "a surname that's in another party's former name is asked about" {
-  var matter = matter_of("Mrs Smith and John Smith", ["John Smith"])
+  var matter = matter_with_people("Mrs Smith and John Smith", ["John Smith"])
   matter.put_party(Party { id: 0, name: "Anna Ito", role: "Wife", aliases: ["Anna Smith"] })
   expect review.of(matter).items.map(item => item.is_open()) == [true, false]
 }
@@ -93,10 +89,8 @@ test "a GP isn't taken for the party who has those initials" {
 
 // The words of the document that stay in the copy with no question asked.
 fn unhidden(document: Str, party: Party) -> Text {
-  var matter = matter_of(document, [])
-  matter.put_party(party)
   var left = "", done = 0
-  for item in review.of(matter).items {
+  for item in reviewed(document, parties: [party]).items {
     left.add(document[done..item.span.start])
     done = item.span.end
   }
@@ -227,7 +221,7 @@ type People = List<Person> where 1 <= it.size <= 4
 
 fn expect_disguised(people: [Person], uses: [(Int, Usage, Sequel)]) {
   document = uses.map(((who, usage, sequel)) => people[who].written(usage) + sequel.words).join("")
-  var matter = matter_of(document, people.map(person => person.listed()))
+  var matter = matter_with_people(document, people.map(person => person.listed()))
   items = review.of(matter).items
   expect items.map(item => item.text) == uses.map(((who, usage, _)) => people[who].written(usage))
 
@@ -239,11 +233,10 @@ fn expect_disguised(people: [Person], uses: [(Int, Usage, Sequel)]) {
   }
 
   // Every name is gone, and what's in its place is that person's role and nobody else's.
-  outgoing = review.of(matter).outgoing() else panic("a question is open")
-  expect outside_brackets(outgoing.text) == uses.map(((_, _, sequel)) => "{sequel.words}").join("")
-  expect stand_ins_in(outgoing.text).map(label => label.first_bytes(6).lower_ascii())
+  copy_text = copy_of(matter) else panic("a question is open")
+  expect outside_brackets(copy_text) == uses.map(((_, _, sequel)) => "{sequel.words}").join("")
+  expect stand_ins_in(copy_text).map(label => label.first_bytes(6).lower_ascii())
     == uses.map(((who, _, _)) => "party{who + 1}")
-  expect outgoing.key.restore(outgoing.text) == document
 }
 
 test "with any parties, each name goes to its own person, and a shared one is asked about" (
@@ -286,7 +279,7 @@ table Lettered | front: Str            | back: Str {
 fn expect_asked(lead_in: Str, namesake: Str) {
   surname = if lead_in == lead_in.upper_ascii() { "ITO" } else { "Ito" }
   for names in [["{namesake} Ito", "Zed Ito"], ["Zed Ito", "{namesake} Ito"]] {
-    var matter = matter_of(lead_in + surname, names.list())
+    var matter = matter_with_people(lead_in + surname, names.list())
     zed = if names[0] == "Zed Ito" { 1 } else { 2 }
     item = review.of(matter).items.last() else panic("the surname wasn't found")
     expect (lead_in, item.is_open()) == (lead_in, true)
@@ -403,7 +396,7 @@ fn matter_with_firm(
   name: Str,
   aliases: List<Text> = [],
 ) -> Matter {
-  var matter = matter_of(document, people)
+  var matter = matter_with_people(document, people)
   matter.put_party(Party { id: 0, name, role: "Firm", kind: :organization, aliases })
   matter
 }
@@ -422,9 +415,7 @@ fn sent_as(take matter: Matter, party: Int) -> Text {
     if item.is_open() { matter.answer(item.span, :means([party])) }
   }
 
-  outgoing = review.of(matter).outgoing() else panic("a question is open")
-  expect outgoing.key.restore(outgoing.text) == matter.document
-  outgoing.text
+  copy_of(matter) else panic("a question is open")
 }
 
 test "a surname that's in a family firm's name is asked about" {
@@ -532,9 +523,7 @@ test "a surname after someone else's initial, a particle or a wrapped name is as
 
 // Whether the last name in the document is asked about.
 fn is_asked(document: Str, party: Party) -> Bool {
-  var matter = matter_of(document, [])
-  matter.put_party(party)
-  review.of(matter).items.last() is some(item) and item.is_open()
+  reviewed(document, parties: [party]).items.last() is some(item) and item.is_open()
 }
 
 const surname_usages = [Usage.surname, :cut, :capitals, :possessive]

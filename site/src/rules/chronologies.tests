@@ -3,42 +3,23 @@ import time { Date }
 import ./date_style
 import ./helpers { Day, Form, Joint, outside_brackets, read_date, stand_ins_in, written }
 import ./key_file { KeyFile }
-import ./matter { Matter }
 import ./restoration
-import ./review { Review }
+import ./setup { reviewed, sent, still_showing, usual_shift }
 import ./shift { Shift }
 import ./tallies
 import ./written_dates { Order }
 
-// This is 420 days.
-const usual_shift = Shift { weeks: 60 }
-
-fn reviewed(document: Str, order: Order? = none, moved_by: Shift = usual_shift) -> Review {
-  var matter = Matter(moved_by)
-  matter.set_document(document)
-  matter.order = order
-  review.of(matter)
-}
-
-fn sent(document: Str, order: Order? = none) -> Text? {
-  reviewed(document, order: order).outgoing()?.text
-}
-
 // What the Dates panel lists: each day, and the days since the one before.
-fn listed(document: Str) -> List<(Text, Int?)> {
+fn timeline(document: Str) -> List<(Text, Int?)> {
   tallies.timeline(reviewed(document), usual_shift)
     .map(rung => (date_style.plain(rung.real), rung.gap))
-}
-
-fn still_showing(document: Str) -> List<Text> {
-  reviewed(document).leftovers.map(leftover => leftover.text)
 }
 
 test "a date of birth with a two-digit year is in the past" {
   document = "She was born on 25/07/61 and fell on 25/03/21."
   expect sent(document) == "She was born on [31/05/60] and fell on [30/01/20]."
-  expect listed(document) == [("25 Jul 1961", none), ("25 Mar 2021", 21_793)]
-  expect listed("31/12/39, 01/01/40") == [("1 Jan 1940", none), ("31 Dec 2039", 36_524)]
+  expect timeline(document) == [("25 Jul 1961", none), ("25 Mar 2021", 21_793)]
+  expect timeline("31/12/39, 01/01/40") == [("1 Jan 1940", none), ("31 Dec 2039", 36_524)]
 }
 
 test "a year that's shifted to before 1940 is written in full" {
@@ -247,7 +228,7 @@ test "a chronology from medical records is shifted whole" {
     She was in hospital [27/01/2020 - 30/01/2020].
     """
   expect sent(document) == expected
-  expect listed(document).map(((_, gap)) => gap) == [none, 3, 3, 7, 3]
+  expect timeline(document).map(((_, gap)) => gap) == [none, 3, 3, 7, 3]
   expect reviewed(document).outgoing()?.key.restore(expected) == document
 
   further = reviewed(document, moved_by: Shift { weeks: 238 })
@@ -267,12 +248,10 @@ fn days_in(document: Str, order: Order) -> List<Int> {
 
 // Expects these days to be hidden, each moved by the same number of days, with only `between` left.
 fn expect_disguised(document: Str, days: [Int], between: Str, order: Order, moved_by: Shift) {
-  outgoing =
-    reviewed(document, order: order, moved_by: moved_by).outgoing() else panic("a question is open")
-  expect outside_brackets(outgoing.text) == between
+  copy_text = sent(document, order: order, moved_by: moved_by) else panic("a question is open")
+  expect outside_brackets(copy_text) == between
   expect days_in(document, order) == days
-  expect days_in(outgoing.text, order) == days.map(day => day - moved_by.days())
-  expect outgoing.key.restore(outgoing.text) == document
+  expect days_in(copy_text, order) == days.map(day => day - moved_by.days())
 }
 
 fn expect_chronology(entries: [(Day, Form, Joint)], order: Order, moved_by: Shift) {
@@ -286,7 +265,7 @@ fn expect_chronology(entries: [(Day, Form, Joint)], order: Order, moved_by: Shif
   expect_disguised(document, days, between, order, moved_by)
 
   // The expert doesn't have the page's reader of dates, or its calendar.
-  copy_text = reviewed(document, order: order, moved_by: moved_by).outgoing()?.text else ""
+  copy_text = sent(document, order: order, moved_by: moved_by) else ""
   expect stand_ins_in(copy_text).map(label => read_date(label, order))
     == days.map(day => some(day - moved_by.weeks * 7))
 }
@@ -386,9 +365,7 @@ test "a period whose year is written at just one end is moved as if both had it"
       ends = [first, first + length]
       real = [0, 1].map(i => long_form(ends[i], i == has_year))
       moved = [0, 1].map(i => long_form(ends[i] - moved_by.weeks * 7, i == has_year))
-      copy_text = reviewed("{nearby}. {real.join(link)}. {nearby}", moved_by: moved_by)
-          .outgoing()?.text
-        else ""
+      copy_text = sent("{nearby}. {real.join(link)}. {nearby}", moved_by: moved_by) else ""
       expect stand_ins_in(copy_text)[1..3] == moved
     }
   }
@@ -557,7 +534,7 @@ test "each day of a list that isn't shifted is listed" {
 test "the number of a ward or a paragraph doesn't begin a range of days" {
   document = "She was on Ward 7 until 15 March 2021."
   expect sent(document) == "She was on Ward 7 until [20 January 2020]."
-  expect still_showing(document) == ["Ward", "7"] and listed(document) == [("15 Mar 2021", none)]
+  expect still_showing(document) == ["Ward", "7"] and timeline(document) == [("15 Mar 2021", none)]
   expect sent("See para 3 - 9 March 2021.") == "See para 3 - [14 January 2020]."
   expect still_showing("See para 3 - 9 March 2021.") == ["3"]
   expect sent("She was in from 7 until 15 March 2021.")

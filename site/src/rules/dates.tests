@@ -1,9 +1,10 @@
 import ./date_order { Evidence }
-import ./shift { Shift }
+import ./helpers { Form, written }
+import ./setup { usual_shift }
+import ./shift
 
-// Sixty weeks before Tuesday 9 March 2021 is Tuesday 14 January 2020.
 fn shifted(text: Str, order: Order = :day_first) -> List<Text> {
-  find(Prose(text), order).map(date => date.rewrite(day => Shift { weeks: 60 }.apply(day)))
+  find(Prose(text), order).map(date => date.rewrite(day => usual_shift.apply(day)))
 }
 
 test "a shifted date is written as the real one was" {
@@ -82,26 +83,16 @@ test "a document's dates show their order, or leave it open" {
     == Evidence { shown: none, example: none }
 }
 
-type Layout = long | american | iso | slashes
-
-fn written(date: Date, layout: Layout, order: Order) -> Text {
-  month = time.month_names[date.month - 1]
-  match layout {
-    :long => "{date.day} {month} {date.year}"
-    :american => "{month} {date.day}, {date.year}"
-    :iso => "{date}"
-    :slashes if order == :day_first => "{date.day}/{date.month}/{date.year}"
-    :slashes => "{date.month}/{date.day}/{date.year}"
-  }
-}
+// These write all four digits of the year, so they suit days after 2039 too.
+type FullYearForm = Form where it is :long | :american | :iso | :slashes
 
 test "shifted dates read back as days that are just as far apart" (
-  days: List<(u16, Layout)>,
+  days: List<(u16, FullYearForm)>,
   order: Order,
   roll: Size,
 ) {
   moved_by = shift.pick(roll)
-  real = days.map(((day, layout)) => written(Date.from_day_number(day), layout, order))
+  real = days.map(((day, form)) => written(Date.from_day_number(day), form, order))
   found = find(Prose(real.join(" and ")), order)
   disguised = found.map(date => date.rewrite(day => moved_by.apply(day))).join(" and ")
   read_back = find(Prose(disguised), order).flat_map(date => date.days)

@@ -1,22 +1,11 @@
 // Draws ranges and lists of days, and knows where each day is without asking the page.
 import time { Date }
-import ./matter { Matter }
-import ./review { Review }
-import ./shift { Shift }
-
-fn reviewed(document: Str) -> Review {
-  var matter = Matter(Shift { weeks: 60 })
-  matter.set_document(document)
-  matter.order = :day_first
-  review.of(matter)
-}
+import ./setup { reviewed, still_showing }
 
 fn days_read(document: Str) -> List<Date> {
-  reviewed(document).items
+  reviewed(document, order: :day_first).items
     .flat_map(item => if item.subject is :date(date) { date.days } else { [] })
 }
-
-fn listed(document: Str) -> List<Text> { reviewed(document).leftovers.map(left => left.text) }
 
 table Joiner   | words: Str {
   until        | " to "
@@ -71,7 +60,7 @@ data Entry { number: Number, figure: Figure, named: Named, joiner: Joiner }
 type Entries = List<Entry> where 2 <= it.size <= 5
 
 // Returns the sentence, and where each day's figures begin.
-fn written(entries: [Entry], frame: Frame) -> (Text, List<Int>) {
+fn sentence_of(entries: [Entry], frame: Frame) -> (Text, List<Int>) {
   var text = "She came on {frame.before}", places = List<Int>()
   for i, entry in entries {
     is_last = i == entries.size - 1
@@ -90,8 +79,8 @@ fn written(entries: [Entry], frame: Frame) -> (Text, List<Int>) {
 }
 
 test "each day of any range or list is either shifted or listed" (entries: Entries, frame: Frame) {
-  (document, places) = written(entries, frame)
-  result = reviewed(document)
+  (document, places) = sentence_of(entries, frame)
+  result = reviewed(document, order: :day_first)
   seen = result.items.map(item => item.span) + result.leftovers.flat_map(left => left.spans)
   for at in places {
     expect (document, at, seen.any(span => span.start <= at < span.end)) == (document, at, true)
@@ -116,8 +105,8 @@ test "any range or list is read the same with weekdays, or with endings that hav
     Entry { ..entry, figure, named: :unnamed }
   })
 
-  document = written(entries, frame).0
-  expect (document, days_read(document)) == (document, days_read(written(plain, frame).0))
+  document = sentence_of(entries, frame).0
+  expect (document, days_read(document)) == (document, days_read(sentence_of(plain, frame).0))
 }
 
 test "a period over the new year is read the same with weekdays" (named: Named) {
@@ -142,7 +131,7 @@ test "a day that has no month of its own is listed after a date, or before one t
     ("on the 16 th.", "16 th"),
     ("on 9\n\nth\n\nMarch 2021.", "9"),
   ] {
-    expect (document, listed(document).join("; ")) == (document, expected)
+    expect (document, still_showing(document, order: :day_first).join("; ")) == (document, expected)
   }
 }
 
@@ -156,10 +145,11 @@ test "a count, a time or a saint beside a date isn't taken for a day or its endi
     "On March 9 - Tuesday 10:15.",
     "1, 2 and 3.\n\n9 March 2021",
   ] {
-    expect (document, listed(document).is_empty()) == (document, true)
+    expect (document, still_showing(document, order: :day_first).is_empty()) == (document, true)
     expect days_read(document).size <= 1
   }
 
-  expect reviewed("15 Mar 21 St Mary's, March 21 St Mary's").items.map(item => item.text)
+  expect reviewed("15 Mar 21 St Mary's, March 21 St Mary's", order: :day_first).items
+      .map(item => item.text)
     == ["15 Mar 21", "March 21"]
 }

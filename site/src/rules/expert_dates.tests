@@ -1,8 +1,9 @@
 import json
 import time { Date }
-import ./cases { begin, copy_of, key_of }
+import ./cases
 import ./helpers { Day, Form, written }
 import ./matter { Matter }
+import ./setup { begin, copy_of, key_of }
 import ./written_dates { Order }
 
 // Its copy is "[Claimant] fell on [14 January 2020], and left on [15 January]."

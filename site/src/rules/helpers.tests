@@ -1,5 +1,5 @@
 // Writes dates for the drawn tests, and reads a copy as a person would. None of this may call the
-// page's own code, or a slip there would be made here too.
+// page's own code, or a slip there would be made here too. The helpers that do are in setup.tests.
 import time { Date }
 import ./written_dates { Order }
 

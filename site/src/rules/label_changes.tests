@@ -1,6 +1,5 @@
-import ./cases { begin, copy_of, key_of }
-import ./new_roles { recast }
 import ./review
+import ./setup { begin, copy_of, key_of, recast }
 
 // The note's sentences once a second document has made these changes to the `first` roles.
 fn sentences(first: [Str], changes: [(Int, Str)]) -> List<Text> {

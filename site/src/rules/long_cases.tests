@@ -1,13 +1,13 @@
 // Draws a case of several documents from phrases whose meaning is known, and reads all of its
 // copies together, as the expert would.
 import time { Date }
-import ./cases { begin, copy_of, key_of }
 import ./helpers { Day, Form, read_date, stand_ins_in, written }
 import ./key_file { KeyFile }
 import ./matter { Matter }
 import ./parties { Party }
 import ./restoration
 import ./review
+import ./setup { begin, copy_of, key_of }
 import ./written_dates { Order }
 
 const people: List<Text> = ["Ada Ito", "Ben Ito", "Cyril Bell", "Dina Wu", "Eli Bell", "Fay Lund"]

@@ -1,10 +1,11 @@
 // A party's role changes as its case goes on.
-import ./cases { answer_with, begin, copy_of, key_of }
+import ./cases
 import ./key_file { KeyFile }
 import ./matter { Matter }
 import ./parties { Party }
 import ./restoration
 import ./review
+import ./setup { answer_with, begin, copy_of, key_of, recast }
 
 const first_document = "Margaret Okafor, of 14 Alder Row, fell on 9 March 2021. Priya Nair helped her, and wrote from priya@mail.example."
 const first_copy = "[Claimant], of [Claimant address], fell on [14 January 2020]. [Witness] helped her, and wrote from [Email 1]."
@@ -39,12 +40,6 @@ const priya = 2
 
 fn first_key() -> KeyFile {
   key_file.read(saved_key) else panic("the old key can't be read")
-}
-
-// This matter once the parties with these ids have been given these roles, in turn.
-pub fn recast(take written: Matter, roles: [(Int, Str)]) -> Matter {
-  for (id, role) in roles { written.put_party(Party { ..written.parties[id - 1], role }) }
-  written
 }
 
 pub fn joined() -> Matter {

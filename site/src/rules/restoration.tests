@@ -1,7 +1,6 @@
-import ./cases { begin, copy_of, first_copy, first_document, key_of, second_copy, second_document }
-import ./matter { Matter }
+import ./cases { first_copy, first_document, second_copy, second_document }
 import ./parties { Party }
-import ./review
+import ./setup { begin, copy_of, key_of, matter_of, usual_shift }
 import ./shift { Shift }
 
 const original = """
@@ -9,15 +8,15 @@ const original = """
   Ken Bell kept Ito's deposit and has never said why he did so.
   """
 
+const lease: List<Party> = [
+  Party { id: 0, name: "Anna Ito", role: "Tenant" },
+  Party { id: 0, name: "Ken Bell", role: "Landlord" },
+]
+
 // Returns the disguised copy and its key.
-fn send(document: Str, weeks: shift.Weeks = 60) -> (Text, KeyFile) {
-  var sent = Matter(Shift { weeks })
-  sent.set_document(document)
-  sent.put_party(Party { id: 0, name: "Anna Ito", role: "Tenant" })
-  sent.put_party(Party { id: 0, name: "Ken Bell", role: "Landlord" })
-  reviewed = review.of(sent)
-  outgoing = reviewed.outgoing() else panic("a question is open")
-  (outgoing.text, KeyFile { code: "1", shift: sent.shift, order: :day_first, key: outgoing.key })
+fn send(document: Str, moved_by: Shift = usual_shift) -> (Text, KeyFile) {
+  first = matter_of(document, parties: lease, moved_by: moved_by)
+  (copy_of(first) else panic("a question is open"), key_of(first))
 }
 
 fn guesses_with(draft: Str, file: KeyFile) -> List<(Text, Text?)> {
@@ -62,7 +61,7 @@ test "what the editor adds to a date's stand-in is flagged, and so is a shifted 
 test "another case's key is suspected, and so is an earlier key for this one" {
   (disguised, file) = send(original)
   other = send("Anna Ito slipped on 9 March 2021 outside a shop that Ken Bell runs.").1
-  earlier = send(original, weeks: 70).1
+  earlier = send(original, moved_by: Shift { weeks: 70 }).1
   expect not of(disguised, file).suspects_wrong_key(file)
   expect of(disguised, other).suspects_wrong_key(other)
   expect of(disguised, earlier).suspects_wrong_key(earlier)

@@ -1,19 +1,11 @@
 import ./helpers { stand_ins_in }
+import ./setup { copy_of, matter_of }
 
 const cast: List<Party> = [
   Party { id: 0, name: "Margaret Okafor", role: "Claimant" },
   Party { id: 0, name: "Daniel Okafor", role: "Witness" },
   Party { id: 0, name: "Tomás Reyes", role: "Witness" },
 ]
-
-fn matter_of(document: Str) -> Matter {
-  var matter = Matter(Shift { weeks: 60 })
-  matter.set_document(document)
-  for party in cast { matter.put_party(party) }
-  matter
-}
-
-fn sent(matter: Matter) -> Text? { of(matter).outgoing()?.text }
 
 test "names become labels, dates move together and details are numbered" {
   document = """
@@ -26,33 +18,32 @@ test "names become labels, dates move together and details are numbered" {
     [Claimant], of [Claimant address], saw Dr [Witness 2 surname] on [14 January 2020]. [Witness 2 surname's] note of [2020-01-17] to
     [Claimant initials] at [Claimant street] came from [Email 1], and [Witness 1 first name's] from [Email 2] and [Email 1, spelling 2].
     """
-  expect sent(matter_of(document)) == expected
+  expect copy_of(matter_of(document, parties: cast)) == expected
 }
 
 test "nothing can be sent until each shared surname has an answer of its own" {
-  var matter = matter_of("Okafor told Okafor about the Okafors and Okafor.")
+  var matter = matter_of("Okafor told Okafor about the Okafors and Okafor.", parties: cast)
   spans = of(matter).items.map(item => item.span)
   choices: List<Answer> = [:means([1]), :means([2]), :means([1, 2]), :leave]
   for i, answer in choices {
-    expect of(matter).open_questions() == 4 - i and sent(matter) is none
+    expect of(matter).open_questions() == 4 - i and copy_of(matter) is none
     matter.answer(spans[i], answer)
   }
 
-  expect sent(matter)
+  expect copy_of(matter)
     == "[Claimant surname] told [Witness 1 surname] about the [Claimant and Witness 1 family] and Okafor."
 }
 
 // The copy of "The Okafors came.", answered with "All of them".
 fn sent_for_family(members: [(Text, Text)]) -> Text? {
-  var matter = Matter(Shift { weeks: 60 })
-  matter.set_document("The Okafors came.")
+  var matter = matter_of("The Okafors came.")
   for (given, role) in members {
     matter.put_party(Party { id: 0, name: "{given} Okafor", role })
   }
 
   item = of(matter).items[0]
   matter.answer(item.span, :means(try item.mention()?.candidates.map(candidate => candidate.party)))
-  sent(matter)
+  copy_of(matter)
 }
 
 test "a name that means three parties has all three roles" {
@@ -69,20 +60,20 @@ test "a name that means any number of parties has each one's role, and nothing o
 }
 
 test "a date that could be two days is asked about, unless another date settles it" {
-  var matter = matter_of("03/09/2021")
-  expect sent(matter) is none
+  var matter = matter_of("03/09/2021", parties: cast)
+  expect copy_of(matter) is none
   matter.order = :month_first
-  expect sent(matter) == "[01/14/2020]"
-  expect sent(matter_of("09/03/2021, 25/03/2021")) == "[14/01/2020], [30/01/2020]"
+  expect copy_of(matter) == "[01/14/2020]"
+  expect copy_of(matter_of("09/03/2021, 25/03/2021", parties: cast)) == "[14/01/2020], [30/01/2020]"
 }
 
 test "an editor can use a party's name where the document had only the surname" {
-  review = of(matter_of("Reyes"))
+  review = of(matter_of("Reyes", parties: cast))
   expect review.outgoing()?.key.restore("[Witness 2's] view") == "Tomás Reyes’s view"
 }
 
 test "a role that gives a name away is noticed" {
-  var matter = matter_of("")
+  var matter = matter_of("", parties: cast)
   matter.put_party(Party { id: 0, name: "Ana Ito", role: "Okafor's doctor" })
   expect of(matter).cast.revealing().map(party => party.name) == ["Ana Ito"]
 }
@@ -102,7 +93,7 @@ fn document_of(picks: [(u8, Bool)]) -> Text {
 
 // Answers every question, taking the candidates in turn.
 fn answered(document: Str) -> Matter {
-  var matter = matter_of(document)
+  var matter = matter_of(document, parties: cast)
   matter.order = :day_first
   for i, item in of(matter).items {
     mention = item.mention() else continue
@@ -134,14 +125,14 @@ test "in any jumble, mentions of different parties get different stand-ins" (
 }
 
 test "any text and any parties can be reviewed" (document: Text, party: Party) {
-  var matter = matter_of("{document} {party.name} {party.address}")
+  var matter = matter_of("{document} {party.name} {party.address}", parties: cast)
   matter.put_party(party)
   review = of(matter)
   expect review.disguise.key.restore(review.disguise.text) == matter.document
 }
 
 test "hiding a leftover leaves none of it showing" (picks: List<(u8, Bool)>, which: Size) {
-  var matter = matter_of(document_of(picks))
+  var matter = matter_of(document_of(picks), parties: cast)
   before = of(matter).leftovers
   if before.is_empty() { return }
   hidden = before[which % before.size]
@@ -150,14 +141,15 @@ test "hiding a leftover leaves none of it showing" (picks: List<(u8, Bool)>, whi
 }
 
 test "a role that reads like another's stand-in doesn't pass for a spelling of it" {
-  var matter = matter_of("The Reyeses met Bo Bell at Elm House, Oak House and 3 Mill Lane.")
+  var matter =
+    matter_of("The Reyeses met Bo Bell at Elm House, Oak House and 3 Mill Lane.", parties: cast)
   matter.put_party(Party { id: 3, name: "Tomás Reyes", role: "Surgeon" })
   matter.put_party(Party { id: 0, name: "Bo Bell", role: "Surgeon family" })
   for name in ["Elm House", "Oak House"] {
     matter.put_party(Party { id: 0, name, role: "Address", kind: :term })
   }
 
-  expect sent(matter)
+  expect copy_of(matter)
     == "The [Surgeon family] met [Surgeon family 1] at [Address 1], [Address 2] and [Address 3]."
 }
 
@@ -183,8 +175,7 @@ const roles: List<Text> = [
 ]
 
 test "whatever the roles, stand-ins that read alike have one owner" (picks: [u8; 4]) {
-  var matter = Matter(Shift { weeks: 60 })
-  matter.set_document(
+  var matter = matter_of(
     "Al Ito, of 3 Mill Lane, Al Ito's son, Bo Ito, Ito, Cy Bell, the Bells, Bell's aunt, Di Wu, 9 Elm Road, a@b.example"
   )
   for i, name in ["Al Ito", "Bo Ito", "Cy Bell", "Di Wu"] {

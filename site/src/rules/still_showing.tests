@@ -1,45 +1,26 @@
 // Reads what's listed under "Still showing" once a case's names and dates have been hidden.
-import ./matter { Matter }
 import ./parties { Party }
 import ./review
-import ./shift { Shift }
+import ./setup { copy_of, leftovers_of, matter_of, still_showing }
 
 const cast: List<Party> = [
   Party { id: 0, name: "Margaret Okafor", role: "Claimant" },
   Party { id: 0, name: "Northgate Logistics Ltd", role: "Defendant", kind: :organization },
 ]
 
-// The shift is 420 days.
-fn matter_of(document: Str, others: List<Party> = []) -> Matter {
-  var matter = Matter(Shift { weeks: 60 })
-  matter.set_document(document)
-  for party in cast + others { matter.put_party(party) }
-  matter
-}
-
-fn sent(matter: Matter) -> Text {
-  outgoing = review.of(matter).outgoing() else panic("a question is open")
-  expect outgoing.key.restore(outgoing.text) == matter.document
-  outgoing.text
-}
-
-// Each phrase, once for each place where it's marked.
-fn listed(matter: Matter) -> List<Text> {
-  review.of(matter).leftovers.flat_map(leftover => leftover.spans.map(_ => leftover.text))
-}
-
 test "a name that's run together is listed, and can be hidden" {
   var matter = matter_of(
-    "She posts as @margaretokafor, and sent northgatelogistics_rota.pdf from m.okafor@northgatelogistics.co.uk."
+    "She posts as @margaretokafor, and sent northgatelogistics_rota.pdf from m.okafor@northgatelogistics.co.uk.",
+    parties: cast,
   )
-  expect sent(matter)
+  expect copy_of(matter)
     == "She posts as @margaretokafor, and sent northgatelogistics_rota.pdf from [Email 1]."
-  expect listed(matter) == ["margaretokafor", "northgatelogistics"]
-  for name in listed(matter) {
+  expect leftovers_of(matter) == ["margaretokafor", "northgatelogistics"]
+  for name in leftovers_of(matter) {
     matter.put_party(Party { id: 0, name, role: "Detail", kind: :term })
   }
 
-  expect sent(matter) == "She posts as @[Detail 1], and sent [Detail 2]_rota.pdf from [Email 1]."
+  expect copy_of(matter) == "She posts as @[Detail 1], and sent [Detail 2]_rota.pdf from [Email 1]."
 }
 
 const driver = Party { id: 0, name: "Zoë van Lloyd-Ann", role: "Driver", aliases: ["Annie"] }
@@ -65,7 +46,7 @@ test "any words of one party's name are listed if they're run together, in any o
     })
     .join("")
   for (before, after) in [("", ""), ("as @", ","), ("in old_", ".pdf"), ("#", "7 and so on")] {
-    shown = listed(matter_of("{before}{handle}{after}", others: [driver]))
+    shown = still_showing("{before}{handle}{after}", parties: cast + [driver])
     expect shown.size == 1 and shown[0].trim_suffix("7") == handle
   }
 }
@@ -73,23 +54,24 @@ test "any words of one party's name are listed if they're run together, in any o
 test "a firm's & may be spelled out, and a name of one word has nothing to run together" {
   firm = Party { id: 0, name: "J Ito & Sons Ltd", role: "Firm", kind: :organization }
   letter = Party { id: 0, name: "M", role: "Detail", kind: :term }
-  expect listed(matter_of("@itoandsons, @jitolimited, 5 mm", others: [firm, letter]))
+  expect still_showing("@itoandsons, @jitolimited, 5 mm", parties: cast + [firm, letter])
     == ["itoandsons", "jitolimited"]
 }
 
 test "a word that isn't made of one party's words alone isn't listed" {
   word =
     each("margaretnorthgate", "margaretokaforx", "xmargaretokafor", "vanilla", "van", "logistics")
-  expect listed(matter_of("a {word} here", others: [driver])).is_empty()
+  expect still_showing("a {word} here", parties: cast + [driver]).is_empty()
 }
 
 test "a day and a month in figures are listed, and aren't shifted" {
   matter = matter_of(
-    "She was seen 25/3 and 3/26, and went home 27/3/21, with pain of 7/10 and a 3/52 review."
+    "She was seen 25/3 and 3/26, and went home 27/3/21, with pain of 7/10 and a 3/52 review.",
+    parties: cast,
   )
-  expect sent(matter)
+  expect copy_of(matter)
     == "She was seen 25/3 and 3/26, and went home [1/2/20], with pain of 7/10 and a 3/52 review."
-  expect listed(matter) == ["25/3", "3/26", "7/10"]
+  expect leftovers_of(matter) == ["25/3", "3/26", "7/10"]
 }
 
 fn is_day_of(day: Int, month: Int) -> Bool {
@@ -101,7 +83,8 @@ test "two figures with a slash are listed just if they make a day and a month" {
   for figures in ["{first}/{second}", "{first}/{second.zero_pad(2)}"] {
     // Four digits are listed whatever they make, as a reference.
     is_listed = is_day_of(first, second) or is_day_of(second, first) or figures.size == 5
-    expect listed(matter_of("seen {figures} again")) == if is_listed { [figures] } else { [] }
+    expect still_showing("seen {figures} again", parties: cast)
+      == if is_listed { [figures] } else { [] }
   }
 }
 
@@ -109,37 +92,39 @@ test "a day and a month stay whole and are listed, whatever date is beside them"
   link = each(" and ", " to ", " – ", ", ", "\n")
   for date in ["27/3/21", "27 March 2021", "27 March", "March 27, 2021"] {
     for document in ["25/3{link}{date}", "{date}{link}25/3"] {
-      matter = matter_of(document)
-      expect (document, sent(matter).contains("25/3"), listed(matter)) == (document, true, ["25/3"])
+      matter = matter_of(document, parties: cast)
+      expect (document, (copy_of(matter) else "").contains("25/3"), leftovers_of(matter))
+        == (document, true, ["25/3"])
     }
   }
 }
 
 test "a month is listed if the date before it has taken its day" {
   document = each("March 9 and 25/3", "15 Mar 25/3")
-  expect listed(matter_of(document)) == ["3"]
+  expect still_showing(document, parties: cast) == ["3"]
 }
 
 test "a longer run of figures and slashes has no day and month in it" {
-  expect listed(matter_of("plan 1/2/3, and 0/1/2")).is_empty()
+  expect still_showing("plan 1/2/3, and 0/1/2", parties: cast).is_empty()
 }
 
 test "an initial beside a hidden name is listed, in that place alone" {
-  var matter = matter_of("A nurse saw Margaret A. Okafor, who signed as Okafor, M. I saw it.")
+  var matter =
+    matter_of("A nurse saw Margaret A. Okafor, who signed as Okafor, M. I saw it.", parties: cast)
   matter.answer(review.of(matter).items[1].span, :means([1]))
-  expect sent(matter)
+  expect copy_of(matter)
     == "A nurse saw [Claimant first name] A. [Claimant surname], who signed as [Claimant surname], M. I saw it."
-  expect listed(matter) == ["A", "M"]
+  expect leftovers_of(matter) == ["A", "M"]
   expect review.of(matter).leftovers[0].spans.map(span => span.start)
     == ["A nurse saw Margaret ".size]
 }
 
 test "an initial that shares its surname with the next is listed" {
   daniel = Party { id: 0, name: "Daniel Okafor", role: "Witness" }
-  var matter = matter_of("It was signed by M. and D. Okafor.", others: [daniel])
+  var matter = matter_of("It was signed by M. and D. Okafor.", parties: cast + [daniel])
   matter.answer(review.of(matter).items[0].span, :means([3]))
-  expect sent(matter) == "It was signed by M. and [Witness initial and surname]."
-  expect listed(matter) == ["M"]
+  expect copy_of(matter) == "It was signed by M. and [Witness initial and surname]."
+  expect leftovers_of(matter) == ["M"]
 }
 
 table Letter | text: Str | needs_stop: Bool {
@@ -176,7 +161,7 @@ test "a lone capital is listed just if it's straight beside a hidden name" (
   for name in ["Okafor", "Margaret Okafor's", "Northgate Logistics'"] {
     for document in ["by {initial}{between}{name} then", "by {name}{between}{initial} then"] {
       expected: List<Text> = if is_listed { [letter.text] } else { [] }
-      expect (document, listed(matter_of(document))) == (document, expected)
+      expect (document, still_showing(document, parties: cast)) == (document, expected)
     }
   }
 }
@@ -184,12 +169,12 @@ test "a lone capital is listed just if it's straight beside a hidden name" (
 test "a letter isn't listed beside anything but a hidden name, or if it's part of a word" {
   document =
     each("K, 9 March 2021, K", "K, a@b.example", "Okafor, k.", "Okafor X-rayed anti-D Okafor")
-  expect listed(matter_of(document)).is_empty()
-  expect listed(matter_of("Okafor, of 3 Mill Lane, K")).is_empty()
+  expect still_showing(document, parties: cast).is_empty()
+  expect still_showing("Okafor, of 3 Mill Lane, K", parties: cast).is_empty()
 
-  var matter = matter_of("Okafor, K.")
+  var matter = matter_of("Okafor, K.", parties: cast)
   matter.answer(review.of(matter).items[0].span, :leave)
-  expect listed(matter).is_empty()
+  expect leftovers_of(matter).is_empty()
 }
 
 fn firm_named(name: Str) -> Party { Party { id: 0, name, role: "Employer", kind: :organization } }
@@ -197,11 +182,12 @@ fn firm_named(name: Str) -> Party { Party { id: 0, name, role: "Employer", kind:
 test "a word of a party's name is listed, even where it opens a sentence" {
   matter = matter_of(
     "She worked for Next plc. Next denied liability. The next day she left.",
-    others: [firm_named("Next plc")],
+    parties: cast + [firm_named("Next plc")],
   )
-  expect sent(matter) == "She worked for [Employer]. Next denied liability. The next day she left."
-  expect listed(matter) == ["Next"]
-  expect listed(matter_of("Three denied liability.", others: [firm_named("Three UK Ltd")]))
+  expect copy_of(matter)
+    == "She worked for [Employer]. Next denied liability. The next day she left."
+  expect leftovers_of(matter) == ["Next"]
+  expect still_showing("Three denied liability.", parties: cast + [firm_named("Three UK Ltd")])
     == ["Three"]
 }
 
@@ -255,7 +241,7 @@ test "no capitalized word of any party's name goes out unseen, wherever it is" (
     document.add("{before}{word}{after}")
   }
 
-  reviewed = review.of(matter_of(document, others: [party]))
+  reviewed = review.of(matter_of(document, parties: cast + [party]))
   for (start, word) in places {
     expect (document, start, is_dealt_with(reviewed, start, word)) == (document, start, true)
   }
@@ -268,5 +254,5 @@ test "small letters, five small words and a person's title aren't listed for bei
     Party { id: 0, name: "Dr Tom Reyes", role: "Surgeon" },
   ]
   document = "The next day came. A man saw Dr Reyes. An hour went. And then? Of course. Exhibit S."
-  expect listed(matter_of(document, others: others)).is_empty()
+  expect still_showing(document, parties: cast + others).is_empty()
 }

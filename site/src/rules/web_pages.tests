@@ -1,10 +1,8 @@
 // Takes web addresses through the whole pipeline, among the names and dates of a case.
 import time { Date }
 import ./helpers { Day, Form, outside_brackets, read_date, stand_ins_in, written }
-import ./matter { Matter }
 import ./parties { Party }
-import ./review { Review }
-import ./shift { Shift }
+import ./setup { reviewed, sent }
 
 const cast: List<Party> = [
   Party { id: 0, name: "Margaret Okafor", role: "Claimant" },
@@ -13,26 +11,10 @@ const cast: List<Party> = [
   Party { id: 0, name: "Acme.com Ltd", role: "Seller", kind: :organization },
 ]
 
-// The shift is 420 days.
-fn reviewed(document: Str) -> Review {
-  var matter = Matter(Shift { weeks: 60 })
-  matter.set_document(document)
-  for party in cast { matter.put_party(party) }
-  review.of(matter)
-}
-
-// Returns none if there's a question.
-fn sent(document: Str) -> Text? {
-  done = reviewed(document)
-  outgoing = try done.outgoing()
-  expect outgoing.key.restore(outgoing.text) == document
-  outgoing.text
-}
-
 test "a web address is hidden, with the names and dates in it, and keeps its number" {
-  expect sent("www.linkedin.com/in/margaretokafor") == "[Web address 1]"
+  expect sent("www.linkedin.com/in/margaretokafor", parties: cast) == "[Web address 1]"
   document = "See www.northgatelogistics.co.uk/about, https://news.example/2021/03/09/okafor-hurt and northgatelogistics.com. On 9 March 2021 it changed (see www.northgatelogistics.co.uk/about)."
-  expect sent(document)
+  expect sent(document, parties: cast)
     == "See [Web address 1], [Web address 2] and [Web address 3]. On [14 January 2020] it changed (see [Web address 1])."
 }
 
@@ -96,9 +78,9 @@ test "nothing of any web address is left, asked about or listed, and nothing els
 ) {
   text = if is_shouted { address.text().upper_ascii() } else { address.text() }
   document = "{setting.before}{text}{setting.after}"
-  expect (document, sent(document))
+  expect (document, sent(document, parties: cast))
     == (document, some("{setting.before}[Web address 1]{setting.after}"))
-  expect reviewed(document).leftovers.is_empty()
+  expect reviewed(document, parties: cast).leftovers.is_empty()
 }
 
 const sites: List<Text> = ["a-b.com", "a.b.com", "a-b.com/c", "a-b.org", "www.a-b.com?c"]
@@ -112,7 +94,7 @@ test "two web addresses have one number just if they're the same" (picks: List<(
     document += if has_slash { "/ " } else { ", " }
   }
 
-  expect stand_ins_in(sent(document) else panic("a question is open"))
+  expect stand_ins_in(sent(document, parties: cast) else panic("a question is open"))
     == chosen.map(site => "Web address {(seen.find(site) else panic("it wasn't seen")) + 1}")
 }
 
@@ -123,7 +105,7 @@ test "a date that runs out of a web address is shifted, and the rest of the addr
   date = written(Date.from_day_number(day), form, :day_first)
   if not date.has(' ') { return }
   for (document, at) in [("okafor.com/a/{date}", 1), ("{date}.okafor.com/a", 0)] {
-    copy_text = sent(document) else panic("a question is open")
+    copy_text = sent(document, parties: cast) else panic("a question is open")
     labels = stand_ins_in(copy_text)
     expect (labels.size, labels[1 - at]) == (2, "Web address 1")
     expect read_date(labels[at], :day_first) == day - 420
@@ -139,24 +121,28 @@ test "a web address keeps its own last word, and takes none from what's beside i
     ("x.com/Northgate Logistics Ltd", "[Web address 1] Logistics Ltd"),
     ("07700 900123 24hrs.com", "[Phone 1] [Web address 1]"),
   ] {
-    expect sent(document) == expected
+    expect sent(document, parties: cast) == expected
   }
 
   // What's left of a name may be anyone's, so it's asked about.
-  expect sent("x.com/Daniel Okafor was fined.") is none
-  expect reviewed("Margaret Okafor.com").items.map(item => (item.text, item.is_open()))
+  expect sent("x.com/Daniel Okafor was fined.", parties: cast) is none
+  expect reviewed("Margaret Okafor.com", parties: cast).items
+      .map(item => (item.text, item.is_open()))
     == [("Margaret", true), ("Okafor.com", false)]
 }
 
 test "a date in a web address doesn't settle the order of the others" {
-  expect sent("x.com/25/03/2021 and 03/04/2021") is none
-  expect sent("x.com/03/25/2021, 25/03/2021") == "[Web address 1], [30/01/2020]"
+  expect sent("x.com/25/03/2021 and 03/04/2021", parties: cast) is none
+  expect sent("x.com/03/25/2021, 25/03/2021", parties: cast) == "[Web address 1], [30/01/2020]"
 }
 
 test "an email address and a party with a dotted name keep their own stand-ins" {
-  expect sent("www.ana@x.com, ana.net@x.co.uk, bo@x.com,x.com")
+  expect sent("www.ana@x.com, ana.net@x.co.uk, bo@x.com,x.com", parties: cast)
     == "[Email 1], [Email 2], [Email 3],[Web address 1]"
-  expect sent("Acme.com Ltd, or Acme.com, and Acme.com's sites www.acme.com and acme.com/a.")
+  expect sent(
+    "Acme.com Ltd, or Acme.com, and Acme.com's sites www.acme.com and acme.com/a.",
+    parties: cast,
+  )
     == "[Seller], or [Seller short name], and [Seller short name's] sites [Web address 1] and [Web address 2]."
 }
 
@@ -170,5 +156,5 @@ test "other words with full stops in them aren't web addresses" {
     "http:// so",
     "a .com",
   )
-  expect sent(document) == document
+  expect sent(document, parties: cast) == document
 }

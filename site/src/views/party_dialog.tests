@@ -1,7 +1,7 @@
 import test_tabs { BrowserTab, css, open_tab, role }
 import ../helpers { add_party, choose, continue_case }
-import ../rules/cases { key_of }
 import ../rules/new_roles { joined, joined_copy, joined_document, saved_key }
+import ../rules/setup { key_of }
 
 with test_tabs
 

@@ -1,8 +1,9 @@
 import test_tabs { BrowserTab, becomes_true, css, open_tab, role }
 import time
-import ../rules/cases { begin, first_copy, first_document, key_of, second_copy, second_document }
-import ../rules/key_file { KeyFile }
 import ../helpers { answer_sample, open_review, open_sample }
+import ../rules/cases { first_copy, first_document, second_copy, second_document }
+import ../rules/key_file { KeyFile }
+import ../rules/setup { begin, key_of }
 import ./case_panel { old_key }
 
 with test_tabs
