@@ -7,14 +7,14 @@ import ./setup { begin, copy_of, key_of }
 import ./written_dates { Order }
 
 // Its copy is "[Claimant] fell on [14 January 2020], and left on [15 January]."
-fn first_key() -> KeyFile {
+fn two_dates_key() -> KeyFile {
   document = "Margaret Okafor fell on 9 March 2021, and left on 10 March."
   key_of(begin(none, document, [("Margaret Okafor", "Claimant")]))
 }
 
 // What Restore warns of, and the next document as it's read back after a reload.
 fn sent_again(draft: Str, accepted: [Text] = []) -> (List<Text>, Matter) {
-  file = first_key()
+  file = two_dates_key()
   restored = restoration.of_pasted(draft, file)
   next = cases.send_again(file, restored, accepted) else panic("the key can't be continued")
   on_restore = in_draft(restored, file, accepted).map(date => date.text)

@@ -2,33 +2,11 @@
 import ./cases
 import ./key_file { KeyFile }
 import ./matter { Matter }
+import ./old_keys { key_without_former_labels, opened, witness_copy, witness_document }
 import ./parties { Party }
 import ./restoration
 import ./review
 import ./setup { answer_with, begin, copy_of, key_of, recast }
-
-const first_document = "Margaret Okafor, of 14 Alder Row, fell on 9 March 2021. Priya Nair helped her, and wrote from priya@mail.example."
-const first_copy = "[Claimant], of [Claimant address], fell on [14 January 2020]. [Witness] helped her, and wrote from [Email 1]."
-
-// The first document's key, as the page saved it before roles could change.
-pub const saved_key = """
-  \{"code":"197708","shift":\{"weeks":60},"order":"day_first","key":\{"document":"{first_document}",
-  "entries":[\{"stand_in":"[Claimant]","original":"Margaret Okafor","owner":\{"parties":[1]}},
-  \{"stand_in":"[Claimant address]","original":"14 Alder Row","owner":\{"parties":[1]}},
-  \{"stand_in":"[14 January 2020]","original":"9 March 2021","owner":"date"},
-  \{"stand_in":"[Witness]","original":"Priya Nair","owner":\{"parties":[2]}},
-  \{"stand_in":"[Email 1]","original":"priya@mail.example","owner":"detail"},
-  \{"stand_in":"[Claimant's]","original":"Margaret Okafor’s","owner":\{"parties":[1]}},
-  \{"stand_in":"[Claimant surname]","original":"Okafor","owner":\{"parties":[1]}},
-  \{"stand_in":"[Claimant surname's]","original":"Okafor’s","owner":\{"parties":[1]}},
-  \{"stand_in":"[Witness's]","original":"Priya Nair’s","owner":\{"parties":[2]}},
-  \{"stand_in":"[Witness surname]","original":"Nair","owner":\{"parties":[2]}},
-  \{"stand_in":"[Witness surname's]","original":"Nair’s","owner":\{"parties":[2]}}],"earlier":[]},
-  "carried":\{"parties":[
-  \{"id":1,"name":"Margaret Okafor","role":"Claimant","kind":"person","address":"14 Alder Row","aliases":[]},
-  \{"id":2,"name":"Priya Nair","role":"Witness","kind":"person","address":"","aliases":[]}],
-  "labels":["Claimant","Witness"],"kept":[]}}
-  """
 
 pub const joined_document =
   "Priya Nair saw Margaret Okafor on 12 March 2021. Nair's note came from priya@mail.example."
@@ -38,20 +16,14 @@ pub const joined_copy = "[Second Defendant] saw [Claimant] on [17 January 2020].
 const margaret = 1
 const priya = 2
 
-fn first_key() -> KeyFile {
-  key_file.read(saved_key) else panic("the old key can't be read")
-}
+// The key of the case's first document, in which Priya Nair is the Witness.
+fn witness_key() -> KeyFile { opened(key_without_former_labels) }
 
 pub fn joined() -> Matter {
-  recast(begin(first_key(), joined_document), [(priya, "Second Defendant")])
+  recast(begin(witness_key(), joined_document), [(priya, "Second Defendant")])
 }
 
 fn labels(written: Matter) -> List<Text> { review.of(written).cast.labels }
-
-test "a first document's key is as it was before roles could change" {
-  first = begin(none, first_document, [("Margaret Okafor", "Claimant"), ("Priya Nair", "Witness")])
-  expect copy_of(first) == first_copy and key_of(first) == first_key()
-}
 
 test "a new role is used from its document on, and every copy still restores" {
   expect copy_of(joined()) == joined_copy
@@ -60,14 +32,14 @@ test "a new role is used from its document on, and every copy still restores" {
   expect copy_of(third) == "[Second Defendant surname] rang."
 
   newest = key_of(third).key
-  expect newest.restore(first_copy) == first_document
+  expect newest.restore(witness_copy) == witness_document
   expect newest.restore(joined_copy) == joined_document
   expect review.of(begin(key_of(third), "The [Witness] box")).clashes == ["[Witness]"]
 }
 
 test "an address and a heading have the new role" {
   second = recast(
-    begin(first_key(), "Margaret Okafor left 14 Alder Row to Priya Nair. OKAFOR signed."),
+    begin(witness_key(), "Margaret Okafor left 14 Alder Row to Priya Nair. OKAFOR signed."),
     [(margaret, "Deceased"), (priya, "Carer")],
   )
   expect copy_of(second)
@@ -75,13 +47,14 @@ test "an address and a heading have the new role" {
 }
 
 test "a role that's taken is numbered from 2" {
-  second = recast(begin(first_key(), "Priya Nair and Margaret Okafor sue."), [(priya, "Claimant")])
+  second =
+    recast(begin(witness_key(), "Priya Nair and Margaret Okafor sue."), [(priya, "Claimant")])
   expect copy_of(second) == "[Claimant 2] and [Claimant] sue."
 }
 
 test "a draft goes out again in the new role, and changing it back is no change" {
   draft = "[Witness] helped [Claimant]."
-  again = cases.send_again(first_key(), restoration.of_pasted(draft, first_key()), [])
+  again = cases.send_again(witness_key(), restoration.of_pasted(draft, witness_key()), [])
     else panic("the key can't be continued")
   changed = recast(again, [(priya, "Second Defendant")])
   expect copy_of(changed) == "[Second Defendant] helped [Claimant]."
@@ -91,7 +64,7 @@ test "a draft goes out again in the new role, and changing it back is no change"
 
 test "answers and kept words stay, and a mention of several parties has the new role" {
   var second =
-    begin(first_key(), "We met the Okafors. Okafor left.", [("Daniel Okafor", "Husband")])
+    begin(witness_key(), "We met the Okafors. Okafor left.", [("Daniel Okafor", "Husband")])
   second.answer(review.of(second).items[0].span, :means([margaret, 3]))
   answer_with(edit second, [margaret])
   second.kept = ["leeds"]
@@ -107,16 +80,16 @@ test "answers and kept words stay, and a mention of several parties has the new 
 }
 
 test "whoever had a role first keeps its label, wherever they are in the list" {
-  second = recast(begin(first_key(), ""), [(priya, "Defendant"), (margaret, "Defendant")])
+  second = recast(begin(witness_key(), ""), [(priya, "Defendant"), (margaret, "Defendant")])
   expect labels(second) == ["Defendant 2", "Defendant"]
   expect labels(recast(second, [(priya, "Carer"), (margaret, "Defendant")]))
     == ["Defendant 2", "Carer"]
 
-  with_tom = begin(first_key(), "", [("Tom Reyes", "Defendant")])
+  with_tom = begin(witness_key(), "", [("Tom Reyes", "Defendant")])
   expect labels(recast(with_tom, [(priya, "Defendant")]))
     == ["Claimant", "Defendant 2", "Defendant"]
 
-  var with_more = recast(begin(first_key(), ""), [(priya, "Defendant")])
+  var with_more = recast(begin(witness_key(), ""), [(priya, "Defendant")])
   for name in ["Al Wu", "Bo Ito"] {
     with_more.put_party(Party { id: 0, name, role: "Defendant" })
   }
@@ -125,7 +98,7 @@ test "whoever had a role first keeps its label, wherever they are in the list" {
 }
 
 test "a label that's been given up never passes to someone else" {
-  swapped = recast(begin(first_key(), ""), [(margaret, "Witness"), (priya, "Claimant")])
+  swapped = recast(begin(witness_key(), ""), [(margaret, "Witness"), (priya, "Claimant")])
   expect labels(swapped) == ["Witness 2", "Claimant 2"]
   expect labels(recast(swapped, [(margaret, "Claimant")])) == ["Claimant", "Claimant 2"]
 

@@ -1,6 +1,6 @@
 import ./cases { first_copy, first_document, second_copy, second_document }
 import ./parties { Party }
-import ./setup { begin, copy_of, key_of, matter_of, usual_shift }
+import ./setup { begin, copy_of, guesses_with, key_of, matter_of, usual_shift }
 import ./shift { Shift }
 
 const original = """
@@ -17,10 +17,6 @@ const lease: List<Party> = [
 fn send(document: Str, moved_by: Shift = usual_shift) -> (Text, KeyFile) {
   first = matter_of(document, parties: lease, moved_by: moved_by)
   (copy_of(first) else panic("a question is open"), key_of(first))
-}
-
-fn guesses_with(draft: Str, file: KeyFile) -> List<(Text, Text?)> {
-  of(draft, file).loose_ends.map(end => (end.text, end.suggestion().map(real => "{real}")))
 }
 
 fn guesses(draft: Str) -> List<(Text, Text?)> { guesses_with(draft, send(original).1) }
@@ -190,45 +186,12 @@ test "a new date that's written short is offered on the real calendar" {
   expect guesses_with("12.3.21", file) == [("12.3.21", "6.5.22")]
 }
 
-// A key from when the page didn't read these forms, and left all or part of each in the copy.
-const earlier_key = """
-  \{"code":"000002","shift":\{"weeks":60},"order":"day_first","key":\{
-  "document":"12.3.21, 15 Mar 21 and 22-25/03/2021",
-  "entries":[\{"stand_in":"[20 Jan]","original":"15 Mar","owner":"date"},
-  \{"stand_in":"[30/01/2020]","original":"25/03/2021","owner":"date"}]}}
-  """
-
-test "a real date that an earlier key left in the copy isn't taken for a new one" {
-  file = key_file.read(earlier_key) else panic("the key can't be read")
-  draft = "12.3.21, [20 Jan] 21 and 22-[30/01/2020]"
-  expect of(draft, file).text == file.key.document
-  expect guesses_with(draft, file).is_empty()
-  expect guesses_with("{draft}, then 2.2.20", file) == [("2.2.20", "28.3.21")]
-}
-
-const linked = "Anna Ito wrote www.x.example/2021/03/09/Ito and x.com/2020/a on 12 March 2021."
-
 test "a date or a year that was hidden in a web address is new if the editor writes it" {
+  linked = "Anna Ito wrote www.x.example/2021/03/09/Ito and x.com/2020/a on 12 March 2021."
   (disguised, file) = send(linked)
   expect of(disguised, file).text == linked and guesses_with(disguised, file).is_empty()
   expect guesses_with("{disguised} In 2020, on 2021/03/09.", file)
     == [("2020", none), ("2021/03/09", "2022/05/03")]
-}
-
-// The page wrote this before it hid web addresses. Its spare entries are left out.
-const key_with_open_addresses = """
-  \{"code":"1","shift":\{"weeks":60},"order":"day_first","key":\{
-  "document":"Anna Ito wrote www.x.example/2021/03/09/Ito and x.com/2020/a on 12 March 2021.",
-  "entries":[\{"stand_in":"[Tenant]","original":"Anna Ito","owner":\{"parties":[1]}},
-  \{"stand_in":"[2020/01/14]","original":"2021/03/09","owner":"date"},
-  \{"stand_in":"[Tenant surname]","original":"Ito","owner":\{"parties":[1]}},
-  \{"stand_in":"[17 January 2020]","original":"12 March 2021","owner":"date"}]}}
-  """
-
-test "a key from before web addresses were hidden still restores its copy" {
-  file = key_file.read(key_with_open_addresses) else panic("the key can't be read")
-  draft = "[Tenant] wrote www.x.example/[2020/01/14]/[Tenant surname] and x.com/2020/a on [17 January 2020]."
-  expect of(draft, file).finish([]) == linked and guesses_with(draft, file).is_empty()
 }
 
 test "the newest key takes each copy for its own document, with no loose end or warning" {
@@ -311,32 +274,4 @@ test "a day that the editor adds before a stand-in is flagged the same with week
   file = send("She fell on 9 March 2021.").1
   expect guesses_with("from Monday 6 to Tuesday [14 January 2020]", file) == [("6", none)]
   expect guesses_with("from Monday 30 to Tuesday [14 January 2020]", file) == [("30", none)]
-}
-
-// The page wrote this before it read weekdays, loose endings, ward numbers and hours as it does
-// now. Its spare entries are left out.
-const key_with_other_readings = """
-  \{"code":"432356","shift":\{"weeks":60},"order":"day_first","key":\{
-  "document":"Ito was on Ward 7 until 15 March 2021, from 9 March 1430 hrs, and off Monday 8 to Friday 12 March 2021 and on 9 th March 2021.",
-  "entries":[\{"stand_in":"[Claimant surname]","original":"Ito","owner":\{"parties":[1]}},
-  \{"stand_in":"[12 January 2020 until 20 January 2020]","original":"7 until 15 March 2021","owner":"date"},
-  \{"stand_in":"[13 January 1429]","original":"9 March 1430","owner":"date"},
-  \{"stand_in":"[17 January 2020]","original":"12 March 2021","owner":"date"},
-  \{"stand_in":"[January 2020]","original":"March 2021","owner":"date"}],"earlier":[]},
-  "carried":\{"parties":[\{"id":1,"name":"Anna Ito","role":"Claimant"}],"labels":["Claimant"],"kept":[]}}
-  """
-
-test "a key from when dates were read otherwise restores its copy, and goes on" {
-  file = key_file.read(key_with_other_readings) else panic("the key can't be read")
-  draft = "[Claimant surname] was on Ward [12 January 2020 until 20 January 2020], from [13 January 1429] hrs, and off Monday 8 to Friday [17 January 2020] and on 9 th [January 2020]."
-  expect of(draft, file).finish([]) == file.key.document and guesses_with(draft, file).is_empty()
-
-  next = cases.send_again(file, of("{draft} Agreed.", file), []) else panic("it can't go on")
-  expect next.expert_dates.is_empty()
-  expect copy_of(next)
-    == "[Claimant surname] was on Ward 7 until [20 January 2020], from [14 January] 1430 hrs, and off Monday [13 January 2020 to Friday 17 January 2020] and on [14th January 2020]. Agreed."
-  expect key_of(next).key.restore(draft) == file.key.document
-
-  // The expert never saw the real 15 March 2021, so this one is theirs.
-  expect guesses_with("15 March 2021", file) == [("15 March 2021", "9 May 2022")]
 }

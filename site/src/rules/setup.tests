@@ -4,6 +4,7 @@ import ./cases
 import ./key_file { KeyFile }
 import ./matter { Matter }
 import ./parties { Party }
+import ./restoration
 import ./review { Review }
 import ./shift { Shift }
 import ./written_dates { Order }
@@ -68,6 +69,12 @@ pub fn key_of(written: Matter) -> KeyFile {
 // Each phrase under "Still showing", once for each place where it's left.
 pub fn leftovers_of(written: Matter) -> List<Text> {
   review.of(written).leftovers.flat_map(leftover => leftover.spans.map(_ => leftover.text))
+}
+
+// Each loose end in a draft, with the guess that's offered for it.
+pub fn guesses_with(draft: Str, file: KeyFile) -> List<(Text, Text?)> {
+  restoration.of(draft, file).loose_ends
+    .map(end => (end.text, end.suggestion().map(real => "{real}")))
 }
 
 // These three are short for a first document that needs no answers.

@@ -1,6 +1,7 @@
 import test_tabs { BrowserTab, css, open_tab, role }
 import ../helpers { add_party, choose, continue_case, open_review }
 import ../rules/cases { first_key, second_copy, second_document }
+import ../rules/old_keys { key_without_parties }
 
 with test_tabs
 
@@ -71,18 +72,13 @@ test "a surname that a later party makes shared holds up the copy" {
   expect tab.texts(css(".outgoing")) == ["[Husband surname] rang from [Email 1, spelling 2]."]
 }
 
-pub const old_key = """
-  \{"code":"000001","shift":\{"weeks":60},"order":"day_first","key":\{"document":"Ito",
-  "entries":[\{"stand_in":"[Tenant]","original":"Ito","owner":\{"parties":[1]}}]}}
-  """
-
 test "only a sound, new key replaces the open work, which Undo brings back and Start over leaves" {
   set_time_limit(120s)
   tab = open_review("Anna Ito paid.", [("Anna Ito", "Buyer")])
   tab.click(role(:tab, "Parties"))
   relabeled = first_key().write().replace(`"labels":["Claimant"`, `"labels":["Okafor"`)
   for (text, reason) in [
-    (old_key, "saved before keys listed"),
+    (key_without_parties, "saved before keys listed"),
     ("Dear Sir", "isn't a key"),
     (relabeled, "parties is damaged"),
   ] {

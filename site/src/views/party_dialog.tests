@@ -1,11 +1,16 @@
 import test_tabs { BrowserTab, css, open_tab, role }
 import ../helpers { add_party, choose, continue_case }
-import ../rules/new_roles { joined, joined_copy, joined_document, saved_key }
+import ../rules/new_roles { joined, joined_copy, joined_document }
+import ../rules/old_keys { key_without_former_labels }
 import ../rules/setup { key_of }
 
 with test_tabs
 
-fn open_case(document: Str, key: Str = saved_key, browser: Str = "first") -> BrowserTab {
+fn open_case(
+  document: Str,
+  key: Str = key_without_former_labels,
+  browser: Str = "first",
+) -> BrowserTab {
   tab = open_tab("/", browser: browser)
   continue_case(tab, key)
   tab.type(css("textarea"), document)

@@ -3,8 +3,8 @@ import time
 import ../helpers { answer_sample, open_review, open_sample }
 import ../rules/cases { first_copy, first_document, second_copy, second_document }
 import ../rules/key_file { KeyFile }
+import ../rules/old_keys { key_without_parties }
 import ../rules/setup { begin, key_of }
-import ./case_panel { old_key }
 
 with test_tabs
 
@@ -242,7 +242,7 @@ test "an older key restores its copy, and says why that can't go out again" {
   set_time_limit(120s)
   tab = open_tab("/")
   tab.click(role(:tab, "Restore"))
-  open_key(tab, old_key)
+  open_key(tab, key_without_parties)
   tab.type(css("textarea"), "[Tenant]")
   expect tab.texts(css(".restored")) == ["Ito"] and tab.is_disabled("Send it out again")
   expect tab.has_text(css("[aria-label=Result]"), "saved before keys listed the parties")
