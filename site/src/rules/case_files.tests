@@ -3,7 +3,7 @@ import time { Date }
 import ./helpers { Day, Form, Joint, outside_brackets, read_date, stand_ins_in, written }
 import ./parties { Party }
 import ./review
-import ./setup { copy_of, matter_of, usual_shift }
+import ./setup { copy_of, matter_of, sent, usual_shift }
 import ./shift { Shift }
 import ./written_dates { Order }
 
@@ -43,6 +43,10 @@ test "an email address is hidden when a date is joined to it" {
   expect confirmed("9 March 2021-ana@x.example") == "[14 January 2020]-[Email 1]"
   expect confirmed("ana@x.example.9 March 2021") == "[Email 1].[14 January 2020]"
   expect confirmed("ana.25.7.61@x.example.9 March 2021") == "[Email 1].[14 January 2020]"
+}
+
+test "an email address that has a short date in it is hidden whole" {
+  expect sent("ana.25.7.61@mail.example, 25.3.21@10am") == "[Email 1], [30.1.20]@10am"
 }
 
 test "a name that's also a month takes no figures from the date after it" {

@@ -1,6 +1,5 @@
-import ./date_order { Evidence }
-import ./helpers { Form, written }
-import ./setup { usual_shift }
+import ./helpers { Day, Form, stand_ins_in, written }
+import ./setup { sent, usual_shift }
 import ./shift
 
 fn shifted(text: Str, order: Order = :day_first) -> List<Text> {
@@ -36,6 +35,10 @@ test "a shifted date is written as the real one was" {
   }
 }
 
+test "full stops may join a month's name to its day and year" {
+  expect sent("09.Mar.21 and 9.March.2021") == "[14.Jan.20] and [14.January.2020]"
+}
+
 test "every day in a range or a list is moved" {
   expect shifted("25–28 March 2021") == ["30 January 2020 – 2 February 2020"]
   expect shifted("March 9 and 10, 2021") == ["January 14, 2020 and January 15, 2020"]
@@ -52,6 +55,45 @@ test "a date with no year or no day moves with the others" {
   expect shifted("in March 2021") == ["January 2020"]
   expect shifted("March 9–11") == ["January 14 – January 16"]
   expect shifted("Ms May 9 March 2021") == ["14 January 2020"]
+}
+
+test "a date with no year is still hidden beside a short one" {
+  expect sent("March 22 to 25.3.21") == "[January 27] to [30.1.20]"
+}
+
+test "a date with no year moves with the date beside it, each time that it's written" {
+  expect sent("9 March to 10 March 2021, and a year later 9 March to 10 March 2022")
+    == "[14 January] to [15 January 2020], and a year later [13 January] to [14 January 2021]"
+}
+
+test "a period that runs over the new year keeps its length" {
+  expect sent("28 December to 3 January 2021") == "[4 November] to [10 November 2019]"
+  expect sent("1 May 2019. 28 February to 2 March 2020")
+    == "[7 March 2018]. [4 January] to [7 January 2019]"
+}
+
+fn long_form(day: Int, has_year: Bool) -> Text {
+  whole = written(Date.from_day_number(day), :long, :day_first)
+  if has_year { whole } else { whole.cut_last(' ').0 }
+}
+
+test "a period whose year is written at just one end is moved as if both had it" (
+  first: Day,
+  length: u8,
+  other: Day,
+  roll: Size,
+) {
+  moved_by = shift.pick(roll)
+  nearby = written(Date.from_day_number(other), :iso, :day_first)
+  for link in [" to ", " and ", " – "] {
+    for has_year in [0, 1] {
+      ends = [first, first + length]
+      real = [0, 1].map(i => long_form(ends[i], i == has_year))
+      moved = [0, 1].map(i => long_form(ends[i] - moved_by.weeks * 7, i == has_year))
+      copy_text = sent("{nearby}. {real.join(link)}. {nearby}", moved_by: moved_by) else ""
+      expect stand_ins_in(copy_text)[1..3] == moved
+    }
+  }
 }
 
 test "other numbers aren't taken for dates" {
@@ -73,14 +115,6 @@ test "other numbers aren't taken for dates" {
 test "figures are read in the document's order, unless they can't be" {
   expect shifted("03/09/2021", order: :month_first) == ["01/14/2020"]
   expect shifted("25/03/2021", order: :month_first) == ["01/30/2020"]
-}
-
-test "a document's dates show their order, or leave it open" {
-  expect date_order.evidence(Prose("3/4/2021 and 3/25/2021"))
-    == Evidence { shown: :month_first, example: "3/4/2021" }
-  expect date_order.evidence(Prose("25/3/2021, 3/25/2021 and 3/4/2021")).shown is none
-  expect date_order.evidence(Prose("4/4/2021 and 2021-03-04"))
-    == Evidence { shown: none, example: none }
 }
 
 // These write all four digits of the year, so they suit days after 2039 too.

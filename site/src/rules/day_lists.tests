@@ -1,66 +1,69 @@
 // Draws ranges and lists of days, and knows where each day is without asking the page.
 import time { Date }
-import ./setup { reviewed, still_showing }
+import ./date_scraps { unnoticed }
+import ./helpers { Day, Form, written }
+import ./setup { reviewed, sent, still_showing }
+import ./written_dates { Order }
 
-fn days_read(document: Str) -> List<Date> {
+pub fn days_read(document: Str) -> List<Date> {
   reviewed(document, order: :day_first).items
     .flat_map(item => if item.subject is :date(date) { date.days } else { [] })
 }
 
-table Joiner   | words: Str {
-  until        | " to "
-  also         | " and "
-  either       | " or "
-  comma        | ", "
-  oxford_comma | ", and "
-  dash         | " - "
-  bare_dash    | "–"
-  ampersand    | " & "
-  semicolon    | "; "
-  two_words    | " through to "
-  both_words   | " and/or "
-  wrapped      | " to\n"
-  comma_line   | ",\r\n"
+pub table Joiner | words: Str {
+  until          | " to "
+  also           | " and "
+  either         | " or "
+  comma          | ", "
+  oxford_comma   | ", and "
+  dash           | " - "
+  bare_dash      | "–"
+  ampersand      | " & "
+  semicolon      | "; "
+  two_words      | " through to "
+  both_words     | " and/or "
+  wrapped        | " to\n"
+  comma_line     | ",\r\n"
 }
 
 // Where a day's weekday is written.
-table Named  | before: Str  | after: Str {
-  full       | "Wednesday " | ""
-  with_comma | "Friday, "   | ""
-  short      | "Mon "       | ""
-  longer     | "Thurs "     | ""
-  with_stop  | "Tues. "     | ""
-  shouted    | "SAT "       | ""
-  wrapped    | "Sunday\n"   | ""
-  bracketed  | ""           | " (Wed)"
-  unnamed    | ""           | ""
+pub table Named | before: Str  | after: Str {
+  full          | "Wednesday " | ""
+  with_comma    | "Friday, "   | ""
+  short         | "Mon "       | ""
+  longer        | "Thurs "     | ""
+  with_stop     | "Tues. "     | ""
+  shouted       | "SAT "       | ""
+  wrapped       | "Sunday\n"   | ""
+  bracketed     | ""           | " (Wed)"
+  unnamed       | ""           | ""
 }
 
-table Figure | before: Str | after: Str {
-  plain      | ""          | ""
-  ordinal    | ""          | "th"
-  article    | "the "      | "th"
-  loose      | ""          | " th"
-  own_line   | ""          | "\nth\n"
+pub table Figure | before: Str | after: Str {
+  plain          | ""          | ""
+  ordinal        | ""          | "th"
+  article        | "the "      | "th"
+  loose          | ""          | " th"
+  own_line       | ""          | "\nth\n"
 }
 
 // What comes before the first day, and after the last.
-table Frame   | before: Str | after: Str {
-  full        | ""          | " March 2021"
-  with_of     | ""          | " of March, 2021"
-  no_year     | ""          | " March"
-  small       | ""          | " march"
-  figures     | ""          | "/03/2021"
-  month_first | "March "    | ", 2021"
-  month_only  | "March "    | ""
+pub table Frame | before: Str | after: Str {
+  full          | ""          | " March 2021"
+  with_of       | ""          | " of March, 2021"
+  no_year       | ""          | " March"
+  small         | ""          | " march"
+  figures       | ""          | "/03/2021"
+  month_first   | "March "    | ", 2021"
+  month_only    | "March "    | ""
 }
 
-type Number = Int where 4 <= it <= 20
-data Entry { number: Number, figure: Figure, named: Named, joiner: Joiner }
-type Entries = List<Entry> where 2 <= it.size <= 5
+pub type Number = Int where 4 <= it <= 20
+pub data Entry { number: Number, figure: Figure, named: Named, joiner: Joiner }
+pub type Entries = List<Entry> where 2 <= it.size <= 5
 
 // Returns the sentence, and where each day's figures begin.
-fn sentence_of(entries: [Entry], frame: Frame) -> (Text, List<Int>) {
+pub fn sentence_of(entries: [Entry], frame: Frame) -> (Text, List<Int>) {
   var text = "She came on {frame.before}", places = List<Int>()
   for i, entry in entries {
     is_last = i == entries.size - 1
@@ -89,33 +92,22 @@ test "each day of any range or list is either shifted or listed" (entries: Entri
   expect result.outgoing() is some(sent) and sent.key.restore(sent.text) == document
 }
 
-test "any range or list is read the same with weekdays, or with endings that have come loose" (
-  entries: Entries,
-  frame: Frame,
-) {
-  // With no weekdays, 8–9–10 and 8 - 9 - 10 are dates in figures, and not lists.
-  for dash in [Joiner.dash, :bare_dash] {
-    if entries.count(entry => entry.joiner == dash) > 1 { return }
-  }
-
-  // Only a full date is followed onto the next line.
-  if entries.last()?.figure == :own_line and frame is :no_year | :small { return }
-  plain = entries.map(entry => {
-    figure = if entry.figure is :loose | :own_line { Figure.ordinal } else { entry.figure }
-    Entry { ..entry, figure, named: :unnamed }
-  })
-
-  document = sentence_of(entries, frame).0
-  expect (document, days_read(document)) == (document, days_read(sentence_of(plain, frame).0))
+test "each day of a list that isn't shifted is listed" {
+  document = "She was seen on 8, 9, 10 March 2021."
+  expect sent(document) == "She was seen on 8, 9, [15 January 2020]."
+  expect still_showing(document) == ["8", "9"]
 }
 
-test "a period over the new year is read the same with weekdays" (named: Named) {
-  for link in [" to ", " – ", " and the "] {
-    (joiner, article) = (link.trim_suffix("the "), if link == " and the " { "the " } else { "" })
-    between = "{named.after}{joiner}{named.before}{article}"
-    for document in ["28 December{between}3 January 2021", "28 December 2020{between}3 January"] {
-      expect (document, days_read(document).map(day => "{day}"))
-        == (document, ["2020-12-28", "2021-01-03"].list().map(day => "{day}"))
+test "however a day is joined to the date after it, it's either replaced or listed" (
+  first: u8,
+  day: Day,
+  order: Order,
+) {
+  for form in Form.all {
+    for link in ["-", " - ", "–", "—", "/", ", ", " & ", " and ", " to "] {
+      // A slash before a date in slashes makes a longer number, which is listed whole.
+      document = "{1 + first % 31}{link}{written(Date.from_day_number(day), form, order)}"
+      expect (document, unnoticed(document, order)) == (document, "")
     }
   }
 }

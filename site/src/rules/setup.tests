@@ -1,12 +1,14 @@
 // Builds a matter for a test, and reads what the page's own code makes of it. What a test works out
 // without that code is in helpers.tests.
 import ./cases
+import ./date_style
 import ./key_file { KeyFile }
 import ./matter { Matter }
 import ./parties { Party }
 import ./restoration
 import ./review { Review }
 import ./shift { Shift }
+import ./tallies
 import ./written_dates { Order }
 
 // This is 420 days, so Tuesday 9 March 2021 goes out as Tuesday 14 January 2020.
@@ -77,7 +79,7 @@ pub fn guesses_with(draft: Str, file: KeyFile) -> List<(Text, Text?)> {
     .map(end => (end.text, end.suggestion().map(real => "{real}")))
 }
 
-// These three are short for a first document that needs no answers.
+// These four are short for a first document that needs no answers.
 pub fn reviewed(
   document: Str,
   parties: [Party] = [],
@@ -98,4 +100,10 @@ pub fn sent(
 
 pub fn still_showing(document: Str, parties: [Party] = [], order: Order? = none) -> List<Text> {
   leftovers_of(matter_of(document, parties: parties, order: order))
+}
+
+// What the Dates panel lists: each day, and the days since the one before.
+pub fn timeline(document: Str) -> List<(Text, Int?)> {
+  tallies.timeline(reviewed(document), usual_shift)
+    .map(rung => (date_style.plain(rung.real), rung.gap))
 }
