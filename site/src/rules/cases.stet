@@ -4,8 +4,8 @@ import ./expert_dates
 import ./key { Entry }
 import ./key_file { Carried, KeyFile }
 import ./key_proofs
+import ./labeling
 import ./matter { Matter }
-import ./parties
 import ./prose { Prose, Span }
 import ./restoration { Restoration }
 import ./review { Review }
@@ -71,7 +71,7 @@ pub proof fn labels_never_pass_on(earlier: KeyFile, next: Matter, reviewed: Revi
       every i, party in before.parties {
         every j, other in reviewed.cast.parties {
           if other.id != party.id and before.labels.get(i) is some(label) {
-            parties.reading(reviewed.cast.labels[j]) != parties.reading(label)
+            labeling.reading(reviewed.cast.labels[j]) != labeling.reading(label)
           }
         }
       }

@@ -1,10 +1,10 @@
 // The file that stays with the firm, and that's all it takes to restore a draft.
 import crc
 import json { Json }
+import ./casts { Cast, FormerLabel }
 import ./key { Document, Key }
 import ./parties { Party }
 import ./shift { Shift }
-import ./stand_ins { Cast, FormerLabel }
 import ./written_dates { Order }
 
 // What a case's next document takes over, besides the shift and the stand-ins.
@@ -26,7 +26,7 @@ pub KeyFile is Json
 // been damaged, though it still restores a draft.
 pub fn KeyFile.cast(self) -> Cast? {
   carried = try @carried
-  stand_ins.checked_cast(carried.parties, carried.labels, carried.former)
+  casts.checked_cast(carried.parties, carried.labels, carried.former)
 }
 
 // Every document of the case, from the first to the latest.

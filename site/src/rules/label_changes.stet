@@ -1,9 +1,9 @@
 // The labels that the open document changes, which the expert has to be told of.
+import ./casts { Cast }
 import ./key
 import ./mentions
 import ./parties { Party }
 import ./prose { Prose }
-import ./stand_ins { Cast }
 
 pub data LabelChange { party: Int, was: Text, now: Text }
 

@@ -1,13 +1,13 @@
 // A matter is one document, and everything that a person has said about it.
 import json { Json }
 import ./answers { Answer, Answered }
+import ./casts { Cast }
 import ./expert_dates { ExpertDate }
 import ./key { Entry, Key }
 import ./key_file { KeyFile }
 import ./parties { Party }
 import ./prose { Span }
 import ./shift { Shift }
-import ./stand_ins { Cast }
 import ./written_dates { Order }
 
 // `kept` has the folded leftovers that may stay, and `order` is none until someone chooses one.

@@ -1,6 +1,8 @@
 // Runs the whole pipeline over a matter: find, decide, swap, and see what's left.
 import ./answers { Answer }
+import ./casts { Cast }
 import ./date_order
+import ./detail_numbers { Numbering }
 import ./disguise { Disguise, Swap, is_stand_in_for, swapped }
 import ./findings { Finding, Subject }
 import ./key { Entry, Key, Owner }
@@ -11,7 +13,7 @@ import ./parties { Party }
 import ./prose { Prose, Span }
 import ./shift { Shift }
 import ./spellings { has_in_name, has_surname, shares_surname }
-import ./stand_ins { Cast, Numbering }
+import ./stand_ins
 import ./written_dates { Order, WrittenDate }
 
 // Something that was found, and what became of it. Only a name has an `answer`. `stand_in` is none
@@ -131,10 +133,11 @@ spec fn is_accounted_for(item: Item, key: Key) -> Bool {
 // detail that it is.
 spec fn is_label_for(label: Str, item: Item, cast: Cast, shift: Shift) -> Bool {
   match (item.subject, item.answer) {
-    (:name(mention), some(:means(ids))) => label == cast.label_for(mention, item.text, ids)
+    (:name(mention), some(:means(ids))) =>
+      label == stand_ins.label_for(cast, mention, item.text, ids)
     (:name(_), _) => label == "Who?"
     (:date(date), _) => label == shifted(date, shift)
-    (:detail(kind), _) => stand_ins.is_numbered(label, kind)
+    (:detail(kind), _) => detail_numbers.is_numbered(label, kind)
   }
 }
 
@@ -302,7 +305,7 @@ pub proof fn new_label_is_used(matter: Matter, earlier: Cast, cast: Cast, at: In
       and item.subject is :name(mention)
       and item.answer is some(:means(ids))
       and ids.has(cast.parties[at].id) {
-    key.is_labeled(stand_in, cast.label_for(mention, item.text, ids))
+    key.is_labeled(stand_in, stand_ins.label_for(cast, mention, item.text, ids))
   }
 
   prove every place in 0..carried.size { cast.has_new_label_since(cast.parties[at].id, place) }
@@ -366,7 +369,7 @@ fn hide(matter: Matter, cast: Cast, items: [Item]) -> (List<Item>, Disguise) {
   wanted = items.filter(item => not item.is_left())
   swaps = swaps_for(wanted, cast, matter.shift, matter.earlier_entries())
   outdated = cast.outdated(matter.earlier_entries())
-  disguised = disguise.disguise(matter.starting_key(), swaps, cast.spares(), outdated)
+  disguised = disguise.disguise(matter.starting_key(), swaps, stand_ins.spares(cast), outdated)
   all = hand_out(items, disguised.stand_ins)
   prove every item in hidden(all) { is_accounted_for(item, disguised.key) }
   proof left_items_change_nothing(matter.document, all, swaps, disguised.stand_ins)
@@ -442,7 +445,7 @@ fn swaps_for(items: [Item], cast: Cast, shift: Shift, carried: [Entry]) -> List<
   var swaps = List<Swap>(), numbering = Numbering(cast, carried)
   for item in items {
     label = match (item.subject, item.answer) {
-      (:name(mention), some(:means(ids))) => cast.label_for(mention, item.text, ids)
+      (:name(mention), some(:means(ids))) => stand_ins.label_for(cast, mention, item.text, ids)
       (:name(_), _) => "Who?"
       (:date(date), _) => shifted(date, shift)
       (:detail(kind), _) => numbering.label(kind, item.text)

@@ -3,8 +3,8 @@ fn labels_for(roles: [Str]) -> List<Text> { labels_after([], roles) }
 // The labels once these roles have joined the `earlier` ones, in a case that also has `others`.
 fn labels_after(earlier: [Str], roles: [Str], others: [Text] = []) -> List<Text> {
   listed = (earlier.list() + roles.list()).map(role => Party { id: 0, name: "", role })
-  settled = labels(listed[..earlier.size])
-  labels(
+  settled = choose(listed[..earlier.size])
+  choose(
     listed,
     settled: settled,
     held: earlier.map(role => "{role}"),
