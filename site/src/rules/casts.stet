@@ -1,10 +1,9 @@
 // A case's parties, with the label that each has now and those that it had before.
 import json { Json }
 import ./key { Entry }
-import ./labeling
+import ./labeling { Taken }
 import ./mentions
 import ./parties { Party }
-import ./prose { Prose }
 
 // A label that a party had before its role changed. The case had `until` stand-ins by then.
 pub data FormerLabel { party: Int, label: Text, until: Int }
@@ -71,16 +70,15 @@ pub fn Cast.joined_by(
   claim result.parties == members and @is_relabeled_as(result, new_labels, carried.size)
 
   settled = @relabeled(members[..@parties.size], new_labels, carried.size)
-  former = settled.former_labels()
-
-  // A changed role is only held as its label, so whoever had that role first isn't renumbered.
-  held = @parties.map(party => party.role) + new_labels.values() + former
-  in_use = carried.map(entry => "{entry.label()}") + former
-  Cast {
-    parties: members,
-    labels: labeling.choose(members, settled: settled.labels, held: held, in_use: in_use),
-    former: settled.former,
+  taken = Taken {
+    // A changed role only counts as its label, so whoever had that role first isn't renumbered.
+    roles: @parties.map(party => party.role) + new_labels.values(),
+    stand_ins: carried.map(entry => "{entry.label()}"),
+    former_labels: settled.former_labels(),
   }
+
+  labels = labeling.choose(members, settled.labels, taken)
+  Cast { parties: members, labels, former: settled.former }
 }
 
 // The same parties in the roles that they have as `members`, once the case has `until` stand-ins.
@@ -159,10 +157,15 @@ pub fn Cast.label_in_new_role(self, party: Party, carried: [Entry]) -> Text {
     labels.push(@labels[i])
   }
 
-  former = @former.filter(was => was.party != party.id).map(was => was.label)
-  said =
-    carried.filter(entry => entry.owner != :parties([party.id])).map(entry => "{entry.label()}")
-  labeling.choose([party], held: roles + former, in_use: labels + former + said)[0]
+  others = carried.filter(entry => entry.owner != :parties([party.id]))
+  taken = Taken {
+    roles,
+    // A label that's new in the open document isn't among the carried stand-ins yet.
+    stand_ins: labels + others.map(entry => "{entry.label()}"),
+    former_labels: @former.filter(was => was.party != party.id).map(was => was.label),
+  }
+
+  labeling.choose([party], [], taken)[0]
 }
 
 fn Cast.former_labels(self) -> List<Text> { @former.map(was => was.label) }
@@ -218,7 +221,7 @@ pub fn Cast.label(self, id: Int) -> Str {
   @labels[@position(id) else panic("there's no party {id}")]
 }
 
-// The parties whose role has a party's name in it, as "Okafor's doctor" does.
+// The parties whose role has a party's name in it.
 pub fn Cast.revealing(self) -> List<Party> {
-  @parties.filter(party => not mentions.find(Prose(party.role), @parties).is_empty())
+  @parties.filter(party => mentions.has_name(party.role, @parties))
 }

@@ -1,9 +1,6 @@
 // The labels that the open document changes, which the expert has to be told of.
 import ./casts { Cast }
 import ./key
-import ./mentions
-import ./parties { Party }
-import ./prose { Prose }
 
 pub data LabelChange { party: Int, was: Text, now: Text }
 
@@ -24,9 +21,4 @@ pub fn between(earlier: Cast, cast: Cast) -> List<LabelChange> {
 // For the note. It has the labels as their stand-ins do.
 pub fn LabelChange.sentence(self) -> Text {
   "[{key.wording(@now)}] was [{key.wording(@was)}] before."
-}
-
-// Whether the note would give away a name that was in the old label.
-pub fn LabelChange.is_revealing(self, parties: [Party]) -> Bool {
-  not mentions.find(Prose(@was), parties).is_empty()
 }

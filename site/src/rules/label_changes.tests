@@ -1,3 +1,4 @@
+import ./parties { Party }
 import ./review
 import ./setup { begin, copy_of, key_of, recast }
 

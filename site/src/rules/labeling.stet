@@ -26,15 +26,19 @@ fn labels_behind(words: Str) -> List<Text> {
   [whole] + Form.all.map(form => "{whole.trim_suffix("'s").trim_suffix(form.suffix)}")
 }
 
+// What the rest of a case already has, which a new label has to keep clear of.
+pub data Taken {
+  // A party that wants one of these roles too is numbered from 2.
+  roles: List<Text> = [],
+  // What its stand-ins say. No new label makes one that reads like any of these.
+  stand_ins: List<Text> = [],
+  // A label that's been given up never passes on, so it counts both as a role and as a stand-in.
+  former_labels: List<Text> = [],
+}
+
 // Returns each party's label. That's its role, with a number if it could be taken for another's.
-// The first parties have been `settled` by a case's earlier documents, whose stand-ins say
-// `in_use`. One of the rest is numbered from 2 if its role is `held`.
-pub fn choose(
-  parties: [Party],
-  settled: [Text] = [],
-  held: [Text] = [],
-  in_use: [Text] = [],
-) -> List<Text> {
+// The first parties' labels have been `settled` by a case's earlier documents.
+pub fn choose(parties: [Party], settled: [Text], taken: Taken) -> List<Text> {
   proved require settled.size <= parties.size
   proved require every i, label in settled { is_role_of(label, parties[i]) }
   proved require every later in 0..settled.size {
@@ -45,7 +49,7 @@ pub fn choose(
   claim every i, party in parties { is_role_of(result[i], party) }
 
   claim every label in result[settled.size..] {
-    every words in in_use { reading(label) != reading(words) }
+    every words in taken.stand_ins + taken.former_labels { reading(label) != reading(words) }
   }
 
   // No two parties have labels that are the same, or that only differ by case, accents or brackets.
@@ -53,14 +57,15 @@ pub fn choose(
     every earlier in 0..later { reading(result[earlier]) != reading(result[later]) }
   }
 
-  roles = (held.list() + parties[settled.size..].map(party => party.role)).map(
-    role => reading(squeeze(role))
-  )
+  held = taken.roles + taken.former_labels
+  in_use = taken.stand_ins + taken.former_labels
+  wanted = parties[settled.size..].map(party => party.role)
+  roles = (held + wanted).map(role => reading(squeeze(role)))
   var chosen = settled.list()
-  var taken = Set.of(settled.map(label => reading(label)) + in_use.flat_map(labels_behind))
+  var used = Set.of(settled.map(label => reading(label)) + in_use.flat_map(labels_behind))
   for i in settled.size..parties.size {
-    invariant chosen.size == i and every label in chosen { taken.has(reading(label)) }
-    invariant every words in in_use { taken.has(reading(words)) }
+    invariant chosen.size == i and every label in chosen { used.has(reading(label)) }
+    invariant every words in in_use { used.has(reading(words)) }
     invariant every done in settled.size..i {
       every words in in_use { reading(chosen[done]) != reading(words) }
     }
@@ -72,12 +77,12 @@ pub fn choose(
     var number = if roles[..held.size].has(own) { 2 } else { 1 }
     needs_number = roles.count(other => other == own) > 1 or reads_as_stand_in(own, roles)
     var label = if needs_number { "{role} {number}" } else { role }
-    while taken.has(reading(label)) {
+    while used.has(reading(label)) {
       number += 1
       label = "{role} {number}"
     }
 
-    taken.add(reading(label))
+    used.add(reading(label))
     chosen.push(label)
   }
 

@@ -3,13 +3,9 @@ fn labels_for(roles: [Str]) -> List<Text> { labels_after([], roles) }
 // The labels once these roles have joined the `earlier` ones, in a case that also has `others`.
 fn labels_after(earlier: [Str], roles: [Str], others: [Text] = []) -> List<Text> {
   listed = (earlier.list() + roles.list()).map(role => Party { id: 0, name: "", role })
-  settled = choose(listed[..earlier.size])
-  choose(
-    listed,
-    settled: settled,
-    held: earlier.map(role => "{role}"),
-    in_use: settled + others.list(),
-  )
+  settled = choose(listed[..earlier.size], [], Taken {})
+  taken = Taken { roles: earlier.map(role => "{role}"), stand_ins: settled + others.list() }
+  choose(listed, settled, taken)
 }
 
 test "parties with one role are numbered" {

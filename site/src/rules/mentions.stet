@@ -124,6 +124,9 @@ pub fn find(prose: Prose, parties: [Party], taken: [Span] = []) -> List<Mention>
   mentions
 }
 
+// Whether a role or a label would give one of these parties away, as "Okafor's doctor" does.
+pub fn has_name(text: Str, parties: [Party]) -> Bool { not find(Prose(text), parties).is_empty() }
+
 // The candidates depend on the words alone, so that nothing in the context can rule one out.
 fn candidates_for(words: [Text], known: [Spelling], typed: [TypedName]) -> List<Candidate> {
   claim every spelling in known {

@@ -8,6 +8,7 @@ import ../rules/disguise { Disguise }
 import ../rules/expert_dates
 import ../rules/key_file { KeyFile }
 import ../rules/matter
+import ../rules/mentions
 import ../steps
 import ./clashes { Clashes }
 import ./copying
@@ -77,7 +78,7 @@ view Warnings() {
     <p class="alert warning">"The role “{party.role}” has a party's name in it."</p>
   }
   for change in desk.changed_labels key change.party {
-    if change.is_revealing(desk.current.parties) {
+    if mentions.has_name(change.was, desk.current.parties) {
       <p class="alert warning">
         "The note gives the old role “{change.was}”, which has a party's name in it."
       </p>
