@@ -113,19 +113,21 @@ spec fn are_put_back(answers: [Answered], put_back: [(Span, Entry)]) -> Bool {
 pub fn send_again(file: KeyFile, restored: Restoration, accepted: [Text]) -> Matter? {
   claim (result is none) == (file.cast() is none)
   claim if result is some(next) {
-    next.earlier == file and next.document == restored.finish(accepted)
+    next.earlier == file and next.document == restored.finish(accepted).text
   }
 
   // Nothing is answered but a name that the key put back, and that's for whoever its stand-in
   // meant.
   claim if result is some(next) {
-    are_put_back(next.answers, restored.put_back_once_finished(accepted))
+    are_put_back(next.answers, restored.finish(accepted).put_back)
   }
 
   var next = try matter.following(file)
-  next.set_document(restored.finish(accepted))
-  next.expert_dates = expert_dates.in_draft(restored, file, accepted)
-  (prose, put_back) = (Prose(next.document), restored.put_back_once_finished(accepted))
+  finished = restored.finish(accepted)
+  next.set_document(finished.text)
+  next.expert_dates = expert_dates.in_draft(finished, file)
+  prose = Prose(next.document)
+  put_back = finished.put_back
   for item in review.of(next).items {
     invariant are_put_back(next.answers, put_back)
 

@@ -5,7 +5,7 @@ import ./findings
 import ./key_file { KeyFile }
 import ./loose_ends
 import ./prose { Prose, squeeze }
-import ./restoration { Restoration }
+import ./restoration { Finished }
 import ./review { Item }
 
 // `days` lets it be recognized in another form. It's empty unless the expert wrote a whole, full
@@ -15,12 +15,12 @@ pub ExpertDate is Json
 
 // The dates in a finished draft that would be shifted, and that the expert wrote all or part of.
 // One whose guess is accepted is on the real calendar, so it isn't among them.
-pub fn in_draft(restored: Restoration, file: KeyFile, accepted: [Text]) -> List<ExpertDate> {
-  if restored.is_unedited() { return [] }
-  prose = Prose(restored.finish(accepted))
-  real = restored.real_once_finished(accepted)
+pub fn in_draft(finished: Finished, file: KeyFile) -> List<ExpertDate> {
+  if finished.is_unedited { return [] }
+  prose = Prose(finished.text)
+  real = finished.real_spans()
   var found = List<ExpertDate>()
-  for finding in findings.find(prose, file.carried?.parties else [], restored.original.order) {
+  for finding in findings.find(prose, file.carried?.parties else [], finished.order) {
     date = finding.date() else continue
     if date.span.is_inside_any(real) { continue }
     is_whole = date.span.is_clear_of(real)

@@ -17,7 +17,7 @@ fn sent_again(draft: Str, accepted: [Text] = []) -> (List<Text>, Matter) {
   file = two_dates_key()
   restored = restoration.of_pasted(draft, file)
   next = cases.send_again(file, restored, accepted) else panic("the key can't be continued")
-  on_restore = in_draft(restored, file, accepted).map(date => date.text)
+  on_restore = in_draft(restored.finish(accepted), file).map(date => date.text)
   (on_restore, json.decode<Matter>(json.encode(next)))
 }
 

@@ -141,7 +141,7 @@ fn read_together(drawn: [Drawn], changes: [List<Change>]) {
     sent.push((disguised, next.document))
     for (text, document) in sent {
       restored = restoration.of_pasted(text, newest)
-      expect restored.finish([]) == document and restored.original.text == document
+      expect restored.finish([]).text == document and restored.original.text == document
       expect restored.loose_ends.is_empty() and not restored.suspects_wrong_key(newest)
     }
 

@@ -54,7 +54,8 @@ test "a key from before web addresses were hidden still restores its copy" {
   file = opened(key_without_web_addresses)
   document = "Anna Ito wrote www.x.example/2021/03/09/Ito and x.com/2020/a on 12 March 2021."
   draft = "[Tenant] wrote www.x.example/[2020/01/14]/[Tenant surname] and x.com/2020/a on [17 January 2020]."
-  expect restoration.of(draft, file).finish([]) == document and guesses_with(draft, file).is_empty()
+  expect restoration.of(draft, file).finish([]).text == document
+    and guesses_with(draft, file).is_empty()
 }
 
 pub const witness_document = "Margaret Okafor, of 14 Alder Row, fell on 9 March 2021. Priya Nair helped her, and wrote from priya@mail.example."
@@ -102,7 +103,7 @@ const key_without_ward_or_weekday_rules = """
 test "a key from when dates were read otherwise restores its copy, and goes on" {
   file = opened(key_without_ward_or_weekday_rules)
   draft = "[Claimant surname] was on Ward [12 January 2020 until 20 January 2020], from [13 January 1429] hrs, and off Monday 8 to Friday [17 January 2020] and on 9 th [January 2020]."
-  expect restoration.of(draft, file).finish([]) == file.key.document
+  expect restoration.of(draft, file).finish([]).text == file.key.document
     and guesses_with(draft, file).is_empty()
 
   next =

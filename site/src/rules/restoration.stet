@@ -3,6 +3,7 @@ import ./key { Document, Entry }
 import ./key_file { KeyFile }
 import ./loose_ends { LooseEnd }
 import ./prose { Prose, Span }
+import ./written_dates { Order }
 
 // `text` is the draft with its stand-ins restored, and the spans are in that. `taken_for` is the
 // position of the `original` among the case's documents.
@@ -92,56 +93,80 @@ pub fn of(draft: Str, file: KeyFile, taken_for: Int = 0) -> Restoration {
   }
 }
 
-// The finished document. A guess is only used for the loose ends whose text is in `accepted`.
-pub fn Restoration.finish(self, accepted: [Text]) -> Text {
+// The finished document, whose figures are read in this `order`. The spans are in its `text`, and
+// say what the key has `put_back` and where a guess has been used.
+pub data Finished {
+  text: Text = "",
+  order: Order,
+  put_back: List<(Span, Entry)> = [],
+  guessed: List<Span> = [],
+  is_unedited: Bool = false,
+}
+
+// Everything that the key or a guess has filled in, in order.
+pub fn Finished.real_spans(self) -> List<Span> {
+  (@put_back.map(((span, _)) => span) + @guessed).sorted_by(span => span.start)
+}
+
+// A guess is only used for the loose ends whose text is in `accepted`.
+pub fn Restoration.finish(self, accepted: [Text]) -> Finished {
   claim if accepted.is_empty() {
-    result == if @is_unedited() { @original.text } else { @text }
+    result.text == if @is_unedited() { @original.text } else { @text }
   }
 
-  if @is_unedited() { return @original.text }
-  var text = "", done = 0
-  for end in @loose_ends {
-    if not accepted.has(end.text) { continue }
-    text.add(@text[done..end.span.start] + (end.suggestion() else end.text))
-    done = end.span.end
-  }
-
-  text + @text[done..]
-}
-
-// What the key put back, with the spans that those have in the finished document.
-pub fn Restoration.put_back_once_finished(self, accepted: [Text]) -> List<(Span, Entry)> {
+  order = @original.order
   if @is_unedited() {
-    (before, after) = (places_within_lines(@text), places_within_lines(@original.text))
-    return @put_back.filter_map(((span, entry)) => {
-      first = before.partition_point(at => at < span.start)
-      places = after[first..before.partition_point(at => at < span.end)]
-      (Span { start: try places.first(), end: (try places.last()) + 1 }, entry)
-    })
+    return Finished {
+      text: @original.text,
+      order,
+      put_back: @put_back_in_original(),
+      is_unedited: true,
+    }
   }
 
-  used = @loose_ends.filter(end => accepted.has(end.text))
-  @put_back.map(((span, entry)) => {
-    growth = used
-      .filter(end => end.span.start < span.start)
-      .sum(end => (end.suggestion() else end.text).size - end.text.size)
-    (Span { start: span.start + growth, end: span.end + growth }, entry)
-  })
-}
-
-// The spans of the finished document that the key or an accepted guess has filled in, in order.
-pub fn Restoration.real_once_finished(self, accepted: [Text]) -> List<Span> {
-  var spans = @put_back_once_finished(accepted).map(((span, _)) => span), growth = 0
-  if @is_unedited() { return spans }
+  var finished = Finished { order }, done = 0
   for end in @loose_ends {
     if not accepted.has(end.text) { continue }
     real = end.suggestion() else continue
-    start = end.span.start + growth
-    if not real.is_empty() { spans.push(Span { start, end: start + real.size }) }
-    growth += real.size - end.text.size
+    finished.add_stretch(self, done, end.span.start)
+    finished.add_guess(real)
+    done = end.span.end
   }
 
-  spans.sorted_by(span => span.start)
+  finished.add_stretch(self, done, @text.size)
+  finished
+}
+
+// Adds these bytes of the restored text as they are, along with what the key put back in them.
+fn Finished.add_stretch(edit self, restored: Restoration, start: Int, end: Int) {
+  moved_by = @text.size - start
+  first = restored.put_back.partition_point(((span, _)) => span.start < start)
+  for (span, entry) in restored.put_back[first..] {
+    if span.start >= end { break }
+    @put_back.push((Span { start: span.start + moved_by, end: span.end + moved_by }, copy entry))
+  }
+
+  @text.add(restored.text[start..end])
+}
+
+fn Finished.add_guess(edit self, real: Str) {
+  if not real.is_empty() {
+    @guessed.push(Span { start: @text.size, end: @text.size + real.size })
+  }
+
+  @text.add(real)
+}
+
+// What the key put back in an unedited copy, with the spans that those have in the original. The
+// two texts differ at most in their line ends.
+fn Restoration.put_back_in_original(self) -> List<(Span, Entry)> {
+  if @text == @original.text { return @put_back }
+  (before, after) = (places_within_lines(@text), places_within_lines(@original.text))
+  @put_back.filter_map(((span, entry)) => {
+    first = before.partition_point(at => at < span.start)
+    places = after[first..before.partition_point(at => at < span.end)]
+    (Span { start: try places.first(), end: (try places.last()) + 1 }, entry)
+  })
 }
 
 // The position of each byte that isn't part of a line's end.
@@ -150,9 +175,7 @@ fn places_within_lines(text: Str) -> List<Int> {
 }
 
 // Pasting or saving a copy may change its line ends, which is no edit.
-pub fn Restoration.is_unedited(self) -> Bool {
-  with_newlines(@text) == with_newlines(@original.text)
-}
+fn Restoration.is_unedited(self) -> Bool { with_newlines(@text) == with_newlines(@original.text) }
 
 fn with_newlines(text: Str) -> Text { text.replace("\r\n", "\n").replace("\r", "\n") }
 

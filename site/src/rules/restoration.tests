@@ -41,7 +41,7 @@ test "a stand-in that was altered is recognized" {
 test "a new date is offered on the real calendar, and only changed if that's accepted" {
   draft = "Due [21 January 2020] or 2020-01-15, not [14 January 2020]."
   expect guesses(draft) == [("[21 January 2020]", "16 March 2021"), ("2020-01-15", "2021-03-10")]
-  expect of(draft, send(original).1).finish(["[21 January 2020]"])
+  expect of(draft, send(original).1).finish(["[21 January 2020]"]).text
     == "Due 16 March 2021 or 2020-01-15, not 9 March 2021."
 }
 
@@ -72,7 +72,8 @@ test "pasting doesn't lose a Windows file's line ends" {
 test "any draft can be restored" (before: Text, after: Text) {
   (disguised, file) = send(original)
   restored = of(before + disguised + after, file)
-  expect restored.finish(restored.loose_ends.map(end => end.text)).contains("kept Ito's deposit")
+  expect restored.finish(restored.loose_ends.map(end => end.text)).text
+    .contains("kept Ito's deposit")
 }
 
 // `real` may have a line break in a name or a date, which its stand-in doesn't keep.
@@ -94,7 +95,7 @@ test "any paragraphs of a pasted copy come back exactly, in any order, from the 
   (disguised, saved) = send(real.join(line_end.repeat(2)) + line_end)
   file = key_file.read(saved.write()) else panic("the key can't be read")
   pasted = disguised.replace("\r", "")
-  expect of(with_line_ends_of(file.key.document, pasted), file).finish([]) == file.key.document
+  expect of(with_line_ends_of(file.key.document, pasted), file).finish([]).text == file.key.document
 
   // The editor may move, repeat or drop each one.
   order = picks.map(pick => Int(pick) % real.size)
@@ -120,7 +121,7 @@ test "an unedited copy gives the original, whatever is done to its line ends on 
   document = lines.map(((paragraph, end)) => "{paragraph.real}{end.bytes}").join("")
   (disguised, file) = send(document)
   draft = disguised.replace("\r\n", "\n").replace("\r", "\n").replace("\n", returned_end.bytes)
-  expect of(with_line_ends_of(document, draft), file).finish([]) == document
+  expect of(with_line_ends_of(document, draft), file).finish([]).text == document
 }
 
 // `real` is what it becomes if its guess is accepted.
@@ -140,7 +141,20 @@ test "a guess is used wherever it's accepted, and nowhere else" (
   expected = slips
     .map(slip => "{if accepted.has(slip) { slip.real } else { slip.typed }} met Ito's son")
     .join(", ")
-  expect of(draft, send(original).1).finish(accepted.map(slip => "{slip.typed}")) == expected
+  expect of(draft, send(original).1).finish(accepted.map(slip => "{slip.typed}")).text == expected
+}
+
+test "what the key or a guess filled in is where the finished document says it is" (
+  slips: List<Slip>,
+  accepted: List<Slip>,
+) {
+  draft = slips.map(slip => "{slip.typed} met [Tenant surname's] son").join(", ")
+  finished = of(draft, send(original).1).finish(accepted.map(slip => "{slip.typed}"))
+  expect finished.real_spans().map(span => "{finished.text[span.start..span.end]}")
+    == slips.flat_map(slip => {
+      guessed: List<Text> = if accepted.has(slip) and slip != :unknown { [slip.real] } else { [] }
+      guessed + ["Ito's"]
+    })
 }
 
 // The editor can only know the shifted calendar, so none of these may pass without a look.
@@ -198,12 +212,12 @@ test "the newest key takes each copy for its own document, with no loose end or 
   file = cases.second_key()
   for at, (sent, document) in [(first_copy, first_document), (second_copy, second_document)] {
     restored = of_pasted(sent, file)
-    expect restored.finish([]) == document and restored.taken_for == at
+    expect restored.finish([]).text == document and restored.taken_for == at
     expect restored.loose_ends.is_empty() and not restored.suspects_wrong_key(file)
   }
 
   mixed = "[Witness 2] wrote from [Email 2]. [Claimant], of [Claimant address], fell on [14 January 2020]."
-  expect of_pasted(mixed, file).finish([])
+  expect of_pasted(mixed, file).finish([]).text
     == "Tom Reyes wrote from tom@mail.example. Margaret Okafor, of 14 Alder Row, fell on 9 March 2021."
   expect of_pasted(second_copy, cases.first_key()).loose_ends.map(end => end.text)
     == ["[Witness 2]", "[Claimant street]", "[17 January 2020]", "[Email 2]"]
@@ -238,10 +252,10 @@ test "a draft is taken for the document with the most of its wording, or the lat
 
 test "a draft has the line ends of the document that it's taken for" {
   file = key_of_all(["one\r\ntwo", "one\ntwo\nthree", "four\nfive", "four\r\nfive"])
-  expect of_pasted("one\ntwo", file).finish([]) == "one\r\ntwo"
-  expect of_pasted("four\nfive", file).finish([]) == "four\nfive"
-  expect of_pasted("two\none", file).finish([]) == "two\none"
-  expect of_pasted("two\none", file, chosen: 0).finish([]) == "two\r\none"
+  expect of_pasted("one\ntwo", file).finish([]).text == "one\r\ntwo"
+  expect of_pasted("four\nfive", file).finish([]).text == "four\nfive"
+  expect of_pasted("two\none", file).finish([]).text == "two\none"
+  expect of_pasted("two\none", file, chosen: 0).finish([]).text == "two\r\none"
 }
 
 test "a new date is read in the order of the document that the draft is taken for" {

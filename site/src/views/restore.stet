@@ -8,7 +8,7 @@ import ../returned
 import ../rules/cases
 import ../rules/expert_dates
 import ../rules/key_file { KeyFile }
-import ../rules/restoration { Restoration }
+import ../rules/restoration { Finished, Restoration }
 import ../rules/sample
 import ../steps
 import ./case_panel
@@ -19,7 +19,7 @@ import ./restored_sheet { RestoredSheet }
 import ./text_file { Paper }
 
 pub view Restore() {
-  live finished = returned.restored?.finish(returned.accepted) else ""
+  live finished = returned.restored?.finish(returned.accepted)
 
   <div class="workbench aside-first">
     <div class="pile" class.has-result={returned.restored is not none}>
@@ -32,16 +32,18 @@ pub view Restore() {
       >
         <SampleEdit/>
       </Paper>
-      if returned.restored is some(restored) {
-        <RestoredSheet restored={restored} finished={@finished}/>
+      if returned.restored is some(restored) and @finished is some(finished) {
+        <RestoredSheet restored={restored} finished={finished.text}/>
       }
     </div>
     <aside class="follows">
       <KeyPanel/>
-      if returned.restored is some(restored) and keyring.held is some(file) {
+      if returned.restored is some(restored)
+          and @finished is some(finished)
+          and keyring.held is some(file) {
         if not file.key.earlier.is_empty() { <TakenFor at={restored.taken_for} file={file}/> }
         if not restored.loose_ends.is_empty() { <LooseEndList loose_ends={restored.loose_ends}/> }
-        <Outcome restored={restored} file={file} finished={@finished}/>
+        <Outcome restored={restored} file={file} finished={finished}/>
       }
     </aside>
   </div>
@@ -114,7 +116,7 @@ view TakenFor(at: Int, file: KeyFile) {
   </section>
 }
 
-view Outcome(restored: Restoration, file: KeyFile, finished: Str) {
+view Outcome(restored: Restoration, file: KeyFile, finished: Finished) {
   fn send_again() {
     desk.go_on(cases.send_again(file, restored, returned.accepted) else return)
     steps.go_to(:prepare)
@@ -129,26 +131,26 @@ view Outcome(restored: Restoration, file: KeyFile, finished: Str) {
     } else {
       <p class="settled" role="status">
         <Icon name={icons.circle_check}/>
-        if finished == restored.original.text {
+        if finished.text == restored.original.text {
           "This is your original, character for character."
         } else {
           "Put back {restored.put_back.size.with_noun("stand-in", "stand-ins")}."
         }
       </p>
     }
-    <button class="primary" on.click={copying.copy_text(finished, "the restored text")}>
+    <button class="primary" on.click={copying.copy_text(finished.text, "the restored text")}>
       <Icon name={icons.clipboard_copy}/>"Copy the restored text"
     </button>
-    <button on.click={Files.download(File([finished], "restored-{restored.original.code}.txt"))}>
+    <button
+      on.click={Files.download(File([finished.text], "restored-{restored.original.code}.txt"))}
+    >
       <Icon name={icons.download}/>"Download it"
     </button>
     <button disabled={file.cast() is none} on.click={send_again()}>
       <Icon name={icons.repeat}/>"Send it out again"
     </button>
     if file.cast() is not none {
-      <ExpertWarning
-        dates={expert_dates.in_draft(restored, file, returned.accepted).map(date => date.text)}
-      />
+      <ExpertWarning dates={expert_dates.in_draft(finished, file).map(date => date.text)}/>
     }
     <small class="muted">
       if file.cast() is none {
