@@ -2,12 +2,12 @@
 import ./date_scraps
 import ./dates
 import ./day_lists
-import ./key { Document, Entry }
+import ./key { Entry, Key }
 import ./key_file { KeyFile }
 import ./prose { Prose, Span, is_all_capitals }
 import ./spellings
+import ./unhidden { Unhidden }
 import ./vocabulary
-import ./web_addresses
 import ./weekdays
 import ./written_dates { Order, WrittenDate }
 
@@ -23,80 +23,66 @@ pub fn LooseEnd.suggestion(self) -> Str? {
   }
 }
 
-// One of the case's documents, and the dates in it.
-data Original { prose: Prose, dates: List<WrittenDate> }
-
-// `text` has been restored, and `settled` has the spans that the key put back. Its paragraphs may
-// be from any of the case's documents, but a new date is read in this `order`.
-pub fn find(text: Str, settled: [Span], file: KeyFile, order: Order) -> List<LooseEnd> {
-  // What an original also said, such as "[sic]", isn't the editor's doing.
-  novel = (bracketed(text) + unbracketed_labels(text, file.key.entries)).filter(
-    span => not file.key.was_said(text[span.start..span.end])
-  )
+// `text` has been restored, and `put_back` has the spans that the key filled in, in order. Its
+// paragraphs may be from any of the case's documents, but a new date is read in this `order`.
+pub fn find(text: Str, put_back: [Span], file: KeyFile, order: Order) -> List<LooseEnd> {
   prose = Prose(text)
-  hidden = Set.of(file.key.entries.map(entry => entry.original))
-  originals = file.documents().map(sent => without_hidden_sites(sent, hidden))
-  shown = dates_never_hidden(originals, hidden)
-  written_dates = dates.find(prose, order)
-  date_spans = written_dates.map(date => date.span)
-  new_dates = date_spans.filter(span => not shown.has(prose.at(span)))
-  days = day_lists.unshifted(prose, written_dates)
-  parts = written_dates
-      .filter(date => not date.span.is_clear_of(settled))
-      .flat_map(
-        date => added_to_stand_ins(prose, date_scraps.around(prose, date, days), settled, file)
-      )
-    + new_years(prose.without(date_spans), originals)
-  proposed = novel + new_dates + parts
+  written = dates.find(prose, order)
+  unhidden = Unhidden(file)
 
-  var taken = settled.list(), found = List<LooseEnd>()
+  whole = strange_stand_ins(text, file.key) + new_dates(prose, written, unhidden)
+  parts = additions(prose, written, put_back, file) + new_years(prose, written, unhidden)
+  without_overlaps(whole + parts, put_back).map(span => {
+    words = text[span.start..span.end]
+    guessed = guess(words, file, order) else if parts.has(span) { :part_of_date } else { :unknown }
+    LooseEnd { span, text: words, guess: guessed }
+  })
+}
+
+// Of two spans that overlap, the one that's proposed first is kept, and none may overlap what's
+// been put back. Returns them in the text's order.
+fn without_overlaps(proposed: [Span], put_back: [Span]) -> List<Span> {
+  var kept = List<Span>()
   for span in proposed {
-    if taken.any(other => other.overlaps(span)) { continue }
-    taken.push(span)
-    written = text[span.start..span.end]
-    found.push(LooseEnd {
-      span,
-      text: written,
-      guess: guess(written, file, order)
-        else if parts.has(span) { :part_of_date } else { :unknown },
-    })
+    if span.is_clear_of(put_back) and span.is_clear_of(kept) {
+      kept.insert(kept.partition_point(other => other.start < span.start), span)
+    }
   }
 
-  found.sorted_by(end => end.span.start)
+  kept
 }
 
-// The editor never saw a date or a year that's in a web address, unless an older key left it out.
-fn without_hidden_sites(sent: Document, hidden: Set<Text>) -> Original {
-  whole = Prose(sent.text)
-  prose = whole.without(web_addresses.find(whole).filter(site => hidden.has(whole.at(site))))
-  Original { dates: dates.find(prose, sent.order), prose }
-}
-
-// A key that was saved before the page read dates such as 12.3.21 has no entry for them. They went
-// out real, so they mustn't be shifted back.
-fn dates_never_hidden(originals: [Original], hidden: Set<Text>) -> Set<Text> {
-  written = originals.flat_map(original => {
-    original.dates
-      .filter(date => date.precision == :full)
-      .map(date => "{original.prose.at(date.span)}")
-  })
-
-  // An older key may have hidden one as part of a range, as in "Ward 7 until 15 March 2021".
-  replaced = hidden.keys()
-  Set.of(
-    written.filter(text => not hidden.has(text) and not replaced.any(it => it.ends_with(text)))
+// What looks like a stand-in, though the key didn't restore it.
+fn strange_stand_ins(text: Str, key: Key) -> List<Span> {
+  // What an original also said, such as "[sic]", isn't the editor's doing.
+  (bracketed(text) + unbracketed_labels(text, key.entries)).filter(
+    span => not key.was_said(text[span.start..span.end])
   )
+}
+
+fn new_dates(prose: Prose, written: [WrittenDate], unhidden: Unhidden) -> List<Span> {
+  written.map(date => date.span).filter(span => not unhidden.has_date(prose.at(span)))
+}
+
+// What the editor has added to each date that the key put back.
+fn additions(prose: Prose, written: [WrittenDate], put_back: [Span], file: KeyFile) -> List<Span> {
+  days = day_lists.unshifted(prose, written)
+  written
+    .filter(date => not date.span.is_clear_of(put_back))
+    .flat_map(
+      date => added_to_stand_ins(prose, date_scraps.around(prose, date, days), put_back, file)
+    )
 }
 
 // "[14 January] 2020" is restored as "9 March 2020", whose year is still on the shifted calendar.
 // Returns the editor's own stretches of such a date.
-pub fn added_to_stand_ins(prose: Prose, date: Span, settled: [Span], file: KeyFile) -> List<Span> {
+pub fn added_to_stand_ins(prose: Prose, date: Span, put_back: [Span], file: KeyFile) -> List<Span> {
   if file.key.was_said(prose.at(date)) { return [] }
   var added = List<Span>(), is_running = false
   for at in prose.words_before(date.start)..prose.words_before(date.end) {
-    if not prose.words[at].span.is_clear_of(settled) {
+    if not prose.words[at].span.is_clear_of(put_back) {
       is_running = false
-    } else if not vocabulary.joins_days(prose.words[at].folded)
+    } else if not vocabulary.joins_days(prose.folded(at))
         and not weekdays.is_weekday(prose, at)
         and not prose.is_one_of(at, ["the", "day", "of"]) {
       span = prose.words[at].span
@@ -114,13 +100,9 @@ pub fn added_to_stand_ins(prose: Prose, date: Span, settled: [Span], file: KeyFi
 }
 
 // A year that no copy showed by itself was likely taken from the shifted dates.
-fn new_years(undated: Prose, originals: [Original]) -> List<Span> {
-  if originals.all(original => original.dates.is_empty()) { return [] }
-  shown = Set.of(originals.flat_map(original => {
-    original.prose.without(original.dates.map(date => date.span)).words.map(word => word.text)
-  }))
-
-  undated.words
+fn new_years(prose: Prose, written: [WrittenDate], unhidden: Unhidden) -> List<Span> {
+  shown = unhidden.words_beside_dates() else return []
+  prose.without(written.map(date => date.span)).words
     .filter(word => word.text.to_int() is some(1900..=2099) and not shown.has(word.text))
     .map(word => word.span)
 }

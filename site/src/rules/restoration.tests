@@ -1,63 +1,35 @@
 import ./cases { first_copy, first_document, second_copy, second_document }
 import ./parties { Party }
-import ./setup { begin, copy_of, guesses_with, key_of, matter_of, usual_shift }
+import ./setup { begin, copy_of, key_of, matter_of, usual_shift }
 import ./shift { Shift }
 
-const original = """
+pub const lease_document = """
   Anna Ito [sic] signed the lease on 9 March 2021, and paid the deposit in full.
   Ken Bell kept Ito's deposit and has never said why he did so.
   """
 
-const lease: List<Party> = [
+const lease_parties: List<Party> = [
   Party { id: 0, name: "Anna Ito", role: "Tenant" },
   Party { id: 0, name: "Ken Bell", role: "Landlord" },
 ]
 
 // Returns the disguised copy and its key.
-fn send(document: Str, moved_by: Shift = usual_shift) -> (Text, KeyFile) {
-  first = matter_of(document, parties: lease, moved_by: moved_by)
+pub fn send(document: Str, moved_by: Shift = usual_shift) -> (Text, KeyFile) {
+  first = matter_of(document, parties: lease_parties, moved_by: moved_by)
   (copy_of(first) else panic("a question is open"), key_of(first))
 }
 
-fn guesses(draft: Str) -> List<(Text, Text?)> { guesses_with(draft, send(original).1) }
-
 test "an unedited copy has no loose ends, and its lines can be reordered" {
-  (disguised, file) = send(original)
+  (disguised, file) = send(lease_document)
   expect of(disguised, file).loose_ends.is_empty()
   expect of(disguised.lines().reversed().map(line => "{line}").join("\n"), file).text
-    == original.lines().reversed().map(line => "{line}").join("\n")
-}
-
-test "a stand-in that was altered is recognized" {
-  expect guesses("[tenant], [Tenant surname’s], [Landlord\nsurname], Tenant surname and [Landlord")
-    == [
-      ("[tenant]", "Anna Ito"), ("[Tenant surname’s]", "Ito's"), ("[Landlord\nsurname]", "Bell"),
-      ("Tenant surname", "Ito"), ("[Landlord", "Ken Bell"),
-    ]
-  expect guesses("The Tenant [sic] and Tenant surnames").is_empty()
-  expect guesses("[Agent]") == [("[Agent]", none)]
-}
-
-test "a new date is offered on the real calendar, and only changed if that's accepted" {
-  draft = "Due [21 January 2020] or 2020-01-15, not [14 January 2020]."
-  expect guesses(draft) == [("[21 January 2020]", "16 March 2021"), ("2020-01-15", "2021-03-10")]
-  expect of(draft, send(original).1).finish(["[21 January 2020]"]).text
-    == "Due 16 March 2021 or 2020-01-15, not 9 March 2021."
-}
-
-test "what the editor adds to a date's stand-in is flagged, and so is a shifted year" {
-  file = send("She fell on March 9, and left on 12 March 2021.").1
-  expect guesses_with("[January 14], 2020", file) == [("2020", none)]
-  expect guesses_with("on 15 and [17 January 2020]", file) == [("15", none)]
-  expect guesses_with("the 2020 accident", file) == [("2020", none)]
-  expect guesses_with("[January 14] to 20 January 2020", file)
-    == [("20 January 2020", "15 March 2021")]
+    == lease_document.lines().reversed().map(line => "{line}").join("\n")
 }
 
 test "another case's key is suspected, and so is an earlier key for this one" {
-  (disguised, file) = send(original)
+  (disguised, file) = send(lease_document)
   other = send("Anna Ito slipped on 9 March 2021 outside a shop that Ken Bell runs.").1
-  earlier = send(original, moved_by: Shift { weeks: 70 }).1
+  earlier = send(lease_document, moved_by: Shift { weeks: 70 }).1
   expect not of(disguised, file).suspects_wrong_key(file)
   expect of(disguised, other).suspects_wrong_key(other)
   expect of(disguised, earlier).suspects_wrong_key(earlier)
@@ -70,7 +42,7 @@ test "pasting doesn't lose a Windows file's line ends" {
 }
 
 test "any draft can be restored" (before: Text, after: Text) {
-  (disguised, file) = send(original)
+  (disguised, file) = send(lease_document)
   restored = of(before + disguised + after, file)
   expect restored.finish(restored.loose_ends.map(end => end.text)).text
     .contains("kept Ito's deposit")
@@ -141,7 +113,8 @@ test "a guess is used wherever it's accepted, and nowhere else" (
   expected = slips
     .map(slip => "{if accepted.has(slip) { slip.real } else { slip.typed }} met Ito's son")
     .join(", ")
-  expect of(draft, send(original).1).finish(accepted.map(slip => "{slip.typed}")).text == expected
+  expect of(draft, send(lease_document).1).finish(accepted.map(slip => "{slip.typed}")).text
+    == expected
 }
 
 test "what the key or a guess filled in is where the finished document says it is" (
@@ -149,63 +122,12 @@ test "what the key or a guess filled in is where the finished document says it i
   accepted: List<Slip>,
 ) {
   draft = slips.map(slip => "{slip.typed} met [Tenant surname's] son").join(", ")
-  finished = of(draft, send(original).1).finish(accepted.map(slip => "{slip.typed}"))
+  finished = of(draft, send(lease_document).1).finish(accepted.map(slip => "{slip.typed}"))
   expect finished.real_spans().map(span => "{finished.text[span.start..span.end]}")
     == slips.flat_map(slip => {
       guessed: List<Text> = if accepted.has(slip) and slip != :unknown { [slip.real] } else { [] }
       guessed + ["Ito's"]
     })
-}
-
-// The editor can only know the shifted calendar, so none of these may pass without a look.
-table Addition | before: Str     | after: Str            | own: Str {
-  year         | ""              | " 2020"               | "2020"
-  comma_year   | ""              | ", 2020"              | "2020"
-  earlier_day  | "2 and "        | ""                    | "2"
-  ordinal      | "2nd to "       | ""                    | "2nd"
-  later_date   | ""              | " to 28 January 2020" | "28 January 2020"
-  earlier_date | "2 January to " | ""                    | "2 January"
-}
-
-test "whatever the editor writes of a date beside a stand-in is flagged, and nothing else is" (
-  addition: Addition,
-) {
-  for real in ["9 March", "March 9", "9 March 2021", "March 2021", "25/03/2021"] {
-    (disguised, file) = send("{real}\n12 March 2021, in 2019")
-    [stand_in, rest] = disguised.lines() else panic("there should be two lines")
-
-    // A lone number is only a day before a date that begins with a day and a month's name.
-    if addition is :earlier_day | :ordinal and not real.starts_with("9 March") { continue }
-    draft = "{rest}. So {addition.before}{stand_in}{addition.after}."
-    expect (draft, of(draft, file).loose_ends.map(end => end.text)) == (draft, [addition.own])
-  }
-}
-
-const chronology = """
-  She fell on 9 March 2021.
-  12.3.21 she saw her doctor.
-  15 Mar 21 she had a scan.
-  She was in hospital 22-25/03/2021.
-  """
-
-test "a new date that's written short is offered on the real calendar" {
-  (disguised, file) = send(chronology)
-  expect of(disguised, file).text == chronology and guesses_with(disguised, file).is_empty()
-  expect guesses_with("{disguised} Review on 27 Jan 20, and again on 2.2.20.", file)
-    == [("27 Jan 20", "22 Mar 21"), ("2.2.20", "28.3.21")]
-  expect guesses_with("[20 Jan 20] and 27 Jan 20, off 3-5/02/20, under rule 2.2.20", file)
-    == [("27 Jan 20", "22 Mar 21"), ("3-5/02/20", "29/3/21 - 31/3/21")]
-
-  // The expert never saw the real 12.3.21, so this one is theirs.
-  expect guesses_with("12.3.21", file) == [("12.3.21", "6.5.22")]
-}
-
-test "a date or a year that was hidden in a web address is new if the editor writes it" {
-  linked = "Anna Ito wrote www.x.example/2021/03/09/Ito and x.com/2020/a on 12 March 2021."
-  (disguised, file) = send(linked)
-  expect of(disguised, file).text == linked and guesses_with(disguised, file).is_empty()
-  expect guesses_with("{disguised} In 2020, on 2021/03/09.", file)
-    == [("2020", none), ("2021/03/09", "2022/05/03")]
 }
 
 test "the newest key takes each copy for its own document, with no loose end or warning" {
@@ -281,11 +203,5 @@ test "a draft that mixes every document has no loose end or warning, and a stran
   restored = of_pasted(draft, file)
   expect restored.text == documents.join("\n") and restored.loose_ends.is_empty()
   expect not restored.suspects_wrong_key(file)
-  expect of_pasted(send(original).0, file).suspects_wrong_key(file)
-}
-
-test "a day that the editor adds before a stand-in is flagged the same with weekdays" {
-  file = send("She fell on 9 March 2021.").1
-  expect guesses_with("from Monday 6 to Tuesday [14 January 2020]", file) == [("6", none)]
-  expect guesses_with("from Monday 30 to Tuesday [14 January 2020]", file) == [("30", none)]
+  expect of_pasted(send(lease_document).0, file).suspects_wrong_key(file)
 }
