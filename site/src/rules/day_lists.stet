@@ -50,9 +50,7 @@ fn read_list(prose: Prose, start: Int, shifted: [WrittenDate], edit found: List<
 
 // The date that has this word in it.
 fn date_at(prose: Prose, at: Int, shifted: [WrittenDate]) -> read WrittenDate? {
-  word = try prose.words.get(at)
-  date = try shifted.get(shifted.partition_point(it => it.span.end <= word.span.start))
-  if date.span.contains(word.span) { date } else { none }
+  written_dates.containing(shifted, try prose.words.get(at)?.span)
 }
 
 // There's no month in "3 or 4 may go".

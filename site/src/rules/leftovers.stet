@@ -9,8 +9,21 @@ import ./prose { Prose, Span, Word, fold, has_capital, is_all_capitals, squeeze 
 import ./vocabulary
 import ./written_dates { WrittenDate }
 
-// A phrase, and every place where it's left. `folded` is what those places have in common.
-pub data Leftover { key folded: Text, text: Text, spans: List<Span> }
+// A phrase, and every place where it's left. `folded` is what those places have in common. `spans`
+// has those in the open text, and `in_dates` has those that a date's stand-in copies.
+pub data Leftover {
+  key folded: Text,
+  text: Text,
+  first_place: Span,
+  spans: List<Span> = [],
+  in_dates: List<Span> = [],
+}
+
+pub fn Leftover.count(self) -> Int { @spans.size + @in_dates.size }
+
+// The `spans` that are already dealt with, and the `dates` and hidden `names` among them. Each list
+// is in order.
+pub data Covered { spans: List<Span> = [], dates: List<WrittenDate> = [], names: List<Span> = [] }
 
 // Whether each capitalized word of a party's name is listed, unless it overlaps a `covered` span.
 pub spec fn lists_every_name(
@@ -29,126 +42,124 @@ pub spec fn lists_every_name(
   }
 }
 
-// `covered` has the spans that are already dealt with, in order. `shifted` has the dates among
-// those, and `names` has the names that are hidden. Phrases are listed as they first appear.
-pub fn find(
-  prose: Prose,
-  covered: [Span],
-  shifted: [WrittenDate] = [],
-  names: [Span] = [],
-  parties: [Party] = [],
-) -> List<Leftover> {
-  claim lists_every_name(result, prose, covered, parties)
+// Phrases are listed as they first appear.
+pub fn find(prose: Prose, covered: Covered, parties: [Party] = []) -> List<Leftover> {
+  claim lists_every_name(result, prose, covered.spans, parties)
 
-  phrases = worth_a_look(prose, covered, shifted, names, parties)
+  phrases = Search(prose, covered, parties).phrases()
 
   // Whatever else explains its capital, a word of a party's name may be that party.
   named = name_scraps.name_words_in(prose, parties)
-  unlisted = named.filter(
-    span => (span.is_clear_of(covered) or is_copied_by_date(prose, span, shifted))
-      and not span.is_inside_any(phrases)
-  )
+  unlisted =
+    named.filter(span => span.is_clear_of(covered.spans) and not span.is_inside_any(phrases))
   prove every word in named {
-    if every span in covered { not span.overlaps(word) } {
+    if every span in covered.spans { not span.overlaps(word) } {
       unlisted.has(word) or any span in phrases { span.contains(word) }
     }
   }
 
-  by_phrase(prose, (phrases + unlisted).sorted_by(span => span.start))
+  copied = named.filter(
+    span => written_dates.containing(covered.dates, span) is some(date)
+      and date.copies(prose.at(span))
+  )
+  by_phrase(prose, phrases + unlisted, copied)
 }
 
-fn worth_a_look(
-  prose: Prose,
-  covered: [Span],
-  shifted: [WrittenDate],
-  names: [Span],
-  parties: [Party],
-) -> List<Span> {
-  var is_free = List.filled(prose.text.size, true)
-  for span in covered { is_free[span.start..span.end].fill(false) }
-
-  days = day_lists.unshifted(prose, shifted)
-  name_words = name_scraps.words_of_each(parties)
-  var spans = List<Span>(), done = 0
-  for first, word in prose.words {
-    if first < done or not is_free[word.span.start] or prose.is_possessive_ending(first) {
-      continue
-    }
-
-    if phrase_end(prose, first, is_free, shifted, days) is some(end) {
-      done = end
-    } else if name_scraps.is_stray_initial(prose, first, names)
-        or name_words.any(words => name_scraps.is_run_together(word.folded, words)) {
-      done = first + 1
-    } else {
-      continue
-    }
-
-    spans.push(prose.span(first, done))
-  }
-
-  spans
-}
-
-fn by_phrase(prose: Prose, spans: [Span]) -> List<Leftover> {
+fn by_phrase(prose: Prose, spans: [Span], in_dates: [Span]) -> List<Leftover> {
   claim every span in spans {
     any leftover in result { leftover.spans.has(span) }
   }
 
+  places = spans.map(span => (span, false)) + in_dates.map(span => (span, true))
   var found = Map<Text, Leftover>()
-  for span in spans {
+  for (span, is_in_date) in places.sorted_by(((span, _)) => span.start) {
     text = squeeze(prose.at(span))
-    found.get_or_insert(fold(text), Leftover { folded: fold(text), text, spans: [] }).spans
-      .push(span)
+    folded = fold(text)
+    edit leftover = found.get_or_insert(folded, Leftover { folded, text, first_place: span })
+    if is_in_date { leftover.in_dates.push(span) } else { leftover.spans.push(span) }
   }
 
   found.values()
 }
 
-// As "Day" is by the stand-in for "9th Day of March". The dates are in order.
-fn is_copied_by_date(prose: Prose, word: Span, shifted: [WrittenDate]) -> Bool {
-  date = shifted.get(shifted.partition_point(it => it.span.end <= word.start)) else return false
-  text = prose.at(word)
-  date.span.contains(word)
-    and (date.links.any(link => link.contains(text)) or date.style.has(:text(" {text}")))
+// What it takes to tell whether a word is worth a look. `is_free` says whether each byte is outside
+// what's covered, `days` has those that a range or list has left unshifted, and
+// `run_together_parts` has a list for each party.
+type Search {
+  prose: read Prose,
+  covered: read Covered,
+  is_free: List<Bool>,
+  days: List<Span>,
+  run_together_parts: List<List<Text>>,
 }
 
-// The position after the last word of a phrase that begins at `first`, if it's worth a look.
-fn phrase_end(
-  prose: Prose,
-  first: Int,
-  is_free: [Bool],
-  shifted: [WrittenDate],
-  days: [Span],
-) -> Int? {
+fn Search.new(prose: Prose, covered: Covered, parties: [Party]) -> Search {
+  var is_free = List.filled(prose.text.size, true)
+  for span in covered.spans { is_free[span.start..span.end].fill(false) }
+
+  Search {
+    prose,
+    covered,
+    is_free,
+    days: day_lists.unshifted(prose, covered.dates),
+    run_together_parts: parties.filter_map(name_scraps.run_together_parts),
+  }
+}
+
+// The spans that are worth a look, in order.
+fn Search.phrases(self) -> List<Span> {
+  var spans = List<Span>(), done = 0
+  for first, word in @prose.words {
+    if first < done or not @is_free[word.span.start] or @prose.is_possessive_ending(first) {
+      continue
+    }
+
+    done =
+      @figures_end(first) else @capitalized_end(first) else @name_scrap_end(first) else continue
+    spans.push(@prose.span(first, done))
+  }
+
+  spans
+}
+
+// The position after the last word of a reference or a scrap of a date that begins at `first`.
+fn Search.figures_end(self, first: Int) -> Int? {
   // What's taken for a clause's number may have been a date.
-  if numeric_dates.is_clause_number(prose, first) {
-    return min(first + 3, run_end(prose, first, is_free, next => next.gap == "."))
+  if numeric_dates.is_clause_number(@prose, first) {
+    return min(first + 3, @run_end(first, next => next.gap == "."))
   }
 
-  end = run_end(prose, first, is_free, next => next.gap is "" | "/" | "-")
-  if is_reference(prose.words[first..end]) { return end }
-  if date_scraps.end_of(prose, first, shifted, days) is some(scrap_end) {
-    return run_end(
-      prose,
-      first,
-      is_free,
-      next => next.span.end <= prose.words[scrap_end - 1].span.end and not next.starts_paragraph(),
-    )
-  }
+  end = @run_end(first, next => next.gap is "" | "/" | "-")
+  if is_reference(@prose.words[first..end]) { return end }
+  scrap_end = try date_scraps.end_of(@prose, first, @covered.dates, @days)
+  @run_end(
+    first,
+    next => next.span.end <= @prose.words[scrap_end - 1].span.end and not next.starts_paragraph(),
+  )
+}
 
-  if not has_capital(prose.words[first].text) or is_plain_opening(prose, first) { return none }
+// The same for capitalized words, unless something else explains their capitals.
+fn Search.capitalized_end(self, first: Int) -> Int? {
+  if not has_capital(@prose.words[first].text) or is_plain_opening(@prose, first) { return none }
 
-  name_end = run_end(prose, first, is_free, continues_name)
-  words = prose.words[first..name_end]
+  end = @run_end(first, continues_name)
+  words = @prose.words[first..end]
   is_telling = words.count(other => other.is_letter()) > 1
     or words.any(other => not other.is_letter() and not vocabulary.is_harmless(other.folded))
-  if is_telling or prose.follows_honorific(first) { name_end } else { none }
+  if is_telling or @prose.follows_honorific(first) { end } else { none }
 }
 
-fn run_end(prose: Prose, first: Int, is_free: [Bool], continues: fn(Word) -> Bool) -> Int {
+// The same for a stray initial, or a party's names run together.
+fn Search.name_scrap_end(self, first: Int) -> Int? {
+  word = @prose.words[first]
+  is_scrap = name_scraps.is_stray_initial(@prose, first, @covered.names)
+    or @run_together_parts.any(parts => name_scraps.is_run_together(word.folded, parts))
+  if is_scrap { first + 1 } else { none }
+}
+
+fn Search.run_end(self, first: Int, continues: fn(Word) -> Bool) -> Int {
   var end = first + 1
-  while prose.words.get(end) is some(next) and is_free[next.span.start] and continues(next) {
+  while @prose.words.get(end) is some(next) and @is_free[next.span.start] and continues(next) {
     end += 1
   }
 

@@ -1,4 +1,6 @@
-fn leftovers_in(text: Str) -> List<Text> { find(Prose(text), []).map(leftover => leftover.text) }
+fn leftovers_in(text: Str) -> List<Text> {
+  find(Prose(text), Covered {}).map(leftover => leftover.text)
+}
 
 test "capitalized words are left over, in whole phrases" {
   expect leftovers_in("The van left Leeds County Court. Brown met Dr O'Neil and J.K. at eBay.")
@@ -21,7 +23,7 @@ test "years, days and references are flagged, and small numbers aren't" {
 }
 
 test "a phrase is listed once, without the places that are already covered" {
-  found = find(Prose("Leeds, LEEDS, Leeds"), [Span { start: 14, end: 19 }])
+  found = find(Prose("Leeds, LEEDS, Leeds"), Covered { spans: [Span { start: 14, end: 19 }] })
   expect found.map(leftover => leftover.spans.map(span => span.start)) == [[0, 7]]
 }
 

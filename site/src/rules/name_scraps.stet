@@ -10,7 +10,7 @@ pub spec fn gives_away(prose: Prose, at: Int, party: Party) -> Bool {
 
   has_capital(prose.words[at].text)
     and not prose.is_possessive_ending(at)
-    and telling_words(party).has(prose.words[at].folded)
+    and words_to_list(party).has(prose.words[at].folded)
 }
 
 // Each place where the text has a capitalized word of a party's name.
@@ -19,7 +19,7 @@ pub fn name_words_in(prose: Prose, parties: [Party]) -> List<Span> {
     if any party in parties { gives_away(prose, at, party) } { result.has(word.span) }
   }
 
-  telling = Set.of(parties.flat_map(telling_words))
+  telling = Set.of(parties.flat_map(words_to_list))
   var spans = List<Span>()
   for at, word in prose.words {
     invariant every done in 0..at {
@@ -37,7 +37,7 @@ pub fn name_words_in(prose: Prose, parties: [Party]) -> List<Span> {
 }
 
 // The folded words of a party's names, less a person's title and five words that tell nothing.
-fn telling_words(party: Party) -> List<Text> {
+fn words_to_list(party: Party) -> List<Text> {
   ([party.name] + party.aliases).flat_map(written => {
     name = Prose(written)
     title = if party.kind == :person { names.read(written).title } else { "" }
@@ -49,15 +49,14 @@ fn telling_words(party: Party) -> List<Text> {
   })
 }
 
-// The folded words in the names of each party that has several, both as typed and spelled out.
-pub fn words_of_each(parties: [Party]) -> List<List<Text>> {
-  parties.filter_map(party => {
-    typed = ([party.name] + party.aliases).join(" ").replace("&", " and ")
-    var words = Prose(typed).words.map(word => word.folded)
-    if words.size < 2 { return none }
-    for word in spellings.words_of(typed) { words.push_unique(word) }
-    words
-  })
+// The folded words that a party's names may be run together from, both as typed and spelled out.
+// It's none if there's just one.
+pub fn run_together_parts(party: Party) -> List<Text>? {
+  typed = ([party.name] + party.aliases).join(" ").replace("&", " and ")
+  var words = Prose(typed).words.map(word => word.folded)
+  if words.size < 2 { return none }
+  for word in spellings.words_of(typed) { words.push_unique(word) }
+  words
 }
 
 // Whether a folded word is two or more of these, as "margaretokafor" is.

@@ -39,7 +39,7 @@ pub fn read(written: Str) -> Name {
 }
 
 // Every part that someone may be called by, however the whole is taken apart.
-pub fn telling_parts(written: Str) -> List<Text> {
+pub fn standalone_parts(written: Str) -> List<Text> {
   parts_of(written.replace("(", " ").replace(")", " ")).filter(part => {
     word = bare(part)
     is_formality = vocabulary.is_harmless(word)

@@ -6,7 +6,7 @@ import ./detail_numbers { Numbering }
 import ./disguise { Disguise, Swap, is_stand_in_for, swapped }
 import ./findings { Finding, Subject }
 import ./key { Entry, Key, Owner }
-import ./leftovers { Leftover }
+import ./leftovers { Covered, Leftover }
 import ./matter { Matter }
 import ./mentions { Mention, lists_every_bearer }
 import ./parties { Party }
@@ -271,16 +271,16 @@ pub fn of(matter: Matter) -> Review {
   // The starting key only leaves out a stand-in that clashes.
   prove if clashes.is_empty() { matter.earlier_entries().is_prefix_of(disguised.key.entries) }
 
+  covered = Covered {
+    spans: found.map(finding => finding.span),
+    dates: found.filter_map(finding => finding.date()),
+    names: items.filter(item => item.is_hidden_name()).map(item => item.span),
+  }
+
   Review {
     cast,
     items,
-    leftovers: leftovers.find(
-      prose,
-      found.map(finding => finding.span),
-      shifted: found.filter_map(finding => finding.date()),
-      names: items.filter(item => item.is_hidden_name()).map(item => item.span),
-      parties: matter.parties,
-    ),
+    leftovers: leftovers.find(prose, covered, parties: matter.parties),
     order,
     unclear_date: evidence.example,
     clashes,

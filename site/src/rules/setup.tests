@@ -70,7 +70,7 @@ pub fn key_of(written: Matter) -> KeyFile {
 
 // Each phrase under "Still showing", once for each place where it's left.
 pub fn leftovers_of(written: Matter) -> List<Text> {
-  review.of(written).leftovers.flat_map(leftover => leftover.spans.map(_ => leftover.text))
+  review.of(written).leftovers.flat_map(leftover => List.filled(leftover.count(), leftover.text))
 }
 
 // Each loose end in a draft, with the guess that's offered for it.

@@ -126,7 +126,7 @@ fn surnames_of(person: Party) -> List<Text> {
 
   ([person.name] + person.aliases).flat_map(written => {
     name = names.read(written)
-    others = names.telling_parts(written).filter(part => not name.given.has(part))
+    others = names.standalone_parts(written).filter(part => not name.given.has(part))
     [name.surname] + ([name.surname] + others).flat_map(halves)
   })
 }
@@ -192,7 +192,7 @@ fn texts_of(party: Party) -> Texts {
 // These take in a former surname, and one that was mistaken for a suffix, as in "Anna Senior".
 fn stray_parts(party: Party) -> List<Text> {
   if party.kind != :person { return [] }
-  ([party.name] + party.aliases).flat_map(names.telling_parts).flat_map(halves)
+  ([party.name] + party.aliases).flat_map(names.standalone_parts).flat_map(halves)
 }
 
 fn person_texts(name: names.Name) -> Texts {

@@ -1,7 +1,7 @@
 // Reads what's listed under "Still showing" once a case's names and dates have been hidden.
 import ./parties { Party }
 import ./review
-import ./setup { copy_of, leftovers_of, matter_of, still_showing }
+import ./setup { copy_of, leftovers_of, matter_of, reviewed, still_showing }
 
 const cast: List<Party> = [
   Party { id: 0, name: "Margaret Okafor", role: "Claimant" },
@@ -191,6 +191,14 @@ test "a word of a party's name is listed, even where it opens a sentence" {
     == ["Three"]
 }
 
+test "a word that a date's stand-in copies is counted with the others, but has no span to mark" {
+  document = "9 Until 12 March 2021. Until then"
+  [until] = reviewed(document, parties: [firm_named("Acme Until Ltd")]).leftovers
+    else panic("there should be one phrase")
+  expect (until.count(), until.first_place.start) == (2, 2)
+  expect until.spans.map(span => span.start) == ["9 Until 12 March 2021. ".size]
+}
+
 // Most of these would have a capital for some other reason.
 const firm_words: List<Text> = [
   "Next", "Three", "For", "Court", "Friday", "Miss", "Day", "Until", "UK", "I", "J", "Élan", "Ltd",
@@ -206,10 +214,12 @@ const settings: List<(Text, Text)> = [
 type FirmName = List<u8> where 1 <= it.size <= 3
 
 // Whether this stretch of the document is asked about, listed, or replaced by other words.
-fn is_dealt_with(reviewed: review.Review, start: Int, word: Str) -> Bool {
+fn is_dealt_with(done: review.Review, start: Int, word: Str) -> Bool {
   end = start + word.size
-  reviewed.leftovers.any(left => left.spans.any(span => span.start <= start and end <= span.end))
-    or reviewed.items.any(
+  done.leftovers.any(
+    left => (left.spans + left.in_dates).any(span => span.start <= start and end <= span.end)
+  )
+    or done.items.any(
       item => item.span.start <= start
         and end <= item.span.end
         and (item.is_open() or item.stand_in is some(stand_in) and not stand_in.contains(word))
@@ -241,9 +251,9 @@ test "no capitalized word of any party's name goes out unseen, wherever it is" (
     document.add("{before}{word}{after}")
   }
 
-  reviewed = review.of(matter_of(document, parties: cast + [party]))
+  done = reviewed(document, parties: cast + [party])
   for (start, word) in places {
-    expect (document, start, is_dealt_with(reviewed, start, word)) == (document, start, true)
+    expect (document, start, is_dealt_with(done, start, word)) == (document, start, true)
   }
 }
 

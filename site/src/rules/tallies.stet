@@ -32,7 +32,7 @@ pub fn likely_parties(leftovers: [Leftover]) -> List<Text> {
     .filter(
       leftover => leftover.text.has(' ') and not leftover.text.bytes.any(byte => byte.is_digit())
     )
-    .sorted_by(leftover => -leftover.spans.size)
+    .sorted_by(leftover => -leftover.count())
     .first_items(most_suggestions)
     .map(leftover => leftover.text)
 }

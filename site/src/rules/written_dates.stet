@@ -29,6 +29,17 @@ pub fn WrittenDate.depends_on_order(self) -> Bool {
   @style.any(part => part is :month_number(_)) and @style[0] is not :year(_)
 }
 
+// Whether its stand-in has this word of it as written, as it has the "Day" of "9th Day of March".
+pub fn WrittenDate.copies(self, word: Str) -> Bool {
+  @links.any(link => link.contains(word)) or @style.has(:text(" {word}"))
+}
+
+// The date that has this span in it. The dates are in order.
+pub fn containing(dates: [WrittenDate], span: Span) -> read WrittenDate? {
+  date = try dates.get(dates.partition_point(other => other.span.end <= span.start))
+  if date.span.contains(span) { date } else { none }
+}
+
 // Writes this date as it would be if each day were `move(day)`. Each gets its own month and year,
 // since a range may be moved across the end of either.
 pub fn WrittenDate.rewrite(self, move: fn(Date) -> Date) -> Text {

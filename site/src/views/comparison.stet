@@ -20,11 +20,8 @@ type Mark = found(Item) | leftover(text: Text, menu_id: HtmlName)
 
 pub view Comparison() {
   var layout = if Window.size().0 < 700 { Layout.disguised } else { Layout.both }
-  live found_spans = desk.reviewed.items.map(item => item.span)
-
-  // A word that's listed from inside a date has just the date's mark.
   live marks = desk.reviewed.items.map(item => (item.span, Mark.found(item)))
-    + desk.unchecked.flat_map(marks_for).filter(((span, _)) => span.is_clear_of(@found_spans))
+    + desk.unchecked.flat_map(marks_for)
   live lines = markup.lines(desk.current.document, @marks)
 
   <section class="paper" aria-label="Document">

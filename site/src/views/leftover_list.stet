@@ -52,10 +52,10 @@ pub view LeftoverList() {
 }
 
 // The id of the button that opens a leftover's menu.
-pub fn menu_id(leftover: Leftover) -> HtmlName { "hide-{leftover.spans[0].start}" }
+pub fn menu_id(leftover: Leftover) -> HtmlName { "hide-{leftover.first_place.start}" }
 
 view LeftoverRow(leftover: Leftover) {
-  live context = questions.context(desk.current.document, leftover.spans[0])
+  live context = questions.context(desk.current.document, leftover.first_place)
 
   fn hide(cover: Cover) {
     desk.put_party(Party { id: 0, name: leftover.text, role: cover.role, kind: cover.kind })
@@ -64,7 +64,7 @@ view LeftoverRow(leftover: Leftover) {
   <li>
     <span class="phrase" data-tip="{@context.0}{leftover.text}{@context.1}">
       <span class="leftover">{leftover.text}</span>
-      if leftover.spans.size > 1 { <small class="muted">" ×{leftover.spans.size}"</small> }
+      if leftover.count() > 1 { <small class="muted">" ×{leftover.count()}"</small> }
     </span>
     <menus.Menu id={menu_id(leftover)} class="small" aria-label="Hide {leftover.text}">
       view label() { "Hide as" <Icon name={icons.chevron_down}/> }
