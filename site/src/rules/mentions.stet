@@ -1,6 +1,7 @@
 // Finds where the parties are mentioned, and who each mention could mean.
 import ./doubts { Doubt }
 import ./endings
+import ./matches { Match }
 import ./months
 import ./parties { Party }
 import ./prose { Prose, Span, Word, is_all_capitals }
@@ -58,9 +59,6 @@ spec fn are_at(words: [Text], prose: Prose, first: Int) -> Bool {
   }
 }
 
-// The words from `first` up to `end` are someone's name.
-pub data Match { first: Int, end: Int, spelling: Spelling }
-
 // No name is found in the spans that are `taken`, which are in order.
 pub fn find(prose: Prose, parties: [Party], taken: [Span] = []) -> List<Mention> {
   claim every mention in result { lists_every_bearer(mention, parties) }
@@ -90,8 +88,8 @@ pub fn find(prose: Prose, parties: [Party], taken: [Span] = []) -> List<Mention>
     }
 
     // A whole name that's in doubt may mean anyone who has its surname.
-    if doubt is not none and doubts.is_whole_name(found, parties) {
-      candidates += candidates_for(doubts.surname_of(found, parties), known, typed)
+    if doubt is not none and found.is_whole_name(parties) {
+      candidates += candidates_for(found.surname(parties), known, typed)
         .filter(other => candidates.all(candidate => candidate.party != other.party))
         .map(other => {
           is_firm = shared.any(name => name.party == other.party)
@@ -198,7 +196,7 @@ fn fits(prose: Prose, first: Int, spelling: Spelling) -> Bool {
   if prose.is_possessive_ending(first) { return false }
 
   // The "O" of "O'Brien" doesn't end anyone's name.
-  runs_on = prose.words.get(end) is some(next) and doubts.follows_apostrophe(next)
+  runs_on = prose.words.get(end) is some(next) and next.follows_apostrophe()
   if runs_on and prose.words[end - 1].is_letter() { return false }
   match spelling.form {
     :initials =>
@@ -206,7 +204,7 @@ fn fits(prose: Prose, first: Int, spelling: Spelling) -> Bool {
     :abbreviated => words.size > 1 and is_initial(prose, first)
     else => words.size > 1
       or not doubts.is_plain_word(words[0])
-      or prose.follows_honorific(first, may_wrap: true)
+      or prose.follows_honorific_ignoring_line_break(first)
   }
 }
 

@@ -38,7 +38,7 @@ pub fn name_words_in(prose: Prose, parties: [Party]) -> List<Span> {
 
 // The folded words of a party's names, less a person's title and five words that tell nothing.
 fn words_to_list(party: Party) -> List<Text> {
-  ([party.name] + party.aliases).flat_map(written => {
+  party.names().flat_map(written => {
     name = Prose(written)
     title = if party.kind == :person { names.read(written).title } else { "" }
     List
@@ -52,7 +52,7 @@ fn words_to_list(party: Party) -> List<Text> {
 // The folded words that a party's names may be run together from, both as typed and spelled out.
 // It's none if there's just one.
 pub fn run_together_parts(party: Party) -> List<Text>? {
-  typed = ([party.name] + party.aliases).join(" ").replace("&", " and ")
+  typed = party.names().join(" ").replace("&", " and ")
   var words = Prose(typed).words.map(word => word.folded)
   if words.size < 2 { return none }
   for word in spellings.words_of(typed) { words.push_unique(word) }

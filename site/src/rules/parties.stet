@@ -23,6 +23,9 @@ pub data Party {
 
 pub Party is Json
 
+// Its name, and then its other names, as they were typed.
+pub fn Party.names(self) -> List<Text> { [@name] + @aliases }
+
 // Whether this is the `earlier` party still, with at most a new role, and some other names or an
 // address gained.
 pub fn Party.carries_on(self, earlier: Party) -> Bool {

@@ -126,8 +126,9 @@ pub fn Word.starts_line(self) -> Bool { @gap.has('\n') }
 
 pub fn Word.starts_paragraph(self) -> Bool { @gap.count("\n") > 1 }
 
-// This word as it would be if the line above had gone on. A blank line stays.
-pub fn Word.unwrapped(self) -> Word {
+// This word as it would be if the line above had gone on. A blank line stays. Without this,
+// a line break counts for `gap` and `follows_space`, though never for `mark`.
+pub fn Word.ignoring_line_break(self) -> Word {
   (above, some(below)) = @gap.cut('\n') else return self
   if @starts_paragraph() { return self }
   space = if above.trim_end() == "-" { "" } else { " " }
@@ -141,6 +142,11 @@ pub fn Word.follows_space(self) -> Bool {
 
 // Whether only spaces, or nothing at all, come between this word and the one before.
 pub fn Word.follows_closely(self) -> Bool { @gap.is_empty() or @follows_space() }
+
+// As "Brien" does in "O'Brien".
+pub fn Word.follows_apostrophe(self) -> Bool {
+  @gap is "'" | "’" and @is_capitalized() and not @is_letter()
+}
 
 // The span from the word at `first` up to the one at `end`, which isn't included.
 pub fn Prose.span(self, first: Int, end: Int) -> Span {
@@ -165,11 +171,15 @@ pub fn Prose.is_possessive_ending(self, at: Int) -> Bool {
 }
 
 // Whatever follows "Mr" is a name, however ordinary a word it is.
-pub fn Prose.follows_honorific(self, at: Int, may_wrap: Bool = false) -> Bool {
-  if not @is_one_of(at - 1, ["mr", "mrs", "ms", "miss", "dr"]) { return false }
-  gap = if may_wrap { @words[at].unwrapped().gap } else { @words[at].gap }
-  gap is " " | ". "
+pub fn Prose.follows_honorific(self, at: Int) -> Bool {
+  @is_honorific(at - 1) and @words[at].gap is " " | ". "
 }
+
+pub fn Prose.follows_honorific_ignoring_line_break(self, at: Int) -> Bool {
+  @is_honorific(at - 1) and @words[at].ignoring_line_break().gap is " " | ". "
+}
+
+fn Prose.is_honorific(self, at: Int) -> Bool { @is_one_of(at, ["mr", "mrs", "ms", "miss", "dr"]) }
 
 // Whether there's a word at this position, and it's a number.
 pub fn Prose.is_number(self, at: Int) -> Bool { @words.get(at) is some(word) and word.is_number() }

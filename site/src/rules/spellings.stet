@@ -106,8 +106,7 @@ fn shared_with(firm: Party, surnames: [(List<Text>, List<Text>)]) -> List<TypedN
     if is_typed_with(firm, surname.0) { result.has(TypedName { party: firm.id, words: surname.0 }) }
   }
 
-  typed =
-    ([firm.name] + firm.aliases).map(name => TypedName { party: firm.id, words: words_of(name) })
+  typed = firm.names().map(name => TypedName { party: firm.id, words: words_of(name) })
   var found = List<TypedName>()
   for (words, plural) in surnames {
     is_shared = typed.any(name => name.includes(words))
@@ -124,7 +123,7 @@ fn shared_with(firm: Party, surnames: [(List<Text>, List<Text>)]) -> List<TypedN
 fn surnames_of(person: Party) -> List<Text> {
   claim result.has(names.read(person.name).surname)
 
-  ([person.name] + person.aliases).flat_map(written => {
+  person.names().flat_map(written => {
     name = names.read(written)
     others = names.standalone_parts(written).filter(part => not name.given.has(part))
     [name.surname] + ([name.surname] + others).flat_map(halves)
@@ -192,7 +191,7 @@ fn texts_of(party: Party) -> Texts {
 // These take in a former surname, and one that was mistaken for a suffix, as in "Anna Senior".
 fn stray_parts(party: Party) -> List<Text> {
   if party.kind != :person { return [] }
-  ([party.name] + party.aliases).flat_map(names.standalone_parts).flat_map(halves)
+  party.names().flat_map(names.standalone_parts).flat_map(halves)
 }
 
 fn person_texts(name: names.Name) -> Texts {
