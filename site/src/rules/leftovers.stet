@@ -70,9 +70,17 @@ fn by_phrase(prose: Prose, spans: [Span], in_dates: [Span]) -> List<Leftover> {
     any leftover in result { leftover.spans.has(span) }
   }
 
-  places = spans.map(span => (span, false)) + in_dates.map(span => (span, true))
+  places = (spans.map(span => (span, false)) + in_dates.map(span => (span, true))).sorted_by(
+    ((span, _)) => span.start
+  )
+  prove every span in spans { places.has((span, false)) }
   var found = Map<Text, Leftover>()
-  for (span, is_in_date) in places.sorted_by(((span, _)) => span.start) {
+  for i, (span, is_in_date) in places {
+    invariant every place in places[..i] {
+      place.1
+        or found.get(fold(squeeze(prose.at(place.0)))) is some(known) and known.spans.has(place.0)
+    }
+
     text = squeeze(prose.at(span))
     folded = fold(text)
     edit leftover = found.get_or_insert(folded, Leftover { folded, text, first_place: span })
