@@ -65,9 +65,11 @@ const shorthand = set_of("""
 // After one of these, a capital letter is far likelier to begin a name than to end a sentence.
 const introducers = set_of("against and by for from of or that to when with")
 
-const clause_words = set_of("clause paragraph para section rule article schedule version")
+const parts_of_document = "clause paragraph para section rule article schedule version"
 
-const numbered_things = set_of("ward bed bay room page item")
+const clause_words = set_of(parts_of_document)
+
+const numbered_things = set_of("{parts_of_document} ward bed bay room page item")
 
 // After one of these, "June" may be the month.
 const time_words = set_of("""
@@ -121,9 +123,7 @@ pub fn joins_days(word: Str) -> Bool { word is "and" | "to" | "or" | "till" | "u
 pub fn names_clause(word: Str) -> Bool { clause_words.has(word.trim_suffix("s")) }
 
 // Whether 7 after this word is its number, and not the first of several days.
-pub fn takes_number(word: Str) -> Bool {
-  names_clause(word) or numbered_things.has(word.trim_suffix("s"))
-}
+pub fn takes_number(word: Str) -> Bool { numbered_things.has(word.trim_suffix("s")) }
 
 pub fn is_everyday_name(word: Str) -> Bool { everyday_names.has(word) }
 
