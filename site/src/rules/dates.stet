@@ -1,4 +1,4 @@
-// Finds the dates in prose. Start here, and read down. Each line only uses those below it.
+// Finds the dates in prose. Start here, and read down, since none of these imports one above it.
 // - bare_years decides whether the 21 of "15 Mar 21" is a year.
 // - named_dates reads a date that names its month.
 // - numeric_dates reads one that's all figures.
